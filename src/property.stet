@@ -1,0 +1,81 @@
+// One content line, such as `DTSTART;TZID=Asia/Tokyo:20270301T090000` (RFC 5545, 3.1). Names are
+// put in upper case. Values keep their quotes and escapes, so they're written just as they came.
+
+pub data Parameter { name: Text, value: Text }
+pub data Property { name: Text, parameters: List<Parameter> = [], value: Text }
+
+const name_characters = ascii_set_where(c => c is 'a'..='z' | 'A'..='Z' | '0'..='9' | '-' | '_')
+
+pub fn is_name(text: Str) -> Bool {
+  not text.is_empty() and text.bytes.all(c => name_characters.has(c))
+}
+
+// Returns none if this isn't a content line.
+pub fn parse(line: Str) -> Property? {
+  // Some readers would take a carriage return for the end of the line.
+  if line.has('\r') { return none }
+
+  var fields = List<Str>(), start = 0, is_quoted = false
+  for at, c in line.bytes {
+    if c == '"' { is_quoted = not is_quoted }
+    if is_quoted or c is not ';' | ':' { continue }
+
+    fields.push(line[start..at])
+    start = at + 1
+    if c == ':' { return from_fields(fields[0], fields[1..], line[start..]) }
+  }
+
+  none
+}
+
+fn from_fields(name: Str, parameter_fields: [Str], value: Str) -> Property? {
+  if not is_name(name) { return none }
+
+  var parameters = List<Parameter>()
+  for field in parameter_fields {
+    (key, some(setting)) = field.cut('=') else return none
+    if not is_name(key) { return none }
+    parameters.push(Parameter { name: key.upper_ascii(), value: setting })
+  }
+
+  Property { name: name.upper_ascii(), parameters, value }
+}
+
+// Returns the line, before it's folded.
+pub fn Property.line(self) -> Text {
+  var line = copy @name
+  for parameter in @parameters { line.add(";{parameter.name}={parameter.value}") }
+  line.add(":{@value}")
+  line
+}
+
+// Returns a parameter's value, without its quotes.
+pub fn Property.parameter(self, name: Str) -> Text? {
+  found = try @parameters.first_where(parameter => parameter.name == name)
+  found.value.replace("\"", "")
+}
+
+// Returns the value as a person would read it, with its backslash escapes undone.
+pub fn Property.unescaped(self) -> Text {
+  var text = "", is_escaped = false
+  for c in @value.chars {
+    if is_escaped {
+      if c is not '\\' | ';' | ',' | 'n' | 'N' { text.push('\\') }
+      text.push_char(if c is 'n' | 'N' { '\n' } else { c })
+      is_escaped = false
+    } else if c == '\\' {
+      is_escaped = true
+    } else {
+      text.push_char(c)
+    }
+  }
+
+  if is_escaped { text.push('\\') }
+  text
+}
+
+// Returns a property whose value reads as `text`.
+pub fn of_text(name: Str, text: Str) -> Property {
+  escaped = text.replace("\\", "\\\\").replace(";", "\\;").replace(",", "\\,")
+  Property { name, value: escaped.replace("\r", "").replace("\n", "\\n") }
+}
