@@ -2,7 +2,17 @@
 // put in upper case. Values keep their quotes and escapes, so they're written just as they came.
 
 pub data Parameter { name: Text, value: Text }
-pub data Property { name: Text, parameters: List<Parameter> = [], value: Text }
+
+pub data Property {
+  name: Text,
+  parameters: List<Parameter> = [],
+  value: Text,
+
+  // Which time zone its TZID parameter stands for, since a name alone doesn't tell across files.
+  zone: ZoneId? = none,
+}
+
+pub type ZoneId = Size
 
 const name_characters = ascii_set_where(c => c is 'a'..='z' | 'A'..='Z' | '0'..='9' | '-' | '_')
 
