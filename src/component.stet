@@ -11,6 +11,13 @@ pub data Component {
   children: List<Component> = [],
 }
 
+// Where a component came from.
+pub data Place { file: Text, line: Int }
+
+pub Place is Shown {
+  fn text(self) -> Text { "{@file}:{@line}" }
+}
+
 // Why a file can't be used.
 pub data Invalid { line: Int, reason: Text }
 

@@ -44,7 +44,7 @@ fn of_property(written: Property) -> Detail {
 }
 
 fn without_needless_quotes(parameter: Parameter) -> Parameter {
-  if parameter.value.bytes.any(c => c is ':' | ';' | ',') { return parameter }
+  if property.needs_quotes(parameter.value) { return parameter }
   Parameter { name: parameter.name, value: parameter.value.replace("\"", "") }
 }
 

@@ -65,6 +65,16 @@ pub fn Property.parameter(self, name: Str) -> Text? {
   found.value.replace("\"", "")
 }
 
+// Changes a parameter that the property has. The value can't contain quotes.
+pub fn Property.replace_parameter(edit self, name: Str, value: Str) {
+  written = if needs_quotes(value) { "\"{value}\"" } else { "{value}" }
+  for edit parameter in @parameters {
+    if parameter.name == name { parameter.value = written }
+  }
+}
+
+pub fn needs_quotes(value: Str) -> Bool { value.bytes.any(c => c is ':' | ';' | ',') }
+
 // Returns the value as a person would read it, with its backslash escapes undone.
 pub fn Property.unescaped(self) -> Text {
   var text = "", is_escaped = false

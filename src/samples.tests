@@ -1,0 +1,15 @@
+// Builds the text of small calendars for tests.
+
+pub fn block(name: Str, lines: [Text]) -> Text {
+  "BEGIN:{name}\n{lines.map(line => "{line.trim_end()}\n").join("")}END:{name}\n"
+}
+
+pub fn calendar(parts: [Text]) -> Text { block("VCALENDAR", parts) }
+
+pub fn event(uid: Str, lines: [Text]) -> Text { block("VEVENT", ["UID:{uid}"] + lines) }
+
+// A zone whose clocks never change. It takes 8 lines.
+pub fn fixed_zone(name: Str, offset: Str) -> Text {
+  lines: List<Text> = ["DTSTART:19700101T000000", "TZOFFSETFROM:{offset}", "TZOFFSETTO:{offset}"]
+  block("VTIMEZONE", ["TZID:{name}", block("STANDARD", lines)])
+}

@@ -1,0 +1,101 @@
+// The time zones of all the calendars. A TZID means something only inside its own calendar, so
+// each use is bound to a zone as it's read, and names are given out again for publishing.
+
+import ./component { Component, Place }
+import ./details { Detail }
+import ./property { ZoneId }
+import ./zone_names
+
+// A zone has no definition if a calendar uses its name without a VTIMEZONE. `place` is where it was
+// first defined, or else first used.
+pub data Zone { name: Text, place: Place, definition: Component? }
+
+// Zones are one and the same if they have the same name and the same STANDARD and DAYLIGHT parts.
+data Identity { name: Text, observances: List<Detail>? }
+
+pub type Zones { by_identity: Map<Identity, Zone> = Map() }
+
+// What the names stand for in one calendar.
+pub type Scope = Map<Text, ZoneId>
+
+pub fn Zones.new() -> Zones { Zones {} }
+
+pub fn Zones.get(self, id: ZoneId) -> read Zone { @by_identity.value_at(id) }
+
+fn Zones.add(edit self, take zone: Zone) -> ZoneId {
+  observances = zone.definition.map(definition => {
+    details.of(Component { name: definition.name, children: definition.children })
+  })
+
+  identity = Identity { name: zone.name, observances }
+  @by_identity.position_or_insert(identity, zone)
+}
+
+// Adds the zones that a calendar defines.
+pub fn Zones.define(edit self, calendar: Component, file: Str) -> Scope {
+  var scope = Scope()
+  for child in calendar.children {
+    if child.name != "VTIMEZONE" { continue }
+
+    name = child.only("TZID")?.unescaped() else fail child.invalid("has no TZID")
+    id = @add(Zone { name, place: Place { file, line: child.line }, definition: child })
+    if scope.get_or_insert(name, id) != id {
+      fail child.invalid("defines {name} differently from an earlier one in the same calendar")
+    }
+  }
+
+  scope
+}
+
+// Binds every TZID in a component and its children.
+pub fn Zones.bind(edit self, edit user: Component, scope: Scope, place: Place) {
+  for edit each in user.properties {
+    name = each.parameter("TZID") else continue
+    each.zone = scope.get(name) else @add(Zone { name, place, definition: none })
+  }
+
+  for edit child in user.children { @bind(edit child, scope, place) }
+}
+
+pub fn used_by(user: Component) -> Set<ZoneId> {
+  var used = Set.of(user.properties.filter_map(each => each.zone))
+  for child in user.children { used.add_all(used_by(child)) }
+  used
+}
+
+// The name under which each zone is published.
+pub type Names = Map<ZoneId, Text>
+
+// A zone with no definition comes first, because its name is all that a reader has to go by.
+pub fn Zones.published_names(self, used: Set<ZoneId>) -> Names {
+  ids = used.keys().sorted_by(id => (@get(id).definition is not none, id))
+  names = zone_names.keep_apart(ids.map(id => copy @get(id).name))
+  var published = Names()
+  for at, id in ids { published[id] = names[at] }
+  published
+}
+
+// Returns the VTIMEZONEs that define the published names.
+pub fn Zones.definitions(self, names: Names) -> List<Component> {
+  var definitions = List<Component>()
+  for id, name in names {
+    var definition = @get(id).definition else continue
+    for edit each in definition.properties {
+      if each.name == "TZID" and each.unescaped() != name { each = property.of_text("TZID", name) }
+    }
+
+    definitions.push(definition)
+  }
+
+  definitions
+}
+
+// Makes every TZID in a component and its children give its zone's published name.
+pub fn rename(edit user: Component, names: Names) {
+  for edit each in user.properties {
+    name = names[each.zone else continue]
+    if each.parameter("TZID") != name { each.replace_parameter("TZID", name) }
+  }
+
+  for edit child in user.children { rename(edit child, names) }
+}

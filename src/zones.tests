@@ -1,0 +1,71 @@
+import ./component { Invalid }
+import ./samples { block, calendar, event, fixed_zone }
+
+// Returns the zones and the events of these calendars, as they'd be published together.
+fn published(calendars: [Text]) -> Text {
+  var zones = Zones.new(), events = List<Component>(), used = Set<ZoneId>()
+  for parsed in component.parse(calendars.join("")) {
+    scope = zones.define(parsed, "a.ics")
+    for child in parsed.children.filter(child => child.name == "VEVENT") {
+      var bound = child
+      zones.bind(edit bound, scope, Place { file: "a.ics", line: child.line })
+      used.add_all(used_by(bound))
+      events.push(bound)
+    }
+  }
+
+  names = zones.published_names(used)
+  var file = ""
+  for definition in zones.definitions(names) { definition.write(edit file) }
+  for edit each in events {
+    rename(edit each, names)
+    each.write(edit file)
+  }
+
+  file.replace("\r", "")
+}
+
+fn exam(zone: Str) -> Text { event("exam", ["DTSTART;TZID={zone}:20270301T090000"]) }
+
+const china = fixed_zone("CST", "+0800")
+const chicago = fixed_zone("CST", "-0600")
+
+test "different zones of one name are kept apart, in every property and in alarms" {
+  uses = ["CST", "CST-2"].map(name => {
+    event("b", [
+      "EXDATE;TZID={name}:20270308T090000",
+      "LOCATION:CST",
+      block("VALARM", ["X-SNOOZE;TZID={name}:20270301T080000"]),
+    ])
+  })
+
+  expect published([calendar([china, exam("CST")]), calendar([uses[0], chicago])])
+    == china + fixed_zone("CST-2", "-0600") + exam("CST") + uses[1]
+}
+
+test "the same zone is written once, whatever its own headers say" {
+  again = china.replace("TZID:CST", "TZID:CST\nTZURL:https://zones.example/cst")
+  expect published([calendar([china, exam("CST")]), calendar([again, again, exam(`"CST"`)])])
+    == china + exam("CST") + exam(`"CST"`)
+}
+
+test "a zone that nothing uses is left out, and takes no name" {
+  expect published([calendar([china]), calendar([chicago, exam("CST")])]) == chicago + exam("CST")
+}
+
+test "a name that a calendar doesn't define never gets another calendar's definition" {
+  expect published([calendar([china, exam("CST")]), calendar([exam("CST")])])
+    == fixed_zone("CST-2", "+0800") + exam("CST-2") + exam("CST")
+}
+
+test "a name is escaped in its definition and quoted where it's used" {
+  east = fixed_zone(`(UTC) A\, B`, "+0100")
+  user = exam(`"(UTC) A, B"`)
+  expect published([calendar([east, user]), calendar([fixed_zone(`(UTC) A\, B`, "-0100"), user])])
+    == east + fixed_zone(`(UTC) A\, B-2`, "-0100") + user + exam(`"(UTC) A, B-2"`)
+}
+
+test "a calendar is refused if there's no telling what a name means" {
+  expect published([calendar([china, chicago])]) fails Invalid { line: 10, .. }
+  expect published([calendar([block("VTIMEZONE", [])])]) fails Invalid { line: 2, .. }
+}
