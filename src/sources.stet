@@ -1,0 +1,97 @@
+// Reads the calendars that are to be merged.
+
+import ./component { Component, Invalid, Place }
+import ./property { Property }
+import ./times { Time }
+import ./zones { Scope, Zones }
+
+// An event, a to-do or a journal entry, as one calendar has it.
+pub data Entry {
+  place: Place,
+  uid: Text,
+  revision: Int,
+
+  // The RECURRENCE-ID, if this is an exception: one changed occurrence of a repeating series.
+  replaces: Time?,
+  body: Component,
+}
+
+// A component of some other kind, which isn't merged.
+pub data Skipped { place: Place, name: Text }
+
+pub data Sources {
+  entries: List<Entry> = [],
+  skipped: List<Skipped> = [],
+  zones: Zones = Zones.new(),
+}
+
+pub fn Sources.add_file(edit self, file: Str, contents: [u8]) {
+  calendars = component.parse(contents)
+  if calendars.is_empty() { fail Invalid { line: 1, reason: "the file is empty" } }
+  for calendar in take calendars { @add_calendar(file, calendar) }
+}
+
+fn Sources.add_calendar(edit self, file: Str, take calendar: Component) {
+  if calendar.name != "VCALENDAR" { fail calendar.invalid("isn't inside a VCALENDAR") }
+  if calendar.first("VERSION") is some(version) and version.value.trim() == "1.0" {
+    fail calendar.invalid("is in the old vCalendar 1.0 format")
+  }
+
+  is_cancellation = is_cancel_notice(calendar)
+  scope = @zones.define(calendar, file)
+  for child in take calendar.children {
+    place = Place { file, line: child.line }
+    match child.name {
+      "VEVENT" | "VTODO" | "VJOURNAL" => {
+        var entry = read_entry(child, place, edit @zones, scope)
+        if is_cancellation { entry.cancel() }
+        @entries.push(entry)
+      }
+      "VTIMEZONE" => {}
+      else => @skipped.push(Skipped { place, name: child.name })
+    }
+  }
+}
+
+// Fails for a message such as a reply, whose events are only fragments of the real ones.
+fn is_cancel_notice(calendar: Component) -> Bool {
+  method = calendar.only("METHOD") else return false
+  match method.value.trim().upper_ascii() {
+    "PUBLISH" | "REQUEST" => false
+    "CANCEL" => true
+    else => fail calendar.invalid("is a scheduling message ({method.line()}), and not a calendar")
+  }
+}
+
+fn read_entry(take body: Component, place: Place, edit all_zones: Zones, scope: Scope) -> Entry {
+  all_zones.bind(edit body, scope, place)
+  uid = body.only("UID")?.unescaped() else ""
+  if uid.is_blank() { fail body.invalid("has no UID") }
+  Entry { place, uid, revision: revision_of(body), replaces: replaced_time(body), body }
+}
+
+fn revision_of(body: Component) -> Int {
+  sequence = body.only("SEQUENCE") else return 0
+  if sequence.value.trim().to_int() is some(number) and number >= 0 { return number }
+  fail body.invalid("has a SEQUENCE that isn't a revision number: {sequence.value}")
+}
+
+fn replaced_time(body: Component) -> Time? {
+  id = try body.only("RECURRENCE-ID")
+  replaced = times.parse(id.value, id.zone)
+  if replaced is none {
+    fail body.invalid("has a RECURRENCE-ID that isn't a time: {id.value}")
+  }
+
+  replaced
+}
+
+// The merged calendar has no METHOD, so each entry has to say for itself that it's cancelled.
+fn Entry.cancel(edit self) {
+  @body.properties.retain(each => each.name != "STATUS")
+  @body.properties.push(Property { name: "STATUS", value: "CANCELLED" })
+}
+
+pub fn Entry.is_cancelled(self) -> Bool {
+  @body.first("STATUS") is some(status) and status.value.trim().equals_no_case_ascii("CANCELLED")
+}

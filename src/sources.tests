@@ -1,0 +1,53 @@
+import ./samples { block, calendar, event }
+
+fn read(file: Str) -> Sources {
+  var sources = Sources {}
+  sources.add_file("a.ics", file)
+  sources
+}
+
+test "every calendar in a file is read, and an alarm's identifier isn't its event's" {
+  alarm = block("VALARM", ["UID:alarm", "SEQUENCE:7"])
+  sources = read(
+    calendar([block("VEVENT", [alarm, `UID:a\,b`]), block("VFREEBUSY", [])])
+      + calendar([block("VTODO", ["UID:c", "SEQUENCE:012", "RECURRENCE-ID:19700101"])])
+  )
+
+  expect sources.entries.map(each => (each.place.line, copy each.uid, each.revision))
+    == [(2, "a,b", 0), (13, "c", 12)]
+  expect sources.entries.map(each => each.replaces) == [none, Time { seconds: 0, frame: :all_day }]
+  expect sources.skipped == [Skipped { place: Place { file: "a.ics", line: 9 }, name: "VFREEBUSY" }]
+}
+
+test "a cancellation notice cancels its events" {
+  confirmed = event("a", ["STATUS:CONFIRMED"])
+  expect read(calendar(["METHOD:CANCEL", confirmed])).entries[0].is_cancelled()
+  expect not read(calendar([each("METHOD:PUBLISH", "METHOD:request"), confirmed])).entries[0]
+    .is_cancelled()
+}
+
+fn refusal(file: Str) -> Text {
+  _ = read(file) catch e { return "{e.line}: {e.reason}" }
+  "accepted"
+}
+
+test "an event is refused if it can't be matched or ranked" {
+  expect refusal(calendar([block("VEVENT", [each("SUMMARY:a", "UID:")])]))
+    == "2: this VEVENT has no UID"
+  expect refusal(calendar([event("a", ["UID:b"])])) == "2: this VEVENT has more than one UID"
+  expect refusal(calendar([event("a", ["RECURRENCE-ID:Monday"])]))
+    == "2: this VEVENT has a RECURRENCE-ID that isn't a time: Monday"
+
+  number = each("", "-1", "two", "1.5", "99999999999999999999")
+  expect refusal(calendar([event("a", ["SEQUENCE:{number}"])]))
+    == "2: this VEVENT has a SEQUENCE that isn't a revision number: {number}"
+}
+
+test "a file is refused if it isn't a calendar" {
+  expect refusal("\n") == "1: the file is empty"
+  expect refusal(event("a", [])) == "1: this VEVENT isn't inside a VCALENDAR"
+  expect refusal(calendar(["VERSION:1.0"]))
+    == "1: this VCALENDAR is in the old vCalendar 1.0 format"
+  expect refusal(calendar(["METHOD:REPLY"]))
+    == "1: this VCALENDAR is a scheduling message (METHOD:REPLY), and not a calendar"
+}
