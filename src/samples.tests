@@ -1,5 +1,7 @@
 // Builds the text of small calendars for tests.
 
+import ./sources { Sources }
+
 pub fn block(name: Str, lines: [Text]) -> Text {
   "BEGIN:{name}\n{lines.map(line => "{line.trim_end()}\n").join("")}END:{name}\n"
 }
@@ -12,4 +14,16 @@ pub fn event(uid: Str, lines: [Text]) -> Text { block("VEVENT", ["UID:{uid}"] + 
 pub fn fixed_zone(name: Str, offset: Str) -> Text {
   lines: List<Text> = ["DTSTART:19700101T000000", "TZOFFSETFROM:{offset}", "TZOFFSETTO:{offset}"]
   block("VTIMEZONE", ["TZID:{name}", block("STANDARD", lines)])
+}
+
+// Reads these calendars as the files 1.ics, 2.ics and so on.
+pub fn sources_of(files: [Text]) -> Sources {
+  var sources = Sources {}
+  for at, contents in files { sources.add_file("{at + 1}.ics", contents) }
+  sources
+}
+
+// The merged calendar that has these parts, with plain line endings.
+pub fn merged_calendar(parts: [Text]) -> Text {
+  calendar(["VERSION:2.0\nPRODID:-//School Calendar Combiner//EN"] + parts)
 }

@@ -1,6 +1,7 @@
 // Reads the calendars that are to be merged.
 
 import ./component { Component, Invalid, Place }
+import ./details { Detail }
 import ./property { Property }
 import ./times { Time }
 import ./zones { Scope, Zones }
@@ -94,4 +95,15 @@ fn Entry.cancel(edit self) {
 
 pub fn Entry.is_cancelled(self) -> Bool {
   @body.first("STATUS") is some(status) and status.value.trim().equals_no_case_ascii("CANCELLED")
+}
+
+// What has to agree between two copies with the same revision number. The properties that matched
+// them up are left out, since those can be written in more than one way.
+pub fn Entry.content(self) -> List<Detail> {
+  var content = details.of(@body, ignored: ["UID", "SEQUENCE", "RECURRENCE-ID"])
+  if @body.first("RECURRENCE-ID")?.parameter("RANGE") is some(range) {
+    content.push(Detail { text: "RECURRENCE-ID;RANGE={range.upper_ascii()}" })
+  }
+
+  content
 }

@@ -1,0 +1,71 @@
+// Merges the sources into one calendar.
+
+import ./component { Component }
+import ./details { Detail }
+import ./property { Property, ZoneId }
+import ./revisions { Candidate }
+import ./sources { Entry, Skipped, Sources }
+import ./times { Time }
+import ./zones { Names, Zones }
+
+// An entry that's published. Its rivals have the same revision number, but say something else.
+pub data Chosen { entry: Entry, rivals: List<Entry> }
+
+pub data Merged { chosen: List<Chosen>, skipped: List<Skipped>, zones: Zones, names: Names }
+
+pub fn merge(take input: Sources) -> Merged {
+  var chosen = List<Chosen>(), used = Set<ZoneId>()
+  for _, copies in input.entries.group_by(entry => (copy entry.body.name, copy entry.uid)) {
+    chosen.append(merge_series(copies))
+  }
+
+  for each in chosen { used.add_all(zones.used_by(each.entry.body)) }
+  names = input.zones.published_names(used)
+  Merged { chosen, skipped: input.skipped, zones: input.zones, names }
+}
+
+// Merges all that has one identifier. The series comes first, and then its exceptions by date. Each
+// has revision numbers of its own, so a newer series doesn't displace an exception.
+fn merge_series(copies: [Entry]) -> List<Chosen> {
+  series = newest(copies.filter(entry => entry.replaces is none))
+  var exceptions = newest(copies.filter(entry => entry.replaces is not none))
+  exceptions.sort_by(each => each.entry.replaces?.seconds else panic("it's an exception"))
+  series + exceptions
+}
+
+// Chooses one copy of each occurrence.
+fn newest(copies: [Entry]) -> List<Chosen> {
+  candidates = copies.map(entry => Candidate<Time?, List<Detail>> {
+    key: entry.replaces,
+    revision: entry.revision,
+    content: entry.content(),
+  })
+
+  revisions.choose(candidates).values().map(decision => Chosen {
+    entry: copies[decision.winner],
+    rivals: decision.rivals.map(at => copy copies[at]),
+  })
+}
+
+// Returns the calendar file for families. `title` is the name that their apps show for it.
+pub fn Merged.calendar(self, title: Str?) -> Text {
+  var properties: List<Property> = [
+    Property { name: "VERSION", value: "2.0" },
+    Property { name: "PRODID", value: "-//School Calendar Combiner//EN" },
+  ]
+
+  if title is some(text) {
+    properties.extend([property.of_text("NAME", text), property.of_text("X-WR-CALNAME", text)])
+  }
+
+  var children = @zones.definitions(@names)
+  for each in @chosen {
+    var body = each.entry.body
+    zones.rename(edit body, @names)
+    children.push(body)
+  }
+
+  var file = ""
+  Component { name: "VCALENDAR", properties, children }.write(edit file)
+  file
+}
