@@ -1,0 +1,132 @@
+// The report for the office: conflicts that it must settle, and notes that need no action.
+
+import printf
+import ./component { Place }
+import ./details { Detail }
+import ./merge { Chosen, Merged }
+import ./property { ZoneId }
+import ./sources { Entry }
+import ./zones { Zones }
+
+data Conflict { headline: Text, explanation: List<Text> }
+
+pub type Report { conflicts: List<Conflict>, notes: List<Text> }
+
+pub fn Report.new(merged: Merged) -> Report {
+  ties = merged.chosen.filter_map(each => tie(each, merged.zones))
+  Report { conflicts: ties + undefined_zones(merged), notes: notes(merged) }
+}
+
+pub fn Report.conflict_count(self) -> Int { @conflicts.size }
+
+pub fn Report.summary(self) -> Text {
+  if @conflicts.is_empty() { return "No conflicts to settle." }
+  "{@conflicts.size.with_noun("conflict", "conflicts")} to settle."
+}
+
+pub fn Report.text(self) -> Text {
+  var lines: List<Text> = [@summary()]
+  for at, conflict in @conflicts {
+    lines.extend(["", "{at + 1}. {conflict.headline}"])
+    for line in conflict.explanation { lines.push("   {line}") }
+  }
+
+  if not @notes.is_empty() { lines.extend(["", "Notes, which need no action:"]) }
+  for note in @notes { lines.push("- {note}") }
+
+  // The lines quote other people's files, which mustn't add lines or send codes to a terminal.
+  lines.map(line => printf.replace_control_chars(line) + "\n").join("")
+}
+
+fn describe(entry: Entry) -> Text {
+  uid = "UID {entry.uid}"
+  title = entry.body.first("SUMMARY")?.unescaped().replace("\n", " ")
+  named = if title is some(text) { "\"{text}\" ({uid})" } else { uid }
+  replaced = entry.body.first("RECURRENCE-ID") else return named
+  "the {replaced.value} occurrence of {named}"
+}
+
+fn tie(chosen: Chosen, all_zones: Zones) -> Conflict? {
+  claim (result is none) == chosen.rivals.is_empty()
+
+  if chosen.rivals.is_empty() { return none }
+
+  winner = chosen.entry
+  published = winner.content()
+  var explanation: List<Text> = ["Published: {winner.place}"]
+  for rival in chosen.rivals {
+    unpublished = rival.content()
+    explanation.push("Not published: {rival.place}")
+    for detail in details.missing_from(unpublished, published) {
+      explanation.push("  only in {winner.place}: {show(detail, all_zones)}")
+    }
+
+    for detail in details.missing_from(published, unpublished) {
+      explanation.push("  only in {rival.place}: {show(detail, all_zones)}")
+    }
+  }
+
+  explanation.push("To settle it, have the right copy sent again with a higher revision number.")
+  Conflict {
+    headline: "Copies of {describe(winner)} differ, but have the same revision number, {winner.revision}.",
+    explanation,
+  }
+}
+
+// Two details can read the same and differ only in their zones, so this says which those are.
+fn show(detail: Detail, all_zones: Zones) -> Text {
+  var text = detail.text.replace("\n", " | ")
+  for id in Set.of(detail.zones) {
+    zone = all_zones.get(id)
+    origin = if zone.definition is none {
+      "with no definition"
+    } else {
+      "as defined at {zone.place}"
+    }
+
+    text.add(" ({zone.name} {origin})")
+  }
+
+  text
+}
+
+// There's one conflict for each file that uses such a zone, since each has someone else to ask.
+fn undefined_zones(merged: Merged) -> List<Conflict> {
+  var first_uses = Map<(Text, ZoneId), Place>()
+  for each in merged.chosen {
+    place = each.entry.place
+    for id in zones.used_by(each.entry.body) {
+      if merged.zones.get(id).definition is none {
+        _ = first_uses.get_or_insert((place.file, id), place)
+      }
+    }
+  }
+
+  first_uses.map(((_, id), place) => Conflict {
+    headline: "The time zone {merged.zones.get(id).name} is used at {place}, but that calendar doesn't define it.",
+    explanation: [
+      "The name is published as it is, so families' apps may show the wrong hour.",
+      "To settle it, have the calendar sent again with its time zone definitions.",
+    ],
+  })
+}
+
+fn notes(merged: Merged) -> List<Text> {
+  var found = List<Text>()
+  for id, name in merged.names {
+    zone = merged.zones.get(id)
+    if name != zone.name {
+      found.push(
+        "More than one time zone is called {zone.name}. The one at {zone.place} is published as {name}."
+      )
+    }
+  }
+
+  for each in merged.skipped {
+    found.push(
+      "The {each.name} at {each.place} is left out: it's no event, to-do or journal entry."
+    )
+  }
+
+  found
+}
