@@ -1,0 +1,91 @@
+// These tests run the real main on a simulated machine.
+import server/scenarios { CommandResult, check_all_or_nothing, read_file, run_command, write_file }
+import ./samples { calendar, event, merged_calendar }
+
+const in_hall = event("concert", ["SEQUENCE:1", "LOCATION:Hall"])
+const in_gym = event("concert", ["SEQUENCE:1", "LOCATION:Gym"])
+const outputs = "--out all.ics --report report.txt"
+
+fn with_tool(scene: fn()) {
+  music = calendar([in_hall])
+  office = calendar([in_gym])
+  files: [(Str, [u8])] = [
+    ("music.ics", music),
+    ("office.ics", office),
+    ("all.ics", "old calendar"),
+    ("report.txt", "old report"),
+  ]
+
+  scenarios.run(main, autostart: false, files: files, scene)
+}
+
+fn refused(message: Str) -> CommandResult {
+  CommandResult { exit_code: 2, stderr: "calmerge: {message}\n" }
+}
+
+fn is_untouched() -> Bool {
+  read_file("all.ics") == "old calendar" and read_file("report.txt") == "old report"
+}
+
+test "a run with no conflicts writes both files quietly" with scenarios {
+  with_tool(() => {
+    expect run_command("music.ics music.ics {outputs} --title School") == CommandResult {}
+    expect read_file("all.ics")
+      == merged_calendar(["NAME:School", "X-WR-CALNAME:School", in_hall]).replace("\n", "\r\n")
+    expect read_file("report.txt") == "No conflicts to settle.\n"
+  })
+}
+
+test "a conflict exits with 1, and the earlier file's copy is published" with scenarios {
+  with_tool(() => {
+    expect run_command("office.ics music.ics {outputs}")
+      == CommandResult { exit_code: 1, stderr: "calmerge: 1 conflict to settle. See report.txt\n" }
+    expect read_file("all.ics") == merged_calendar([in_gym]).replace("\n", "\r\n")
+    expect read_file("report.txt") is some(text) and text.contains("Not published: music.ics:2")
+  })
+}
+
+test "a missing or damaged input changes nothing" with scenarios {
+  with_tool(() => {
+    write_file("cut.ics", "BEGIN:VCALENDAR\nBEGIN:VEVENT\nUID:a")
+    expect run_command("music.ics cut.ics {outputs}")
+      == refused("cut.ics:2: this VEVENT has no END, so the file may have been cut short")
+    expect run_command("music.ics none.ics {outputs}")
+      == refused("none.ics: no such file or folder")
+    expect run_command(outputs).exit_code == 2
+    expect is_untouched()
+  })
+}
+
+test "an output never overwrites an input or the other output" with scenarios {
+  with_tool(() => {
+    for clash in ["-o ./music.ics -r report.txt", "-o all.ics -r ./music.ics"] {
+      expect run_command("music.ics {clash}")
+        == refused("music.ics: an input can't also be an output")
+    }
+
+    for clash in ["-o all.ics -r ./all.ics", "-o new -r new", "-o new -r ./new"] {
+      expect run_command("music.ics {clash}") == refused("--out and --report are the same file")
+    }
+
+    expect is_untouched() and read_file("music.ics") == calendar([in_hall])
+  })
+}
+
+test "if the report can't be saved, the calendar isn't published" with scenarios {
+  with_tool(() => {
+    expect run_command("music.ics --out all.ics --report none/report.txt").exit_code == 3
+    expect is_untouched()
+  })
+}
+
+test "whatever fails, the calendar is the old one or the new one" with scenarios {
+  with_tool(() => {
+    // The report is saved by itself, before the calendar, so it has a test of its own below.
+    check_all_or_nothing("music.ics {outputs}", ignored_files: ["report.txt"])
+  })
+}
+
+test "whatever fails, the report is the old one or the new one" with scenarios {
+  with_tool(() => check_all_or_nothing("music.ics {outputs}", ignored_files: ["all.ics"]))
+}
