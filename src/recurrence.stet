@@ -24,9 +24,7 @@ pub type Rule {
   weekdays: List<Weekday> = [],
   positions: List<Int> = [],
   last_day: Int = last_possible_day,  // where COUNT ends it
-
-  // UNTIL is left to the caller, who knows the time zone.
-  pub readonly until: Time? = none,
+  until: Time? = none,
 }
 
 // Returns none if the rule is malformed or unsupported. `start` is the seconds of its DTSTART.
@@ -184,6 +182,17 @@ fn Rule.nth_day(self, number: Int) -> Int? {
   }
 
   none
+}
+
+// Returns the last local time that UNTIL allows, on a clock that's `offset` seconds ahead of UTC.
+// The lookups below leave that test to the caller, who knows the time zone.
+pub fn Rule.last_allowed(self, offset: Int) -> Int? {
+  until = try @until
+  match until.frame {
+    :utc => until.seconds + offset
+    :all_day => until.seconds + day_seconds - 1
+    :floating | :zoned(_) => until.seconds
+  }
 }
 
 pub fn Rule.repeats_on(self, day: Int) -> Bool {

@@ -27,3 +27,35 @@ pub fn sources_of(files: [Text]) -> Sources {
 pub fn merged_calendar(parts: [Text]) -> Text {
   calendar(["VERSION:2.0\nPRODID:-//School Calendar Combiner//EN"] + parts)
 }
+
+// New York since 1987, with the rules that changed in 2007.
+pub const new_york = """
+  BEGIN:VTIMEZONE
+  TZID:America/New_York
+  BEGIN:DAYLIGHT
+  DTSTART:19870405T020000
+  RRULE:FREQ=YEARLY;BYMONTH=4;BYDAY=1SU;UNTIL=20060402T070000Z
+  TZOFFSETFROM:-0500
+  TZOFFSETTO:-0400
+  END:DAYLIGHT
+  BEGIN:STANDARD
+  DTSTART:19871025T020000
+  RRULE:FREQ=YEARLY;BYMONTH=10;BYDAY=-1SU;UNTIL=20061029T060000Z
+  TZOFFSETFROM:-0400
+  TZOFFSETTO:-0500
+  END:STANDARD
+  BEGIN:DAYLIGHT
+  DTSTART:20070311T020000
+  RRULE:FREQ=YEARLY;BYMONTH=3;BYDAY=2SU
+  TZOFFSETFROM:-0500
+  TZOFFSETTO:-0400
+  END:DAYLIGHT
+  BEGIN:STANDARD
+  DTSTART:20071104T020000
+  RRULE:FREQ=YEARLY;BYMONTH=11;BYDAY=1SU
+  TZOFFSETFROM:-0400
+  TZOFFSETTO:-0500
+  END:STANDARD
+  END:VTIMEZONE
+
+  """
