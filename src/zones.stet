@@ -1,14 +1,16 @@
 // The time zones of all the calendars. A TZID means something only inside its own calendar, so
 // each use is bound to a zone as it's read, and names are given out again for publishing.
 
+import ./clocks { ZoneClock }
 import ./component { Component, Place }
 import ./details { Detail }
 import ./property { ZoneId }
+import ./times { Time }
 import ./zone_names
 
 // A zone has no definition if a calendar uses its name without a VTIMEZONE. `place` is where it was
 // first defined, or else first used.
-pub data Zone { name: Text, place: Place, definition: Component? }
+pub data Zone { name: Text, place: Place, definition: Component?, clock: ZoneClock? = none }
 
 // Zones are one and the same if they have the same name and the same STANDARD and DAYLIGHT parts.
 data Identity { name: Text, observances: List<Detail>? }
@@ -21,6 +23,13 @@ pub type Scope = Map<Text, ZoneId>
 pub fn Zones.new() -> Zones { Zones {} }
 
 pub fn Zones.get(self, id: ZoneId) -> read Zone { @by_identity.value_at(id) }
+
+// Returns a zoned time in UTC if its zone's rules can be followed, and any other time as it is.
+pub fn Zones.in_utc(self, written: Time) -> Time {
+  :zoned(id) = written.frame else return written
+  clock = @get(id).clock else return written
+  Time { seconds: clock.to_utc(written.seconds), frame: :utc }
+}
 
 fn Zones.add(edit self, take zone: Zone) -> ZoneId {
   observances = zone.definition.map(definition => {
@@ -38,7 +47,8 @@ pub fn Zones.define(edit self, calendar: Component, file: Str) -> Scope {
     if child.name != "VTIMEZONE" { continue }
 
     name = child.only("TZID")?.unescaped() else fail child.invalid("has no TZID")
-    id = @add(Zone { name, place: Place { file, line: child.line }, definition: child })
+    place = Place { file, line: child.line }
+    id = @add(Zone { name, place, definition: child, clock: clocks.of(child) })
     if scope.get_or_insert(name, id) != id {
       fail child.invalid("defines {name} differently from an earlier one in the same calendar")
     }
