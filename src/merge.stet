@@ -2,8 +2,10 @@
 
 import ./component { Component }
 import ./details { Detail }
+import ./exceptions
 import ./property { Property, ZoneId }
 import ./revisions { Candidate }
+import ./schedule
 import ./sources { Entry, Skipped, Sources }
 import ./times { Time }
 import ./zones { Names, Zones }
@@ -16,7 +18,7 @@ pub data Merged { chosen: List<Chosen>, skipped: List<Skipped>, zones: Zones, na
 pub fn merge(take input: Sources) -> Merged {
   var chosen = List<Chosen>(), used = Set<ZoneId>()
   for _, copies in input.entries.group_by(entry => (copy entry.body.name, copy entry.uid)) {
-    chosen.append(merge_series(copies))
+    chosen.append(merge_series(copies, input.zones))
   }
 
   for each in chosen { used.add_all(zones.used_by(each.entry.body)) }
@@ -26,11 +28,22 @@ pub fn merge(take input: Sources) -> Merged {
 
 // Merges all that has one identifier. The series comes first, and then its exceptions by date. Each
 // has revision numbers of its own, so a newer series doesn't displace an exception.
-fn merge_series(copies: [Entry]) -> List<Chosen> {
+fn merge_series(copies: [Entry], all_zones: Zones) -> List<Chosen> {
   series = newest(copies.filter(entry => entry.replaces is none))
-  var exceptions = newest(copies.filter(entry => entry.replaces is not none))
-  exceptions.sort_by(each => each.entry.replaces?.seconds else panic("it's an exception"))
-  series + exceptions
+  var changes = copies.filter(entry => entry.replaces is not none)
+  if changes.is_empty() { return series }
+
+  dates = if series.first() is some(chosen) {
+    schedule.of(chosen.entry.body, all_zones)
+  } else {
+    none
+  }
+
+  for edit change in changes { exceptions.align(edit change, dates, all_zones) }
+
+  var kept = newest(changes)
+  kept.sort_by(each => exceptions.replaced_time(each.entry).seconds)
+  series + kept
 }
 
 // Chooses one copy of each occurrence.

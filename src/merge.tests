@@ -1,4 +1,4 @@
-import ./samples { block, calendar, event, fixed_zone, merged_calendar, sources_of }
+import ./samples { block, calendar, event, fixed_zone, merged_calendar, new_york, sources_of }
 
 fn published(files: [Text]) -> Text { merge(sources_of(files)).calendar(none).replace("\r", "") }
 
@@ -51,4 +51,51 @@ test "the calendar has the title that it's given, and none of its sources' heade
   merged = merge(sources_of([calendar(["X-WR-CALNAME:Music", "METHOD:PUBLISH"])]))
   expect merged.calendar("Term 2, all").replace("\r", "")
     == merged_calendar([`NAME:Term 2\, all`, `X-WR-CALNAME:Term 2\, all`])
+}
+
+fn weekly(zone: Str) -> Text {
+  event("a", ["DTSTART;TZID={zone}:20270301T090000", "RRULE:FREQ=WEEKLY"])
+}
+
+test "an occurrence written in UTC and in local time is the same one" {
+  series = weekly("America/New_York")
+  local = event("a", ["RECURRENCE-ID;TZID=America/New_York:20270315T090000", "SEQUENCE:1"])
+  in_utc = event("a", ["RECURRENCE-ID:20270315T130000Z", "SEQUENCE:2"])
+  expect published([calendar([new_york, series, local]), calendar([in_utc])])
+    == merged_calendar([new_york, series, in_utc])
+  expect published([calendar([new_york, local, in_utc])]) == merged_calendar([in_utc])
+  expect rival_count([
+    calendar([new_york, series, local, in_utc.replace("SEQUENCE:2", "SEQUENCE:1")]),
+  ]) == 0
+}
+
+// An exception that moves an occurrence to 15:00 on 9 March.
+fn moved(id: Str, zone: Str) -> Text {
+  event("a", ["RECURRENCE-ID;TZID={id}", "DTSTART;TZID={zone}:20270309T150000"])
+}
+
+test "an exception follows its series' zone, but its new time stays in its own" {
+  expect published([
+    calendar([fixed_zone("Almaty", "+0600"), moved("Almaty:20270308T090000", "Almaty")]),
+    calendar([fixed_zone("Almaty", "+0500"), weekly("Almaty")]),
+  ])
+    == merged_calendar([
+      fixed_zone("Almaty", "+0600"),
+      fixed_zone("Almaty-2", "+0500"),
+      weekly("Almaty-2"),
+      moved("Almaty-2:20270308T090000", "Almaty"),
+    ])
+}
+
+test "an exception keeps its own zone if only that puts it on a date of the series" {
+  expect published([
+    calendar([fixed_zone("CST", "+0800"), weekly("CST")]),
+    calendar([fixed_zone("CST", "-0600"), moved("CST:20270307T190000", "CST")]),
+  ])
+    == merged_calendar([
+      fixed_zone("CST", "+0800"),
+      fixed_zone("CST-2", "-0600"),
+      weekly("CST"),
+      moved("CST-2:20270307T190000", "CST-2"),
+    ])
 }

@@ -13,6 +13,7 @@ pub data Entry {
   revision: Int,
 
   // The RECURRENCE-ID, if this is an exception: one changed occurrence of a repeating series.
+  // Merging puts it in a standard form, while the body keeps it as it was written.
   replaces: Time?,
   body: Component,
 }

@@ -1,0 +1,43 @@
+// Ties each exception to the occurrence that it replaces in the published series.
+
+import ./schedule { Schedule }
+import ./sources { Entry }
+import ./times { Time }
+import ./zones { Zones }
+
+pub fn replaced_time(exception: Entry) -> Time {
+  exception.replaces else panic("an exception has a RECURRENCE-ID")
+}
+
+// Makes `replaces` equal for all the copies of one occurrence, in whatever zone each was written.
+pub fn align(edit exception: Entry, dates: Schedule?, all_zones: Zones) {
+  series = dates else {
+    exception.replaces = all_zones.in_utc(replaced_time(exception))
+    return
+  }
+
+  follow_series_zone(edit exception, series, all_zones)
+  exception.replaces = series.occurrence(replaced_time(exception), all_zones)
+}
+
+// A RECURRENCE-ID points into the series. So if it names the series' zone, it means the series'
+// definition of that name, or keeping the two definitions apart would cut it off from its series.
+// Its own definition stands only where that alone gives one of the series' dates.
+fn follow_series_zone(edit exception: Entry, series: Schedule, all_zones: Zones) {
+  written = replaced_time(exception)
+  (:zoned(own_zone), :zoned(series_zone)) = (written.frame, series.start.frame) else return
+  if own_zone == series_zone or all_zones.get(own_zone).name != all_zones.get(series_zone).name {
+    return
+  }
+
+  followed = Time { seconds: written.seconds, frame: :zoned(series_zone) }
+  if series.slot(written, all_zones) is :scheduled
+      and series.slot(followed, all_zones) is not :scheduled {
+    return
+  }
+
+  exception.replaces = followed
+  for edit each in exception.body.properties {
+    if each.name == "RECURRENCE-ID" { each.zone = series_zone }
+  }
+}
