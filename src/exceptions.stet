@@ -41,3 +41,23 @@ fn follow_series_zone(edit exception: Entry, series: Schedule, all_zones: Zones)
     if each.name == "RECURRENCE-ID" { each.zone = series_zone }
   }
 }
+
+// Why an exception may not belong to its series. It's published all the same, since it could be the
+// only word that families get of a changed exam.
+pub type Doubt = no_series | series_cancelled | excluded | absent | unknown_zone | unknown_rule
+
+pub fn doubt(exception: Entry, series: Entry, dates: Schedule?, all_zones: Zones) -> Doubt? {
+  // A cancelled exception agrees with a series that has dropped that occurrence.
+  if series.is_cancelled() {
+    return if exception.is_cancelled() { none } else { :series_cancelled }
+  }
+
+  known = dates else return :unknown_rule
+  match known.slot(replaced_time(exception), all_zones) {
+    :scheduled => none
+    :excluded => if exception.is_cancelled() { none } else { :excluded }
+    :absent => :absent
+    :unknown_zone => :unknown_zone
+    :unknown_rule => :unknown_rule
+  }
+}

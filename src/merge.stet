@@ -2,7 +2,7 @@
 
 import ./component { Component }
 import ./details { Detail }
-import ./exceptions
+import ./exceptions { Doubt }
 import ./property { Property, ZoneId }
 import ./revisions { Candidate }
 import ./schedule
@@ -11,7 +11,7 @@ import ./times { Time }
 import ./zones { Names, Zones }
 
 // An entry that's published. Its rivals have the same revision number, but say something else.
-pub data Chosen { entry: Entry, rivals: List<Entry> }
+pub data Chosen { entry: Entry, rivals: List<Entry>, doubt: Doubt? = none }
 
 pub data Merged { chosen: List<Chosen>, skipped: List<Skipped>, zones: Zones, names: Names }
 
@@ -42,6 +42,13 @@ fn merge_series(copies: [Entry], all_zones: Zones) -> List<Chosen> {
   for edit change in changes { exceptions.align(edit change, dates, all_zones) }
 
   var kept = newest(changes)
+  for edit each in kept {
+    each.doubt = match series.first() {
+      some(chosen) => exceptions.doubt(each.entry, chosen.entry, dates, all_zones)
+      none => :no_series
+    }
+  }
+
   kept.sort_by(each => exceptions.replaced_time(each.entry).seconds)
   series + kept
 }

@@ -3,6 +3,7 @@
 import printf
 import ./component { Place }
 import ./details { Detail }
+import ./exceptions { Doubt }
 import ./merge { Chosen, Merged }
 import ./property { ZoneId }
 import ./sources { Entry }
@@ -14,7 +15,8 @@ pub type Report { conflicts: List<Conflict>, notes: List<Text> }
 
 pub fn Report.new(merged: Merged) -> Report {
   ties = merged.chosen.filter_map(each => tie(each, merged.zones))
-  Report { conflicts: ties + undefined_zones(merged), notes: notes(merged) }
+  strays = merged.chosen.filter_map(each => stray(each))
+  Report { conflicts: ties + strays + undefined_zones(merged), notes: notes(merged) }
 }
 
 pub fn Report.conflict_count(self) -> Int { @conflicts.size }
@@ -90,6 +92,28 @@ fn show(detail: Detail, all_zones: Zones) -> Text {
   text
 }
 
+// A rule that can't be followed here is no sign that anything is wrong, so it only gets a note.
+table problem(doubt: Doubt) -> Str? {
+  :no_series        => "none of the files has its series"
+  :series_cancelled => "its series is cancelled"
+  :excluded         => "its series excludes that date"
+  :absent           => "its series has no occurrence at that time"
+  :unknown_zone     => "a time zone that's missing or can't be followed hides which occurrence it replaces"
+  :unknown_rule     => none
+}
+
+fn stray(chosen: Chosen) -> Conflict? {
+  reason = try problem(try chosen.doubt)
+  Conflict {
+    headline: "There's a change to {describe(chosen.entry)}, but {reason}.",
+    explanation: [
+      "Published: {chosen.entry.place}",
+      "Families' apps may ignore the change, or show it as an extra event.",
+      "To settle it, have the change or its series corrected, or have the change withdrawn.",
+    ],
+  }
+}
+
 // There's one conflict for each file that uses such a zone, since each has someone else to ask.
 fn undefined_zones(merged: Merged) -> List<Conflict> {
   var first_uses = Map<(Text, ZoneId), Place>()
@@ -118,6 +142,14 @@ fn notes(merged: Merged) -> List<Text> {
     if name != zone.name {
       found.push(
         "More than one time zone is called {zone.name}. The one at {zone.place} is published as {name}."
+      )
+    }
+  }
+
+  for each in merged.chosen {
+    if each.doubt == :unknown_rule {
+      found.push(
+        "The change to {describe(each.entry)} at {each.entry.place} is published unchecked, because its series' dates couldn't be worked out."
       )
     }
   }

@@ -67,3 +67,49 @@ test "a calendar can't put terminal codes or lines of its own in the report" {
   report = report_on([calendar([event(uid, ["SUMMARY:\u{1b}[2J"]), event(uid, [])])])
   expect not report.has(0x1b) and not report.contains("\nNo conflicts")
 }
+
+const change = event("a", ["RECURRENCE-ID:20270308T090000Z"])
+const cancellation = event("a", ["RECURRENCE-ID:20270308T090000Z", "STATUS:CANCELLED"])
+
+fn series(lines: [Text]) -> Text {
+  event("a", ["DTSTART:20270301T090000Z", "RRULE:FREQ=WEEKLY"] + lines)
+}
+
+fn first_conflict(entries: [Text]) -> Text? { report_on([calendar(entries)]).lines().get(2) }
+
+fn stray_because(reason: Str) -> Text {
+  "1. There's a change to the 20270308T090000Z occurrence of UID a, but {reason}."
+}
+
+test "an exception is reported if the winning series has moved away from it" {
+  later = series(["SEQUENCE:1"]).replace("T09", "T10")
+  exception = each(change, cancellation)
+  expect first_conflict([series([]), exception]) is none
+  expect first_conflict([series([]), exception, later])
+    == stray_because("its series has no occurrence at that time")
+  expect first_conflict([exception]) == stray_because("none of the files has its series")
+}
+
+test "an exception to a dropped occurrence is reported, unless it's cancelled too" {
+  excluding = series(["EXDATE:20270308T090000Z"])
+  cancelled = series(["STATUS:CANCELLED"])
+  expect first_conflict([excluding, change]) == stray_because("its series excludes that date")
+  expect first_conflict([cancelled, change]) == stray_because("its series is cancelled")
+  expect first_conflict([each(excluding, cancelled), cancellation]) is none
+}
+
+test "an exception that can't be checked is never passed over in silence" {
+  expect first_conflict([block("VTIMEZONE", ["TZID:CST"]), exam.replace("exam", "a"), change])
+    == stray_because(
+      "a time zone that's missing or can't be followed hides which occurrence it replaces"
+    )
+
+  unknown = each(series([]).replace("WEEKLY", "HOURLY"), event("a", []))
+  expect report_on([calendar([change, unknown])]) == """
+    No conflicts to settle.
+
+    Notes, which need no action:
+    - The change to the 20270308T090000Z occurrence of UID a at 1.ics:2 is published unchecked, because its series' dates couldn't be worked out.
+
+    """
+}
