@@ -99,3 +99,94 @@ test "an exception keeps its own zone if only that puts it on a date of the seri
       moved("CST-2:20270307T190000", "CST-2"),
     ])
 }
+
+// Generated calendars have so few choices that their identifiers, numbers and zone names clash.
+type Choice = Int where 0 <= it <= 2
+
+data Draft {
+  uid: Bool,
+  day: Choice,  // 0 is the series, and the others are exceptions
+  is_id_in_utc: Bool,
+  revision: Choice,
+  has_alarm: Bool,
+}
+
+data DraftFile { zone_name: Bool, zone_offset: Choice, drafts: List<Draft> }
+
+// `stamp` is a DTSTAMP that only this copy has, by which it's recognized in the output.
+data Copied { draft: Draft, stamp: Text, zone_name: Text, offset: Text }
+
+fn Copied.text(self, zone_name: Str) -> Text {
+  var lines: List<Text> = [
+    "DTSTAMP:{@stamp}",
+    "SEQUENCE:{@draft.revision}",
+    "DTSTART;TZID={zone_name}:20270301T090000",
+  ]
+
+  if @draft.day > 0 {
+    day = "2027040{@draft.day}"
+    lines.push(
+      if @draft.is_id_in_utc {
+        "RECURRENCE-ID:{day}T000000Z"
+      } else {
+        "RECURRENCE-ID;TZID=Tokyo:{day}T090000"
+      }
+    )
+  }
+
+  if @draft.has_alarm { lines.push(alarm("-P1D")) }
+  event("{@draft.uid}", lines)
+}
+
+fn write_drafts(files: [DraftFile]) -> (List<Text>, List<Copied>) {
+  var texts = List<Text>(), copies = List<Copied>()
+  for file in files {
+    zone_name = if file.zone_name { "CST" } else { "CST-2" }
+    offset = "+0{file.zone_offset}00"
+    var parts: List<Text> = [fixed_zone(zone_name, offset), fixed_zone("Tokyo", "+0900")]
+    for draft in file.drafts {
+      copied = Copied { draft, stamp: "copy {copies.size}", zone_name, offset }
+      parts.push(copied.text(zone_name))
+      copies.push(copied)
+    }
+
+    texts.push(calendar(parts))
+  }
+
+  (texts, copies)
+}
+
+test "the calendar and the rivals are what the spec's words say" (files: List<DraftFile>) {
+  (texts, copies) = write_drafts(files)
+  merged = merge(sources_of(texts))
+  output = merged.calendar(none).replace("\r", "")
+  rivals = merged.chosen.flat_map(each => each.rivals.filter_map(rival => {
+    copy (try rival.body.first("DTSTAMP")).value
+  }))
+
+  for one in copies {
+    same =
+      copies.filter(other => (other.draft.uid, other.draft.day) == (one.draft.uid, one.draft.day))
+    winner = same.filter(a => same.all(b => b.draft.revision <= a.draft.revision))[0]
+    differs = (one.draft.has_alarm, one.zone_name[..], one.offset[..])
+      != (winner.draft.has_alarm, winner.zone_name[..], winner.offset[..])
+    expect rivals.has(one.stamp) == (one.draft.revision == winner.draft.revision and differs)
+    expect output.count("DTSTAMP:{one.stamp}\n") == if one == winner { 1 } else { 0 }
+    if one != winner { continue }
+
+    // It's published whole, and its zone's name has one definition, which is the one it came with.
+    (_, some(rest)) = output.cut_text("DTSTAMP:{one.stamp}\n") else panic("it's published")
+    name = (rest.cut_text("TZID=").1 else panic("it has a zone")).cut(':').0
+    expect output.contains(one.text(name))
+    expect output.count("TZID:{name}\n") == 1 and output.contains(fixed_zone(name, one.offset))
+  }
+
+  // No other identifier comes between a series and its exceptions.
+  uids = output.lines().filter(line => line.starts_with("UID:"))
+  expect uids.chunks_by(line => line).size == Set.of(uids).size
+}
+
+test "merging the merged calendar changes nothing" (files: List<DraftFile>) {
+  once = published(write_drafts(files).0)
+  expect published([once, once]) == once and rival_count([once, once]) == 0
+}
