@@ -65,6 +65,10 @@ fn save(file: cli.File, text: Str) {
 
 // Returns the exit code.
 fn run(options: Options) -> u8 {
+  // Nothing is written until every input has been read, and the outputs have been checked.
+  claim before save(_, _) { read_sources returned _ and last check_outputs returned _ }
+  claim never uses files except [files.read, save]
+
   input = read_sources(options.files)
   check_outputs(options)
   merged = merge.merge(input)

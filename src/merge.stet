@@ -29,6 +29,15 @@ pub fn merge(take input: Sources) -> Merged {
 // Merges all that has one identifier. The series comes first, and then its exceptions by date. Each
 // has revision numbers of its own, so a newer series doesn't displace an exception.
 fn merge_series(copies: [Entry], all_zones: Zones) -> List<Chosen> {
+  // Whatever its exceptions' numbers are, the series itself is kept, in its newest revision.
+  claim every entry in copies {
+    if entry.replaces is none {
+      result.first() is some(first)
+        and first.entry.replaces is none
+        and first.entry.revision >= entry.revision
+    }
+  }
+
   series = newest(copies.filter(entry => entry.replaces is none))
   var changes = copies.filter(entry => entry.replaces is not none)
   if changes.is_empty() { return series }
@@ -55,6 +64,18 @@ fn merge_series(copies: [Entry], all_zones: Zones) -> List<Chosen> {
 
 // Chooses one copy of each occurrence.
 fn newest(copies: [Entry]) -> List<Chosen> {
+  // Nothing is made up, lost, set back to an older revision or published twice.
+  claim every chosen in result { copies.any(entry => identical(entry, chosen.entry)) }
+  claim every entry in copies {
+    any chosen in result {
+      chosen.entry.replaces == entry.replaces and chosen.entry.revision >= entry.revision
+    }
+  }
+
+  claim every i in 0..result.size {
+    every j in 0..i { result[i].entry.replaces != result[j].entry.replaces }
+  }
+
   candidates = copies.map(entry => Candidate<Time?, List<Detail>> {
     key: entry.replaces,
     revision: entry.revision,

@@ -14,6 +14,9 @@ data Conflict { headline: Text, explanation: List<Text> }
 pub type Report { conflicts: List<Conflict>, notes: List<Text> }
 
 pub fn Report.new(merged: Merged) -> Report {
+  // The office is never told that all is well while a published copy has a rival.
+  claim if merged.chosen.any(each => not each.rivals.is_empty()) { result.conflict_count() > 0 }
+
   ties = merged.chosen.filter_map(each => tie(each, merged.zones))
   strays = merged.chosen.filter_map(each => stray(each))
   Report { conflicts: ties + strays + undefined_zones(merged), notes: notes(merged) }
