@@ -1,0 +1,59 @@
+#!/bin/sh
+# Runs the built program on the calendars in examples/, and with links and pipes.
+set -e
+cp "$(dirname "$0")"/../examples/*.ics .
+
+expect_exit() {
+  expected=$1
+  shift
+  code=0
+  "$PROGRAM" "$@" > stdout 2> stderr || code=$?
+  [ "$code" = "$expected" ] || { echo "$*: exited with $code: $(cat stderr)"; exit 1; }
+}
+
+expect_exit 1 school.ics exam-board.ics --out families.ics --report conflicts.txt
+diff - conflicts.txt <<'END'
+1 conflict to settle.
+
+1. Copies of "Candidates' briefing" (UID briefing@exams.example) differ, but have the same revision number, 2.
+   Published: school.ics:27
+   Not published: exam-board.ics:19
+     only in school.ics:27: LOCATION:Hall
+     only in exam-board.ics:19: LOCATION:Gym
+   To settle it, have the right copy sent again with a higher revision number.
+
+Notes, which need no action:
+- More than one time zone is called CST. The one at exam-board.ics:4 is published as CST-2.
+END
+
+tr -d '\r' < families.ics | grep -E '^(UID|RECURRENCE-ID|TZID|DTSTART;|TRIGGER|LOCATION)' > outline
+diff - outline <<'END'
+TZID:CST
+TZID:CST-2
+UID:prep@school.example
+DTSTART;TZID=CST:20270301T160000
+TRIGGER:-PT30M
+UID:prep@school.example
+RECURRENCE-ID:20270315T080000Z
+UID:briefing@exams.example
+LOCATION:Hall
+UID:oral@exams.example
+DTSTART;TZID=CST-2:20270503T200000
+END
+
+# Every line is short and ends with CR LF, and the folded description reads back.
+LC_ALL=C awk 'length > 76 || !/\r$/ { exit 1 }' families.ics
+tr -d '\r' < families.ics | awk '{ printf "%s", sub(/^ /, "") ? $0 : "\n" $0 }' > unfolded
+grep -qxF "$(grep 'Bring a calculator' school.ics)" unfolded
+
+# The merged calendar merges to itself, here through a pipe and to standard output.
+cat families.ics | expect_exit 0 /dev/stdin --out /dev/stdout --report again.txt
+cmp families.ics stdout
+
+# A link doesn't hide that an output is an input.
+cp school.ics original
+ln -s school.ics link.ics
+expect_exit 2 school.ics --out link.ics --report conflicts.txt
+cmp school.ics original
+
+expect_exit 3 school.ics --out missing/families.ics --report conflicts.txt

@@ -1,0 +1,51 @@
+#!/bin/sh
+# Runs the built program on far more than a school has: 100,000 entries, 5,000 zones of one name,
+# 5,000 tied copies of one event and a line of 6 MB.
+set -e
+
+# A department's 10,000 series, each with four exceptions, all in revision $1.
+department() {
+  awk -v revision="$1" 'BEGIN {
+    print "BEGIN:VCALENDAR\nBEGIN:VTIMEZONE\nTZID:London"
+    print "BEGIN:STANDARD\nDTSTART:16010101T020000\nTZOFFSETFROM:+0100\nTZOFFSETTO:+0000"
+    print "RRULE:FREQ=YEARLY;BYDAY=-1SU;BYMONTH=10\nEND:STANDARD"
+    print "BEGIN:DAYLIGHT\nDTSTART:16010101T010000\nTZOFFSETFROM:+0000\nTZOFFSETTO:+0100"
+    print "RRULE:FREQ=YEARLY;BYDAY=-1SU;BYMONTH=3\nEND:DAYLIGHT\nEND:VTIMEZONE"
+    for (n = 0; n < 10000; n++) {
+      head = "BEGIN:VEVENT\nUID:lesson-" n "\nSEQUENCE:" revision
+      tail = "BEGIN:VALARM\nTRIGGER:-PT5M\nEND:VALARM\nEND:VEVENT"
+      print head "\nDTSTART;TZID=London:20270303T090000\nRRULE:FREQ=WEEKLY;COUNT=40\n" tail
+      for (day = 10; day <= 31; day += 7) {
+        print head "\nRECURRENCE-ID;TZID=London:202703" day "T090000\n" tail
+      }
+    }
+    print "END:VCALENDAR"
+  }'
+}
+
+department 1 > old.ics
+department 2 > new.ics
+awk 'BEGIN {
+  for (n = 0; n < 5000; n++) {
+    print "BEGIN:VCALENDAR\nBEGIN:VTIMEZONE\nTZID:CST\nBEGIN:STANDARD"
+    print "DTSTART:" 2000 + n "0101T000000\nTZOFFSETFROM:+0800\nTZOFFSETTO:+0800"
+    print "END:STANDARD\nEND:VTIMEZONE"
+    print "BEGIN:VEVENT\nUID:exam-" n "\nDTSTART;TZID=CST:20270301T090000\nEND:VEVENT"
+    print "BEGIN:VEVENT\nUID:tied\nLOCATION:Room " n "\nEND:VEVENT\nEND:VCALENDAR"
+  }
+  printf "BEGIN:VCALENDAR\nBEGIN:VEVENT\nUID:long\nDESCRIPTION:"
+  for (n = 0; n < 1000000; n++) printf "試験"
+  print "\nEND:VEVENT\nEND:VCALENDAR"
+}' > odd.ics
+
+start=$(date +%s)
+code=0
+"$PROGRAM" old.ics new.ics odd.ics --out all.ics --report report.txt || code=$?
+echo "the merge took $(( $(date +%s) - start )) s"
+
+[ "$code" = 1 ]
+[ "$(head -n 1 report.txt)" = "1 conflict to settle." ]
+[ "$(grep -c 'Not published' report.txt)" = 4999 ]
+[ "$(grep -c '^BEGIN:VEVENT' all.ics)" = 55002 ]
+[ "$(grep -c '^SEQUENCE:2' all.ics)" = 50000 ]
+[ "$(grep '^TZID:' all.ics | sort -u | wc -l)" -eq 5001 ]
