@@ -19,7 +19,10 @@ pub fn Report.new(merged: Merged) -> Report {
 
   ties = merged.chosen.filter_map(each => tie(each, merged.zones))
   strays = merged.chosen.filter_map(each => stray(each))
-  Report { conflicts: ties + strays + undefined_zones(merged), notes: notes(merged) }
+  Report {
+    conflicts: ties + strays + undefined_zones(merged) + implied_zones(merged),
+    notes: notes(merged),
+  }
 }
 
 pub fn Report.conflict_count(self) -> Int { @conflicts.size }
@@ -134,6 +137,23 @@ fn undefined_zones(merged: Merged) -> List<Conflict> {
     explanation: [
       "The name is published as it is, so families' apps may show the wrong hour.",
       "To settle it, have the calendar sent again with its time zone definitions.",
+    ],
+  })
+}
+
+// The merged calendar can't keep each source's default zone.
+fn implied_zones(merged: Merged) -> List<Conflict> {
+  var first_uses = Map<(Text, Text), Place>()
+  for each in merged.chosen {
+    name = each.entry.implied_zone() else continue
+    _ = first_uses.get_or_insert((each.entry.place.file, name), each.entry.place)
+  }
+
+  first_uses.map(((_, name), place) => Conflict {
+    headline: "The time at {place} has no zone of its own, and relies on its calendar's default, {name}.",
+    explanation: [
+      "That calendar's times are published without the default, so apps show them as local time.",
+      "To settle it, have the calendar sent again with a time zone on each event.",
     ],
   })
 }

@@ -113,3 +113,15 @@ test "an exception that can't be checked is never passed over in silence" {
 
     """
 }
+
+test "a time that relies on its calendar's default zone is reported" {
+  tokyo = "X-WR-TIMEZONE:Asia/Tokyo"
+  floating = event("a", ["DTSTART:20270301T090000"])
+  expect first_conflict([tokyo, floating])
+    == "1. The time at 1.ics:3 has no zone of its own, and relies on its calendar's default, Asia/Tokyo."
+  expect first_conflict([floating]) is none
+  expect first_conflict([tokyo, event("a", [each("DTSTART:20270301", "DTSTART:20270301T090000Z")])])
+    is none
+  expect report_on([calendar([floating]), calendar([tokyo, floating])])
+    .contains("only in 2.ics:3: X-WR-TIMEZONE:Asia/Tokyo")
+}

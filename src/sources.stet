@@ -16,6 +16,9 @@ pub data Entry {
   // Merging puts it in a standard form, while the body keeps it as it was written.
   replaces: Time?,
   body: Component,
+
+  // Its calendar's X-WR-TIMEZONE, in which some apps read the times that have no zone.
+  default_zone: Text? = none,
 }
 
 // A component of some other kind, which isn't merged.
@@ -40,12 +43,14 @@ fn Sources.add_calendar(edit self, file: Str, take calendar: Component) {
   }
 
   is_cancellation = is_cancel_notice(calendar)
+  default_zone = calendar.first("X-WR-TIMEZONE")?.unescaped()
   scope = @zones.define(calendar, file)
   for child in take calendar.children {
     place = Place { file, line: child.line }
     match child.name {
       "VEVENT" | "VTODO" | "VJOURNAL" => {
         var entry = read_entry(child, place, edit @zones, scope)
+        entry.default_zone = default_zone
         if is_cancellation { entry.cancel() }
         @entries.push(entry)
       }
@@ -98,6 +103,12 @@ pub fn Entry.is_cancelled(self) -> Bool {
   @body.first("STATUS") is some(status) and status.value.trim().equals_no_case_ascii("CANCELLED")
 }
 
+// Returns the default zone if the entry's start depends on it.
+pub fn Entry.implied_zone(self) -> Text? {
+  start = try @body.first("DTSTART")
+  if times.parse(start.value, start.zone)?.frame == :floating { @default_zone } else { none }
+}
+
 // What has to agree between two copies with the same revision number. The properties that matched
 // them up are left out, since those can be written in more than one way.
 pub fn Entry.content(self) -> List<Detail> {
@@ -106,5 +117,6 @@ pub fn Entry.content(self) -> List<Detail> {
     content.push(Detail { text: "RECURRENCE-ID;RANGE={range.upper_ascii()}" })
   }
 
+  if @implied_zone() is some(name) { content.push(Detail { text: "X-WR-TIMEZONE:{name}" }) }
   content
 }
