@@ -22,3 +22,41 @@
 4. No event moves to another hour because someone else's time zone has the same name.
 5. Folding a long line never splits a character or changes the text.
 6. A run that fails never leaves families half a calendar, and never overwrites an input.
+
+## Other rules
+Reading
+- Files must be UTF-8. A byte-order mark, LF endings, blank lines, folds inside a character and
+  several calendars in one file are accepted.
+- A file is refused, with its line, if it's empty, malformed, cut short, nested over 100 deep or in
+  vCalendar 1.0, or if one calendar gives a zone name two definitions.
+- A file is also refused if an event has no UID, or a repeated or unreadable UID, SEQUENCE or
+  RECURRENCE-ID. Nothing else in an event is validated or repaired.
+- METHOD:CANCEL gives its events STATUS:CANCELLED. Methods other than that, PUBLISH and REQUEST are
+  refused. Cancelled events are published, so that apps learn of them.
+- To-dos and journal entries are merged like events. Other components are left out, with a note.
+
+Matching
+- UIDs are case-sensitive. A missing SEQUENCE is 0.
+- The order of properties, parameters and alarms, the case of names, needless quotes and folding
+  don't make copies differ. Anything else does, even the same start written in another zone.
+- A newer series never removes an exception, even one that its file no longer has.
+- An exception is reported if its series is cancelled or excludes its date, unless it's cancelled too.
+- Rules that repeat within a day, BYWEEKNO, BYYEARDAY and EXRULE are published but not followed.
+  Exceptions that depend on one get a note that they weren't checked.
+- An exception with RANGE=THISANDFUTURE is matched by its first occurrence.
+
+Time zones
+- Two definitions are the same if their STANDARD and DAYLIGHT parts say the same, line for line.
+  Only zones that a published entry uses are written.
+- The definition that was read first keeps its name. But if a published entry uses that name with no
+  definition, the name stays undefined, and every definition of it is numbered.
+- A RECURRENCE-ID that names its series' zone takes the series' definition, unless only its own puts
+  it on a date of the series. The exception's other times keep their own definition.
+- A start with no zone, in a calendar with X-WR-TIMEZONE, is published as it is and reported.
+
+Writing
+- Events are in the order in which their UIDs were first read. The sources' own headers, such as
+  their names, aren't carried over. The same inputs always give the same bytes.
+- The report is saved first, so a failure can leave a new report beside the old calendar.
+- An output can't be an input or the other output. If two spellings name one file that doesn't exist
+  yet, that's only found once the report has been saved there.
