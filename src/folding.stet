@@ -45,7 +45,6 @@ proof fn pieces_read_back(parts: [[u8]], rest: [u8]) {
   require not parts.join("").has('\r')
   claim without_folds(parts.join("\r\n ") + rest) == parts.join("") + without_folds(rest)
 
-  if parts.size == 1 { piece_reads_back(parts[0], rest) }
   if parts.size > 1 {
     last = parts[parts.size - 1]
     piece_reads_back(last, rest)

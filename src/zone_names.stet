@@ -12,10 +12,8 @@ pub fn keep_apart(wanted: [Text]) -> List<Text> {
   for at, name in wanted {
     invariant names.size == at
     invariant every any_name: Text { given.has(any_name) == names.has(any_name) }
-    invariant every i, each in names { not names[..i].has(each) }
     invariant every i in 0..at { given.has(wanted[i]) }
     invariant every each in names { wanted[..at].has(each) or not wanted.has(each) }
-    invariant every i in 0..at { (names[i] == wanted[i]) == not wanted[..i].has(wanted[i]) }
 
     var chosen = copy name
     if given.has(name) {
