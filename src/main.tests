@@ -89,3 +89,16 @@ test "whatever fails, the calendar is the old one or the new one" with scenarios
 test "whatever fails, the report is the old one or the new one" with scenarios {
   with_tool(() => check_all_or_nothing("music.ics {outputs}", ignored_files: ["all.ics"]))
 }
+
+const school: [u8] = embed "../examples/school.ics"
+const exam_board: [u8] = embed "../examples/exam-board.ics"
+
+// These have every part of the format, so a thorough run damages each of them.
+test "the examples merge, with one conflict" with scenarios {
+  files: [(Str, [u8])] = [("school.ics", school), ("exam-board.ics", exam_board)]
+  scenarios.run(main, autostart: false, files: files, () => {
+    expect run_command("school.ics exam-board.ics {outputs}")
+      == CommandResult { exit_code: 1, stderr: "calmerge: 1 conflict to settle. See report.txt\n" }
+    expect read_file("all.ics")?.count("BEGIN:VEVENT") == 4
+  })
+}
