@@ -44,3 +44,25 @@ pub fn written_offset(seconds: Int) -> Text {
   minutes = seconds.abs() / 60
   "{if seconds < 0 { "-" } else { "+" }}{(minutes / 60 * 100 + minutes % 60).zero_pad(4)}"
 }
+
+// From the moment `at`, in UTC, a zone's clocks are `offset` seconds ahead.
+pub data Change { at: Int, offset: Int }
+
+// A zone as the list of all its changes, in order.
+pub data PlainClock { first_offset: Int, changes: List<Change> = [] }
+
+pub fn PlainClock.offset_at(self, moment: Int) -> Int {
+  @changes.last_where(change => change.at <= moment)?.offset else @first_offset
+}
+
+pub fn PlainClock.shows(self, moment: Int) -> Int { moment + @offset_at(moment) }
+
+// Returns the first moment at which the clocks show `local`. If they skip it, it's the moment at
+// which they would have shown it.
+pub fn PlainClock.moment_of(self, local: Int) -> Int {
+  moments = ([@first_offset] + @changes.map(change => change.offset)).map(offset => local - offset)
+  if moments.filter(moment => @shows(moment) == local).min() is some(first) { return first }
+
+  skip = @changes.first_where(change => @shows(change.at) > local) else panic("it was skipped")
+  local - @offset_at(skip.at - 1)
+}
