@@ -31,10 +31,7 @@ fn follow_series_zone(edit exception: Entry, series: Schedule, all_zones: Zones)
   }
 
   followed = Time { seconds: written.seconds, frame: :zoned(series_zone) }
-  if series.slot(written, all_zones) is :scheduled
-      and series.slot(followed, all_zones) is not :scheduled {
-    return
-  }
+  if series.has(written, all_zones) and not series.has(followed, all_zones) { return }
 
   exception.replaces = followed
   for edit each in exception.body.properties {

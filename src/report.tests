@@ -90,6 +90,13 @@ test "an exception is reported if the winning series has moved away from it" {
   expect first_conflict([exception]) == stray_because("none of the files has its series")
 }
 
+test "a time that's only midnight in UTC isn't taken for a day of an all-day series" {
+  days = event("a", ["DTSTART;VALUE=DATE:20270301", "RRULE:FREQ=DAILY"])
+  at_eight = event("a", ["RECURRENCE-ID;TZID=CST:20270308T080000"])
+  expect first_conflict([china, days, at_eight, event("a", ["RECURRENCE-ID:20270308"])])
+    == "1. There's a change to the 20270308T080000 occurrence of UID a, but its series has no occurrence at that time."
+}
+
 test "an exception to a dropped occurrence is reported, unless it's cancelled too" {
   excluding = series(["EXDATE:20270308T090000Z"])
   cancelled = series(["STATUS:CANCELLED"])

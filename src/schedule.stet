@@ -59,12 +59,17 @@ pub fn Schedule.occurrence(self, written: Time, all_zones: Zones) -> Time {
   all_zones.in_utc(written)
 }
 
-pub fn Schedule.slot(self, written: Time, all_zones: Zones) -> Slot {
-  wanted = @occurrence(written, all_zones)
+pub fn Schedule.has(self, written: Time, all_zones: Zones) -> Bool {
+  @slot(@occurrence(written, all_zones), all_zones) is :scheduled
+}
+
+// `wanted` is what `occurrence` returned. Putting that through it again could turn a time that's
+// only midnight in UTC into a whole day.
+pub fn Schedule.slot(self, wanted: Time, all_zones: Zones) -> Slot {
   local = @local_start(wanted, all_zones)
 
   // Some programs exclude a whole day from a series that has a time of day.
-  day = day_of(local else written.seconds)
+  day = day_of(local else wanted.seconds)
   if @excluded.has(wanted) or @excluded.has(Time { seconds: day * day_seconds, frame: :all_day }) {
     return :excluded
   }

@@ -5,7 +5,8 @@ fn slot_of(series: [Text], id: Str) -> Slot {
   entries: List<Text> = [event("a", series), event("a", ["RECURRENCE-ID{id}"])]
   input = sources_of([calendar(entries + [new_york, fixed_zone("Tokyo", "+0900")])])
   schedule = of(input.entries[0].body, input.zones) else panic("it has a start")
-  schedule.slot(input.entries[1].replaces else panic("it's an exception"), input.zones)
+  written = input.entries[1].replaces else panic("it's an exception")
+  schedule.slot(schedule.occurrence(written, input.zones), input.zones)
 }
 
 // Mondays at 9 in the evening, which in UTC is on Tuesday. The clocks change on 14 March.
