@@ -41,6 +41,8 @@ Matching
   don't make copies differ. Anything else does, even the same start written in another zone.
 - A newer series never removes an exception, even one that its file no longer has.
 - An exception is reported if its series is cancelled or excludes its date, unless it's cancelled too.
+- An EXDATE that's only a date excludes that whole day, on the series' own clock.
+- Midnight, in whatever zone it's written, names that day of an all-day series. No other time does.
 - Rules that repeat within a day, BYWEEKNO, BYYEARDAY and EXRULE are published but not followed.
   Exceptions that depend on one get a note that they weren't checked.
 - An exception with RANGE=THISANDFUTURE is matched by its first occurrence.

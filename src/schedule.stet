@@ -67,12 +67,7 @@ pub fn Schedule.has(self, written: Time, all_zones: Zones) -> Bool {
 // only midnight in UTC into a whole day.
 pub fn Schedule.slot(self, wanted: Time, all_zones: Zones) -> Slot {
   local = @local_start(wanted, all_zones)
-
-  // Some programs exclude a whole day from a series that has a time of day.
-  day = day_of(local else wanted.seconds)
-  if @excluded.has(wanted) or @excluded.has(Time { seconds: day * day_seconds, frame: :all_day }) {
-    return :excluded
-  }
+  if @excluded.has(wanted) or @excludes_day_of(wanted, local, all_zones) { return :excluded }
 
   if @listed.has(wanted) or (local is some(seconds) and @repeats_at(seconds, wanted)) {
     return if @may_have_fewer { :unknown_rule } else { :scheduled }
@@ -84,6 +79,31 @@ pub fn Schedule.slot(self, wanted: Time, all_zones: Zones) -> Slot {
   }
 
   if @may_have_more { :unknown_rule } else { :absent }
+}
+
+// Some programs exclude a whole day from a series that has a time of day. That's a day on the
+// series' own clock, whichever day it is in UTC.
+fn Schedule.excludes_day_of(self, wanted: Time, local: Int?, all_zones: Zones) -> Bool {
+  if local is some(seconds) { return @excludes_day(day_of(seconds)) }
+  if wanted.frame is not :utc { return @excludes_day(day_of(wanted.seconds)) }
+
+  for day in day_of(wanted.seconds) - 1..=day_of(wanted.seconds) + 1 {
+    if @excludes_day(day)
+        and @day_start(day, all_zones) <= wanted.seconds < @day_start(day + 1, all_zones) {
+      return true
+    }
+  }
+
+  false
+}
+
+fn Schedule.excludes_day(self, day: Int) -> Bool {
+  @excluded.has(Time { seconds: day * day_seconds, frame: :all_day })
+}
+
+// A clock that can't be followed is taken for UTC.
+fn Schedule.day_start(self, day: Int, all_zones: Zones) -> Int {
+  all_zones.in_utc(Time { seconds: day * day_seconds, frame: @start.frame }).seconds
 }
 
 // Returns `wanted` on the series' own clock, if that's at the series' time of day. No clock is a

@@ -41,6 +41,14 @@ test "dates can be added and excluded" {
   expect slot_of(evenings + [exclusion], ":20270316T010000Z") == :scheduled
 }
 
+test "a whole day is excluded by the series' own clock, even for an added date" {
+  late = evenings + ["RDATE;TZID=America/New_York:20270310T230000"]
+  id = each(";TZID=America/New_York:20270310T230000", ":20270311T040000Z")
+  expect slot_of(late + ["EXDATE;VALUE=DATE:20270310"], id) == :excluded
+  expect slot_of(late + ["EXDATE;VALUE=DATE:20270311"], id) == :scheduled
+  expect slot_of(late + ["EXDATE;VALUE=DATE:20270310"], ":20270310") == :excluded
+}
+
 test "a day of an all-day series may be named by its midnight" {
   days: List<Text> = ["DTSTART;VALUE=DATE:20270301", "RRULE:FREQ=DAILY;UNTIL=20270302T150000Z"]
   expect slot_of(days, each(":20270303", ";TZID=Tokyo:20270303T000000")) == :scheduled
