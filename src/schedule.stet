@@ -87,6 +87,9 @@ fn Schedule.excludes_day_of(self, wanted: Time, local: Int?, all_zones: Zones) -
   if local is some(seconds) { return @excludes_day(day_of(seconds)) }
   if wanted.frame is not :utc { return @excludes_day(day_of(wanted.seconds)) }
 
+  // An all-day series has no clock that could put a moment on one of its days.
+  if @start.frame is :all_day { return false }
+
   for day in day_of(wanted.seconds) - 1..=day_of(wanted.seconds) + 1 {
     if @excludes_day(day)
         and @day_start(day, all_zones) <= wanted.seconds < @day_start(day + 1, all_zones) {

@@ -53,6 +53,10 @@ test "a day of an all-day series may be named by its midnight" {
   days: List<Text> = ["DTSTART;VALUE=DATE:20270301", "RRULE:FREQ=DAILY;UNTIL=20270302T150000Z"]
   expect slot_of(days, each(":20270303", ";TZID=Tokyo:20270303T000000")) == :scheduled
   expect slot_of(days, each(":20270304", ":20270302T090000Z")) == :absent
+
+  // This is on 2 March in UTC, but it isn't that day's occurrence.
+  evening = ";TZID=America/New_York:20270301T200000"
+  expect slot_of(days + ["EXDATE;VALUE=DATE:20270302"], evening) == :absent
 }
 
 test "an occurrence in a skipped hour is found" {
