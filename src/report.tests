@@ -1,3 +1,5 @@
+import random
+import ./plain_merge { conflicts_in, draw_school }
 import ./samples { block, calendar, event, fixed_zone, sources_of }
 
 fn report_on(files: [Text]) -> Text { Report(merge.merge(sources_of(files))).text() }
@@ -131,4 +133,23 @@ test "a time that relies on its calendar's default zone is reported" {
     is none
   expect report_on([calendar([floating]), calendar([tokyo, floating])])
     .contains("only in 2.ics:3: X-WR-TIMEZONE:Asia/Tokyo")
+}
+
+test "series in zones with summer time are published and reported as a plain model says" (
+  seed: u64,
+) {
+  var rng = random.new(seed)
+  for _ in 0..10 {
+    school = draw_school(edit rng)
+    merged = merge.merge(sources_of(school.files))
+    expect merged.calendar(none).replace("\r", "") == school.calendar()
+    report = Report(merged).text()
+    expect conflicts_in(report) == school.conflicts()
+
+    // The office is shown a difference for every rival.
+    lines = report.lines()
+    for at, line in lines {
+      if line.contains("Not published") { expect lines[at + 1].starts_with("     only in ") }
+    }
+  }
 }

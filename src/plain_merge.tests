@@ -1,0 +1,389 @@
+// Makes up a school's files, with repeating series, summer time and zone names that clash, and
+// works out from NOTES.md what has to be published and reported. It calls none of the program.
+
+import random
+import ./plain_days { Change, PlainClock, days_of, written_time }
+import ./samples { block, calendar, event, fixed_zone, merged_calendar, new_york }
+
+const days = days_of(2027, 2027)
+const day_seconds = 86_400
+
+// Every series starts on 12 March 2027, two days before the clocks change.
+const first_midnight = days.filter(day => day.month == 3)[11].number * day_seconds
+
+// On 14 March, New York skips from 2:00 to 3:00, and Fiji here goes back from 3:00 to 2:00.
+type Region = china | new_york | fiji | tokyo
+
+fn Region.clock(self) -> PlainClock {
+  sunday = first_midnight + 2 * day_seconds
+  (before, after, hour) = match self {
+    :china => (8, 8, 0)
+    :new_york => (-5, -4, 2)
+    :fiji => (13, 12, 3)
+    :tokyo => (9, 9, 0)
+  }
+
+  change = Change { at: sunday + (hour - before) * 3600, offset: after * 3600 }
+  PlainClock { first_offset: before * 3600, changes: [change] }
+}
+
+const fiji_parts: List<Text> = [
+  block("STANDARD", ["DTSTART:20270314T030000", "TZOFFSETFROM:+1300", "TZOFFSETTO:+1200"]),
+  block("DAYLIGHT", ["DTSTART:20261108T020000", "TZOFFSETFROM:+1200", "TZOFFSETTO:+1300"]),
+]
+
+data Zone { name: Text, region: Region }
+
+fn Region.definition(self, name: Str) -> Text {
+  match self {
+    :china => fixed_zone(name, "+0800")
+    :new_york => new_york.replace("America/New_York", name)
+    :fiji => block("VTIMEZONE", ["TZID:{name}"] + fiji_parts)
+    :tokyo => fixed_zone(name, "+0900")
+  }
+}
+
+// Every file defines this zone too, in the same way.
+const tokyo = Zone { name: "Tokyo", region: :tokyo }
+
+// A time as a file has it.
+type Written = date(Int) | utc(Int) | local(Int, Zone)
+
+// The published name of each zone. One that isn't listed has its own.
+type Names = Map<Zone, Text>
+
+fn Written.line(self, property: Str, names: Names) -> Text {
+  match self {
+    :date(midnight) => "{property};VALUE=DATE:{written_time(days, midnight)[..8]}"
+    :utc(moment) => "{property}:{written_time(days, moment)}Z"
+    :local(seconds, zone) => {
+      "{property};TZID={names.get(zone) else zone.name}:{written_time(days, seconds)}"
+    }
+  }
+}
+
+// An occurrence is a whole day or a moment.
+data Occurrence { seconds: Int, is_day: Bool = false }
+
+fn Written.occurrence(self) -> Occurrence {
+  match self {
+    :date(midnight) => Occurrence { seconds: midnight, is_day: true }
+    :utc(moment) => Occurrence { seconds: moment }
+    :local(seconds, zone) => Occurrence { seconds: zone.region.clock().moment_of(seconds) }
+  }
+}
+
+// The days after the first that a rule gives, as far as any exception goes.
+table Repeat | rule: Str                       | later_days: [Int] {
+  daily      | "RRULE:FREQ=DAILY"              | [1, 2, 3, 4, 5, 6]
+  alternate  | "RRULE:FREQ=DAILY;INTERVAL=2"   | [2, 4, 6]
+  thrice     | "RRULE:FREQ=DAILY;COUNT=3"      | [1, 2]
+  mondays    | "RRULE:FREQ=WEEKLY;BYDAY=FR,MO" | [3]
+}
+
+// One copy of a series or an exception. `stamp` is a DTSTAMP that only this copy has.
+data Copied {
+  place: Text = "",
+  stamp: Int,
+  uid: Int,
+  revision: Int,
+  is_cancelled: Bool,
+  has_alarm: Bool,
+  start: Written,
+  repeat: Repeat? = none,
+  added: Written? = none,
+  excluded: Written? = none,
+  replaces: Written? = none,
+}
+
+fn Copied.times(self) -> List<(Text, Written)> {
+  all: [(Str, Written?)] = [
+    ("DTSTART", @start),
+    ("RDATE", @added),
+    ("EXDATE", @excluded),
+    ("RECURRENCE-ID", @replaces),
+  ]
+
+  all.filter_map(((name, time)) => (copy name, copy try time))
+}
+
+fn Copied.text(self, names: Names) -> Text {
+  var lines: List<Text> = ["DTSTAMP:{@stamp}", "SEQUENCE:{@revision}"]
+  for (name, time) in @times() { lines.push(time.line(name, names)) }
+  if @repeat is some(repeat) { lines.push(repeat.rule) }
+  if @is_cancelled { lines.push("STATUS:CANCELLED") }
+  if @has_alarm { lines.push(block("VALARM", ["TRIGGER:-P1D"])) }
+  event("{@uid}", lines)
+}
+
+fn Copied.says_the_same_as(self, other: Copied) -> Bool {
+  Copied { ..self, place: other.place, stamp: other.stamp, replaces: other.replaces } == other
+}
+
+fn Copied.is_all_day(self) -> Bool { @start is :date(_) }
+
+fn Copied.clock(self) -> PlainClock {
+  if @start is :local(_, zone) { zone.region.clock() } else { PlainClock { first_offset: 0 } }
+}
+
+// What a time stands for in this series.
+fn Copied.occurrence(self, time: Written) -> Occurrence {
+  if time is :utc(seconds) | :local(seconds, _) and @is_all_day() and seconds % day_seconds == 0 {
+    return Occurrence { seconds, is_day: true }
+  }
+
+  time.occurrence()
+}
+
+fn Copied.excludes(self, occurrence: Occurrence) -> Bool {
+  excluded = @occurrence(@excluded else return false)
+  if excluded == occurrence { return true }
+  if @is_all_day() { return false }
+
+  local = if occurrence.is_day { occurrence.seconds } else { @clock().shows(occurrence.seconds) }
+  excluded == Occurrence { seconds: local - local % day_seconds, is_day: true }
+}
+
+fn Copied.has(self, occurrence: Occurrence) -> Bool {
+  var times: List<Written> = [@start, @added else @start]
+  for day in @repeat?.later_days else [] {
+    times.push(match @start {
+      :date(midnight) => :date(midnight + day * day_seconds)
+      :utc(moment) => :utc(moment + day * day_seconds)
+      :local(seconds, zone) => :local(seconds + day * day_seconds, zone)
+    })
+  }
+
+  times.any(time => @occurrence(time) == occurrence) and not @excludes(occurrence)
+}
+
+// A RECURRENCE-ID that names its series' zone takes the series' definition, unless only its own
+// puts it on a date of the series.
+fn Copied.reading_of(self, id: Written) -> Written {
+  (:local(seconds, own), :local(_, zone)) = (id, @start) else return id
+  followed = Written.local(seconds, zone)
+  only_own_fits = @has(id.occurrence()) and not @has(followed.occurrence())
+  if own.name == zone.name and not only_own_fits { followed } else { id }
+}
+
+fn winner_of(copies: [Copied]) -> Copied? {
+  copies.first_where(one => copies.all(other => other.revision <= one.revision))
+}
+
+// Drawing the files. Each choice has so few answers that copies often meet.
+
+fn one_of<T: Copy>(edit rng: random.Rng, items: [T]) -> T { items[rng.below(items.size)] }
+
+// Writes a moment in UTC, in Tokyo's time or in the file's own zone.
+fn draw_notation(edit rng: random.Rng, moment: Int, own: Zone) -> Written {
+  zone = one_of<Zone?>(edit rng, [own, own, tokyo, none]) else return :utc(moment)
+  :local(zone.region.clock().shows(moment), zone)
+}
+
+// Returns a time that's meant for one of the first five days of a series, and may miss.
+fn draw_time(edit rng: random.Rng, series: Written, own: Zone) -> Written {
+  later = rng.below(5) * day_seconds
+  if rng.chance(if series is :date(_) { 0.4 } else { 0.1 }) { return :date(first_midnight + later) }
+
+  miss = one_of(edit rng, [0, 0, 0, 0, 3600])
+  match series {
+    :local(seconds, _) | :date(seconds) if rng.chance(0.4) => :local(seconds + later + miss, own)
+    :local(seconds, zone) => {
+      draw_notation(edit rng, zone.region.clock().moment_of(seconds + later) + miss, own)
+    }
+    :date(moment) | :utc(moment) => draw_notation(edit rng, moment + later + miss, own)
+  }
+}
+
+fn draw_copy(edit rng: random.Rng, stamp: Int, start: Written) -> Copied {
+  Copied {
+    stamp,
+    uid: one_of(edit rng, [0, 0, 0, 1]),
+    revision: one_of(edit rng, [0, 9, 10]),
+    is_cancelled: rng.chance(0.1),
+    has_alarm: rng.chance(0.2),
+    start,
+  }
+}
+
+fn draw_series(edit rng: random.Rng, stamp: Int, own: Zone) -> Copied {
+  // 2:30 is skipped or repeated on 14 March, and 22:00 in New York is on another day in UTC.
+  seconds = first_midnight + one_of(edit rng, [0, 150, 150, 540, 1320, 1320]) * 60
+  in_zone = Written.local(seconds, own)
+  start = one_of(edit rng, [in_zone, in_zone, in_zone, :utc(seconds), :date(first_midnight)])
+  var series = draw_copy(edit rng, stamp, start)
+  if rng.chance(0.9) { series.repeat = one_of(edit rng, Repeat.all) }
+  if rng.chance(0.4) { series.added = draw_time(edit rng, start, own) }
+  if rng.chance(0.3) { series.excluded = draw_time(edit rng, start, own) }
+  if rng.chance(0.3) {
+    series.excluded = :date(first_midnight + rng.below(5) * day_seconds)
+  }
+
+  series
+}
+
+pub type School {
+  pub readonly files: List<Text> = [],
+  zones: List<Zone> = [],
+  copies: List<Copied> = [],
+}
+
+// The files are meant to be called 1.ics, 2.ics and so on.
+pub fn draw_school(edit rng: random.Rng) -> School {
+  zones = List.filled_by(1 + rng.below(4), _ => Zone {
+    name: one_of<Text>(edit rng, ["CST", "CST", "CST", "CST-2"]),
+    region: one_of(edit rng, [Region.china, :new_york, :new_york, :fiji]),
+  })
+
+  var by_file = List<List<Copied>>(), stamp = 0
+  for zone in zones {
+    by_file.push(List.filled_by(rng.below(3), at => draw_series(edit rng, stamp + at, zone)))
+    stamp += 2
+  }
+
+  all_series = by_file.flat_map(copies => copy copies)
+  var school = School {}
+  for at, zone in zones {
+    var copies = copy by_file[at]
+    for _ in 0..rng.below(6) {
+      start = draw_notation(edit rng, first_midnight, zone)
+      var exception = draw_copy(edit rng, stamp, start)
+      series = winner_of(all_series.filter(each => each.uid == exception.uid))
+      exception.replaces = draw_time(edit rng, series?.start else start, zone)
+      copies.push(exception)
+      stamp += 1
+    }
+
+    rng.shuffle(edit copies)
+    school.add_file(zone, copies)
+  }
+
+  school
+}
+
+fn School.add_file(edit self, zone: Zone, copies: [Copied]) {
+  var parts = List<Text>()
+  for each in [zone, tokyo] {
+    parts.push(each.region.definition(each.name))
+    @zones.push_unique(each)
+  }
+
+  for each in copies {
+    line = parts.join("").count("\n") + 2
+    @copies.push(Copied { ..each, place: "{@files.size + 1}.ics:{line}" })
+    parts.push(each.text(Names()))
+  }
+
+  @files.push(calendar(parts))
+}
+
+// What has to come of them.
+
+data Outcome { winner: Copied, rivals: List<Copied>, problem: Text? = none }
+
+fn outcome_of(copies: [Copied]) -> Outcome? {
+  winner = try winner_of(copies)
+  rivals =
+    copies.filter(each => each.revision == winner.revision and not each.says_the_same_as(winner))
+  Outcome { winner, rivals }
+}
+
+fn problem_with(exception: Copied, occurrence: Occurrence, published: Copied?) -> Text? {
+  series = published else return "none of the files has its series"
+  if series.is_cancelled or series.excludes(occurrence) {
+    if exception.is_cancelled { return none }
+    return if series.is_cancelled {
+      "its series is cancelled"
+    } else {
+      "its series excludes that date"
+    }
+  }
+
+  if series.has(occurrence) { none } else { "its series has no occurrence at that time" }
+}
+
+fn School.outcomes(self) -> List<Outcome> {
+  var outcomes = List<Outcome>()
+  for uid in Set.of(@copies.map(each => each.uid)) {
+    copies = @copies.filter(each => each.uid == uid)
+    head = outcome_of(copies.filter(each => each.replaces is none))
+    if head is some(outcome) { outcomes.push(outcome) }
+
+    series = head?.winner
+    var by_occurrence = Map<Occurrence, List<Copied>>()
+    for each in copies {
+      written = each.replaces else continue
+      id = series?.reading_of(written) else written
+      occurrence = series?.occurrence(id) else id.occurrence()
+      by_occurrence.get_or_insert(occurrence, []).push(Copied { ..each, replaces: id })
+    }
+
+    for occurrence in by_occurrence.keys().sorted_by(each => each.seconds) {
+      outcome = outcome_of(by_occurrence[occurrence]) else panic("it has a copy")
+      outcomes.push(Outcome {
+        ..outcome,
+        problem: problem_with(outcome.winner, occurrence, series),
+      })
+    }
+  }
+
+  outcomes
+}
+
+// The merged calendar, with plain line endings.
+pub fn School.calendar(self) -> Text {
+  published = @outcomes().map(each => copy each.winner)
+  times = published.flat_map(each => each.times())
+  used = @zones.filter(zone => times.any(((_, time)) => time is :local(_, own) and own == zone))
+  var names = Names(), parts = List<Text>()
+  for zone in used {
+    var name = copy zone.name, number = 2
+    while names.values().has(name) or (name != zone.name and used.any(each => each.name == name)) {
+      name = "{zone.name}-{number}"
+      number += 1
+    }
+
+    names[zone] = name
+    parts.push(zone.region.definition(name))
+  }
+
+  merged_calendar(parts + published.map(each => each.text(names)))
+}
+
+fn Copied.described(self) -> Text {
+  id = @replaces else return "UID {@uid}"
+  "the {id.line("", Names()).cut(':').1 else ""} occurrence of UID {@uid}"
+}
+
+// The report's conflicts, each as its headline and the copies that it names.
+pub fn School.conflicts(self) -> List<List<Text>> {
+  var ties = List<List<Text>>(), strays = List<List<Text>>()
+  for Outcome { winner, rivals, problem } in @outcomes() {
+    published = "Published: {winner.place}"
+    if not rivals.is_empty() {
+      tie = "differ, but have the same revision number, {winner.revision}."
+      unpublished = rivals.map(rival => "Not published: {rival.place}")
+      ties.push(["Copies of {winner.described()} {tie}", published] + unpublished)
+    }
+
+    if problem is some(reason) {
+      strays.push(["There's a change to {winner.described()}, but {reason}.", published])
+    }
+  }
+
+  ties + strays
+}
+
+// Reads a report into that form.
+pub fn conflicts_in(report: Str) -> List<List<Text>> {
+  var conflicts = List<List<Text>>()
+  for line in report.lines() {
+    if line.strip_prefix("{conflicts.size + 1}. ") is some(headline) {
+      conflicts.push([headline])
+    } else if line.starts_with("   Published: ") or line.starts_with("   Not published: ") {
+      conflicts[conflicts.size - 1].push(line.trim())
+    }
+  }
+
+  conflicts
+}
