@@ -1,5 +1,7 @@
 // These tests run the real main on a simulated machine.
+import random
 import server/scenarios { CommandResult, check_all_or_nothing, read_file, run_command, write_file }
+import ./plain_merge { conflicts_in, draw_school }
 import ./samples { calendar, event, merged_calendar }
 
 const in_hall = event("concert", ["SEQUENCE:1", "LOCATION:Hall"])
@@ -100,5 +102,18 @@ test "the examples merge, with one conflict" with scenarios {
     expect run_command("school.ics exam-board.ics {outputs}")
       == CommandResult { exit_code: 1, stderr: "calmerge: 1 conflict to settle. See report.txt\n" }
     expect read_file("all.ics")?.count("BEGIN:VEVENT") == 4
+  })
+}
+
+test "both files and the exit code are what a plain model says" (seed: u64) with scenarios {
+  var rng = random.new(seed)
+  drawn = draw_school(edit rng)
+  names = List.filled_by(drawn.files.size, at => "{at + 1}.ics")
+  with_tool(() => {
+    for at, name in names { write_file(name, drawn.files[at]) }
+    exit_code = run_command("{names.join(" ")} {outputs}").exit_code
+    expect exit_code == if drawn.conflicts().is_empty() { 0 } else { 1 }
+    expect read_file("all.ics") == drawn.calendar().replace("\n", "\r\n")
+    expect conflicts_in(read_file("report.txt") else "") == drawn.conflicts()
   })
 }

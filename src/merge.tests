@@ -1,3 +1,6 @@
+import random
+import ./plain_merge { draw_school }
+import ./report { Report }
 import ./samples { block, calendar, event, fixed_zone, merged_calendar, new_york, sources_of }
 
 fn published(files: [Text]) -> Text { merge(sources_of(files)).calendar(none).replace("\r", "") }
@@ -100,6 +103,14 @@ test "an exception keeps its own zone if only that puts it on a date of the seri
     ])
 }
 
+test "an exception follows its series' zone if both put it on a date of the series" {
+  twice = event("a", ["DTSTART;TZID=CST:20270301T090000", "RDATE:20270301T150000Z"])
+  change = event("a", ["RECURRENCE-ID;TZID=CST:20270301T090000"])
+  china = fixed_zone("CST", "+0800")
+  expect published([calendar([china, twice]), calendar([fixed_zone("CST", "-0600"), change])])
+    == merged_calendar([china, twice, change])
+}
+
 // Generated calendars have so few choices that their identifiers, numbers and zone names clash.
 type Choice = Int where 0 <= it <= 2
 
@@ -164,13 +175,17 @@ test "the calendar and the rivals are what the spec's words say" (files: List<Dr
     copy (try rival.body.first("DTSTAMP")).value
   }))
 
-  for one in copies {
+  report = Report(merged).text()
+  places = sources_of(texts).entries.map(entry => copy entry.place)
+  for at, one in copies {
     same =
       copies.filter(other => (other.draft.uid, other.draft.day) == (one.draft.uid, one.draft.day))
     winner = same.filter(a => same.all(b => b.draft.revision <= a.draft.revision))[0]
     differs = (one.draft.has_alarm, one.zone_name[..], one.offset[..])
       != (winner.draft.has_alarm, winner.zone_name[..], winner.offset[..])
     expect rivals.has(one.stamp) == (one.draft.revision == winner.draft.revision and differs)
+    expect report.count("Not published: {places[at]}\n")
+      == if rivals.has(one.stamp) { 1 } else { 0 }
     expect output.count("DTSTAMP:{one.stamp}\n") == if one == winner { 1 } else { 0 }
     if one != winner { continue }
 
@@ -188,5 +203,26 @@ test "the calendar and the rivals are what the spec's words say" (files: List<Dr
 
 test "merging the merged calendar changes nothing" (files: List<DraftFile>) {
   once = published(write_drafts(files).0)
+  expect published([once, once]) == once and rival_count([once, once]) == 0
+}
+
+// Returns the moment at which each copy starts, by its DTSTAMP.
+fn starts(files: [Text]) -> Map<Text, Time> {
+  input = sources_of(files)
+  Map.of(input.entries, entry => {
+    (some(stamp), some(start)) =
+      (entry.body.first("DTSTAMP"), entry.body.first("DTSTART")) else panic("a drawn copy has both")
+
+    written = times.parse(start.value, start.zone) else panic("it's a time")
+    (copy stamp.value, input.zones.in_utc(written))
+  })
+}
+
+test "no event moves to another hour, and none changes in a second merge" (seed: u64) {
+  var rng = random.new(seed)
+  files = draw_school(edit rng).files
+  once = published(files)
+  sent = starts(files)
+  for stamp, start in starts([once]) { expect start == sent[stamp] }
   expect published([once, once]) == once and rival_count([once, once]) == 0
 }
