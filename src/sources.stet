@@ -46,17 +46,29 @@ fn Sources.add_calendar(edit self, file: Str, take calendar: Component) {
   default_zone = calendar.first("X-WR-TIMEZONE")?.unescaped()
   scope = @zones.define(calendar, file)
   for child in take calendar.children {
+    check_no_entry_inside(child)
     place = Place { file, line: child.line }
-    match child.name {
-      "VEVENT" | "VTODO" | "VJOURNAL" => {
-        var entry = read_entry(child, place, edit @zones, scope)
-        entry.default_zone = default_zone
-        if is_cancellation { entry.cancel() }
-        @entries.push(entry)
-      }
-      "VTIMEZONE" => {}
-      else => @skipped.push(Skipped { place, name: child.name })
+    if is_entry(child) {
+      var entry = read_entry(child, place, edit @zones, scope)
+      entry.default_zone = default_zone
+      if is_cancellation { entry.cancel() }
+      @entries.push(entry)
+    } else if child.name != "VTIMEZONE" {
+      @skipped.push(Skipped { place, name: child.name })
     }
+  }
+}
+
+fn is_entry(part: Component) -> Bool { part.name is "VEVENT" | "VTODO" | "VJOURNAL" }
+
+// Such an entry would be left out with its parent, or published without being matched.
+fn check_no_entry_inside(parent: Component) {
+  for child in parent.children {
+    if is_entry(child) {
+      fail child.invalid("is nested in the {parent.name} on line {parent.line}")
+    }
+
+    check_no_entry_inside(child)
   }
 }
 

@@ -43,6 +43,13 @@ test "an event is refused if it can't be matched or ranked" {
     == "2: this VEVENT has a SEQUENCE that isn't a revision number: {number}"
 }
 
+test "an event that's nested too deep to be merged is refused, and not lost" {
+  parent = each("VCALENDAR", "VEVENT", "VTIMEZONE", "X-FOLDER")
+  nested = block(parent, ["UID:b", "TZID:CST", event("a", [])])
+  expect refusal(calendar([nested])) == "5: this VEVENT is nested in the {parent} on line 2"
+  expect refusal(calendar([block("X-FOLDER", [nested])])).contains("this VEVENT is nested in")
+}
+
 test "a file is refused if it isn't a calendar" {
   expect refusal("\n") == "1: the file is empty"
   expect refusal(event("a", [])) == "1: this VEVENT isn't inside a VCALENDAR"
