@@ -64,17 +64,8 @@ fn merge_series(copies: [Entry], all_zones: Zones) -> List<Chosen> {
 
 // Chooses one copy of each occurrence.
 fn newest(copies: [Entry]) -> List<Chosen> {
-  // Nothing is made up, lost, set back to an older revision or published twice.
-  claim every chosen in result { copies.any(entry => identical(entry, chosen.entry)) }
-  claim every entry in copies {
-    any chosen in result {
-      chosen.entry.replaces == entry.replaces and chosen.entry.revision >= entry.revision
-    }
-  }
-
-  claim every i in 0..result.size {
-    every j in 0..i { result[i].entry.replaces != result[j].entry.replaces }
-  }
+  claim is_choice_of(result, copies)
+  claim every chosen in result { chosen.doubt is none }
 
   candidates = copies.map(entry => Candidate<Time?, List<Detail>> {
     key: entry.replaces,
@@ -86,6 +77,37 @@ fn newest(copies: [Entry]) -> List<Chosen> {
     entry: copies[decision.winner],
     rivals: decision.rivals.map(at => copy copies[at]),
   })
+}
+
+// Nothing is made up, lost, set back to an older revision or published twice, and the rivals are
+// exactly the copies that tie with a published one and say something else.
+spec fn is_choice_of(published: [Chosen], copies: [Entry]) -> Bool {
+  (every chosen in published { is_drawn_from(chosen, copies) })
+    and (every entry in copies {
+      any chosen in published { stands_for(chosen, entry) }
+    })
+    and every i in 0..published.size {
+      every j in 0..i { published[i].entry.replaces != published[j].entry.replaces }
+    }
+}
+
+spec fn is_drawn_from(chosen: Chosen, copies: [Entry]) -> Bool {
+  copies.has(chosen.entry)
+    and every rival in chosen.rivals { copies.has(rival) and is_rival(rival, chosen.entry) }
+}
+
+spec fn stands_for(chosen: Chosen, entry: Entry) -> Bool {
+  chosen.entry.replaces == entry.replaces
+    and chosen.entry.revision >= entry.revision
+    and (not is_rival(entry, chosen.entry) or chosen.rivals.has(entry))
+}
+
+spec fn is_rival(entry: Entry, winner: Entry) -> Bool {
+  entry.replaces == winner.replaces
+    and entry.revision == winner.revision
+    and entry.content() returns _
+    and winner.content() returns _
+    and entry.content() != winner.content()
 }
 
 // Returns the calendar file for families. `title` is the name that their apps show for it.
