@@ -10,14 +10,41 @@ pub fn replaced_time(exception: Entry) -> Time {
 }
 
 // Makes `replaces` equal for all the copies of one occurrence, in whatever zone each was written.
-pub fn align(edit exception: Entry, dates: Schedule?, all_zones: Zones) {
-  series = dates else {
-    exception.replaces = all_zones.in_utc(replaced_time(exception))
-    return
+// Returns none for a copy of the series itself.
+pub fn aligned(entry: Entry, dates: Schedule?, all_zones: Zones) -> Entry? {
+  claim (result is none) == (entry.replaces is none)
+  claim if result is some(changed) {
+    is_same_copy(changed, entry) and may_mean(entry.replaces, changed.replaces)
   }
 
+  written = try entry.replaces
+  series = dates else return Entry { ..entry, replaces: all_zones.in_utc(written) }
+  var exception = entry
   follow_series_zone(edit exception, series, all_zones)
   exception.replaces = series.occurrence(replaced_time(exception), all_zones)
+  exception
+}
+
+// A series stays a series, and only a time that's written in a zone is ever shifted.
+pub spec fn may_mean(written: Time?, matched: Time?) -> Bool {
+  (some(before), some(after)) = (written, matched) else return written == matched
+  before.frame is :zoned(_) or after.seconds == before.seconds
+}
+
+// It's the same in every line and alarm, apart from how its RECURRENCE-ID is read.
+pub spec fn is_same_copy(entry: Entry, sent: Entry) -> Bool {
+  (entry.place, entry.uid, entry.revision) == (sent.place, sent.uid, sent.revision)
+    and entry.default_zone == sent.default_zone
+    and (entry.replaces is none) == (sent.replaces is none)
+    and entry.body.name == sent.body.name
+    and entry.body.children == sent.body.children
+    and entry.body.properties.size == sent.body.properties.size
+    and every at, each in entry.body.properties {
+      original = sent.body.properties[at]
+      (each.name, each.parameters, each.value)
+          == (original.name, original.parameters, original.value)
+        and (each.zone == original.zone or each.name == "RECURRENCE-ID")
+    }
 }
 
 // A RECURRENCE-ID points into the series. So if it names the series' zone, it means the series'
@@ -43,7 +70,14 @@ fn follow_series_zone(edit exception: Entry, series: Schedule, all_zones: Zones)
 // only word that families get of a changed exam.
 pub type Doubt = no_series | series_cancelled | excluded | absent | unknown_zone | unknown_rule
 
-pub fn doubt(exception: Entry, series: Entry, dates: Schedule?, all_zones: Zones) -> Doubt? {
+pub fn doubt(
+  exception: Entry,
+  published: read Entry?,
+  dates: Schedule?,
+  all_zones: Zones,
+) -> Doubt? {
+  series = published else return :no_series
+
   // A cancelled exception agrees with a series that has dropped that occurrence.
   if series.is_cancelled() {
     return if exception.is_cancelled() { none } else { :series_cancelled }

@@ -1,11 +1,13 @@
 // Merges the sources into one calendar.
 
+part merge_rules
+
 import ./component { Component }
 import ./details { Detail }
 import ./exceptions { Doubt }
 import ./property { Property, ZoneId }
 import ./revisions { Candidate }
-import ./schedule
+import ./schedule { Schedule }
 import ./sources { Entry, Skipped, Sources }
 import ./times { Time }
 import ./zones { Names, Zones }
@@ -16,50 +18,111 @@ pub data Chosen { entry: Entry, rivals: List<Entry>, doubt: Doubt? = none }
 pub data Merged { chosen: List<Chosen>, skipped: List<Skipped>, zones: Zones, names: Names }
 
 pub fn merge(take input: Sources) -> Merged {
-  var chosen = List<Chosen>(), used = Set<ZoneId>()
-  for _, copies in input.entries.group_by(entry => (copy entry.body.name, copy entry.uid)) {
-    chosen.append(merge_series(copies, input.zones))
-  }
+  spec sent = old input
+  claim is_merge_of_all(result.chosen, sent.entries, sent.zones)
+  claim is_as_sent(result.chosen, sent.entries) and loses_nothing(result.chosen, sent.entries)
+  claim is_grouped(result.chosen)
+  claim identical(result.zones, sent.zones) and result.skipped == sent.skipped
 
+  chosen = merge_entries(input.entries, input.zones)
+  var used = Set<ZoneId>()
   for each in chosen { used.add_all(zones.used_by(each.entry.body)) }
   names = input.zones.published_names(used)
   Merged { chosen, skipped: input.skipped, zones: input.zones, names }
 }
 
+// The kind of component, and its UID.
+type Id = (Text, Text)
+
+fn id_of(entry: Entry) -> Id { (entry.body.name, entry.uid) }
+
+fn merge_entries(entries: [Entry], all_zones: Zones) -> List<Chosen> {
+  claim is_merge_of_all(result, entries, all_zones)
+  claim is_as_sent(result, entries) and loses_nothing(result, entries) and is_grouped(result)
+
+  var chosen = List<Chosen>()
+  groups = entries.group_by(entry => id_of(entry))
+  prove every id, copies in groups { copies == copies_of(id, entries) }
+  for id, copies in groups {
+    invariant is_grouped(chosen) and is_as_sent(chosen, entries)
+    invariant every each in chosen { not _rest.has(id_of(each.entry)) }
+    invariant every key, group in groups { _rest.has(key) or loses_nothing(chosen, group) }
+    invariant every key, group in groups {
+      _rest.has(key) or is_merge_of(published_as(key, chosen), group, all_zones)
+    }
+
+    merged = merge_series(copies, all_zones)
+    prove every each in merged { id_of(each.entry) == id }
+    prove every each in chosen { id_of(each.entry) != id }
+    proof append_group(chosen, merged, id)
+    chosen.append(merged)
+  }
+
+  chosen
+}
+
 // Merges all that has one identifier. The series comes first, and then its exceptions by date. Each
 // has revision numbers of its own, so a newer series doesn't displace an exception.
 fn merge_series(copies: [Entry], all_zones: Zones) -> List<Chosen> {
-  // Whatever its exceptions' numbers are, the series itself is kept, in its newest revision.
-  claim every entry in copies {
-    if entry.replaces is none {
-      result.first() is some(first)
-        and first.entry.replaces is none
-        and first.entry.revision >= entry.revision
-    }
-  }
+  proved require every entry in copies { id_of(entry) == id_of(copies[0]) }
+  claim is_merge_of(result, copies, all_zones)
+  claim is_as_sent(result, copies) and loses_nothing(result, copies) and is_grouped(result)
 
   series = newest(copies.filter(entry => entry.replaces is none))
-  var changes = copies.filter(entry => entry.replaces is not none)
-  if changes.is_empty() { return series }
+  prove series.size <= 1 and every each in series { each.entry.replaces is none }
+  changes = merge_exceptions(copies, series.first()?.entry, all_zones)
+  prove (series + changes)[..series.size] == series and (series + changes)[series.size..] == changes
+  prove series_in(series + changes) == series.first()?.entry
+  prove is_as_sent(series + changes, copies)
+  prove every each in series + changes { id_of(each.entry) == id_of(copies[0]) }
+  series + changes
+}
 
-  dates = if series.first() is some(chosen) {
-    schedule.of(chosen.entry.body, all_zones)
-  } else {
-    none
+fn merge_exceptions(copies: [Entry], series: read Entry?, all_zones: Zones) -> List<Chosen> {
+  claim are_exceptions_of(result, series, copies, all_zones) and is_as_sent(result, copies)
+  claim every at, each in result {
+    each.entry.replaces is not none
+      and every j in 0..at { result[j].entry.replaces != each.entry.replaces }
   }
 
-  for edit change in changes { exceptions.align(edit change, dates, all_zones) }
-
-  var kept = newest(changes)
-  for edit each in kept {
-    each.doubt = match series.first() {
-      some(chosen) => exceptions.doubt(each.entry, chosen.entry, dates, all_zones)
-      none => :no_series
+  claim every entry in copies {
+    entry.replaces is none or any each in result {
+      each.entry.revision >= entry.revision
+        and exceptions.may_mean(entry.replaces, each.entry.replaces)
     }
   }
 
+  if copies.all(entry => entry.replaces is none) { return [] }
+
+  dates = dates_of(series, all_zones)
+  changes = copies.filter_map(entry => exceptions.aligned(entry, dates, all_zones))
+  prove every each in changes { each.replaces is not none }
+  prove every entry in copies {
+    entry.replaces is none or any each in changes {
+      each.revision == entry.revision and exceptions.may_mean(entry.replaces, each.replaces)
+    }
+  }
+
+  var kept = newest(changes)
+  spec undoubted = kept
+  for at, edit each in kept {
+    invariant differ_only_in_doubts(undoubted, kept)
+    invariant every i in 0..at {
+      kept[i].doubt == exceptions.doubt(kept[i].entry, series, dates, all_zones)
+    }
+
+    each.doubt = exceptions.doubt(each.entry, series, dates, all_zones)
+  }
+
+  proof doubts_keep_choice(undoubted, kept, changes)
+  spec unsorted = kept
   kept.sort_by(each => exceptions.replaced_time(each.entry).seconds)
-  series + kept
+  proof order_keeps_choice(unsorted, kept, changes)
+  kept
+}
+
+fn dates_of(series: read Entry?, all_zones: Zones) -> Schedule? {
+  schedule.of((try series).body, all_zones)
 }
 
 // Chooses one copy of each occurrence.
@@ -77,37 +140,6 @@ fn newest(copies: [Entry]) -> List<Chosen> {
     entry: copies[decision.winner],
     rivals: decision.rivals.map(at => copy copies[at]),
   })
-}
-
-// Nothing is made up, lost, set back to an older revision or published twice, and the rivals are
-// exactly the copies that tie with a published one and say something else.
-spec fn is_choice_of(published: [Chosen], copies: [Entry]) -> Bool {
-  (every chosen in published { is_drawn_from(chosen, copies) })
-    and (every entry in copies {
-      any chosen in published { stands_for(chosen, entry) }
-    })
-    and every i in 0..published.size {
-      every j in 0..i { published[i].entry.replaces != published[j].entry.replaces }
-    }
-}
-
-spec fn is_drawn_from(chosen: Chosen, copies: [Entry]) -> Bool {
-  copies.has(chosen.entry)
-    and every rival in chosen.rivals { copies.has(rival) and is_rival(rival, chosen.entry) }
-}
-
-spec fn stands_for(chosen: Chosen, entry: Entry) -> Bool {
-  chosen.entry.replaces == entry.replaces
-    and chosen.entry.revision >= entry.revision
-    and (not is_rival(entry, chosen.entry) or chosen.rivals.has(entry))
-}
-
-spec fn is_rival(entry: Entry, winner: Entry) -> Bool {
-  entry.replaces == winner.replaces
-    and entry.revision == winner.revision
-    and entry.content() returns _
-    and winner.content() returns _
-    and entry.content() != winner.content()
 }
 
 // Returns the calendar file for families. `title` is the name that their apps show for it.

@@ -1,0 +1,134 @@
+// The words in which merge.stet claims rules 1 to 3 of NOTES.md, and the lemmas of its proofs.
+
+part of merge
+
+// Each identifier's share of what's published is the merge of all its copies.
+spec fn is_merge_of_all(published: [Chosen], entries: [Entry], all_zones: Zones) -> Bool {
+  every entry in entries {
+    is_merge_of(published_as(id_of(entry), published), copies_of(id_of(entry), entries), all_zones)
+  }
+}
+
+spec fn published_as(id: Id, published: [Chosen]) -> [Chosen] {
+  published.filter(each => id_of(each.entry) == id)
+}
+
+spec fn copies_of(id: Id, entries: [Entry]) -> [Entry] { entries.filter(each => id_of(each) == id) }
+
+// The series comes first if there is one, and the rest are its exceptions.
+spec fn is_merge_of(published: [Chosen], copies: [Entry], all_zones: Zones) -> Bool {
+  opaque
+  series = series_in(published)
+  split = if series is none { 0 } else { 1 }
+  is_choice_of(published[..split], copies.filter(entry => entry.replaces is none))
+    and are_exceptions_of(published[split..], series, copies, all_zones)
+}
+
+spec fn series_in(published: [Chosen]) -> Entry? {
+  if published.size > 0 and published[0].entry.replaces is none { published[0].entry } else { none }
+}
+
+// Exceptions are matched with the series that's published, and are checked against that one.
+spec fn are_exceptions_of(
+  published: [Chosen],
+  series: Entry?,
+  copies: [Entry],
+  all_zones: Zones,
+) -> Bool {
+  opaque
+  dates = dates_of(series, all_zones)
+  is_choice_of(published, copies.filter_map(entry => exceptions.aligned(entry, dates, all_zones)))
+    and every each in published {
+      each.doubt == exceptions.doubt(each.entry, series, dates, all_zones)
+    }
+}
+
+// Nothing is made up, lost, set back to an older revision or published twice, and the rivals are
+// exactly the copies that tie with a published one and say something else.
+spec fn is_choice_of(published: [Chosen], copies: [Entry]) -> Bool {
+  (every chosen in published { is_drawn_from(chosen, copies) })
+    and (every entry in copies {
+      any chosen in published { stands_for(chosen, entry) }
+    })
+    and every i in 0..published.size {
+      every j in 0..i { published[i].entry.replaces != published[j].entry.replaces }
+    }
+}
+
+spec fn is_drawn_from(chosen: Chosen, copies: [Entry]) -> Bool {
+  copies.has(chosen.entry)
+    and every rival in chosen.rivals { copies.has(rival) and is_rival(rival, chosen.entry) }
+}
+
+spec fn stands_for(chosen: Chosen, entry: Entry) -> Bool {
+  chosen.entry.replaces == entry.replaces
+    and chosen.entry.revision >= entry.revision
+    and (not is_rival(entry, chosen.entry) or chosen.rivals.has(entry))
+}
+
+spec fn is_rival(entry: Entry, winner: Entry) -> Bool {
+  entry.replaces == winner.replaces
+    and entry.revision == winner.revision
+    and entry.content() returns _
+    and winner.content() returns _
+    and entry.content() != winner.content()
+}
+
+// The rest say what would harm families, without leaning on how occurrences are matched.
+
+// No entry is made up, or pieced together from several copies.
+spec fn is_as_sent(published: [Chosen], entries: [Entry]) -> Bool {
+  every each in published {
+    any entry in entries { exceptions.is_same_copy(each.entry, entry) }
+  }
+}
+
+spec fn loses_nothing(published: [Chosen], entries: [Entry]) -> Bool {
+  every entry in entries {
+    any each in published {
+      id_of(each.entry) == id_of(entry)
+        and each.entry.revision >= entry.revision
+        and exceptions.may_mean(entry.replaces, each.entry.replaces)
+    }
+  }
+}
+
+// An entry that isn't the first with its identifier is an exception for an occurrence of its own,
+// and comes straight after another with that identifier.
+spec fn is_grouped(published: [Chosen]) -> Bool {
+  every i in 0..published.size {
+    every j in 0..i {
+      if id_of(published[j].entry) == id_of(published[i].entry) {
+        published[i].entry.replaces is not none
+          and published[i].entry.replaces != published[j].entry.replaces
+          and id_of(published[i - 1].entry) == id_of(published[i].entry)
+      }
+    }
+  }
+}
+
+proof fn doubts_keep_choice(before: [Chosen], after: [Chosen], copies: [Entry]) {
+  require is_choice_of(before, copies), differ_only_in_doubts(before, after)
+  claim is_choice_of(after, copies)
+}
+
+spec fn differ_only_in_doubts(before: [Chosen], after: [Chosen]) -> Bool {
+  before.size == after.size and every i in 0..after.size {
+    after[i].entry == before[i].entry and after[i].rivals == before[i].rivals
+  }
+}
+
+proof fn order_keeps_choice(before: [Chosen], after: [Chosen], copies: [Entry]) {
+  require is_choice_of(before, copies), is_permutation(after, before)
+  claim is_choice_of(after, copies)
+}
+
+proof fn append_group(before: [Chosen], group: [Chosen], id: Id) {
+  require is_grouped(before), is_grouped(group)
+  require every each in before { id_of(each.entry) != id }
+  require every each in group { id_of(each.entry) == id }
+  claim is_grouped(before + group)
+  claim every key: Id {
+    published_as(key, before + group) == if key == id { group } else { published_as(key, before) }
+  }
+}
