@@ -17,12 +17,30 @@ pub fn Report.new(merged: Merged) -> Report {
   // The office is never told that all is well while a published copy has a rival.
   claim if merged.chosen.any(each => not each.rivals.is_empty()) { result.conflict_count() > 0 }
 
+  // Each tie is a conflict of its own, and so is each change that doesn't fit its series.
+  spec tied = merged.chosen.filter(each => not each.rivals.is_empty())
+  spec astray = merged.chosen.filter(each => is_astray(each))
+  claim result.conflict_count() >= tied.size + astray.size
+  claim every at, each in tied { names_copies(result.conflicts[at], each) }
+  claim every at, each in astray { names_published(result.conflicts[tied.size + at], each) }
+
   ties = merged.chosen.filter_map(each => tie(each, merged.zones))
   strays = merged.chosen.filter_map(each => stray(each))
   Report {
     conflicts: ties + strays + undefined_zones(merged) + implied_zones(merged),
     notes: notes(merged),
   }
+}
+
+spec fn is_astray(chosen: Chosen) -> Bool { chosen.doubt is some(doubt) and doubt != :unknown_rule }
+
+spec fn names_published(conflict: Conflict, chosen: Chosen) -> Bool {
+  conflict.explanation.has("Published: {chosen.entry.place}")
+}
+
+spec fn names_copies(conflict: Conflict, chosen: Chosen) -> Bool {
+  names_published(conflict, chosen)
+    and every rival in chosen.rivals { conflict.explanation.has("Not published: {rival.place}") }
 }
 
 pub fn Report.conflict_count(self) -> Int { @conflicts.size }
@@ -33,6 +51,29 @@ pub fn Report.summary(self) -> Text {
 }
 
 pub fn Report.text(self) -> Text {
+  claim every line in @lines() { result.contains(shown(line)) }
+
+  shown_lines = @lines().map(line => shown(line))
+  proof join_has_parts(shown_lines)
+  shown_lines.join("")
+}
+
+// The lines quote other people's files, which mustn't add lines or send codes to a terminal.
+fn shown(line: Str) -> Text { printf.replace_control_chars(line) + "\n" }
+
+proof fn join_has_parts(parts: [[u8]]) {
+  claim every part in parts { parts.join("").contains(part) }
+
+  if parts.size > 0 { join_has_parts(parts[..parts.size - 1]) }
+}
+
+fn Report.lines(self) -> List<Text> {
+  // No conflict is left out or cut short.
+  claim every at, conflict in @conflicts {
+    result.has("{at + 1}. {conflict.headline}")
+      and every line in conflict.explanation { result.has("   {line}") }
+  }
+
   var lines: List<Text> = [@summary()]
   for at, conflict in @conflicts {
     lines.extend(["", "{at + 1}. {conflict.headline}"])
@@ -41,9 +82,7 @@ pub fn Report.text(self) -> Text {
 
   if not @notes.is_empty() { lines.extend(["", "Notes, which need no action:"]) }
   for note in @notes { lines.push("- {note}") }
-
-  // The lines quote other people's files, which mustn't add lines or send codes to a terminal.
-  lines.map(line => printf.replace_control_chars(line) + "\n").join("")
+  lines
 }
 
 fn describe(entry: Entry) -> Text {
@@ -56,6 +95,7 @@ fn describe(entry: Entry) -> Text {
 
 fn tie(chosen: Chosen, all_zones: Zones) -> Conflict? {
   claim (result is none) == chosen.rivals.is_empty()
+  claim if result is some(conflict) { names_copies(conflict, chosen) }
 
   if chosen.rivals.is_empty() { return none }
 
@@ -109,6 +149,9 @@ table problem(doubt: Doubt) -> Str? {
 }
 
 fn stray(chosen: Chosen) -> Conflict? {
+  claim (result is not none) == is_astray(chosen)
+  claim if result is some(conflict) { names_published(conflict, chosen) }
+
   reason = try problem(try chosen.doubt)
   Conflict {
     headline: "There's a change to {describe(chosen.entry)}, but {reason}.",
