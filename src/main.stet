@@ -28,6 +28,18 @@ type Files = List<cli.File> where it.size > 0
 type Failure = refused(LogLine) | write_failed(LogLine)
 
 fn read_sources(files: [cli.File]) -> Sources {
+  // No file is skipped, and no failure to read one is passed over.
+  claim if succeeds {
+    Sources.add_file.calls.size == files.size and Sources.add_file never failed
+  }
+
+  claim before Sources.add_file(_, _, contents) {
+    files.get(Sources.add_file.calls.size) is some(file)
+      and last io.read(path, _) returned read
+      and path == file.path()
+      and contents == read
+  }
+
   var sources = Sources {}
   for file in files {
     contents = io.read(file.path()) catch e { fail Failure.refused("{file}: {e.reason}") }
@@ -45,6 +57,13 @@ fn is_same_file(first: cli.File, second: cli.File) -> Bool {
 }
 
 fn check_outputs(options: Options) {
+  claim if succeeds {
+    is_same_file(options.out, options.report) returned false and every file in options.files {
+      is_same_file(file, options.out) returned false
+        and is_same_file(file, options.report) returned false
+    }
+  }
+
   if is_same_file(options.out, options.report) {
     fail Failure.refused("--out and --report are the same file")
   }
@@ -68,6 +87,28 @@ fn run(options: Options) -> u8 {
   // Nothing is written until every input has been read, and the outputs have been checked.
   claim before save(_, _) { read_sources returned _ and last check_outputs returned _ }
   claim never uses files except [files.read, save]
+
+  // What's merged is what was read. Its report is saved first, and then its calendar.
+  claim before merge.merge(input) {
+    last read_sources(files) returned read
+      and identical(files, options.files)
+      and identical(input, read)
+  }
+
+  claim before save(file, text) {
+    last merge.merge returned merged
+      and if save.calls.size == 0 {
+        identical(file, options.report) and text == Report(merged).text()
+      } else {
+        save returned _ and identical(file, options.out) and text == merged.calendar(options.title)
+      }
+  }
+
+  // The exit code is 0 only if both were saved, and there's no tie to settle.
+  claim if succeeds { save.calls.size == 2 and save never failed }
+  claim if succeeds and result == 0 {
+    last merge.merge returned merged and every each in merged.chosen { each.rivals.is_empty() }
+  }
 
   input = read_sources(options.files)
   check_outputs(options)

@@ -37,6 +37,14 @@ pub fn Sources.add_file(edit self, file: Str, contents: [u8]) {
 }
 
 fn Sources.add_calendar(edit self, file: Str, take calendar: Component) {
+  // Every event, to-do and journal entry in it is added, in order, and the earlier ones are kept.
+  spec added = (old calendar).children.filter(child => is_entry(child))
+  claim if succeeds { (old @entries).is_prefix_of(@entries) }
+  claim if succeeds {
+    @entries.map(entry => entry.place.line)
+      == (old @entries).map(entry => entry.place.line) + added.map(child => child.line)
+  }
+
   if calendar.name != "VCALENDAR" { fail calendar.invalid("isn't inside a VCALENDAR") }
   if calendar.first("VERSION") is some(version) and version.value.trim() == "1.0" {
     fail calendar.invalid("is in the old vCalendar 1.0 format")
