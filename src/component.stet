@@ -2,10 +2,10 @@
 // calendar.
 
 import ./folding
-import ./property { Property }
+import ./property { Name, Property }
 
 pub data Component {
-  name: Text,
+  name: Name,
   line: Int = 0,  // where its BEGIN is, if it was read from a file
   properties: List<Property> = [],
   children: List<Component> = [],
@@ -67,13 +67,9 @@ fn parse_line(source: folding.Line) -> Property {
   property.parse(text) else fail Invalid { line, reason: "expected a line of the form NAME:VALUE" }
 }
 
-fn component_name(marker: Property, line: Int) -> Text {
-  name = marker.value.trim()
-  if not property.is_name(name) {
-    fail Invalid { line, reason: "expected a component's name after {marker.name}" }
-  }
-
-  name.upper_ascii()
+fn component_name(marker: Property, line: Int) -> Name {
+  property.name_of(marker.value.trim())
+    else fail Invalid { line, reason: "expected a component's name after {marker.name}" }
 }
 
 pub fn Component.invalid(self, problem: Str) -> Invalid {

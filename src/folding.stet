@@ -23,6 +23,11 @@ fn pieces(line: Str) -> List<Text> {
   found
 }
 
+// It has no line break in it, and can't be taken for the rest of the line before.
+pub spec fn is_content_line(line: [u8]) -> Bool {
+  line.size > 0 and line[0] is not ' ' | '\t' and not line.has('\r') and not line.has('\n')
+}
+
 // What a reader that follows the RFC sees: it removes each CR LF that has a space or a tab after
 // it, along with that character.
 spec fn without_folds(file: [u8]) -> [u8] {

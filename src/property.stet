@@ -1,12 +1,20 @@
 // One content line, such as `DTSTART;TZID=Asia/Tokyo:20270301T090000` (RFC 5545, 3.1). Names are
 // put in upper case. Values keep their quotes and escapes, so they're written just as they came.
 
-pub data Parameter { name: Text, value: Text }
+import ./folding
+
+pub type Name = Text where is_name(it)
+
+// What followed a line break would be read as a line of its own. Some readers would take a
+// carriage return alone for one.
+pub type Value = Text where not it.has('\r') and not it.has('\n')
+
+pub data Parameter { name: Name, value: Value }
 
 pub data Property {
-  name: Text,
+  name: Name,
   parameters: List<Parameter> = [],
-  value: Text,
+  value: Value,
 
   // Which time zone its TZID parameter stands for, since a name alone doesn't tell across files.
   zone: ZoneId? = none,
@@ -16,15 +24,14 @@ pub type ZoneId = Size
 
 const name_characters = ascii_set_where(c => c is 'a'..='z' | 'A'..='Z' | '0'..='9' | '-' | '_')
 
-pub fn is_name(text: Str) -> Bool {
+fn is_name(text: Str) -> Bool {
   not text.is_empty() and text.bytes.all(c => name_characters.has(c))
 }
 
+pub fn name_of(text: Str) -> Name? { Name.of(text.upper_ascii()) }
+
 // Returns none if this isn't a content line.
 pub fn parse(line: Str) -> Property? {
-  // Some readers would take a carriage return for the end of the line.
-  if line.has('\r') { return none }
-
   var fields = List<Str>(), start = 0, is_quoted = false
   for at, c in line.bytes {
     if c == '"' { is_quoted = not is_quoted }
@@ -39,24 +46,30 @@ pub fn parse(line: Str) -> Property? {
 }
 
 fn from_fields(name: Str, parameter_fields: [Str], value: Str) -> Property? {
-  if not is_name(name) { return none }
-
   var parameters = List<Parameter>()
   for field in parameter_fields {
     (key, some(setting)) = field.cut('=') else return none
-    if not is_name(key) { return none }
-    parameters.push(Parameter { name: key.upper_ascii(), value: setting })
+    parameters.push(Parameter { name: try name_of(key), value: try Value.of(copy setting) })
   }
 
-  Property { name: name.upper_ascii(), parameters, value }
+  Property { name: try name_of(name), parameters, value: try Value.of(copy value) }
 }
 
 // Returns the line, before it's folded.
 pub fn Property.line(self) -> Text {
-  var line = copy @name
+  claim result == written(self) and folding.is_content_line(result)
+
+  var line: Text = copy @name
   for parameter in @parameters { line.add(";{parameter.name}={parameter.value}") }
   line.add(":{@value}")
   line
+}
+
+pub spec fn written(whole: Property) -> [u8] {
+  whole.name
+    + whole.parameters.flat_map(each => ";" + each.name + "=" + each.value)
+    + ":"
+    + whole.value
 }
 
 // Returns a parameter's value, without its quotes.
@@ -67,9 +80,9 @@ pub fn Property.parameter(self, name: Str) -> Text? {
 
 // Changes a parameter that the property has. The value can't contain quotes.
 pub fn Property.replace_parameter(edit self, name: Str, value: Str) {
-  written = if needs_quotes(value) { "\"{value}\"" } else { "{value}" }
+  quoted = if needs_quotes(value) { "\"{value}\"" } else { "{value}" }
   for edit parameter in @parameters {
-    if parameter.name == name { parameter.value = written }
+    if parameter.name == name { parameter.value = quoted }
   }
 }
 
@@ -95,7 +108,7 @@ pub fn Property.unescaped(self) -> Text {
 }
 
 // Returns a property whose value reads as `text`.
-pub fn of_text(name: Str, text: Str) -> Property {
+pub fn of_text(name: Name, text: Str) -> Property {
   escaped = text.replace("\\", "\\\\").replace(";", "\\;").replace(",", "\\,")
   Property { name, value: escaped.replace("\r", "").replace("\n", "\\n") }
 }

@@ -14,7 +14,7 @@ test "a value may be empty, and keeps its spaces and escapes" {
 
 test "what isn't a content line is refused" {
   line = each("", "SUMMARY", ":a", "A B:c", "A;B:c", "A;=b:c", `A;B="c:d`, "A:b\rEND:VEVENT", "é:a")
-  expect parse(line) is none
+  expect parse(line) is none and parse("A:b\nEND:VEVENT") is none
 }
 
 test "escapes are undone, and a backslash that escapes nothing is kept" {
