@@ -87,9 +87,63 @@ pub fn Component.only(self, name: Str) -> read Property? {
   @first(name)
 }
 
+// The content lines that stand for a component, before they're folded.
+pub spec fn lines_of(whole: Component) -> [[u8]] {
+  ["BEGIN:" + whole.name]
+    + whole.properties.map(each => property.written(each))
+    + whole.children.flat_map(child => lines_of(child))
+    + ["END:" + whole.name]
+}
+
+// `file` is `before`, followed by these lines.
+pub spec fn adds_lines(before: [u8], lines: [[u8]], file: [u8]) -> Bool {
+  opaque
+  before.is_prefix_of(file) and folding.is_folded(file[before.size..], lines)
+}
+
+proof fn additions_join(start: [u8], first: [[u8]], middle: [u8], second: [[u8]], end: [u8]) {
+  require adds_lines(start, first, middle), adds_lines(middle, second, end)
+  claim adds_lines(start, first + second, end)
+
+  prove end[start.size..] == middle[start.size..] + end[middle.size..]
+
+  folding.folded_files_join(middle[start.size..], first, end[middle.size..], second)
+}
+
+fn add_line(edit file: Text, line: Str) {
+  proved require folding.is_content_line(line)
+  claim adds_lines(old file, [line], file)
+
+  file.add(folding.fold(line))
+}
+
 pub fn Component.write(self, edit file: Text) {
-  file.add(folding.fold("BEGIN:{@name}"))
-  for each in @properties { file.add(folding.fold(each.line())) }
-  for child in @children { child.write(edit file) }
-  file.add(folding.fold("END:{@name}"))
+  claim adds_lines(old file, lines_of(self), file)
+
+  add_line(edit file, "BEGIN:{@name}")
+  spec var lines: [[u8]] = ["BEGIN:" + @name]
+  for at, each in @properties {
+    invariant lines == ["BEGIN:" + @name] + @properties[..at].map(done => property.written(done))
+    invariant adds_lines(old file, lines, file)
+
+    spec before = file
+    add_line(edit file, each.line())
+    proof additions_join(old file, lines, before, [property.written(each)], file)
+    spec lines = lines + [property.written(each)]
+  }
+
+  spec head = lines
+  for at, child in @children {
+    invariant lines == head + @children[..at].flat_map(done => lines_of(done))
+    invariant adds_lines(old file, lines, file)
+
+    spec before = file
+    child.write(edit file)
+    proof additions_join(old file, lines, before, lines_of(child), file)
+    spec lines = lines + lines_of(child)
+  }
+
+  spec before = file
+  add_line(edit file, "END:{@name}")
+  proof additions_join(old file, lines, before, ["END:" + @name], file)
 }

@@ -49,3 +49,58 @@ test "nesting is limited" {
   expect refusal("BEGIN:A\n".repeat(100) + "END:A\n".repeat(100)) == "accepted"
   expect refusal("BEGIN:A\n".repeat(101)) == "101: components are nested more than 100 deep"
 }
+
+table Fragment | text: Str {
+  letter       | "a"
+  space        | " "
+  tab          | "\t"
+  punctuation  | `:;,\n`
+  marker       | "END:VEVENT"
+  order_mark   | "\u{feff}"
+  three_bytes  | "試"
+  four_bytes   | "🎓"
+}
+
+type Repeats = Int where 0 <= it <= 80
+type Runs = List<(Fragment, Repeats)>
+
+// A component is drawn as the steps that build it. A long name makes its BEGIN and END fold too.
+type Step = begin(Repeats) | end | property(parameter: Runs?, value: Runs)
+
+fn text_of(runs: Runs) -> Text {
+  runs.map(((fragment, count)) => fragment.text.repeat(count)).join("")
+}
+
+fn build(steps: [Step]) -> Component {
+  var open: List<Component> = [Component { name: "VCALENDAR" }]
+  for step in steps + List.filled(steps.size, Step.end) {
+    match step {
+      :begin(length) => open.push(Component { name: "V" + "X".repeat(length) })
+      :end => if open.size > 1 {
+        ended = open.remove(open.size - 1)
+        open[open.size - 1].children.push(ended)
+      }
+      :property(parameter, value) => {
+        var added = Property { name: "X-A", value: text_of(value) }
+        if parameter is some(runs) {
+          added.parameters.push(property.Parameter { name: "B", value: "\"{text_of(runs)}\"" })
+        }
+
+        open[open.size - 1].properties.push(added)
+      }
+    }
+  }
+
+  open[0]
+}
+
+fn without_line_numbers(whole: Component) -> Component {
+  Component { ..whole, line: 0, children: whole.children.map(child => without_line_numbers(child)) }
+}
+
+test "the program's own reader gets back any component that's written" (steps: List<Step>) {
+  whole = build(steps.first_items(max_nesting - 1))
+  var file = ""
+  whole.write(edit file)
+  expect parse(file).map(read => without_line_numbers(read)) == [whole]
+}

@@ -7,7 +7,7 @@ const max_line_bytes = 75
 // begin or end inside a character.
 fn pieces(line: Str) -> List<Text> {
   claim result.join("") == line
-  claim result.size > 0
+  claim result.size > 0 and (line.size == 0 or result[0].size > 0)
   claim every at, piece in result {
     piece.size <= if at == 0 { 75 } else { 74 }
   }
@@ -60,10 +60,93 @@ proof fn pieces_read_back(parts: [[u8]], rest: [u8]) {
 // Returns the line as it's written in a file, with its final line break.
 pub fn fold(line: Str) -> Text {
   claim if not line.has('\r') { without_folds(result) == line + "\r\n" }
+  claim if is_content_line(line) { is_folded(result, [line]) }
 
   parts = pieces(line)
   proof if not line.has('\r') { pieces_read_back(parts, "\r\n") }
+  proof if is_content_line(line) {
+    pieces_are_short(parts)
+    join_starts_with_first(parts, "\r\n ")
+    join_starts_with_first(parts, "")
+  }
+
   parts.join("\r\n ") + "\r\n"
+}
+
+proof fn join_starts_with_first(parts: [[u8]], separator: [u8]) {
+  require parts.size > 0
+  claim parts[0].is_prefix_of(parts.join(separator))
+
+  if parts.size > 1 { join_starts_with_first(parts[..parts.size - 1], separator) }
+}
+
+// No line of the file is over 75 bytes, and a reader that follows the RFC gets just these lines.
+pub spec fn is_folded(file: [u8], lines: [[u8]]) -> Bool {
+  opaque
+  has_short_lines(file)
+    and (file.size == 0 or file[0] is not ' ' | '\t' | '\r' | '\n')
+    and without_folds(file) == lines.flat_map(line => line + "\r\n")
+    and every line in lines { is_content_line(line) }
+}
+
+spec fn has_short_lines(file: [u8]) -> Bool {
+  (file.size == 0 or file[file.size - 1] == '\n')
+    and every part in file.parts('\n') { is_short(part) }
+}
+
+spec fn is_short(part: [u8]) -> Bool { part.size <= 75 or (part.size == 76 and part[75] == '\r') }
+
+pub proof fn folded_files_join(a: [u8], a_lines: [[u8]], b: [u8], b_lines: [[u8]]) {
+  require is_folded(a, a_lines), is_folded(b, b_lines)
+  claim is_folded(a + b, a_lines + b_lines)
+
+  unfolding_joins(a, b)
+  short_lines_join(a, b)
+}
+
+proof fn unfolding_joins(a: [u8], b: [u8]) {
+  require b.size == 0 or b[0] is not ' ' | '\t' | '\n'
+  claim without_folds(a + b) == without_folds(a) + without_folds(b)
+
+  if a.size >= 3 { unfolding_joins(a[3..], b) }
+  if a.size > 0 { unfolding_joins(a[1..], b) }
+}
+
+proof fn short_lines_join(a: [u8], b: [u8]) {
+  require has_short_lines(a), has_short_lines(b)
+  claim has_short_lines(a + b)
+
+  if a.size > 0 {
+    parts_join(a[..a.size - 1], '\n', [])
+    parts_join(a[..a.size - 1], '\n', b)
+    prove a == a[..a.size - 1] + ['\n']
+  }
+}
+
+proof fn piece_is_short(piece: [u8]) {
+  require piece.size <= 75, not piece.has('\n')
+  claim has_short_lines(piece + "\r\n")
+
+  parts_join(piece + "\r", '\n', [])
+}
+
+proof fn pieces_are_short(parts: [[u8]]) {
+  require parts.size > 0, not parts.join("").has('\n')
+  require every at, piece in parts {
+    piece.size <= if at == 0 { 75 } else { 74 }
+  }
+
+  claim has_short_lines(parts.join("\r\n ") + "\r\n")
+
+  last = parts[parts.size - 1]
+  if parts.size == 1 {
+    piece_is_short(last)
+  } else {
+    earlier = parts[..parts.size - 1]
+    pieces_are_short(earlier)
+    piece_is_short(" " + last)
+    short_lines_join(earlier.join("\r\n ") + "\r\n", " " + last + "\r\n")
+  }
 }
 
 // `number` is the line of the file on which this one begins.
