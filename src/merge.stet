@@ -5,6 +5,7 @@ part merge_rules
 import ./component { Component }
 import ./details { Detail }
 import ./exceptions { Doubt }
+import ./folding
 import ./property { Property, ZoneId }
 import ./revisions { Candidate }
 import ./schedule { Schedule }
@@ -144,6 +145,22 @@ fn newest(copies: [Entry]) -> List<Chosen> {
 
 // Returns the calendar file for families. `title` is the name that their apps show for it.
 pub fn Merged.calendar(self, title: Str?) -> Text {
+  claim folding.is_folded(result, component.lines_of(@assembled(title)))
+
+  var file = ""
+  @assembled(title).write(edit file)
+  file
+}
+
+fn Merged.assembled(self, title: Str?) -> Component {
+  // It holds the zones' definitions, and then the chosen entries in order, and nothing else.
+  spec definitions = @zones.definitions(@names)
+  claim result.name == "VCALENDAR" and definitions.is_prefix_of(result.children)
+  claim result.children.size == definitions.size + @chosen.size
+  claim every at, each in @chosen {
+    zones.is_renamed(result.children[definitions.size + at], each.entry.body, @names)
+  }
+
   var properties: List<Property> = [
     Property { name: "VERSION", value: "2.0" },
     Property { name: "PRODID", value: "-//School Calendar Combiner//EN" },
@@ -160,7 +177,5 @@ pub fn Merged.calendar(self, title: Str?) -> Text {
     children.push(body)
   }
 
-  var file = ""
-  Component { name: "VCALENDAR", properties, children }.write(edit file)
-  file
+  Component { name: "VCALENDAR", properties, children }
 }

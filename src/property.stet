@@ -80,9 +80,27 @@ pub fn Property.parameter(self, name: Str) -> Text? {
 
 // Changes a parameter that the property has. The value can't contain quotes.
 pub fn Property.replace_parameter(edit self, name: Str, value: Str) {
+  claim differs_only_in(name, self, old self) and sets(self, name, value)
+
   quoted = if needs_quotes(value) { "\"{value}\"" } else { "{value}" }
   for edit parameter in @parameters {
     if parameter.name == name { parameter.value = quoted }
+  }
+}
+
+pub spec fn differs_only_in(name: [u8], changed: Property, original: Property) -> Bool {
+  (changed.name, changed.value, changed.zone) == (original.name, original.value, original.zone)
+    and changed.parameters.size == original.parameters.size
+    and every at, each in changed.parameters {
+      each == original.parameters[at]
+        or (each.name == name and original.parameters[at].name == name)
+    }
+}
+
+// Wherever it has this parameter, that's the value, in quotes or not.
+pub spec fn sets(whole: Property, name: [u8], value: [u8]) -> Bool {
+  every each in whole.parameters {
+    each.name != name or each.value == value or each.value == "\"" + value + "\""
   }
 }
 

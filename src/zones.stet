@@ -4,7 +4,7 @@
 import ./clocks { ZoneClock }
 import ./component { Component, Place }
 import ./details { Detail }
-import ./property { ZoneId }
+import ./property { Property, ZoneId }
 import ./times { Time }
 import ./zone_names
 
@@ -102,10 +102,28 @@ pub fn Zones.definitions(self, names: Names) -> List<Component> {
 
 // Makes every TZID in a component and its children give its zone's published name.
 pub fn rename(edit user: Component, names: Names) {
+  claim is_renamed(user, old user, names)
+
   for edit each in user.properties {
     name = names[each.zone else continue]
     if each.parameter("TZID") != name { each.replace_parameter("TZID", name) }
   }
 
   for edit child in user.children { rename(edit child, names) }
+}
+
+// It has the same lines and children, but each TZID gives the name of the zone that it's bound to.
+pub spec fn is_renamed(user: Component, original: Component, names: Names) -> Bool {
+  user.name == original.name
+    and user.properties.size == original.properties.size
+    and user.children.size == original.children.size
+    and (every at, each in user.properties { names_its_zone(each, original.properties[at], names) })
+    and every at, child in user.children { is_renamed(child, original.children[at], names) }
+}
+
+spec fn names_its_zone(user: Property, original: Property, names: Names) -> Bool {
+  id = original.zone else return user == original
+  name = names.get(id) else return false
+  (user == original and original.parameter("TZID") == name)
+    or (property.differs_only_in("TZID", user, original) and property.sets(user, "TZID", name))
 }
