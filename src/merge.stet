@@ -23,6 +23,7 @@ pub fn merge(take input: Sources) -> Merged {
   claim is_merge_of_all(result.chosen, sent.entries, sent.zones)
   claim is_as_sent(result.chosen, sent.entries) and loses_nothing(result.chosen, sent.entries)
   claim is_grouped(result.chosen)
+  claim zones.are_apart(result.names)
   claim identical(result.zones, sent.zones) and result.skipped == sent.skipped
 
   chosen = merge_entries(input.entries, input.zones)

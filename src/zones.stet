@@ -78,26 +78,67 @@ pub type Names = Map<ZoneId, Text>
 
 // A zone with no definition comes first, because its name is all that a reader has to go by.
 pub fn Zones.published_names(self, used: Set<ZoneId>) -> Names {
+  claim are_apart(result) and every id in used { result.has(id) }
+
   ids = used.keys().sorted_by(id => (@get(id).definition is not none, id))
   names = zone_names.keep_apart(ids.map(id => copy @get(id).name))
   var published = Names()
-  for at, id in ids { published[id] = names[at] }
+  for at, id in ids {
+    invariant are_apart(published)
+    invariant every _, name in published { names[..at].has(name) }
+    invariant every i in 0..at { published.has(ids[i]) }
+
+    published[id] = names[at]
+  }
+
   published
+}
+
+pub spec fn are_apart(names: Names) -> Bool {
+  every id, name in names {
+    every other, its_name in names { other == id or its_name != name }
+  }
 }
 
 // Returns the VTIMEZONEs that define the published names.
 pub fn Zones.definitions(self, names: Names) -> List<Component> {
-  var definitions = List<Component>()
-  for id, name in names {
-    var definition = @get(id).definition else continue
-    for edit each in definition.properties {
-      if each.name == "TZID" and each.unescaped() != name { each = property.of_text("TZID", name) }
-    }
-
-    definitions.push(definition)
+  // A name is given its own zone's definition, and none is given another's.
+  claim every id, name in names {
+    @get(id).definition is none or any each in result { defines(each, @get(id), name) }
   }
 
-  definitions
+  claim every each in result {
+    any id, name in names { defines(each, @get(id), name) }
+  }
+
+  names.filter_map((id, name) => @get(id).definition_as(name))
+}
+
+fn Zone.definition_as(self, name: Text) -> Component? {
+  claim (result is none) == (@definition is none)
+  claim if result is some(written) { defines(written, self, name) }
+
+  var definition = try @definition
+  for edit each in definition.properties {
+    if each.name == "TZID" and each.unescaped() != name { each = property.of_text("TZID", name) }
+  }
+
+  definition
+}
+
+// It's the zone's definition, line for line, but under this name.
+spec fn defines(written: Component, zone: Zone, name: Text) -> Bool {
+  opaque
+  original = zone.definition else return false
+  (written.name, written.children) == (original.name, original.children)
+    and written.properties.size == original.properties.size
+    and every at, each in written.properties {
+      if original.properties[at].name == "TZID" {
+        each.name == "TZID" and (each.unescaped() == name or each == property.of_text("TZID", name))
+      } else {
+        each == original.properties[at]
+      }
+    }
 }
 
 // Makes every TZID in a component and its children give its zone's published name.
