@@ -74,12 +74,16 @@ fn Written.occurrence(self) -> Occurrence {
 }
 
 // The days after the first that a rule gives, as far as any exception goes.
-table Repeat | rule: Str                       | later_days: [Int] {
-  daily      | "RRULE:FREQ=DAILY"              | [1, 2, 3, 4, 5, 6]
-  alternate  | "RRULE:FREQ=DAILY;INTERVAL=2"   | [2, 4, 6]
-  thrice     | "RRULE:FREQ=DAILY;COUNT=3"      | [1, 2]
-  mondays    | "RRULE:FREQ=WEEKLY;BYDAY=FR,MO" | [3]
+table Repeat | rule: Str                                 | later_days: [Int] {
+  daily      | "RRULE:FREQ=DAILY"                        | [1, 2, 3, 4, 5, 6]
+  alternate  | "RRULE:FREQ=DAILY;INTERVAL=2"             | [2, 4, 6]
+  thrice     | "RRULE:FREQ=DAILY;COUNT=3"                | [1, 2]
+  mondays    | "RRULE:FREQ=WEEKLY;BYDAY=FR,MO"           | [3]
+  until      | "RRULE:FREQ=DAILY;UNTIL=20270315T020000Z" | [1, 2, 3, 4, 5, 6]
 }
+
+// That UNTIL, which is just when a series at 22:00 in New York has an occurrence.
+const last_moment = first_midnight + 3 * day_seconds + 2 * 3600
 
 // One copy of a series or an exception. `stamp` is a DTSTAMP that only this copy has.
 data Copied {
@@ -145,7 +149,7 @@ fn Copied.excludes(self, occurrence: Occurrence) -> Bool {
 }
 
 fn Copied.has(self, occurrence: Occurrence) -> Bool {
-  var times: List<Written> = [@start, @added else @start]
+  var times = List<Written>()
   for day in @repeat?.later_days else [] {
     times.push(match @start {
       :date(midnight) => :date(midnight + day * day_seconds)
@@ -154,6 +158,11 @@ fn Copied.has(self, occurrence: Occurrence) -> Bool {
     })
   }
 
+  if @repeat == :until {
+    times.retain(time => time.occurrence().seconds <= last_moment)
+  }
+
+  times.extend([@start, @added else @start])
   times.any(time => @occurrence(time) == occurrence) and not @excludes(occurrence)
 }
 

@@ -31,6 +31,27 @@ test "a tie shows how each rival differs from what's published" {
     """
 }
 
+// The proofs take a copy's content as given, so this tries every property that RFC 5545 gives one.
+const compared = """
+  ATTACH ATTENDEE CATEGORIES CLASS COMMENT COMPLETED CONTACT DESCRIPTION DTEND DTSTART DUE DURATION
+  EXDATE GEO LOCATION ORGANIZER PERCENT-COMPLETE PRIORITY RDATE RELATED-TO REQUEST-STATUS RESOURCES
+  RRULE STATUS SUMMARY TRANSP URL X-ROOM
+  """
+
+test "a difference in any property is a tie, unless it only says when the copy was made" {
+  for name in compared.words() {
+    for other in ["{name}:2", "{name};X-A=b:1"] {
+      report = report_on([calendar([event("a", ["{name}:1"]), event("a", [other])])])
+      expect report.starts_with("1 conflict") and report.contains("only in 1.ics:6: {other}\n")
+    }
+  }
+
+  for name in ["CREATED", "DTSTAMP", "LAST-MODIFIED"] {
+    expect report_on([calendar([event("a", ["{name}:1"]), event("a", ["{name}:2"])])])
+      == "No conflicts to settle.\n"
+  }
+}
+
 const exam = event("exam", ["DTSTART;TZID=CST:20270301T090000"])
 const china = fixed_zone("CST", "+0800")
 const chicago = fixed_zone("CST", "-0600")
@@ -40,6 +61,9 @@ test "a tie that comes from a time zone says so" {
     "     only in 1.ics:10: DTSTART;TZID=CST:20270301T090000 (CST as defined at 1.ics:2)",
     "     only in 2.ics:10: DTSTART;TZID=CST:20270301T090000 (CST as defined at 2.ics:2)",
   ]
+
+  expect report_on([calendar([china, exam]), calendar([exam])]).lines()[6]
+    == "     only in 2.ics:2: DTSTART;TZID=CST:20270301T090000 (CST with no definition)"
 }
 
 test "a zone with no definition is a conflict, once for each file" {
