@@ -120,6 +120,9 @@ fn merge_exceptions(copies: [Entry], series: read Entry?, all_zones: Zones) -> L
   spec unsorted = kept
   kept.sort_by(each => exceptions.replaced_time(each.entry).seconds)
   proof order_keeps_choice(unsorted, kept, changes)
+
+  // Without this step, the proof needs a long search.
+  proof exceptions_by_parts(kept, series, copies, all_zones, dates, changes)
   kept
 }
 

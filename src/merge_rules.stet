@@ -132,3 +132,21 @@ proof fn append_group(before: [Chosen], group: [Chosen], id: Id) {
     published_as(key, before + group) == if key == id { group } else { published_as(key, before) }
   }
 }
+
+proof fn exceptions_by_parts(
+  published: [Chosen],
+  series: Entry?,
+  copies: [Entry],
+  all_zones: Zones,
+  dates: Schedule?,
+  changes: [Entry],
+) {
+  require identical(dates, dates_of(series, all_zones))
+  require changes == copies.filter_map(entry => exceptions.aligned(entry, dates, all_zones))
+  require is_choice_of(published, changes)
+  require every each in published {
+    each.doubt == exceptions.doubt(each.entry, series, dates, all_zones)
+  }
+
+  claim are_exceptions_of(published, series, copies, all_zones)
+}

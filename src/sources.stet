@@ -38,12 +38,8 @@ pub fn Sources.add_file(edit self, file: Str, contents: [u8]) {
 
 fn Sources.add_calendar(edit self, file: Str, take calendar: Component) {
   // Every event, to-do and journal entry in it is added, in order, and the earlier ones are kept.
-  spec added = (old calendar).children.filter(child => is_entry(child))
-  claim if succeeds { (old @entries).is_prefix_of(@entries) }
-  claim if succeeds {
-    @entries.map(entry => entry.place.line)
-      == (old @entries).map(entry => entry.place.line) + added.map(child => child.line)
-  }
+  spec children = (old calendar).children
+  claim if succeeds { are_added(children, old @entries, @entries) }
 
   if calendar.name != "VCALENDAR" { fail calendar.invalid("isn't inside a VCALENDAR") }
   if calendar.first("VERSION") is some(version) and version.value.trim() == "1.0" {
@@ -53,18 +49,39 @@ fn Sources.add_calendar(edit self, file: Str, take calendar: Component) {
   is_cancellation = is_cancel_notice(calendar)
   default_zone = calendar.first("X-WR-TIMEZONE")?.unescaped()
   scope = @zones.define(calendar, file)
-  for child in take calendar.children {
+  for at, child in take calendar.children {
+    invariant are_added(children[..at], old @entries, @entries)
+
     check_no_entry_inside(child)
     place = Place { file, line: child.line }
     if is_entry(child) {
       var entry = read_entry(child, place, edit @zones, scope)
       entry.default_zone = default_zone
       if is_cancellation { entry.cancel() }
+      proof one_more(children[..at], children[at], old @entries, @entries, entry)
       @entries.push(entry)
     } else if child.name != "VTIMEZONE" {
       @skipped.push(Skipped { place, name: child.name })
     }
   }
+}
+
+// An entry is known here by the line on which it begins.
+spec fn are_added(children: [Component], before: [Entry], after: [Entry]) -> Bool {
+  before.is_prefix_of(after)
+    and after[before.size..].map(entry => entry.place.line)
+      == children.filter(child => is_entry(child)).map(child => child.line)
+}
+
+proof fn one_more(
+  children: [Component],
+  child: Component,
+  before: [Entry],
+  after: [Entry],
+  entry: Entry,
+) {
+  require are_added(children, before, after), is_entry(child), entry.place.line == child.line
+  claim are_added(children + [child], before, after + [entry])
 }
 
 fn is_entry(part: Component) -> Bool { part.name is "VEVENT" | "VTODO" | "VJOURNAL" }
@@ -91,6 +108,8 @@ fn is_cancel_notice(calendar: Component) -> Bool {
 }
 
 fn read_entry(take body: Component, place: Place, edit all_zones: Zones, scope: Scope) -> Entry {
+  claim if succeeds { result.place == place }
+
   all_zones.bind(edit body, scope, place)
   uid = body.only("UID")?.unescaped() else ""
   if uid.is_blank() { fail body.invalid("has no UID") }
