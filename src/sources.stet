@@ -31,6 +31,19 @@ pub data Sources {
 }
 
 pub fn Sources.add_file(edit self, file: Str, contents: [u8]) {
+  // Every calendar in the file is added.
+  claim before Sources.add_calendar(_, _, calendar) {
+    last component.parse(parsed) returned calendars
+      and parsed == contents
+      and calendars.get(Sources.add_calendar.calls.size) == calendar
+  }
+
+  claim if succeeds {
+    last component.parse returned calendars
+      and Sources.add_calendar.calls.size == calendars.size
+      and Sources.add_calendar never failed
+  }
+
   calendars = component.parse(contents)
   if calendars.is_empty() { fail Invalid { line: 1, reason: "the file is empty" } }
   for calendar in take calendars { @add_calendar(file, calendar) }
