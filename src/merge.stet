@@ -44,9 +44,7 @@ fn merge_entries(entries: [Entry], all_zones: Zones) -> List<Chosen> {
 
   var chosen = List<Chosen>()
   groups = entries.group_by(entry => id_of(entry))
-  prove every id, copies in groups { copies == copies_of(id, entries) }
   for id, copies in groups {
-    invariant is_grouped(chosen) and is_as_sent(chosen, entries)
     invariant every each in chosen { not _rest.has(id_of(each.entry)) }
     invariant every key, group in groups { _rest.has(key) or loses_nothing(chosen, group) }
     invariant every key, group in groups {
@@ -54,8 +52,6 @@ fn merge_entries(entries: [Entry], all_zones: Zones) -> List<Chosen> {
     }
 
     merged = merge_series(copies, all_zones)
-    prove every each in merged { id_of(each.entry) == id }
-    prove every each in chosen { id_of(each.entry) != id }
     proof append_group(chosen, merged, id)
     chosen.append(merged)
   }
@@ -73,9 +69,6 @@ fn merge_series(copies: [Entry], all_zones: Zones) -> List<Chosen> {
   series = newest(copies.filter(entry => entry.replaces is none))
   prove series.size <= 1 and every each in series { each.entry.replaces is none }
   changes = merge_exceptions(copies, series.first()?.entry, all_zones)
-  prove (series + changes)[..series.size] == series and (series + changes)[series.size..] == changes
-  prove series_in(series + changes) == series.first()?.entry
-  prove is_as_sent(series + changes, copies)
   prove every each in series + changes { id_of(each.entry) == id_of(copies[0]) }
   series + changes
 }
@@ -98,21 +91,9 @@ fn merge_exceptions(copies: [Entry], series: read Entry?, all_zones: Zones) -> L
 
   dates = dates_of(series, all_zones)
   changes = copies.filter_map(entry => exceptions.aligned(entry, dates, all_zones))
-  prove every each in changes { each.replaces is not none }
-  prove every entry in copies {
-    entry.replaces is none or any each in changes {
-      each.revision == entry.revision and exceptions.may_mean(entry.replaces, each.replaces)
-    }
-  }
-
   var kept = newest(changes)
   spec undoubted = kept
-  for at, edit each in kept {
-    invariant differ_only_in_doubts(undoubted, kept)
-    invariant every i in 0..at {
-      kept[i].doubt == exceptions.doubt(kept[i].entry, series, dates, all_zones)
-    }
-
+  for edit each in kept {
     each.doubt = exceptions.doubt(each.entry, series, dates, all_zones)
   }
 

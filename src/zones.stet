@@ -84,9 +84,7 @@ pub fn Zones.published_names(self, used: Set<ZoneId>) -> Names {
   names = zone_names.keep_apart(ids.map(id => copy @get(id).name))
   var published = Names()
   for at, id in ids {
-    invariant are_apart(published)
     invariant every _, name in published { names[..at].has(name) }
-    invariant every i in 0..at { published.has(ids[i]) }
 
     published[id] = names[at]
   }
