@@ -131,6 +131,22 @@ test "an exception to a dropped occurrence is reported, unless it's cancelled to
   expect first_conflict([each(excluding, cancelled), cancellation]) is none
 }
 
+test "a change to all later occurrences is reported if a change to just one replaces it" {
+  id = "RECURRENCE-ID;RANGE=THISANDFUTURE:20270308T090000Z"
+  afternoons = event("a", [id, "SEQUENCE:1", "DTSTART:20270308T140000Z"])
+  once_in_gym = event("a", ["RECURRENCE-ID:20270308T090000Z", "SEQUENCE:2", "LOCATION:Gym"])
+  expect report_on([calendar([series([]), afternoons]), calendar([once_in_gym])]) == """
+    1 conflict to settle.
+
+    1. The newest change to the 20270308T090000Z occurrence of UID a replaces one that changed other occurrences too.
+       Published: 2.ics:2
+       Not published: 1.ics:7
+       Families no longer get the change to those other occurrences.
+       To settle it, have the older change withdrawn, or moved to the first of the others.
+
+    """
+}
+
 test "an exception that can't be checked is never passed over in silence" {
   expect first_conflict([block("VTIMEZONE", ["TZID:CST"]), exam.replace("exam", "a"), change])
     == stray_because(
