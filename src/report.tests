@@ -147,6 +147,50 @@ test "a change to all later occurrences is reported if a change to just one repl
     """
 }
 
+type Week = Int where 0 <= it <= 2
+type Revision = Int where 0 <= it <= 2
+
+// THISANDPRIOR is from RFC 2445, which older programs still follow.
+table Reach  | parameter: Str         | weeks_before: Int | weeks_after: Int {
+  one        | ""                     | 0                 | 0
+  later      | ";RANGE=THISANDFUTURE" | 0                 | 9
+  lower_case | ";range=thisandfuture" | 0                 | 9
+  earlier    | ";RANGE=THISANDPRIOR"  | 9                 | 0
+}
+
+data DraftChange { week: Week, reach: Reach, revision: Revision, is_id_in_utc: Bool }
+
+fn DraftChange.changes(self, week: Int) -> Bool {
+  @week - @reach.weeks_before <= week <= @week + @reach.weeks_after
+}
+
+fn DraftChange.text(self, stamp: Int) -> Text {
+  day = 15 + 7 * @week
+  time = if @is_id_in_utc { ":202703{day}T090000Z" } else { ";TZID=CST:202703{day}T170000" }
+  event("a", ["RECURRENCE-ID{@reach.parameter}{time}", "SEQUENCE:{@revision}", "DTSTAMP:{stamp}"])
+}
+
+test "an older change is reported just if some week that it changed is no longer covered" (
+  drafts: List<DraftChange>,
+) {
+  files = List.filled_by(drafts.size, at => calendar([china, drafts[at].text(at)]))
+  merged = merge.merge(sources_of(files + [calendar([series([])])]))
+  output = merged.calendar(none)
+  report = Report(merged).text()
+  var published = List<DraftChange>()
+  for at, draft in drafts {
+    if output.contains("DTSTAMP:{at}\r\n") { published.push(draft) }
+  }
+
+  for at, draft in drafts {
+    kept = published.first_where(each => each.week == draft.week) else panic("its week has one")
+    is_named = report.contains("Not published: {at + 1}.ics:")
+    is_covered = [-1, 0, 1, 2, 3].all(week => kept.changes(week) or not draft.changes(week))
+    expect is_covered or is_named
+    if kept.revision > draft.revision and is_covered { expect not is_named }
+  }
+}
+
 test "an exception that can't be checked is never passed over in silence" {
   expect first_conflict([block("VTIMEZONE", ["TZID:CST"]), exam.replace("exam", "a"), change])
     == stray_because(
