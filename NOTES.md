@@ -47,7 +47,8 @@ Matching
 - Midnight, in whatever zone it's written, names that day of an all-day series. No other time does.
 - Rules that repeat within a day, BYWEEKNO, BYYEARDAY and EXRULE are published but not followed.
   Exceptions that depend on one get a note that they weren't checked.
-- An exception with RANGE=THISANDFUTURE is matched by its first occurrence.
+- An exception with RANGE=THISANDFUTURE is matched by its first occurrence. If a newer copy of that
+  occurrence lacks the range, the newer is published, and the loss of the older is reported.
 
 Time zones
 - Two definitions are the same if their STANDARD and DAYLIGHT parts say the same, line for line.

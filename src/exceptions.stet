@@ -1,5 +1,6 @@
 // Ties each exception to the occurrence that it replaces in the published series.
 
+import ./component { Place }
 import ./schedule { Schedule }
 import ./sources { Entry }
 import ./times { Time }
@@ -64,6 +65,18 @@ fn follow_series_zone(edit exception: Entry, series: Schedule, all_zones: Zones)
   for edit each in exception.body.properties {
     if each.name == "RECURRENCE-ID" { each.zone = series_zone }
   }
+}
+
+// Only one copy of an occurrence can be published, so an older one's range goes with it. `ranged`
+// has the series' aligned exceptions that have a range.
+pub fn cut_short_by(published: Entry, ranged: [Entry]) -> List<Place> {
+  ranged
+    .filter(each => {
+      each.replaces == published.replaces
+        and each.revision < published.revision
+        and each.range() != published.range()
+    })
+    .map(each => copy each.place)
 }
 
 // Why an exception may not belong to its series. It's published all the same, since it could be the

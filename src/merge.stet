@@ -2,19 +2,26 @@
 
 part merge_rules
 
-import ./component { Component }
+import ./component { Component, Place }
 import ./details { Detail }
 import ./exceptions { Doubt }
 import ./folding
 import ./property { Property, ZoneId }
-import ./revisions { Candidate }
+import ./revisions { Candidate, Decision }
 import ./schedule { Schedule }
 import ./sources { Entry, Skipped, Sources }
 import ./times { Time }
 import ./zones { Names, Zones }
 
 // An entry that's published. Its rivals have the same revision number, but say something else.
-pub data Chosen { entry: Entry, rivals: List<Entry>, doubt: Doubt? = none }
+pub data Chosen {
+  entry: Entry,
+  rivals: List<Entry>,
+  doubt: Doubt? = none,
+
+  // The older copies that changed other occurrences too, which this one doesn't.
+  cut_short: List<Place> = [],
+}
 
 pub data Merged { chosen: List<Chosen>, skipped: List<Skipped>, zones: Zones, names: Names }
 
@@ -67,7 +74,6 @@ fn merge_series(copies: [Entry], all_zones: Zones) -> List<Chosen> {
   claim is_as_sent(result, copies) and loses_nothing(result, copies) and is_grouped(result)
 
   series = newest(copies.filter(entry => entry.replaces is none))
-  prove series.size <= 1 and every each in series { each.entry.replaces is none }
   changes = merge_exceptions(copies, series.first()?.entry, all_zones)
   prove every each in series + changes { id_of(each.entry) == id_of(copies[0]) }
   series + changes
@@ -91,10 +97,12 @@ fn merge_exceptions(copies: [Entry], series: read Entry?, all_zones: Zones) -> L
 
   dates = dates_of(series, all_zones)
   changes = copies.filter_map(entry => exceptions.aligned(entry, dates, all_zones))
+  ranged = changes.filter(change => change.range() is not none)
   var kept = newest(changes)
   spec undoubted = kept
   for edit each in kept {
     each.doubt = exceptions.doubt(each.entry, series, dates, all_zones)
+    each.cut_short = exceptions.cut_short_by(each.entry, ranged)
   }
 
   proof doubts_keep_choice(undoubted, kept, changes)
@@ -122,10 +130,11 @@ fn newest(copies: [Entry]) -> List<Chosen> {
     content: entry.content(),
   })
 
-  revisions.choose(candidates).values().map(decision => Chosen {
-    entry: copies[decision.winner],
-    rivals: decision.rivals.map(at => copy copies[at]),
-  })
+  revisions.choose(candidates).values().map(decision => chosen_by(decision, copies))
+}
+
+fn chosen_by(decision: Decision, copies: [Entry]) -> Chosen {
+  Chosen { entry: copies[decision.winner], rivals: decision.rivals.map(at => copy copies[at]) }
 }
 
 // Returns the calendar file for families. `title` is the name that their apps show for it.

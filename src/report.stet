@@ -26,8 +26,9 @@ pub fn Report.new(merged: Merged) -> Report {
 
   ties = merged.chosen.filter_map(each => tie(each, merged.zones))
   strays = merged.chosen.filter_map(each => stray(each))
+  cuts = merged.chosen.filter_map(each => cut(each))
   Report {
-    conflicts: ties + strays + undefined_zones(merged) + implied_zones(merged),
+    conflicts: ties + strays + cuts + undefined_zones(merged) + implied_zones(merged),
     notes: notes(merged),
   }
 }
@@ -160,6 +161,22 @@ fn stray(chosen: Chosen) -> Conflict? {
       "Families' apps may ignore the change, or show it as an extra event.",
       "To settle it, have the change or its series corrected, or have the change withdrawn.",
     ],
+  }
+}
+
+fn cut(chosen: Chosen) -> Conflict? {
+  if chosen.cut_short.is_empty() { return none }
+
+  var explanation: List<Text> = ["Published: {chosen.entry.place}"]
+  for place in chosen.cut_short { explanation.push("Not published: {place}") }
+  explanation.extend([
+    "Families no longer get the change to those other occurrences.",
+    "To settle it, have the older change withdrawn, or moved to the first of the others.",
+  ])
+
+  Conflict {
+    headline: "The newest change to {describe(chosen.entry)} replaces one that changed other occurrences too.",
+    explanation,
   }
 }
 

@@ -155,6 +155,11 @@ pub fn Entry.is_cancelled(self) -> Bool {
   @body.first("STATUS") is some(status) and status.value.trim().equals_no_case_ascii("CANCELLED")
 }
 
+// An exception with a range, such as THISANDFUTURE, changes other occurrences than its own too.
+pub fn Entry.range(self) -> Text? {
+  @body.first("RECURRENCE-ID")?.parameter("RANGE")?.upper_ascii()
+}
+
 // Returns the default zone if the entry's start depends on it.
 pub fn Entry.implied_zone(self) -> Text? {
   start = try @body.first("DTSTART")
@@ -165,10 +170,7 @@ pub fn Entry.implied_zone(self) -> Text? {
 // them up are left out, since those can be written in more than one way.
 pub fn Entry.content(self) -> List<Detail> {
   var content = details.of(@body, ignored: ["UID", "SEQUENCE", "RECURRENCE-ID"])
-  if @body.first("RECURRENCE-ID")?.parameter("RANGE") is some(range) {
-    content.push(Detail { text: "RECURRENCE-ID;RANGE={range.upper_ascii()}" })
-  }
-
+  if @range() is some(range) { content.push(Detail { text: "RECURRENCE-ID;RANGE={range}" }) }
   if @implied_zone() is some(name) { content.push(Detail { text: "X-WR-TIMEZONE:{name}" }) }
   content
 }
