@@ -76,6 +76,18 @@ test "a zone with no definition is a conflict, once for each file" {
   ]
 }
 
+test "a VTIMEZONE that gives no offset is reported like a missing one, and keeps its name" {
+  empty = block("VTIMEZONE", ["TZID:CST", "X-LIC-LOCATION:America/Chicago"])
+  files = [calendar([china, exam]), calendar([empty, exam.replace("exam", "b")])]
+  expect report_on(files).lines()[..3] == [
+    "1 conflict to settle.",
+    "",
+    "1. The time zone CST is used at 2.ics:6, but that calendar doesn't define it.",
+  ]
+
+  expect merge.merge(sources_of(files)).calendar(none).contains("UID:b\r\nDTSTART;TZID=CST:")
+}
+
 test "renamed zones and skipped components are only notes" {
   other = calendar([chicago, exam.replace("exam", "b"), block("VFREEBUSY", [])])
   expect report_on([calendar([china, exam]), other]) == """
