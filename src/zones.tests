@@ -1,5 +1,8 @@
 import ./component { Invalid }
-import ./samples { block, calendar, event, fixed_zone }
+import ./merge
+import ./plain_app { reading_of }
+import ./report { Report }
+import ./samples { block, calendar, event, fixed_zone, sources_of }
 
 // Returns the zones and the events of these calendars, as they'd be published together.
 fn published(calendars: [Text]) -> Text {
@@ -68,4 +71,41 @@ test "a name is escaped in its definition and quoted where it's used" {
 test "a calendar is refused if there's no telling what a name means" {
   expect published([calendar([china, chicago])]) fails Invalid { line: 10, .. }
   expect published([calendar([block("VTIMEZONE", [])])]) fails Invalid { line: 2, .. }
+}
+
+table Spelling | text: Str {
+  cst          | "CST"
+  numbered     | "CST-2"
+  greenwich    | "Etc/GMT"
+}
+
+type Definition = missing | empty | no_offset | east | west
+
+// A file with one exam.
+data Sender { zone: Spelling, definition: Definition }
+
+fn Sender.file(self, uid: Int) -> Text {
+  name = @zone.text
+  start = event("{uid}", ["DTSTART;TZID={name}:20270301T090000"])
+  calendar(match @definition {
+    :missing => [start]
+    :empty => [block("VTIMEZONE", ["TZID:{name}", "X-LIC-LOCATION:Place {uid}"]), start]
+    :no_offset => [block("VTIMEZONE", ["TZID:{name}", block("STANDARD", ["TZNAME:S"])]), start]
+    :east => [fixed_zone(name, "+0800"), start]
+    :west => [start, fixed_zone(name, "-0600")]
+  })
+}
+
+test "an app reads each event as it did in its own file, and the office is told of any guess" (
+  senders: List<Sender>,
+) {
+  files = List.filled_by(senders.size, at => senders[at].file(at))
+  merged = merge.merge(sources_of(files))
+  output = merged.calendar(none).replace("\r", "")
+  findings = Report(merged).text()
+  for at, file in files {
+    sent = reading_of("{at}", file)
+    expect reading_of("{at}", output) == sent
+    expect findings.contains("is used at {at + 1}.ics:") == (sent is :guess(_))
+  }
 }
