@@ -53,6 +53,7 @@ Matching
 Time zones
 - Two definitions are the same if their STANDARD and DAYLIGHT parts say the same, line for line.
   Only zones that a published entry uses are written.
+- A VTIMEZONE that gives no readable offset counts as no definition, and isn't written.
 - The definition that was read first keeps its name. But if a published entry uses that name with no
   definition, the name stays undefined, and every definition of it is numbered.
 - A RECURRENCE-ID that names its series' zone takes the series' definition, unless only its own puts

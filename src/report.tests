@@ -204,10 +204,11 @@ test "an older change is reported just if some week that it changed is no longer
 }
 
 test "an exception that can't be checked is never passed over in silence" {
-  expect first_conflict([block("VTIMEZONE", ["TZID:CST"]), exam.replace("exam", "a"), change])
-    == stray_because(
-      "a time zone that's missing or can't be followed hides which occurrence it replaces"
-    )
+  unfollowed = china.replace("END:STANDARD", "RRULE:FREQ=YEARLY;BYYEARDAY=1\nEND:STANDARD")
+  zone = each(block("VTIMEZONE", ["TZID:CST"]), unfollowed)
+  expect first_conflict([zone, exam.replace("exam", "a"), change]) == stray_because(
+    "a time zone that's missing or can't be followed hides which occurrence it replaces"
+  )
 
   unknown = each(series([]).replace("WEEKLY", "HOURLY"), event("a", []))
   expect report_on([calendar([change, unknown])]) == """

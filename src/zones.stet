@@ -8,8 +8,8 @@ import ./property { Property, ZoneId }
 import ./times { Time }
 import ./zone_names
 
-// A zone has no definition if a calendar uses its name without a VTIMEZONE. `place` is where it was
-// first defined, or else first used.
+// A zone has no definition if a calendar uses its name without a VTIMEZONE that gives an offset.
+// `place` is where it was first defined, or else first used.
 pub data Zone { name: Text, place: Place, definition: Component?, clock: ZoneClock? = none }
 
 // Zones are one and the same if they have the same name and the same STANDARD and DAYLIGHT parts.
@@ -48,13 +48,22 @@ pub fn Zones.define(edit self, calendar: Component, file: Str) -> Scope {
 
     name = child.only("TZID")?.unescaped() else fail child.invalid("has no TZID")
     place = Place { file, line: child.line }
-    id = @add(Zone { name, place, definition: child, clock: clocks.of(child) })
+    definition: Component? = if gives_offset(child) { child } else { none }
+    id = @add(Zone { name, place, definition, clock: clocks.of(child) })
     if scope.get_or_insert(name, id) != id {
       fail child.invalid("defines {name} differently from an earlier one in the same calendar")
     }
   }
 
   scope
+}
+
+fn gives_offset(definition: Component) -> Bool {
+  definition.children.any(part => {
+    part.name is "STANDARD" | "DAYLIGHT"
+      and part.first("TZOFFSETTO") is some(offset)
+      and times.parse_offset(offset.value) is not none
+  })
 }
 
 // Binds every TZID in a component and its children.
