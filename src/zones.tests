@@ -46,6 +46,13 @@ test "different zones of one name are kept apart, in every property and in alarm
     == china + fixed_zone("CST-2", "-0600") + exam("CST") + uses[1]
 }
 
+test "a second Etc/GMT isn't given the name of a real zone that's two hours away" {
+  first = fixed_zone("Etc/GMT", "+0000")
+  second = first.replace("1970", "1601")
+  expect published([calendar([first, exam("Etc/GMT")]), calendar([second, exam("Etc/GMT")])])
+    == first + second.replace("GMT", "GMT-B") + exam("Etc/GMT") + exam("Etc/GMT-B")
+}
+
 test "the same zone is written once, whatever its own headers say" {
   again = china.replace("TZID:CST", "TZID:CST\nTZURL:https://zones.example/cst")
   expect published([calendar([china, exam("CST")]), calendar([again, again, exam(`"CST"`)])])
