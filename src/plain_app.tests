@@ -6,6 +6,10 @@ pub type Reading = offsets(Set<Text>) | guess(Text)
 
 pub fn reading_of(uid: Str, calendar: Str) -> Reading {
   name = after(after(calendar, "UID:{uid}\n"), "DTSTART;TZID=").cut(':').0
+
+  // Many apps go by a name that they know, and only otherwise by the calendar's definition.
+  if offset_in(name) is some(hours) { return :offsets(Set.of(["{hours} hours"])) }
+
   var offsets = Set<Text>(), is_inside = false
   for line in calendar.lines() {
     if line.strip_prefix("TZID:") is some(defined) { is_inside = defined == name }
@@ -13,6 +17,10 @@ pub fn reading_of(uid: Str, calendar: Str) -> Reading {
   }
 
   if offsets.is_empty() { :guess(name) } else { :offsets(offsets) }
+}
+
+fn offset_in(name: Str) -> Int? {
+  ["Etc/GMT", "GMT", "UTC"].filter_map(known => name.strip_prefix(known)?.to_int()).first()
 }
 
 fn after(text: Str, marker: Str) -> Text { text.cut_text(marker).1 else panic("it's in the text") }

@@ -84,6 +84,8 @@ table Spelling | text: Str {
   cst          | "CST"
   numbered     | "CST-2"
   greenwich    | "Etc/GMT"
+  gmt          | "GMT"
+  utc          | "UTC"
 }
 
 type Definition = missing | empty | no_offset | east | west
