@@ -55,7 +55,7 @@ Time zones
   Only zones that a published entry uses are written.
 - A VTIMEZONE that gives no readable offset counts as no definition, and isn't written.
 - The definition that was read first keeps its name. But if a published entry uses that name with no
-  definition, the name stays undefined, and every definition of it is numbered.
+  definition, the name stays undefined, and every definition of it gets a letter.
 - A RECURRENCE-ID that names its series' zone takes the series' definition, unless only its own puts
   it on a date of the series. The exception's other times keep their own definition.
 - A start with no zone, in a calendar with X-WR-TIMEZONE, is published as it is and reported.

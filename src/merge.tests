@@ -84,9 +84,9 @@ test "an exception follows its series' zone, but its new time stays in its own" 
   ])
     == merged_calendar([
       fixed_zone("Almaty", "+0600"),
-      fixed_zone("Almaty-2", "+0500"),
-      weekly("Almaty-2"),
-      moved("Almaty-2:20270308T090000", "Almaty"),
+      fixed_zone("Almaty-B", "+0500"),
+      weekly("Almaty-B"),
+      moved("Almaty-B:20270308T090000", "Almaty"),
     ])
 }
 
@@ -97,9 +97,9 @@ test "an exception keeps its own zone if only that puts it on a date of the seri
   ])
     == merged_calendar([
       fixed_zone("CST", "+0800"),
-      fixed_zone("CST-2", "-0600"),
+      fixed_zone("CST-B", "-0600"),
       weekly("CST"),
-      moved("CST-2:20270307T190000", "CST-2"),
+      moved("CST-B:20270307T190000", "CST-B"),
     ])
 }
 
@@ -152,7 +152,7 @@ fn Copied.text(self, zone_name: Str) -> Text {
 fn write_drafts(files: [DraftFile]) -> (List<Text>, List<Copied>) {
   var texts = List<Text>(), copies = List<Copied>()
   for file in files {
-    zone_name = if file.zone_name { "CST" } else { "CST-2" }
+    zone_name = if file.zone_name { "CST" } else { "CST-B" }
     offset = "+0{file.zone_offset}00"
     var parts: List<Text> = [fixed_zone(zone_name, offset), fixed_zone("Tokyo", "+0900")]
     for draft in file.drafts {

@@ -240,7 +240,7 @@ pub type School {
 // The files are meant to be called 1.ics, 2.ics and so on.
 pub fn draw_school(edit rng: random.Rng) -> School {
   zones = List.filled_by(1 + rng.below(4), _ => Zone {
-    name: one_of<Text>(edit rng, ["CST", "CST", "CST", "CST-2"]),
+    name: one_of<Text>(edit rng, ["CST", "CST", "CST", "CST-B"]),
     region: one_of(edit rng, [Region.china, :new_york, :new_york, :fiji]),
   })
 
@@ -346,10 +346,10 @@ pub fn School.calendar(self) -> Text {
   used = @zones.filter(zone => times.any(((_, time)) => time is :local(_, own) and own == zone))
   var names = Names(), parts = List<Text>()
   for zone in used {
-    var name = copy zone.name, number = 2
+    var name = copy zone.name, letter: u8 = 'B'
     while names.values().has(name) or (name != zone.name and used.any(each => each.name == name)) {
-      name = "{zone.name}-{number}"
-      number += 1
+      name = "{zone.name}-{Char(letter)}"
+      letter += 1
     }
 
     names[zone] = name

@@ -94,7 +94,7 @@ test "renamed zones and skipped components are only notes" {
     No conflicts to settle.
 
     Notes, which need no action:
-    - More than one time zone is called CST. The one at 2.ics:2 is published as CST-2.
+    - More than one time zone is called CST. The one at 2.ics:2 is published as CST-B.
     - The VFREEBUSY at 2.ics:14 is left out: it's no event, to-do or journal entry.
 
     """

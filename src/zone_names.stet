@@ -1,7 +1,7 @@
 // Gives each time zone a name of its own.
 
 // Returns a name for each one that's wanted. The first to want a name gets it, and later ones get
-// NAME-2, NAME-3 and so on, skipping any that's wanted too.
+// NAME-B, NAME-C and so on, skipping any that's wanted too.
 pub fn keep_apart(wanted: [Text]) -> List<Text> {
   claim result.size == wanted.size
   claim every i, name in result { not result[..i].has(name) }
@@ -19,7 +19,7 @@ pub fn keep_apart(wanted: [Text]) -> List<Text> {
     if given.has(name) {
       edit number = next_numbers.get_or_insert(name, 2)
       while given.has(chosen) or reserved.has(chosen) {
-        chosen = "{name}-{number}"
+        chosen = "{name}-{letters(number)}"
         number += 1
       }
     }
@@ -29,4 +29,10 @@ pub fn keep_apart(wanted: [Text]) -> List<Text> {
   }
 
   names
+}
+
+// Counts A to Z, and then AA, AB and so on. Apps would read a number, as in GMT-2, as an offset.
+fn letters(number: Int) -> Text {
+  if number <= 0 { return "" }
+  letters((number - 1) / 26) + "{Char(u8(65 + (number - 1) % 26))}"
 }

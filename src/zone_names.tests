@@ -1,8 +1,9 @@
-test "later zones of the same name are numbered" {
-  expect keep_apart(["CST", "JST", "CST", "CST"]) == ["CST", "JST", "CST-2", "CST-3"]
+test "later zones of the same name get a letter" {
+  expect keep_apart(["CST", "JST", "CST", "CST"]) == ["CST", "JST", "CST-B", "CST-C"]
   expect keep_apart([]) == []
+  expect keep_apart(List.filled(28, "CST"))[25..] == ["CST-Z", "CST-AA", "CST-AB"]
 }
 
-test "a number is skipped if another zone already has that name" {
-  expect keep_apart(["CST", "CST", "CST-2", "CST-2"]) == ["CST", "CST-3", "CST-2", "CST-2-2"]
+test "a letter is skipped if another zone already has that name" {
+  expect keep_apart(["CST", "CST", "CST-B", "CST-B"]) == ["CST", "CST-C", "CST-B", "CST-B-B"]
 }

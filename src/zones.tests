@@ -34,7 +34,7 @@ const china = fixed_zone("CST", "+0800")
 const chicago = fixed_zone("CST", "-0600")
 
 test "different zones of one name are kept apart, in every property and in alarms" {
-  uses = ["CST", "CST-2"].map(name => {
+  uses = ["CST", "CST-B"].map(name => {
     event("b", [
       "EXDATE;TZID={name}:20270308T090000",
       "LOCATION:CST",
@@ -43,7 +43,7 @@ test "different zones of one name are kept apart, in every property and in alarm
   })
 
   expect published([calendar([china, exam("CST")]), calendar([uses[0], chicago])])
-    == china + fixed_zone("CST-2", "-0600") + exam("CST") + uses[1]
+    == china + fixed_zone("CST-B", "-0600") + exam("CST") + uses[1]
 }
 
 test "a second Etc/GMT isn't given the name of a real zone that's two hours away" {
@@ -65,14 +65,14 @@ test "a zone that nothing uses is left out, and takes no name" {
 
 test "a name that a calendar doesn't define never gets another calendar's definition" {
   expect published([calendar([china, exam("CST")]), calendar([exam("CST")])])
-    == fixed_zone("CST-2", "+0800") + exam("CST-2") + exam("CST")
+    == fixed_zone("CST-B", "+0800") + exam("CST-B") + exam("CST")
 }
 
 test "a name is escaped in its definition and quoted where it's used" {
   east = fixed_zone(`(UTC) A\, B`, "+0100")
   user = exam(`"(UTC) A, B"`)
   expect published([calendar([east, user]), calendar([fixed_zone(`(UTC) A\, B`, "-0100"), user])])
-    == east + fixed_zone(`(UTC) A\, B-2`, "-0100") + user + exam(`"(UTC) A, B-2"`)
+    == east + fixed_zone(`(UTC) A\, B-B`, "-0100") + user + exam(`"(UTC) A, B-B"`)
 }
 
 test "a calendar is refused if there's no telling what a name means" {
@@ -82,7 +82,7 @@ test "a calendar is refused if there's no telling what a name means" {
 
 table Spelling | text: Str {
   cst          | "CST"
-  numbered     | "CST-2"
+  lettered     | "CST-B"
   greenwich    | "Etc/GMT"
   gmt          | "GMT"
   utc          | "UTC"

@@ -23,13 +23,13 @@ diff - conflicts.txt <<'END'
    To settle it, have the right copy sent again with a higher revision number.
 
 Notes, which need no action:
-- More than one time zone is called CST. The one at exam-board.ics:4 is published as CST-2.
+- More than one time zone is called CST. The one at exam-board.ics:4 is published as CST-B.
 END
 
 tr -d '\r' < families.ics | grep -E '^(UID|RECURRENCE-ID|TZID|DTSTART;|TRIGGER|LOCATION)' > outline
 diff - outline <<'END'
 TZID:CST
-TZID:CST-2
+TZID:CST-B
 UID:prep@school.example
 DTSTART;TZID=CST:20270301T160000
 TRIGGER:-PT30M
@@ -38,7 +38,7 @@ RECURRENCE-ID:20270315T080000Z
 UID:briefing@exams.example
 LOCATION:Hall
 UID:oral@exams.example
-DTSTART;TZID=CST-2:20270503T200000
+DTSTART;TZID=CST-B:20270503T200000
 END
 
 # Every line is short and ends with CR LF, and the folded description reads back.
