@@ -90,6 +90,13 @@ test "an exception follows its series' zone, but its new time stays in its own" 
     ])
 }
 
+test "an exception follows its series' zone, in whatever case it names it" {
+  expect published([
+    calendar([fixed_zone("Almaty", "+0500"), weekly("Almaty")]),
+    calendar([fixed_zone("ALMATY", "+0600"), moved("ALMATY:20270308T090000", "ALMATY")]),
+  ]).contains(moved("Almaty:20270308T090000", "ALMATY-B"))
+}
+
 test "an exception keeps its own zone if only that puts it on a date of the series" {
   expect published([
     calendar([fixed_zone("CST", "+0800"), weekly("CST")]),

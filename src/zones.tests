@@ -53,6 +53,14 @@ test "a second Etc/GMT isn't given the name of a real zone that's two hours away
     == first + second.replace("GMT", "GMT-B") + exam("Etc/GMT") + exam("Etc/GMT-B")
 }
 
+test "names that differ only in case are one name" {
+  expect published([
+    calendar([china, exam("CST")]),
+    calendar([fixed_zone("cst", "-0600"), exam("cst")]),
+  ]) == china + fixed_zone("cst-B", "-0600") + exam("CST") + exam("cst-B")
+  expect published([calendar([china, exam("cst")])]) == china + exam("CST")
+}
+
 test "the same zone is written once, whatever its own headers say" {
   again = china.replace("TZID:CST", "TZID:CST\nTZURL:https://zones.example/cst")
   expect published([calendar([china, exam("CST")]), calendar([again, again, exam(`"CST"`)])])
