@@ -12,7 +12,10 @@ pub fn reading_of(uid: Str, calendar: Str) -> Reading {
 
   var offsets = Set<Text>(), is_inside = false
   for line in calendar.lines() {
-    if line.strip_prefix("TZID:") is some(defined) { is_inside = defined == name }
+    if line.strip_prefix("TZID:") is some(defined) {
+      is_inside = defined.lower_ascii() == name.lower_ascii()
+    }
+
     if is_inside and line.strip_prefix("TZOFFSETTO:") is some(offset) { offsets.add(offset) }
   }
 

@@ -90,6 +90,8 @@ test "a calendar is refused if there's no telling what a name means" {
 
 table Spelling | text: Str {
   cst          | "CST"
+  lower        | "cst"
+  lower_letter | "cst-b"
   lettered     | "CST-B"
   greenwich    | "Etc/GMT"
   gmt          | "GMT"
@@ -99,11 +101,11 @@ table Spelling | text: Str {
 type Definition = missing | empty | no_offset | east | west
 
 // A file with one exam.
-data Sender { zone: Spelling, definition: Definition }
+data Sender { zone: Spelling, definition: Definition, is_defined_in_capitals: Bool }
 
 fn Sender.file(self, uid: Int) -> Text {
-  name = @zone.text
-  start = event("{uid}", ["DTSTART;TZID={name}:20270301T090000"])
+  name: Text = if @is_defined_in_capitals { @zone.text.upper_ascii() } else { @zone.text }
+  start = event("{uid}", ["DTSTART;TZID={@zone.text}:20270301T090000"])
   calendar(match @definition {
     :missing => [start]
     :empty => [block("VTIMEZONE", ["TZID:{name}", "X-LIC-LOCATION:Place {uid}"]), start]
