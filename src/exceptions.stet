@@ -54,9 +54,8 @@ pub spec fn is_same_copy(entry: Entry, sent: Entry) -> Bool {
 fn follow_series_zone(edit exception: Entry, series: Schedule, all_zones: Zones) {
   written = replaced_time(exception)
   (:zoned(own_zone), :zoned(series_zone)) = (written.frame, series.start.frame) else return
-  if own_zone == series_zone or all_zones.get(own_zone).name != all_zones.get(series_zone).name {
-    return
-  }
+  is_namesake = all_zones.get(own_zone).name.equals_no_case_ascii(all_zones.get(series_zone).name)
+  if own_zone == series_zone or not is_namesake { return }
 
   followed = Time { seconds: written.seconds, frame: :zoned(series_zone) }
   if series.has(written, all_zones) and not series.has(followed, all_zones) { return }

@@ -7,3 +7,8 @@ test "later zones of the same name get a letter" {
 test "a letter is skipped if another zone already has that name" {
   expect keep_apart(["CST", "CST", "CST-B", "CST-B"]) == ["CST", "CST-C", "CST-B", "CST-B-B"]
 }
+
+test "case makes no difference, except between zones that have no definition" {
+  expect keep_apart(["CST", "cst", "cst-b"]) == ["CST", "cst-C", "cst-b"]
+  expect keep_apart(["CST", "cst", "Cst"], undefined: 2) == ["CST", "cst", "Cst-B"]
+}

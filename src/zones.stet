@@ -47,9 +47,10 @@ pub fn Zones.define(edit self, calendar: Component, file: Str) -> Scope {
     if child.name != "VTIMEZONE" { continue }
 
     name = child.only("TZID")?.unescaped() else fail child.invalid("has no TZID")
+    if not gives_offset(child) { continue }
+
     place = Place { file, line: child.line }
-    definition: Component? = if gives_offset(child) { child } else { none }
-    id = @add(Zone { name, place, definition, clock: clocks.of(child) })
+    id = @add(Zone { name, place, definition: child, clock: clocks.of(child) })
     if scope.get_or_insert(name, id) != id {
       fail child.invalid("defines {name} differently from an earlier one in the same calendar")
     }
@@ -70,10 +71,18 @@ fn gives_offset(definition: Component) -> Bool {
 pub fn Zones.bind(edit self, edit user: Component, scope: Scope, place: Place) {
   for edit each in user.properties {
     name = each.parameter("TZID") else continue
-    each.zone = scope.get(name) else @add(Zone { name, place, definition: none })
+    each.zone = look_up(name, scope) else @add(Zone { name, place, definition: none })
   }
 
   for edit child in user.children { @bind(edit child, scope, place) }
+}
+
+// A name may be used in another case than it's defined in, unless that could mean several zones.
+fn look_up(name: Str, scope: Scope) -> ZoneId? {
+  if scope.get(name) is some(id) { return id }
+
+  alike = scope.filter((defined, _) => defined.equals_no_case_ascii(name)).values()
+  if alike.size == 1 { alike[0] } else { none }
 }
 
 pub fn used_by(user: Component) -> Set<ZoneId> {
@@ -90,7 +99,8 @@ pub fn Zones.published_names(self, used: Set<ZoneId>) -> Names {
   claim are_apart(result) and every id in used { result.has(id) }
 
   ids = used.keys().sorted_by(id => (@get(id).definition is not none, id))
-  names = zone_names.keep_apart(ids.map(id => copy @get(id).name))
+  undefined = ids.count(id => @get(id).definition is none)
+  names = zone_names.keep_apart(ids.map(id => copy @get(id).name), undefined)
   var published = Names()
   for at, id in ids {
     invariant every _, name in published { names[..at].has(name) }

@@ -61,6 +61,18 @@ test "names that differ only in case are one name" {
   expect published([calendar([china, exam("cst")])]) == china + exam("CST")
 }
 
+test "a name that could mean two of its calendar's zones is left undefined" {
+  other = fixed_zone("Cst", "-0600")
+  expect published([calendar([china, other, exam("cst")])]) == exam("cst")
+  expect published([calendar([china, other, exam("Cst")])]) == other + exam("Cst")
+}
+
+test "an empty VTIMEZONE neither respells a name nor clashes with a definition" {
+  empty = block("VTIMEZONE", ["TZID:CST"])
+  expect published([calendar([empty, exam("cst")])]) == exam("cst")
+  expect published([calendar([empty, china, exam("CST")])]) == china + exam("CST")
+}
+
 test "the same zone is written once, whatever its own headers say" {
   again = china.replace("TZID:CST", "TZID:CST\nTZURL:https://zones.example/cst")
   expect published([calendar([china, exam("CST")]), calendar([again, again, exam(`"CST"`)])])
