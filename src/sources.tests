@@ -1,4 +1,4 @@
-import ./samples { block, calendar, event }
+import ./samples { block, calendar, event, fixed_zone }
 
 fn read(file: Str) -> Sources {
   var sources = Sources {}
@@ -48,6 +48,11 @@ test "an event that's nested too deep to be merged is refused, and not lost" {
   nested = block(parent, ["UID:b", "TZID:CST", event("a", [])])
   expect refusal(calendar([nested])) == "5: this VEVENT is nested in the {parent} on line 2"
   expect refusal(calendar([block("X-FOLDER", [nested])])).contains("this VEVENT is nested in")
+}
+
+test "a time zone that's nested in an event is refused, and not published under a name that's taken" {
+  expect refusal(calendar([event("a", [fixed_zone("CST", "-0600")])]))
+    == "4: this VTIMEZONE is nested in the VEVENT on line 2"
 }
 
 test "a file is refused if it isn't a calendar" {
