@@ -127,6 +127,19 @@ fn Sender.file(self, uid: Int) -> Text {
   })
 }
 
+test "no definition changes another file's event, wherever it's put" {
+  inside = each("VEVENT", "VTODO", "VTIMEZONE", "X-FOLDER")
+  deeper = each(chicago, block("VALARM", [chicago]), block("DAYLIGHT", [chicago]))
+  parent = block(inside, ["UID:b", "TZID:Z", block("STANDARD", ["TZOFFSETTO:+0100"]), deeper])
+  own = calendar([china, exam("CST")])
+  other = calendar([parent, event("c", ["DTSTART;TZID=Z:20270301T090000"])])
+
+  // A file that's refused changes nothing.
+  input = sources_of([own, other]) catch Invalid { .. } { sources_of([own]) }
+  output = merge.merge(input).calendar(none).replace("\r", "")
+  expect reading_of("exam", output) == reading_of("exam", own)
+}
+
 test "an app reads each event as it did in its own file, and the office is told of any guess" (
   senders: List<Sender>,
 ) {
