@@ -31,8 +31,8 @@ Reading
   vCalendar 1.0, or if one calendar gives a zone name two definitions.
 - A file is also refused if an event has no UID, or a repeated or unreadable UID, SEQUENCE or
   RECURRENCE-ID. Nothing else in an event is validated or repaired.
-- So is a file with an event that isn't directly in a top-level calendar, such as one inside another
-  event, since it would be lost or go unmatched.
+- So is a file with an event or a time zone that isn't directly in a top-level calendar, such as one
+  inside an event, since it would be lost or go unmatched.
 - METHOD:CANCEL gives its events STATUS:CANCELLED. Methods other than that, PUBLISH and REQUEST are
   refused. Cancelled events are published, so that apps learn of them.
 - To-dos and journal entries are merged like events. Other components are left out, with a note.

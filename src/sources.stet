@@ -65,7 +65,7 @@ fn Sources.add_calendar(edit self, file: Str, take calendar: Component) {
   for at, child in take calendar.children {
     invariant are_added(children[..at], old @entries, @entries)
 
-    check_no_entry_inside(child)
+    check_nesting(child)
     place = Place { file, line: child.line }
     if is_entry(child) {
       var entry = read_entry(child, place, edit @zones, scope)
@@ -99,14 +99,14 @@ proof fn one_more(
 
 fn is_entry(part: Component) -> Bool { part.name is "VEVENT" | "VTODO" | "VJOURNAL" }
 
-// Such an entry would be left out with its parent, or published without being matched.
-fn check_no_entry_inside(parent: Component) {
+// An entry or a zone inside another component would be left out with its parent, or published
+// without being matched or kept apart.
+fn check_nesting(parent: Component) {
   for child in parent.children {
-    if is_entry(child) {
+    check_nesting(child)
+    if is_entry(child) or child.name == "VTIMEZONE" {
       fail child.invalid("is nested in the {parent.name} on line {parent.line}")
     }
-
-    check_no_entry_inside(child)
   }
 }
 
