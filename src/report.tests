@@ -232,6 +232,12 @@ test "a time that relies on its calendar's default zone is reported" {
     .contains("only in 2.ics:3: X-WR-TIMEZONE:Asia/Tokyo")
 }
 
+test "a to-do's deadline that relies on its calendar's default zone is reported" {
+  essay = block("VTODO", ["UID:essay", "DUE:20270301T090000"])
+  expect first_conflict(["X-WR-TIMEZONE:Asia/Tokyo", essay])
+    == "1. The time at 1.ics:3 has no zone of its own, and relies on its calendar's default, Asia/Tokyo."
+}
+
 test "series in zones with summer time are published and reported as a plain model says" (
   seed: u64,
 ) {
