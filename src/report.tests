@@ -238,6 +238,19 @@ test "a to-do's deadline that relies on its calendar's default zone is reported"
     == "1. The time at 1.ics:3 has no zone of its own, and relies on its calendar's default, Asia/Tokyo."
 }
 
+test "the default zone is reported and compared just if one of an entry's times has no zone" {
+  // These are the properties that RFC 5545 allows a local time, apart from RECURRENCE-ID. That one
+  // only points into a series.
+  name = each("DTSTART", "DTEND", "DUE", "RDATE", "EXDATE")
+  value = each("20270301T090000", "20270301T090000Z", "20270301")
+  others = if name is "RDATE" | "EXDATE" { each("", "20270201T090000Z,") } else { "" }
+  entry = block(each("VEVENT", "VTODO"), ["UID:a", "{name}:{others}{value}"])
+  tokyo = calendar(["X-WR-TIMEZONE:Asia/Tokyo", entry])
+  is_local = value == "20270301T090000"
+  expect report_on([tokyo]).contains("relies on its calendar's default") == is_local
+  expect report_on([tokyo, tokyo.replace("Tokyo", "Dubai")]).contains("Not published") == is_local
+}
+
 test "series in zones with summer time are published and reported as a plain model says" (
   seed: u64,
 ) {
