@@ -59,7 +59,8 @@ Time zones
   definition, the name stays undefined, and every definition of it gets a letter.
 - A RECURRENCE-ID that names its series' zone takes the series' definition, unless only its own puts
   it on a date of the series. The exception's other times keep their own definition.
-- A start with no zone, in a calendar with X-WR-TIMEZONE, is published as it is and reported.
+- A start, end, deadline, added date or excluded date with no zone, in a calendar with
+  X-WR-TIMEZONE, is published as it is and reported.
 
 Writing
 - Events are in the order in which their UIDs were first read. The sources' own headers, such as

@@ -160,10 +160,16 @@ pub fn Entry.range(self) -> Text? {
   @body.first("RECURRENCE-ID")?.parameter("RANGE")?.upper_ascii()
 }
 
-// Returns the default zone if the entry's start depends on it.
+// Returns the default zone if any of the entry's times depends on it.
 pub fn Entry.implied_zone(self) -> Text? {
-  start = try @body.first("DTSTART")
-  if times.parse(start.value, start.zone)?.frame == :floating { @default_zone } else { none }
+  name = try @default_zone
+  if @body.properties.any(each => has_floating_time(each)) { name } else { none }
+}
+
+fn has_floating_time(line: Property) -> Bool {
+  line.name is "DTSTART" | "DTEND" | "DUE" | "RDATE" | "EXDATE"
+    and times.listed_in(line) is some(listed)
+    and listed.any(time => time.frame is :floating)
 }
 
 // What has to agree between two copies with the same revision number. The properties that matched
