@@ -19,6 +19,11 @@ test "every calendar in a file is read, and an alarm's identifier isn't its even
   expect sources.skipped == [Skipped { place: Place { file: "a.ics", line: 9 }, name: "VFREEBUSY" }]
 }
 
+test "two exports with byte-order marks can be joined into one file" {
+  exports = ["a", "b"].map(uid => "\u{feff}" + calendar([event(uid, [])]))
+  expect refusal(exports.join("")) == "accepted"
+}
+
 test "a cancellation notice cancels its events" {
   confirmed = event("a", ["STATUS:CONFIRMED"])
   expect read(calendar(["METHOD:CANCEL", confirmed])).entries[0].is_cancelled()
