@@ -24,6 +24,22 @@ test "two exports with byte-order marks can be joined into one file" {
   expect refusal(exports.join("")) == "accepted"
 }
 
+data Export { has_mark: Bool, has_blank_lines: Bool, has_returns: Bool, is_folded: Bool }
+
+// A mark that's part of the text has to stay, even just after a fold.
+fn Export.text(self) -> Text {
+  var text = calendar([event(if @is_folded { "a\n \u{feff}b" } else { "a\u{feff}b" }, [])])
+  if @has_blank_lines { text = "\n{text}\n" }
+  if @has_returns { text = text.replace("\n", "\r\n") }
+  if @has_mark { "\u{feff}{text}" } else { text }
+}
+
+test "files that can be read alone can be read joined" (first: Export, rest: List<Export>) {
+  files = ([first] + rest).map(export => export.text())
+  expect read(files.join("")).entries.map(entry => copy entry.uid)
+    == List<Text>.filled(files.size, "a\u{feff}b")
+}
+
 test "a cancellation notice cancels its events" {
   confirmed = event("a", ["STATUS:CONFIRMED"])
   expect read(calendar(["METHOD:CANCEL", confirmed])).entries[0].is_cancelled()
