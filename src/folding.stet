@@ -158,9 +158,11 @@ const byte_order_mark = "\u{feff}"
 // in the middle of a character, and the file is only valid UTF-8 once that's undone.
 pub fn unfold(file: [u8]) -> List<Line> {
   var lines = List<Line>(), number = 0
-  for ended in (file.strip_prefix(byte_order_mark) else file).split('\n') {
+  for ended in file.split('\n') {
     number += 1
-    bytes = ended.trim_end_chars("\r")
+
+    // Files that were joined can each have begun with a mark.
+    bytes = (ended.strip_prefix(byte_order_mark) else ended).trim_end_chars("\r")
     if bytes.is_empty() { continue }
 
     if bytes[0] is ' ' | '\t' and edit lines.last() is some(continued) {
