@@ -104,10 +104,14 @@ fn run(options: Options) -> u8 {
       }
   }
 
-  // The exit code is 0 only if both were saved, and there's no tie to settle.
+  // The exit code is 0 only if both were saved, and there's no tie or other conflict to settle.
   claim if succeeds { save.calls.size == 2 and save never failed }
   claim if succeeds and result == 0 {
     last merge.merge returned merged and every each in merged.chosen { each.rivals.is_empty() }
+  }
+
+  claim if succeeds {
+    last merge.merge returned merged and (result == 0) == (Report(merged).conflict_count() == 0)
   }
 
   input = read_sources(options.files)
