@@ -14,6 +14,22 @@
   a whole department's events from the families' phones.
 - **Should private events and attendees be held back?** The spec doesn't say so, and they're
   published like everything else.
+- **Should a cancellation notice only mark the event that it cancels?** It replaces the event whole,
+  so a bare notice leaves no title and no start, which a strict app may reject. A notice that only
+  uninvites one attendee also cancels the event for everyone. Neither is reported.
+- **Should a newer series remove the changes that its file no longer has?** Taken as no, since they
+  may come from another sender. So while an old export is among the inputs, a lesson that it
+  cancelled stays cancelled, with no report.
+- **Does a change outlive a "this and future" cancellation from an earlier date?** Taken as yes. It's
+  published with no report, though it would be reported if the whole series were cancelled.
+- **Is a change that can't be checked a conflict?** Taken as no: with a rule such as BYWEEKNO it gets
+  a note. If its zone's name clashes too, it can be published beside an older copy of itself.
+- **Should two wordings of one zone, such as Europe/London, be published as one?** Taken as no. The
+  second becomes Europe/London-B, which an app that ignores the calendar's definitions won't know.
+- **Should these be reported?** They aren't: an event and a to-do with one UID, which are both
+  published, and an EXDATE with no zone on a series that has one, which is taken to exclude nothing.
+- **Is it safe to find out late that both outputs are one new file?** With `-o new -r ./new` the run
+  is refused, but the office's report is left under the calendar's name.
 
 ## Rules that must always hold
 1. No event is lost or published twice, and an older revision never replaces a newer one.
