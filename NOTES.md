@@ -69,7 +69,7 @@ Matching
 Time zones
 - Two definitions are the same if their STANDARD and DAYLIGHT parts say the same, line for line.
   Only zones that a published entry uses are written.
-- A VTIMEZONE that gives no readable offset counts as no definition, and isn't written.
+- A VTIMEZONE that gives no offset counts as no definition, and isn't written.
 - Names that differ only in case count as one name, which definitions can't share when published.
 - The definition that was read first keeps its name. But if a published entry uses that name with no
   definition, the name stays undefined, and every definition of it gets a letter.

@@ -61,9 +61,7 @@ pub fn Zones.define(edit self, calendar: Component, file: Str) -> Scope {
 
 fn gives_offset(definition: Component) -> Bool {
   definition.children.any(part => {
-    part.name is "STANDARD" | "DAYLIGHT"
-      and part.first("TZOFFSETTO") is some(offset)
-      and times.parse_offset(offset.value) is not none
+    part.name is "STANDARD" | "DAYLIGHT" and part.first("TZOFFSETTO") is not none
   })
 }
 

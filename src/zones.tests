@@ -73,6 +73,11 @@ test "an empty VTIMEZONE neither respells a name nor clashes with a definition" 
   expect published([calendar([empty, china, exam("CST")])]) == china + exam("CST")
 }
 
+test "a definition is kept even if this program can't read its offset" {
+  odd = fixed_zone("CST", "+08:00")
+  expect published([calendar([odd, exam("CST")])]) == odd + exam("CST")
+}
+
 test "the same zone is written once, whatever its own headers say" {
   again = china.replace("TZID:CST", "TZID:CST\nTZURL:https://zones.example/cst")
   expect published([calendar([china, exam("CST")]), calendar([again, again, exam(`"CST"`)])])
