@@ -20,10 +20,10 @@
 - **Should a newer series remove the changes that its file no longer has?** Taken as no, since they
   may come from another sender. So while an old export is among the inputs, a lesson that it
   cancelled stays cancelled, with no report.
-- **Does a change outlive a "this and future" cancellation from an earlier date?** Taken as yes. It's
-  published with no report, though it would be reported if the whole series were cancelled.
-- **Is a change that can't be checked a conflict?** Taken as no: with a rule such as BYWEEKNO it gets
-  a note. If its zone's name clashes too, it can be published beside an older copy of itself.
+- **Does a change outlive a "this and future" cancellation from an earlier date?** Taken as yes.
+  It's published with no report, though it would be reported if the whole series were cancelled.
+- **Is a change that can't be checked a conflict?** Taken as no: with a rule such as BYWEEKNO it
+  gets a note. If its zone's name clashes too, it can be published beside an older copy of itself.
 - **Should two wordings of one zone, such as Europe/London, be published as one?** Taken as no. The
   second becomes Europe/London-B, which an app that ignores the calendar's definitions won't know.
 - **Should these be reported?** They aren't: an event and a to-do with one UID, which are both
