@@ -1,19 +1,6 @@
 # Notes
 
 ## Open questions about the spec
-- **Which of two tied copies do families see until the office settles it?** The one that was read
-  first, so the office can choose by the order of the files. DTSTAMP doesn't decide, because many
-  programs set it to the time of the export.
-- **Do copies differ if only DTSTAMP, LAST-MODIFIED or CREATED does?** Taken as no, or every
-  re-export would be a conflict.
-- **Is a tie reported once a higher revision has replaced both copies?** Taken as no, since there's
-  nothing left to settle.
-- **What becomes of a changed occurrence that its series no longer has?** It's published and
-  reported. Leaving it out could hide an exam.
-- **Should one damaged file stop the run?** Taken as yes. A calendar without that file would remove
-  a whole department's events from the families' phones.
-- **Should private events and attendees be held back?** The spec doesn't say so, and they're
-  published like everything else.
 - **Should a cancellation notice only mark the event that it cancels?** It replaces the event whole,
   so a bare notice leaves no title and no start, which a strict app may reject. A notice that only
   uninvites one attendee also cancels the event for everyone. Neither is reported.
@@ -22,12 +9,6 @@
   cancelled stays cancelled, with no report.
 - **Does a change outlive a "this and future" cancellation from an earlier date?** Taken as yes.
   It's published with no report, though it would be reported if the whole series were cancelled.
-- **Is a change that can't be checked a conflict?** Taken as no: with a rule such as BYWEEKNO it
-  gets a note. If its zone's name clashes too, it can be published beside an older copy of itself.
-- **Should two wordings of one zone, such as Europe/London, be published as one?** Taken as no. The
-  second becomes Europe/London-B, which an app that ignores the calendar's definitions won't know.
-- **Should these be reported?** They aren't: an event and a to-do with one UID, which are both
-  published, and an EXDATE with no zone on a series that has one, which is taken to exclude nothing.
 - **Is it safe to find out late that both outputs are one new file?** With `-o new -r ./new` the run
   is refused, but the office's report is left under the calendar's name.
 
@@ -45,6 +26,7 @@ Reading
   several calendars in one file are accepted.
 - A file is refused, with its line, if it's empty, malformed, cut short, nested over 100 deep or in
   vCalendar 1.0, or if one calendar gives a zone name two definitions.
+- One refused file stops the run, or a whole department's events would leave the families' phones.
 - A file is also refused if an event has no UID, or a repeated or unreadable UID, SEQUENCE or
   RECURRENCE-ID. Nothing else in an event is validated or repaired.
 - So is a file with an event or a time zone that isn't directly in a top-level calendar, such as one
@@ -55,20 +37,26 @@ Reading
 
 Matching
 - UIDs are case-sensitive. A missing SEQUENCE is 0.
+- An event and a to-do with one UID are both published, with no report.
 - The order of properties, parameters and alarms, the case of names, needless quotes and folding
-  don't make copies differ. Anything else does, even the same start written in another zone.
+  don't make copies differ, and nor do DTSTAMP, LAST-MODIFIED and CREATED. Anything else does, even
+  the same start written in another zone.
+- DTSTAMP doesn't break a tie. A tie isn't reported once a higher revision has replaced both copies.
 - A newer series never removes an exception, even one that its file no longer has.
 - An exception is reported if its series is cancelled or excludes its date, unless it's cancelled too.
 - An EXDATE that's only a date excludes that whole day, on the series' own clock.
+- An EXDATE with a time but no zone, on a series that has one, excludes nothing, with no report.
 - Midnight, in whatever zone it's written, names that day of an all-day series. No other time does.
 - Rules that repeat within a day, BYWEEKNO, BYYEARDAY and EXRULE are published but not followed.
-  Exceptions that depend on one get a note that they weren't checked.
+  Exceptions that depend on one get a note that they weren't checked. If the zone's name clashes
+  too, such an exception can be published beside an older copy of itself.
 - An exception with RANGE=THISANDFUTURE is matched by its first occurrence. If a newer copy of that
   occurrence lacks the range, the newer is published, and the loss of the older is reported.
 
 Time zones
 - Two definitions are the same if their STANDARD and DAYLIGHT parts say the same, line for line.
-  Only zones that a published entry uses are written.
+  So a second wording of Europe/London is published as Europe/London-B.
+- Only zones that a published entry uses are written.
 - A VTIMEZONE that gives no offset counts as no definition, and isn't written.
 - Names that differ only in case count as one name, which definitions can't share when published.
 - The definition that was read first keeps its name. But if a published entry uses that name with no
