@@ -1,4 +1,5 @@
 import ./merge
+import ./plain_app { reading_of }
 import ./report { Report }
 import ./samples { block, calendar, event, fixed_zone, merged_calendar, sources_of }
 
@@ -63,4 +64,67 @@ test "a cancelled event whose start no file has is published as it is, and repor
        To settle it, add a file that has the event, or have the cancellation sent with a start.
 
     """
+}
+
+test "lines are added just to an event that's cancelled and has no start of its own" {
+  kind = each("VEVENT", "VTODO", "VJOURNAL")
+  status = each(cancelled, "STATUS:cancelled", "STATUS:CONFIRMED")
+  other = each("LOCATION:Hall", "DTSTART:20270602")
+  alarm = block("VALARM", ["DTSTART:20270101", "SUMMARY:Wake up"])
+  older = block(kind, ["UID:a", `SUMMARY;LANGUAGE=en:Zoo\, again`, "DTSTART;X-A=b:20270601"])
+  own: List<Text> = ["UID:a", "SEQUENCE:1", status, other]
+  is_bare = kind == "VEVENT" and status != "STATUS:CONFIRMED" and other == "LOCATION:Hall"
+  var lines = copy own
+  if is_bare {
+    lines.extend(["DTSTART;X-A=b:20270601", `SUMMARY;LANGUAGE=en:Zoo\, again`])
+  }
+
+  newer = block(kind, own + [alarm])
+  expect published([calendar([older, newer])]) == merged_calendar([block(kind, lines + [alarm])])
+  expect report_on([calendar([older, newer])]) == "No conflicts to settle.\n"
+  expect report_on([calendar([newer])]).starts_with("1 conflict") == is_bare
+}
+
+test "a start that's made from a RECURRENCE-ID keeps all its parameters but the range" {
+  range = each("", ";RANGE=THISANDFUTURE", ";range=thisandprior")
+  time = each(";VALUE=DATE:20270517", ";X-A=b;TZID=CST:20270517T090000")
+  expect published([notice([china, event("a", ["RECURRENCE-ID{range}{time}"])])])
+    .contains(event("a", ["RECURRENCE-ID{range}{time}", cancelled, "DTSTART{time}"]))
+}
+
+test "an added start is on the clock of its own calendar, and a guess is reported there" {
+  // Each calendar defines the name in one of two ways, or not at all.
+  own = calendar([each(china, chicago, ""), event("a", ["DTSTART;TZID=CST:20270510T090000"])])
+  concert = event("b", ["DTSTART;TZID=CST:20270503T180000"])
+  other = notice([each(china, chicago, ""), event("a", ["SEQUENCE:1"]), concert])
+  is_first = each(true, false)
+  files = if is_first { [own, other] } else { [other, own] }
+  expect reading_of("a", published(files)) == reading_of("a", own)
+  expect reading_of("b", published(files)) == reading_of("b", other)
+  expect report_on(files).contains("is used at {if is_first { 1 } else { 2 }}.ics:")
+    == (reading_of("a", own) is :guess(_))
+}
+
+test "an added start with no zone is reported just if its own calendar has a default" {
+  tokyo = "X-WR-TIMEZONE:Asia/Tokyo"
+  own = each(tokyo, "X-A:b")
+  other = each("X-WR-TIMEZONE:Asia/Dubai", "X-A:b")
+  reported = "1. The time at 1.ics:3 has no zone of its own, and relies on its calendar's default, Asia/Tokyo."
+  files = each(
+    [
+      calendar([own, event("a", ["DTSTART:20270510T090000"])]),
+      calendar([other, event("a", ["SEQUENCE:1", cancelled])]),
+    ],
+    [
+      calendar([own, event("a", ["RECURRENCE-ID:20270510T090000", cancelled])]),
+      calendar([other, event("a", ["DTSTART:20270510T090000Z", cancelled])]),
+    ],
+  )
+
+  expect report_on(files).lines().filter(line => not line.starts_with(" "))
+    == if own == tokyo {
+      ["1 conflict to settle.", "", reported]
+    } else {
+      ["No conflicts to settle."]
+    }
 }

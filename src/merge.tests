@@ -213,15 +213,16 @@ test "merging the merged calendar changes nothing" (files: List<DraftFile>) {
   expect published([once, once]) == once and rival_count([once, once]) == 0
 }
 
-// Returns the moment at which each copy starts, by its DTSTAMP.
-fn starts(files: [Text]) -> Map<Text, Time> {
+// Returns the moment at which each copy starts, if it says, by its DTSTAMP.
+fn starts(files: [Text]) -> Map<Text, Time?> {
   input = sources_of(files)
   Map.of(input.entries, entry => {
-    (some(stamp), some(start)) =
-      (entry.body.first("DTSTAMP"), entry.body.first("DTSTART")) else panic("a drawn copy has both")
+    stamp = entry.body.first("DTSTAMP") else panic("a drawn copy has one")
+    moment = entry.body.first("DTSTART").map(start => {
+      input.zones.in_utc(times.parse(start.value, start.zone) else panic("it's a time"))
+    })
 
-    written = times.parse(start.value, start.zone) else panic("it's a time")
-    (copy stamp.value, input.zones.in_utc(written))
+    (copy stamp.value, moment)
   })
 }
 
@@ -230,6 +231,8 @@ test "no event moves to another hour, and none changes in a second merge" (seed:
   files = draw_school(edit rng).files
   once = published(files)
   sent = starts(files)
-  for stamp, start in starts([once]) { expect start == sent[stamp] }
+
+  // The plain model says what start a bare cancellation gets.
+  for stamp, start in starts([once]) { expect sent[stamp] is none or start == sent[stamp] }
   expect published([once, once]) == once and rival_count([once, once]) == 0
 }

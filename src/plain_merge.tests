@@ -93,6 +93,10 @@ data Copied {
   revision: Int,
   is_cancelled: Bool,
   has_alarm: Bool,
+  title: Text? = none,
+
+  // A bare copy is a cancellation whose `start` isn't written.
+  is_bare: Bool = false,
   start: Written,
   repeat: Repeat? = none,
   added: Written? = none,
@@ -102,7 +106,7 @@ data Copied {
 
 fn Copied.times(self) -> List<(Text, Written)> {
   all: [(Str, Written?)] = [
-    ("DTSTART", @start),
+    ("DTSTART", if @is_bare { none } else { @start }),
     ("RDATE", @added),
     ("EXDATE", @excluded),
     ("RECURRENCE-ID", @replaces),
@@ -111,11 +115,13 @@ fn Copied.times(self) -> List<(Text, Written)> {
   all.filter_map(((name, time)) => (copy name, copy try time))
 }
 
-fn Copied.text(self, names: Names) -> Text {
+fn Copied.text(self, names: Names, added: [Text] = []) -> Text {
   var lines: List<Text> = ["DTSTAMP:{@stamp}", "SEQUENCE:{@revision}"]
   for (name, time) in @times() { lines.push(time.line(name, names)) }
   if @repeat is some(repeat) { lines.push(repeat.rule) }
+  if @title is some(title) { lines.push("SUMMARY:{title}") }
   if @is_cancelled { lines.push("STATUS:CANCELLED") }
+  lines.extend(added)
   if @has_alarm { lines.push(block("VALARM", ["TRIGGER:-P1D"])) }
   event("{@uid}", lines)
 }
@@ -211,8 +217,15 @@ fn draw_copy(edit rng: random.Rng, stamp: Int, start: Written) -> Copied {
     revision: one_of(edit rng, [0, 9, 10]),
     is_cancelled: rng.chance(0.1),
     has_alarm: rng.chance(0.2),
+    title: one_of<Text?>(edit rng, [none, none, "Choir", "Band"]),
     start,
   }
+}
+
+// Returns the notice that cancels a copy, and doesn't say when it was.
+fn Copied.as_bare(self) -> Copied {
+  undated = Copied { ..self, start: :date(0), repeat: none, added: none, excluded: none }
+  Copied { ..undated, is_bare: true, is_cancelled: true }
 }
 
 fn draw_series(edit rng: random.Rng, stamp: Int, own: Zone) -> Copied {
@@ -263,6 +276,10 @@ pub fn draw_school(edit rng: random.Rng) -> School {
       stamp += 1
     }
 
+    for edit each in copies {
+      if rng.chance(0.15) { each = each.as_bare() }
+    }
+
     rng.shuffle(edit copies)
     school.add_file(zone, copies)
   }
@@ -288,13 +305,41 @@ fn School.add_file(edit self, zone: Zone, copies: [Copied]) {
 
 // What has to come of them.
 
-data Outcome { winner: Copied, rivals: List<Copied>, problem: Text? = none }
+data Outcome {
+  winner: Copied,
+  rivals: List<Copied>,
+  problem: Text? = none,
+  added_start: Written? = none,
+  added_title: Text? = none,
+}
 
-fn outcome_of(copies: [Copied]) -> Outcome? {
+fn outcome_of(copies: [Copied], series_title: Text? = none) -> Outcome? {
   winner = try winner_of(copies)
   rivals =
     copies.filter(each => each.revision == winner.revision and not each.says_the_same_as(winner))
-  Outcome { winner, rivals }
+  if not winner.is_bare { return Outcome { winner, rivals } }
+
+  lender = winner_of(copies.filter(each => not each.is_bare))
+  title = if lender is some(older) { older.title } else { series_title }
+  Outcome {
+    winner,
+    rivals,
+    added_start: lender?.start else winner.replaces,
+    added_title: if winner.title is none { title } else { none },
+  }
+}
+
+fn Outcome.times(self) -> List<Written> {
+  var times = @winner.times().map(((_, time)) => copy time)
+  if @added_start is some(start) { times.push(start) }
+  times
+}
+
+fn Outcome.text(self, names: Names) -> Text {
+  var added = List<Text>()
+  if @added_start is some(start) { added.push(start.line("DTSTART", names)) }
+  if @added_title is some(title) { added.push("SUMMARY:{title}") }
+  @winner.text(names, added)
 }
 
 fn problem_with(exception: Copied, occurrence: Occurrence, published: Copied?) -> Text? {
@@ -319,16 +364,20 @@ fn School.outcomes(self) -> List<Outcome> {
     if head is some(outcome) { outcomes.push(outcome) }
 
     series = head?.winner
+    series_title = series?.title else head?.added_title
+
+    // A start that's added to the series plays no part in matching.
+    dated = if series?.is_bare == true { none } else { series }
     var by_occurrence = Map<Occurrence, List<Copied>>()
     for each in copies {
       written = each.replaces else continue
-      id = series?.reading_of(written) else written
-      occurrence = series?.occurrence(id) else id.occurrence()
+      id = dated?.reading_of(written) else written
+      occurrence = dated?.occurrence(id) else id.occurrence()
       by_occurrence.get_or_insert(occurrence, []).push(Copied { ..each, replaces: id })
     }
 
     for occurrence in by_occurrence.keys().sorted_by(each => each.seconds) {
-      outcome = outcome_of(by_occurrence[occurrence]) else panic("it has a copy")
+      outcome = outcome_of(by_occurrence[occurrence], series_title) else panic("it has a copy")
       outcomes.push(Outcome {
         ..outcome,
         problem: problem_with(outcome.winner, occurrence, series),
@@ -341,9 +390,9 @@ fn School.outcomes(self) -> List<Outcome> {
 
 // The merged calendar, with plain line endings.
 pub fn School.calendar(self) -> Text {
-  published = @outcomes().map(each => copy each.winner)
+  published = @outcomes()
   times = published.flat_map(each => each.times())
-  used = @zones.filter(zone => times.any(((_, time)) => time is :local(_, own) and own == zone))
+  used = @zones.filter(zone => times.any(time => time is :local(_, own) and own == zone))
   var names = Names(), parts = List<Text>()
   for zone in used {
     var name = copy zone.name, letter: u8 = 'B'
@@ -360,14 +409,15 @@ pub fn School.calendar(self) -> Text {
 }
 
 fn Copied.described(self) -> Text {
-  id = @replaces else return "UID {@uid}"
-  "the {id.line("", Names()).cut(':').1 else ""} occurrence of UID {@uid}"
+  named = if @title is some(title) { "\"{title}\" (UID {@uid})" } else { "UID {@uid}" }
+  id = @replaces else return named
+  "the {id.line("", Names()).cut(':').1 else ""} occurrence of {named}"
 }
 
 // The report's conflicts, each as its headline and the copies that it names.
 pub fn School.conflicts(self) -> List<List<Text>> {
-  var ties = List<List<Text>>(), strays = List<List<Text>>()
-  for Outcome { winner, rivals, problem } in @outcomes() {
+  var ties = List<List<Text>>(), strays = List<List<Text>>(), undated = List<List<Text>>()
+  for Outcome { winner, rivals, problem, added_start, .. } in @outcomes() {
     published = "Published: {winner.place}"
     if not rivals.is_empty() {
       tie = "differ, but have the same revision number, {winner.revision}."
@@ -378,9 +428,14 @@ pub fn School.conflicts(self) -> List<List<Text>> {
     if problem is some(reason) {
       strays.push(["There's a change to {winner.described()}, but {reason}.", published])
     }
+
+    if winner.is_bare and added_start is none {
+      lack = "is cancelled, but none of the files gives its start."
+      undated.push(["The event {winner.described()} {lack}", published])
+    }
   }
 
-  ties + strays
+  ties + strays + undated
 }
 
 // Reads a report into that form.
