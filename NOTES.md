@@ -1,9 +1,11 @@
 # Notes
 
 ## Open questions about the spec
-- **Should a cancellation notice only mark the event that it cancels?** It replaces the event whole,
-  so a bare notice leaves no title and no start, which a strict app may reject. A notice that only
-  uninvites one attendee also cancels the event for everyone. Neither is reported.
+- **Which zone is a start in, if it's made from a RECURRENCE-ID that takes its series' zone?** Taken
+  as the series' too, even if the notice defines that name in another way. The cancelled lesson then
+  shows at the hour that it had.
+- **Should a notice that only uninvites one attendee cancel the event?** It does so for everyone,
+  with no report.
 - **Should a newer series remove the changes that its file no longer has?** Taken as no, since they
   may come from another sender. So while an old export is among the inputs, a lesson that it
   cancelled stays cancelled, with no report.
@@ -19,6 +21,8 @@
 4. No event moves to another hour because someone else's time zone has the same name.
 5. Folding a long line never splits a character or changes the text.
 6. A run that fails never leaves families half a calendar, and never overwrites an input.
+7. A cancelled event reaches families with its newest revision number, and with a start unless the
+   office is told.
 
 ## Other rules
 Reading
@@ -52,6 +56,18 @@ Matching
   too, such an exception can be published beside an older copy of itself.
 - An exception with RANGE=THISANDFUTURE is matched by its first occurrence. If a newer copy of that
   occurrence lacks the range, the newer is published, and the loss of the older is reported.
+
+Cancelled events with no DTSTART (but not to-dos or journal entries)
+- If the winning copy is one, a DTSTART is added after its own lines, and then a SUMMARY unless it
+  has one. Both are taken as written from the highest revision of that event or occurrence that has
+  a start, the first read if several tie.
+- An occurrence with no such copy starts at its RECURRENCE-ID, without any RANGE. Its title is the
+  one that its series is published with, even if that was added.
+- Where there's no title to take, none is added. With no start to take, nothing is, and the event is
+  a conflict.
+- The start keeps the zone that it had in its own calendar. If that's undefined, or is only that
+  calendar's default, the report gives the place that the start came from.
+- Added lines play no part in matching or comparing copies.
 
 Time zones
 - Two definitions are the same if their STANDARD and DAYLIGHT parts say the same, line for line.

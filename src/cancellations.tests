@@ -88,8 +88,9 @@ test "lines are added just to an event that's cancelled and has no start of its 
 test "a start that's made from a RECURRENCE-ID keeps all its parameters but the range" {
   range = each("", ";RANGE=THISANDFUTURE", ";range=thisandprior")
   time = each(";VALUE=DATE:20270517", ";X-A=b;TZID=CST:20270517T090000")
-  expect published([notice([china, event("a", ["RECURRENCE-ID{range}{time}"])])])
-    .contains(event("a", ["RECURRENCE-ID{range}{time}", cancelled, "DTSTART{time}"]))
+  id = "RECURRENCE-ID{range}{time}"
+  expect published([notice([china, event("a", [id])])])
+    .contains(event("a", [id.replace("range", "RANGE"), cancelled, "DTSTART{time}"]))
 }
 
 test "an added start is on the clock of its own calendar, and a guess is reported there" {

@@ -2,6 +2,7 @@
 
 part merge_rules
 
+import ./cancellations
 import ./component { Component, Place }
 import ./details { Detail }
 import ./exceptions { Doubt }
@@ -21,6 +22,28 @@ pub data Chosen {
 
   // The older copies that changed other occurrences too, which this one doesn't.
   cut_short: List<Place> = [],
+
+  // The start and the title that a bare cancellation gets. They're kept out of `entry`, so that
+  // they play no part in matching or comparing copies.
+  addition: Entry? = none,
+}
+
+// Returns what's published, before its zones are renamed.
+pub fn Chosen.body(self) -> Component {
+  var body = @entry.body
+  if @addition is some(added) { body.properties.extend(added.body.properties) }
+  body
+}
+
+// The copies whose lines are published. Each is read in its own calendar.
+pub fn parts_of(chosen: [Chosen]) -> List<read Entry> {
+  var parts = List<read Entry>()
+  for each in chosen {
+    parts.push(each.entry)
+    if each.addition is some(added) { parts.push(added) }
+  }
+
+  parts
 }
 
 pub data Merged { chosen: List<Chosen>, skipped: List<Skipped>, zones: Zones, names: Names }
@@ -35,7 +58,7 @@ pub fn merge(take input: Sources) -> Merged {
 
   chosen = merge_entries(input.entries, input.zones)
   var used = Set<ZoneId>()
-  for each in chosen { used.add_all(zones.used_by(each.entry.body)) }
+  for part in parts_of(chosen) { used.add_all(zones.used_by(part.body)) }
   names = input.zones.published_names(used)
   Merged { chosen, skipped: input.skipped, zones: input.zones, names }
 }
@@ -73,14 +96,16 @@ fn merge_series(copies: [Entry], all_zones: Zones) -> List<Chosen> {
   claim is_merge_of(result, copies, all_zones)
   claim is_as_sent(result, copies) and loses_nothing(result, copies) and is_grouped(result)
 
-  series = newest(copies.filter(entry => entry.replaces is none))
-  changes = merge_exceptions(copies, series.first()?.entry, all_zones)
+  whole = copies.filter(entry => entry.replaces is none)
+  var series = newest(whole)
+  complete(edit series, whole, series_title: none)
+  changes = merge_exceptions(copies, series.first(), all_zones)
   prove every each in series + changes { id_of(each.entry) == id_of(copies[0]) }
   series + changes
 }
 
-fn merge_exceptions(copies: [Entry], series: read Entry?, all_zones: Zones) -> List<Chosen> {
-  claim are_exceptions_of(result, series, copies, all_zones) and is_as_sent(result, copies)
+fn merge_exceptions(copies: [Entry], head: read Chosen?, all_zones: Zones) -> List<Chosen> {
+  claim are_exceptions_of(result, head?.entry, copies, all_zones) and is_as_sent(result, copies)
   claim every at, each in result {
     each.entry.replaces is not none
       and every j in 0..at { result[j].entry.replaces != each.entry.replaces }
@@ -95,11 +120,13 @@ fn merge_exceptions(copies: [Entry], series: read Entry?, all_zones: Zones) -> L
 
   if copies.all(entry => entry.replaces is none) { return [] }
 
+  series = head?.entry
   dates = dates_of(series, all_zones)
   changes = copies.filter_map(entry => exceptions.aligned(entry, dates, all_zones))
   ranged = changes.filter(change => change.range() is not none)
   var kept = newest(changes)
   spec undoubted = kept
+  complete(edit kept, changes, head?.title())
   for edit each in kept {
     each.doubt = exceptions.doubt(each.entry, series, dates, all_zones)
     each.cut_short = exceptions.cut_short_by(each.entry, ranged)
@@ -113,6 +140,24 @@ fn merge_exceptions(copies: [Entry], series: read Entry?, all_zones: Zones) -> L
   // Without this step, the proof needs a long search.
   proof exceptions_by_parts(kept, series, copies, all_zones, dates, changes)
   kept
+}
+
+// Gives each bare cancellation a start and a title, from the copies that it was chosen among.
+fn complete(edit chosen: List<Chosen>, copies: [Entry], series_title: read Property?) {
+  if not chosen.any(each => cancellations.is_bare(each.entry)) { return }
+
+  dated = newest(copies.filter(entry => cancellations.has_start(entry)))
+  lenders = Map.of(dated, each => (each.entry.replaces, copy each.entry))
+  for edit each in chosen {
+    if cancellations.is_bare(each.entry) {
+      lender = lenders.get(each.entry.replaces)
+      each.addition = cancellations.addition(each.entry, lender, series_title)
+    }
+  }
+}
+
+fn Chosen.title(self) -> read Property? {
+  @entry.body.first("SUMMARY") else @addition?.body.first("SUMMARY")
 }
 
 fn dates_of(series: read Entry?, all_zones: Zones) -> Schedule? {
@@ -152,7 +197,7 @@ fn Merged.assembled(self, title: Str?) -> Component {
   claim result.name == "VCALENDAR" and definitions.is_prefix_of(result.children)
   claim result.children.size == definitions.size + @chosen.size
   claim every at, each in @chosen {
-    zones.is_renamed(result.children[definitions.size + at], each.entry.body, @names)
+    zones.is_renamed(result.children[definitions.size + at], each.body(), @names)
   }
 
   var properties: List<Property> = [
@@ -166,7 +211,7 @@ fn Merged.assembled(self, title: Str?) -> Component {
 
   var children = @zones.definitions(@names)
   for each in @chosen {
-    var body = each.entry.body
+    var body = each.body()
     zones.rename(edit body, @names)
     children.push(body)
   }

@@ -1,6 +1,7 @@
 // The report for the office: conflicts that it must settle, and notes that need no action.
 
 import printf
+import ./cancellations
 import ./component { Place }
 import ./details { Detail }
 import ./exceptions { Doubt }
@@ -27,8 +28,9 @@ pub fn Report.new(merged: Merged) -> Report {
   ties = merged.chosen.filter_map(each => tie(each, merged.zones))
   strays = merged.chosen.filter_map(each => stray(each))
   cuts = merged.chosen.filter_map(each => cut(each))
+  bare = merged.chosen.filter_map(each => startless(each))
   Report {
-    conflicts: ties + strays + cuts + undefined_zones(merged) + implied_zones(merged),
+    conflicts: ties + strays + cuts + bare + undefined_zones(merged) + implied_zones(merged),
     notes: notes(merged),
   }
 }
@@ -180,12 +182,25 @@ fn cut(chosen: Chosen) -> Conflict? {
   }
 }
 
+fn startless(chosen: Chosen) -> Conflict? {
+  if not cancellations.is_bare(chosen.entry) or chosen.addition is not none { return none }
+
+  Conflict {
+    headline: "The event {describe(chosen.entry)} is cancelled, but none of the files gives its start.",
+    explanation: [
+      "Published: {chosen.entry.place}",
+      "Families' apps may reject an event that has no start.",
+      "To settle it, add a file that has the event, or have the cancellation sent with a start.",
+    ],
+  }
+}
+
 // There's one conflict for each file that uses such a zone, since each has someone else to ask.
 fn undefined_zones(merged: Merged) -> List<Conflict> {
   var first_uses = Map<(Text, ZoneId), Place>()
-  for each in merged.chosen {
-    place = each.entry.place
-    for id in zones.used_by(each.entry.body) {
+  for part in merge.parts_of(merged.chosen) {
+    place = part.place
+    for id in zones.used_by(part.body) {
       if merged.zones.get(id).definition is none {
         _ = first_uses.get_or_insert((place.file, id), place)
       }
@@ -204,9 +219,9 @@ fn undefined_zones(merged: Merged) -> List<Conflict> {
 // The merged calendar can't keep each source's default zone.
 fn implied_zones(merged: Merged) -> List<Conflict> {
   var first_uses = Map<(Text, Text), Place>()
-  for each in merged.chosen {
-    name = each.entry.implied_zone() else continue
-    _ = first_uses.get_or_insert((each.entry.place.file, name), each.entry.place)
+  for part in merge.parts_of(merged.chosen) {
+    name = part.implied_zone() else continue
+    _ = first_uses.get_or_insert((part.place.file, name), part.place)
   }
 
   first_uses.map(((_, name), place) => Conflict {
