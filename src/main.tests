@@ -59,6 +59,18 @@ test "a missing or damaged input changes nothing" with scenarios {
   })
 }
 
+test "a notice that may only uninvite someone is refused, and cancels nothing" with scenarios {
+  with_tool(() => {
+    uninvited = event("concert", ["SEQUENCE:2", "ATTENDEE:mailto:b@example.org"])
+    write_file("notice.ics", calendar(["VERSION:2.0", "METHOD:CANCEL", uninvited]))
+    expect run_command("music.ics notice.ics {outputs}") == refused(
+      "notice.ics:4: this VEVENT has an ATTENDEE and no STATUS:CANCELLED, so it may only uninvite attendees"
+    )
+
+    expect is_untouched()
+  })
+}
+
 test "an output never overwrites an input or the other output" with scenarios {
   with_tool(() => {
     for clash in ["-o ./music.ics -r report.txt", "-o all.ics -r ./music.ics"] {
