@@ -52,6 +52,30 @@ fn refusal(file: Str) -> Text {
   "accepted"
 }
 
+test "an entry is only cancelled if it says so, or is in a notice and names no attendee" {
+  kind = each("VEVENT", "VTODO", "VJOURNAL")
+  method = each("METHOD:CANCEL", "method:cancel", "METHOD:REQUEST", "VERSION:2.0")
+  invited = "ATTENDEE:mailto:a@example.org"
+  in_alarm = block("VALARM", [invited, "STATUS:CANCELLED"])
+  attendee = each("", invited, "attendee;CN=B:mailto:b@example.org", in_alarm, in_alarm + invited)
+  status = each("", "STATUS:CONFIRMED", "STATUS:CANCELLED", "status:cancelled")
+  file = calendar([method, event("other", []), block(kind, ["UID:a", attendee, status])])
+
+  is_notice = method is "METHOD:CANCEL" | "method:cancel"
+  says_so = status is "STATUS:CANCELLED" | "status:cancelled"
+  if is_notice and not says_so and attendee != "" and attendee != in_alarm {
+    expect refusal(file)
+      == "6: this {kind} has an ATTENDEE and no STATUS:CANCELLED, so it may only uninvite attendees"
+  } else {
+    expect read(file).entries[1].is_cancelled() == (is_notice or says_so)
+  }
+}
+
+test "a notice with attendees is accepted if any of its statuses is CANCELLED" {
+  entry = event("a", ["ATTENDEE:mailto:a@example.org", "STATUS:CONFIRMED", "STATUS:CANCELLED"])
+  expect read(calendar(["METHOD:CANCEL", entry])).entries[0].is_cancelled()
+}
+
 test "an event is refused if it can't be matched or ranked" {
   expect refusal(calendar([block("VEVENT", [each("SUMMARY:a", "UID:")])]))
     == "2: this VEVENT has no UID"
