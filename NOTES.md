@@ -4,8 +4,6 @@
 - **Which zone is a start in, if it's made from a RECURRENCE-ID that takes its series' zone?** Taken
   as the series' too, even if the notice defines that name in another way. The cancelled lesson then
   shows at the hour that it had.
-- **Should a notice that only uninvites one attendee cancel the event?** It does so for everyone,
-  with no report.
 - **Should a newer series remove the changes that its file no longer has?** Taken as no, since they
   may come from another sender. So while an old export is among the inputs, a lesson that it
   cancelled stays cancelled, with no report.

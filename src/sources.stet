@@ -147,12 +147,21 @@ fn replaced_time(body: Component) -> Time? {
 
 // The merged calendar has no METHOD, so each entry has to say for itself that it's cancelled.
 fn Entry.cancel(edit self) {
+  // A notice is also how some attendees are taken off an event that goes ahead (RFC 5546, 3.2.5).
+  if @body.first("ATTENDEE") is not none and not @body.properties.any(each => cancels(each)) {
+    fail @body.invalid("has an ATTENDEE and no STATUS:CANCELLED, so it may only uninvite attendees")
+  }
+
   @body.properties.retain(each => each.name != "STATUS")
   @body.properties.push(Property { name: "STATUS", value: "CANCELLED" })
 }
 
 pub fn Entry.is_cancelled(self) -> Bool {
-  @body.first("STATUS") is some(status) and status.value.trim().equals_no_case_ascii("CANCELLED")
+  @body.first("STATUS") is some(status) and cancels(status)
+}
+
+fn cancels(line: Property) -> Bool {
+  line.name == "STATUS" and line.value.trim().equals_no_case_ascii("CANCELLED")
 }
 
 // An exception with a range, such as THISANDFUTURE, changes other occurrences than its own too.
