@@ -1,6 +1,6 @@
 import random
 import ./plain_merge { conflicts_in, draw_school }
-import ./samples { block, calendar, event, fixed_zone, sources_of }
+import ./samples { block, calendar, event, fixed_zone, merged_calendar, sources_of }
 
 fn report_on(files: [Text]) -> Text { Report(merge.merge(sources_of(files))).text() }
 
@@ -157,6 +157,25 @@ test "a change to all later occurrences is reported if a change to just one repl
        To settle it, have the older change withdrawn, or moved to the first of the others.
 
     """
+}
+
+test "a change that only an older export of its series has is published and reported" {
+  newer = series(["SEQUENCE:1"])
+  files = [calendar([series([]), cancellation]), calendar([newer])]
+  expect merge.merge(sources_of(files)).calendar(none).replace("\r", "")
+    == merged_calendar([newer, cancellation])
+  expect report_on(files) == """
+    1 conflict to settle.
+
+    1. There's a change to the 20270308T090000Z occurrence of UID a, but it's only in calendars that have an older revision of its series.
+       Published: 1.ics:7
+       Published series: 2.ics:2
+       Families still get the change, though the newer series may have dropped it.
+       To settle it, leave out the old export, or have the change sent again with the newer series.
+
+    """
+
+  expect report_on(files + [calendar([cancellation])]) == "No conflicts to settle.\n"
 }
 
 type Week = Int where 0 <= it <= 2
