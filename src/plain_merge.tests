@@ -88,6 +88,7 @@ const last_moment = first_midnight + 3 * day_seconds + 2 * 3600
 // One copy of a series or an exception. `stamp` is a DTSTAMP that only this copy has.
 data Copied {
   place: Text = "",
+  calendar: Int = 0,
   stamp: Int,
   uid: Int,
   revision: Int,
@@ -127,7 +128,8 @@ fn Copied.text(self, names: Names, added: [Text] = []) -> Text {
 }
 
 fn Copied.says_the_same_as(self, other: Copied) -> Bool {
-  Copied { ..self, place: other.place, stamp: other.stamp, replaces: other.replaces } == other
+  moved = Copied { ..self, place: other.place, calendar: other.calendar }
+  Copied { ..moved, stamp: other.stamp, replaces: other.replaces } == other
 }
 
 fn Copied.is_all_day(self) -> Bool { @start is :date(_) }
@@ -246,6 +248,7 @@ fn draw_series(edit rng: random.Rng, stamp: Int, own: Zone) -> Copied {
 
 pub type School {
   pub readonly files: List<Text> = [],
+  calendar_count: Int = 0,
   zones: List<Zone> = [],
   copies: List<Copied> = [],
 }
@@ -281,13 +284,15 @@ pub fn draw_school(edit rng: random.Rng) -> School {
     }
 
     rng.shuffle(edit copies)
-    school.add_file(zone, copies)
+    school.add_calendar(zone, copies, is_new_file: at == 0 or rng.chance(0.7))
   }
 
   school
 }
 
-fn School.add_file(edit self, zone: Zone, copies: [Copied]) {
+fn School.add_calendar(edit self, zone: Zone, copies: [Copied], is_new_file: Bool) {
+  if is_new_file { @files.push("") }
+  edit file = @files[@files.size - 1]
   var parts = List<Text>()
   for each in [zone, tokyo] {
     parts.push(each.region.definition(each.name))
@@ -295,20 +300,24 @@ fn School.add_file(edit self, zone: Zone, copies: [Copied]) {
   }
 
   for each in copies {
-    line = parts.join("").count("\n") + 2
-    @copies.push(Copied { ..each, place: "{@files.size + 1}.ics:{line}" })
+    line = file.count("\n") + parts.join("").count("\n") + 2
+    @copies.push(Copied { ..each, place: "{@files.size}.ics:{line}", calendar: @calendar_count })
     parts.push(each.text(Names()))
   }
 
-  @files.push(calendar(parts))
+  file.add(calendar(parts))
+  @calendar_count += 1
 }
 
 // What has to come of them.
 
+// Why a change doesn't fit its series, and the other copies that the report names for it.
+data Problem { reason: Text, others: List<Text> = [] }
+
 data Outcome {
   winner: Copied,
   rivals: List<Copied>,
-  problem: Text? = none,
+  problem: Problem? = none,
   added_start: Written? = none,
   added_title: Text? = none,
 }
@@ -342,18 +351,38 @@ fn Outcome.text(self, names: Names) -> Text {
   @winner.text(names, added)
 }
 
-fn problem_with(exception: Copied, occurrence: Occurrence, published: Copied?) -> Text? {
-  series = published else return "none of the files has its series"
+// `copies` are those of the exception's occurrence, in every revision.
+fn School.problem_with(
+  self,
+  exception: Copied,
+  copies: [Copied],
+  occurrence: Occurrence,
+  published: Copied?,
+) -> Problem? {
+  series = published else return Problem { reason: "none of the files has its series" }
   if series.is_cancelled or series.excludes(occurrence) {
     if exception.is_cancelled { return none }
-    return if series.is_cancelled {
-      "its series is cancelled"
-    } else {
-      "its series excludes that date"
-    }
+    if series.is_cancelled { return Problem { reason: "its series is cancelled" } }
+    return Problem { reason: "its series excludes that date" }
   }
 
-  if series.has(occurrence) { none } else { "its series has no occurrence at that time" }
+  if not series.has(occurrence) {
+    return Problem { reason: "its series has no occurrence at that time" }
+  }
+
+  if not copies.all(each => @has_only_older(each.calendar, series)) { return none }
+  Problem {
+    reason: "it's only in calendars that have an older revision of its series",
+    others: ["Published series: {series.place}"],
+  }
+}
+
+fn School.has_only_older(self, number: Int, series: Copied) -> Bool {
+  own = @copies.filter(each => {
+    each.calendar == number and each.uid == series.uid and each.replaces is none
+  })
+
+  not own.is_empty() and own.all(each => each.revision < series.revision)
 }
 
 fn School.outcomes(self) -> List<Outcome> {
@@ -380,7 +409,7 @@ fn School.outcomes(self) -> List<Outcome> {
       outcome = outcome_of(by_occurrence[occurrence], series_title) else panic("it has a copy")
       outcomes.push(Outcome {
         ..outcome,
-        problem: problem_with(outcome.winner, occurrence, series),
+        problem: @problem_with(outcome.winner, by_occurrence[occurrence], occurrence, series),
       })
     }
   }
@@ -425,8 +454,8 @@ pub fn School.conflicts(self) -> List<List<Text>> {
       ties.push(["Copies of {winner.described()} {tie}", published] + unpublished)
     }
 
-    if problem is some(reason) {
-      strays.push(["There's a change to {winner.described()}, but {reason}.", published])
+    if problem is some(Problem { reason, others }) {
+      strays.push(["There's a change to {winner.described()}, but {reason}.", published] + others)
     }
 
     if winner.is_bare and added_start is none {
@@ -444,7 +473,7 @@ pub fn conflicts_in(report: Str) -> List<List<Text>> {
   for line in report.lines() {
     if line.strip_prefix("{conflicts.size + 1}. ") is some(headline) {
       conflicts.push([headline])
-    } else if line.starts_with("   Published: ") or line.starts_with("   Not published: ") {
+    } else if line.starts_with("   Published") or line.starts_with("   Not published: ") {
       conflicts[conflicts.size - 1].push(line.trim())
     }
   }

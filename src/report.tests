@@ -178,6 +178,49 @@ test "a change that only an older export of its series has is published and repo
   expect report_on(files + [calendar([cancellation])]) == "No conflicts to settle.\n"
 }
 
+const left_over = "it's only in calendars that have an older revision of its series"
+
+// One calendar, by the revisions that it has of the series and of one change.
+data Export { of_series: List<Revision>, of_change: List<Revision> }
+
+fn Export.text(self) -> Text {
+  changes = @of_change.map(number => change.replace("UID:a", "UID:a\nSEQUENCE:{number}"))
+  calendar(changes + @of_series.map(number => series(["SEQUENCE:{number}"])))
+}
+
+test "a change is reported just if every calendar with a copy has only older series" (
+  exports: List<Export>,
+  is_joined: Bool,
+) {
+  files = exports.map(export => export.text())
+  newest = exports.flat_map(export => copy export.of_series).max() else 0
+  holders = exports.filter(export => not export.of_change.is_empty())
+  is_left_over = not holders.is_empty()
+    and holders.all(export => export.of_series.max() is some(own) and own < newest)
+  inputs: List<Text> = if is_joined { [calendar([]) + files.join("")] } else { files }
+  expect report_on(inputs).count(left_over) == if is_left_over { 1 } else { 0 }
+}
+
+// Returns what's said of the 8 March occurrence, in conflicts and in notes.
+fn findings_on(files: [Text]) -> List<Text> {
+  report_on(files).lines().filter(line => line.contains("20270308T090000Z")).map(line => copy line)
+}
+
+test "a leftover change is listed once, even if its series' rule can't be followed" {
+  exception = each(change, cancellation)
+  old_export = calendar([series([]), exception])
+  newer = series(["SEQUENCE:1"])
+  unknown = each(newer.replace("WEEKLY", "HOURLY"), event("a", ["SEQUENCE:1"]))
+  expect findings_on([old_export, calendar([unknown])]) == [stray_because(left_over)]
+  expect findings_on([old_export, calendar([newer.replace("T09", "T10")])])
+    == [stray_because("its series has no occurrence at that time")]
+
+  dropping = series(["SEQUENCE:1", each("STATUS:CANCELLED", "EXDATE:20270308T090000Z")])
+  found = findings_on([old_export, calendar([dropping])])
+  expect found.size == if exception == cancellation { 0 } else { 1 }
+  expect not found.any(line => line.contains(left_over))
+}
+
 type Week = Int where 0 <= it <= 2
 type Revision = Int where 0 <= it <= 2
 
