@@ -35,7 +35,7 @@ pub spec fn may_mean(written: Time?, matched: Time?) -> Bool {
 // It's the same in every line and alarm, apart from how its RECURRENCE-ID is read.
 pub spec fn is_same_copy(entry: Entry, sent: Entry) -> Bool {
   (entry.place, entry.uid, entry.revision) == (sent.place, sent.uid, sent.revision)
-    and entry.default_zone == sent.default_zone
+    and (entry.default_zone, entry.calendar) == (sent.default_zone, sent.calendar)
     and (entry.replaces is none) == (sent.replaces is none)
     and entry.body.name == sent.body.name
     and entry.body.children == sent.body.children
@@ -78,15 +78,45 @@ pub fn cut_short_by(published: Entry, ranged: [Entry]) -> List<Place> {
     .map(each => copy each.place)
 }
 
+// Returns the occurrences that are changed in some calendar that isn't outdated. An outdated one
+// has the series too, but only in older revisions. `changes` are the aligned ones among `copies`.
+pub fn still_changed(changes: [Entry], copies: [Entry], published: read Entry?) -> Set<Time?> {
+  var older = Set<Int>(), current = Set<Int>()
+  for each in copies {
+    if each.replaces is none and published is some(series) {
+      if each.revision < series.revision {
+        older.add(each.calendar)
+      } else {
+        current.add(each.calendar)
+      }
+    }
+  }
+
+  var changed = Set<Time?>()
+  for each in changes {
+    if current.has(each.calendar) or not older.has(each.calendar) { changed.add(each.replaces) }
+  }
+
+  changed
+}
+
 // Why an exception may not belong to its series. It's published all the same, since it could be the
 // only word that families get of a changed exam.
-pub type Doubt = no_series | series_cancelled | excluded | absent | unknown_zone | unknown_rule
+pub type Doubt =
+  | no_series
+  | series_cancelled
+  | excluded
+  | absent
+  | unknown_zone
+  | left_over(series: Place)
+  | unknown_rule
 
 pub fn doubt(
   exception: Entry,
   published: read Entry?,
   dates: Schedule?,
   all_zones: Zones,
+  changed: Set<Time?>,
 ) -> Doubt? {
   series = published else return :no_series
 
@@ -95,12 +125,12 @@ pub fn doubt(
     return if exception.is_cancelled() { none } else { :series_cancelled }
   }
 
-  known = dates else return :unknown_rule
-  match known.slot(replaced_time(exception), all_zones) {
-    :scheduled => none
+  overtaken: Doubt? = if changed.has(exception.replaces) { none } else { :left_over(series.place) }
+  match dates?.slot(replaced_time(exception), all_zones) else :unknown_rule {
+    :scheduled => overtaken
     :excluded => if exception.is_cancelled() { none } else { :excluded }
     :absent => :absent
     :unknown_zone => :unknown_zone
-    :unknown_rule => :unknown_rule
+    :unknown_rule => overtaken else :unknown_rule
   }
 }

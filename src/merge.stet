@@ -127,8 +127,9 @@ fn merge_exceptions(copies: [Entry], head: read Chosen?, all_zones: Zones) -> Li
   var kept = newest(changes)
   spec undoubted = kept
   complete(edit kept, changes, head?.title())
+  changed = exceptions.still_changed(changes, copies, series)
   for edit each in kept {
-    each.doubt = exceptions.doubt(each.entry, series, dates, all_zones)
+    each.doubt = exceptions.doubt(each.entry, series, dates, all_zones, changed)
     each.cut_short = exceptions.cut_short_by(each.entry, ranged)
   }
 

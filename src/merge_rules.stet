@@ -37,10 +37,11 @@ spec fn are_exceptions_of(
 ) -> Bool {
   opaque
   dates = dates_of(series, all_zones)
-  is_choice_of(published, copies.filter_map(entry => exceptions.aligned(entry, dates, all_zones)))
-    and every each in published {
-      each.doubt == exceptions.doubt(each.entry, series, dates, all_zones)
-    }
+  changes = copies.filter_map(entry => exceptions.aligned(entry, dates, all_zones))
+  changed = exceptions.still_changed(changes, copies, series)
+  is_choice_of(published, changes) and every each in published {
+    each.doubt == exceptions.doubt(each.entry, series, dates, all_zones, changed)
+  }
 }
 
 // Nothing is made up, lost, set back to an older revision or published twice, and the rivals are
@@ -144,8 +145,11 @@ proof fn exceptions_by_parts(
   require identical(dates, dates_of(series, all_zones))
   require changes == copies.filter_map(entry => exceptions.aligned(entry, dates, all_zones))
   require is_choice_of(published, changes)
+
+  spec changed = exceptions.still_changed(changes, copies, series)
+
   require every each in published {
-    each.doubt == exceptions.doubt(each.entry, series, dates, all_zones)
+    each.doubt == exceptions.doubt(each.entry, series, dates, all_zones, changed)
   }
 
   claim are_exceptions_of(published, series, copies, all_zones)

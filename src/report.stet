@@ -148,6 +148,7 @@ table problem(doubt: Doubt) -> Str? {
   :excluded         => "its series excludes that date"
   :absent           => "its series has no occurrence at that time"
   :unknown_zone     => "a time zone that's missing or can't be followed hides which occurrence it replaces"
+  :left_over(_)     => "it's only in calendars that have an older revision of its series"
   :unknown_rule     => none
 }
 
@@ -155,14 +156,25 @@ fn stray(chosen: Chosen) -> Conflict? {
   claim (result is not none) == is_astray(chosen)
   claim if result is some(conflict) { names_published(conflict, chosen) }
 
-  reason = try problem(try chosen.doubt)
+  doubt = try chosen.doubt
+  reason = try problem(doubt)
   Conflict {
     headline: "There's a change to {describe(chosen.entry)}, but {reason}.",
-    explanation: [
-      "Published: {chosen.entry.place}",
+    explanation: ["Published: {chosen.entry.place}"] + advice(doubt),
+  }
+}
+
+fn advice(doubt: Doubt) -> List<Text> {
+  match doubt {
+    :left_over(series) => [
+      "Published series: {series}",
+      "Families still get the change, though the newer series may have dropped it.",
+      "To settle it, leave out the old export, or have the change sent again with the newer series.",
+    ]
+    else => [
       "Families' apps may ignore the change, or show it as an extra event.",
       "To settle it, have the change or its series corrected, or have the change withdrawn.",
-    ],
+    ]
   }
 }
 

@@ -161,9 +161,10 @@ test "a change to all later occurrences is reported if a change to just one repl
 
 test "a change that only an older export of its series has is published and reported" {
   newer = series(["SEQUENCE:1"])
-  files = [calendar([series([]), cancellation]), calendar([newer])]
+  no_choir = cancellation.replace("UID:a", "UID:a\nDTSTART:20270308T090000Z")
+  files = [calendar([series([]), no_choir]), calendar([newer])]
   expect merge.merge(sources_of(files)).calendar(none).replace("\r", "")
-    == merged_calendar([newer, cancellation])
+    == merged_calendar([newer, no_choir])
   expect report_on(files) == """
     1 conflict to settle.
 
@@ -175,7 +176,7 @@ test "a change that only an older export of its series has is published and repo
 
     """
 
-  expect report_on(files + [calendar([cancellation])]) == "No conflicts to settle.\n"
+  expect report_on(files + [calendar([no_choir])]) == "No conflicts to settle.\n"
 }
 
 const left_over = "it's only in calendars that have an older revision of its series"

@@ -19,6 +19,9 @@ pub data Entry {
 
   // Its calendar's X-WR-TIMEZONE, in which some apps read the times that have no zone.
   default_zone: Text? = none,
+
+  // Which VCALENDAR it's in, counting through all the files.
+  calendar: Int = 0,
 }
 
 // A component of some other kind, which isn't merged.
@@ -28,6 +31,7 @@ pub data Sources {
   entries: List<Entry> = [],
   skipped: List<Skipped> = [],
   zones: Zones = Zones.new(),
+  calendar_count: Int = 0,
 }
 
 pub fn Sources.add_file(edit self, file: Str, contents: [u8]) {
@@ -62,6 +66,7 @@ fn Sources.add_calendar(edit self, file: Str, take calendar: Component) {
   is_cancellation = is_cancel_notice(calendar)
   default_zone = calendar.first("X-WR-TIMEZONE")?.unescaped()
   scope = @zones.define(calendar, file)
+  @calendar_count += 1
   for at, child in take calendar.children {
     invariant are_added(children[..at], old @entries, @entries)
 
@@ -70,6 +75,7 @@ fn Sources.add_calendar(edit self, file: Str, take calendar: Component) {
     if is_entry(child) {
       var entry = read_entry(child, place, edit @zones, scope)
       entry.default_zone = default_zone
+      entry.calendar = @calendar_count
       if is_cancellation { entry.cancel() }
       proof one_more(children[..at], children[at], old @entries, @entries, entry)
       @entries.push(entry)
