@@ -222,6 +222,25 @@ test "a leftover change is listed once, even if its series' rule can't be follow
   expect not found.any(line => line.contains(left_over))
 }
 
+const stop_id = "RECURRENCE-ID;RANGE=THISANDFUTURE:20270301T090000Z"
+const stop = event("a", [stop_id, "DTSTART:20270301T090000Z", "STATUS:CANCELLED"])
+
+test "a change after a cancellation of all later occurrences is published and reported" {
+  files = [calendar([series([]), change]), calendar([stop])]
+  expect merge.merge(sources_of(files)).calendar(none).replace("\r", "")
+    == merged_calendar([series([]), stop, change])
+  expect report_on(files) == """
+    1 conflict to settle.
+
+    1. There's a change to the 20270308T090000Z occurrence of UID a, but its series is cancelled from an earlier occurrence on.
+       Published: 1.ics:7
+       Published cancellation: 2.ics:2
+       Families' apps may show that occurrence as going ahead.
+       To settle it, have the change cancelled or withdrawn, or have the cancellation corrected.
+
+    """
+}
+
 type Week = Int where 0 <= it <= 2
 type Revision = Int where 0 <= it <= 2
 
