@@ -103,6 +103,7 @@ data Copied {
   added: Written? = none,
   excluded: Written? = none,
   replaces: Written? = none,
+  is_for_future: Bool = false,
 }
 
 fn Copied.times(self) -> List<(Text, Written)> {
@@ -110,7 +111,7 @@ fn Copied.times(self) -> List<(Text, Written)> {
     ("DTSTART", if @is_bare { none } else { @start }),
     ("RDATE", @added),
     ("EXDATE", @excluded),
-    ("RECURRENCE-ID", @replaces),
+    (if @is_for_future { "RECURRENCE-ID;RANGE=THISANDFUTURE" } else { "RECURRENCE-ID" }, @replaces),
   ]
 
   all.filter_map(((name, time)) => (copy name, copy try time))
@@ -275,6 +276,7 @@ pub fn draw_school(edit rng: random.Rng) -> School {
       var exception = draw_copy(edit rng, stamp, start)
       series = winner_of(all_series.filter(each => each.uid == exception.uid))
       exception.replaces = draw_time(edit rng, series?.start else start, zone)
+      exception.is_for_future = rng.chance(0.3)
       copies.push(exception)
       stamp += 1
     }
@@ -317,6 +319,7 @@ data Problem { reason: Text, others: List<Text> = [] }
 data Outcome {
   winner: Copied,
   rivals: List<Copied>,
+  cut_short: List<Copied>,
   problem: Problem? = none,
   added_start: Written? = none,
   added_title: Text? = none,
@@ -326,13 +329,18 @@ fn outcome_of(copies: [Copied], series_title: Text? = none) -> Outcome? {
   winner = try winner_of(copies)
   rivals =
     copies.filter(each => each.revision == winner.revision and not each.says_the_same_as(winner))
-  if not winner.is_bare { return Outcome { winner, rivals } }
+  cut_short = copies.filter(each => {
+    each.revision < winner.revision and each.is_for_future and not winner.is_for_future
+  })
+
+  if not winner.is_bare { return Outcome { winner, rivals, cut_short } }
 
   lender = winner_of(copies.filter(each => not each.is_bare))
   title = if lender is some(older) { older.title } else { series_title }
   Outcome {
     winner,
     rivals,
+    cut_short,
     added_start: lender?.start else winner.replaces,
     added_title: if winner.title is none { title } else { none },
   }
@@ -351,11 +359,11 @@ fn Outcome.text(self, names: Names) -> Text {
   @winner.text(names, added)
 }
 
-// `copies` are those of the exception's occurrence, in every revision.
+// `by_occurrence` has the copies of all the series' exceptions, in every revision.
 fn School.problem_with(
   self,
   exception: Copied,
-  copies: [Copied],
+  by_occurrence: Map<Occurrence, List<Copied>>,
   occurrence: Occurrence,
   published: Copied?,
 ) -> Problem? {
@@ -370,7 +378,21 @@ fn School.problem_with(
     return Problem { reason: "its series has no occurrence at that time" }
   }
 
-  if not copies.all(each => @has_only_older(each.calendar, series)) { return none }
+  for other in by_occurrence.keys().sorted_by(each => each.seconds) {
+    stop = winner_of(by_occurrence[other]) else panic("it has a copy")
+    is_stopped = stop.is_cancelled and stop.is_for_future and other.seconds < occurrence.seconds
+    if is_stopped and not exception.is_cancelled {
+      return Problem {
+        reason: "its series is cancelled from an earlier occurrence on",
+        others: ["Published cancellation: {stop.place}"],
+      }
+    }
+  }
+
+  if not by_occurrence[occurrence].all(each => @has_only_older(each.calendar, series)) {
+    return none
+  }
+
   Problem {
     reason: "it's only in calendars that have an older revision of its series",
     others: ["Published series: {series.place}"],
@@ -409,7 +431,7 @@ fn School.outcomes(self) -> List<Outcome> {
       outcome = outcome_of(by_occurrence[occurrence], series_title) else panic("it has a copy")
       outcomes.push(Outcome {
         ..outcome,
-        problem: @problem_with(outcome.winner, by_occurrence[occurrence], occurrence, series),
+        problem: @problem_with(outcome.winner, by_occurrence, occurrence, series),
       })
     }
   }
@@ -445,8 +467,9 @@ fn Copied.described(self) -> Text {
 
 // The report's conflicts, each as its headline and the copies that it names.
 pub fn School.conflicts(self) -> List<List<Text>> {
-  var ties = List<List<Text>>(), strays = List<List<Text>>(), undated = List<List<Text>>()
-  for Outcome { winner, rivals, problem, added_start, .. } in @outcomes() {
+  var ties = List<List<Text>>(), strays = List<List<Text>>()
+  var cuts = List<List<Text>>(), undated = List<List<Text>>()
+  for Outcome { winner, rivals, cut_short, problem, added_start, .. } in @outcomes() {
     published = "Published: {winner.place}"
     if not rivals.is_empty() {
       tie = "differ, but have the same revision number, {winner.revision}."
@@ -458,13 +481,19 @@ pub fn School.conflicts(self) -> List<List<Text>> {
       strays.push(["There's a change to {winner.described()}, but {reason}.", published] + others)
     }
 
+    if not cut_short.is_empty() {
+      loss = "replaces one that changed other occurrences too."
+      unpublished = cut_short.map(older => "Not published: {older.place}")
+      cuts.push(["The newest change to {winner.described()} {loss}", published] + unpublished)
+    }
+
     if winner.is_bare and added_start is none {
       lack = "is cancelled, but none of the files gives its start."
       undated.push(["The event {winner.described()} {lack}", published])
     }
   }
 
-  ties + strays + undated
+  ties + strays + cuts + undated
 }
 
 // Reads a report into that form.

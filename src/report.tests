@@ -285,6 +285,47 @@ test "an older change is reported just if some week that it changed is no longer
   }
 }
 
+const stopped = "its series is cancelled from an earlier occurrence on"
+
+test "a change is reported just if it goes ahead in a week that a published cancellation ends" (
+  drafts: List<(DraftChange, Bool)>,
+  is_followed: Bool,
+) {
+  var files = List<Text>()
+  for at, (draft, is_cancelled) in drafts {
+    files.push(calendar([china, draft.text(at), if is_cancelled { "METHOD:CANCEL" } else { "" }]))
+  }
+
+  head = series([]).replace("WEEKLY", if is_followed { "WEEKLY" } else { "HOURLY" })
+  merged = merge.merge(sources_of(files + [calendar([head])]))
+  output = merged.calendar(none)
+  published = List.filled_by(drafts.size, at => at).filter(at => output.contains("STAMP:{at}\r\n"))
+  stops = published.filter(at => drafts[at].1 and drafts[at].0.changes(drafts[at].0.week + 1))
+  first = stops.min_by(at => drafts[at].0.week)
+  var expected = List<List<Text>>()
+  for at in published.sorted_by(each => drafts[each].0.week) {
+    if first is some(from) and drafts[from].0.week < drafts[at].0.week and not drafts[at].1 {
+      expected.push(["Published: {at + 1}.ics:10", "Published cancellation: {from + 1}.ics:10"])
+    }
+  }
+
+  reported = conflicts_in(Report(merged).text()).filter(conflict => conflict[0].contains(stopped))
+  expect reported.map(conflict => copy conflict[1..]) == expected
+}
+
+test "a change after a cancellation is listed once, and for the first reason that applies" {
+  old_export = calendar([series([]), change])
+  newer = series(["SEQUENCE:1"])
+  fitting = each(newer, newer.replace("WEEKLY", "HOURLY"), event("a", ["SEQUENCE:1"]))
+  expect findings_on([old_export, calendar([fitting, stop])]) == [stray_because(stopped)]
+  expect findings_on([old_export, calendar([newer.replace("WEEKLY", "MONTHLY"), stop])])
+    == [stray_because("its series has no occurrence at that time")]
+  expect findings_on([calendar([change, stop])])
+    == [stray_because("none of the files has its series")]
+  expect findings_on([calendar([series([]), cancellation]), calendar([fitting, stop])])
+    == [stray_because(left_over)]
+}
+
 test "an exception that can't be checked is never passed over in silence" {
   unfollowed = china.replace("END:STANDARD", "RRULE:FREQ=YEARLY;BYYEARDAY=1\nEND:STANDARD")
   zone = each(block("VTIMEZONE", ["TZID:CST"]), unfollowed)
@@ -345,7 +386,8 @@ test "series in zones with summer time are published and reported as a plain mod
     expect conflicts_in(report) == school.conflicts()
 
     // The office is shown a difference for every rival.
-    lines = report.lines()
+    lines =
+      report.split_text("\n\n").filter(part => part.contains(". Copies of ")).join("\n").lines()
     for at, line in lines {
       if line.contains("Not published") { expect lines[at + 1].starts_with("     only in ") }
     }
