@@ -4,8 +4,6 @@
 - **Which zone is a start in, if it's made from a RECURRENCE-ID that takes its series' zone?** Taken
   as the series' too, even if the notice defines that name in another way. The cancelled lesson then
   shows at the hour that it had.
-- **Does a change outlive a "this and future" cancellation from an earlier date?** Taken as yes.
-  It's published with no report, though it would be reported if the whole series were cancelled.
 - **Is it safe to find out late that both outputs are one new file?** With `-o new -r ./new` the run
   is refused, but the office's report is left under the calendar's name.
 
@@ -46,13 +44,18 @@ Matching
   only at a lower revision than the published one.
 - An exception is reported if its series is cancelled or excludes its date, unless it's cancelled too.
   Then it isn't reported as left over either.
-- An exception is listed once at most for not fitting its series. Being left over is the last reason.
+- An exception that isn't cancelled is reported if it replaces a later occurrence than a published
+  cancellation with RANGE=THISANDFUTURE, wherever it moves it to. The earliest of those is named. A
+  date, or a time that can't be put in UTC, is ordered as if it were in UTC.
+- An exception is listed once at most for not fitting its series. Outliving such a cancellation is
+  the last reason but one, and being left over is the last.
 - An EXDATE that's only a date excludes that whole day, on the series' own clock.
 - An EXDATE with a time but no zone, on a series that has one, excludes nothing, with no report.
 - Midnight, in whatever zone it's written, names that day of an all-day series. No other time does.
 - Rules that repeat within a day, BYWEEKNO, BYYEARDAY and EXRULE are published but not followed.
-  Exceptions that depend on one get a note that they weren't checked, unless they're reported as
-  left over. If the zone's name clashes too, one can be published beside an older copy of itself.
+  Exceptions that depend on one get a note that they weren't checked, unless one of those two
+  reasons applies. If the zone's name clashes too, one can be published beside an older copy of
+  itself.
 - An exception with RANGE=THISANDFUTURE is matched by its first occurrence. If a newer copy of that
   occurrence lacks the range, the newer is published, and the loss of the older is reported.
 

@@ -100,6 +100,10 @@ pub fn still_changed(changes: [Entry], copies: [Entry], published: read Entry?) 
   changed
 }
 
+pub fn cancels_future(exception: Entry) -> Bool {
+  exception.is_cancelled() and exception.range() == "THISANDFUTURE"
+}
+
 // Why an exception may not belong to its series. It's published all the same, since it could be the
 // only word that families get of a changed exam.
 pub type Doubt =
@@ -108,14 +112,18 @@ pub type Doubt =
   | excluded
   | absent
   | unknown_zone
+  | outlives(cancellation: Place)
   | left_over(series: Place)
   | unknown_rule
 
+// `stop` is the earliest published exception that cancels the future, and `changed` is what
+// `still_changed` returned.
 pub fn doubt(
   exception: Entry,
   published: read Entry?,
   dates: Schedule?,
   all_zones: Zones,
+  stop: read Entry?,
   changed: Set<Time?>,
 ) -> Doubt? {
   series = published else return :no_series
@@ -125,7 +133,14 @@ pub fn doubt(
     return if exception.is_cancelled() { none } else { :series_cancelled }
   }
 
-  overtaken: Doubt? = if changed.has(exception.replaces) { none } else { :left_over(series.place) }
+  overtaken: Doubt? = if stop is some(cancellation) and outlives(exception, cancellation) {
+    :outlives(cancellation.place)
+  } else if not changed.has(exception.replaces) {
+    :left_over(series.place)
+  } else {
+    none
+  }
+
   match dates?.slot(replaced_time(exception), all_zones) else :unknown_rule {
     :scheduled => overtaken
     :excluded => if exception.is_cancelled() { none } else { :excluded }
@@ -133,4 +148,9 @@ pub fn doubt(
     :unknown_zone => :unknown_zone
     :unknown_rule => overtaken else :unknown_rule
   }
+}
+
+fn outlives(exception: Entry, cancellation: Entry) -> Bool {
+  not exception.is_cancelled()
+    and replaced_time(exception).seconds > replaced_time(cancellation).seconds
 }

@@ -125,22 +125,28 @@ fn merge_exceptions(copies: [Entry], head: read Chosen?, all_zones: Zones) -> Li
   changes = copies.filter_map(entry => exceptions.aligned(entry, dates, all_zones))
   ranged = changes.filter(change => change.range() is not none)
   var kept = newest(changes)
-  spec undoubted = kept
-  complete(edit kept, changes, head?.title())
-  changed = exceptions.still_changed(changes, copies, series)
-  for edit each in kept {
-    each.doubt = exceptions.doubt(each.entry, series, dates, all_zones, changed)
-    each.cut_short = exceptions.cut_short_by(each.entry, ranged)
-  }
-
-  proof doubts_keep_choice(undoubted, kept, changes)
   spec unsorted = kept
   kept.sort_by(each => exceptions.replaced_time(each.entry).seconds)
   proof order_keeps_choice(unsorted, kept, changes)
 
+  spec undoubted = kept
+  complete(edit kept, changes, head?.title())
+  stop = first_stop(kept)
+  changed = exceptions.still_changed(changes, copies, series)
+  for edit each in kept {
+    each.doubt = exceptions.doubt(each.entry, series, dates, all_zones, stop, changed)
+    each.cut_short = exceptions.cut_short_by(each.entry, ranged)
+  }
+
+  proof doubts_keep_choice(undoubted, kept, changes)
+
   // Without this step, the proof needs a long search.
   proof exceptions_by_parts(kept, series, copies, all_zones, dates, changes)
   kept
+}
+
+fn first_stop(by_date: [Chosen]) -> Entry? {
+  by_date.first_where(each => exceptions.cancels_future(each.entry))?.entry
 }
 
 // Gives each bare cancellation a start and a title, from the copies that it was chosen among.

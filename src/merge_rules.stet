@@ -40,7 +40,8 @@ spec fn are_exceptions_of(
   changes = copies.filter_map(entry => exceptions.aligned(entry, dates, all_zones))
   changed = exceptions.still_changed(changes, copies, series)
   is_choice_of(published, changes) and every each in published {
-    each.doubt == exceptions.doubt(each.entry, series, dates, all_zones, changed)
+    each.doubt
+      == exceptions.doubt(each.entry, series, dates, all_zones, first_stop(published), changed)
   }
 }
 
@@ -149,7 +150,8 @@ proof fn exceptions_by_parts(
   spec changed = exceptions.still_changed(changes, copies, series)
 
   require every each in published {
-    each.doubt == exceptions.doubt(each.entry, series, dates, all_zones, changed)
+    each.doubt
+      == exceptions.doubt(each.entry, series, dates, all_zones, first_stop(published), changed)
   }
 
   claim are_exceptions_of(published, series, copies, all_zones)

@@ -148,6 +148,7 @@ table problem(doubt: Doubt) -> Str? {
   :excluded         => "its series excludes that date"
   :absent           => "its series has no occurrence at that time"
   :unknown_zone     => "a time zone that's missing or can't be followed hides which occurrence it replaces"
+  :outlives(_)      => "its series is cancelled from an earlier occurrence on"
   :left_over(_)     => "it's only in calendars that have an older revision of its series"
   :unknown_rule     => none
 }
@@ -166,6 +167,11 @@ fn stray(chosen: Chosen) -> Conflict? {
 
 fn advice(doubt: Doubt) -> List<Text> {
   match doubt {
+    :outlives(cancellation) => [
+      "Published cancellation: {cancellation}",
+      "Families' apps may show that occurrence as going ahead.",
+      "To settle it, have the change cancelled or withdrawn, or have the cancellation corrected.",
+    ]
     :left_over(series) => [
       "Published series: {series}",
       "Families still get the change, though the newer series may have dropped it.",

@@ -320,8 +320,10 @@ test "a change after a cancellation is listed once, and for the first reason tha
   expect findings_on([old_export, calendar([fitting, stop])]) == [stray_because(stopped)]
   expect findings_on([old_export, calendar([newer.replace("WEEKLY", "MONTHLY"), stop])])
     == [stray_because("its series has no occurrence at that time")]
+
+  // With no series, the cancellation is a conflict too, and comes first.
   expect findings_on([calendar([change, stop])])
-    == [stray_because("none of the files has its series")]
+    == [stray_because("none of the files has its series").replace("1. ", "2. ")]
   expect findings_on([calendar([series([]), cancellation]), calendar([fitting, stop])])
     == [stray_because(left_over)]
 }
