@@ -86,6 +86,14 @@ test "an output never overwrites an input or the other output" with scenarios {
   })
 }
 
+test "a report that's refused isn't left under the calendar's new name" with scenarios {
+  with_tool(() => {
+    expect run_command("music.ics --out new --report ./new")
+      == refused("--out and --report are the same file")
+    expect read_file("new") is none
+  })
+}
+
 test "if the report can't be saved, the calendar isn't published" with scenarios {
   with_tool(() => {
     expect run_command("music.ics --out all.ics --report none/report.txt").exit_code == 3
