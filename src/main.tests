@@ -1,4 +1,6 @@
 // These tests run the real main on a simulated machine.
+import file_details
+import io
 import random
 import server/scenarios { CommandResult, check_all_or_nothing, read_file, run_command, write_file }
 import ./plain_merge { conflicts_in, draw_school }
@@ -91,6 +93,40 @@ test "a report that's refused isn't left under the calendar's new name" with sce
     expect run_command("music.ics --out new --report ./new")
       == refused("--out and --report are the same file")
     expect read_file("new") is none
+  })
+}
+
+// Returns each file's contents, and where each link leads.
+fn disk_contents() -> Map<Text, List<u8>> {
+  var contents = scenarios.main_host().edit_disk(disk => copy disk.files)
+  contents["link"] = file_details.link_target("link")
+  contents["chain"] = file_details.link_target("chain")
+  contents
+}
+
+test "however one file is named twice, the run is refused and changes nothing" with scenarios {
+  names = ["web/new", "./web/new", "/here/web/../web/new", "site/new", "link", "chain", "web/NEW"]
+  out = each(names)
+  report = each(names)
+  is_there = each(false, true)
+  with_tool(() => {
+    scenarios.main_host().edit_disk(disk => { disk.ignores_case = true })
+    io.make_folders("web")
+    if is_there { write_file("web/new", "old calendar") }
+    file_details.make_symlink("web", "site")
+    file_details.make_symlink("web/new", "link")
+    file_details.make_symlink("link", "chain")
+
+    before = disk_contents()
+    changes = scenarios.main_host().edit_disk(disk => disk.changes_tried)
+    expect run_command("music.ics --out {out} --report {report}")
+      == refused("--out and --report are the same file")
+    expect disk_contents() == before
+
+    // Nor is the report there for a moment, unless only the disk can tell that the names are one.
+    if is_there or (out == "web/NEW") == (report == "web/NEW") {
+      expect scenarios.main_host().edit_disk(disk => disk.changes_tried) == changes
+    }
   })
 }
 

@@ -56,4 +56,14 @@ ln -s school.ics link.ics
 expect_exit 2 school.ics --out link.ics --report conflicts.txt
 cmp school.ics original
 
+# Nor does a link or another spelling hide that the outputs are one new file.
+ln -s new to-new
+ln -s new also-to-new
+for report in ./new "$PWD/new" to-new also-to-new; do
+  for out in new to-new; do
+    expect_exit 2 school.ics --out "$out" --report "$report"
+    [ ! -e new ] || { echo "--out $out --report $report left a file"; exit 1; }
+  done
+done
+
 expect_exit 3 school.ics --out missing/families.ics --report conflicts.txt
