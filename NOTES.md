@@ -4,8 +4,6 @@
 - **Which zone is a start in, if it's made from a RECURRENCE-ID that takes its series' zone?** Taken
   as the series' too, even if the notice defines that name in another way. The cancelled lesson then
   shows at the hour that it had.
-- **Is it safe to find out late that both outputs are one new file?** With `-o new -r ./new` the run
-  is refused, but the office's report is left under the calendar's name.
 
 ## Rules that must always hold
 1. No event is lost or published twice, and an older revision never replaces a newer one.
@@ -16,6 +14,7 @@
 6. A run that fails never leaves families half a calendar, and never overwrites an input.
 7. A cancelled event reaches families with its newest revision number, and with a start unless the
    office is told.
+8. A refused run leaves nothing new under the calendar's name.
 
 ## Other rules
 Reading
@@ -88,5 +87,6 @@ Writing
 - Events are in the order in which their UIDs were first read. The sources' own headers, such as
   their names, aren't carried over. The same inputs always give the same bytes.
 - The report is saved first, so a failure can leave a new report beside the old calendar.
-- An output can't be an input or the other output. If two spellings name one file that doesn't exist
-  yet, that's only found once the report has been saved there.
+- An output can't be an input or the other output, by any spelling or link, even if it doesn't exist
+  yet. If only the disk can tell that two new names are one, as when it ignores case, the report is
+  saved there and at once removed. If it can't be removed, the exit code is 3.

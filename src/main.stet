@@ -1,6 +1,7 @@
 // calmerge FILE... --out CALENDAR --report REPORT [--title TEXT]
 
 import cli
+import file_details
 import io
 import system
 import ./merge
@@ -56,6 +57,14 @@ fn is_same_file(first: cli.File, second: cli.File) -> Bool {
     or (io.is_same_file(first.path(), second.path()) catch e { fail Failure.refused("{e}") })
 }
 
+// Returns true if both lead to one name, even if no file has it yet.
+fn is_same_name(first: cli.File, second: cli.File) -> Bool {
+  // A name that can't be followed can't be saved to either, and the save will say why.
+  one = file_details.resolve_link(first.path()) catch _ { return false }
+  other = file_details.resolve_link(second.path()) catch _ { return false }
+  (io.is_within(one, other) and io.is_within(other, one)) catch _ { false }
+}
+
 fn check_outputs(options: Options) {
   claim if succeeds {
     is_same_file(options.out, options.report) returned false and every file in options.files {
@@ -64,7 +73,7 @@ fn check_outputs(options: Options) {
     }
   }
 
-  if is_same_file(options.out, options.report) {
+  if is_same_file(options.out, options.report) or is_same_name(options.out, options.report) {
     fail Failure.refused("--out and --report are the same file")
   }
 
@@ -82,11 +91,25 @@ fn save(file: cli.File, text: Str) {
   }
 }
 
+// Removes the report that was just saved, if it turns out to be under the calendar's name.
+fn withdraw(report: cli.File, out: cli.File) {
+  claim before io.remove(_, _) { io.is_same_file returned true }
+
+  {
+    if io.is_same_file(out.path(), report.path()) {
+      io.remove(file_details.resolve_link(report.path()))
+    }
+  } catch e {
+    fail Failure.write_failed("{out} may hold the report: {e.reason}")
+  }
+}
+
 // Returns the exit code.
 fn run(options: Options) -> u8 {
   // Nothing is written until every input has been read, and the outputs have been checked.
   claim before save(_, _) { read_sources returned _ and last check_outputs returned _ }
-  claim never uses files except [files.read, save]
+  claim never uses files except [files.read, save, withdraw]
+  claim before withdraw(_, _) { save returned _ and check_outputs failed }
 
   // What's merged is what was read. Its report is saved first, and then its calendar.
   claim before merge.merge(input) {
@@ -122,8 +145,12 @@ fn run(options: Options) -> u8 {
   // The report goes first, so that families never get a calendar whose conflicts weren't reported.
   save(options.report, findings.text())
 
-  // Two spellings of a new file's name can only be seen to be the same now that it exists.
-  check_outputs(options)
+  // On a disk that ignores case, two new names can only be seen to be one now that the file exists.
+  check_outputs(options) catch e {
+    withdraw(options.report, options.out)
+    fail e
+  }
+
   save(options.out, merged.calendar(options.title))
 
   if findings.conflict_count() == 0 { return 0 }
