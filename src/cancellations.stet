@@ -23,6 +23,17 @@ pub fn addition(bare: Entry, lender: read Entry?, series_title: read Property?) 
   lent(bare, bare, Property { ..id, name: "DTSTART", parameters }, series_title)
 }
 
+// It has a start, and then perhaps a title, if the event has none.
+pub spec fn fills_gaps(added: Component, event: Component) -> Bool {
+  match added.properties {
+    [start] => start.name == "DTSTART"
+    [start, title] => {
+      start.name == "DTSTART" and title.name == "SUMMARY" and event.first("SUMMARY") is none
+    }
+    else => false
+  }
+}
+
 fn lent(bare: Entry, source: Entry, start: Property, title: read Property?) -> Entry {
   var properties: List<Property> = [start]
   if title is some(line) and bare.body.first("SUMMARY") is none { properties.push(line) }

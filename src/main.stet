@@ -133,6 +133,16 @@ fn run(options: Options) -> u8 {
     last merge.merge returned merged and every each in merged.chosen { each.rivals.is_empty() }
   }
 
+  // Families don't get a cancelled event with no start unless the office is told.
+  claim if succeeds and result == 0 {
+    last merge.merge returned merged and every each in merged.chosen {
+      if each.entry.body.name == "VEVENT" and each.entry.is_cancelled() {
+        each.entry.body.first("DTSTART") is not none
+          or each.addition?.body.first("DTSTART") is not none
+      }
+    }
+  }
+
   claim if succeeds {
     last merge.merge returned merged and (result == 0) == (Report(merged).conflict_count() == 0)
   }

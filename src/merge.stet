@@ -30,6 +30,9 @@ pub data Chosen {
 
 // Returns what's published, before its zones are renamed.
 pub fn Chosen.body(self) -> Component {
+  claim (result.name, result.children) == (@entry.body.name, @entry.body.children)
+  claim result.properties == @entry.body.properties + (@addition?.body.properties else [])
+
   var body = @entry.body
   if @addition is some(added) { body.properties.extend(added.body.properties) }
   body
@@ -52,7 +55,7 @@ pub fn merge(take input: Sources) -> Merged {
   spec sent = old input
   claim is_merge_of_all(result.chosen, sent.entries, sent.zones)
   claim is_as_sent(result.chosen, sent.entries) and loses_nothing(result.chosen, sent.entries)
-  claim is_grouped(result.chosen)
+  claim is_grouped(result.chosen) and adds_only_starts(result.chosen)
   claim zones.are_apart(result.names)
   claim identical(result.zones, sent.zones) and result.skipped == sent.skipped
 
@@ -71,6 +74,7 @@ fn id_of(entry: Entry) -> Id { (entry.body.name, entry.uid) }
 fn merge_entries(entries: [Entry], all_zones: Zones) -> List<Chosen> {
   claim is_merge_of_all(result, entries, all_zones)
   claim is_as_sent(result, entries) and loses_nothing(result, entries) and is_grouped(result)
+  claim adds_only_starts(result)
 
   var chosen = List<Chosen>()
   groups = entries.group_by(entry => id_of(entry))
@@ -95,17 +99,18 @@ fn merge_series(copies: [Entry], all_zones: Zones) -> List<Chosen> {
   proved require every entry in copies { id_of(entry) == id_of(copies[0]) }
   claim is_merge_of(result, copies, all_zones)
   claim is_as_sent(result, copies) and loses_nothing(result, copies) and is_grouped(result)
+  claim adds_only_starts(result)
 
-  whole = copies.filter(entry => entry.replaces is none)
-  var series = newest(whole)
-  complete(edit series, whole, series_title: none)
+  series = completed(copies.filter(entry => entry.replaces is none), series_title: none)
   changes = merge_exceptions(copies, series.first(), all_zones)
   prove every each in series + changes { id_of(each.entry) == id_of(copies[0]) }
+  proof series_then_exceptions(series, changes, copies, all_zones)
   series + changes
 }
 
 fn merge_exceptions(copies: [Entry], head: read Chosen?, all_zones: Zones) -> List<Chosen> {
   claim are_exceptions_of(result, head?.entry, copies, all_zones) and is_as_sent(result, copies)
+  claim adds_only_starts(result)
   claim every at, each in result {
     each.entry.replaces is not none
       and every j in 0..at { result[j].entry.replaces != each.entry.replaces }
@@ -124,13 +129,12 @@ fn merge_exceptions(copies: [Entry], head: read Chosen?, all_zones: Zones) -> Li
   dates = dates_of(series, all_zones)
   changes = copies.filter_map(entry => exceptions.aligned(entry, dates, all_zones))
   ranged = changes.filter(change => change.range() is not none)
-  var kept = newest(changes)
+  var kept = completed(changes, head?.title())
   spec unsorted = kept
   kept.sort_by(each => exceptions.replaced_time(each.entry).seconds)
   proof order_keeps_choice(unsorted, kept, changes)
 
   spec undoubted = kept
-  complete(edit kept, changes, head?.title())
   stop = first_stop(kept)
   changed = exceptions.still_changed(changes, copies, series)
   for edit each in kept {
@@ -149,10 +153,15 @@ fn first_stop(by_date: [Chosen]) -> Entry? {
   by_date.first_where(each => exceptions.cancels_future(each.entry))?.entry
 }
 
-// Gives each bare cancellation a start and a title, from the copies that it was chosen among.
-fn complete(edit chosen: List<Chosen>, copies: [Entry], series_title: read Property?) {
-  if not chosen.any(each => cancellations.is_bare(each.entry)) { return }
+// Chooses one copy of each occurrence, and gives each bare cancellation a start and a title.
+fn completed(copies: [Entry], series_title: read Property?) -> List<Chosen> {
+  proved require if series_title is some(title) { title.name == "SUMMARY" }
+  claim is_choice_of(result, copies) and adds_only_starts(result)
 
+  var chosen = newest(copies)
+  if not chosen.any(each => cancellations.is_bare(each.entry)) { return chosen }
+
+  spec bare = chosen
   dated = newest(copies.filter(entry => cancellations.has_start(entry)))
   lenders = Map.of(dated, each => (each.entry.replaces, copy each.entry))
   for edit each in chosen {
@@ -161,6 +170,9 @@ fn complete(edit chosen: List<Chosen>, copies: [Entry], series_title: read Prope
       each.addition = cancellations.addition(each.entry, lender, series_title)
     }
   }
+
+  proof doubts_keep_choice(bare, chosen, copies)
+  chosen
 }
 
 fn Chosen.title(self) -> read Property? {
@@ -174,7 +186,7 @@ fn dates_of(series: read Entry?, all_zones: Zones) -> Schedule? {
 // Chooses one copy of each occurrence.
 fn newest(copies: [Entry]) -> List<Chosen> {
   claim is_choice_of(result, copies)
-  claim every chosen in result { chosen.doubt is none }
+  claim every chosen in result { chosen.doubt is none and chosen.addition is none }
 
   candidates = copies.map(entry => Candidate<Time?, List<Detail>> {
     key: entry.replaces,

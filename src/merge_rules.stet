@@ -85,6 +85,15 @@ spec fn is_as_sent(published: [Chosen], entries: [Entry]) -> Bool {
   }
 }
 
+// Only a bare cancellation is published with more than its own lines.
+spec fn adds_only_starts(published: [Chosen]) -> Bool {
+  every each in published {
+    if each.addition is some(added) {
+      cancellations.is_bare(each.entry) and cancellations.fills_gaps(added.body, each.entry.body)
+    }
+  }
+}
+
 spec fn loses_nothing(published: [Chosen], entries: [Entry]) -> Bool {
   every entry in entries {
     any each in published {
@@ -133,6 +142,25 @@ proof fn append_group(before: [Chosen], group: [Chosen], id: Id) {
   claim every key: Id {
     published_as(key, before + group) == if key == id { group } else { published_as(key, before) }
   }
+}
+
+proof fn series_then_exceptions(
+  series: [Chosen],
+  changes: [Chosen],
+  copies: [Entry],
+  all_zones: Zones,
+) {
+  require is_choice_of(series, copies.filter(entry => entry.replaces is none))
+  require are_exceptions_of(changes, series.first()?.entry, copies, all_zones)
+  require every each in changes { each.entry.replaces is not none }
+  claim is_merge_of(series + changes, copies, all_zones)
+
+  prove series.size <= 1 by {
+    prove every each in series { each.entry.replaces is none }
+  }
+
+  prove series_in(series + changes) == series.first()?.entry
+  prove (series + changes)[..series.size] == series and (series + changes)[series.size..] == changes
 }
 
 proof fn exceptions_by_parts(

@@ -18,6 +18,9 @@ pub fn Report.new(merged: Merged) -> Report {
   // The office is never told that all is well while a published copy has a rival.
   claim if merged.chosen.any(each => not each.rivals.is_empty()) { result.conflict_count() > 0 }
 
+  // Nor while families get a cancelled event with no start.
+  claim if merged.chosen.any(each => is_startless(each)) { result.conflict_count() > 0 }
+
   // Each tie is a conflict of its own, and so is each change that doesn't fit its series.
   spec tied = merged.chosen.filter(each => not each.rivals.is_empty())
   spec astray = merged.chosen.filter(each => is_astray(each))
@@ -36,6 +39,10 @@ pub fn Report.new(merged: Merged) -> Report {
 }
 
 spec fn is_astray(chosen: Chosen) -> Bool { chosen.doubt is some(doubt) and doubt != :unknown_rule }
+
+spec fn is_startless(chosen: Chosen) -> Bool {
+  cancellations.is_bare(chosen.entry) and chosen.addition is none
+}
 
 spec fn names_published(conflict: Conflict, chosen: Chosen) -> Bool {
   conflict.explanation.has("Published: {chosen.entry.place}")
@@ -201,6 +208,8 @@ fn cut(chosen: Chosen) -> Conflict? {
 }
 
 fn startless(chosen: Chosen) -> Conflict? {
+  claim (result is not none) == is_startless(chosen)
+
   if not cancellations.is_bare(chosen.entry) or chosen.addition is not none { return none }
 
   Conflict {
