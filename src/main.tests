@@ -130,6 +130,25 @@ test "however one file is named twice, the run is refused and changes nothing" w
   })
 }
 
+test "a report that can't be taken back from the calendar's name is no mere refusal"
+    with scenarios {
+  failing = each(0..12)
+  with_tool(() => {
+    scenarios.main_host().edit_disk(disk => {
+      disk.ignores_case = true
+      disk.failing_changes = [failing]
+    })
+
+    outcome = run_command("music.ics --out new --report NEW")
+    is_hit = scenarios.main_host().edit_disk(disk => disk.changes_tried) > failing
+    if is_hit {
+      expect outcome.exit_code == 3
+    } else {
+      expect outcome == refused("--out and --report are the same file") and read_file("new") is none
+    }
+  })
+}
+
 test "if the report can't be saved, the calendar isn't published" with scenarios {
   with_tool(() => {
     expect run_command("music.ics --out all.ics --report none/report.txt").exit_code == 3

@@ -49,3 +49,30 @@ echo "the merge took $(( $(date +%s) - start )) s"
 [ "$(grep -c '^BEGIN:VEVENT' all.ics)" = 55002 ]
 [ "$(grep -c '^SEQUENCE:2' all.ics)" = 50000 ]
 [ "$(grep '^TZID:' all.ics | sort -u | wc -l)" -eq 5001 ]
+
+# One series has 30,000 days cancelled by bare notices, and 30,000 more changed in an old export.
+# Half of those come after a cancellation of all the rest.
+awk 'function day(n) { return sprintf("%04d%02d%02dT090000Z", 2027 + int(n / 336), 1 + int(n / 28) % 12, 1 + n % 28) }
+function event(lines) { print "BEGIN:VEVENT\nUID:choir\n" lines "\nEND:VEVENT" }
+BEGIN {
+  series = "DTSTART:" day(0) "\nRRULE:FREQ=DAILY\nSUMMARY:Choir"
+  print "BEGIN:VCALENDAR"
+  event(series)
+  for (n = 0; n < 60000; n++) event("RECURRENCE-ID:" day(n) "\nDTSTART:" day(n) "\nSUMMARY:Chapel")
+  print "END:VCALENDAR\nBEGIN:VCALENDAR"
+  event("SEQUENCE:1\n" series)
+  print "END:VCALENDAR\nBEGIN:VCALENDAR\nMETHOD:CANCEL"
+  for (n = 0; n < 60000; n += 2) {
+    event("SEQUENCE:1\nRECURRENCE-ID" (n == 30000 ? ";RANGE=THISANDFUTURE:" : ":") day(n))
+  }
+  print "END:VCALENDAR"
+}' > choir.ics
+
+code=0
+"$PROGRAM" choir.ics --out all.ics --report report.txt || code=$?
+[ "$code" = 1 ]
+[ "$(head -n 1 report.txt)" = "30,000 conflicts to settle." ]
+[ "$(grep -c 'Published series' report.txt)" = 15000 ]
+[ "$(grep -c 'Published cancellation' report.txt)" = 15000 ]
+[ "$(grep -c '^DTSTART' all.ics)" = 60001 ]
+[ "$(grep -c '^SUMMARY:Chapel' all.ics)" = 60000 ]
