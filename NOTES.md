@@ -22,11 +22,11 @@ Reading
   several calendars in one file are accepted.
 - A file is refused, with its line, if it's empty, malformed, cut short, nested over 100 deep or in
   vCalendar 1.0, or if one calendar gives a zone name two definitions.
-- One refused file stops the run, or a whole department's events would leave the families' phones.
 - A file is also refused if an event has no UID, or a repeated or unreadable UID, SEQUENCE or
-  RECURRENCE-ID. Nothing else in an event is validated or repaired.
+  RECURRENCE-ID. Nothing else in an event is validated or repaired, except in a cancellation.
 - So is a file with an event or a time zone that isn't directly in a top-level calendar, such as one
   inside an event, since it would be lost or go unmatched.
+- One refused file stops the run, or a whole department's events would leave the families' phones.
 - METHOD:CANCEL gives its events STATUS:CANCELLED. Methods other than that, PUBLISH and REQUEST are
   refused. Cancelled events are published, so that apps learn of them.
 - To-dos and journal entries are merged like events. Other components are left out, with a note.
@@ -41,8 +41,8 @@ Matching
 - A newer series never removes an exception, even one that its file no longer has. But it's reported
   as left over if every VCALENDAR that has a copy of it, in any revision, also has its series, and
   only at a lower revision than the published one.
-- An exception is reported if its series is cancelled or excludes its date, unless it's cancelled too.
-  Then it isn't reported as left over either.
+- An exception is reported if its series is cancelled or excludes its date, unless it's cancelled
+  too. Then it isn't reported as left over either.
 - An exception that isn't cancelled is reported if it replaces a later occurrence than a published
   cancellation with RANGE=THISANDFUTURE, wherever it moves it to. The earliest of those is named. A
   date, or a time that can't be put in UTC, is ordered as if it were in UTC.
@@ -52,9 +52,9 @@ Matching
 - An EXDATE with a time but no zone, on a series that has one, excludes nothing, with no report.
 - Midnight, in whatever zone it's written, names that day of an all-day series. No other time does.
 - Rules that repeat within a day, BYWEEKNO, BYYEARDAY and EXRULE are published but not followed.
-  Exceptions that depend on one get a note that they weren't checked, unless one of those two
-  reasons applies. If the zone's name clashes too, one can be published beside an older copy of
-  itself.
+  Exceptions that depend on one get a note that they weren't checked, unless they outlive a
+  cancellation or are left over. If the zone's name clashes too, one can be published beside an
+  older copy of itself.
 - An exception with RANGE=THISANDFUTURE is matched by its first occurrence. If a newer copy of that
   occurrence lacks the range, the newer is published, and the loss of the older is reported.
 

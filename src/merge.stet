@@ -161,7 +161,7 @@ fn completed(copies: [Entry], series_title: read Property?) -> List<Chosen> {
   var chosen = newest(copies)
   if not chosen.any(each => cancellations.is_bare(each.entry)) { return chosen }
 
-  spec bare = chosen
+  spec before = chosen
   dated = newest(copies.filter(entry => cancellations.has_start(entry)))
   lenders = Map.of(dated, each => (each.entry.replaces, copy each.entry))
   for edit each in chosen {
@@ -171,7 +171,7 @@ fn completed(copies: [Entry], series_title: read Property?) -> List<Chosen> {
     }
   }
 
-  proof doubts_keep_choice(bare, chosen, copies)
+  proof doubts_keep_choice(before, chosen, copies)
   chosen
 }
 
