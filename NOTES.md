@@ -4,6 +4,9 @@
 - **Which zone is a start in, if it's made from a RECURRENCE-ID that takes its series' zone?** Taken
   as the series' too, even if the notice defines that name in another way. The cancelled lesson then
   shows at the hour that it had.
+- **Should a series' added start help to match its changes?** The ticket says no. So once a bare
+  notice cancels an all-day series, changes to one day by its date and by its midnight are both
+  published, and each is reported unless it's cancelled. Merging that calendar again makes them one.
 
 ## Rules that must always hold
 1. No event is lost or published twice, and an older revision never replaces a newer one.

@@ -129,3 +129,18 @@ test "an added start with no zone is reported just if its own calendar has a def
       ["No conflicts to settle."]
     }
 }
+
+test "a start that's added to a series plays no part in matching its exceptions" {
+  day = event("a", ["SEQUENCE:9", "DTSTART:20270312T080000Z", "RECURRENCE-ID:20270314"])
+  midnight =
+    event("a", ["SEQUENCE:10", "DTSTART:20270312T090000Z", "RECURRENCE-ID:20270314T000000Z"])
+  files = [
+    calendar([event("a", ["DTSTART:20270312", "RRULE:FREQ=DAILY"]), day, midnight]),
+    notice([event("a", ["SEQUENCE:1"])]),
+  ]
+
+  series = event("a", ["SEQUENCE:1", cancelled, "DTSTART:20270312"])
+  expect published(files) == merged_calendar([series, day, midnight])
+  expect report_on(files).count("but its series is cancelled.") == 2
+  expect published([published(files)]) == merged_calendar([series, midnight])
+}

@@ -234,5 +234,20 @@ test "no event moves to another hour, and none changes in a second merge" (seed:
 
   // The plain model says what start a bare cancellation gets.
   for stamp, start in starts([once]) { expect sent[stamp] is none or start == sent[stamp] }
-  expect published([once, once]) == once and rival_count([once, once]) == 0
+
+  again = without_added_series_starts(files)
+  expect published([again, again]) == again and rival_count([again, again]) == 0
+}
+
+// A start that's added to a series plays no part in matching its exceptions. In a second merge it
+// would be the series' own, and would.
+fn without_added_series_starts(files: [Text]) -> Text {
+  var merged = merge(sources_of(files))
+  for edit each in merged.chosen {
+    if each.entry.replaces is none { each.addition = none }
+  }
+
+  used = parts_of(merged.chosen).flat_map(part => zones.used_by(part.body).keys())
+  merged.names = merged.zones.published_names(Set.of(used))
+  merged.calendar(none).replace("\r", "")
 }
