@@ -1,23 +1,25 @@
 # Notes
 
 ## Open questions about the spec
-- **Which zone is a start in, if it's made from a RECURRENCE-ID that takes its series' zone?** Taken
-  as the series' too, even if the notice defines that name in another way. The cancelled lesson then
-  shows at the hour that it had.
-- **Should a series' added start help to match its changes?** The ticket says no. So once a bare
-  notice cancels an all-day series, changes to one day by its date and by its midnight are both
-  published, and each is reported unless it's cancelled. Merging that calendar again makes them one.
+- **Should an edit to a series stop the code of one of its changes from fitting?** Taken as no, so
+  long as the change is reported for the same reasons, or every new export would reopen it. But a
+  change that now outlives a cancellation from another occurrence is reported again.
+- **Is a withdrawn change's tie "in the report"?** Taken as yes, by its `withdrew` line, since its
+  other conflicts go too. That line doesn't name the rivals.
 
 ## Rules that must always hold
-1. No event is lost or published twice, and an older revision never replaces a newer one.
-2. If copies with the winning revision number differ, the office is told.
+1. No event is published twice, or is missing unless the report says that it was withdrawn. An older
+   revision never replaces a newer one. No decision holds back a newer one, or brings back an older.
+2. If copies with the winning revision number differ, that's in the report, open or settled.
 3. A changed occurrence stays with its series, and an alarm stays in its event.
 4. No event moves to another hour because someone else's time zone has the same name.
 5. Folding a long line never splits a character or changes the text.
 6. A run that fails never leaves families half a calendar, and never overwrites an input.
-7. A cancelled event reaches families with its newest revision number, and with a start unless the
-   office is told.
+7. A cancelled event that isn't withdrawn reaches families with its newest revision number, and with
+   a start unless the office is told or has accepted that.
 8. A refused run leaves nothing new under the calendar's name.
+9. A decision with a code settles only the conflict that the office saw. If that changes, it's
+   reported again.
 
 ## Other rules
 Reading
@@ -71,7 +73,11 @@ Cancelled events with no DTSTART (but not to-dos or journal entries)
   a conflict.
 - The start keeps the zone that it had in its own calendar. If that's undefined, or is only that
   calendar's default, the report gives the place that the start came from.
-- Added lines play no part in matching or comparing copies.
+- A start that's made from a RECURRENCE-ID takes the series' zone if that RECURRENCE-ID does, even
+  if the notice defines the name in another way.
+- Added lines play no part in matching or comparing copies. So once a bare notice cancels an all-day
+  series, changes to one day by its date and by its midnight are both published, and each is
+  reported unless it's cancelled. Merging that calendar again makes them one.
 
 Time zones
 - Two definitions are the same if their STANDARD and DAYLIGHT parts say the same, line for line.
@@ -85,6 +91,25 @@ Time zones
   it on a date of the series. The exception's other times keep their own definition.
 - A start, end, deadline, added date or excluded date with no zone, in a calendar with
   X-WR-TIMEZONE, is published as it is and reported.
+
+Decisions
+- A line is malformed if its action is unknown or not in lower case, a field is missing or empty, or
+  its revision isn't a whole number from 0 up. The first such line is named. A `#` may be indented.
+- A UID is written as the report shows it, with its escapes undone. A zone's name is in any case.
+- `withdraw` and `accept` can name any copy with the winning revision number, even one that lost a
+  tie, and are about the whole event or change. Both have one code, which covers all its conflicts.
+- A choice is used even if that change is then withdrawn. If several choices name copies that say
+  the same, the earliest line's copy is published.
+- A change that was only reported for outliving a withdrawn cancellation has nothing to settle.
+- An `accept-zone` that's unused always has `nothing to settle`, even if its SOURCE isn't an input.
+- A code covers what the tied copies say, but not how many say it or which files the rivals are in.
+  It covers the moment that the named copy replaces, as its own calendar gives it, and what any
+  replaced "this and future" changes say.
+- The report offers to choose each copy that a tie lists, and to withdraw a change that doesn't fit
+  under each of its conflicts. If the published copy can't be named, it names another that will do.
+- It offers no line for a copy that follows another with the same UID, revision and RECURRENCE-ID
+  value in its file, nor if the source has a `|`, or a field has a control character or a space at
+  either end.
 
 Writing
 - Events are in the order in which their UIDs were first read. The sources' own headers, such as
