@@ -8,7 +8,7 @@ import ./details { Detail }
 import ./exceptions { Doubt }
 import ./folding
 import ./property { Property, ZoneId }
-import ./revisions { Candidate, Decision }
+import ./revisions { Candidate, Standing }
 import ./schedule { Schedule }
 import ./sources { Entry, Skipped, Sources }
 import ./times { Time }
@@ -194,11 +194,11 @@ fn newest(copies: [Entry]) -> List<Chosen> {
     content: entry.content(),
   })
 
-  revisions.choose(candidates).values().map(decision => chosen_by(decision, copies))
+  revisions.choose(candidates).values().map(standing => chosen_by(standing, copies))
 }
 
-fn chosen_by(decision: Decision, copies: [Entry]) -> Chosen {
-  Chosen { entry: copies[decision.winner], rivals: decision.rivals.map(at => copy copies[at]) }
+fn chosen_by(standing: Standing, copies: [Entry]) -> Chosen {
+  Chosen { entry: copies[standing.winner], rivals: standing.rivals.map(at => copy copies[at]) }
 }
 
 // Returns the calendar file for families. `title` is the name that their apps show for it.
