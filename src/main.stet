@@ -1,26 +1,31 @@
-// calmerge FILE... --out CALENDAR --report REPORT [--title TEXT]
+// calmerge FILE... --out CALENDAR --report REPORT [--decisions FILE] [--title TEXT]
 
 import cli
 import file_details
 import io
 import system
-import ./merge
+import ./component { Invalid }
+import ./decisions { Decision }
+import ./merge { Merged }
 import ./report { Report }
+import ./settling
 import ./sources { Sources }
 
 // Merges iCalendar files into one calendar for families, and reports the conflicts to settle.
-// If copies of an event tie, the one from the earlier file is published.
+// If copies of an event tie, the one from the earlier file is published, unless a decision chooses.
 data Options {
   files: Files,
-  out: cli.File,     // write the merged calendar here
-  report: cli.File,  // write the report for the office here
-  title: Text?,      // the calendar's name in families' apps
+  out: cli.File,         // write the merged calendar here
+  report: cli.File,      // write the report for the office here
+  decisions: cli.File?,  // settle conflicts as this file says
+  title: Text?,          // the calendar's name in families' apps
 }
 
 Options is cli.Cli {
   files as "FILE",
   out as "-o --out CALENDAR",
   report as "-r --report REPORT",
+  decisions as "--decisions FILE",
   title as "--title TEXT"
 }
 
@@ -44,12 +49,28 @@ fn read_sources(files: [cli.File]) -> Sources {
   var sources = Sources {}
   for file in files {
     contents = io.read(file.path()) catch e { fail Failure.refused("{file}: {e.reason}") }
-    sources.add_file(file.text(), contents) catch e {
-      fail Failure.refused("{file}:{e.line}: {system.unquoted_line(e.reason)}")
-    }
+    sources.add_file(file.text(), contents) catch e { fail refusal(file, e) }
   }
 
   sources
+}
+
+fn read_decisions(given: cli.File?) -> List<Decision>? {
+  file = try given
+  contents = io.read(file.path()) catch e { fail Failure.refused("{file}: {e.reason}") }
+  decisions.parse(file.text(), contents) catch e { fail refusal(file, e) }
+}
+
+fn refusal(file: cli.File, invalid: Invalid) -> Failure {
+  :refused("{file}:{invalid.line}: {system.unquoted_line(invalid.reason)}")
+}
+
+fn check_agreement(merged: Merged) {
+  for each in merged.chosen {
+    clash = settling.disagreement(each) else continue
+    message = "{clash.first} and {clash.second} {clash.problem}"
+    fail Failure.refused(system.unquoted_line(message))
+  }
 }
 
 fn is_same_file(first: cli.File, second: cli.File) -> Bool {
@@ -73,14 +94,22 @@ fn check_outputs(options: Options) {
     }
   }
 
+  claim if succeeds and options.decisions is some(file) {
+    is_same_file(file, options.out) returned false
+      and is_same_file(file, options.report) returned false
+  }
+
   if is_same_file(options.out, options.report) or is_same_name(options.out, options.report) {
     fail Failure.refused("--out and --report are the same file")
   }
 
-  for file in options.files {
-    if is_same_file(file, options.out) or is_same_file(file, options.report) {
-      fail Failure.refused("{file}: an input can't also be an output")
-    }
+  for file in options.files { check_input(file, options) }
+  if options.decisions is some(file) { check_input(file, options) }
+}
+
+fn check_input(file: cli.File, options: Options) {
+  if is_same_file(file, options.out) or is_same_file(file, options.report) {
+    fail Failure.refused("{file}: an input can't also be an output")
   }
 }
 
@@ -112,7 +141,7 @@ fn run(options: Options) -> u8 {
   claim before withdraw(_, _) { save returned _ and check_outputs failed }
 
   // What's merged is what was read. Its report is saved first, and then its calendar.
-  claim before merge.merge(input) {
+  claim before merge.merge(input, _) {
     last read_sources(files) returned read
       and identical(files, options.files)
       and identical(input, read)
@@ -127,10 +156,10 @@ fn run(options: Options) -> u8 {
       }
   }
 
-  // The exit code is 0 only if both were saved, and there's no tie or other conflict to settle.
+  // The exit code is 0 only if both were saved, and no tie or other conflict is left to settle.
   claim if succeeds { save.calls.size == 2 and save never failed }
   claim if succeeds and result == 0 {
-    last merge.merge returned merged and every each in merged.chosen { each.rivals.is_empty() }
+    last merge.merge returned merged and every each in merged.chosen { not each.has_open_tie() }
   }
 
   // Families don't get a cancelled event with no start unless the office is told.
@@ -148,8 +177,10 @@ fn run(options: Options) -> u8 {
   }
 
   input = read_sources(options.files)
+  decided = read_decisions(options.decisions)
   check_outputs(options)
-  merged = merge.merge(input)
+  merged = merge.merge(input, decided)
+  check_agreement(merged)
   findings = Report(merged)
 
   // The report goes first, so that families never get a calendar whose conflicts weren't reported.

@@ -49,6 +49,43 @@ test "a conflict exits with 1, and the earlier file's copy is published" with sc
   })
 }
 
+const choose_gym = "choose | office.ics | 1 | - | * | concert\n"
+const deciding = "music.ics office.ics --decisions d.txt"
+
+test "a run whose conflicts are all settled exits with 0" with scenarios {
+  with_tool(() => {
+    write_file("d.txt", "\u{feff}# Settled by phone\r\n\r\n{choose_gym}")
+
+    // A file that's given twice has its decisions followed once.
+    expect run_command("{deciding} office.ics {outputs}") == CommandResult {}
+    expect read_file("all.ics") == merged_calendar([in_gym]).replace("\n", "\r\n")
+    expect read_file("report.txt")
+      == "No conflicts to settle.\n\nDecisions:\n- d.txt:3: chose office.ics:2 over music.ics:2\n"
+  })
+}
+
+test "a decisions file that's missing, malformed, at odds or an output changes nothing"
+    with scenarios {
+  with_tool(() => {
+    expect run_command("{deciding} {outputs}") == refused("d.txt: no such file or folder")
+
+    write_file("d.txt", "{choose_gym}the gym\n")
+    expect run_command("{deciding} {outputs}")
+      == refused("d.txt:2: expected choose, withdraw, accept or accept-zone")
+
+    write_file("d.txt", "{choose_gym}\n{choose_gym.replace("office", "music")}")
+    expect run_command("{deciding} {outputs}")
+      == refused("d.txt:1 and d.txt:3 choose copies that differ")
+
+    write_file("d.txt", choose_gym)
+    for clash in ["-o ./d.txt -r report.txt", "-o all.ics -r ./d.txt"] {
+      expect run_command("{deciding} {clash}") == refused("d.txt: an input can't also be an output")
+    }
+
+    expect is_untouched() and read_file("d.txt") == choose_gym
+  })
+}
+
 test "a missing or damaged input changes nothing" with scenarios {
   with_tool(() => {
     write_file("cut.ics", "BEGIN:VCALENDAR\nBEGIN:VEVENT\nUID:a")

@@ -4,12 +4,14 @@ part merge_rules
 
 import ./cancellations
 import ./component { Component, Place }
+import ./decisions { Decision }
 import ./details { Detail }
 import ./exceptions { Doubt }
 import ./folding
 import ./property { Property, ZoneId }
 import ./revisions { Candidate, Standing }
 import ./schedule { Schedule }
+import ./settling { Office, Ruling }
 import ./sources { Entry, Skipped, Sources }
 import ./times { Time }
 import ./zones { Names, Zones }
@@ -26,6 +28,15 @@ pub data Chosen {
   // The start and the title that a bare cancellation gets. They're kept out of `entry`, so that
   // they play no part in matching or comparing copies.
   addition: Entry? = none,
+
+  // If there's a decisions file, these are all the copies with the winning revision number, in the
+  // order read, and what came of the decisions that name them.
+  tied: List<Entry> = [],
+  rulings: List<Ruling> = [],
+}
+
+pub fn Chosen.has_open_tie(self) -> Bool {
+  not @rivals.is_empty() and settling.used(:choose, self) is none
 }
 
 // Returns what's published, before its zones are renamed.
@@ -49,9 +60,16 @@ pub fn parts_of(chosen: [Chosen]) -> List<read Entry> {
   parts
 }
 
-pub data Merged { chosen: List<Chosen>, skipped: List<Skipped>, zones: Zones, names: Names }
+pub data Merged {
+  chosen: List<Chosen>,
+  skipped: List<Skipped>,
+  zones: Zones,
+  names: Names,
+  office: Office?,
+}
 
-pub fn merge(take input: Sources) -> Merged {
+// `decided` is none if there's no decisions file.
+pub fn merge(take input: Sources, decided: List<Decision>? = none) -> Merged {
   spec sent = old input
   claim is_merge_of_all(result.chosen, sent.entries, sent.zones)
   claim is_as_sent(result.chosen, sent.entries) and loses_nothing(result.chosen, sent.entries)
@@ -59,11 +77,12 @@ pub fn merge(take input: Sources) -> Merged {
   claim zones.are_apart(result.names)
   claim identical(result.zones, sent.zones) and result.skipped == sent.skipped
 
-  chosen = merge_entries(input.entries, input.zones)
+  office = decided.map(all => Office(all, input))
+  chosen = merge_entries(input.entries, input.zones, office)
   var used = Set<ZoneId>()
   for part in parts_of(chosen) { used.add_all(zones.used_by(part.body)) }
   names = input.zones.published_names(used)
-  Merged { chosen, skipped: input.skipped, zones: input.zones, names }
+  Merged { chosen, skipped: input.skipped, zones: input.zones, names, office }
 }
 
 // The kind of component, and its UID.
@@ -71,7 +90,7 @@ type Id = (Text, Text)
 
 fn id_of(entry: Entry) -> Id { (entry.body.name, entry.uid) }
 
-fn merge_entries(entries: [Entry], all_zones: Zones) -> List<Chosen> {
+fn merge_entries(entries: [Entry], all_zones: Zones, office: Office?) -> List<Chosen> {
   claim is_merge_of_all(result, entries, all_zones)
   claim is_as_sent(result, entries) and loses_nothing(result, entries) and is_grouped(result)
   claim adds_only_starts(result)
@@ -85,7 +104,7 @@ fn merge_entries(entries: [Entry], all_zones: Zones) -> List<Chosen> {
       _rest.has(key) or is_merge_of(published_as(key, chosen), group, all_zones)
     }
 
-    merged = merge_series(copies, all_zones)
+    merged = merge_series(copies, all_zones, office)
     proof append_group(chosen, merged, id)
     chosen.append(merged)
   }
@@ -95,20 +114,25 @@ fn merge_entries(entries: [Entry], all_zones: Zones) -> List<Chosen> {
 
 // Merges all that has one identifier. The series comes first, and then its exceptions by date. Each
 // has revision numbers of its own, so a newer series doesn't displace an exception.
-fn merge_series(copies: [Entry], all_zones: Zones) -> List<Chosen> {
+fn merge_series(copies: [Entry], all_zones: Zones, office: Office?) -> List<Chosen> {
   proved require every entry in copies { id_of(entry) == id_of(copies[0]) }
   claim is_merge_of(result, copies, all_zones)
   claim is_as_sent(result, copies) and loses_nothing(result, copies) and is_grouped(result)
   claim adds_only_starts(result)
 
-  series = completed(copies.filter(entry => entry.replaces is none), series_title: none)
-  changes = merge_exceptions(copies, series.first(), all_zones)
+  series = completed(copies.filter(entry => entry.replaces is none), office, series_title: none)
+  changes = merge_exceptions(copies, series.first(), all_zones, office)
   prove every each in series + changes { id_of(each.entry) == id_of(copies[0]) }
   proof series_then_exceptions(series, changes, copies, all_zones)
   series + changes
 }
 
-fn merge_exceptions(copies: [Entry], head: read Chosen?, all_zones: Zones) -> List<Chosen> {
+fn merge_exceptions(
+  copies: [Entry],
+  head: read Chosen?,
+  all_zones: Zones,
+  office: Office?,
+) -> List<Chosen> {
   claim are_exceptions_of(result, head?.entry, copies, all_zones) and is_as_sent(result, copies)
   claim adds_only_starts(result)
   claim every at, each in result {
@@ -129,7 +153,7 @@ fn merge_exceptions(copies: [Entry], head: read Chosen?, all_zones: Zones) -> Li
   dates = dates_of(series, all_zones)
   changes = copies.filter_map(entry => exceptions.aligned(entry, dates, all_zones))
   ranged = changes.filter(change => change.range() is not none)
-  var kept = completed(changes, head?.title())
+  var kept = completed(changes, office, head?.title())
   spec unsorted = kept
   kept.sort_by(each => exceptions.replaced_time(each.entry).seconds)
   proof order_keeps_choice(unsorted, kept, changes)
@@ -154,11 +178,12 @@ fn first_stop(by_date: [Chosen]) -> Entry? {
 }
 
 // Chooses one copy of each occurrence, and gives each bare cancellation a start and a title.
-fn completed(copies: [Entry], series_title: read Property?) -> List<Chosen> {
+fn completed(copies: [Entry], office: Office?, series_title: read Property?) -> List<Chosen> {
   proved require if series_title is some(title) { title.name == "SUMMARY" }
   claim is_choice_of(result, copies) and adds_only_starts(result)
 
   var chosen = newest(copies)
+  if office is some(deciding) { settle_ties(edit chosen, copies, deciding) }
   if not chosen.any(each => cancellations.is_bare(each.entry)) { return chosen }
 
   spec before = chosen
@@ -173,6 +198,23 @@ fn completed(copies: [Entry], series_title: read Property?) -> List<Chosen> {
 
   proof doubts_keep_choice(before, chosen, copies)
   chosen
+}
+
+fn settle_ties(edit chosen: List<Chosen>, copies: [Entry], office: Office) {
+  groups = copies.group_by(entry => (entry.replaces, entry.revision))
+  for edit each in chosen {
+    each.settle_tie(groups[(each.entry.replaces, each.entry.revision)], office)
+  }
+}
+
+// If the office has chosen one of the tied copies, that one wins instead.
+fn Chosen.settle_tie(edit self, tied: [Entry], office: Office) {
+  @tied = copy tied
+  @rulings = office.rulings(:choose, self)
+  choice = settling.used(:choose, self) else return
+  @entry = tied[choice.named]
+  published = @entry.content()
+  @rivals = tied.filter(entry => entry.content() != published)
 }
 
 fn Chosen.title(self) -> read Property? {

@@ -1,28 +1,34 @@
-// The report for the office: conflicts that it must settle, and notes that need no action.
+// The report for the office: conflicts that it must settle, what came of its decisions, and notes
+// that need no action.
 
 import printf
 import ./cancellations
 import ./component { Place }
+import ./decisions { Decision }
 import ./details { Detail }
 import ./exceptions { Doubt }
 import ./merge { Chosen, Merged }
 import ./property { ZoneId }
+import ./settling { Office, Ruling }
 import ./sources { Entry }
 import ./zones { Zones }
 
 data Conflict { headline: Text, explanation: List<Text> }
 
-pub type Report { conflicts: List<Conflict>, notes: List<Text> }
+// What came of one decision.
+data Outcome { decision: Place, text: Text }
+
+pub type Report { conflicts: List<Conflict>, outcomes: List<Outcome>, notes: List<Text> }
 
 pub fn Report.new(merged: Merged) -> Report {
-  // The office is never told that all is well while a published copy has a rival.
-  claim if merged.chosen.any(each => not each.rivals.is_empty()) { result.conflict_count() > 0 }
+  // The office is never told that all is well while there's a tie that it hasn't settled.
+  claim if merged.chosen.any(each => each.has_open_tie()) { result.conflict_count() > 0 }
 
   // Nor while families get a cancelled event with no start.
   claim if merged.chosen.any(each => is_startless(each)) { result.conflict_count() > 0 }
 
-  // Each tie is a conflict of its own, and so is each change that doesn't fit its series.
-  spec tied = merged.chosen.filter(each => not each.rivals.is_empty())
+  // Each open tie is a conflict of its own, and so is each change that doesn't fit its series.
+  spec tied = merged.chosen.filter(each => each.has_open_tie())
   spec astray = merged.chosen.filter(each => is_astray(each))
   claim result.conflict_count() >= tied.size + astray.size
   claim every at, each in tied { names_copies(result.conflicts[at], each) }
@@ -34,6 +40,7 @@ pub fn Report.new(merged: Merged) -> Report {
   bare = merged.chosen.filter_map(each => startless(each))
   Report {
     conflicts: ties + strays + cuts + bare + undefined_zones(merged) + implied_zones(merged),
+    outcomes: outcomes(merged),
     notes: notes(merged),
   }
 }
@@ -90,6 +97,9 @@ fn Report.lines(self) -> List<Text> {
     for line in conflict.explanation { lines.push("   {line}") }
   }
 
+  if not @outcomes.is_empty() { lines.extend(["", "Decisions:"]) }
+  for outcome in @outcomes { lines.push("- {outcome.decision}: {outcome.text}") }
+
   if not @notes.is_empty() { lines.extend(["", "Notes, which need no action:"]) }
   for note in @notes { lines.push("- {note}") }
   lines
@@ -104,10 +114,10 @@ fn describe(entry: Entry) -> Text {
 }
 
 fn tie(chosen: Chosen, all_zones: Zones) -> Conflict? {
-  claim (result is none) == chosen.rivals.is_empty()
+  claim (result is not none) == chosen.has_open_tie()
   claim if result is some(conflict) { names_copies(conflict, chosen) }
 
-  if chosen.rivals.is_empty() { return none }
+  if not chosen.has_open_tie() { return none }
 
   winner = chosen.entry
   published = winner.content()
@@ -258,6 +268,39 @@ fn implied_zones(merged: Merged) -> List<Conflict> {
       "To settle it, have the calendar sent again with a time zone on each event.",
     ],
   })
+}
+
+// There's one for each decision, in the order of the file.
+fn outcomes(merged: Merged) -> List<Outcome> {
+  office = merged.office else return []
+  ruled = merged.chosen.flat_map(each => each.rulings.map(ruling => outcome_of(ruling, each)))
+  lines = Set.of(ruled.map(outcome => outcome.decision.line))
+  others = office.decisions.filter(decision => not lines.has(decision.place.line))
+  all = ruled + others.map(decision => other_outcome(decision, office))
+  all.sorted_by(outcome => outcome.decision.line)
+}
+
+fn outcome_of(ruling: Ruling, chosen: Chosen) -> Outcome {
+  if ruling.unused is some(why) { return unused(ruling.decision, why) }
+
+  var text = "{ruling.action.verb} {chosen.tied[ruling.named].place}"
+  if ruling.action == :choose {
+    text.add(" over {chosen.rivals.map(rival => "{rival.place}").join(", ")}")
+  }
+
+  Outcome { decision: ruling.decision, text }
+}
+
+// This decision names no copy with a winning revision number.
+fn other_outcome(decision: Decision, office: Office) -> Outcome {
+  match decision.request {
+    :settle(_, name, _) => unused(decision.place, office.why_passed_over(name))
+    :accept_zone(_, _) => unused(decision.place, :nothing_to_settle)
+  }
+}
+
+fn unused(decision: Place, why: settling.Unused) -> Outcome {
+  Outcome { decision, text: "unused, {why.reason}" }
 }
 
 fn notes(merged: Merged) -> List<Text> {

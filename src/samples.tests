@@ -1,5 +1,7 @@
 // Builds the text of small calendars for tests.
 
+import ./decisions
+import ./merge { Merged }
 import ./sources { Sources }
 
 pub fn block(name: Str, lines: [Text]) -> Text {
@@ -21,6 +23,11 @@ pub fn sources_of(files: [Text]) -> Sources {
   var sources = Sources {}
   for at, contents in files { sources.add_file("{at + 1}.ics", contents) }
   sources
+}
+
+// Merges these calendars, with these lines as the decisions file d.txt.
+pub fn decided(files: [Text], lines: [Text]) -> Merged {
+  merge.merge(sources_of(files), decisions.parse("d.txt", lines.join("\n")))
 }
 
 // The merged calendar that has these parts, with plain line endings.

@@ -1,0 +1,112 @@
+// Applies the office's decisions to each event and change.
+
+import ./component { Place }
+import ./decisions { Action, CopyName, Decision }
+import ./merge { Chosen }
+import ./sources { Entry, Sources }
+
+pub type Office {
+  pub readonly decisions: List<Decision>,
+  by_name: Map<CopyName, List<Decision>>,
+  first_copies: Map<CopyName, FirstCopy>,
+}
+
+// A file can be on the command line twice, so a place alone doesn't tell which copy is meant.
+data FirstCopy { calendar: Int, line: Int }
+
+pub fn Office.new(take all: List<Decision>, input: Sources) -> Office {
+  var by_name = Map<CopyName, List<Decision>>(), first_copies = Map<CopyName, FirstCopy>()
+  for decision in all {
+    if decision.request is :settle(_, name, _) { by_name.get_or_insert(name, []).push(decision) }
+  }
+
+  for entry in input.entries {
+    first = FirstCopy { calendar: entry.calendar, line: entry.place.line }
+    _ = first_copies.get_or_insert(name_of(entry), first)
+  }
+
+  Office { decisions: all, by_name, first_copies }
+}
+
+fn name_of(entry: Entry) -> CopyName {
+  occurrence = entry.body.first("RECURRENCE-ID")?.value.trim() else "-"
+  CopyName { source: entry.place.file, revision: entry.revision, occurrence, uid: entry.uid }
+}
+
+fn Office.is_first(self, entry: Entry) -> Bool {
+  first = @first_copies[name_of(entry)]
+  (first.calendar, first.line) == (entry.calendar, entry.place.line)
+}
+
+pub table Unused    | reason: Str {
+  no_such_copy      | "no such copy"
+  superseded        | "superseded"
+  nothing_to_settle | "nothing to settle"
+  changed_since     | "changed since"
+}
+
+// What came of a decision that names one of the tied copies. `named` is that copy's position.
+pub data Ruling { decision: Place, action: Action, named: Size, unused: Unused? }
+
+// Why a decision that names this copy got no ruling.
+pub fn Office.why_passed_over(self, name: CopyName) -> Unused {
+  if @first_copies.has(name) { :superseded } else { :no_such_copy }
+}
+
+// Returns true if there's a conflict for this action to settle.
+pub fn applies(action: Action, chosen: Chosen) -> Bool {
+  match action {
+    :choose => not chosen.rivals.is_empty()
+    :withdraw | :accept => false
+  }
+}
+
+// Returns the rulings on one kind of decision, in the order of the file.
+pub fn Office.rulings(self, action: Action, chosen: Chosen) -> List<Ruling> {
+  var found = List<Ruling>()
+  for named, entry in chosen.tied {
+    naming = @by_name.get(name_of(entry)) else continue
+    if not @is_first(entry) { continue }
+
+    for decision in naming {
+      if decision.request is :settle(asked, _, check) and asked == action {
+        unused: Unused? = if not applies(action, chosen) {
+          :nothing_to_settle
+        } else if check != "*" {
+          :changed_since
+        } else {
+          none
+        }
+
+        found.push(Ruling { decision: decision.place, action, named, unused })
+      }
+    }
+  }
+
+  found.sort_by(ruling => ruling.decision.line)
+  found
+}
+
+// Returns the first decision of this kind that was used.
+pub fn used(action: Action, chosen: Chosen) -> read Ruling? {
+  chosen.rulings.first_where(ruling => ruling.action == action and ruling.unused is none)
+}
+
+// Two decisions that would both be used, but can't both be followed.
+pub data Disagreement { first: Place, second: Place, problem: Text }
+
+pub fn disagreement(chosen: Chosen) -> Disagreement? {
+  choice = try used(:choose, chosen)
+  published = chosen.entry.content()
+  other = try chosen.rulings.first_where(ruling => {
+    ruling.action == :choose
+      and ruling.unused is none
+      and chosen.tied[ruling.named].content() != published
+  })
+
+  Disagreement {
+    first: choice.decision,
+    second: other.decision,
+    problem: "choose copies that differ",
+  }
+}
