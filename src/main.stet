@@ -162,11 +162,12 @@ fn run(options: Options) -> u8 {
     last merge.merge returned merged and every each in merged.chosen { not each.has_open_tie() }
   }
 
-  // Families don't get a cancelled event with no start unless the office is told.
+  // Families don't get a cancelled event with no start unless the office is told, or accepts it.
   claim if succeeds and result == 0 {
     last merge.merge returned merged and every each in merged.chosen {
       if each.entry.body.name == "VEVENT" and each.entry.is_cancelled() {
-        each.entry.body.first("DTSTART") is not none
+        each.is_settled()
+          or each.entry.body.first("DTSTART") is not none
           or each.addition?.body.first("DTSTART") is not none
       }
     }

@@ -39,6 +39,9 @@ pub fn Chosen.has_open_tie(self) -> Bool {
   not @rivals.is_empty() and settling.used(:choose, self) is none
 }
 
+// Returns true if a decision has settled whatever conflicts it has, apart from a tie.
+pub fn Chosen.is_settled(self) -> Bool { settling.used(:accept, self) is not none }
+
 // Returns what's published, before its zones are renamed.
 pub fn Chosen.body(self) -> Component {
   claim (result.name, result.children) == (@entry.body.name, @entry.body.children)
@@ -120,7 +123,8 @@ fn merge_series(copies: [Entry], all_zones: Zones, office: Office?) -> List<Chos
   claim is_as_sent(result, copies) and loses_nothing(result, copies) and is_grouped(result)
   claim adds_only_starts(result)
 
-  series = completed(copies.filter(entry => entry.replaces is none), office, series_title: none)
+  var series = completed(copies.filter(entry => entry.replaces is none), office, series_title: none)
+  for edit each in series { each.settle_rest(office) }
   changes = merge_exceptions(copies, series.first(), all_zones, office)
   prove every each in series + changes { id_of(each.entry) == id_of(copies[0]) }
   proof series_then_exceptions(series, changes, copies, all_zones)
@@ -164,6 +168,7 @@ fn merge_exceptions(
   for edit each in kept {
     each.doubt = exceptions.doubt(each.entry, series, dates, all_zones, stop, changed)
     each.cut_short = exceptions.cut_short_by(each.entry, ranged)
+    each.settle_rest(office)
   }
 
   proof doubts_keep_choice(undoubted, kept, changes)
@@ -215,6 +220,12 @@ fn Chosen.settle_tie(edit self, tied: [Entry], office: Office) {
   @entry = tied[choice.named]
   published = @entry.content()
   @rivals = tied.filter(entry => entry.content() != published)
+}
+
+// Call this once all its conflicts are known.
+fn Chosen.settle_rest(edit self, office: Office?) {
+  deciding = office else return
+  @rulings.append(deciding.rulings(:accept, self))
 }
 
 fn Chosen.title(self) -> read Property? {

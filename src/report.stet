@@ -9,7 +9,7 @@ import ./details { Detail }
 import ./exceptions { Doubt }
 import ./merge { Chosen, Merged }
 import ./property { ZoneId }
-import ./settling { Office, Ruling }
+import ./settling { Office, Ruling, ZoneKey }
 import ./sources { Entry }
 import ./zones { Zones }
 
@@ -18,16 +18,19 @@ data Conflict { headline: Text, explanation: List<Text> }
 // What came of one decision.
 data Outcome { decision: Place, text: Text }
 
+// A conflict over a zone that a source doesn't define, or has only as its default.
+data ZoneConflict { source: Text, zone: Text, conflict: Conflict }
+
 pub type Report { conflicts: List<Conflict>, outcomes: List<Outcome>, notes: List<Text> }
 
 pub fn Report.new(merged: Merged) -> Report {
   // The office is never told that all is well while there's a tie that it hasn't settled.
   claim if merged.chosen.any(each => each.has_open_tie()) { result.conflict_count() > 0 }
 
-  // Nor while families get a cancelled event with no start.
+  // Nor while families get a cancelled event with no start, unless it has accepted that.
   claim if merged.chosen.any(each => is_startless(each)) { result.conflict_count() > 0 }
 
-  // Each open tie is a conflict of its own, and so is each change that doesn't fit its series.
+  // Each open tie is a conflict of its own, and so is each unsettled change that doesn't fit.
   spec tied = merged.chosen.filter(each => each.has_open_tie())
   spec astray = merged.chosen.filter(each => is_astray(each))
   claim result.conflict_count() >= tied.size + astray.size
@@ -38,17 +41,20 @@ pub fn Report.new(merged: Merged) -> Report {
   strays = merged.chosen.filter_map(each => stray(each))
   cuts = merged.chosen.filter_map(each => cut(each))
   bare = merged.chosen.filter_map(each => startless(each))
+  guesses = undefined_zones(merged) + implied_zones(merged)
   Report {
-    conflicts: ties + strays + cuts + bare + undefined_zones(merged) + implied_zones(merged),
-    outcomes: outcomes(merged),
+    conflicts: ties + strays + cuts + bare + unaccepted(guesses, merged.office),
+    outcomes: outcomes(merged, guesses),
     notes: notes(merged),
   }
 }
 
-spec fn is_astray(chosen: Chosen) -> Bool { chosen.doubt is some(doubt) and doubt != :unknown_rule }
+spec fn is_astray(chosen: Chosen) -> Bool {
+  chosen.doubt is some(doubt) and doubt != :unknown_rule and not chosen.is_settled()
+}
 
 spec fn is_startless(chosen: Chosen) -> Bool {
-  cancellations.is_bare(chosen.entry) and chosen.addition is none
+  cancellations.is_bare(chosen.entry) and chosen.addition is none and not chosen.is_settled()
 }
 
 spec fn names_published(conflict: Conflict, chosen: Chosen) -> Bool {
@@ -174,6 +180,8 @@ fn stray(chosen: Chosen) -> Conflict? {
   claim (result is not none) == is_astray(chosen)
   claim if result is some(conflict) { names_published(conflict, chosen) }
 
+  if chosen.is_settled() { return none }
+
   doubt = try chosen.doubt
   reason = try problem(doubt)
   Conflict {
@@ -202,7 +210,7 @@ fn advice(doubt: Doubt) -> List<Text> {
 }
 
 fn cut(chosen: Chosen) -> Conflict? {
-  if chosen.cut_short.is_empty() { return none }
+  if chosen.cut_short.is_empty() or chosen.is_settled() { return none }
 
   var explanation: List<Text> = ["Published: {chosen.entry.place}"]
   for place in chosen.cut_short { explanation.push("Not published: {place}") }
@@ -221,6 +229,7 @@ fn startless(chosen: Chosen) -> Conflict? {
   claim (result is not none) == is_startless(chosen)
 
   if not cancellations.is_bare(chosen.entry) or chosen.addition is not none { return none }
+  if chosen.is_settled() { return none }
 
   Conflict {
     headline: "The event {describe(chosen.entry)} is cancelled, but none of the files gives its start.",
@@ -233,7 +242,7 @@ fn startless(chosen: Chosen) -> Conflict? {
 }
 
 // There's one conflict for each file that uses such a zone, since each has someone else to ask.
-fn undefined_zones(merged: Merged) -> List<Conflict> {
+fn undefined_zones(merged: Merged) -> List<ZoneConflict> {
   var first_uses = Map<(Text, ZoneId), Place>()
   for part in merge.parts_of(merged.chosen) {
     place = part.place
@@ -244,39 +253,56 @@ fn undefined_zones(merged: Merged) -> List<Conflict> {
     }
   }
 
-  first_uses.map(((_, id), place) => Conflict {
-    headline: "The time zone {merged.zones.get(id).name} is used at {place}, but that calendar doesn't define it.",
-    explanation: [
-      "The name is published as it is, so families' apps may show the wrong hour.",
-      "To settle it, have the calendar sent again with its time zone definitions.",
-    ],
+  first_uses.map(((source, id), place) => {
+    zone = merged.zones.get(id).name
+    conflict = Conflict {
+      headline: "The time zone {zone} is used at {place}, but that calendar doesn't define it.",
+      explanation: [
+        "The name is published as it is, so families' apps may show the wrong hour.",
+        "To settle it, have the calendar sent again with its time zone definitions.",
+      ],
+    }
+
+    ZoneConflict { source, zone, conflict }
   })
 }
 
 // The merged calendar can't keep each source's default zone.
-fn implied_zones(merged: Merged) -> List<Conflict> {
+fn implied_zones(merged: Merged) -> List<ZoneConflict> {
   var first_uses = Map<(Text, Text), Place>()
   for part in merge.parts_of(merged.chosen) {
     name = part.implied_zone() else continue
     _ = first_uses.get_or_insert((part.place.file, name), part.place)
   }
 
-  first_uses.map(((_, name), place) => Conflict {
-    headline: "The time at {place} has no zone of its own, and relies on its calendar's default, {name}.",
-    explanation: [
-      "That calendar's times are published without the default, so apps show them as local time.",
-      "To settle it, have the calendar sent again with a time zone on each event.",
-    ],
+  first_uses.map(((source, zone), place) => {
+    conflict = Conflict {
+      headline: "The time at {place} has no zone of its own, and relies on its calendar's default, {zone}.",
+      explanation: [
+        "That calendar's times are published without the default, so apps show them as local time.",
+        "To settle it, have the calendar sent again with a time zone on each event.",
+      ],
+    }
+
+    ZoneConflict { source, zone, conflict }
   })
 }
 
+fn unaccepted(guesses: [ZoneConflict], office: Office?) -> List<Conflict> {
+  deciding = office else return guesses.map(each => copy each.conflict)
+  guesses
+    .filter(each => not deciding.accepts_zone(each.source, each.zone))
+    .map(each => copy each.conflict)
+}
+
 // There's one for each decision, in the order of the file.
-fn outcomes(merged: Merged) -> List<Outcome> {
+fn outcomes(merged: Merged, guesses: [ZoneConflict]) -> List<Outcome> {
   office = merged.office else return []
   ruled = merged.chosen.flat_map(each => each.rulings.map(ruling => outcome_of(ruling, each)))
   lines = Set.of(ruled.map(outcome => outcome.decision.line))
   others = office.decisions.filter(decision => not lines.has(decision.place.line))
-  all = ruled + others.map(decision => other_outcome(decision, office))
+  guessed = Set.of(guesses.map(each => settling.zone_key(each.source, each.zone)))
+  all = ruled + others.map(decision => other_outcome(decision, office, guessed))
   all.sorted_by(outcome => outcome.decision.line)
 }
 
@@ -292,9 +318,12 @@ fn outcome_of(ruling: Ruling, chosen: Chosen) -> Outcome {
 }
 
 // This decision names no copy with a winning revision number.
-fn other_outcome(decision: Decision, office: Office) -> Outcome {
+fn other_outcome(decision: Decision, office: Office, guessed: Set<ZoneKey>) -> Outcome {
   match decision.request {
     :settle(_, name, _) => unused(decision.place, office.why_passed_over(name))
+    :accept_zone(source, zone) if guessed.has(settling.zone_key(source, zone)) => {
+      Outcome { decision: decision.place, text: "accepted zone {zone} in {source}" }
+    }
     :accept_zone(_, _) => unused(decision.place, :nothing_to_settle)
   }
 }

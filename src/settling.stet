@@ -1,5 +1,6 @@
 // Applies the office's decisions to each event and change.
 
+import ./cancellations
 import ./component { Place }
 import ./decisions { Action, CopyName, Decision }
 import ./merge { Chosen }
@@ -9,23 +10,37 @@ pub type Office {
   pub readonly decisions: List<Decision>,
   by_name: Map<CopyName, List<Decision>>,
   first_copies: Map<CopyName, FirstCopy>,
+  accepted_zones: Set<ZoneKey>,
 }
+
+// A source, and a zone's name there. Names that differ only in case count as one.
+pub type ZoneKey = (Text, Text)
+
+pub fn zone_key(source: Str, zone: Str) -> ZoneKey { (source, zone.lower_ascii()) }
 
 // A file can be on the command line twice, so a place alone doesn't tell which copy is meant.
 data FirstCopy { calendar: Int, line: Int }
 
 pub fn Office.new(take all: List<Decision>, input: Sources) -> Office {
-  var by_name = Map<CopyName, List<Decision>>(), first_copies = Map<CopyName, FirstCopy>()
+  var by_name = Map<CopyName, List<Decision>>(), accepted_zones = Set<ZoneKey>()
   for decision in all {
-    if decision.request is :settle(_, name, _) { by_name.get_or_insert(name, []).push(decision) }
+    match decision.request {
+      :settle(_, name, _) => by_name.get_or_insert(name, []).push(decision)
+      :accept_zone(source, zone) => accepted_zones.add(zone_key(source, zone))
+    }
   }
 
+  var first_copies = Map<CopyName, FirstCopy>()
   for entry in input.entries {
     first = FirstCopy { calendar: entry.calendar, line: entry.place.line }
     _ = first_copies.get_or_insert(name_of(entry), first)
   }
 
-  Office { decisions: all, by_name, first_copies }
+  Office { decisions: all, by_name, first_copies, accepted_zones }
+}
+
+pub fn Office.accepts_zone(self, source: Str, zone: Str) -> Bool {
+  @accepted_zones.has(zone_key(source, zone))
 }
 
 fn name_of(entry: Entry) -> CopyName {
@@ -57,8 +72,15 @@ pub fn Office.why_passed_over(self, name: CopyName) -> Unused {
 pub fn applies(action: Action, chosen: Chosen) -> Bool {
   match action {
     :choose => not chosen.rivals.is_empty()
-    :withdraw | :accept => false
+    :withdraw => false
+    :accept => does_not_fit(chosen) or not chosen.cut_short.is_empty() or has_no_start(chosen)
   }
+}
+
+fn does_not_fit(chosen: Chosen) -> Bool { chosen.doubt is some(doubt) and doubt != :unknown_rule }
+
+fn has_no_start(chosen: Chosen) -> Bool {
+  cancellations.is_bare(chosen.entry) and chosen.addition is none
 }
 
 // Returns the rulings on one kind of decision, in the order of the file.

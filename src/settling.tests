@@ -126,3 +126,82 @@ test "choices disagree only if both would be used, and their copies differ" {
   expect outcomes(files, [third, first, third])
     == [3, 1, 3].map(n => "chose {n}.ics:2 over 2.ics:2")
 }
+
+fn choir(revision: Int) -> Text {
+  event("choir", ["SEQUENCE:{revision}", "DTSTART:20270503T090000Z", "RRULE:FREQ=WEEKLY;COUNT=6"])
+}
+
+// The choir meets on 3, 10, 17, 24 and 31 May.
+fn change(day: Int, revision: Int, lines: [Text] = []) -> Text {
+  time = "202705{day.zero_pad(2)}T090000Z"
+  event("choir", ["SEQUENCE:{revision}", "RECURRENCE-ID:{time}", "DTSTART:{time}"] + lines)
+}
+
+fn from_then_on(exception: Str) -> Text {
+  exception.replace("RECURRENCE-ID", "RECURRENCE-ID;RANGE=THISANDFUTURE")
+}
+
+fn about(action: Str, file: Int, day: Int, revision: Int) -> Text {
+  "{action} | {file}.ics | {revision} | 202705{day.zero_pad(2)}T090000Z | * | choir"
+}
+
+test "accepting settles all of a change's conflicts but a tie, and leaves the calendar as it is" {
+  files = [
+    calendar([choir(0), from_then_on(change(11, 0))]),
+    calendar([change(11, 1, ["LOCATION:Chapel"])]),
+    calendar([change(11, 1, ["LOCATION:Library"]), change(12, 0)]),
+  ]
+
+  named = each(2, 3)
+  lines: List<Text> = [about("accept", named, 11, 1)]
+  expect open_count(files, []) == 4 and open_count(files, lines) == 2
+  expect report_on(files, lines).contains("1. Copies of the 20270511T090000Z occurrence")
+  expect outcomes(files, lines + lines) == ["accepted {named}.ics:2", "accepted {named}.ics:2"]
+  expect published(files, lines) == published(files, [])
+  expect outcomes(files, [about("accept", 1, 11, 0)]) == ["unused, superseded"]
+}
+
+test "each of an event's own conflicts can be accepted, but not a tie or a note" {
+  (parts, line, count) = each(
+    (change(10, 1), about("accept", 1, 10, 1), 1),
+    (choir(0) + change(10, 1) + from_then_on(change(10, 0)), about("accept", 1, 10, 1), 1),
+    (event("lost", [cancelled]), "accept | 1.ics | 0 | - | * | lost", 1),
+    (sports(0, "Field") + sports(0, "Pool"), "accept | 1.ics | 0 | - | * | sports", 0),
+    (choir(0).replace("WEEKLY", "HOURLY") + change(10, 1), about("accept", 1, 10, 1), 0),
+  )
+
+  files = [calendar([parts])]
+  expect open_count(files, [line]) == open_count(files, []) - count
+  expect (outcomes(files, [line]) == ["unused, nothing to settle"]) == (count == 0)
+}
+
+test "accepting a zone settles its name in one source, whether undefined or the default" {
+  fair = event("fair", ["DTSTART:20270601T090000"])
+  talk = event("talk", ["DTSTART;TZID=Asia/Tokyo:20270602T090000"])
+  files = [
+    calendar(["X-WR-TIMEZONE:Asia/Tokyo", fair, talk, event("b", ["DUE;TZID=CST:20270602"])]),
+    calendar([talk.replace("talk", "play")]),
+  ]
+
+  name = each("Asia/Tokyo", "asia/tokyo")
+  lines: List<Text> = [
+    "accept-zone | 1.ics | {name}",
+    "accept-zone | 2.ics | CST",
+    "accept-zone | 3.ics | CST",
+  ]
+  expect open_count(files, []) == 4
+  expect report_on(files, lines).lines().filter(line => not line.starts_with(" ")) == [
+    "2 conflicts to settle.",
+    "",
+    "1. The time zone CST is used at 1.ics:11, but that calendar doesn't define it.",
+    "",
+    "2. The time zone Asia/Tokyo is used at 2.ics:2, but that calendar doesn't define it.",
+    "",
+    "Decisions:",
+    "- d.txt:1: accepted zone {name} in 1.ics",
+    "- d.txt:2: unused, nothing to settle",
+    "- d.txt:3: unused, nothing to settle",
+  ]
+
+  expect published(files, lines) == published(files, [])
+}
