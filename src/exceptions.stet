@@ -116,8 +116,8 @@ pub type Doubt =
   | left_over(series: Place)
   | unknown_rule
 
-// `stop` is the earliest published exception that cancels the future, and `changed` is what
-// `still_changed` returned.
+// `stop` is the earliest published exception that cancels the future, which matters only if it
+// comes before this one. `changed` is what `still_changed` returned.
 pub fn doubt(
   exception: Entry,
   published: read Entry?,

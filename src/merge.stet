@@ -16,7 +16,8 @@ import ./sources { Entry, Skipped, Sources }
 import ./times { Time }
 import ./zones { Names, Zones }
 
-// An entry that's published. Its rivals have the same revision number, but say something else.
+// An entry that's published, unless it's withdrawn. Its rivals have the same revision number, but
+// say something else.
 pub data Chosen {
   entry: Entry,
   rivals: List<Entry>,
@@ -35,12 +36,16 @@ pub data Chosen {
   rulings: List<Ruling> = [],
 }
 
+pub fn Chosen.is_withdrawn(self) -> Bool { settling.used(:withdraw, self) is not none }
+
 pub fn Chosen.has_open_tie(self) -> Bool {
-  not @rivals.is_empty() and settling.used(:choose, self) is none
+  not @rivals.is_empty() and settling.used(:choose, self) is none and not @is_withdrawn()
 }
 
 // Returns true if a decision has settled whatever conflicts it has, apart from a tie.
-pub fn Chosen.is_settled(self) -> Bool { settling.used(:accept, self) is not none }
+pub fn Chosen.is_settled(self) -> Bool {
+  @is_withdrawn() or settling.used(:accept, self) is not none
+}
 
 // Returns what's published, before its zones are renamed.
 pub fn Chosen.body(self) -> Component {
@@ -56,6 +61,8 @@ pub fn Chosen.body(self) -> Component {
 pub fn parts_of(chosen: [Chosen]) -> List<read Entry> {
   var parts = List<read Entry>()
   for each in chosen {
+    if each.is_withdrawn() { continue }
+
     parts.push(each.entry)
     if each.addition is some(added) { parts.push(added) }
   }
@@ -163,12 +170,15 @@ fn merge_exceptions(
   proof order_keeps_choice(unsorted, kept, changes)
 
   spec undoubted = kept
-  stop = first_stop(kept)
   changed = exceptions.still_changed(changes, copies, series)
+
+  // They're in order, so it's known whether a cancellation is withdrawn before any that outlive it.
+  var stop: Entry? = none
   for edit each in kept {
     each.doubt = exceptions.doubt(each.entry, series, dates, all_zones, stop, changed)
     each.cut_short = exceptions.cut_short_by(each.entry, ranged)
     each.settle_rest(office)
+    if stop is none and is_stop(each) { stop = each.entry }
   }
 
   proof doubts_keep_choice(undoubted, kept, changes)
@@ -178,8 +188,8 @@ fn merge_exceptions(
   kept
 }
 
-fn first_stop(by_date: [Chosen]) -> Entry? {
-  by_date.first_where(each => exceptions.cancels_future(each.entry))?.entry
+fn is_stop(chosen: Chosen) -> Bool {
+  exceptions.cancels_future(chosen.entry) and not chosen.is_withdrawn()
 }
 
 // Chooses one copy of each occurrence, and gives each bare cancellation a start and a title.
@@ -225,7 +235,7 @@ fn Chosen.settle_tie(edit self, tied: [Entry], office: Office) {
 // Call this once all its conflicts are known.
 fn Chosen.settle_rest(edit self, office: Office?) {
   deciding = office else return
-  @rulings.append(deciding.rulings(:accept, self))
+  @rulings.append(deciding.rulings(:withdraw, self) + deciding.rulings(:accept, self))
 }
 
 fn Chosen.title(self) -> read Property? {
@@ -264,11 +274,13 @@ pub fn Merged.calendar(self, title: Str?) -> Text {
 }
 
 fn Merged.assembled(self, title: Str?) -> Component {
-  // It holds the zones' definitions, and then the chosen entries in order, and nothing else.
+  // It holds the zones' definitions, and then the chosen entries in order, apart from those that
+  // are withdrawn, and nothing else.
+  spec published = @chosen.filter(each => not each.is_withdrawn())
   spec definitions = @zones.definitions(@names)
   claim result.name == "VCALENDAR" and definitions.is_prefix_of(result.children)
-  claim result.children.size == definitions.size + @chosen.size
-  claim every at, each in @chosen {
+  claim result.children.size == definitions.size + published.size
+  claim every at, each in published {
     zones.is_renamed(result.children[definitions.size + at], each.body(), @names)
   }
 
@@ -283,6 +295,8 @@ fn Merged.assembled(self, title: Str?) -> Component {
 
   var children = @zones.definitions(@names)
   for each in @chosen {
+    if each.is_withdrawn() { continue }
+
     var body = each.body()
     zones.rename(edit body, @names)
     children.push(body)

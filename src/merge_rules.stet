@@ -45,6 +45,10 @@ spec fn are_exceptions_of(
   }
 }
 
+spec fn first_stop(by_date: [Chosen]) -> Entry? {
+  by_date.first_where(each => is_stop(each))?.entry
+}
+
 // Nothing is made up, lost, set back to an older revision or published twice, and the rivals are
 // exactly the copies that tie with a published one and say something else.
 spec fn is_choice_of(published: [Chosen], copies: [Entry]) -> Bool {

@@ -72,7 +72,7 @@ pub fn Office.why_passed_over(self, name: CopyName) -> Unused {
 pub fn applies(action: Action, chosen: Chosen) -> Bool {
   match action {
     :choose => not chosen.rivals.is_empty()
-    :withdraw => false
+    :withdraw => does_not_fit(chosen)
     :accept => does_not_fit(chosen) or not chosen.cut_short.is_empty() or has_no_start(chosen)
   }
 }
@@ -118,6 +118,16 @@ pub fn used(action: Action, chosen: Chosen) -> read Ruling? {
 pub data Disagreement { first: Place, second: Place, problem: Text }
 
 pub fn disagreement(chosen: Chosen) -> Disagreement? {
+  differing_choices(chosen) else withdrawn_and_accepted(chosen)
+}
+
+fn withdrawn_and_accepted(chosen: Chosen) -> Disagreement? {
+  first = (try used(:withdraw, chosen)).decision
+  second = (try used(:accept, chosen)).decision
+  Disagreement { first, second, problem: "withdraw and accept one change" }
+}
+
+fn differing_choices(chosen: Chosen) -> Disagreement? {
   choice = try used(:choose, chosen)
   published = chosen.entry.content()
   other = try chosen.rulings.first_where(ruling => {

@@ -205,3 +205,100 @@ test "accepting a zone settles its name in one source, whether undefined or the 
 
   expect published(files, lines) == published(files, [])
 }
+
+const auditions = change(3, 1, ["SUMMARY:Auditions"])
+const dress_rehearsal = change(24, 2, ["SUMMARY:Dress rehearsal"])
+
+const in_chapel = event("choir", [
+  "SEQUENCE:1",
+  "RECURRENCE-ID;TZID=Asia/Shanghai:20270510T170000",
+  "DTSTART;TZID=Asia/Shanghai:20270510T190000",
+])
+
+test "a withdrawn change is left out in every revision, with the zone that only it uses" {
+  stop = from_then_on(change(17, 1, [cancelled]))
+  shanghai = fixed_zone("Asia/Shanghai", "+0800")
+  others = calendar([
+    "X-WR-TIMEZONE:Asia/Tokyo",
+    event("fair", ["DTSTART:20270601T090000"]),
+    event("talk", ["DTSTART;TZID=Europe/Paris:20270602T090000"]),
+    event("lost", [cancelled]),
+    block("VFREEBUSY", []),
+  ])
+
+  files = [
+    calendar([choir(1), auditions, change(10, 0), in_chapel, stop, shanghai]),
+    calendar([choir(2), dress_rehearsal]),
+    others,
+  ]
+
+  lines: List<Text> = [
+    "withdraw | 1.ics | 1 | 20270510T170000 | * | choir",
+    about("withdraw", 1, 17, 1),
+    about("accept", 1, 3, 1),
+    about("withdraw", 2, 24, 2),
+    "accept-zone | 3.ics | Asia/Tokyo",
+    "accept-zone | 3.ics | Europe/Paris",
+    "accept-zone | 2.ics | Europe/Paris",
+    "accept | 3.ics | 0 | - | * | lost",
+  ]
+
+  expect published(files[..2], lines) == merged_calendar([choir(2), auditions, dress_rehearsal])
+  expect report_on(files, lines) == """
+    No conflicts to settle.
+
+    Decisions:
+    - d.txt:1: withdrew 1.ics:21
+    - d.txt:2: withdrew 1.ics:27
+    - d.txt:3: accepted 1.ics:8
+    - d.txt:4: unused, nothing to settle
+    - d.txt:5: accepted zone Asia/Tokyo in 3.ics
+    - d.txt:6: accepted zone Europe/Paris in 3.ics
+    - d.txt:7: unused, nothing to settle
+    - d.txt:8: accepted 3.ics:11
+
+    Notes, which need no action:
+    - The VFREEBUSY at 3.ics:15 is left out: it's no event, to-do or journal entry.
+
+    """
+}
+
+test "a withdrawal doesn't hold back a newer revision, or take out what isn't reported" {
+  files = [calendar([choir(1), change(11, 1), change(17, 1)]), calendar([change(11, 2)])]
+  lines: List<Text> = [about("withdraw", 1, 11, 1), about("withdraw", 1, 17, 1)]
+  expect outcomes(files, lines) == ["unused, superseded", "unused, nothing to settle"]
+  expect published(files, lines) == merged_calendar([choir(1), change(11, 2), change(17, 1)])
+  expect open_count(files, lines) == 1
+  expect outcomes([calendar([event("lost", [cancelled])])], ["withdraw | 1.ics | 0 | - | * | lost"])
+    == ["unused, nothing to settle"]
+}
+
+test "a withdrawn change's other conflicts go with it, but a choice for it is still used" {
+  files = [
+    calendar([choir(0), from_then_on(change(11, 0)), change(11, 1, ["DUE;TZID=CST:20270602"])]),
+    calendar([change(11, 1)]),
+  ]
+
+  withdrawal = about("withdraw", 2, 11, 1)
+  expect open_count(files, []) == 4 and open_count(files, [withdrawal]) == 0
+  expect published(files, [withdrawal]) == merged_calendar([choir(0)])
+  expect outcomes(files, [withdrawal, about("choose", 2, 11, 1), "accept-zone | 1.ics | CST"])
+    == ["withdrew 2.ics:2", "chose 2.ics:2 over 1.ics:14", "unused, nothing to settle"]
+}
+
+test "once a cancellation is withdrawn, changes are checked against the next one" {
+  stops = [11, 17].map(day => from_then_on(change(day, 0, [cancelled])))
+  files = [calendar([choir(0), stops[0], dress_rehearsal]), calendar([stops[1]])]
+  expect report_on(files, [about("accept", 1, 11, 0)]).contains("cancellation: 1.ics:8\n")
+  expect report_on(files, [about("withdraw", 1, 11, 0)]).contains("cancellation: 2.ics:2\n")
+}
+
+test "withdrawing and accepting one change disagree, if both would be used" {
+  files = [calendar([choir(0), change(11, 1)]), calendar([change(11, 1), change(11, 0)])]
+  withdrawal = about("withdraw", 1, 11, 1)
+  acceptance = about("accept", 2, 11, 1)
+  expect clash(files, [withdrawal, acceptance])
+    == "d.txt:1 and d.txt:2 withdraw and accept one change"
+  expect clash(files, [withdrawal, each(withdrawal, about("accept", 2, 11, 0))]) is none
+  expect clash(files, [acceptance, withdrawal.replace("*", "0")]) is none
+}
