@@ -68,14 +68,12 @@ fn follow_series_zone(edit exception: Entry, series: Schedule, all_zones: Zones)
 
 // Only one copy of an occurrence can be published, so an older one's range goes with it. `ranged`
 // has the series' aligned exceptions that have a range.
-pub fn cut_short_by(published: Entry, ranged: [Entry]) -> List<Place> {
-  ranged
-    .filter(each => {
-      each.replaces == published.replaces
-        and each.revision < published.revision
-        and each.range() != published.range()
-    })
-    .map(each => copy each.place)
+pub fn cut_short_by(published: Entry, ranged: [Entry]) -> List<Entry> {
+  ranged.filter(each => {
+    each.replaces == published.replaces
+      and each.revision < published.revision
+      and each.range() != published.range()
+  })
 }
 
 // Returns the occurrences that are changed in some calendar that isn't outdated. An outdated one
@@ -112,7 +110,7 @@ pub type Doubt =
   | excluded
   | absent
   | unknown_zone
-  | outlives(cancellation: Place)
+  | outlives(cancellation: Place, since: Time)
   | left_over(series: Place)
   | unknown_rule
 
@@ -134,7 +132,7 @@ pub fn doubt(
   }
 
   overtaken: Doubt? = if stop is some(cancellation) and outlives(exception, cancellation) {
-    :outlives(cancellation.place)
+    :outlives(cancellation.place, replaced_time(cancellation))
   } else if not changed.has(exception.replaces) {
     :left_over(series.place)
   } else {

@@ -3,7 +3,7 @@
 part merge_rules
 
 import ./cancellations
-import ./component { Component, Place }
+import ./component { Component }
 import ./decisions { Decision }
 import ./details { Detail }
 import ./exceptions { Doubt }
@@ -24,7 +24,7 @@ pub data Chosen {
   doubt: Doubt? = none,
 
   // The older copies that changed other occurrences too, which this one doesn't.
-  cut_short: List<Place> = [],
+  cut_short: List<Entry> = [],
 
   // The start and the title that a bare cancellation gets. They're kept out of `entry`, so that
   // they play no part in matching or comparing copies.

@@ -171,7 +171,7 @@ table problem(doubt: Doubt) -> Str? {
   :excluded         => "its series excludes that date"
   :absent           => "its series has no occurrence at that time"
   :unknown_zone     => "a time zone that's missing or can't be followed hides which occurrence it replaces"
-  :outlives(_)      => "its series is cancelled from an earlier occurrence on"
+  :outlives(_, _)   => "its series is cancelled from an earlier occurrence on"
   :left_over(_)     => "it's only in calendars that have an older revision of its series"
   :unknown_rule     => none
 }
@@ -192,7 +192,7 @@ fn stray(chosen: Chosen) -> Conflict? {
 
 fn advice(doubt: Doubt) -> List<Text> {
   match doubt {
-    :outlives(cancellation) => [
+    :outlives(cancellation, _) => [
       "Published cancellation: {cancellation}",
       "Families' apps may show that occurrence as going ahead.",
       "To settle it, have the change cancelled or withdrawn, or have the cancellation corrected.",
@@ -213,7 +213,7 @@ fn cut(chosen: Chosen) -> Conflict? {
   if chosen.cut_short.is_empty() or chosen.is_settled() { return none }
 
   var explanation: List<Text> = ["Published: {chosen.entry.place}"]
-  for place in chosen.cut_short { explanation.push("Not published: {place}") }
+  for older in chosen.cut_short { explanation.push("Not published: {older.place}") }
   explanation.extend([
     "Families no longer get the change to those other occurrences.",
     "To settle it, have the older change withdrawn, or moved to the first of the others.",

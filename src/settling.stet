@@ -1,13 +1,16 @@
 // Applies the office's decisions to each event and change.
 
 import ./cancellations
+import ./codes { Codes }
 import ./component { Place }
 import ./decisions { Action, CopyName, Decision }
 import ./merge { Chosen }
 import ./sources { Entry, Sources }
+import ./times { Time }
 
 pub type Office {
   pub readonly decisions: List<Decision>,
+  pub readonly codes: Codes,
   by_name: Map<CopyName, List<Decision>>,
   first_copies: Map<CopyName, FirstCopy>,
   accepted_zones: Set<ZoneKey>,
@@ -19,7 +22,8 @@ pub type ZoneKey = (Text, Text)
 pub fn zone_key(source: Str, zone: Str) -> ZoneKey { (source, zone.lower_ascii()) }
 
 // A file can be on the command line twice, so a place alone doesn't tell which copy is meant.
-data FirstCopy { calendar: Int, line: Int }
+// `replaces` is read without the series, so that a code doesn't depend on which series wins.
+data FirstCopy { calendar: Int, line: Int, replaces: Time? }
 
 pub fn Office.new(take all: List<Decision>, input: Sources) -> Office {
   var by_name = Map<CopyName, List<Decision>>(), accepted_zones = Set<ZoneKey>()
@@ -32,11 +36,12 @@ pub fn Office.new(take all: List<Decision>, input: Sources) -> Office {
 
   var first_copies = Map<CopyName, FirstCopy>()
   for entry in input.entries {
-    first = FirstCopy { calendar: entry.calendar, line: entry.place.line }
+    replaces = entry.replaces.map(written => input.zones.in_utc(written))
+    first = FirstCopy { calendar: entry.calendar, line: entry.place.line, replaces }
     _ = first_copies.get_or_insert(name_of(entry), first)
   }
 
-  Office { decisions: all, by_name, first_copies, accepted_zones }
+  Office { decisions: all, codes: Codes(input.zones), by_name, first_copies, accepted_zones }
 }
 
 pub fn Office.accepts_zone(self, source: Str, zone: Str) -> Bool {
@@ -51,6 +56,11 @@ fn name_of(entry: Entry) -> CopyName {
 fn Office.is_first(self, entry: Entry) -> Bool {
   first = @first_copies[name_of(entry)]
   (first.calendar, first.line) == (entry.calendar, entry.place.line)
+}
+
+// `conflict` is what `Codes.conflict` returned.
+pub fn Office.code(self, conflict: Text, named: Entry) -> Text {
+  @codes.code(conflict, named, @first_copies[name_of(named)].replaces)
 }
 
 pub table Unused    | reason: Str {
@@ -85,6 +95,7 @@ fn has_no_start(chosen: Chosen) -> Bool {
 
 // Returns the rulings on one kind of decision, in the order of the file.
 pub fn Office.rulings(self, action: Action, chosen: Chosen) -> List<Ruling> {
+  conflict: Text? = if applies(action, chosen) { @codes.conflict(action, chosen) } else { none }
   var found = List<Ruling>()
   for named, entry in chosen.tied {
     naming = @by_name.get(name_of(entry)) else continue
@@ -92,14 +103,7 @@ pub fn Office.rulings(self, action: Action, chosen: Chosen) -> List<Ruling> {
 
     for decision in naming {
       if decision.request is :settle(asked, _, check) and asked == action {
-        unused: Unused? = if not applies(action, chosen) {
-          :nothing_to_settle
-        } else if check != "*" {
-          :changed_since
-        } else {
-          none
-        }
-
+        unused = @why_unused(check, conflict, entry)
         found.push(Ruling { decision: decision.place, action, named, unused })
       }
     }
@@ -107,6 +111,11 @@ pub fn Office.rulings(self, action: Action, chosen: Chosen) -> List<Ruling> {
 
   found.sort_by(ruling => ruling.decision.line)
   found
+}
+
+fn Office.why_unused(self, check: Text, conflict: Text?, named: Entry) -> Unused? {
+  digest = conflict else return :nothing_to_settle
+  if check == "*" or check == @code(digest, named) { none } else { :changed_since }
 }
 
 // Returns the first decision of this kind that was used.

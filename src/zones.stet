@@ -40,6 +40,13 @@ fn Zones.add(edit self, take zone: Zone) -> ZoneId {
   @by_identity.position_or_insert(identity, zone)
 }
 
+// Returns what tells each zone from the others, in the order of their ids.
+pub fn Zones.descriptions(self) -> List<List<Text>> {
+  @by_identity.map((identity, _) => {
+    [copy identity.name] + (identity.observances else []).map(each => copy each.text)
+  })
+}
+
 // Adds the zones that a calendar defines.
 pub fn Zones.define(edit self, calendar: Component, file: Str) -> Scope {
   var scope = Scope()

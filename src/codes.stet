@@ -1,0 +1,82 @@
+// The short codes that tie a decision to the conflict that the office saw. The office keeps them
+// between runs, so any change to how they're made reopens its conflicts.
+
+import codec
+import sha256
+import ./decisions { Action }
+import ./exceptions { Doubt }
+import ./merge { Chosen }
+import ./sources { Entry }
+import ./times { Time }
+import ./zones { Zones }
+
+// A ZoneId depends on the order of the files, so a digest of the zone stands in for it.
+pub type Codes { zones: List<Text> }
+
+pub fn Codes.new(all_zones: Zones) -> Codes {
+  Codes { zones: all_zones.descriptions().map(lines => digest(lines)) }
+}
+
+// Each part is preceded by its size, so that no two lists of parts run together into the same
+// bytes.
+fn digest(parts: [Text]) -> Text {
+  var hash = sha256.Sha256.new()
+  for part in parts {
+    hash.add("{part.size}:")
+    hash.add(part)
+  }
+
+  codec.hex(hash.digest())
+}
+
+// Returns a digest of what this action would settle, whichever of the tied copies it names.
+pub fn Codes.conflict(self, action: Action, chosen: Chosen) -> Text {
+  entry = chosen.entry
+  reasons = match action {
+    :choose => "tie"
+    :withdraw | :accept => digest([reason(chosen.doubt), @versions(chosen.cut_short)])
+  }
+
+  digest([entry.body.name, entry.uid, "{entry.revision}", reasons, @versions(chosen.tied)])
+}
+
+// `replaces` is the named copy's RECURRENCE-ID as its own calendar gives it, in UTC if possible.
+pub fn Codes.code(self, conflict: Text, named: Entry, replaces: Time?) -> Text {
+  digest([conflict, @content(named), @occurrence(replaces)]).first_bytes(12)
+}
+
+// A series has no doubt, so all that it can have settled is that it has no start.
+fn reason(doubt: Doubt?) -> Text {
+  match doubt {
+    none | some(:unknown_rule) => "none"
+    some(:no_series) => "no series"
+    some(:series_cancelled) => "series cancelled"
+    some(:excluded) => "excluded"
+    some(:absent) => "absent"
+    some(:unknown_zone) => "unknown zone"
+    some(:outlives(_, since)) => "outlives {since.seconds}"
+    some(:left_over(_)) => "left over"
+  }
+}
+
+// What these copies say, in whatever order and however many times.
+fn Codes.versions(self, copies: [Entry]) -> Text {
+  digest(Set.of(copies.map(entry => @content(entry))).keys().sorted())
+}
+
+fn Codes.content(self, entry: Entry) -> Text {
+  digest(
+    entry.content()
+      .map(detail => detail.zones.map(id => copy @zones[id]).join("") + " " + detail.text)
+  )
+}
+
+fn Codes.occurrence(self, replaces: Time?) -> Text {
+  time = replaces else return "-"
+  match time.frame {
+    :all_day => "{time.seconds} all day"
+    :floating => "{time.seconds} floating"
+    :utc => "{time.seconds} UTC"
+    :zoned(id) => "{time.seconds} {@zones[id]}"
+  }
+}
