@@ -16,6 +16,15 @@ pub type Request =
   | settle(action: Action, name: CopyName, check: Text)
   | accept_zone(source: Text, zone: Text)
 
+pub fn Request.line(self) -> Text {
+  match self {
+    :settle(action, name, check) => {
+      "{action.name} | {name.source} | {name.revision} | {name.occurrence} | {check} | {name.uid}"
+    }
+    :accept_zone(source, zone) => "accept-zone | {source} | {zone}"
+  }
+}
+
 pub data Decision { place: Place, request: Request }
 
 pub fn parse(file: Str, contents: [u8]) -> List<Decision> {
@@ -33,9 +42,9 @@ pub fn parse(file: Str, contents: [u8]) -> List<Decision> {
   found
 }
 
-type Malformed { expected: Text }
+pub type Malformed { expected: Text }
 
-fn parse_line(line: Str) -> Request {
+pub fn parse_line(line: Str) -> Request {
   word = line.cut('|').0.trim()
   if word == "accept-zone" {
     [_, source, zone] = fields(line, 3)

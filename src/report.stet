@@ -8,6 +8,7 @@ import ./decisions { Decision }
 import ./details { Detail }
 import ./exceptions { Doubt }
 import ./merge { Chosen, Merged }
+import ./offers
 import ./property { ZoneId }
 import ./settling { Office, Ruling, ZoneKey }
 import ./sources { Entry }
@@ -37,10 +38,10 @@ pub fn Report.new(merged: Merged) -> Report {
   claim every at, each in tied { names_copies(result.conflicts[at], each) }
   claim every at, each in astray { names_published(result.conflicts[tied.size + at], each) }
 
-  ties = merged.chosen.filter_map(each => tie(each, merged.zones))
-  strays = merged.chosen.filter_map(each => stray(each))
-  cuts = merged.chosen.filter_map(each => cut(each))
-  bare = merged.chosen.filter_map(each => startless(each))
+  ties = merged.chosen.filter_map(each => tie(each, merged.zones, merged.office))
+  strays = merged.chosen.filter_map(each => stray(each, merged.office))
+  cuts = merged.chosen.filter_map(each => cut(each, merged.office))
+  bare = merged.chosen.filter_map(each => startless(each, merged.office))
   guesses = undefined_zones(merged) + implied_zones(merged)
   Report {
     conflicts: ties + strays + cuts + bare + unaccepted(guesses, merged.office),
@@ -119,7 +120,7 @@ fn describe(entry: Entry) -> Text {
   "the {replaced.value} occurrence of {named}"
 }
 
-fn tie(chosen: Chosen, all_zones: Zones) -> Conflict? {
+fn tie(chosen: Chosen, all_zones: Zones, office: Office?) -> Conflict? {
   claim (result is not none) == chosen.has_open_tie()
   claim if result is some(conflict) { names_copies(conflict, chosen) }
 
@@ -141,6 +142,7 @@ fn tie(chosen: Chosen, all_zones: Zones) -> Conflict? {
   }
 
   explanation.push("To settle it, have the right copy sent again with a higher revision number.")
+  explanation.append(offers.for_tie(chosen, office))
   Conflict {
     headline: "Copies of {describe(winner)} differ, but have the same revision number, {winner.revision}.",
     explanation,
@@ -176,7 +178,7 @@ table problem(doubt: Doubt) -> Str? {
   :unknown_rule     => none
 }
 
-fn stray(chosen: Chosen) -> Conflict? {
+fn stray(chosen: Chosen, office: Office?) -> Conflict? {
   claim (result is not none) == is_astray(chosen)
   claim if result is some(conflict) { names_published(conflict, chosen) }
 
@@ -186,7 +188,9 @@ fn stray(chosen: Chosen) -> Conflict? {
   reason = try problem(doubt)
   Conflict {
     headline: "There's a change to {describe(chosen.entry)}, but {reason}.",
-    explanation: ["Published: {chosen.entry.place}"] + advice(doubt),
+    explanation: ["Published: {chosen.entry.place}"]
+      + advice(doubt)
+      + offers.for_rest(chosen, office),
   }
 }
 
@@ -209,7 +213,7 @@ fn advice(doubt: Doubt) -> List<Text> {
   }
 }
 
-fn cut(chosen: Chosen) -> Conflict? {
+fn cut(chosen: Chosen, office: Office?) -> Conflict? {
   if chosen.cut_short.is_empty() or chosen.is_settled() { return none }
 
   var explanation: List<Text> = ["Published: {chosen.entry.place}"]
@@ -219,13 +223,14 @@ fn cut(chosen: Chosen) -> Conflict? {
     "To settle it, have the older change withdrawn, or moved to the first of the others.",
   ])
 
+  explanation.append(offers.for_rest(chosen, office))
   Conflict {
     headline: "The newest change to {describe(chosen.entry)} replaces one that changed other occurrences too.",
     explanation,
   }
 }
 
-fn startless(chosen: Chosen) -> Conflict? {
+fn startless(chosen: Chosen, office: Office?) -> Conflict? {
   claim (result is not none) == is_startless(chosen)
 
   if not cancellations.is_bare(chosen.entry) or chosen.addition is not none { return none }
@@ -237,7 +242,7 @@ fn startless(chosen: Chosen) -> Conflict? {
       "Published: {chosen.entry.place}",
       "Families' apps may reject an event that has no start.",
       "To settle it, add a file that has the event, or have the cancellation sent with a start.",
-    ],
+    ] + offers.for_rest(chosen, office),
   }
 }
 
@@ -290,9 +295,10 @@ fn implied_zones(merged: Merged) -> List<ZoneConflict> {
 
 fn unaccepted(guesses: [ZoneConflict], office: Office?) -> List<Conflict> {
   deciding = office else return guesses.map(each => copy each.conflict)
-  guesses
-    .filter(each => not deciding.accepts_zone(each.source, each.zone))
-    .map(each => copy each.conflict)
+  guesses.filter(each => not deciding.accepts_zone(each.source, each.zone)).map(each => Conflict {
+    ..each.conflict,
+    explanation: each.conflict.explanation + offers.for_zone(each.source, each.zone),
+  })
 }
 
 // There's one for each decision, in the order of the file.

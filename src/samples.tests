@@ -30,6 +30,12 @@ pub fn decided(files: [Text], lines: [Text]) -> Merged {
   merge.merge(sources_of(files), decisions.parse("d.txt", lines.join("\n")))
 }
 
+// Returns the lines that a report offers for the decisions file, just as they're shown.
+pub fn offered(report: Str) -> List<Text> {
+  indented = report.lines().filter(line => line.starts_with("     "))
+  indented.filter(line => not line.starts_with("     only in ")).map(line => copy line)
+}
+
 // The merged calendar that has these parts, with plain line endings.
 pub fn merged_calendar(parts: [Text]) -> Text {
   calendar(["VERSION:2.0\nPRODID:-//School Calendar Combiner//EN"] + parts)

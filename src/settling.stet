@@ -48,12 +48,13 @@ pub fn Office.accepts_zone(self, source: Str, zone: Str) -> Bool {
   @accepted_zones.has(zone_key(source, zone))
 }
 
-fn name_of(entry: Entry) -> CopyName {
+pub fn name_of(entry: Entry) -> CopyName {
   occurrence = entry.body.first("RECURRENCE-ID")?.value.trim() else "-"
   CopyName { source: entry.place.file, revision: entry.revision, occurrence, uid: entry.uid }
 }
 
-fn Office.is_first(self, entry: Entry) -> Bool {
+// Returns true if this is the copy that its name stands for.
+pub fn Office.is_first(self, entry: Entry) -> Bool {
   first = @first_copies[name_of(entry)]
   (first.calendar, first.line) == (entry.calendar, entry.place.line)
 }

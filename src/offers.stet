@@ -1,0 +1,79 @@
+// The lines that the report offers under a conflict, ready to paste into the decisions file.
+
+import printf
+import ./decisions { Action, Request }
+import ./merge { Chosen }
+import ./settling { Office }
+import ./sources { Entry }
+
+type Offer = line(Text) | impossible(subject: Text)
+
+// There's a line for each copy that the conflict lists.
+pub fn for_tie(chosen: Chosen, office: Office?) -> List<Text> {
+  deciding = office else return []
+  conflict = deciding.codes.conflict(:choose, chosen)
+  published = chosen.entry.content()
+  alike = chosen.tied.filter(entry => entry.content() == published)
+  var offers: List<Offer> = [first_offer(:choose, alike, conflict, deciding)]
+
+  // A file that's on the command line twice has each rival twice.
+  for _, same in chosen.rivals.group_by(rival => copy rival.place) {
+    offers.push(first_offer(:choose, same, conflict, deciding))
+  }
+
+  // Withdrawing a change that has been accepted would be refused.
+  if not chosen.is_settled() { offers.extend(offers_of([:withdraw], chosen, deciding)) }
+  shown(offers)
+}
+
+// These settle all of an event's or a change's other conflicts at once.
+pub fn for_rest(chosen: Chosen, office: Office?) -> List<Text> {
+  shown(offers_of([:accept, :withdraw], chosen, office else return []))
+}
+
+pub fn for_zone(source: Str, zone: Str) -> List<Text> {
+  line = pasteable(:accept_zone(source, zone))
+  shown([if line is some(text) { :line(text) } else { :impossible("that zone in {source}") }])
+}
+
+fn offers_of(actions: [Action], chosen: Chosen, office: Office) -> List<Offer> {
+  actions
+    .filter(action => settling.applies(action, chosen))
+    .map(action => first_offer(action, chosen.tied, office.codes.conflict(action, chosen), office))
+}
+
+// Any of these copies would do, so this names the first that can be named.
+fn first_offer(action: Action, copies: [Entry], conflict: Text, office: Office) -> Offer {
+  for entry in copies {
+    if not office.is_first(entry) { continue }
+
+    request = Request.settle(action, settling.name_of(entry), office.code(conflict, entry))
+    if pasteable(request) is some(line) { return :line(line) }
+  }
+
+  :impossible("the copy at {copies[0].place}")
+}
+
+// Returns none unless the line would be read back from the report as this very request.
+fn pasteable(request: Request) -> Text? {
+  line = request.line()
+  read = decisions.parse_line(line) catch _ { return none }
+  if read == request and printf.replace_control_chars(line) == line { line } else { none }
+}
+
+fn shown(offers: [Offer]) -> List<Text> {
+  var lines = List<Text>(), impossible = Set<Text>()
+  for offer in offers {
+    match offer {
+      :line(line) => lines.push("  {line}")
+      :impossible(subject) => impossible.add("No line in the decisions file can name {subject}.")
+    }
+  }
+
+  if not lines.is_empty() {
+    which = if lines.size == 1 { "this line" } else { "one of these lines" }
+    lines.insert(0, "Or add {which} to the decisions file:")
+  }
+
+  lines + impossible.keys()
+}
