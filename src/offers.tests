@@ -1,7 +1,9 @@
+import random
 import ./decisions
 import ./merge
+import ./plain_merge { draw_school }
 import ./report { Report }
-import ./samples { calendar, decided, event, offered }
+import ./samples { calendar, decided, event, fixed_zone, offered }
 import ./sources { Sources }
 
 fn report_on(files: [Text], lines: [Text] = []) -> Text { Report(decided(files, lines)).text() }
@@ -118,4 +120,29 @@ test "if the published copy's source can't be named, another that will do is" {
     == [several, gym.replace("b.ics", "c.ics"), gym]
   expect advice_on([(odd, change(0, "", "Hall")), ("b.ics", change(0, "", "Hall"))])
     .has("withdraw | b.ics | 0 | 20270511 | CODE | choir")
+}
+
+test "pasting one line after another settles all that can be named" (seed: u64) {
+  var rng = random.new(seed)
+  files = draw_school(edit rng).files
+
+  // In the next export, every line has moved, and there's another event, with a zone of its own.
+  other = calendar([fixed_zone("CST", "+0100"), event("b", ["DUE;TZID=CST:20270301T090000"])])
+  var later = files.map(file => "\n" + file.replace("DTSTAMP:", "DTSTAMP:1"))
+  later[0] = other + later[0]
+
+  var lines = List<Text>(), report = report_on(files)
+  while rng.choice(offered(report)) is some(line) {
+    lines.push(line)
+    expect not decided(files, lines).chosen.any(each => settling.disagreement(each) is not none)
+    report = report_on(files, lines)
+    for shown in [report, report_on(later, lines)] {
+      expect shown.contains("- d.txt:{lines.size}: ")
+      expect not shown.contains("- d.txt:{lines.size}: unused")
+    }
+  }
+
+  for conflict in report.split_text("\n\n") {
+    expect conflict.contains("Published: ") == conflict.contains("No line in the decisions file")
+  }
 }

@@ -252,6 +252,7 @@ pub type School {
   calendar_count: Int = 0,
   zones: List<Zone> = [],
   copies: List<Copied> = [],
+  orders: List<Order> = [],
 }
 
 // The files are meant to be called 1.ics, 2.ics and so on.
@@ -311,12 +312,65 @@ fn School.add_calendar(edit self, zone: Zone, copies: [Copied], is_new_file: Boo
   @calendar_count += 1
 }
 
+// One line of the office's decisions. Its check is *, or else a code that doesn't fit.
+data Order { action: Text, name: Text, uid: Int, fits: Bool }
+
+fn Copied.occurrence_value(self) -> Text {
+  id = @replaces else return "-"
+  id.line("", Names()).cut(':').1 else panic("a line has a value")
+}
+
+fn Copied.name(self) -> Text { "{@place.cut(':').0} | {@revision} | {@occurrence_value()}" }
+
+pub fn School.draw_decisions(edit self, edit rng: random.Rng) {
+  for _ in 0..rng.below(2 * @copies.size + 1) {
+    named = one_of(edit rng, @copies)
+    @orders.push(Order {
+      action: one_of<Text>(edit rng, ["choose", "withdraw", "accept"]),
+      name: named.name(),
+      uid: if rng.chance(0.9) { named.uid } else { 1 - named.uid },
+      fits: rng.chance(0.85),
+    })
+  }
+}
+
+// The file is meant to be called d.txt.
+pub fn School.decisions(self) -> List<Text> {
+  @orders.map(order => {
+    "{order.action} | {order.name} | {if order.fits { "*" } else { "stale" }} | {order.uid}"
+  })
+}
+
 // What has to come of them.
+
+fn School.named_by(self, order: Order) -> Copied? {
+  @copies.first_where(each => each.name() == order.name and each.uid == order.uid)
+}
+
+// Returns the newest of these copies that orders name for this action, with a check that fits.
+fn School.ordered(self, action: Str, copies: [Copied]) -> List<Copied> {
+  @orders.filter(order => order.action == action and order.fits).filter_map(order => {
+    named = try @named_by(order)
+    if copies.any(each => each.revision > named.revision) { return none }
+    copy try copies.first_where(each => each.stamp == named.stamp)
+  })
+}
+
+fn School.chosen_of(self, copies: [Copied]) -> Copied? {
+  first = try winner_of(copies)
+  if rivals_of(first, copies).is_empty() { return first }
+  @ordered("choose", copies).first() else first
+}
+
+fn rivals_of(one: Copied, copies: [Copied]) -> List<Copied> {
+  copies.filter(each => each.revision == one.revision and not each.says_the_same_as(one))
+}
 
 // Why a change doesn't fit its series, and the other copies that the report names for it.
 data Problem { reason: Text, others: List<Text> = [] }
 
 data Outcome {
+  copies: List<Copied>,
   winner: Copied,
   rivals: List<Copied>,
   cut_short: List<Copied>,
@@ -325,25 +379,41 @@ data Outcome {
   added_title: Text? = none,
 }
 
-fn outcome_of(copies: [Copied], series_title: Text? = none) -> Outcome? {
-  winner = try winner_of(copies)
-  rivals =
-    copies.filter(each => each.revision == winner.revision and not each.says_the_same_as(winner))
+fn School.outcome_of(self, copies: [Copied], series_title: Text? = none) -> Outcome? {
+  winner = try @chosen_of(copies)
+  rivals = rivals_of(winner, copies)
   cut_short = copies.filter(each => {
     each.revision < winner.revision and each.is_for_future and not winner.is_for_future
   })
 
-  if not winner.is_bare { return Outcome { winner, rivals, cut_short } }
+  if not winner.is_bare { return Outcome { copies, winner, rivals, cut_short } }
 
   lender = winner_of(copies.filter(each => not each.is_bare))
   title = if lender is some(older) { older.title } else { series_title }
   Outcome {
+    copies,
     winner,
     rivals,
     cut_short,
     added_start: lender?.start else winner.replaces,
     added_title: if winner.title is none { title } else { none },
   }
+}
+
+fn Outcome.needs(self, action: Str) -> Bool {
+  match action {
+    "choose" => not @rivals.is_empty()
+    "withdraw" => @problem is not none
+    else => {
+      @problem is not none
+        or not @cut_short.is_empty()
+        or (@winner.is_bare and @added_start is none)
+    }
+  }
+}
+
+fn School.does(self, action: Str, outcome: Outcome) -> Bool {
+  outcome.needs(action) and not @ordered(action, outcome.copies).is_empty()
 }
 
 fn Outcome.times(self) -> List<Written> {
@@ -379,9 +449,13 @@ fn School.problem_with(
   }
 
   for other in by_occurrence.keys().sorted_by(each => each.seconds) {
-    stop = winner_of(by_occurrence[other]) else panic("it has a copy")
+    stop = @chosen_of(by_occurrence[other]) else panic("it has a copy")
     is_stopped = stop.is_cancelled and stop.is_for_future and other.seconds < occurrence.seconds
     if is_stopped and not exception.is_cancelled {
+      is_withdrawn = not @ordered("withdraw", by_occurrence[other]).is_empty()
+        and @problem_with(stop, by_occurrence, other, series) is not none
+      if is_withdrawn { continue }
+
       return Problem {
         reason: "its series is cancelled from an earlier occurrence on",
         others: ["Published cancellation: {stop.place}"],
@@ -411,7 +485,7 @@ fn School.outcomes(self) -> List<Outcome> {
   var outcomes = List<Outcome>()
   for uid in Set.of(@copies.map(each => each.uid)) {
     copies = @copies.filter(each => each.uid == uid)
-    head = outcome_of(copies.filter(each => each.replaces is none))
+    head = @outcome_of(copies.filter(each => each.replaces is none))
     if head is some(outcome) { outcomes.push(outcome) }
 
     series = head?.winner
@@ -428,7 +502,7 @@ fn School.outcomes(self) -> List<Outcome> {
     }
 
     for occurrence in by_occurrence.keys().sorted_by(each => each.seconds) {
-      outcome = outcome_of(by_occurrence[occurrence], series_title) else panic("it has a copy")
+      outcome = @outcome_of(by_occurrence[occurrence], series_title) else panic("it has a copy")
       outcomes.push(Outcome {
         ..outcome,
         problem: @problem_with(outcome.winner, by_occurrence, occurrence, series),
@@ -441,7 +515,7 @@ fn School.outcomes(self) -> List<Outcome> {
 
 // The merged calendar, with plain line endings.
 pub fn School.calendar(self) -> Text {
-  published = @outcomes()
+  published = @outcomes().filter(each => not @does("withdraw", each))
   times = published.flat_map(each => each.times())
   used = @zones.filter(zone => times.any(time => time is :local(_, own) and own == zone))
   var names = Names(), parts = List<Text>()
@@ -461,21 +535,25 @@ pub fn School.calendar(self) -> Text {
 
 fn Copied.described(self) -> Text {
   named = if @title is some(title) { "\"{title}\" (UID {@uid})" } else { "UID {@uid}" }
-  id = @replaces else return named
-  "the {id.line("", Names()).cut(':').1 else ""} occurrence of {named}"
+  if @replaces is none { named } else { "the {@occurrence_value()} occurrence of {named}" }
 }
 
 // The report's conflicts, each as its headline and the copies that it names.
 pub fn School.conflicts(self) -> List<List<Text>> {
   var ties = List<List<Text>>(), strays = List<List<Text>>()
   var cuts = List<List<Text>>(), undated = List<List<Text>>()
-  for Outcome { winner, rivals, cut_short, problem, added_start, .. } in @outcomes() {
+  for outcome in @outcomes() {
+    if @does("withdraw", outcome) { continue }
+
+    Outcome { winner, rivals, cut_short, problem, added_start, .. } = outcome
     published = "Published: {winner.place}"
-    if not rivals.is_empty() {
+    if not rivals.is_empty() and not @does("choose", outcome) {
       tie = "differ, but have the same revision number, {winner.revision}."
       unpublished = rivals.map(rival => "Not published: {rival.place}")
       ties.push(["Copies of {winner.described()} {tie}", published] + unpublished)
     }
+
+    if @does("accept", outcome) { continue }
 
     if problem is some(Problem { reason, others }) {
       strays.push(["There's a change to {winner.described()}, but {reason}.", published] + others)
@@ -496,7 +574,37 @@ pub fn School.conflicts(self) -> List<List<Text>> {
   ties + strays + cuts + undated
 }
 
-// Reads a report into that form.
+pub fn School.is_refused(self) -> Bool {
+  @outcomes().any(outcome => {
+    choices = @ordered("choose", outcome.copies)
+    choices.any(each => not each.says_the_same_as(choices[0]))
+      or (@does("withdraw", outcome) and @does("accept", outcome))
+  })
+}
+
+// What the report says came of each decision.
+pub fn School.rulings(self) -> List<Text> {
+  outcomes = @outcomes()
+  @orders.map(order => @ruling(order, outcomes))
+}
+
+fn School.ruling(self, order: Order, outcomes: [Outcome]) -> Text {
+  named = @named_by(order) else return "unused, no such copy"
+  outcome = outcomes.first_where(each => each.copies.any(other => other.stamp == named.stamp))
+    else panic("each copy has an outcome")
+  if outcome.copies.any(each => each.revision > named.revision) { return "unused, superseded" }
+  if not outcome.needs(order.action) { return "unused, nothing to settle" }
+  if not order.fits { return "unused, changed since" }
+
+  others = rivals_of(named, outcome.copies).map(each => copy each.place)
+  match order.action {
+    "choose" => "chose {named.place} over {others.join(", ")}"
+    "withdraw" => "withdrew {named.place}"
+    else => "accepted {named.place}"
+  }
+}
+
+// Reads a report's conflicts into the form that `conflicts` returns.
 pub fn conflicts_in(report: Str) -> List<List<Text>> {
   var conflicts = List<List<Text>>()
   for line in report.lines() {

@@ -1,3 +1,5 @@
+import random
+import ./plain_merge { conflicts_in, draw_school }
 import ./report { Report }
 import ./samples { block, calendar, decided, event, fixed_zone, merged_calendar }
 
@@ -301,4 +303,20 @@ test "withdrawing and accepting one change disagree, if both would be used" {
     == "d.txt:1 and d.txt:2 withdraw and accept one change"
   expect clash(files, [withdrawal, each(withdrawal, about("accept", 2, 11, 0))]) is none
   expect clash(files, [acceptance, withdrawal.replace("*", "0")]) is none
+}
+
+test "drawn decisions are followed, passed over or refused as a plain model says" (seed: u64) {
+  var rng = random.new(seed)
+  for _ in 0..5 {
+    var school = draw_school(edit rng)
+    school.draw_decisions(edit rng)
+    lines = school.decisions()
+    expect (clash(school.files, lines) is not none) == school.is_refused()
+    if school.is_refused() { continue }
+
+    report = report_on(school.files, lines)
+    expect published(school.files, lines) == school.calendar()
+    expect conflicts_in(report) == school.conflicts()
+    expect outcomes(school.files, lines) == school.rulings()
+  }
 }
