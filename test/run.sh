@@ -50,6 +50,18 @@ grep -qxF "$(grep 'Bring a calculator' school.ics)" unfolded
 cat families.ics | expect_exit 0 /dev/stdin --out /dev/stdout --report again.txt
 cmp families.ics stdout
 
+# A line that's pasted from the report settles the tie, until one of the copies is edited.
+: > decisions.txt
+settle="school.ics exam-board.ics --decisions decisions.txt --out families.ics --report conflicts.txt"
+expect_exit 1 $settle
+grep 'choose | exam-board.ics' conflicts.txt >> decisions.txt
+expect_exit 0 $settle
+grep -qx -- '- decisions.txt:1: chose exam-board.ics:19 over school.ics:27' conflicts.txt
+grep -q '^LOCATION:Gym' families.ics
+sed 's/LOCATION:Hall/LOCATION:Library/' school.ics > edited && mv edited school.ics
+expect_exit 1 $settle
+grep -qx -- '- decisions.txt:1: unused, changed since' conflicts.txt
+
 # A link doesn't hide that an output is an input.
 cp school.ics original
 ln -s school.ics link.ics

@@ -50,6 +50,16 @@ echo "the merge took $(( $(date +%s) - start )) s"
 [ "$(grep -c '^SEQUENCE:2' all.ics)" = 50000 ]
 [ "$(grep '^TZID:' all.ics | sort -u | wc -l)" -eq 5001 ]
 
+# The report offers each of the tied copies. One file has them all, so only its first can be named.
+: > d.txt
+code=0
+"$PROGRAM" old.ics new.ics odd.ics --decisions d.txt --out same.ics --report report.txt || code=$?
+[ "$code" = 1 ]
+cmp all.ics same.ics
+[ "$(grep -c 'No line in the decisions file' report.txt)" = 4999 ]
+grep '^ *choose |' report.txt > d.txt
+"$PROGRAM" odd.ics --decisions d.txt --out same.ics --report report.txt
+
 # One series has 30,000 days cancelled by bare notices, and 30,000 more changed in an old export.
 # Half of those come after a cancellation of all the rest.
 awk 'function day(n) { return sprintf("%04d%02d%02dT090000Z", 2027 + int(n / 336), 1 + int(n / 28) % 12, 1 + n % 28) }
@@ -76,3 +86,11 @@ code=0
 [ "$(grep -c 'Published cancellation' report.txt)" = 15000 ]
 [ "$(grep -c '^DTSTART' all.ics)" = 60001 ]
 [ "$(grep -c '^SUMMARY:Chapel' all.ics)" = 60000 ]
+
+# All those conflicts are settled, by pasting 30,000 lines.
+: > d.txt
+"$PROGRAM" choir.ics --decisions d.txt --out all.ics --report report.txt || true
+grep '^ *withdraw |' report.txt > d.txt
+"$PROGRAM" choir.ics --decisions d.txt --out all.ics --report report.txt
+[ "$(grep -c ': withdrew choir.ics:' report.txt)" = 30000 ]
+[ "$(grep -c '^DTSTART' all.ics)" = 30001 ]
