@@ -174,7 +174,12 @@ fn merge_exceptions(
 
   // They're in order, so it's known whether a cancellation is withdrawn before any that outlive it.
   var stop: Entry? = none
-  for edit each in kept {
+  for at, edit each in kept {
+    invariant differ_only_in_doubts(undoubted, kept) and stop == first_stop(kept[..at])
+    invariant every i in 0..at {
+      kept[i].doubt == exceptions.doubt(kept[i].entry, series, dates, all_zones, stop, changed)
+    }
+
     each.doubt = exceptions.doubt(each.entry, series, dates, all_zones, stop, changed)
     each.cut_short = exceptions.cut_short_by(each.entry, ranged)
     each.settle_rest(office)
@@ -216,14 +221,30 @@ fn completed(copies: [Entry], office: Office?, series_title: read Property?) -> 
 }
 
 fn settle_ties(edit chosen: List<Chosen>, copies: [Entry], office: Office) {
+  proved require is_choice_of(chosen, copies)
+  claim is_choice_of(chosen, copies)
+  claim chosen.size == (old chosen).size
+    and every at, each in chosen { each.addition == (old chosen)[at].addition }
+
   groups = copies.group_by(entry => (entry.replaces, entry.revision))
-  for edit each in chosen {
-    each.settle_tie(groups[(each.entry.replaces, each.entry.revision)], office)
+  for at, edit each in chosen {
+    invariant every i in 0..at { is_swapped_fairly((old chosen)[i], chosen[i], copies) }
+
+    tied = groups[(each.entry.replaces, each.entry.revision)]
+    prove are_tied(tied, each.entry, copies)
+    prove is_swapped_fairly(each, each, copies)
+    each.settle_tie(tied, office)
   }
+
+  proof swaps_keep_choice(old chosen, chosen, copies)
 }
 
 // If the office has chosen one of the tied copies, that one wins instead.
 fn Chosen.settle_tie(edit self, tied: [Entry], office: Office) {
+  proved require every entry in tied { is_level(entry, @entry) }
+  claim @addition == old @addition
+  claim (@entry == old @entry and @rivals == old @rivals) or is_swapped_fairly(old self, self, tied)
+
   @tied = copy tied
   @rulings = office.rulings(:choose, self)
   choice = settling.used(:choose, self) else return

@@ -133,6 +133,28 @@ spec fn differ_only_in_doubts(before: [Chosen], after: [Chosen]) -> Bool {
   }
 }
 
+// It's still a copy of the same occurrence with the same revision number, and has the right rivals.
+spec fn is_swapped_fairly(before: Chosen, after: Chosen, copies: [Entry]) -> Bool {
+  is_level(after.entry, before.entry)
+    and is_drawn_from(after, copies)
+    and every entry in copies { not is_rival(entry, after.entry) or after.rivals.has(entry) }
+}
+
+spec fn are_tied(tied: [Entry], entry: Entry, copies: [Entry]) -> Bool {
+  (every each in tied { copies.has(each) and is_level(each, entry) })
+    and every each in copies { not is_level(each, entry) or tied.has(each) }
+}
+
+spec fn is_level(entry: Entry, other: Entry) -> Bool {
+  entry.replaces == other.replaces and entry.revision == other.revision
+}
+
+proof fn swaps_keep_choice(before: [Chosen], after: [Chosen], copies: [Entry]) {
+  require is_choice_of(before, copies), before.size == after.size
+  require every i in 0..after.size { is_swapped_fairly(before[i], after[i], copies) }
+  claim is_choice_of(after, copies)
+}
+
 proof fn order_keeps_choice(before: [Chosen], after: [Chosen], copies: [Entry]) {
   require is_choice_of(before, copies), is_permutation(after, before)
   claim is_choice_of(after, copies)
