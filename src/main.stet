@@ -66,6 +66,12 @@ fn refusal(file: cli.File, invalid: Invalid) -> Failure {
 }
 
 fn check_agreement(merged: Merged) {
+  claim if succeeds {
+    every each in merged.chosen {
+      not (each.is_withdrawn() and settling.used(:accept, each) is not none)
+    }
+  }
+
   for each in merged.chosen {
     clash = settling.disagreement(each) else continue
     message = "{clash.first} and {clash.second} {clash.problem}"
@@ -137,14 +143,23 @@ fn withdraw(report: cli.File, out: cli.File) {
 fn run(options: Options) -> u8 {
   // Nothing is written until every input has been read, and the outputs have been checked.
   claim before save(_, _) { read_sources returned _ and last check_outputs returned _ }
+  claim before save(_, _) {
+    last merge.merge returned merged
+      and last check_agreement(checked) returned _
+      and identical(checked, merged)
+  }
+
   claim never uses files except [files.read, save, withdraw]
   claim before withdraw(_, _) { save returned _ and check_outputs failed }
 
   // What's merged is what was read. Its report is saved first, and then its calendar.
-  claim before merge.merge(input, _) {
+  claim before merge.merge(input, decided) {
     last read_sources(files) returned read
       and identical(files, options.files)
       and identical(input, read)
+      and last read_decisions(file) returned lines
+      and identical(file, options.decisions)
+      and decided == lines
   }
 
   claim before save(file, text) {

@@ -4,7 +4,7 @@ part merge_rules
 
 import ./cancellations
 import ./component { Component }
-import ./decisions { Decision }
+import ./decisions { Action, Decision }
 import ./details { Detail }
 import ./exceptions { Doubt }
 import ./folding
@@ -36,14 +36,22 @@ pub data Chosen {
   rulings: List<Ruling> = [],
 }
 
-pub fn Chosen.is_withdrawn(self) -> Bool { settling.used(:withdraw, self) is not none }
+pub fn Chosen.is_withdrawn(self) -> Bool {
+  claim result == was_done(:withdraw, self)
+
+  settling.used(:withdraw, self) is not none
+}
 
 pub fn Chosen.has_open_tie(self) -> Bool {
+  claim result or @rivals.is_empty() or was_done(:choose, self) or was_done(:withdraw, self)
+
   not @rivals.is_empty() and settling.used(:choose, self) is none and not @is_withdrawn()
 }
 
 // Returns true if a decision has settled whatever conflicts it has, apart from a tie.
 pub fn Chosen.is_settled(self) -> Bool {
+  claim result == (was_done(:withdraw, self) or was_done(:accept, self))
+
   @is_withdrawn() or settling.used(:accept, self) is not none
 }
 
@@ -84,6 +92,7 @@ pub fn merge(take input: Sources, decided: List<Decision>? = none) -> Merged {
   claim is_merge_of_all(result.chosen, sent.entries, sent.zones)
   claim is_as_sent(result.chosen, sent.entries) and loses_nothing(result.chosen, sent.entries)
   claim is_grouped(result.chosen) and adds_only_starts(result.chosen)
+  claim is_as_decided(result.chosen, result.office) and result.office?.decisions == decided
   claim zones.are_apart(result.names)
   claim identical(result.zones, sent.zones) and result.skipped == sent.skipped
 
@@ -103,7 +112,7 @@ fn id_of(entry: Entry) -> Id { (entry.body.name, entry.uid) }
 fn merge_entries(entries: [Entry], all_zones: Zones, office: Office?) -> List<Chosen> {
   claim is_merge_of_all(result, entries, all_zones)
   claim is_as_sent(result, entries) and loses_nothing(result, entries) and is_grouped(result)
-  claim adds_only_starts(result)
+  claim adds_only_starts(result) and is_as_decided(result, office)
 
   var chosen = List<Chosen>()
   groups = entries.group_by(entry => id_of(entry))
@@ -128,7 +137,7 @@ fn merge_series(copies: [Entry], all_zones: Zones, office: Office?) -> List<Chos
   proved require every entry in copies { id_of(entry) == id_of(copies[0]) }
   claim is_merge_of(result, copies, all_zones)
   claim is_as_sent(result, copies) and loses_nothing(result, copies) and is_grouped(result)
-  claim adds_only_starts(result)
+  claim adds_only_starts(result) and is_as_decided(result, office)
 
   var series = completed(copies.filter(entry => entry.replaces is none), office, series_title: none)
   for edit each in series { each.settle_rest(office) }
@@ -145,7 +154,7 @@ fn merge_exceptions(
   office: Office?,
 ) -> List<Chosen> {
   claim are_exceptions_of(result, head?.entry, copies, all_zones) and is_as_sent(result, copies)
-  claim adds_only_starts(result)
+  claim adds_only_starts(result) and is_as_decided(result, office)
   claim every at, each in result {
     each.entry.replaces is not none
       and every j in 0..at { result[j].entry.replaces != each.entry.replaces }
@@ -201,6 +210,7 @@ fn is_stop(chosen: Chosen) -> Bool {
 fn completed(copies: [Entry], office: Office?, series_title: read Property?) -> List<Chosen> {
   proved require if series_title is some(title) { title.name == "SUMMARY" }
   claim is_choice_of(result, copies) and adds_only_starts(result)
+  claim every each in result { has_only_choices(each, office) }
 
   var chosen = newest(copies)
   if office is some(deciding) { settle_ties(edit chosen, copies, deciding) }
@@ -222,7 +232,7 @@ fn completed(copies: [Entry], office: Office?, series_title: read Property?) -> 
 
 fn settle_ties(edit chosen: List<Chosen>, copies: [Entry], office: Office) {
   proved require is_choice_of(chosen, copies)
-  claim is_choice_of(chosen, copies)
+  claim is_choice_of(chosen, copies) and every each in chosen { has_only_choices(each, office) }
   claim chosen.size == (old chosen).size
     and every at, each in chosen { each.addition == (old chosen)[at].addition }
 
@@ -242,7 +252,7 @@ fn settle_ties(edit chosen: List<Chosen>, copies: [Entry], office: Office) {
 // If the office has chosen one of the tied copies, that one wins instead.
 fn Chosen.settle_tie(edit self, tied: [Entry], office: Office) {
   proved require every entry in tied { is_level(entry, @entry) }
-  claim @addition == old @addition
+  claim @addition == old @addition and has_only_choices(self, office)
   claim (@entry == old @entry and @rivals == old @rivals) or is_swapped_fairly(old self, self, tied)
 
   @tied = copy tied
@@ -255,6 +265,9 @@ fn Chosen.settle_tie(edit self, tied: [Entry], office: Office) {
 
 // Call this once all its conflicts are known.
 fn Chosen.settle_rest(edit self, office: Office?) {
+  proved require has_only_choices(self, office)
+  claim identical(self, Chosen { ..old self, rulings: @rulings }) and follows_office(self, office)
+
   deciding = office else return
   @rulings.append(deciding.rulings(:withdraw, self) + deciding.rulings(:accept, self))
 }
@@ -271,6 +284,7 @@ fn dates_of(series: read Entry?, all_zones: Zones) -> Schedule? {
 fn newest(copies: [Entry]) -> List<Chosen> {
   claim is_choice_of(result, copies)
   claim every chosen in result { chosen.doubt is none and chosen.addition is none }
+  claim every chosen in result { chosen.rulings.is_empty() and chosen.tied.is_empty() }
 
   candidates = copies.map(entry => Candidate<Time?, List<Detail>> {
     key: entry.replaces,

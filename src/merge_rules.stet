@@ -108,6 +108,43 @@ spec fn loses_nothing(published: [Chosen], entries: [Entry]) -> Bool {
   }
 }
 
+// Nothing is settled unless a decision says so of the very revision that won, and nothing is left
+// out but a change that doesn't fit its series.
+spec fn is_as_decided(published: [Chosen], office: Office?) -> Bool {
+  every each in published { follows_office(each, office) }
+}
+
+spec fn was_done(action: Action, chosen: Chosen) -> Bool {
+  any ruling in chosen.rulings { ruling.action == action and ruling.unused is none }
+}
+
+spec fn follows_office(chosen: Chosen, office: Office?) -> Bool {
+  every ruling in chosen.rulings {
+    is_decided(ruling, chosen, office)
+      and if ruling.action == :withdraw and ruling.unused is none {
+        chosen.doubt is some(doubt) and doubt != :unknown_rule
+      }
+  }
+}
+
+spec fn has_only_choices(chosen: Chosen, office: Office?) -> Bool {
+  (every entry in chosen.tied { is_level(entry, chosen.entry) })
+    and every ruling in chosen.rulings {
+      ruling.action == :choose and is_decided(ruling, chosen, office)
+    }
+}
+
+spec fn is_decided(ruling: Ruling, chosen: Chosen, office: Office?) -> Bool {
+  deciding = office else return false
+  named = chosen.tied.get(ruling.named) else return false
+  is_level(named, chosen.entry)
+    and (ruling.unused is not none or any decision in deciding.decisions {
+      decision.request is :settle(action, name, _)
+        and action == ruling.action
+        and (name.source, name.revision, name.uid) == (named.place.file, named.revision, named.uid)
+    })
+}
+
 // An entry that isn't the first with its identifier is an exception for an occurrence of its own,
 // and comes straight after another with that identifier.
 spec fn is_grouped(published: [Chosen]) -> Bool {

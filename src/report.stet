@@ -38,6 +38,12 @@ pub fn Report.new(merged: Merged) -> Report {
   claim every at, each in tied { names_copies(result.conflicts[at], each) }
   claim every at, each in astray { names_published(result.conflicts[tied.size + at], each) }
 
+  // Each decision that's used is there, so a tie that's settled or a change that's withdrawn is
+  // too.
+  claim merged.office is none or every each in merged.chosen {
+    every ruling in each.rulings { result.outcomes.has(outcome_of(ruling, each)) }
+  }
+
   ties = merged.chosen.filter_map(each => tie(each, merged.zones, merged.office))
   strays = merged.chosen.filter_map(each => stray(each, merged.office))
   cuts = merged.chosen.filter_map(each => cut(each, merged.office))
@@ -97,6 +103,8 @@ fn Report.lines(self) -> List<Text> {
     result.has("{at + 1}. {conflict.headline}")
       and every line in conflict.explanation { result.has("   {line}") }
   }
+
+  claim every outcome in @outcomes { result.has("- {outcome.decision}: {outcome.text}") }
 
   var lines: List<Text> = [@summary()]
   for at, conflict in @conflicts {
@@ -303,6 +311,10 @@ fn unaccepted(guesses: [ZoneConflict], office: Office?) -> List<Conflict> {
 
 // There's one for each decision, in the order of the file.
 fn outcomes(merged: Merged, guesses: [ZoneConflict]) -> List<Outcome> {
+  claim merged.office is none or every each in merged.chosen {
+    every ruling in each.rulings { result.has(outcome_of(ruling, each)) }
+  }
+
   office = merged.office else return []
   ruled = merged.chosen.flat_map(each => each.rulings.map(ruling => outcome_of(ruling, each)))
   lines = Set.of(ruled.map(outcome => outcome.decision.line))
@@ -313,6 +325,11 @@ fn outcomes(merged: Merged, guesses: [ZoneConflict]) -> List<Outcome> {
 }
 
 fn outcome_of(ruling: Ruling, chosen: Chosen) -> Outcome {
+  claim result.decision == ruling.decision
+  claim if ruling.unused is none {
+    result.text.starts_with("{ruling.action.verb} {chosen.tied[ruling.named].place}")
+  }
+
   if ruling.unused is some(why) { return unused(ruling.decision, why) }
 
   var text = "{ruling.action.verb} {chosen.tied[ruling.named].place}"

@@ -15,6 +15,15 @@ pub type Office {
   first_copies: Map<CopyName, FirstCopy>,
   accepted_zones: Set<ZoneKey>,
 }
+  claim is_indexed(@by_name, @decisions)
+
+spec fn is_indexed(by_name: Map<CopyName, List<Decision>>, all: [Decision]) -> Bool {
+  every name, naming in by_name {
+    every each in naming {
+      all.has(each) and each.request is :settle(_, own, _) and own == name
+    }
+  }
+}
 
 // A source, and a zone's name there. Names that differ only in case count as one.
 pub type ZoneKey = (Text, Text)
@@ -26,8 +35,12 @@ pub fn zone_key(source: Str, zone: Str) -> ZoneKey { (source, zone.lower_ascii()
 data FirstCopy { calendar: Int, line: Int, replaces: Time? }
 
 pub fn Office.new(take all: List<Decision>, input: Sources) -> Office {
+  claim result.decisions == old all
+
   var by_name = Map<CopyName, List<Decision>>(), accepted_zones = Set<ZoneKey>()
   for decision in all {
+    invariant is_indexed(by_name, all)
+
     match decision.request {
       :settle(_, name, _) => by_name.get_or_insert(name, []).push(decision)
       :accept_zone(source, zone) => accepted_zones.add(zone_key(source, zone))
@@ -96,6 +109,8 @@ fn has_no_start(chosen: Chosen) -> Bool {
 
 // Returns the rulings on one kind of decision, in the order of the file.
 pub fn Office.rulings(self, action: Action, chosen: Chosen) -> List<Ruling> {
+  claim every ruling in result { ruling.action == action and @warrants(ruling, chosen) }
+
   conflict: Text? = if applies(action, chosen) { @codes.conflict(action, chosen) } else { none }
   var found = List<Ruling>()
   for named, entry in chosen.tied {
@@ -112,6 +127,20 @@ pub fn Office.rulings(self, action: Action, chosen: Chosen) -> List<Ruling> {
 
   found.sort_by(ruling => ruling.decision.line)
   found
+}
+
+// A decision is only used if it names one of the tied copies, there's a conflict for it to settle,
+// and its check is * or that conflict's code.
+pub spec fn Office.warrants(self, ruling: Ruling, chosen: Chosen) -> Bool {
+  named = chosen.tied.get(ruling.named) else return false
+  ruling.unused is not none
+    or (applies(ruling.action, chosen) and any decision in @decisions {
+      decision.place == ruling.decision
+        and decision.request is :settle(action, name, check)
+        and action == ruling.action
+        and (name.source, name.revision, name.uid) == (named.place.file, named.revision, named.uid)
+        and (check == "*" or check == @code(@codes.conflict(action, chosen), named))
+    })
 }
 
 fn Office.why_unused(self, check: Text, conflict: Text?, named: Entry) -> Unused? {
