@@ -137,7 +137,11 @@ fn tie(chosen: Chosen, all_zones: Zones, office: Office?) -> Conflict? {
   winner = chosen.entry
   published = winner.content()
   var explanation: List<Text> = ["Published: {winner.place}"]
-  for rival in chosen.rivals {
+  for at, rival in chosen.rivals {
+    // Without these, the proof needs a long search.
+    invariant explanation.has("Published: {winner.place}")
+    invariant every i in 0..at { explanation.has("Not published: {chosen.rivals[i].place}") }
+
     unpublished = rival.content()
     explanation.push("Not published: {rival.place}")
     for detail in details.missing_from(unpublished, published) {
