@@ -1,25 +1,33 @@
 # Notes
 
 ## Open questions about the spec
-- **Should an edit to a series stop the code of one of its changes from fitting?** Taken as no, so
-  long as the change is reported for the same reasons, or every new export would reopen it. But a
-  change that now outlives a cancellation from another occurrence is reported again.
-- **Is a withdrawn change's tie "in the report"?** Taken as yes, by its `withdrew` line, since its
-  other conflicts go too. That line doesn't name the rivals.
+- **Should families be told that a private event is cancelled?** The ticket leaves private events
+  out, and rule 7 sends them every cancellation. Taken as yes wherever the files show that they may
+  have the event, and then with its UID and start but none of its text. See "Private events".
+- **Is an event private if just one of its tied copies is?** Taken as yes until the office chooses,
+  since an app needn't raise the revision number when someone ticks "private".
+- **Should a private change take its occurrence out of a public series?** Taken as no, since that
+  means editing the series. So families still see that occurrence at its usual time and place.
+- **Are a private event's conflicts still the office's to settle?** Taken as yes, since the ticket
+  only lets off its time zones, and rule 2 keeps its ties.
 
 ## Rules that must always hold
-1. No event is published twice, or is missing unless the report says that it was withdrawn. An older
-   revision never replaces a newer one. No decision holds back a newer one, or brings back an older.
+1. No event is published twice, or is missing unless the report says that it was withdrawn or is
+   private. An older revision never replaces a newer one, even a private one. No decision holds back
+   a newer one, or brings back an older.
 2. If copies with the winning revision number differ, that's in the report, open or settled.
 3. A changed occurrence stays with its series, and an alarm stays in its event.
 4. No event moves to another hour because someone else's time zone has the same name.
 5. Folding a long line never splits a character or changes the text.
 6. A run that fails never leaves families half a calendar, and never overwrites an input.
 7. A cancelled event that isn't withdrawn reaches families with its newest revision number, and with
-   a start unless the office is told or has accepted that.
+   a start unless the office is told or has accepted that. `--public-only` leaves one out only if
+   its series is private, or if it has no series and every copy of it is private.
 8. A refused run leaves nothing new under the calendar's name.
 9. A decision with a code settles only the conflict that the office saw. If that changes, it's
    reported again.
+10. With `--public-only`, families never get a private event's title, place, description or people.
+11. The office is told of everything that `--public-only` leaves out.
 
 ## Other rules
 Reading
@@ -105,11 +113,32 @@ Decisions
 - A code covers what the tied copies say, but not how many say it or which files the rivals are in.
   It covers the moment that the named copy replaces, as its own calendar gives it, and what any
   replaced "this and future" changes say.
+- An edit to a series doesn't stop the code of one of its changes from fitting, so long as that's
+  reported for the same reasons. One that now outlives a cancellation from another occurrence is
+  reported again.
+- A withdrawn change's tie is in the report only as its `withdrew` line, which names no rivals.
 - The report offers to choose each copy that a tie lists, and to withdraw a change that doesn't fit
   under each of its conflicts. If the published copy can't be named, it names another that will do.
 - It offers no line for a copy that follows another with the same UID, revision and RECURRENCE-ID
   value in its file, nor if the source has a `|`, or a field has a control character or a space at
   either end.
+
+Private events, with `--public-only`
+- Copies are merged, and decisions and their codes work, just as without the option. Then what's
+  private is left out. So a newer copy that isn't private makes an event public again.
+- A copy is private if any of its CLASS lines isn't PUBLIC, even an empty one. So is a copy of a
+  change that has no CLASS, if every VCALENDAR with a copy that says the same has its series as
+  private, in the highest revision there.
+- An event or a change is private if its winning copy is, or a rival in a tie that's still open.
+- Every change to a private series is left out with it, whatever its own CLASS, and gets a note.
+- A cancellation that has no CLASS or no start can't make an event public. It's private if any copy
+  is, unless a higher revision than that one has a start, and goes ahead or has a CLASS.
+- A private cancellation is still published if it's of an occurrence of a series that isn't private,
+  or if it has no series and some copy of it isn't private, even the notice itself. It keeps only
+  its UID, DTSTAMP, SEQUENCE, RECURRENCE-ID, STATUS and DTSTART, and the zones that those use. It
+  gets no title, and its note ends "Only its cancellation is published."
+- A note names the winning copy. Older copies get none, and nor does a change that's withdrawn.
+- In a conflict, what's left out is listed as "Left out as private", and not as "Published".
 
 Writing
 - Events are in the order in which their UIDs were first read. The sources' own headers, such as
