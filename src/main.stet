@@ -1,4 +1,4 @@
-// calmerge FILE... --out CALENDAR --report REPORT [--decisions FILE] [--title TEXT]
+// calmerge FILE... --out CALENDAR --report REPORT [--decisions FILE] [--title TEXT] [--public-only]
 
 import cli
 import file_details
@@ -19,6 +19,7 @@ data Options {
   report: cli.File,      // write the report for the office here
   decisions: cli.File?,  // settle conflicts as this file says
   title: Text?,          // the calendar's name in families' apps
+  public_only: Bool,     // leave private events out of the calendar
 }
 
 Options is cli.Cli {
@@ -26,7 +27,8 @@ Options is cli.Cli {
   out as "-o --out CALENDAR",
   report as "-r --report REPORT",
   decisions as "--decisions FILE",
-  title as "--title TEXT"
+  title as "--title TEXT",
+  public_only as "--public-only"
 }
 
 type Files = List<cli.File> where it.size > 0
@@ -153,13 +155,14 @@ fn run(options: Options) -> u8 {
   claim before withdraw(_, _) { save returned _ and check_outputs failed }
 
   // What's merged is what was read. Its report is saved first, and then its calendar.
-  claim before merge.merge(input, decided) {
+  claim before merge.merge(input, decided, public_only) {
     last read_sources(files) returned read
       and identical(files, options.files)
       and identical(input, read)
       and last read_decisions(file) returned lines
       and identical(file, options.decisions)
       and decided == lines
+      and public_only == options.public_only
   }
 
   claim before save(file, text) {
@@ -195,7 +198,7 @@ fn run(options: Options) -> u8 {
   input = read_sources(options.files)
   decided = read_decisions(options.decisions)
   check_outputs(options)
-  merged = merge.merge(input, decided)
+  merged = merge.merge(input, decided, options.public_only)
   check_agreement(merged)
   findings = Report(merged)
 

@@ -4,7 +4,7 @@ import io
 import random
 import server/scenarios { CommandResult, check_all_or_nothing, read_file, run_command, write_file }
 import ./plain_merge { conflicts_in, draw_school }
-import ./samples { calendar, event, merged_calendar }
+import ./samples { block, calendar, event, fixed_zone, merged_calendar }
 
 const in_hall = event("concert", ["SEQUENCE:1", "LOCATION:Hall"])
 const in_gym = event("concert", ["SEQUENCE:1", "LOCATION:Gym"])
@@ -83,6 +83,112 @@ test "a decisions file that's missing, malformed, at odds or an output changes n
     }
 
     expect is_untouched() and read_file("d.txt") == choose_gym
+  })
+}
+
+// Returns the calendar, with plain line endings, and the report of a run that has no conflicts.
+fn quiet_run(arguments: Str, files: [(Str, List<Text>)]) -> (Text, Text) {
+  for (name, parts) in files { write_file(name, calendar(["VERSION:2.0"] + parts)) }
+  expect run_command("{arguments} {outputs}") == CommandResult {}
+  (some(merged), some(findings)) =
+    (read_file("all.ics"), read_file("report.txt")) else panic("both were there before")
+  (merged.replace("\r\n", "\n"), findings)
+}
+
+const notes_only = "No conflicts to settle.\n\nNotes, which need no action:\n"
+
+const staff = event("staff", [
+  "DTSTART:20270421T080000Z",
+  "SUMMARY:Staff meeting",
+  "CLASS:PRIVATE",
+  block("VALARM", ["ACTION:DISPLAY", "DESCRIPTION:Bring the reports", "TRIGGER:-PT15M"]),
+])
+
+const review = event("review", [
+  "DTSTART:20270422T080000Z",
+  "CLASS:CONFIDENTIAL",
+  "DESCRIPTION:Safeguarding review",
+  "ATTENDEE:mailto:parent@example.org",
+])
+
+test "private events are left out and noted, but only with --public-only" with scenarios {
+  sports = event("sports", ["DTSTART:20270420T010000Z", "SUMMARY:Sports day", "LOCATION:Field"])
+  concert = event("concert", ["DTSTART:20270423T100000Z", "SUMMARY:Concert", "CLASS:PUBLIC"])
+  all: List<Text> = [sports, staff, review, concert]
+  with_tool(() => {
+    (merged, findings) = quiet_run("school.ics --public-only", [("school.ics", all)])
+    expect merged == merged_calendar([sports, concert])
+    expect findings == notes_only + """
+      - "Staff meeting" (UID staff) at school.ics:9 is left out: it's private.
+      - UID review at school.ics:20 is left out: it's private.
+
+      """
+
+    expect quiet_run("school.ics", []) == (merged_calendar(all), "No conflicts to settle.\n")
+  })
+}
+
+test "private to-dos and journal entries are noted too, after the other notes" with scenarios {
+  alarm: List<Text> = ["CLASS:PRIVATE", "ACTION:DISPLAY", "DESCRIPTION:Pack lunch", "TRIGGER:-P1D"]
+  all: List<Text> = [
+    "BEGIN:VEVENT\nUID:fair\nDTSTART:20270501T010000Z\nSUMMARY:Book fair\nclass: public \nEND:VEVENT",
+    event("trip", ["DTSTART:20270502T010000Z", "SUMMARY:Trip", block("VALARM", alarm)]),
+    block("VTODO", ["UID:marks", "SUMMARY:Enter marks", "class:private"]),
+    block("VJOURNAL", ["UID:minutes", "SUMMARY:Minutes", "CLASS:X-STAFF"]),
+    block("VFREEBUSY", ["UID:busy"]),
+  ]
+
+  with_tool(() => {
+    expect quiet_run("office.ics --public-only", [("office.ics", all)]).1 == notes_only + """
+      - The VFREEBUSY at office.ics:30 is left out: it's no event, to-do or journal entry.
+      - "Enter marks" (UID marks) at office.ics:20 is left out: it's private.
+      - "Minutes" (UID minutes) at office.ics:25 is left out: it's private.
+
+      """
+  })
+}
+
+test "private events take their time zones with them" with scenarios {
+  public: List<Text> = [
+    fixed_zone("HKT", "+0800"),
+    event("choir", ["DTSTART;TZID=HKT:20270503T160000", "RRULE:FREQ=WEEKLY", "SUMMARY:Choir"]),
+    event("choir", ["RECURRENCE-ID;TZID=HKT:20270510T160000", "DTSTART;TZID=HKT:20270511T160000"]),
+  ]
+
+  private: List<Text> = [
+    fixed_zone("GMT", "+0000"),
+    event("call", ["DTSTART;TZID=GMT:20270504T090000", "CLASS:PRIVATE"]),
+    event("interview", ["DTSTART;TZID=Asia/Tokyo:20270505T090000", "CLASS:CONFIDENTIAL"]),
+  ]
+
+  with_tool(() => {
+    expect quiet_run("music.ics --public-only", [("music.ics", public + private)]).0
+      == merged_calendar(public)
+  })
+}
+
+test "if everything is private, the calendar has just its header" with scenarios {
+  with_tool(() => {
+    expect quiet_run("staff.ics --public-only --title School", [("staff.ics", [staff, review])]).0
+      == merged_calendar(["NAME:School", "X-WR-CALNAME:School"])
+  })
+}
+
+test "--public-only works with decisions" with scenarios {
+  hall = event("briefing", ["SEQUENCE:2", "DTSTART:20270420T010000Z", "LOCATION:Hall"])
+  files: [(Str, List<Text>)] = [("a.ics", [hall, staff]), ("b.ics", [hall.replace("Hall", "Gym")])]
+  with_tool(() => {
+    write_file("d.txt", "choose | b.ics | 2 | - | * | briefing\n")
+    expect quiet_run("a.ics b.ics --public-only --decisions d.txt", files).1 == """
+      No conflicts to settle.
+
+      Decisions:
+      - d.txt:1: chose b.ics:3 over a.ics:3
+
+      Notes, which need no action:
+      - "Staff meeting" (UID staff) at a.ics:9 is left out: it's private.
+
+      """
   })
 }
 

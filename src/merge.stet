@@ -8,6 +8,7 @@ import ./decisions { Action, Decision }
 import ./details { Detail }
 import ./exceptions { Doubt }
 import ./folding
+import ./privacy { Visibility }
 import ./property { Property, ZoneId }
 import ./revisions { Candidate, Standing }
 import ./schedule { Schedule }
@@ -16,8 +17,8 @@ import ./sources { Entry, Skipped, Sources }
 import ./times { Time }
 import ./zones { Names, Zones }
 
-// An entry that's published, unless it's withdrawn. Its rivals have the same revision number, but
-// say something else.
+// An entry that's published, unless it's withdrawn or left out. Its rivals have the same revision
+// number, but say something else.
 pub data Chosen {
   entry: Entry,
   rivals: List<Entry>,
@@ -34,7 +35,12 @@ pub data Chosen {
   // order read, and what came of the decisions that name them.
   tied: List<Entry> = [],
   rulings: List<Ruling> = [],
+
+  // It's only ever less than whole under --public-only.
+  visibility: Visibility = :whole,
 }
+
+pub fn Chosen.is_published(self) -> Bool { not @is_withdrawn() and @visibility is not :left_out }
 
 pub fn Chosen.is_withdrawn(self) -> Bool {
   claim result == was_done(:withdraw, self)
@@ -69,7 +75,7 @@ pub fn Chosen.body(self) -> Component {
 pub fn parts_of(chosen: [Chosen]) -> List<read Entry> {
   var parts = List<read Entry>()
   for each in chosen {
-    if each.is_withdrawn() { continue }
+    if not each.is_published() { continue }
 
     parts.push(each.entry)
     if each.addition is some(added) { parts.push(added) }
@@ -87,7 +93,11 @@ pub data Merged {
 }
 
 // `decided` is none if there's no decisions file.
-pub fn merge(take input: Sources, decided: List<Decision>? = none) -> Merged {
+pub fn merge(
+  take input: Sources,
+  decided: List<Decision>? = none,
+  public_only: Bool = false,
+) -> Merged {
   spec sent = old input
   claim is_merge_of_all(result.chosen, sent.entries, sent.zones)
   claim is_as_sent(result.chosen, sent.entries) and loses_nothing(result.chosen, sent.entries)
@@ -97,7 +107,7 @@ pub fn merge(take input: Sources, decided: List<Decision>? = none) -> Merged {
   claim identical(result.zones, sent.zones) and result.skipped == sent.skipped
 
   office = decided.map(all => Office(all, input))
-  chosen = merge_entries(input.entries, input.zones, office)
+  chosen = merge_entries(input.entries, input.zones, office, public_only)
   var used = Set<ZoneId>()
   for part in parts_of(chosen) { used.add_all(zones.used_by(part.body)) }
   names = input.zones.published_names(used)
@@ -109,7 +119,12 @@ type Id = (Text, Text)
 
 fn id_of(entry: Entry) -> Id { (entry.body.name, entry.uid) }
 
-fn merge_entries(entries: [Entry], all_zones: Zones, office: Office?) -> List<Chosen> {
+fn merge_entries(
+  entries: [Entry],
+  all_zones: Zones,
+  office: Office?,
+  public_only: Bool,
+) -> List<Chosen> {
   claim is_merge_of_all(result, entries, all_zones)
   claim is_as_sent(result, entries) and loses_nothing(result, entries) and is_grouped(result)
   claim adds_only_starts(result) and is_as_decided(result, office)
@@ -123,7 +138,7 @@ fn merge_entries(entries: [Entry], all_zones: Zones, office: Office?) -> List<Ch
       _rest.has(key) or is_merge_of(published_as(key, chosen), group, all_zones)
     }
 
-    merged = merge_series(copies, all_zones, office)
+    merged = merge_series(copies, all_zones, office, public_only)
     proof append_group(chosen, merged, id)
     chosen.append(merged)
   }
@@ -133,15 +148,24 @@ fn merge_entries(entries: [Entry], all_zones: Zones, office: Office?) -> List<Ch
 
 // Merges all that has one identifier. The series comes first, and then its exceptions by date. Each
 // has revision numbers of its own, so a newer series doesn't displace an exception.
-fn merge_series(copies: [Entry], all_zones: Zones, office: Office?) -> List<Chosen> {
+fn merge_series(
+  copies: [Entry],
+  all_zones: Zones,
+  office: Office?,
+  public_only: Bool,
+) -> List<Chosen> {
   proved require every entry in copies { id_of(entry) == id_of(copies[0]) }
   claim is_merge_of(result, copies, all_zones)
   claim is_as_sent(result, copies) and loses_nothing(result, copies) and is_grouped(result)
   claim adds_only_starts(result) and is_as_decided(result, office)
 
   var series = completed(copies.filter(entry => entry.replaces is none), office, series_title: none)
-  for edit each in series { each.settle_rest(office) }
-  changes = merge_exceptions(copies, series.first(), all_zones, office)
+  for edit each in series {
+    each.settle_rest(office)
+    if public_only { each.visibility = privacy.visibility(each.entry) }
+  }
+
+  changes = merge_exceptions(copies, series.first(), all_zones, office, public_only)
   prove every each in series + changes { id_of(each.entry) == id_of(copies[0]) }
   proof series_then_exceptions(series, changes, copies, all_zones)
   series + changes
@@ -152,6 +176,7 @@ fn merge_exceptions(
   head: read Chosen?,
   all_zones: Zones,
   office: Office?,
+  public_only: Bool,
 ) -> List<Chosen> {
   claim are_exceptions_of(result, head?.entry, copies, all_zones) and is_as_sent(result, copies)
   claim adds_only_starts(result) and is_as_decided(result, office)
@@ -192,6 +217,7 @@ fn merge_exceptions(
     each.doubt = exceptions.doubt(each.entry, series, dates, all_zones, stop, changed)
     each.cut_short = exceptions.cut_short_by(each.entry, ranged)
     each.settle_rest(office)
+    if public_only { each.visibility = privacy.visibility(each.entry) }
     if stop is none and is_stop(each) { stop = each.entry }
   }
 
@@ -310,8 +336,8 @@ pub fn Merged.calendar(self, title: Str?) -> Text {
 
 fn Merged.assembled(self, title: Str?) -> Component {
   // It holds the zones' definitions, and then the chosen entries in order, apart from those that
-  // are withdrawn, and nothing else.
-  spec published = @chosen.filter(each => not each.is_withdrawn())
+  // are withdrawn or left out, and nothing else.
+  spec published = @chosen.filter(each => each.is_published())
   spec definitions = @zones.definitions(@names)
   claim result.name == "VCALENDAR" and definitions.is_prefix_of(result.children)
   claim result.children.size == definitions.size + published.size
@@ -330,7 +356,7 @@ fn Merged.assembled(self, title: Str?) -> Component {
 
   var children = @zones.definitions(@names)
   for each in @chosen {
-    if each.is_withdrawn() { continue }
+    if not each.is_published() { continue }
 
     var body = each.body()
     zones.rename(edit body, @names)

@@ -371,7 +371,7 @@ fn notes(merged: Merged) -> List<Text> {
   }
 
   for each in merged.chosen {
-    if each.doubt == :unknown_rule {
+    if each.doubt == :unknown_rule and each.is_published() {
       found.push(
         "The change to {describe(each.entry)} at {each.entry.place} is published unchecked, because its series' dates couldn't be worked out."
       )
@@ -384,5 +384,11 @@ fn notes(merged: Merged) -> List<Text> {
     )
   }
 
-  found
+  found + merged.chosen.filter_map(each => privacy_note(each))
+}
+
+// A change that's withdrawn wouldn't have been published anyway, and has its decision's line.
+fn privacy_note(chosen: Chosen) -> Text? {
+  if chosen.visibility is :whole or chosen.is_withdrawn() { return none }
+  "{describe(chosen.entry)} at {chosen.entry.place} is left out: it's private."
 }

@@ -1,0 +1,112 @@
+import ./decisions
+import ./merge { Merged }
+import ./report { Report }
+import ./samples { block, calendar, event, fixed_zone, merged_calendar, sources_of }
+
+// `lines` are the decisions file d.txt, if there are any.
+fn screened(files: [Text], lines: [Text] = []) -> Merged {
+  decided = if lines.is_empty() { none } else { decisions.parse("d.txt", lines.join("\n")) }
+  merge.merge(sources_of(files), decided, public_only: true)
+}
+
+fn published(files: [Text], lines: [Text] = []) -> Text {
+  screened(files, lines).calendar(none).replace("\r", "")
+}
+
+fn report_on(files: [Text], lines: [Text] = []) -> Text { Report(screened(files, lines)).text() }
+
+fn only_notes(notes: [Text]) -> Text {
+  listed = notes.map(note => "- {note}\n").join("")
+  "No conflicts to settle.\n\nNotes, which need no action:\n{listed}"
+}
+
+fn left_out(subject: Str) -> Text { "{subject} is left out: it's private." }
+
+test "any CLASS but PUBLIC is private" {
+  line = each(
+    "CLASS:PRIVATE",
+    "class: Confidential",
+    "CLASS:X-STAFF",
+    "CLASS:",
+    "CLASS:PUBLIC,PRIVATE",
+    "CLASS;X-WAS=PUBLIC:PRIVATE",
+    "CLASS:PUBLIC\nCLASS:PRIVATE",
+    "CLASS:PRIVATE\nCLASS:PUBLIC",
+  )
+
+  files = [calendar([block(each("VEVENT", "VTODO", "VJOURNAL"), ["UID:a", line])])]
+  expect published(files) == merged_calendar([])
+  expect report_on(files) == only_notes([left_out("UID a at 1.ics:2")])
+}
+
+test "an event is published if it's PUBLIC in any spelling, or has no CLASS of its own" {
+  line = each("CLASS: public \nURL:x", "X-CLASS:PRIVATE", block("VALARM", ["CLASS:PRIVATE"]))
+  files = [calendar([event("a", [line])])]
+  expect published(files) == merged_calendar([event("a", [line])])
+  expect report_on(files) == "No conflicts to settle.\n"
+}
+
+test "the highest revision says whether an event is private" {
+  first = calendar([event("a", ["SUMMARY:Meeting"])])
+  second = calendar([event("a", ["SEQUENCE:1", "CLASS:PRIVATE"])])
+  third = event("a", ["SEQUENCE:2"])
+  expect published([first, second]) == merged_calendar([])
+  expect report_on([first, second]) == only_notes([left_out("UID a at 2.ics:2")])
+  expect published([first, second, calendar([third])]) == merged_calendar([third])
+  expect report_on([first, second, calendar([third])]) == "No conflicts to settle.\n"
+}
+
+test "a zone that only private events use isn't published or reported, and takes no name" {
+  start = "DTSTART;TZID=CST:20270301T090000"
+  chicago = [fixed_zone("CST", "-0600"), event("exam", [start])]
+  files = [
+    calendar([fixed_zone("CST", "+0800"), event("a", [start, "CLASS:PRIVATE"])]),
+    calendar([event("b", [start, "CLASS:PRIVATE"])]),
+    calendar(["X-WR-TIMEZONE:CST", event("c", ["DTSTART:20270301T090000", "CLASS:PRIVATE"])]),
+    calendar(chicago),
+  ]
+
+  expect published(files) == merged_calendar(chicago)
+  expect report_on(files) == only_notes(
+    ["UID a at 1.ics:10", "UID b at 2.ics:2", "UID c at 3.ics:3"].map(each => left_out(each))
+  )
+}
+
+fn choir(lines: [Text]) -> Text {
+  event("choir", ["DTSTART:20270301T090000Z", "RRULE:FREQ=DAILY"] + lines)
+}
+
+fn change(day: Int, lines: [Text]) -> Text {
+  event("choir", ["RECURRENCE-ID:2027030{day}T090000Z"] + lines)
+}
+
+fn occurrence(day: Int, place: Str) -> Text {
+  "the 2027030{day}T090000Z occurrence of UID choir at {place}"
+}
+
+test "private changes leave their series as it is, and are noted in the calendar's order" {
+  private = "CLASS:PRIVATE"
+  files = [
+    calendar([change(4, [private]), event("a", [private]), change(2, [private])]),
+    calendar([change(3, []), choir([])]),
+  ]
+
+  expect published(files) == merged_calendar([choir([]), change(3, [])])
+  expect report_on(files) == only_notes([
+    left_out(occurrence(2, "1.ics:11")),
+    left_out(occurrence(4, "1.ics:2")),
+    left_out("UID a at 1.ics:7"),
+  ])
+}
+
+test "a change that's left out isn't said to be published unchecked" {
+  hourly = choir([]).replace("DAILY", "HOURLY")
+  expect report_on([calendar([change(2, ["CLASS:PRIVATE"]), hourly])])
+    == only_notes([left_out(occurrence(2, "1.ics:2"))])
+}
+
+test "a private change that's withdrawn has only its decision's line" {
+  decision = "withdraw | 1.ics | 0 | 20270302T090000Z | * | choir"
+  expect report_on([calendar([change(2, ["CLASS:PRIVATE"])])], [decision])
+    == "No conflicts to settle.\n\nDecisions:\n- d.txt:1: withdrew 1.ics:2\n"
+}
