@@ -1,12 +1,14 @@
 import ./decisions
 import ./merge { Merged }
 import ./report { Report }
-import ./samples { block, calendar, event, fixed_zone, merged_calendar, sources_of }
+import ./samples {
+  block, calendar, decided, event, fixed_zone, merged_calendar, offered, sources_of,
+}
 
 // `lines` are the decisions file d.txt, if there are any.
 fn screened(files: [Text], lines: [Text] = []) -> Merged {
-  decided = if lines.is_empty() { none } else { decisions.parse("d.txt", lines.join("\n")) }
-  merge.merge(sources_of(files), decided, public_only: true)
+  given = if lines.is_empty() { none } else { decisions.parse("d.txt", lines.join("\n")) }
+  merge.merge(sources_of(files), given, public_only: true)
 }
 
 fn published(files: [Text], lines: [Text] = []) -> Text {
@@ -109,4 +111,35 @@ test "a private change that's withdrawn has only its decision's line" {
   decision = "withdraw | 1.ics | 0 | 20270302T090000Z | * | choir"
   expect report_on([calendar([change(2, ["CLASS:PRIVATE"])])], [decision])
     == "No conflicts to settle.\n\nDecisions:\n- d.txt:1: withdrew 1.ics:2\n"
+}
+
+test "a private event's conflicts are still reported, but it isn't said to be published" {
+  private = "CLASS:PRIVATE"
+  files = [
+    calendar([event("a", [private, "LOCATION:Hall"]), change(2, [private])]),
+    calendar([event("a", [private]), event("b", [private, "STATUS:CANCELLED"])]),
+  ]
+
+  expect report_on(files).cut_text("\nNotes").0 == """
+    3 conflicts to settle.
+
+    1. Copies of UID a differ, but have the same revision number, 0.
+       Left out as private: 1.ics:2
+       Not published: 2.ics:2
+         only in 1.ics:2: LOCATION:Hall
+       To settle it, have the right copy sent again with a higher revision number.
+
+    2. There's a change to the 20270302T090000Z occurrence of UID choir, but none of the files has its series.
+       Left out as private: 1.ics:7
+       To settle it, have the change or its series corrected, or have the change withdrawn.
+
+    3. The event UID b is cancelled, but none of the files gives its start.
+       Left out as private: 2.ics:6
+       To settle it, add a file that has the event, or have the cancellation sent with a start.
+
+    """
+
+  // One decisions file serves for runs with the option and without.
+  lines = offered(report_on(files, ["# None yet"]))
+  expect lines.size == 5 and lines == offered(Report(decided(files, [])).text())
 }

@@ -65,7 +65,7 @@ spec fn is_startless(chosen: Chosen) -> Bool {
 }
 
 spec fn names_published(conflict: Conflict, chosen: Chosen) -> Bool {
-  conflict.explanation.has("Published: {chosen.entry.place}")
+  conflict.explanation.has(winner_line(chosen))
 }
 
 spec fn names_copies(conflict: Conflict, chosen: Chosen) -> Bool {
@@ -128,6 +128,20 @@ fn describe(entry: Entry) -> Text {
   "the {replaced.value} occurrence of {named}"
 }
 
+fn winner_line(chosen: Chosen) -> Text {
+  claim result.ends_with(": {chosen.entry.place}")
+
+  fate = if chosen.visibility is :left_out { "Left out as private" } else { "Published" }
+  "{fate}: {chosen.entry.place}"
+}
+
+// `effects` say what comes of publishing the winner, so they're skipped if it's left out.
+fn explain(chosen: Chosen, effects: [Text], remedy: Text) -> List<Text> {
+  var lines: List<Text> = [winner_line(chosen)]
+  if chosen.visibility is not :left_out { lines.extend(effects) }
+  lines + [remedy]
+}
+
 fn tie(chosen: Chosen, all_zones: Zones, office: Office?) -> Conflict? {
   claim (result is not none) == chosen.has_open_tie()
   claim if result is some(conflict) { names_copies(conflict, chosen) }
@@ -136,10 +150,10 @@ fn tie(chosen: Chosen, all_zones: Zones, office: Office?) -> Conflict? {
 
   winner = chosen.entry
   published = winner.content()
-  var explanation: List<Text> = ["Published: {winner.place}"]
+  var explanation: List<Text> = [winner_line(chosen)]
   for at, rival in chosen.rivals {
     // Without these, the proof needs a long search.
-    invariant explanation.has("Published: {winner.place}")
+    invariant explanation.has(winner_line(chosen))
     invariant every i in 0..at { explanation.has("Not published: {chosen.rivals[i].place}") }
 
     unpublished = rival.content()
@@ -198,37 +212,40 @@ fn stray(chosen: Chosen, office: Office?) -> Conflict? {
 
   doubt = try chosen.doubt
   reason = try problem(doubt)
+  (effects, remedy) = advice(doubt)
   Conflict {
     headline: "There's a change to {describe(chosen.entry)}, but {reason}.",
-    explanation: ["Published: {chosen.entry.place}"]
-      + advice(doubt)
-      + offers.for_rest(chosen, office),
+    explanation: explain(chosen, effects, remedy) + offers.for_rest(chosen, office),
   }
 }
 
-fn advice(doubt: Doubt) -> List<Text> {
+fn advice(doubt: Doubt) -> (List<Text>, Text) {
   match doubt {
-    :outlives(cancellation, _) => [
-      "Published cancellation: {cancellation}",
-      "Families' apps may show that occurrence as going ahead.",
+    :outlives(cancellation, _) => (
+      [
+        "Published cancellation: {cancellation}",
+        "Families' apps may show that occurrence as going ahead.",
+      ],
       "To settle it, have the change cancelled or withdrawn, or have the cancellation corrected.",
-    ]
-    :left_over(series) => [
-      "Published series: {series}",
-      "Families still get the change, though the newer series may have dropped it.",
+    )
+    :left_over(series) => (
+      [
+        "Published series: {series}",
+        "Families still get the change, though the newer series may have dropped it.",
+      ],
       "To settle it, leave out the old export, or have the change sent again with the newer series.",
-    ]
-    else => [
-      "Families' apps may ignore the change, or show it as an extra event.",
+    )
+    else => (
+      ["Families' apps may ignore the change, or show it as an extra event."],
       "To settle it, have the change or its series corrected, or have the change withdrawn.",
-    ]
+    )
   }
 }
 
 fn cut(chosen: Chosen, office: Office?) -> Conflict? {
   if chosen.cut_short.is_empty() or chosen.is_settled() { return none }
 
-  var explanation: List<Text> = ["Published: {chosen.entry.place}"]
+  var explanation: List<Text> = [winner_line(chosen)]
   for older in chosen.cut_short { explanation.push("Not published: {older.place}") }
   explanation.extend([
     "Families no longer get the change to those other occurrences.",
@@ -250,11 +267,11 @@ fn startless(chosen: Chosen, office: Office?) -> Conflict? {
 
   Conflict {
     headline: "The event {describe(chosen.entry)} is cancelled, but none of the files gives its start.",
-    explanation: [
-      "Published: {chosen.entry.place}",
-      "Families' apps may reject an event that has no start.",
+    explanation: explain(
+      chosen,
+      ["Families' apps may reject an event that has no start."],
       "To settle it, add a file that has the event, or have the cancellation sent with a start.",
-    ] + offers.for_rest(chosen, office),
+    ) + offers.for_rest(chosen, office),
   }
 }
 
