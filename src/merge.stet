@@ -8,7 +8,7 @@ import ./decisions { Action, Decision }
 import ./details { Detail }
 import ./exceptions { Doubt }
 import ./folding
-import ./privacy { Visibility }
+import ./privacy { Screen, Visibility }
 import ./property { Property, ZoneId }
 import ./revisions { Candidate, Standing }
 import ./schedule { Schedule }
@@ -159,13 +159,15 @@ fn merge_series(
   claim is_as_sent(result, copies) and loses_nothing(result, copies) and is_grouped(result)
   claim adds_only_starts(result) and is_as_decided(result, office)
 
-  var series = completed(copies.filter(entry => entry.replaces is none), office, series_title: none)
+  is_screened = public_only and copies.any(entry => privacy.is_marked(entry))
+  originals = copies.filter(entry => entry.replaces is none)
+  var series = completed(originals, office, series_title: none)
   for edit each in series {
     each.settle_rest(office)
-    if public_only { each.visibility = privacy.visibility(each.entry) }
+    if is_screened { each.visibility = Screen(originals).visibility(each) }
   }
 
-  changes = merge_exceptions(copies, series.first(), all_zones, office, public_only)
+  changes = merge_exceptions(copies, series.first(), all_zones, office, is_screened)
   prove every each in series + changes { id_of(each.entry) == id_of(copies[0]) }
   proof series_then_exceptions(series, changes, copies, all_zones)
   series + changes
@@ -176,7 +178,7 @@ fn merge_exceptions(
   head: read Chosen?,
   all_zones: Zones,
   office: Office?,
-  public_only: Bool,
+  is_screened: Bool,
 ) -> List<Chosen> {
   claim are_exceptions_of(result, head?.entry, copies, all_zones) and is_as_sent(result, copies)
   claim adds_only_starts(result) and is_as_decided(result, office)
@@ -205,6 +207,11 @@ fn merge_exceptions(
 
   spec undoubted = kept
   changed = exceptions.still_changed(changes, copies, series)
+  screen: Screen? = if is_screened {
+    Screen(changes, copies.filter(entry => entry.replaces is none))
+  } else {
+    none
+  }
 
   // They're in order, so it's known whether a cancellation is withdrawn before any that outlive it.
   var stop: Entry? = none
@@ -217,7 +224,7 @@ fn merge_exceptions(
     each.doubt = exceptions.doubt(each.entry, series, dates, all_zones, stop, changed)
     each.cut_short = exceptions.cut_short_by(each.entry, ranged)
     each.settle_rest(office)
-    if public_only { each.visibility = privacy.visibility(each.entry) }
+    if screen is some(judge) { each.visibility = judge.visibility(each, head) }
     if stop is none and is_stop(each) { stop = each.entry }
   }
 

@@ -143,3 +143,36 @@ test "a private event's conflicts are still reported, but it isn't said to be pu
   lines = offered(report_on(files, ["# None yet"]))
   expect lines.size == 5 and lines == offered(Report(decided(files, [])).text())
 }
+
+test "a private series takes all its changes with it, whatever their CLASS" {
+  files = [calendar([change(2, []), change(3, ["CLASS:PUBLIC"])]), calendar([choir(["CLASS:X"])])]
+  expect published(files) == merged_calendar([])
+  expect report_on(files) == only_notes([
+    left_out("UID choir at 2.ics:2"),
+    left_out(occurrence(2, "1.ics:2")),
+    left_out(occurrence(3, "1.ics:6")),
+  ])
+}
+
+test "a change that came with a private series is only published once it comes without" {
+  moved = change(2, ["LOCATION:Clinic"])
+  before = [moved, choir(["CLASS:PRIVATE"])]
+  after = choir(["SEQUENCE:1"])
+  expect published([calendar(before), calendar([after])]) == merged_calendar([after])
+  expect published([calendar(before), calendar([after, moved])]) == merged_calendar([after, moved])
+  expect published([calendar(before + [after])]) == merged_calendar([after, moved])
+}
+
+test "an event that ties with a private copy is left out, until the office chooses" {
+  public = event("a", ["SUMMARY:Review"])
+  copies = [calendar([public]), calendar([event("a", ["SUMMARY:Review", "CLASS:PRIVATE"])])]
+  for files in [copy copies[..], copies.reversed()] {
+    expect published(files) == merged_calendar([])
+    expect report_on(files).starts_with("1 conflict")
+    expect report_on(files).ends_with("- {left_out("\"Review\" (UID a) at 1.ics:2")}\n")
+  }
+
+  expect published(copies, ["choose | 1.ics | 0 | - | * | a"]) == merged_calendar([public])
+  expect published(copies, ["choose | 1.ics | 0 | - | stale | a"]) == merged_calendar([])
+  expect published(copies, ["choose | 2.ics | 0 | - | * | a"]) == merged_calendar([])
+}
