@@ -63,8 +63,16 @@ pub fn Chosen.is_settled(self) -> Bool {
 
 // Returns what's published, before its zones are renamed.
 pub fn Chosen.body(self) -> Component {
-  claim (result.name, result.children) == (@entry.body.name, @entry.body.children)
-  claim result.properties == @entry.body.properties + (@addition?.body.properties else [])
+  claim result.name == @entry.body.name
+  claim if @visibility is not :only_cancellation(_) {
+    result.children == @entry.body.children
+      and result.properties == @entry.body.properties + (@addition?.body.properties else [])
+  }
+
+  if @visibility is :only_cancellation(parts) {
+    properties = parts.flat_map(part => copy part.body.properties)
+    return Component { name: @entry.body.name, properties }
+  }
 
   var body = @entry.body
   if @addition is some(added) { body.properties.extend(added.body.properties) }
@@ -77,8 +85,12 @@ pub fn parts_of(chosen: [Chosen]) -> List<read Entry> {
   for each in chosen {
     if not each.is_published() { continue }
 
-    parts.push(each.entry)
-    if each.addition is some(added) { parts.push(added) }
+    if each.visibility is :only_cancellation(stripped) {
+      for part in stripped { parts.push(part) }
+    } else {
+      parts.push(each.entry)
+      if each.addition is some(added) { parts.push(added) }
+    }
   }
 
   parts

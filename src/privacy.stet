@@ -1,12 +1,15 @@
 // Decides what --public-only keeps from families.
 
+import ./cancellations
+import ./component { Component }
 import ./details { Detail }
 import ./merge { Chosen }
 import ./sources { Entry }
 import ./times { Time }
 
-// How much of an event or a change families get.
-pub type Visibility = whole | left_out
+// How much of an event or a change families get. The parts of a cancellation are the winning copy
+// and any addition to it, with only the lines that are published.
+pub type Visibility = whole | only_cancellation(parts: List<Entry>) | left_out
 
 pub fn is_marked(entry: Entry) -> Bool {
   entry.body.properties.any(line => {
@@ -18,6 +21,8 @@ fn has_class(entry: Entry) -> Bool { entry.body.first("CLASS") is not none }
 
 // Judges one identifier's series, or its changes.
 pub type Screen {
+  by_occurrence: Map<Time?, List<Entry>>,
+
   // The calendars whose newest copy of the series is private, and what the others' changes say.
   private_calendars: Set<Int>,
   said_elsewhere: Set<(Time?, List<Detail>)>,
@@ -38,7 +43,8 @@ pub fn Screen.new(copies: [Entry], of_series: [Entry] = []) -> Screen {
     }
   }
 
-  Screen { private_calendars, said_elsewhere }
+  by_occurrence = copies.group_by(entry => entry.replaces)
+  Screen { by_occurrence, private_calendars, said_elsewhere }
 }
 
 // A change that only came with a private series stays private, even if a public one has won since.
@@ -52,8 +58,43 @@ fn Screen.is_private(self, entry: Entry) -> Bool {
 pub fn Screen.visibility(self, chosen: Chosen, series: read Chosen? = none) -> Visibility {
   if series is some(head) and head.visibility is not :whole { return :left_out }
 
+  winner = chosen.entry
+  copies = @by_occurrence[winner.replaces]
+
   // An app needn't raise the revision number when an event is made private, so that can be a tie.
-  is_private = @is_private(chosen.entry)
+  is_private = @is_private(winner)
     or (chosen.has_open_tie() and chosen.rivals.any(rival => @is_private(rival)))
-  if is_private { :left_out } else { :whole }
+    or (winner.is_cancelled() and not is_complete(winner) and @was_last_private(copies))
+  if not is_private { return :whole }
+
+  // Families who may have the event are still told that it's off.
+  may_have_it = series is not none or copies.any(entry => not @is_private(entry))
+  if not winner.is_cancelled() or not may_have_it { return :left_out }
+
+  var parts: List<Entry> = [stripped(winner)]
+  if chosen.addition is some(added) { parts.push(stripped(added)) }
+  :only_cancellation(parts)
+}
+
+// A notice that cancels an event often repeats its title but not its CLASS, and one with no start
+// borrows from an older copy. So neither can make an event public.
+fn is_complete(entry: Entry) -> Bool {
+  cancellations.has_start(entry) and (has_class(entry) or not entry.is_cancelled())
+}
+
+// Returns true if some copy is private, and no higher revision is complete.
+fn Screen.was_last_private(self, copies: [Entry]) -> Bool {
+  newest = copies.filter(entry => is_complete(entry)).map(entry => entry.revision).max()
+  copies.any(
+    entry => @is_private(entry) and (newest is not some(revision) or entry.revision >= revision)
+  )
+}
+
+// Keeps what an app needs to cancel the event.
+fn stripped(entry: Entry) -> Entry {
+  properties = entry.body.properties.filter(line => {
+    line.name is "UID" | "DTSTAMP" | "SEQUENCE" | "RECURRENCE-ID" | "STATUS" | "DTSTART"
+  })
+
+  Entry { ..entry, body: Component { name: entry.body.name, properties } }
 }

@@ -59,11 +59,11 @@ test "the highest revision says whether an event is private" {
 }
 
 test "a zone that only private events use isn't published or reported, and takes no name" {
-  start = "DTSTART;TZID=CST:20270301T090000"
-  chicago = [fixed_zone("CST", "-0600"), event("exam", [start])]
+  zoned = "DTSTART;TZID=CST:20270301T090000"
+  chicago = [fixed_zone("CST", "-0600"), event("exam", [zoned])]
   files = [
-    calendar([fixed_zone("CST", "+0800"), event("a", [start, "CLASS:PRIVATE"])]),
-    calendar([event("b", [start, "CLASS:PRIVATE"])]),
+    calendar([fixed_zone("CST", "+0800"), event("a", [zoned, "CLASS:PRIVATE"])]),
+    calendar([event("b", [zoned, "CLASS:PRIVATE"])]),
     calendar(["X-WR-TIMEZONE:CST", event("c", ["DTSTART:20270301T090000", "CLASS:PRIVATE"])]),
     calendar(chicago),
   ]
@@ -175,4 +175,72 @@ test "an event that ties with a private copy is left out, until the office choos
   expect published(copies, ["choose | 1.ics | 0 | - | * | a"]) == merged_calendar([public])
   expect published(copies, ["choose | 1.ics | 0 | - | stale | a"]) == merged_calendar([])
   expect published(copies, ["choose | 2.ics | 0 | - | * | a"]) == merged_calendar([])
+}
+
+const start = "DTSTART:20270422T080000Z"
+const cancelled = "STATUS:CANCELLED"
+const review = event("a", ["SEQUENCE:1", start, "SUMMARY:Review of Sam", "CLASS:PRIVATE"])
+
+fn only_cancelled(subject: Str) -> Text {
+  "{left_out(subject)} Only its cancellation is published."
+}
+
+test "a bare cancellation of a private event borrows its start, but not its title" {
+  notice: List<Text> = ["SEQUENCE:2"] + each<List<Text>>([], ["CLASS:PUBLIC"])
+  files = [calendar([review]), calendar(["METHOD:CANCEL", event("a", notice)])]
+  expect published(files) == merged_calendar([event("a", ["SEQUENCE:2", cancelled, start])])
+  expect report_on(files) == only_notes([only_cancelled("UID a at 2.ics:3")])
+}
+
+test "a cancellation that repeats a private event without its CLASS loses its text and alarms" {
+  needed: List<Text> = ["DTSTAMP:20270101T000000Z", "SEQUENCE:2", cancelled, start]
+  text: List<Text> = [
+    "SUMMARY:Review of Sam",
+    "LOCATION:Clinic",
+    "DESCRIPTION:Sam is away",
+    "ORGANIZER:mailto:nurse@example.org",
+    "ATTENDEE:mailto:parent@example.org",
+    "DTEND;TZID=Nowhere:20270422T090000",
+    block("VALARM", ["DESCRIPTION:Sam"]),
+  ]
+
+  files = [calendar([event("a", needed + text), review])]
+  expect published(files) == merged_calendar([event("a", needed)])
+  expect report_on(files) == only_notes([only_cancelled("\"Review of Sam\" (UID a) at 1.ics:2")])
+}
+
+test "a cancellation is published whole if the event has been made public" {
+  public: List<Text> = ["SEQUENCE:2", start, "SUMMARY:Open day"]
+  notice: List<Text> = ["SEQUENCE:3", cancelled]
+  expect published([calendar([review, event("a", public), event("a", notice)])])
+    == merged_calendar([event("a", notice + public[1..])])
+
+  marked = event("a", public + [cancelled, "CLASS:PUBLIC"])
+  expect published([calendar([review, marked])]) == merged_calendar([marked])
+}
+
+test "a private cancellation only reaches families who may have the event" {
+  notice: List<Text> = ["SEQUENCE:2", cancelled, start]
+  private = event("a", notice + ["CLASS:PRIVATE", "LOCATION:Clinic"])
+  expect published([calendar([private, review])]) == merged_calendar([])
+  expect report_on([calendar([private, review])]) == only_notes([left_out("UID a at 1.ics:2")])
+  expect published([calendar([private, event("a", [start])])])
+    == merged_calendar([event("a", notice)])
+}
+
+test "a cancelled occurrence goes with its series, and without its private lines" {
+  off = change(2, [cancelled, "CLASS:PRIVATE", "SUMMARY:Sam is ill"])
+  expect published([calendar([choir([]), off])])
+    == merged_calendar([choir([]), change(2, [cancelled, "DTSTART:20270302T090000Z"])])
+
+  private_series = choir(["SUMMARY:Sam's therapy", "CLASS:PRIVATE"])
+  expect published([calendar([private_series, change(2, [cancelled])])]) == merged_calendar([])
+}
+
+test "a private series that's cancelled takes its changes with it" {
+  notice: List<Text> = ["SEQUENCE:1", cancelled]
+  expect published([
+    calendar([choir(["CLASS:PRIVATE"]), event("choir", notice)]),
+    calendar([change(2, ["LOCATION:Clinic"])]),
+  ]) == merged_calendar([event("choir", notice + ["DTSTART:20270301T090000Z"])])
 }

@@ -407,5 +407,7 @@ fn notes(merged: Merged) -> List<Text> {
 // A change that's withdrawn wouldn't have been published anyway, and has its decision's line.
 fn privacy_note(chosen: Chosen) -> Text? {
   if chosen.visibility is :whole or chosen.is_withdrawn() { return none }
-  "{describe(chosen.entry)} at {chosen.entry.place} is left out: it's private."
+
+  note = "{describe(chosen.entry)} at {chosen.entry.place} is left out: it's private."
+  if chosen.is_published() { "{note} Only its cancellation is published." } else { note }
 }
