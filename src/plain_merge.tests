@@ -95,6 +95,7 @@ data Copied {
   is_cancelled: Bool,
   has_alarm: Bool,
   title: Text? = none,
+  class: Text? = none,
 
   // A bare copy is a cancellation whose `start` isn't written.
   is_bare: Bool = false,
@@ -122,6 +123,7 @@ fn Copied.text(self, names: Names, added: [Text] = []) -> Text {
   for (name, time) in @times() { lines.push(time.line(name, names)) }
   if @repeat is some(repeat) { lines.push(repeat.rule) }
   if @title is some(title) { lines.push("SUMMARY:{title}") }
+  if @class is some(class) { lines.push("CLASS:{class}") }
   if @is_cancelled { lines.push("STATUS:CANCELLED") }
   lines.extend(added)
   if @has_alarm { lines.push(block("VALARM", ["TRIGGER:-P1D"])) }
@@ -253,10 +255,12 @@ pub type School {
   zones: List<Zone> = [],
   copies: List<Copied> = [],
   orders: List<Order> = [],
+  public_only: Bool = false,
 }
 
-// The files are meant to be called 1.ics, 2.ics and so on.
-pub fn draw_school(edit rng: random.Rng) -> School {
+// The files are meant to be called 1.ics, 2.ics and so on. Only a run with --public-only has
+// private copies, whose title is Secret.
+pub fn draw_school(edit rng: random.Rng, public_only: Bool = false) -> School {
   zones = List.filled_by(1 + rng.below(4), _ => Zone {
     name: one_of<Text>(edit rng, ["CST", "CST", "CST", "CST-B"]),
     region: one_of(edit rng, [Region.china, :new_york, :new_york, :fiji]),
@@ -269,7 +273,7 @@ pub fn draw_school(edit rng: random.Rng) -> School {
   }
 
   all_series = by_file.flat_map(copies => copy copies)
-  var school = School {}
+  var school = School { public_only }
   for at, zone in zones {
     var copies = copy by_file[at]
     for _ in 0..rng.below(6) {
@@ -284,6 +288,11 @@ pub fn draw_school(edit rng: random.Rng) -> School {
 
     for edit each in copies {
       if rng.chance(0.15) { each = each.as_bare() }
+      if public_only {
+        each.class = one_of<Text?>(edit rng, [none, none, "PUBLIC", "PRIVATE"])
+      }
+
+      if each.class == "PRIVATE" and each.title is not none { each.title = "Secret" }
     }
 
     rng.shuffle(edit copies)
@@ -377,6 +386,8 @@ data Outcome {
   problem: Problem? = none,
   added_start: Written? = none,
   added_title: Text? = none,
+  is_private: Bool = false,
+  is_left_out: Bool = false,
 }
 
 fn School.outcome_of(self, copies: [Copied], series_title: Text? = none) -> Outcome? {
@@ -416,8 +427,16 @@ fn School.does(self, action: Str, outcome: Outcome) -> Bool {
   outcome.needs(action) and not @ordered(action, outcome.copies).is_empty()
 }
 
+// A private cancellation is published with only the lines that cancel it.
+fn Outcome.shown(self) -> Copied {
+  if not @is_private { return @winner }
+
+  untitled = Copied { ..@winner, title: none, class: none, has_alarm: false }
+  Copied { ..untitled, repeat: none, added: none, excluded: none }
+}
+
 fn Outcome.times(self) -> List<Written> {
-  var times = @winner.times().map(((_, time)) => copy time)
+  var times = @shown().times().map(((_, time)) => copy time)
   if @added_start is some(start) { times.push(start) }
   times
 }
@@ -425,8 +444,46 @@ fn Outcome.times(self) -> List<Written> {
 fn Outcome.text(self, names: Names) -> Text {
   var added = List<Text>()
   if @added_start is some(start) { added.push(start.line("DTSTART", names)) }
-  if @added_title is some(title) { added.push("SUMMARY:{title}") }
-  @winner.text(names, added)
+  if @added_title is some(title) and not @is_private { added.push("SUMMARY:{title}") }
+  @shown().text(names, added)
+}
+
+fn School.has_private_series(self, number: Int, uid: Int) -> Bool {
+  own = @copies.filter(
+    each => each.calendar == number and each.uid == uid and each.replaces is none
+  )
+  own.any(one => one.class == "PRIVATE" and own.all(other => other.revision <= one.revision))
+}
+
+// `copies` are those of the same event or occurrence.
+fn School.is_private(self, one: Copied, copies: [Copied]) -> Bool {
+  if one.class is not none or one.replaces is none { return one.class == "PRIVATE" }
+
+  copies
+    .filter(other => Copied { ..other, revision: one.revision }.says_the_same_as(one))
+    .all(other => @has_private_series(other.calendar, other.uid))
+}
+
+fn Copied.can_make_public(self) -> Bool { not @is_bare and not (@is_cancelled and @class is none) }
+
+// `series` is the outcome for the series, if this one is for a change.
+fn School.screened(self, outcome: Outcome, series: Outcome?) -> Outcome {
+  if not @public_only { return outcome }
+  if series?.is_private == true {
+    return Outcome { ..outcome, is_private: true, is_left_out: true }
+  }
+
+  Outcome { copies, winner, rivals, .. } = outcome
+  private = copies.filter(each => @is_private(each, copies))
+  is_private = private.any(each => {
+    is_replaced = copies.any(other => other.revision > each.revision and other.can_make_public())
+    each == winner
+      or (rivals.has(each) and not @does("choose", outcome))
+      or (not winner.can_make_public() and not is_replaced)
+  })
+
+  is_told = winner.is_cancelled and (series is not none or private.size < copies.size)
+  Outcome { ..outcome, is_private, is_left_out: is_private and not is_told }
 }
 
 // `by_occurrence` has the copies of all the series' exceptions, in every revision.
@@ -486,6 +543,7 @@ fn School.outcomes(self) -> List<Outcome> {
   for uid in Set.of(@copies.map(each => each.uid)) {
     copies = @copies.filter(each => each.uid == uid)
     head = @outcome_of(copies.filter(each => each.replaces is none))
+      .map(outcome => @screened(outcome, none))
     if head is some(outcome) { outcomes.push(outcome) }
 
     series = head?.winner
@@ -504,7 +562,7 @@ fn School.outcomes(self) -> List<Outcome> {
     for occurrence in by_occurrence.keys().sorted_by(each => each.seconds) {
       outcome = @outcome_of(by_occurrence[occurrence], series_title) else panic("it has a copy")
       outcomes.push(Outcome {
-        ..outcome,
+        ..@screened(outcome, head),
         problem: @problem_with(outcome.winner, by_occurrence, occurrence, series),
       })
     }
@@ -515,7 +573,7 @@ fn School.outcomes(self) -> List<Outcome> {
 
 // The merged calendar, with plain line endings.
 pub fn School.calendar(self) -> Text {
-  published = @outcomes().filter(each => not @does("withdraw", each))
+  published = @outcomes().filter(each => not @does("withdraw", each) and not each.is_left_out)
   times = published.flat_map(each => each.times())
   used = @zones.filter(zone => times.any(time => time is :local(_, own) and own == zone))
   var names = Names(), parts = List<Text>()
@@ -546,7 +604,8 @@ pub fn School.conflicts(self) -> List<List<Text>> {
     if @does("withdraw", outcome) { continue }
 
     Outcome { winner, rivals, cut_short, problem, added_start, .. } = outcome
-    published = "Published: {winner.place}"
+    published =
+      "{if outcome.is_left_out { "Left out as private" } else { "Published" }}: {winner.place}"
     if not rivals.is_empty() and not @does("choose", outcome) {
       tie = "differ, but have the same revision number, {winner.revision}."
       unpublished = rivals.map(rival => "Not published: {rival.place}")
@@ -556,7 +615,8 @@ pub fn School.conflicts(self) -> List<List<Text>> {
     if @does("accept", outcome) { continue }
 
     if problem is some(Problem { reason, others }) {
-      strays.push(["There's a change to {winner.described()}, but {reason}.", published] + others)
+      named = if outcome.is_left_out { [published] } else { [published] + others }
+      strays.push(["There's a change to {winner.described()}, but {reason}."] + named)
     }
 
     if not cut_short.is_empty() {
@@ -572,6 +632,14 @@ pub fn School.conflicts(self) -> List<List<Text>> {
   }
 
   ties + strays + cuts + undated
+}
+
+// The lines with which the report ends.
+pub fn School.privacy_notes(self) -> List<Text> {
+  @outcomes().filter(each => each.is_private and not @does("withdraw", each)).map(each => {
+    ending = if each.is_left_out { "" } else { " Only its cancellation is published." }
+    "- {each.winner.described()} at {each.winner.place} is left out: it's private.{ending}"
+  })
 }
 
 pub fn School.is_refused(self) -> Bool {
@@ -610,7 +678,9 @@ pub fn conflicts_in(report: Str) -> List<List<Text>> {
   for line in report.lines() {
     if line.strip_prefix("{conflicts.size + 1}. ") is some(headline) {
       conflicts.push([headline])
-    } else if line.starts_with("   Published") or line.starts_with("   Not published: ") {
+    } else if ["   Published", "   Not published: ", "   Left out"].any(
+      word => line.starts_with(word)
+    ) {
       conflicts[conflicts.size - 1].push(line.trim())
     }
   }

@@ -1,5 +1,7 @@
+import random
 import ./decisions
 import ./merge { Merged }
+import ./plain_merge { conflicts_in, draw_school }
 import ./report { Report }
 import ./samples {
   block, calendar, decided, event, fixed_zone, merged_calendar, offered, sources_of,
@@ -243,4 +245,61 @@ test "a private series that's cancelled takes its changes with it" {
     calendar([choir(["CLASS:PRIVATE"]), event("choir", notice)]),
     calendar([change(2, ["LOCATION:Clinic"])]),
   ]) == merged_calendar([event("choir", notice + ["DTSTART:20270301T090000Z"])])
+}
+
+test "what's published, reported and noted is what a plain model says" (seed: u64) {
+  var rng = random.new(seed)
+  for _ in 0..5 {
+    var school = draw_school(edit rng, public_only: true)
+    if rng.chance(0.5) { school.draw_decisions(edit rng) }
+    if school.is_refused() { continue }
+
+    merged = screened(school.files, school.decisions())
+    expect merged.calendar(none).replace("\r", "") == school.calendar()
+    report = Report(merged).text()
+    expect conflicts_in(report) == school.conflicts()
+    notes = school.privacy_notes()
+    expect report.count("it's private") == notes.size and report.ends_with("{notes.join("\n")}\n")
+  }
+}
+
+// Returns each event in a calendar by its DTSTAMP, which no other drawn copy has.
+fn by_stamp(merged: Merged) -> Map<Text, Entry> {
+  Map.of(sources_of([merged.calendar(none)]).entries, entry => (stamp_of(entry), copy entry))
+}
+
+fn stamp_of(entry: Entry) -> Text {
+  entry.body.first("DTSTAMP")?.value else panic("a drawn copy has one")
+}
+
+fn values(entry: Entry) -> (List<Text>, Int) {
+  (entry.body.properties.map(line => "{line.name}:{line.value}"), entry.body.children.size)
+}
+
+test "no secret gets out, nothing goes without a note, and no change loses its series" (seed: u64) {
+  var rng = random.new(seed)
+  for _ in 0..5 {
+    var school = draw_school(edit rng, public_only: true)
+    school.draw_decisions(edit rng)
+    merged = screened(school.files, school.decisions())
+    expect not merged.calendar(none).contains("Secret")
+    expect not merged.calendar(none).contains("PRIVATE")
+
+    all = by_stamp(decided(school.files, school.decisions()))
+    kept = by_stamp(merged)
+    report = Report(merged).text()
+    for sent in sources_of(school.files).entries {
+      (before, after) = (all.get(stamp_of(sent)), kept.get(stamp_of(sent)))
+      is_changed = before.map(entry => values(entry)) != after.map(entry => values(entry))
+
+      // A private cancellation is noted even if it had no text to lose.
+      is_stripped = after is not none and report.contains(only_cancelled(" at {sent.place}"))
+      expect report.contains(left_out(" at {sent.place}")) == (is_changed or is_stripped)
+      if is_stripped { expect after?.is_cancelled() == true }
+      expect before is not none or after is none
+      if before is not none and after is none and sent.replaces is none {
+        expect not kept.any((_, entry) => entry.uid == sent.uid)
+      }
+    }
+  }
 }
