@@ -94,3 +94,23 @@ grep '^ *withdraw |' report.txt > d.txt
 "$PROGRAM" choir.ics --decisions d.txt --out all.ics --report report.txt
 [ "$(grep -c ': withdrew choir.ics:' report.txt)" = 30000 ]
 [ "$(grep -c '^DTSTART' all.ics)" = 30001 ]
+
+# Half of the lessons are made private, and so is the last of the 5,000 tied copies.
+awk '{ print } /^UID:lesson-.*[02468]$/ || /^LOCATION:Room 4999$/ { print "CLASS:PRIVATE" }' \
+  new.ics odd.ics > private.ics
+code=0
+"$PROGRAM" old.ics private.ics --public-only --out all.ics --report report.txt || code=$?
+[ "$code" = 1 ]
+[ "$(grep -c "is left out: it's private.$" report.txt)" = 25001 ]
+[ "$(grep -c '^BEGIN:VEVENT' all.ics)" = 30001 ]
+[ "$(grep -c '^UID:lesson-.*[02468].$' all.ics)" = 0 ]
+
+# The choir's old export is private, so families only learn which days are cancelled.
+awk '{ print } /^SUMMARY:Choir$/ && !seen++ { print "CLASS:PRIVATE" }' choir.ics > private.ics
+code=0
+"$PROGRAM" private.ics --public-only --out all.ics --report report.txt || code=$?
+[ "$code" = 1 ]
+[ "$(grep -c "is left out: it's private.$" report.txt)" = 30000 ]
+[ "$(grep -c 'Only its cancellation is published' report.txt)" = 30000 ]
+[ "$(grep -c '^DTSTART' all.ics)" = 30001 ]
+[ "$(grep -c Chapel all.ics)" = 0 ]
