@@ -69,6 +69,10 @@ pub fn Chosen.body(self) -> Component {
       and result.properties == @entry.body.properties + (@addition?.body.properties else [])
   }
 
+  claim if @visibility is :only_cancellation(_) and privacy.is_safe(@visibility, self) {
+    privacy.tells_nothing(result)
+  }
+
   if @visibility is :only_cancellation(parts) {
     properties = parts.flat_map(part => copy part.body.properties)
     return Component { name: @entry.body.name, properties }
@@ -115,6 +119,11 @@ pub fn merge(
   claim is_as_sent(result.chosen, sent.entries) and loses_nothing(result.chosen, sent.entries)
   claim is_grouped(result.chosen) and adds_only_starts(result.chosen)
   claim is_as_decided(result.chosen, result.office) and result.office?.decisions == decided
+  claim if public_only {
+    keeps_private(result.chosen) and hides_with_series(result.chosen)
+  }
+
+  claim hides_only_marked(result.chosen, sent.entries, public_only)
   claim zones.are_apart(result.names)
   claim identical(result.zones, sent.zones) and result.skipped == sent.skipped
 
@@ -140,6 +149,8 @@ fn merge_entries(
   claim is_merge_of_all(result, entries, all_zones)
   claim is_as_sent(result, entries) and loses_nothing(result, entries) and is_grouped(result)
   claim adds_only_starts(result) and is_as_decided(result, office)
+  claim if public_only { keeps_private(result) and hides_with_series(result) }
+  claim hides_only_marked(result, entries, public_only)
 
   var chosen = List<Chosen>()
   groups = entries.group_by(entry => id_of(entry))
@@ -170,11 +181,15 @@ fn merge_series(
   claim is_merge_of(result, copies, all_zones)
   claim is_as_sent(result, copies) and loses_nothing(result, copies) and is_grouped(result)
   claim adds_only_starts(result) and is_as_decided(result, office)
+  claim if public_only { keeps_private(result) and hides_with_series(result) }
+  claim hides_only_marked(result, copies, public_only)
 
   is_screened = public_only and copies.any(entry => privacy.is_marked(entry))
   originals = copies.filter(entry => entry.replaces is none)
   var series = completed(originals, office, series_title: none)
-  for edit each in series {
+  for at, edit each in series {
+    invariant if is_screened { keeps_private(series[..at]) } else { are_whole(series) }
+
     each.settle_rest(office)
     if is_screened { each.visibility = Screen(originals).visibility(each) }
   }
@@ -182,6 +197,10 @@ fn merge_series(
   changes = merge_exceptions(copies, series.first(), all_zones, office, is_screened)
   prove every each in series + changes { id_of(each.entry) == id_of(copies[0]) }
   proof series_then_exceptions(series, changes, copies, all_zones)
+  prove if public_only and not is_screened { keeps_private(series + changes) } by {
+    unmarked_are_safe(series, changes, copies, all_zones)
+  }
+
   series + changes
 }
 
@@ -194,6 +213,11 @@ fn merge_exceptions(
 ) -> List<Chosen> {
   claim are_exceptions_of(result, head?.entry, copies, all_zones) and is_as_sent(result, copies)
   claim adds_only_starts(result) and is_as_decided(result, office)
+  claim if is_screened { keeps_private(result) } else { are_whole(result) }
+  claim if is_screened and head is some(series) and series.visibility is not :whole {
+    every each in result { each.visibility is :left_out }
+  }
+
   claim every at, each in result {
     each.entry.replaces is not none
       and every j in 0..at { result[j].entry.replaces != each.entry.replaces }
@@ -254,7 +278,7 @@ fn is_stop(chosen: Chosen) -> Bool {
 // Chooses one copy of each occurrence, and gives each bare cancellation a start and a title.
 fn completed(copies: [Entry], office: Office?, series_title: read Property?) -> List<Chosen> {
   proved require if series_title is some(title) { title.name == "SUMMARY" }
-  claim is_choice_of(result, copies) and adds_only_starts(result)
+  claim is_choice_of(result, copies) and adds_only_starts(result) and are_whole(result)
   claim every each in result { has_only_choices(each, office) }
 
   var chosen = newest(copies)
@@ -278,8 +302,9 @@ fn completed(copies: [Entry], office: Office?, series_title: read Property?) -> 
 fn settle_ties(edit chosen: List<Chosen>, copies: [Entry], office: Office) {
   proved require is_choice_of(chosen, copies)
   claim is_choice_of(chosen, copies) and every each in chosen { has_only_choices(each, office) }
-  claim chosen.size == (old chosen).size
-    and every at, each in chosen { each.addition == (old chosen)[at].addition }
+  claim chosen.size == (old chosen).size and every at, each in chosen {
+    each.addition == (old chosen)[at].addition and each.visibility == (old chosen)[at].visibility
+  }
 
   groups = copies.group_by(entry => (entry.replaces, entry.revision))
   for at, edit each in chosen {
@@ -297,7 +322,9 @@ fn settle_ties(edit chosen: List<Chosen>, copies: [Entry], office: Office) {
 // If the office has chosen one of the tied copies, that one wins instead.
 fn Chosen.settle_tie(edit self, tied: [Entry], office: Office) {
   proved require every entry in tied { is_level(entry, @entry) }
-  claim @addition == old @addition and has_only_choices(self, office)
+  claim @addition == old @addition
+    and @visibility == old @visibility
+    and has_only_choices(self, office)
   claim (@entry == old @entry and @rivals == old @rivals) or is_swapped_fairly(old self, self, tied)
 
   @tied = copy tied
@@ -327,7 +354,7 @@ fn dates_of(series: read Entry?, all_zones: Zones) -> Schedule? {
 
 // Chooses one copy of each occurrence.
 fn newest(copies: [Entry]) -> List<Chosen> {
-  claim is_choice_of(result, copies)
+  claim is_choice_of(result, copies) and are_whole(result)
   claim every chosen in result { chosen.doubt is none and chosen.addition is none }
   claim every chosen in result { chosen.rulings.is_empty() and chosen.tied.is_empty() }
 
@@ -356,7 +383,8 @@ pub fn Merged.calendar(self, title: Str?) -> Text {
 fn Merged.assembled(self, title: Str?) -> Component {
   // It holds the zones' definitions, and then the chosen entries in order, apart from those that
   // are withdrawn or left out, and nothing else.
-  spec published = @chosen.filter(each => each.is_published())
+  spec published =
+    @chosen.filter(each => not each.is_withdrawn() and each.visibility is not :left_out)
   spec definitions = @zones.definitions(@names)
   claim result.name == "VCALENDAR" and definitions.is_prefix_of(result.children)
   claim result.children.size == definitions.size + published.size

@@ -1,4 +1,5 @@
-// The words in which merge.stet claims rules 1 to 3 of NOTES.md, and the lemmas of its proofs.
+// The words in which merge.stet claims rules 1 to 3 and 10 of NOTES.md, and the lemmas of its
+// proofs.
 
 part of merge
 
@@ -145,6 +146,35 @@ spec fn is_decided(ruling: Ruling, chosen: Chosen, office: Office?) -> Bool {
     })
 }
 
+spec fn keeps_private(published: [Chosen]) -> Bool {
+  every each in published { privacy.is_safe(each.visibility, each) }
+}
+
+// No change is published unless its series, if it has one, is published whole.
+spec fn hides_with_series(published: [Chosen]) -> Bool {
+  every series in published {
+    series.entry.replaces is not none or series.visibility is :whole or every each in published {
+      id_of(each.entry) != id_of(series.entry)
+        or each.entry.replaces is none
+        or each.visibility is :left_out
+    }
+  }
+}
+
+// Nothing is held back without the option, or unless a copy with its identifier is marked.
+spec fn hides_only_marked(published: [Chosen], entries: [Entry], public_only: Bool) -> Bool {
+  every each in published {
+    each.visibility is :whole
+      or (public_only and any entry in entries {
+        id_of(entry) == id_of(each.entry) and privacy.is_marked(entry)
+      })
+  }
+}
+
+spec fn are_whole(published: [Chosen]) -> Bool {
+  every each in published { each.visibility is :whole }
+}
+
 // An entry that isn't the first with its identifier is an exception for an occurrence of its own,
 // and comes straight after another with that identifier.
 spec fn is_grouped(published: [Chosen]) -> Bool {
@@ -217,6 +247,7 @@ proof fn series_then_exceptions(
   require are_exceptions_of(changes, series.first()?.entry, copies, all_zones)
   require every each in changes { each.entry.replaces is not none }
   claim is_merge_of(series + changes, copies, all_zones)
+  claim series.size <= 1 and every each in series { each.entry.replaces is none }
 
   prove series.size <= 1 by {
     prove every each in series { each.entry.replaces is none }
@@ -246,4 +277,21 @@ proof fn exceptions_by_parts(
   }
 
   claim are_exceptions_of(published, series, copies, all_zones)
+}
+
+proof fn unmarked_are_safe(series: [Chosen], changes: [Chosen], copies: [Entry], all_zones: Zones) {
+  require is_choice_of(series, copies.filter(entry => entry.replaces is none))
+  require are_exceptions_of(changes, series.first()?.entry, copies, all_zones)
+  require are_whole(series), are_whole(changes)
+  require every entry in copies { not privacy.is_marked(entry) }
+  claim keeps_private(series + changes)
+
+  spec dates = dates_of(series.first()?.entry, all_zones)
+  spec aligned = copies.filter_map(entry => exceptions.aligned(entry, dates, all_zones))
+  prove is_choice_of(changes, aligned)
+  prove every entry in aligned {
+    any sent in copies { exceptions.is_same_copy(entry, sent) }
+  }
+
+  prove every entry in aligned { not privacy.is_marked(entry) }
 }

@@ -56,6 +56,14 @@ fn Screen.is_private(self, entry: Entry) -> Bool {
 
 // Call this once the office's decisions have been followed.
 pub fn Screen.visibility(self, chosen: Chosen, series: read Chosen? = none) -> Visibility {
+  claim is_safe(result, chosen)
+  claim if series is some(head) and head.visibility is not :whole { result is :left_out }
+
+  // A cancelled occurrence of a public series never seems to go ahead.
+  claim if series is some(head) and head.visibility is :whole and chosen.entry.is_cancelled() {
+    result is not :left_out
+  }
+
   if series is some(head) and head.visibility is not :whole { return :left_out }
 
   winner = chosen.entry
@@ -76,6 +84,28 @@ pub fn Screen.visibility(self, chosen: Chosen, series: read Chosen? = none) -> V
   :only_cancellation(parts)
 }
 
+// What's marked as private, or is in an open tie with such a copy, is never published whole.
+pub spec fn is_safe(visibility: Visibility, chosen: Chosen) -> Bool {
+  match visibility {
+    :whole => {
+      not is_marked(chosen.entry)
+        and (not chosen.has_open_tie() or every rival in chosen.rivals { not is_marked(rival) })
+    }
+    :only_cancellation(parts) => {
+      chosen.entry.is_cancelled() and every part in parts { tells_nothing(part.body) }
+    }
+    :left_out => true
+  }
+}
+
+// It has no title, place, description, people or alarms.
+pub spec fn tells_nothing(body: Component) -> Bool {
+  body.children.is_empty() and every line in body.properties {
+    line.name is not "SUMMARY" | "LOCATION" | "GEO" | "DESCRIPTION" | "COMMENT"
+      and line.name is not "ORGANIZER" | "ATTENDEE" | "CONTACT"
+  }
+}
+
 // A notice that cancels an event often repeats its title but not its CLASS, and one with no start
 // borrows from an older copy. So neither can make an event public.
 fn is_complete(entry: Entry) -> Bool {
@@ -92,6 +122,13 @@ fn Screen.was_last_private(self, copies: [Entry]) -> Bool {
 
 // Keeps what an app needs to cancel the event.
 fn stripped(entry: Entry) -> Entry {
+  claim tells_nothing(result.body)
+  claim every line in entry.body.properties {
+    if line.name is "UID" | "SEQUENCE" | "RECURRENCE-ID" | "STATUS" | "DTSTART" {
+      result.body.properties.has(line)
+    }
+  }
+
   properties = entry.body.properties.filter(line => {
     line.name is "UID" | "DTSTAMP" | "SEQUENCE" | "RECURRENCE-ID" | "STATUS" | "DTSTART"
   })

@@ -44,6 +44,13 @@ pub fn Report.new(merged: Merged) -> Report {
     every ruling in each.rulings { result.outcomes.has(outcome_of(ruling, each)) }
   }
 
+  // So is everything that's held back as private.
+  claim every each in merged.chosen {
+    if each.visibility is not :whole and not each.is_withdrawn() {
+      result.notes.has(privacy_note(each))
+    }
+  }
+
   ties = merged.chosen.filter_map(each => tie(each, merged.zones, merged.office))
   strays = merged.chosen.filter_map(each => stray(each, merged.office))
   cuts = merged.chosen.filter_map(each => cut(each, merged.office))
@@ -105,6 +112,7 @@ fn Report.lines(self) -> List<Text> {
   }
 
   claim every outcome in @outcomes { result.has("- {outcome.decision}: {outcome.text}") }
+  claim every note in @notes { result.has("- {note}") }
 
   var lines: List<Text> = [@summary()]
   for at, conflict in @conflicts {
@@ -377,6 +385,10 @@ fn unused(decision: Place, why: settling.Unused) -> Outcome {
 }
 
 fn notes(merged: Merged) -> List<Text> {
+  claim every each in merged.chosen {
+    if each.visibility is not :whole and not each.is_withdrawn() { result.has(privacy_note(each)) }
+  }
+
   var found = List<Text>()
   for id, name in merged.names {
     zone = merged.zones.get(id)
@@ -401,12 +413,16 @@ fn notes(merged: Merged) -> List<Text> {
     )
   }
 
-  found + merged.chosen.filter_map(each => privacy_note(each))
+  // A change that's withdrawn wouldn't have been published anyway, and has its decision's line.
+  for each in merged.chosen {
+    if each.visibility is not :whole and not each.is_withdrawn() { found.push(privacy_note(each)) }
+  }
+
+  found
 }
 
-// A change that's withdrawn wouldn't have been published anyway, and has its decision's line.
-fn privacy_note(chosen: Chosen) -> Text? {
-  if chosen.visibility is :whole or chosen.is_withdrawn() { return none }
+fn privacy_note(chosen: Chosen) -> Text {
+  claim result.contains("{chosen.entry.place} is left out")
 
   note = "{describe(chosen.entry)} at {chosen.entry.place} is left out: it's private."
   if chosen.is_published() { "{note} Only its cancellation is published." } else { note }
