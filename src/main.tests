@@ -326,13 +326,14 @@ test "the examples merge, with one conflict" with scenarios {
 test "with decisions too, a run is refused or exits as the plain model says" (seed: u64)
     with scenarios {
   var rng = random.new(seed)
-  var drawn = draw_school(edit rng)
+  option = each("", " --public-only")
+  var drawn = draw_school(edit rng, public_only: option != "")
   drawn.draw_decisions(edit rng)
   names = List.filled_by(drawn.files.size, at => "{at + 1}.ics")
   with_tool(() => {
     for at, name in names { write_file(name, drawn.files[at]) }
     write_file("d.txt", drawn.decisions().join("\n"))
-    exit_code = run_command("{names.join(" ")} --decisions d.txt {outputs}").exit_code
+    exit_code = run_command("{names.join(" ")} --decisions d.txt {outputs}{option}").exit_code
     if drawn.is_refused() {
       expect exit_code == 2 and is_untouched()
     } else {
