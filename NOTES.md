@@ -22,7 +22,7 @@
 6. A run that fails never leaves families half a calendar, and never overwrites an input.
 7. A cancelled event that isn't withdrawn reaches families with its newest revision number, and with
    a start unless the office is told or has accepted that. `--public-only` leaves one out only if
-   its series is private, or if it has no series and every copy of it is private.
+   it's an occurrence of a private series, or if no public series has it and every copy is private.
 8. A refused run leaves nothing new under the calendar's name.
 9. A decision with a code settles only the conflict that the office saw. If that changes, it's
    reported again.
@@ -134,9 +134,9 @@ Private events, with `--public-only`
 - A cancellation that has no CLASS or no start can't make an event public. It's private if any copy
   is, unless a higher revision than that one has a start, and goes ahead or has a CLASS.
 - A private cancellation is still published if it's of an occurrence of a series that isn't private,
-  or if it has no series and some copy of it isn't private, even the notice itself. It keeps only
-  its UID, DTSTAMP, SEQUENCE, RECURRENCE-ID, STATUS and DTSTART, and the zones that those use. It
-  gets no title, and its note ends "Only its cancellation is published."
+  or else if some copy of it isn't private, even the notice itself, unless it goes with a private
+  series. It keeps only its UID, DTSTAMP, SEQUENCE, RECURRENCE-ID, STATUS and DTSTART, and the zones
+  that those use. It gets no title, and its note ends "Only its cancellation is published."
 - A note names the winning copy. Older copies get none, and nor does a change that's withdrawn.
 - In a conflict, what's left out is listed as "Left out as private", and not as "Published".
 
