@@ -118,6 +118,41 @@ test "an exception follows its series' zone if both put it on a date of the seri
     == merged_calendar([china, twice, change])
 }
 
+test "a notice cancels the sitting that it means, unless there's surely none then" {
+  start = "DTSTART;TZID=CST:20270503T090000"
+  oral = event("oral", [start, "RRULE:FREQ=DAILY;BYHOUR=9,14", "SUMMARY:Oral exam"])
+  viva = event("viva", [start, "RDATE;TZID=CST:20270510T190000,20270511T090000", "SUMMARY:Viva"])
+  lab = event("lab", [start, "RRULE:FREQ=WEEKLY", "SUMMARY:Lab"])
+  files = [
+    calendar([fixed_zone("CST", "+0800"), oral, viva, lab]),
+    calendar([
+      "METHOD:CANCEL",
+      fixed_zone("CST", "-0600"),
+      event("oral", ["SEQUENCE:1", "RECURRENCE-ID;TZID=CST:20270510T190000"]),
+      event("viva", ["SEQUENCE:1", "RECURRENCE-ID;TZID=CST:20270510T190000"]),
+      event("lab", ["SEQUENCE:1", "RECURRENCE-ID;TZID=CST:20270510T090000"]),
+    ]),
+  ]
+
+  expect published(files) == merged_calendar([
+    fixed_zone("CST", "+0800"),
+    fixed_zone("CST-B", "-0600"),
+    oral,
+    called_off("oral", "CST-B:20270510T190000", "Oral exam"),
+    viva,
+    called_off("viva", "CST-B:20270510T190000", "Viva"),
+    lab,
+    called_off("lab", "CST:20270510T090000", "Lab"),
+  ])
+
+  expect Report(merge(sources_of(files))).conflict_count() == 0
+}
+
+fn called_off(uid: Str, id: Str, title: Str) -> Text {
+  own: List<Text> = ["SEQUENCE:1", "RECURRENCE-ID;TZID={id}", "STATUS:CANCELLED"]
+  event(uid, own + ["DTSTART;TZID={id}", "SUMMARY:{title}"])
+}
+
 // Generated calendars have so few choices that their identifiers, numbers and zone names clash.
 type Choice = Int where 0 <= it <= 2
 
