@@ -1,5 +1,5 @@
 import random
-import ./plain_merge { draw_school }
+import ./plain_merge { conflicts_in, draw_school }
 import ./report { Report }
 import ./samples { block, calendar, event, fixed_zone, merged_calendar, new_york, sources_of }
 
@@ -151,6 +151,41 @@ test "a notice cancels the sitting that it means, unless there's surely none the
 fn called_off(uid: Str, id: Str, title: Str) -> Text {
   own: List<Text> = ["SEQUENCE:1", "RECURRENCE-ID;TZID={id}", "STATUS:CANCELLED"]
   event(uid, own + ["DTSTART;TZID={id}", "SUMMARY:{title}"])
+}
+
+// Such a zone is defined, but its clock can't be followed.
+fn unfollowed(zone: Str) -> Text {
+  zone.replace("END:STANDARD", "RRULE:FREQ=YEARLY;BYYEARDAY=1\nEND:STANDARD")
+}
+
+test "a change that may be to a sitting is published just as if its zone had another name" {
+  dates = each(
+    "RRULE:FREQ=DAILY",
+    "RRULE:FREQ=DAILY;BYHOUR=9,14",
+    "RRULE:FREQ=YEARLY;BYWEEKNO=18,19;BYDAY=MO,TU",
+    "RDATE;TZID=CST:20270510T190000,20270511T090000",
+    "RDATE;TZID=CST:20270510T090000,20270510T230000",
+  )
+
+  others = each(
+    "",
+    "EXDATE;TZID=CST:20270511T090000",
+    "EXDATE;VALUE=DATE:20270511",
+    "EXRULE:FREQ=WEEKLY;BYDAY=SA,SU",
+  )
+
+  (china, chicago) = (fixed_zone("CST", "+0800"), fixed_zone("Central", "-0600"))
+  (theirs, own) = each((china, chicago), (unfollowed(china), chicago), (china, unfollowed(chicago)))
+  series = calendar([theirs, event("a", ["DTSTART;TZID=CST:20270503T090000", dates, others])])
+  id = "RECURRENCE-ID;TZID=Central:20270510T{each("09", "19")}0000"
+  change = calendar([own, event("a", [id, each("STATUS:CANCELLED", "LOCATION:Gym")])])
+
+  apart = Report(merge(sources_of([series, change])))
+  if apart.text().contains("its series has no occurrence at that time") { return }
+
+  clashing = [series, change.replace("Central", "CST")]
+  expect published(clashing) == published([series, change]).replace("Central", "CST-B")
+  expect conflicts_in(Report(merge(sources_of(clashing))).text()) == conflicts_in(apart.text())
 }
 
 // Generated calendars have so few choices that their identifiers, numbers and zone names clash.

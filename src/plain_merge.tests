@@ -177,13 +177,14 @@ fn Copied.has(self, occurrence: Occurrence) -> Bool {
   times.any(time => @occurrence(time) == occurrence) and not @excludes(occurrence)
 }
 
-// A RECURRENCE-ID that names its series' zone takes the series' definition, unless only its own
-// puts it on a date of the series.
+// A RECURRENCE-ID that names its series' zone keeps its own definition, if that gives another
+// moment, and one that the series has or excludes.
 fn Copied.reading_of(self, id: Written) -> Written {
   (:local(seconds, own), :local(_, zone)) = (id, @start) else return id
   followed = Written.local(seconds, zone)
-  only_own_fits = @has(id.occurrence()) and not @has(followed.occurrence())
-  if own.name == zone.name and not only_own_fits { followed } else { id }
+  moment = id.occurrence()
+  keeps_own = moment != followed.occurrence() and (@has(moment) or @excludes(moment))
+  if own.name == zone.name and not keeps_own { followed } else { id }
 }
 
 fn winner_of(copies: [Copied]) -> Copied? {
