@@ -17,7 +17,7 @@
    a newer one, or brings back an older.
 2. If copies with the winning revision number differ, that's in the report, open or settled.
 3. A changed occurrence stays with its series, and an alarm stays in its event.
-4. No event moves to another hour because someone else's time zone has the same name.
+4. No event or cancellation moves because someone else's time zone has the same name.
 5. Folding a long line never splits a character or changes the text.
 6. A run that fails never leaves families half a calendar, and never overwrites an input.
 7. A cancelled event that isn't withdrawn reaches families with its newest revision number, and with
@@ -66,8 +66,8 @@ Matching
 - Midnight, in whatever zone it's written, names that day of an all-day series. No other time does.
 - Rules that repeat within a day, BYWEEKNO, BYYEARDAY and EXRULE are published but not followed.
   Exceptions that depend on one get a note that they weren't checked, unless they outlive a
-  cancellation or are left over. If the zone's name clashes too, one can be published beside an
-  older copy of itself.
+  cancellation or are left over. If the zone's name clashes too, one that was meant on the series'
+  clock stays on its own, so it can be published beside an older copy of itself.
 - An exception with RANGE=THISANDFUTURE is matched by its first occurrence. If a newer copy of that
   occurrence lacks the range, the newer is published, and the loss of the older is reported.
 
@@ -95,8 +95,12 @@ Time zones
 - Names that differ only in case count as one name, which definitions can't share when published.
 - The definition that was read first keeps its name. But if a published entry uses that name with no
   definition, the name stays undefined, and every definition of it gets a letter.
-- A RECURRENCE-ID that names its series' zone takes the series' definition, unless only its own puts
-  it on a date of the series. The exception's other times keep their own definition.
+- If a RECURRENCE-ID names its series' zone, and both calendars define that name but give different
+  moments, it keeps its own definition, as if the zone had another name. It takes the series' only
+  if its own moment is surely no date of the series. Excluded dates count as dates, as does any time
+  on an excluded day. It's never sure if a rule, a date or a zone can't be followed, even an EXRULE.
+- If they give the same moment, or either doesn't define the name, it takes the series' zone, unless
+  only its own puts it on a date of the series. The exception's other times always keep their own.
 - A start, end, deadline, added date or excluded date with no zone, in a calendar with
   X-WR-TIMEZONE, is published as it is and reported.
 

@@ -48,9 +48,9 @@ pub spec fn is_same_copy(entry: Entry, sent: Entry) -> Bool {
     }
 }
 
-// A RECURRENCE-ID points into the series. So if it names the series' zone, it means the series'
-// definition of that name, or keeping the two definitions apart would cut it off from its series.
-// Its own definition stands only where that alone gives one of the series' dates.
+// A RECURRENCE-ID points into the series. So if it names the series' zone, it may mean the series'
+// definition of that name, and keeping the two apart would then cut it off from its series. But a
+// moment that its own definition gives is only given up if it's surely no date of the series.
 fn follow_series_zone(edit exception: Entry, series: Schedule, all_zones: Zones) {
   written = replaced_time(exception)
   (:zoned(own_zone), :zoned(series_zone)) = (written.frame, series.start.frame) else return
@@ -58,7 +58,13 @@ fn follow_series_zone(edit exception: Entry, series: Schedule, all_zones: Zones)
   if own_zone == series_zone or not is_namesake { return }
 
   followed = Time { seconds: written.seconds, frame: :zoned(series_zone) }
-  if series.has(written, all_zones) and not series.has(followed, all_zones) { return }
+  keeps_own = if all_zones.may_disagree(own_zone, series_zone, written.seconds) {
+    not series.surely_lacks(written, all_zones)
+  } else {
+    series.has(written, all_zones) and not series.has(followed, all_zones)
+  }
+
+  if keeps_own { return }
 
   exception.replaces = followed
   for edit each in exception.body.properties {

@@ -110,12 +110,36 @@ test "an exception keeps its own zone if only that puts it on a date of the seri
     ])
 }
 
-test "an exception follows its series' zone if both put it on a date of the series" {
+test "an exception keeps its own zone if both put it on a date of the series" {
   twice = event("a", ["DTSTART;TZID=CST:20270301T090000", "RDATE:20270301T150000Z"])
   change = event("a", ["RECURRENCE-ID;TZID=CST:20270301T090000"])
   china = fixed_zone("CST", "+0800")
   expect published([calendar([china, twice]), calendar([fixed_zone("CST", "-0600"), change])])
-    == merged_calendar([china, twice, change])
+    == merged_calendar([china, fixed_zone("CST-B", "-0600"), twice, change.replace("CST", "CST-B")])
+}
+
+test "an exception keeps its own zone if any line of the series can't be followed" {
+  line = each("EXRULE:FREQ=YEARLY", "EXDATE:soon", "RDATE;TZID=Nowhere:20270308T090000")
+  change = moved("CST:20270308T090000", "CST")
+  expect published([
+    calendar([fixed_zone("CST", "+0800"), weekly("CST").replace("RRULE", "{line}\nRRULE")]),
+    calendar([fixed_zone("CST", "-0600"), change]),
+  ]).contains(change.replace("CST", "CST-B"))
+}
+
+test "an exception follows its series' zone if one is undefined, or both give the same moment" {
+  china = fixed_zone("CST", "+0800")
+  (theirs, own) = each(
+    (china, ""),
+    ("", china.replace("CST", "cst")),
+    (china, china.replace("1970", "1980").replace("CST", "cst")),
+    (unfollowed(china), unfollowed(china).replace("CST", "cst")),
+  )
+
+  series = weekly("CST").replace("WEEKLY", each("WEEKLY", "HOURLY"))
+  change = event("a", ["RECURRENCE-ID;TZID=cst:20270308T090000"])
+  expect published([calendar([theirs, series]), calendar([own, change])])
+    .ends_with("{series}{change.replace("cst", "CST")}END:VCALENDAR\n")
 }
 
 test "a notice cancels the sitting that it means, unless there's surely none then" {

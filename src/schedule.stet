@@ -20,6 +20,9 @@ pub type Schedule {
   excluded: Set<Time> = Set(),
   may_have_more: Bool = false,
   may_have_fewer: Bool = false,
+
+  // Some date that it lists or excludes is in a zone that can't be followed.
+  has_unknown_zone: Bool = false,
 }
 
 // Returns none if the series has no DTSTART that can be read.
@@ -46,6 +49,8 @@ pub fn of(series: Component, all_zones: Zones) -> Schedule? {
     }
   }
 
+  schedule.has_unknown_zone = schedule.listed.any(at => at.frame is :zoned(_))
+    or schedule.excluded.any(at => at.frame is :zoned(_))
   schedule
 }
 
@@ -61,6 +66,13 @@ pub fn Schedule.occurrence(self, written: Time, all_zones: Zones) -> Time {
 
 pub fn Schedule.has(self, written: Time, all_zones: Zones) -> Bool {
   @slot(@occurrence(written, all_zones), all_zones) is :scheduled
+}
+
+// Returns true if it neither has nor excludes that time, and all its lines could be followed.
+pub fn Schedule.surely_lacks(self, written: Time, all_zones: Zones) -> Bool {
+  not @may_have_fewer
+    and not @has_unknown_zone
+    and @slot(@occurrence(written, all_zones), all_zones) is :absent
 }
 
 // `wanted` is what `occurrence` returned. Putting that through it again could turn a time that's

@@ -31,6 +31,15 @@ pub fn Zones.in_utc(self, written: Time) -> Time {
   Time { seconds: clock.to_utc(written.seconds), frame: :utc }
 }
 
+// Returns true if both are defined, and aren't known to put this local time at the same moment.
+pub fn Zones.may_disagree(self, one: ZoneId, other: ZoneId, seconds: Int) -> Bool {
+  first = @by_identity.key_at(one).observances else return false
+  second = @by_identity.key_at(other).observances else return false
+  first != second
+    and @in_utc(Time { seconds, frame: :zoned(one) })
+      != @in_utc(Time { seconds, frame: :zoned(other) })
+}
+
 fn Zones.add(edit self, take zone: Zone) -> ZoneId {
   observances = zone.definition.map(definition => {
     details.of(Component { name: definition.name, children: definition.children })
