@@ -247,6 +247,54 @@ test "a private series that's cancelled takes its changes with it" {
   ]) == merged_calendar([event("choir", notice + ["DTSTART:20270301T090000Z"])])
 }
 
+fn club(lines: [Text]) -> Text {
+  event("club", ["DTSTART:20270503T080000Z", "RRULE:FREQ=WEEKLY"] + lines)
+}
+
+const drop_in = club(["SUMMARY:Drop-in"])
+
+const secret: List<Text> = [
+  "SUMMARY:Safeguarding: Tom Lee",
+  "LOCATION:Room 4",
+  "ATTENDEE:mailto:mrs.lee@example.org",
+]
+
+// The club meets on 3, 10, 17 and 24 May. This copy starts `days_later` than usual.
+fn week(day: Int, revision: Int, lines: [Text], days_later: Int = 0) -> Text {
+  id = "RECURRENCE-ID:202705{day}T080000Z"
+  event("club", ["SEQUENCE:{revision}", id, "DTSTART:202705{day + days_later}T080000Z"] + lines)
+}
+
+const moved_in_private: List<Text> = [
+  calendar([drop_in, week(10, 1, [cancelled])]),
+  calendar([week(10, 2, ["CLASS:PRIVATE"] + secret, days_later: 1)]),
+]
+
+const moved_note = """
+  Notes, which need no action:
+  - the 20270510T080000Z occurrence of "Safeguarding: Tom Lee" (UID club) at 2.ics:2 is left out: it's private.
+
+  """
+
+test "a private change to a public series is a conflict until it's accepted" {
+  expect published(moved_in_private) == merged_calendar([drop_in])
+  expect report_on(moved_in_private) == """
+    1 conflict to settle.
+
+    1. There's a private change to the 20270510T080000Z occurrence of "Safeguarding: Tom Lee" (UID club), so families still see that occurrence as the series has it.
+       Left out as private: 2.ics:2
+       Published series: 1.ics:2
+       To settle it, have the change sent again as a public one or as a cancellation, with a higher revision number.
+
+
+    """ + moved_note
+
+  lines: List<Text> = ["accept | 2.ics | 2 | 20270510T080000Z | * | club"]
+  expect published(moved_in_private, lines) == merged_calendar([drop_in])
+  expect report_on(moved_in_private, lines)
+    == "No conflicts to settle.\n\nDecisions:\n- d.txt:1: accepted 2.ics:2\n\n{moved_note}"
+}
+
 test "what's published, reported and noted is what a plain model says" (seed: u64) {
   var rng = random.new(seed)
   for _ in 0..5 {
