@@ -191,6 +191,13 @@ fn run(options: Options) -> u8 {
     }
   }
 
+  // Nor do they get a series without one of its changes.
+  claim if succeeds and result == 0 {
+    last merge.merge returned merged and every each in merged.chosen {
+      each.is_settled() or not merge.is_missing_from_series(each, merged.chosen)
+    }
+  }
+
   claim if succeeds {
     last merge.merge returned merged and (result == 0) == (Report(merged).conflict_count() == 0)
   }

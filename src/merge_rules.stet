@@ -161,6 +161,15 @@ spec fn hides_with_series(published: [Chosen]) -> Bool {
   }
 }
 
+// Families get its series, but not this change to it.
+pub spec fn is_missing_from_series(change: Chosen, published: [Chosen]) -> Bool {
+  change.entry.replaces is not none and change.visibility is :left_out and any series in published {
+    id_of(series.entry) == id_of(change.entry)
+      and series.entry.replaces is none
+      and series.visibility is :whole
+  }
+}
+
 // Nothing is held back without the option, or unless a copy with its identifier is marked.
 spec fn hides_only_marked(published: [Chosen], entries: [Entry], public_only: Bool) -> Bool {
   every each in published {

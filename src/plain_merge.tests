@@ -389,6 +389,9 @@ data Outcome {
   added_title: Text? = none,
   is_private: Bool = false,
   is_left_out: Bool = false,
+
+  // Where the series is, if this change is left out of a public one, and is no `problem`.
+  missing_from: Text? = none,
 }
 
 fn School.outcome_of(self, copies: [Copied], series_title: Text? = none) -> Outcome? {
@@ -418,6 +421,7 @@ fn Outcome.needs(self, action: Str) -> Bool {
     "withdraw" => @problem is not none
     else => {
       @problem is not none
+        or @missing_from is not none
         or not @cut_short.is_empty()
         or (@winner.is_bare and @added_start is none)
     }
@@ -562,10 +566,14 @@ fn School.outcomes(self) -> List<Outcome> {
 
     for occurrence in by_occurrence.keys().sorted_by(each => each.seconds) {
       outcome = @outcome_of(by_occurrence[occurrence], series_title) else panic("it has a copy")
-      outcomes.push(Outcome {
-        ..@screened(outcome, head),
-        problem: @problem_with(outcome.winner, by_occurrence, occurrence, series),
-      })
+      var change = @screened(outcome, head)
+      change.problem = @problem_with(outcome.winner, by_occurrence, occurrence, series)
+      goes_ahead_in_private = change.is_private and not change.winner.is_cancelled
+      if goes_ahead_in_private and head?.is_private == false and change.problem is none {
+        change.missing_from = series?.place
+      }
+
+      outcomes.push(change)
     }
   }
 
@@ -600,7 +608,7 @@ fn Copied.described(self) -> Text {
 // The report's conflicts, each as its headline and the copies that it names.
 pub fn School.conflicts(self) -> List<List<Text>> {
   var ties = List<List<Text>>(), strays = List<List<Text>>()
-  var cuts = List<List<Text>>(), undated = List<List<Text>>()
+  var cuts = List<List<Text>>(), undated = List<List<Text>>(), hidden = List<List<Text>>()
   for outcome in @outcomes() {
     if @does("withdraw", outcome) { continue }
 
@@ -630,9 +638,15 @@ pub fn School.conflicts(self) -> List<List<Text>> {
       lack = "is cancelled, but none of the files gives its start."
       undated.push(["The event {winner.described()} {lack}", published])
     }
+
+    if outcome.missing_from is some(place) {
+      effect = "so families still see that occurrence as the series has it."
+      headline = "There's a private change to {winner.described()}, {effect}"
+      hidden.push([headline, published, "Published series: {place}"])
+    }
   }
 
-  ties + strays + cuts + undated
+  ties + strays + cuts + undated + hidden
 }
 
 // The lines with which the report ends.

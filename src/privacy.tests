@@ -278,16 +278,18 @@ const moved_note = """
 
 test "a private change to a public series is a conflict until it's accepted" {
   expect published(moved_in_private) == merged_calendar([drop_in])
-  expect report_on(moved_in_private) == """
-    1 conflict to settle.
+  expect report_on(moved_in_private)
+    == """
+      1 conflict to settle.
 
-    1. There's a private change to the 20270510T080000Z occurrence of "Safeguarding: Tom Lee" (UID club), so families still see that occurrence as the series has it.
-       Left out as private: 2.ics:2
-       Published series: 1.ics:2
-       To settle it, have the change sent again as a public one or as a cancellation, with a higher revision number.
+      1. There's a private change to the 20270510T080000Z occurrence of "Safeguarding: Tom Lee" (UID club), so families still see that occurrence as the series has it.
+         Left out as private: 2.ics:2
+         Published series: 1.ics:2
+         To settle it, have the change sent again as a public one or as a cancellation, with a higher revision number.
 
 
-    """ + moved_note
+      """
+      + moved_note
 
   lines: List<Text> = ["accept | 2.ics | 2 | 20270510T080000Z | * | club"]
   expect published(moved_in_private, lines) == merged_calendar([drop_in])
@@ -306,6 +308,7 @@ test "what's published, reported and noted is what a plain model says" (seed: u6
     expect merged.calendar(none).replace("\r", "") == school.calendar()
     report = Report(merged).text()
     expect conflicts_in(report) == school.conflicts()
+    for at, ruling in school.rulings() { expect report.contains("- d.txt:{at + 1}: {ruling}\n") }
     notes = school.privacy_notes()
     expect report.count("it's private") == notes.size and report.ends_with("{notes.join("\n")}\n")
   }
