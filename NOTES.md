@@ -6,8 +6,6 @@
   have the event, and then with its UID and start but none of its text. See "Private events".
 - **Is an event private if just one of its tied copies is?** Taken as yes until the office chooses,
   since an app needn't raise the revision number when someone ticks "private".
-- **Should a private change take its occurrence out of a public series?** Taken as no, since that
-  means editing the series. So families still see that occurrence at its usual time and place.
 - **Are a private event's conflicts still the office's to settle?** Taken as yes, since the ticket
   only lets off its time zones, and rule 2 keeps its ties.
 
@@ -28,6 +26,7 @@
    reported again.
 10. With `--public-only`, families never get a private event's title, place, description or people.
 11. The office is told of everything that `--public-only` leaves out.
+12. If families see an occurrence that a private change replaced, that's a conflict until accepted.
 
 ## Other rules
 Reading
@@ -128,8 +127,13 @@ Decisions
   either end.
 
 Private events, with `--public-only`
-- Copies are merged, and decisions and their codes work, just as without the option. Then what's
-  private is left out. So a newer copy that isn't private makes an event public again.
+- Copies are merged, chosen and withdrawn just as without the option. Then what's private is left
+  out. So a newer copy that isn't private makes an event public again.
+- A private change that goes ahead, and is left out of a public series, is a conflict unless it's
+  already one for not fitting that series. It can be accepted, but not withdrawn. These conflicts
+  come last, but for those over time zones.
+- That conflict is one of the reasons that a code covers. So a change that also replaces a "this and
+  future" one needs one `accept` line for runs with the option, and another for runs without.
 - A copy is private if any of its CLASS lines isn't PUBLIC, even an empty one. So is a copy of a
   change that has no CLASS, if every VCALENDAR with a copy that says the same has its series as
   private, in the highest revision there.

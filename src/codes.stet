@@ -4,8 +4,8 @@
 import codec
 import sha256
 import ./decisions { Action }
-import ./exceptions { Doubt }
 import ./merge { Chosen }
+import ./settling
 import ./sources { Entry }
 import ./times { Time }
 import ./zones { Zones }
@@ -34,7 +34,7 @@ pub fn Codes.conflict(self, action: Action, chosen: Chosen) -> Text {
   entry = chosen.entry
   reasons = match action {
     :choose => "tie"
-    :withdraw | :accept => digest([reason(chosen.doubt), @versions(chosen.cut_short)])
+    :withdraw | :accept => digest([reason(chosen), @versions(chosen.cut_short)])
   }
 
   digest([entry.body.name, entry.uid, "{entry.revision}", reasons, @versions(chosen.tied)])
@@ -46,8 +46,10 @@ pub fn Codes.code(self, conflict: Text, named: Entry, replaces: Time?) -> Text {
 }
 
 // A series has no doubt, so all that it can have settled is that it has no start.
-fn reason(doubt: Doubt?) -> Text {
-  match doubt {
+fn reason(chosen: Chosen) -> Text {
+  if settling.is_hidden(chosen) { return "private" }
+
+  match chosen.doubt {
     none | some(:unknown_rule) => "none"
     some(:no_series) => "no series"
     some(:series_cancelled) => "series cancelled"

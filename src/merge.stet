@@ -3,7 +3,7 @@
 part merge_rules
 
 import ./cancellations
-import ./component { Component }
+import ./component { Component, Place }
 import ./decisions { Action, Decision }
 import ./details { Detail }
 import ./exceptions { Doubt }
@@ -38,6 +38,9 @@ pub data Chosen {
 
   // It's only ever less than whole under --public-only.
   visibility: Visibility = :whole,
+
+  // Where its series is, if that's published whole and this change to it is left out.
+  missing_from: Place? = none,
 }
 
 pub fn Chosen.is_published(self) -> Bool { not @is_withdrawn() and @visibility is not :left_out }
@@ -259,8 +262,12 @@ fn merge_exceptions(
 
     each.doubt = exceptions.doubt(each.entry, series, dates, all_zones, stop, changed)
     each.cut_short = exceptions.cut_short_by(each.entry, ranged)
-    each.settle_rest(office)
     if screen is some(judge) { each.visibility = judge.visibility(each, head) }
+    if each.visibility is :left_out and head?.visibility is some(:whole) {
+      each.missing_from = series?.place
+    }
+
+    each.settle_rest(office)
     if stop is none and is_stop(each) { stop = each.entry }
   }
 

@@ -19,6 +19,10 @@ fn published(files: [Text], lines: [Text] = []) -> Text {
 
 fn report_on(files: [Text], lines: [Text] = []) -> Text { Report(screened(files, lines)).text() }
 
+fn notes_on(files: [Text]) -> List<Text> {
+  report_on(files).lines().filter_map(line => copy try line.strip_prefix("- "))
+}
+
 fn only_notes(notes: [Text]) -> Text {
   listed = notes.map(note => "- {note}\n").join("")
   "No conflicts to settle.\n\nNotes, which need no action:\n{listed}"
@@ -96,17 +100,19 @@ test "private changes leave their series as it is, and are noted in the calendar
   ]
 
   expect published(files) == merged_calendar([choir([]), change(3, [])])
-  expect report_on(files) == only_notes([
+  expect report_on(files).starts_with("2 conflicts")
+  expect notes_on(files) == [
     left_out(occurrence(2, "1.ics:11")),
     left_out(occurrence(4, "1.ics:2")),
     left_out("UID a at 1.ics:7"),
-  ])
+  ]
 }
 
 test "a change that's left out isn't said to be published unchecked" {
   hourly = choir([]).replace("DAILY", "HOURLY")
-  expect report_on([calendar([change(2, ["CLASS:PRIVATE"]), hourly])])
-    == only_notes([left_out(occurrence(2, "1.ics:2"))])
+  files = [calendar([change(2, ["CLASS:PRIVATE"]), hourly])]
+  expect report_on(files).starts_with("1 conflict to settle.\n\n1. There's a private change")
+  expect notes_on(files) == [left_out(occurrence(2, "1.ics:2"))]
 }
 
 test "a private change that's withdrawn has only its decision's line" {
@@ -295,6 +301,26 @@ test "a private change to a public series is a conflict until it's accepted" {
   expect published(moved_in_private, lines) == merged_calendar([drop_in])
   expect report_on(moved_in_private, lines)
     == "No conflicts to settle.\n\nDecisions:\n- d.txt:1: accepted 2.ics:2\n\n{moved_note}"
+}
+
+test "a private change can't be withdrawn, and its code only fits once the office has seen it" {
+  [line] = offered(report_on(moved_in_private, ["# None yet"])) else panic("one line is offered")
+  expect line.trim().starts_with("accept | 2.ics | 2 | 20270510T080000Z | ")
+  expect report_on(moved_in_private, [line]).starts_with("No conflicts")
+  expect report_on(moved_in_private, [line.replace("accept", "withdraw")])
+    .contains("unused, nothing to settle")
+
+  // Without the option, this change's only conflict is that it cuts an older one short.
+  files = moved_in_private.map(file => {
+    file.replace("1\nRECURRENCE-ID", "1\nRECURRENCE-ID;RANGE=THISANDFUTURE")
+  })
+
+  earlier = offered(Report(decided(files, [])).text())
+  expect earlier.size == 1 and report_on(files, earlier).starts_with("2 conflicts")
+
+  both = earlier + offered(report_on(files, earlier))
+  expect report_on(files, both).starts_with("No conflicts")
+  expect Report(decided(files, both)).conflict_count() == 0
 }
 
 test "what's published, reported and noted is what a plain model says" (seed: u64) {

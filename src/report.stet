@@ -31,6 +31,11 @@ pub fn Report.new(merged: Merged) -> Report {
   // Nor while families get a cancelled event with no start, unless it has accepted that.
   claim if merged.chosen.any(each => is_startless(each)) { result.conflict_count() > 0 }
 
+  // Nor while they get a series without a private change to it.
+  claim if merged.chosen.any(each => each.missing_from is not none and not each.is_settled()) {
+    result.conflict_count() > 0
+  }
+
   // Each open tie is a conflict of its own, and so is each unsettled change that doesn't fit.
   spec tied = merged.chosen.filter(each => each.has_open_tie())
   spec astray = merged.chosen.filter(each => is_astray(each))
@@ -55,9 +60,10 @@ pub fn Report.new(merged: Merged) -> Report {
   strays = merged.chosen.filter_map(each => stray(each, merged.office))
   cuts = merged.chosen.filter_map(each => cut(each, merged.office))
   bare = merged.chosen.filter_map(each => startless(each, merged.office))
+  private = merged.chosen.filter_map(each => hidden(each, merged.office))
   guesses = undefined_zones(merged) + implied_zones(merged)
   Report {
-    conflicts: ties + strays + cuts + bare + unaccepted(guesses, merged.office),
+    conflicts: ties + strays + cuts + bare + private + unaccepted(guesses, merged.office),
     outcomes: outcomes(merged, guesses),
     notes: notes(merged),
   }
@@ -280,6 +286,23 @@ fn startless(chosen: Chosen, office: Office?) -> Conflict? {
       ["Families' apps may reject an event that has no start."],
       "To settle it, add a file that has the event, or have the cancellation sent with a start.",
     ) + offers.for_rest(chosen, office),
+  }
+}
+
+fn hidden(chosen: Chosen, office: Office?) -> Conflict? {
+  claim (result is not none) == (settling.is_hidden(chosen) and not chosen.is_settled())
+
+  if not settling.is_hidden(chosen) or chosen.is_settled() { return none }
+
+  explanation: List<Text> = [
+    winner_line(chosen),
+    "Published series: {try chosen.missing_from}",
+    "To settle it, have the change sent again as a public one or as a cancellation, with a higher revision number.",
+  ]
+
+  Conflict {
+    headline: "There's a private change to {describe(chosen.entry)}, so families still see that occurrence as the series has it.",
+    explanation: explanation + offers.for_rest(chosen, office),
   }
 }
 

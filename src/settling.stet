@@ -97,11 +97,22 @@ pub fn applies(action: Action, chosen: Chosen) -> Bool {
   match action {
     :choose => not chosen.rivals.is_empty()
     :withdraw => does_not_fit(chosen)
-    :accept => does_not_fit(chosen) or not chosen.cut_short.is_empty() or has_no_start(chosen)
+    :accept => {
+      does_not_fit(chosen)
+        or not chosen.cut_short.is_empty()
+        or has_no_start(chosen)
+        or is_hidden(chosen)
+    }
   }
 }
 
 fn does_not_fit(chosen: Chosen) -> Bool { chosen.doubt is some(doubt) and doubt != :unknown_rule }
+
+// Returns true for a private change whose occurrence families still see. One that doesn't fit its
+// series is reported for that instead.
+pub fn is_hidden(chosen: Chosen) -> Bool {
+  chosen.missing_from is not none and not does_not_fit(chosen)
+}
 
 fn has_no_start(chosen: Chosen) -> Bool {
   cancellations.is_bare(chosen.entry) and chosen.addition is none
