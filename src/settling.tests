@@ -305,6 +305,27 @@ test "withdrawing and accepting one change disagree, if both would be used" {
   expect clash(files, [acceptance, withdrawal.replace("*", "0")]) is none
 }
 
+test "a cancellation that's older than its series is reported, until it's withdrawn or accepted" {
+  stop = from_then_on(change(10, 1, [cancelled]))
+  files = [calendar(["METHOD:CANCEL", stop]), calendar([choir(2)])]
+  expect published(files, []) == merged_calendar([choir(2), stop])
+  expect conflicts_in(report_on(files, [])) == [
+    [
+      "There's a change to the 20270510T090000Z occurrence of UID choir, but it doesn't come with the newest revision of its series.",
+      "Published: 1.ics:3",
+      "Published series: 2.ics:2",
+    ],
+  ]
+
+  (withdrawal, acceptance) = (about("withdraw", 1, 10, 1), about("accept", 1, 10, 1))
+  expect published(files, [withdrawal]) == merged_calendar([choir(2)])
+  expect published(files, [acceptance]) == published(files, [])
+  expect open_count(files, [withdrawal]) == 0 and open_count(files, [acceptance]) == 0
+
+  // A notice with the series' own revision number may have been sent after it.
+  expect open_count([calendar([change(17, 2, [cancelled])]), files[1]], []) == 0
+}
+
 test "drawn decisions are followed, passed over or refused as a plain model says" (seed: u64) {
   var rng = random.new(seed)
   for _ in 0..5 {
