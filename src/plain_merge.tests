@@ -453,10 +453,13 @@ fn Outcome.text(self, names: Names) -> Text {
   @shown().text(names, added)
 }
 
+// Returns one calendar's copies of a series.
+fn School.series_in(self, number: Int, uid: Int) -> List<Copied> {
+  @copies.filter(each => each.calendar == number and each.uid == uid and each.replaces is none)
+}
+
 fn School.has_private_series(self, number: Int, uid: Int) -> Bool {
-  own = @copies.filter(
-    each => each.calendar == number and each.uid == uid and each.replaces is none
-  )
+  own = @series_in(number, uid)
   own.any(one => one.class == "PRIVATE" and own.all(other => other.revision <= one.revision))
 }
 
@@ -525,21 +528,24 @@ fn School.problem_with(
     }
   }
 
-  if not by_occurrence[occurrence].all(each => @has_only_older(each.calendar, series)) {
-    return none
-  }
+  copies = by_occurrence[occurrence]
+  is_in_old_exports = copies.all(each => @has_only_older(each.calendar, series))
+  comes_with_series = copies.any(each => {
+    each.revision == exception.revision
+      and @series_in(each.calendar, series.uid).any(own => own.revision == series.revision)
+  })
+
+  is_behind = exception.revision < series.revision and not comes_with_series
+  if not is_in_old_exports and not is_behind { return none }
 
   Problem {
-    reason: "it's only in calendars that have an older revision of its series",
+    reason: "it doesn't come with the newest revision of its series",
     others: ["Published series: {series.place}"],
   }
 }
 
 fn School.has_only_older(self, number: Int, series: Copied) -> Bool {
-  own = @copies.filter(each => {
-    each.calendar == number and each.uid == series.uid and each.replaces is none
-  })
-
+  own = @series_in(number, series.uid)
   not own.is_empty() and own.all(each => each.revision < series.revision)
 }
 

@@ -214,7 +214,7 @@ table problem(doubt: Doubt) -> Str? {
   :absent           => "its series has no occurrence at that time"
   :unknown_zone     => "a time zone that's missing or can't be followed hides which occurrence it replaces"
   :outlives(_, _)   => "its series is cancelled from an earlier occurrence on"
-  :left_over(_)     => "it's only in calendars that have an older revision of its series"
+  :left_over(_)     => "it doesn't come with the newest revision of its series"
   :unknown_rule     => none
 }
 

@@ -168,7 +168,7 @@ test "a change that only an older export of its series has is published and repo
   expect report_on(files) == """
     1 conflict to settle.
 
-    1. There's a change to the 20270308T090000Z occurrence of UID a, but it's only in calendars that have an older revision of its series.
+    1. There's a change to the 20270308T090000Z occurrence of UID a, but it doesn't come with the newest revision of its series.
        Published: 1.ics:7
        Published series: 2.ics:2
        Families still get the change, though the newer series may have dropped it.
@@ -176,10 +176,13 @@ test "a change that only an older export of its series has is published and repo
 
     """
 
-  expect report_on(files + [calendar([no_choir])]) == "No conflicts to settle.\n"
+  // Sending it again only helps if it comes with the newer series, or has caught up with it.
+  expect report_on(files + [calendar([no_choir])]) == report_on(files)
+  again = each([newer, no_choir], [no_choir.replace("UID:a", "UID:a\nSEQUENCE:1"), ""])
+  expect report_on(files + [calendar(again)]) == "No conflicts to settle.\n"
 }
 
-const left_over = "it's only in calendars that have an older revision of its series"
+const left_over = "it doesn't come with the newest revision of its series"
 
 // One calendar, by the revisions that it has of the series and of one change.
 data Export { of_series: List<Revision>, of_change: List<Revision> }
@@ -189,15 +192,20 @@ fn Export.text(self) -> Text {
   calendar(changes + @of_series.map(number => series(["SEQUENCE:{number}"])))
 }
 
-test "a change is reported just if every calendar with a copy has only older series" (
+test "a change is reported just if it only comes with older series, or is older and never with it" (
   exports: List<Export>,
   is_joined: Bool,
 ) {
   files = exports.map(export => export.text())
   newest = exports.flat_map(export => copy export.of_series).max() else 0
   holders = exports.filter(export => not export.of_change.is_empty())
-  is_left_over = not holders.is_empty()
-    and holders.all(export => export.of_series.max() is some(own) and own < newest)
+  is_in_old_exports = holders.all(export => export.of_series.max() is some(own) and own < newest)
+  is_left_over = holders.flat_map(export => copy export.of_change).max() is some(winning)
+    and (is_in_old_exports
+      or (winning < newest and not holders.any(export => {
+        export.of_change.has(winning) and export.of_series.has(newest)
+      })))
+
   inputs: List<Text> = if is_joined { [calendar([]) + files.join("")] } else { files }
   expect report_on(inputs).count(left_over) == if is_left_over { 1 } else { 0 }
 }
