@@ -52,7 +52,8 @@ Matching
 - DTSTAMP doesn't break a tie. A tie isn't reported once a higher revision has replaced both copies.
 - A newer series never removes an exception, even one that its file no longer has. But it's reported
   as left over if every VCALENDAR that has a copy of it, in any revision, also has its series, and
-  only at a lower revision than the published one.
+  only at a lower revision than the published one. It's also left over if its winning revision is
+  lower than the published series', and no VCALENDAR has both at those revisions, in any tied copy.
 - An exception is reported if its series is cancelled or excludes its date, unless it's cancelled
   too. Then it isn't reported as left over either.
 - An exception that isn't cancelled is reported if it replaces a later occurrence than a published

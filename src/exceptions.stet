@@ -82,23 +82,36 @@ pub fn cut_short_by(published: Entry, ranged: [Entry]) -> List<Entry> {
   })
 }
 
-// Returns the occurrences that are changed in some calendar that isn't outdated. An outdated one
-// has the series too, but only in older revisions. `changes` are the aligned ones among `copies`.
+// Returns the occurrences whose changes aren't left over. Such a change is in some calendar that
+// isn't outdated, which is one that has the series too, but only in older revisions. And if its own
+// revision is lower than the series', some calendar has both. `changes` are the aligned `copies`.
 pub fn still_changed(changes: [Entry], copies: [Entry], published: read Entry?) -> Set<Time?> {
+  series = published else return Set()
   var older = Set<Int>(), current = Set<Int>()
   for each in copies {
-    if each.replaces is none and published is some(series) {
-      if each.revision < series.revision {
-        older.add(each.calendar)
-      } else {
-        current.add(each.calendar)
-      }
+    if each.replaces is not none { continue }
+    if each.revision < series.revision {
+      older.add(each.calendar)
+    } else {
+      current.add(each.calendar)
+    }
+  }
+
+  var winning = Map<Time?, Int>(), not_outdated = Set<Time?>()
+  for each in changes {
+    edit highest = winning.get_or_insert(each.replaces, each.revision)
+    highest = max(highest, each.revision)
+    if current.has(each.calendar) or not older.has(each.calendar) {
+      not_outdated.add(each.replaces)
     }
   }
 
   var changed = Set<Time?>()
   for each in changes {
-    if current.has(each.calendar) or not older.has(each.calendar) { changed.add(each.replaces) }
+    keeps_up = each.revision >= series.revision or current.has(each.calendar)
+    if keeps_up and each.revision == winning[each.replaces] and not_outdated.has(each.replaces) {
+      changed.add(each.replaces)
+    }
   }
 
   changed
