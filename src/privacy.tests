@@ -323,6 +323,84 @@ test "a private change can't be withdrawn, and its code only fits once the offic
   expect Report(decided(files, both)).conflict_count() == 0
 }
 
+const private_details: List<Text> = ["CLASS:PRIVATE"] + secret
+const cancels_with_details: List<Text> = [copy cancelled] + secret
+
+test "a notice loses its details if any week of its club is private" {
+  from_then_on = week(10, 1, private_details).replace("-ID", "-ID;RANGE=THISANDFUTURE")
+  files = [
+    calendar([drop_in, from_then_on]),
+    calendar(["METHOD:CANCEL", week(17, 2, cancels_with_details)]),
+  ]
+
+  expect published(files) == merged_calendar([drop_in, week(17, 2, [cancelled])])
+  expect notes_on(files)[1] == only_cancelled(
+    `the 20270517T080000Z occurrence of "Safeguarding: Tom Lee" (UID club) at 2.ics:3`
+  )
+}
+
+// Writes a copy's times on the club's own clock, which is an hour ahead of UTC.
+fn in_london(entry: Str) -> Text {
+  entry.replace(":2027", ";TZID=Europe/London:2027").replace("T080000Z", "T090000")
+}
+
+test "a notice loses its details even if it can't be matched with its private week" {
+  notice = week(10, 2, cancels_with_details)
+  files = [
+    calendar([in_london(drop_in), in_london(week(10, 1, private_details))]),
+    calendar(["METHOD:CANCEL", notice]),
+  ]
+
+  expect published(files) == merged_calendar([in_london(drop_in), week(10, 2, [cancelled])])
+
+  // This one cancels every week, of a series that no file has.
+  all: List<Text> = ["DTSTART:20270503T080000Z", cancelled]
+  expect published([calendar([week(10, 1, private_details), event("club", all + secret)])])
+    == merged_calendar([event("club", all)])
+}
+
+test "a notice loses its details even if a zone's name clashes, and the rule isn't followed" {
+  (china, chicago) = (fixed_zone("CST", "+0800"), fixed_zone("CST", "-0600"))
+  oral = event("oral", ["DTSTART;TZID=CST:20270503T090000", "RRULE:FREQ=DAILY;BYHOUR=9,14"])
+  starts = "DTSTART;TZID=CST:20270511T090000"
+  sitting = event("oral", ["RECURRENCE-ID;TZID=CST:20270511T090000", starts] + private_details)
+  notice: List<Text> = ["SEQUENCE:1", "RECURRENCE-ID;TZID=CST:20270510T190000", cancelled]
+  files = [
+    calendar([china, oral, sitting]),
+    calendar(["METHOD:CANCEL", chicago, event("oral", notice + secret)]),
+  ]
+
+  renamed = notice.map(line => line.replace("CST", "CST-B"))
+  expect published(files) == merged_calendar([
+    china,
+    chicago.replace("CST", "CST-B"),
+    oral,
+    event("oral", renamed + [starts]),
+  ])
+
+  expect report_on(files).starts_with("No conflicts")
+}
+
+test "once a private club is public, only changes that come with it are published whole" {
+  public: List<Text> = [
+    club(["SUMMARY:Drop-in", "SEQUENCE:2"]),
+    week(24, 2, ["SUMMARY:Drop-in", "LOCATION:Library"], days_later: 1),
+  ]
+
+  files = [
+    calendar([club(private_details)]),
+    calendar(["METHOD:CANCEL", week(10, 1, cancels_with_details)]),
+    calendar([week(17, 1, secret, days_later: 1)]),
+    calendar(public),
+  ]
+
+  expected = merged_calendar([public[0], week(10, 1, [cancelled]), public[1]])
+  expect published(files) == expected
+
+  // It makes no difference if that change was sent alone first.
+  expect published([calendar([public[1]])] + files) == expected
+}
+
 test "what's published, reported and noted is what a plain model says" (seed: u64) {
   var rng = random.new(seed)
   for _ in 0..5 {
