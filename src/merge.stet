@@ -126,6 +126,7 @@ pub fn merge(
     keeps_private(result.chosen) and hides_with_series(result.chosen)
   }
 
+  claim if public_only { hides_notices(result.chosen, sent.entries) }
   claim hides_only_marked(result.chosen, sent.entries, public_only)
   claim zones.are_apart(result.names)
   claim identical(result.zones, sent.zones) and result.skipped == sent.skipped

@@ -150,6 +150,20 @@ spec fn keeps_private(published: [Chosen]) -> Bool {
   every each in published { privacy.is_safe(each.visibility, each) }
 }
 
+// A cancellation with no CLASS may repeat any copy with its UID, so it's only published whole if
+// none of those is marked.
+spec fn hides_notices(published: [Chosen], entries: [Entry]) -> Bool {
+  every each in published {
+    if each.visibility is :whole and each.entry.is_cancelled() {
+      each.entry.body.first("CLASS") is not none or not is_uid_marked(each.entry.uid, entries)
+    }
+  }
+}
+
+spec fn is_uid_marked(uid: Text, entries: [Entry]) -> Bool {
+  any entry in entries { entry.uid == uid and privacy.is_marked(entry) }
+}
+
 // No change is published unless its series, if it has one, is published whole.
 spec fn hides_with_series(published: [Chosen]) -> Bool {
   every series in published {

@@ -465,11 +465,16 @@ fn School.has_private_series(self, number: Int, uid: Int) -> Bool {
 
 // `copies` are those of the same event or occurrence.
 fn School.is_private(self, one: Copied, copies: [Copied]) -> Bool {
-  if one.class is not none or one.replaces is none { return one.class == "PRIVATE" }
+  if one.class is not none { return one.class == "PRIVATE" }
+  if not @copies.any(each => each.uid == one.uid and each.class == "PRIVATE") { return false }
+  if one.is_cancelled or one.replaces is none { return one.is_cancelled }
 
-  copies
-    .filter(other => Copied { ..other, revision: one.revision }.says_the_same_as(one))
-    .all(other => @has_private_series(other.calendar, other.uid))
+  alike = copies.filter(other => Copied { ..other, revision: one.revision }.says_the_same_as(one))
+  comes_with_public = alike.any(other => {
+    @series_in(other.calendar, other.uid).any(series => not @is_private(series, []))
+  })
+
+  not comes_with_public or alike.all(other => @has_private_series(other.calendar, other.uid))
 }
 
 fn Copied.can_make_public(self) -> Bool { not @is_bare and not (@is_cancelled and @class is none) }
@@ -490,7 +495,8 @@ fn School.screened(self, outcome: Outcome, series: Outcome?) -> Outcome {
       or (not winner.can_make_public() and not is_replaced)
   })
 
-  is_told = winner.is_cancelled and (series is not none or private.size < copies.size)
+  may_have_it = series is not none or copies.any(each => each.class != "PRIVATE")
+  is_told = winner.is_cancelled and may_have_it
   Outcome { ..outcome, is_private, is_left_out: is_private and not is_told }
 }
 

@@ -458,3 +458,85 @@ test "no secret gets out, nothing goes without a note, and no change loses its s
     }
   }
 }
+
+table Class | line: Str {
+  unmarked  | ""
+  public    | "CLASS:PUBLIC"
+  private   | "CLASS:PRIVATE"
+}
+
+// Several of these mean 10 May, though they can't all be matched.
+table Target | line: Str {
+  series     | "RRULE:FREQ=WEEKLY"
+  tenth      | "RECURRENCE-ID:20270510T080000Z"
+  from_tenth | "RECURRENCE-ID;RANGE=THISANDFUTURE:20270510T080000Z"
+  by_date    | "RECURRENCE-ID;VALUE=DATE:20270510"
+  in_london  | "RECURRENCE-ID;TZID=Europe/London:20270510T090000"
+  later      | "RECURRENCE-ID:20270517T080000Z"
+}
+
+data Draft {
+  is_to_do: Bool,
+  target: Target,
+  class: Class,
+  revision: Int,
+  is_cancelled: Bool,
+  has_start: Bool,
+  title: Text?,
+}
+
+fn draw_draft(edit rng: random.Rng, name: Str) -> Draft {
+  target = if rng.chance(0.3) { Target.series } else { Target.all[rng.below(Target.all.size)] }
+  Draft {
+    is_to_do: rng.chance(0.1),
+    target,
+    class: if rng.chance(0.5) { :unmarked } else { Class.all[rng.below(Class.all.size)] },
+    revision: rng.below(3),
+    is_cancelled: rng.chance(0.4),
+    has_start: rng.chance(0.7),
+    title: if rng.chance(0.8) { "SUMMARY:<{name}>" } else { none },
+  }
+}
+
+fn Draft.text(self) -> Text {
+  block(if @is_to_do { "VTODO" } else { "VEVENT" }, [
+    "UID:club",
+    "SEQUENCE:{@revision}",
+    @target.line,
+    @class.line,
+    if @is_cancelled { cancelled } else { "" },
+    if @has_start { "DTSTART:20270503T080000Z" } else { "" },
+    @title else "",
+  ])
+}
+
+// `others` are the copies in its calendar.
+fn Draft.is_known_public(self, others: [Draft]) -> Bool {
+  if @class != :unmarked or @is_cancelled { return @class == :public }
+
+  @target == :series or others.any(other => {
+    other.target == :series and other.is_to_do == @is_to_do and other.is_known_public([])
+  })
+}
+
+test "once a UID is marked, families only get titles from copies that are known to be public" (
+  seed: u64,
+) {
+  var rng = random.new(seed)
+  for _ in 0..10 {
+    exports = List.filled_by(1 + rng.below(4), file => {
+      List.filled_by(1 + rng.below(3), at => draw_draft(edit rng, "{file}.{at}"))
+    })
+
+    if not exports.any(drafts => drafts.any(draft => draft.class == :private)) { continue }
+
+    output = published(exports.map(drafts => calendar(drafts.map(draft => draft.text()))))
+    for drafts in exports {
+      for draft in drafts {
+        if draft.title is some(line) and output.contains(line) {
+          expect draft.is_known_public(drafts)
+        }
+      }
+    }
+  }
+}
