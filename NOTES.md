@@ -1,13 +1,10 @@
 # Notes
 
 ## Open questions about the spec
-- **Should families be told that a private event is cancelled?** The ticket leaves private events
-  out, and rule 7 sends them every cancellation. Taken as yes wherever the files show that they may
-  have the event, and then with its UID and start but none of its text. See "Private events".
-- **Is an event private if just one of its tied copies is?** Taken as yes until the office chooses,
-  since an app needn't raise the revision number when someone ticks "private".
-- **Are a private event's conflicts still the office's to settle?** Taken as yes, since the ticket
-  only lets off its time zones, and rule 2 keeps its ties.
+- **Does a private to-do make the notices of an event with its UID private?** Taken as yes, and the
+  other way round, since the ticket says "any copy with a UID" and asks for caution.
+- **Is a series with an EXRULE ever sure to lack a moment?** Such a rule can only take dates away,
+  but the ticket says that a rule that isn't followed is never sure. Taken as never.
 
 ## Rules that must always hold
 1. No event is published twice, or is missing unless the report says that it was withdrawn or is
@@ -20,7 +17,7 @@
 6. A run that fails never leaves families half a calendar, and never overwrites an input.
 7. A cancelled event that isn't withdrawn reaches families with its newest revision number, and with
    a start unless the office is told or has accepted that. `--public-only` leaves one out only if
-   it's an occurrence of a private series, or if no public series has it and every copy is private.
+   it's an occurrence of a private series, or if no public series has it and every copy is marked.
 8. A refused run leaves nothing new under the calendar's name.
 9. A decision with a code settles only the conflict that the office saw. If that changes, it's
    reported again.
@@ -135,19 +132,26 @@ Private events, with `--public-only`
   come last, but for those over time zones.
 - That conflict is one of the reasons that a code covers. So a change that also replaces a "this and
   future" one needs one `accept` line for runs with the option, and another for runs without.
-- A copy is private if any of its CLASS lines isn't PUBLIC, even an empty one. So is a copy of a
-  change that has no CLASS, if every VCALENDAR with a copy that says the same has its series as
-  private, in the highest revision there.
-- An event or a change is private if its winning copy is, or a rival in a tie that's still open.
+- A copy is marked, and so private, if any of its CLASS lines isn't PUBLIC, even an empty one.
+- If any copy with a UID is marked, whatever its kind, revision or occurrence, then so far as they
+  have no CLASS, these copies with that UID are private too:
+  - A cancellation.
+  - A change that goes ahead, unless a copy that says the same is in one VCALENDAR with a copy of
+    its series that isn't private, in any revision.
+  - A change that goes ahead, if every VCALENDAR with a copy that says the same has its series as
+    marked, in the highest revision there.
+- An event or a change is private if its winning copy is, or a rival in a tie that's still open,
+  since an app needn't raise the revision number when someone ticks "private".
 - Every change to a private series is left out with it, whatever its own CLASS, and gets a note.
 - A cancellation that has no CLASS or no start can't make an event public. It's private if any copy
   is, unless a higher revision than that one has a start, and goes ahead or has a CLASS.
 - A private cancellation is still published if it's of an occurrence of a series that isn't private,
-  or else if some copy of it isn't private, even the notice itself, unless it goes with a private
+  or else if some copy of it isn't marked, even the notice itself, unless it goes with a private
   series. It keeps only its UID, DTSTAMP, SEQUENCE, RECURRENCE-ID, STATUS and DTSTART, and the zones
   that those use. It gets no title, and its note ends "Only its cancellation is published."
 - A note names the winning copy. Older copies get none, and nor does a change that's withdrawn.
-- In a conflict, what's left out is listed as "Left out as private", and not as "Published".
+- A private event's conflicts are still the office's to settle. In one, what's left out is listed as
+  "Left out as private", and not as "Published".
 
 Writing
 - Events are in the order in which their UIDs were first read. The sources' own headers, such as

@@ -123,10 +123,11 @@ pub fn merge(
   claim is_grouped(result.chosen) and adds_only_starts(result.chosen)
   claim is_as_decided(result.chosen, result.office) and result.office?.decisions == decided
   claim if public_only {
-    keeps_private(result.chosen) and hides_with_series(result.chosen)
+    keeps_private(result.chosen) and hides_notices(result.chosen, sent.entries)
   }
 
-  claim if public_only { hides_notices(result.chosen, sent.entries) }
+  claim if public_only { hides_with_series(result.chosen) }
+  claim notes_what_is_missing(result.chosen)
   claim hides_only_marked(result.chosen, sent.entries, public_only)
   claim zones.are_apart(result.names)
   claim identical(result.zones, sent.zones) and result.skipped == sent.skipped
@@ -154,8 +155,13 @@ fn merge_entries(
   claim is_as_sent(result, entries) and loses_nothing(result, entries) and is_grouped(result)
   claim adds_only_starts(result) and is_as_decided(result, office)
   claim if public_only { keeps_private(result) and hides_with_series(result) }
-  claim hides_only_marked(result, entries, public_only)
+  claim if public_only { hides_notices(result, entries) }
+  claim hides_only_marked(result, entries, public_only) and notes_what_is_missing(result)
 
+  // An event and a to-do with one UID are merged apart, but either could repeat the other.
+  marked = Set.of(
+    entries.filter(entry => public_only and privacy.is_marked(entry)).map(entry => copy entry.uid)
+  )
   var chosen = List<Chosen>()
   groups = entries.group_by(entry => id_of(entry))
   for id, copies in groups {
@@ -165,7 +171,7 @@ fn merge_entries(
       _rest.has(key) or is_merge_of(published_as(key, chosen), group, all_zones)
     }
 
-    merged = merge_series(copies, all_zones, office, public_only)
+    merged = merge_series(copies, all_zones, office, is_screened: marked.has(id.1))
     proof append_group(chosen, merged, id)
     chosen.append(merged)
   }
@@ -179,20 +185,23 @@ fn merge_series(
   copies: [Entry],
   all_zones: Zones,
   office: Office?,
-  public_only: Bool,
+  is_screened: Bool,
 ) -> List<Chosen> {
   proved require every entry in copies { id_of(entry) == id_of(copies[0]) }
   claim is_merge_of(result, copies, all_zones)
   claim is_as_sent(result, copies) and loses_nothing(result, copies) and is_grouped(result)
   claim adds_only_starts(result) and is_as_decided(result, office)
-  claim if public_only { keeps_private(result) and hides_with_series(result) }
-  claim hides_only_marked(result, copies, public_only)
+  claim if is_screened { has_no_whole_notice(result) } else { are_whole(result) }
+  claim hides_with_series(result) and notes_what_is_missing(result)
+  claim if is_screened or copies.all(entry => not privacy.is_marked(entry)) {
+    keeps_private(result)
+  }
 
-  is_screened = public_only and copies.any(entry => privacy.is_marked(entry))
   originals = copies.filter(entry => entry.replaces is none)
   var series = completed(originals, office, series_title: none)
   for at, edit each in series {
     invariant if is_screened { keeps_private(series[..at]) } else { are_whole(series) }
+    invariant if is_screened { has_no_whole_notice(series[..at]) }
 
     each.settle_rest(office)
     if is_screened { each.visibility = Screen(originals).visibility(each) }
@@ -201,7 +210,9 @@ fn merge_series(
   changes = merge_exceptions(copies, series.first(), all_zones, office, is_screened)
   prove every each in series + changes { id_of(each.entry) == id_of(copies[0]) }
   proof series_then_exceptions(series, changes, copies, all_zones)
-  prove if public_only and not is_screened { keeps_private(series + changes) } by {
+  prove if not is_screened and copies.all(entry => not privacy.is_marked(entry)) {
+    keeps_private(series + changes)
+  } by {
     unmarked_are_safe(series, changes, copies, all_zones)
   }
 
@@ -217,7 +228,18 @@ fn merge_exceptions(
 ) -> List<Chosen> {
   claim are_exceptions_of(result, head?.entry, copies, all_zones) and is_as_sent(result, copies)
   claim adds_only_starts(result) and is_as_decided(result, office)
-  claim if is_screened { keeps_private(result) } else { are_whole(result) }
+  claim if is_screened {
+    keeps_private(result) and has_no_whole_notice(result)
+  } else {
+    are_whole(result)
+  }
+
+  claim if head?.visibility is some(:whole) {
+    every each in result {
+      each.visibility is not :left_out or each.missing_from is not none
+    }
+  }
+
   claim if is_screened and head is some(series) and series.visibility is not :whole {
     every each in result { each.visibility is :left_out }
   }

@@ -160,6 +160,12 @@ spec fn hides_notices(published: [Chosen], entries: [Entry]) -> Bool {
   }
 }
 
+spec fn has_no_whole_notice(published: [Chosen]) -> Bool {
+  every each in published {
+    each.visibility is not :whole or not privacy.is_notice(each.entry)
+  }
+}
+
 spec fn is_uid_marked(uid: Text, entries: [Entry]) -> Bool {
   any entry in entries { entry.uid == uid and privacy.is_marked(entry) }
 }
@@ -184,13 +190,16 @@ pub spec fn is_missing_from_series(change: Chosen, published: [Chosen]) -> Bool 
   }
 }
 
-// Nothing is held back without the option, or unless a copy with its identifier is marked.
+spec fn notes_what_is_missing(published: [Chosen]) -> Bool {
+  every each in published {
+    if is_missing_from_series(each, published) { each.missing_from is not none }
+  }
+}
+
+// Nothing is held back without the option, or unless a copy with its UID is marked.
 spec fn hides_only_marked(published: [Chosen], entries: [Entry], public_only: Bool) -> Bool {
   every each in published {
-    each.visibility is :whole
-      or (public_only and any entry in entries {
-        id_of(entry) == id_of(each.entry) and privacy.is_marked(entry)
-      })
+    each.visibility is :whole or (public_only and is_uid_marked(each.entry.uid, entries))
   }
 }
 

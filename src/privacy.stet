@@ -19,44 +19,64 @@ pub fn is_marked(entry: Entry) -> Bool {
 
 fn has_class(entry: Entry) -> Bool { entry.body.first("CLASS") is not none }
 
-// Judges one identifier's series, or its changes.
+// It's a cancellation that doesn't say whether it's private.
+pub fn is_notice(entry: Entry) -> Bool { entry.is_cancelled() and not has_class(entry) }
+
+// An occurrence, and what a change to it says.
+type Wording = (Time?, List<Detail>)
+
+fn wording_of(entry: Entry) -> Wording { (entry.replaces, entry.content()) }
+
+// Judges one identifier's series, or its changes, when some copy with that UID is marked.
 pub type Screen {
   by_occurrence: Map<Time?, List<Entry>>,
 
-  // The calendars whose newest copy of the series is private, and what the others' changes say.
-  private_calendars: Set<Int>,
-  said_elsewhere: Set<(Time?, List<Detail>)>,
+  // What the changes say in calendars that have a public copy of the series.
+  said_in_public: Set<Wording> = Set(),
+
+  // What they say in calendars that don't have a marked copy as their newest of the series.
+  said_outside_private: Set<Wording> = Set(),
 }
 
 // If `copies` are changes, they're aligned, and `of_series` has the copies of their series.
 pub fn Screen.new(copies: [Entry], of_series: [Entry] = []) -> Screen {
-  var private_calendars = Set<Int>()
+  var public_calendars = Set<Int>(), private_calendars = Set<Int>()
   for number, own in of_series.group_by(entry => entry.calendar) {
+    if own.any(entry => not is_marked(entry) and not is_notice(entry)) {
+      public_calendars.add(number)
+    }
+
     newest = own.max_by(entry => (entry.revision, is_marked(entry))) else panic("it has a copy")
     if is_marked(newest) { private_calendars.add(number) }
   }
 
-  var said_elsewhere = Set<(Time?, List<Detail>)>()
+  var screen = Screen { by_occurrence: copies.group_by(entry => entry.replaces) }
   for entry in copies {
-    if not private_calendars.is_empty() and not private_calendars.has(entry.calendar) {
-      said_elsewhere.add((entry.replaces, entry.content()))
-    }
+    if entry.replaces is none or has_class(entry) or entry.is_cancelled() { continue }
+
+    said = wording_of(entry)
+    if public_calendars.has(entry.calendar) { screen.said_in_public.add(said) }
+    if not private_calendars.has(entry.calendar) { screen.said_outside_private.add(said) }
   }
 
-  by_occurrence = copies.group_by(entry => entry.replaces)
-  Screen { by_occurrence, private_calendars, said_elsewhere }
+  screen
 }
 
-// A change that only came with a private series stays private, even if a public one has won since.
+// There's no telling what a notice or a change with no CLASS repeats. So a change is only public if
+// it comes with a public series, and not only in calendars where a private one has replaced that.
 fn Screen.is_private(self, entry: Entry) -> Bool {
   if has_class(entry) { return is_marked(entry) }
-  @private_calendars.has(entry.calendar)
-    and not @said_elsewhere.has((entry.replaces, entry.content()))
+  if entry.is_cancelled() { return true }
+  if entry.replaces is none { return false }
+
+  said = wording_of(entry)
+  not @said_in_public.has(said) or not @said_outside_private.has(said)
 }
 
-// Call this once the office's decisions have been followed.
+// Call this once the office's choices have been followed.
 pub fn Screen.visibility(self, chosen: Chosen, series: read Chosen? = none) -> Visibility {
   claim is_safe(result, chosen)
+  claim if is_notice(chosen.entry) { result is not :whole }
   claim if series is some(head) and head.visibility is not :whole { result is :left_out }
 
   // A cancelled occurrence of a public series never seems to go ahead.
@@ -75,8 +95,9 @@ pub fn Screen.visibility(self, chosen: Chosen, series: read Chosen? = none) -> V
     or (winner.is_cancelled() and not is_complete(winner) and @was_last_private(copies))
   if not is_private { return :whole }
 
-  // Families who may have the event are still told that it's off.
-  may_have_it = series is not none or copies.any(entry => not @is_private(entry))
+  // Families who may have the event are still told that it's off. Any copy that isn't marked may
+  // have reached them in a run that had no marked one.
+  may_have_it = series is not none or copies.any(entry => not is_marked(entry))
   if not winner.is_cancelled() or not may_have_it { return :left_out }
 
   var parts: List<Entry> = [stripped(winner)]
@@ -108,9 +129,7 @@ pub spec fn tells_nothing(body: Component) -> Bool {
 
 // A notice that cancels an event often repeats its title but not its CLASS, and one with no start
 // borrows from an older copy. So neither can make an event public.
-fn is_complete(entry: Entry) -> Bool {
-  cancellations.has_start(entry) and (has_class(entry) or not entry.is_cancelled())
-}
+fn is_complete(entry: Entry) -> Bool { cancellations.has_start(entry) and not is_notice(entry) }
 
 // Returns true if some copy is private, and no higher revision is complete.
 fn Screen.was_last_private(self, copies: [Entry]) -> Bool {

@@ -217,11 +217,15 @@ test "a cancellation that repeats a private event without its CLASS loses its te
   expect report_on(files) == only_notes([only_cancelled("\"Review of Sam\" (UID a) at 1.ics:2")])
 }
 
-test "a cancellation is published whole if the event has been made public" {
+test "once an event has been made public, a cancellation is published whole if it says PUBLIC" {
   public: List<Text> = ["SEQUENCE:2", start, "SUMMARY:Open day"]
   notice: List<Text> = ["SEQUENCE:3", cancelled]
   expect published([calendar([review, event("a", public), event("a", notice)])])
-    == merged_calendar([event("a", notice + public[1..])])
+    == merged_calendar([event("a", notice + [start])])
+
+  open_notice = notice + ["CLASS:PUBLIC"]
+  expect published([calendar([review, event("a", public), event("a", open_notice)])])
+    == merged_calendar([event("a", open_notice + public[1..])])
 
   marked = event("a", public + [cancelled, "CLASS:PUBLIC"])
   expect published([calendar([review, marked])]) == merged_calendar([marked])
