@@ -86,6 +86,17 @@ test "a decisions file that's missing, malformed, at odds or an output changes n
   })
 }
 
+test "a second decisions file is refused, and neither is passed over" with scenarios {
+  with_tool(() => {
+    write_file("d.txt", choose_gym)
+    write_file("spring.txt", "# None yet\n")
+    second = each("--decisions spring.txt", "--decisions=spring.txt", "--decisions d.txt")
+    outcome = run_command("{deciding} {outputs} {second}")
+    expect outcome.exit_code == 2 and outcome.stderr.contains("--decisions")
+    expect is_untouched()
+  })
+}
+
 // Returns the calendar, with plain line endings, and the report of a run that has no conflicts.
 fn quiet_run(arguments: Str, files: [(Str, List<Text>)]) -> (Text, Text) {
   for (name, parts) in files { write_file(name, calendar(["VERSION:2.0"] + parts)) }
