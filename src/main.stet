@@ -224,8 +224,20 @@ fn run(options: Options) -> u8 {
   io.report(1, "calmerge: {system.unquoted_line(findings.summary())} See {options.report}")
 }
 
+// cli.read keeps only the last value of an option. It takes no separate value that looks like an
+// option, so these words can't be anything else.
+fn repeats_decisions() -> Bool {
+  words = Env.args().map(word => copy word.text())
+  end = words.find("--") else words.size
+  words[..end].count(word => word.cut('=').0 == "--decisions") > 1
+}
+
 fn main() -> u8 {
   options = cli.read<Options>("calmerge") catch e { return cli.report(e) }
+  if repeats_decisions() {
+    return cli.report(cli.invalid("calmerge", "--decisions was given twice"))
+  }
+
   run(options) catch failure {
     match failure {
       :refused(message) => io.report(2, "calmerge: {message}")

@@ -97,6 +97,15 @@ test "a second decisions file is refused, and neither is passed over" with scena
   })
 }
 
+test "a title or an input that's called --decisions isn't a second decisions file" with scenarios {
+  with_tool(() => {
+    write_file("d.txt", choose_gym)
+    write_file("--decisions", calendar([]))
+    expect run_command("{deciding} {outputs} --title=--decisions -- --decisions")
+      == CommandResult {}
+  })
+}
+
 // Returns the calendar, with plain line endings, and the report of a run that has no conflicts.
 fn quiet_run(arguments: Str, files: [(Str, List<Text>)]) -> (Text, Text) {
   for (name, parts) in files { write_file(name, calendar(["VERSION:2.0"] + parts)) }
