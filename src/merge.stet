@@ -127,7 +127,7 @@ pub fn merge(
   }
 
   claim if public_only { hides_with_series(result.chosen) }
-  claim notes_what_is_missing(result.chosen)
+  claim knows_what_is_missing(result.chosen)
   claim hides_only_marked(result.chosen, sent.entries, public_only)
   claim zones.are_apart(result.names)
   claim identical(result.zones, sent.zones) and result.skipped == sent.skipped
@@ -156,12 +156,10 @@ fn merge_entries(
   claim adds_only_starts(result) and is_as_decided(result, office)
   claim if public_only { keeps_private(result) and hides_with_series(result) }
   claim if public_only { hides_notices(result, entries) }
-  claim hides_only_marked(result, entries, public_only) and notes_what_is_missing(result)
+  claim hides_only_marked(result, entries, public_only) and knows_what_is_missing(result)
 
   // An event and a to-do with one UID are merged apart, but either could repeat the other.
-  marked = Set.of(
-    entries.filter(entry => public_only and privacy.is_marked(entry)).map(entry => copy entry.uid)
-  )
+  marked = if public_only { marked_uids(entries) } else { Set<Text>() }
   var chosen = List<Chosen>()
   groups = entries.group_by(entry => id_of(entry))
   for id, copies in groups {
@@ -171,12 +169,26 @@ fn merge_entries(
       _rest.has(key) or is_merge_of(published_as(key, chosen), group, all_zones)
     }
 
-    merged = merge_series(copies, all_zones, office, is_screened: marked.has(id.1))
+    is_screened = marked.has(id.1)
+    merged = merge_series(copies, all_zones, office, is_screened)
+    prove every each in merged { id_of(each.entry) == id }
+    proof screened_by_uid(merged, copies, entries, id.1, public_only, is_screened)
     proof append_group(chosen, merged, id)
     chosen.append(merged)
   }
 
   chosen
+}
+
+fn marked_uids(entries: [Entry]) -> Set<Text> {
+  claim every uid: Text { result.has(uid) == is_uid_marked(uid, entries) }
+
+  var marked = Set<Text>()
+  for entry in entries {
+    if privacy.is_marked(entry) { marked.add(entry.uid) }
+  }
+
+  marked
 }
 
 // Merges all that has one identifier. The series comes first, and then its exceptions by date. Each
@@ -191,11 +203,9 @@ fn merge_series(
   claim is_merge_of(result, copies, all_zones)
   claim is_as_sent(result, copies) and loses_nothing(result, copies) and is_grouped(result)
   claim adds_only_starts(result) and is_as_decided(result, office)
-  claim if is_screened { has_no_whole_notice(result) } else { are_whole(result) }
-  claim hides_with_series(result) and notes_what_is_missing(result)
-  claim if is_screened or copies.all(entry => not privacy.is_marked(entry)) {
-    keeps_private(result)
-  }
+  claim every each in result { id_of(each.entry) == id_of(copies[0]) }
+  claim is_screened_if(is_screened, result, copies)
+  claim hides_with_series(result) and knows_what_is_missing(result)
 
   originals = copies.filter(entry => entry.replaces is none)
   var series = completed(originals, office, series_title: none)
@@ -283,6 +293,8 @@ fn merge_exceptions(
       kept[i].doubt == exceptions.doubt(kept[i].entry, series, dates, all_zones, stop, changed)
     }
 
+    invariant if is_screened { keeps_private(kept[..at]) }
+
     each.doubt = exceptions.doubt(each.entry, series, dates, all_zones, stop, changed)
     each.cut_short = exceptions.cut_short_by(each.entry, ranged)
     if screen is some(judge) { each.visibility = judge.visibility(each, head) }
@@ -369,6 +381,7 @@ fn Chosen.settle_tie(edit self, tied: [Entry], office: Office) {
 fn Chosen.settle_rest(edit self, office: Office?) {
   proved require has_only_choices(self, office)
   claim identical(self, Chosen { ..old self, rulings: @rulings }) and follows_office(self, office)
+  claim if privacy.is_safe(@visibility, old self) { privacy.is_safe(@visibility, self) }
 
   deciding = office else return
   @rulings.append(deciding.rulings(:withdraw, self) + deciding.rulings(:accept, self))

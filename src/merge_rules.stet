@@ -1,4 +1,4 @@
-// The words in which merge.stet claims rules 1 to 3 and 10 of NOTES.md, and the lemmas of its
+// The words in which merge.stet claims rules 1 to 3, 10 and 12 of NOTES.md, and the lemmas of its
 // proofs.
 
 part of merge
@@ -166,6 +166,16 @@ spec fn has_no_whole_notice(published: [Chosen]) -> Bool {
   }
 }
 
+// What comes of merging one identifier's copies, with a screen or without.
+spec fn is_screened_if(is_screened: Bool, published: [Chosen], copies: [Entry]) -> Bool {
+  if is_screened {
+    return keeps_private(published) and has_no_whole_notice(published)
+  }
+
+  are_whole(published)
+    and (keeps_private(published) or any entry in copies { privacy.is_marked(entry) })
+}
+
 spec fn is_uid_marked(uid: Text, entries: [Entry]) -> Bool {
   any entry in entries { entry.uid == uid and privacy.is_marked(entry) }
 }
@@ -190,7 +200,7 @@ pub spec fn is_missing_from_series(change: Chosen, published: [Chosen]) -> Bool 
   }
 }
 
-spec fn notes_what_is_missing(published: [Chosen]) -> Bool {
+spec fn knows_what_is_missing(published: [Chosen]) -> Bool {
   every each in published {
     if is_missing_from_series(each, published) { each.missing_from is not none }
   }
@@ -309,6 +319,22 @@ proof fn exceptions_by_parts(
   }
 
   claim are_exceptions_of(published, series, copies, all_zones)
+}
+
+proof fn screened_by_uid(
+  group: [Chosen],
+  copies: [Entry],
+  entries: [Entry],
+  uid: Text,
+  public_only: Bool,
+  is_screened: Bool,
+) {
+  require every entry in copies { entries.has(entry) and entry.uid == uid }
+  require every each in group { each.entry.uid == uid }
+  require is_screened == (public_only and is_uid_marked(uid, entries))
+  require is_screened_if(is_screened, group, copies), is_as_sent(group, copies)
+  claim if public_only { keeps_private(group) and hides_notices(group, entries) }
+  claim hides_only_marked(group, entries, public_only) and is_as_sent(group, entries)
 }
 
 proof fn unmarked_are_safe(series: [Chosen], changes: [Chosen], copies: [Entry], all_zones: Zones) {
