@@ -114,3 +114,32 @@ code=0
 [ "$(grep -c 'Only its cancellation is published' report.txt)" = 30000 ]
 [ "$(grep -c '^DTSTART' all.ics)" = 30001 ]
 [ "$(grep -c Chapel all.ics)" = 0 ]
+
+# The choir is public, and 30,000 of its days are changed in private. Another 30,000 are cancelled
+# by notices that have no CLASS, and that define its zone in another way.
+awk 'function day(n) { return sprintf("%04d%02d%02dT", 2027 + int(n / 336), 1 + int(n / 28) % 12, 1 + n % 28) }
+function event(lines) { print "BEGIN:VEVENT\nUID:choir\n" lines "\nEND:VEVENT" }
+function begin_calendar(offset) {
+  print "BEGIN:VCALENDAR\nBEGIN:VTIMEZONE\nTZID:CST\nBEGIN:STANDARD\nDTSTART:19700101T000000"
+  print "TZOFFSETFROM:" offset "\nTZOFFSETTO:" offset "\nEND:STANDARD\nEND:VTIMEZONE"
+}
+BEGIN {
+  begin_calendar("+0800")
+  event("DTSTART;TZID=CST:" day(0) "190000\nRRULE:FREQ=DAILY\nSUMMARY:Choir")
+  for (n = 0; n < 60000; n += 2) event("RECURRENCE-ID;TZID=CST:" day(n) "190000\nCLASS:PRIVATE")
+  print "END:VCALENDAR"
+  begin_calendar("-0600")
+  for (n = 1; n < 60000; n += 2) {
+    event("RECURRENCE-ID;TZID=CST:" day(n) "050000\nSTATUS:CANCELLED\nSUMMARY:Clinic")
+  }
+  print "END:VCALENDAR"
+}' > moved.ics
+
+: > d.txt
+moved="moved.ics --public-only --decisions d.txt --out all.ics --report report.txt"
+"$PROGRAM" $moved || true
+[ "$(head -n 1 report.txt)" = "30,000 conflicts to settle." ]
+grep '^ *accept |' report.txt > d.txt
+"$PROGRAM" $moved
+[ "$(grep -c '^RECURRENCE-ID;TZID=CST-B:.*T050000' all.ics)" = 30000 ]
+[ "$(grep -c Clinic all.ics)" = 0 ]
