@@ -12,6 +12,11 @@ pub fn calendar(parts: [Text]) -> Text { block("VCALENDAR", parts) }
 
 pub fn event(uid: Str, lines: [Text]) -> Text { block("VEVENT", ["UID:{uid}"] + lines) }
 
+// Makes a change a "this and future" one.
+pub fn from_then_on(change: Str) -> Text {
+  change.replace("RECURRENCE-ID", "RECURRENCE-ID;RANGE=THISANDFUTURE")
+}
+
 // A zone whose clocks never change. It takes 8 lines.
 pub fn fixed_zone(name: Str, offset: Str) -> Text {
   lines: List<Text> = ["DTSTART:19700101T000000", "TZOFFSETFROM:{offset}", "TZOFFSETTO:{offset}"]

@@ -1,7 +1,7 @@
 import random
 import ./plain_merge { conflicts_in, draw_school }
 import ./report { Report }
-import ./samples { block, calendar, decided, event, fixed_zone, merged_calendar }
+import ./samples { block, calendar, decided, event, fixed_zone, from_then_on, merged_calendar }
 
 fn published(files: [Text], lines: [Text]) -> Text {
   decided(files, lines).calendar(none).replace("\r", "")
@@ -137,10 +137,6 @@ fn choir(revision: Int) -> Text {
 fn change(day: Int, revision: Int, lines: [Text] = []) -> Text {
   time = "202705{day.zero_pad(2)}T090000Z"
   event("choir", ["SEQUENCE:{revision}", "RECURRENCE-ID:{time}", "DTSTART:{time}"] + lines)
-}
-
-fn from_then_on(exception: Str) -> Text {
-  exception.replace("RECURRENCE-ID", "RECURRENCE-ID;RANGE=THISANDFUTURE")
 }
 
 fn about(action: Str, file: Int, day: Int, revision: Int) -> Text {
