@@ -1,19 +1,10 @@
-import ./merge
 import ./plain_app { reading_of }
-import ./report { Report }
-import ./samples { block, calendar, event, fixed_zone, merged_calendar, sources_of }
-
-fn published(files: [Text]) -> Text {
-  merge.merge(sources_of(files)).calendar(none).replace("\r", "")
+import ./samples {
+  block, calendar, cancelled, chicago, china, event, fixed_zone, merged_calendar, published,
+  report_on,
 }
 
-fn report_on(files: [Text]) -> Text { Report(merge.merge(sources_of(files))).text() }
-
 fn notice(parts: [Text]) -> Text { calendar(["METHOD:CANCEL"] + parts) }
-
-const cancelled = "STATUS:CANCELLED"
-const china = fixed_zone("CST", "+0800")
-const chicago = fixed_zone("CST", "-0600")
 
 test "a bare cancellation gets the start and the title of the newest copy that has a start" {
   concert = event("concert", ["DTSTART;TZID=CST:20270503T180000", "SUMMARY:Concert"])

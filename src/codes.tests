@@ -1,9 +1,9 @@
 import ./report { Report }
-import ./samples { block, calendar, decided, event, fixed_zone }
+import ./samples { block, calendar, chicago, china, event, fixed_zone, merge_of, open_count }
 
 // Returns the code for the copy that this line names, which has * as its check.
 fn code_for(line: Str, files: [Text]) -> Text {
-  merged = decided(files, [line])
+  merged = merge_of(files, [line])
   office = merged.office else panic("there are decisions")
   chosen = merged.chosen.first_where(each => not each.rulings.is_empty()) else panic("it's named")
   ruling = chosen.rulings[0]
@@ -13,17 +13,14 @@ fn code_for(line: Str, files: [Text]) -> Text {
 // Takes the code from a run on the files `before`, and tells whether it fits in a run on `after`.
 fn still_fits(line: Str, before: [Text], after: [Text], later_line: Str? = none) -> Bool {
   coded = (later_line else line).replace("*", code_for(line, before))
-  report = Report(decided(after, [coded]))
+  report = Report(merge_of(after, [coded]))
   if not report.text().contains("d.txt:1: unused") { return true }
 
   expect report.text().contains("d.txt:1: unused, changed since\n")
-  expect report.conflict_count() == Report(decided(after, [])).conflict_count()
-  expect decided(after, [coded]).calendar(none) == decided(after, []).calendar(none)
+  expect report.conflict_count() == open_count(after, [])
+  expect merge_of(after, [coded]).calendar(none) == merge_of(after, []).calendar(none)
   false
 }
-
-const china = fixed_zone("CST", "+0800")
-const chicago = fixed_zone("CST", "-0600")
 
 fn exam(room: Str) -> Text {
   alarms = ["-P1D", "-PT1H"].map(trigger => block("VALARM", ["TRIGGER:{trigger}"]))

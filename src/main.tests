@@ -4,7 +4,9 @@ import io
 import random
 import server/scenarios { CommandResult, check_all_or_nothing, read_file, run_command, write_file }
 import ./plain_merge { conflicts_in, draw_school }
-import ./samples { block, calendar, event, fixed_zone, from_then_on, merged_calendar }
+import ./samples {
+  block, calendar, cancelled, chicago, china, event, fixed_zone, from_then_on, merged_calendar,
+}
 
 const in_hall = event("concert", ["SEQUENCE:1", "LOCATION:Hall"])
 const in_gym = event("concert", ["SEQUENCE:1", "LOCATION:Gym"])
@@ -389,7 +391,6 @@ fn printed(arguments: Str, inputs: Inputs) -> (Int, Text) {
 
 const print_report = "--out all.ics --report /dev/stdout"
 const print_calendar = "--out /dev/stdout --report report.txt"
-const cancelled = "STATUS:CANCELLED"
 
 // It meets on Mondays at 8:00, from 3 May on.
 fn weekly(uid: Str, lines: [Text] = []) -> Text {
@@ -694,7 +695,7 @@ test "a series with an EXRULE leaves a change its own zone, and the notes keep t
     (
       "a.ics",
       [
-        fixed_zone("CST", "+0800"),
+        china,
         event("oral", [start, "RRULE:FREQ=WEEKLY", "EXRULE:FREQ=YEARLY", "SUMMARY:Oral"]),
         event("lab", [start, "RRULE:FREQ=HOURLY"]),
         event("lab", [
@@ -705,7 +706,7 @@ test "a series with an EXRULE leaves a change its own zone, and the notes keep t
     (
       "b.ics",
       [
-        fixed_zone("CST", "-0600"),
+        chicago,
         event("oral", [
           "RECURRENCE-ID;TZID=CST:20270510T090000", "DTSTART;TZID=CST:20270510T100000",
         ]),

@@ -1,13 +1,12 @@
 import random
 import ./plain_merge { conflicts_in, draw_school }
 import ./report { Report }
-import ./samples { block, calendar, event, fixed_zone, merged_calendar, new_york, sources_of }
-
-fn published(files: [Text]) -> Text { merge(sources_of(files)).calendar(none).replace("\r", "") }
-
-fn rival_count(files: [Text]) -> Int {
-  merge(sources_of(files)).chosen.sum(each => each.rivals.size)
+import ./samples {
+  block, calendar, chicago, china, event, fixed_zone, merge_of, merged_calendar, new_york,
+  open_count, published, report_on, sources_of,
 }
+
+fn rival_count(files: [Text]) -> Int { merge_of(files).chosen.sum(each => each.rivals.size) }
 
 fn alarm(trigger: Str) -> Text { block("VALARM", ["TRIGGER:{trigger}"]) }
 
@@ -44,14 +43,13 @@ test "a copy is a rival only if it says something else" {
 
 test "copies that read the same are rivals if their zones differ" {
   exam = event("a", ["DTSTART;TZID=CST:20270301T090000"])
-  china = fixed_zone("CST", "+0800")
-  files = [calendar([china, exam]), calendar([fixed_zone("CST", "-0600"), exam])]
+  files = [calendar([china, exam]), calendar([chicago, exam])]
   expect rival_count(files) == 1
   expect published(files) == merged_calendar([china, exam])
 }
 
 test "the calendar has the title that it's given, and none of its sources' headers" {
-  merged = merge(sources_of([calendar(["X-WR-CALNAME:Music", "METHOD:PUBLISH"])]))
+  merged = merge_of([calendar(["X-WR-CALNAME:Music", "METHOD:PUBLISH"])])
   expect merged.calendar("Term 2, all").replace("\r", "")
     == merged_calendar([`NAME:Term 2\, all`, `X-WR-CALNAME:Term 2\, all`])
 }
@@ -99,11 +97,11 @@ test "an exception follows its series' zone, in whatever case it names it" {
 
 test "an exception keeps its own zone if only that puts it on a date of the series" {
   expect published([
-    calendar([fixed_zone("CST", "+0800"), weekly("CST")]),
-    calendar([fixed_zone("CST", "-0600"), moved("CST:20270307T190000", "CST")]),
+    calendar([china, weekly("CST")]),
+    calendar([chicago, moved("CST:20270307T190000", "CST")]),
   ])
     == merged_calendar([
-      fixed_zone("CST", "+0800"),
+      china,
       fixed_zone("CST-B", "-0600"),
       weekly("CST"),
       moved("CST-B:20270307T190000", "CST-B"),
@@ -113,8 +111,7 @@ test "an exception keeps its own zone if only that puts it on a date of the seri
 test "an exception keeps its own zone if both put it on a date of the series" {
   twice = event("a", ["DTSTART;TZID=CST:20270301T090000", "RDATE:20270301T150000Z"])
   change = event("a", ["RECURRENCE-ID;TZID=CST:20270301T090000"])
-  china = fixed_zone("CST", "+0800")
-  expect published([calendar([china, twice]), calendar([fixed_zone("CST", "-0600"), change])])
+  expect published([calendar([china, twice]), calendar([chicago, change])])
     == merged_calendar([china, fixed_zone("CST-B", "-0600"), twice, change.replace("CST", "CST-B")])
 }
 
@@ -122,13 +119,12 @@ test "an exception keeps its own zone if any line of the series can't be followe
   line = each("EXRULE:FREQ=YEARLY", "EXDATE:soon", "RDATE;TZID=Nowhere:20270308T090000")
   change = moved("CST:20270308T090000", "CST")
   expect published([
-    calendar([fixed_zone("CST", "+0800"), weekly("CST").replace("RRULE", "{line}\nRRULE")]),
-    calendar([fixed_zone("CST", "-0600"), change]),
+    calendar([china, weekly("CST").replace("RRULE", "{line}\nRRULE")]),
+    calendar([chicago, change]),
   ]).contains(change.replace("CST", "CST-B"))
 }
 
 test "an exception follows its series' zone if one is undefined, or both give the same moment" {
-  china = fixed_zone("CST", "+0800")
   (theirs, own) = each(
     (china, ""),
     ("", china.replace("CST", "cst")),
@@ -148,10 +144,10 @@ test "a notice cancels the sitting that it means, unless there's surely none the
   viva = event("viva", [start, "RDATE;TZID=CST:20270510T190000,20270511T090000", "SUMMARY:Viva"])
   lab = event("lab", [start, "RRULE:FREQ=WEEKLY", "SUMMARY:Lab"])
   files = [
-    calendar([fixed_zone("CST", "+0800"), oral, viva, lab]),
+    calendar([china, oral, viva, lab]),
     calendar([
       "METHOD:CANCEL",
-      fixed_zone("CST", "-0600"),
+      chicago,
       event("oral", ["SEQUENCE:1", "RECURRENCE-ID;TZID=CST:20270510T190000"]),
       event("viva", ["SEQUENCE:1", "RECURRENCE-ID;TZID=CST:20270510T190000"]),
       event("lab", ["SEQUENCE:1", "RECURRENCE-ID;TZID=CST:20270510T090000"]),
@@ -159,7 +155,7 @@ test "a notice cancels the sitting that it means, unless there's surely none the
   ]
 
   expect published(files) == merged_calendar([
-    fixed_zone("CST", "+0800"),
+    china,
     fixed_zone("CST-B", "-0600"),
     oral,
     called_off("oral", "CST-B:20270510T190000", "Oral exam"),
@@ -169,7 +165,7 @@ test "a notice cancels the sitting that it means, unless there's surely none the
     called_off("lab", "CST:20270510T090000", "Lab"),
   ])
 
-  expect Report(merge(sources_of(files))).conflict_count() == 0
+  expect open_count(files) == 0
 }
 
 fn called_off(uid: Str, id: Str, title: Str) -> Text {
@@ -198,18 +194,18 @@ test "a change that may be to a sitting is published just as if its zone had ano
     "EXRULE:FREQ=WEEKLY;BYDAY=SA,SU",
   )
 
-  (china, chicago) = (fixed_zone("CST", "+0800"), fixed_zone("Central", "-0600"))
-  (theirs, own) = each((china, chicago), (unfollowed(china), chicago), (china, unfollowed(chicago)))
+  central = fixed_zone("Central", "-0600")
+  (theirs, own) = each((china, central), (unfollowed(china), central), (china, unfollowed(central)))
   series = calendar([theirs, event("a", ["DTSTART;TZID=CST:20270503T090000", dates, others])])
   id = "RECURRENCE-ID;TZID=Central:20270510T{each("09", "19")}0000"
   change = calendar([own, event("a", [id, each("STATUS:CANCELLED", "LOCATION:Gym")])])
 
-  apart = Report(merge(sources_of([series, change])))
+  apart = Report(merge_of([series, change]))
   if apart.text().contains("its series has no occurrence at that time") { return }
 
   clashing = [series, change.replace("Central", "CST")]
   expect published(clashing) == published([series, change]).replace("Central", "CST-B")
-  expect conflicts_in(Report(merge(sources_of(clashing))).text()) == conflicts_in(apart.text())
+  expect conflicts_in(report_on(clashing)) == conflicts_in(apart.text())
 }
 
 // Generated calendars have so few choices that their identifiers, numbers and zone names clash.
@@ -270,7 +266,7 @@ fn write_drafts(files: [DraftFile]) -> (List<Text>, List<Copied>) {
 
 test "the calendar and the rivals are what the spec's words say" (files: List<DraftFile>) {
   (texts, copies) = write_drafts(files)
-  merged = merge(sources_of(texts))
+  merged = merge_of(texts)
   output = merged.calendar(none).replace("\r", "")
   rivals = merged.chosen.flat_map(each => each.rivals.filter_map(rival => {
     copy (try rival.body.first("DTSTAMP")).value
@@ -336,7 +332,7 @@ test "no event moves to another hour, and none changes in a second merge" (seed:
 // A start that's added to a series plays no part in matching its exceptions. In a second merge it
 // would be the series' own, and would.
 fn without_added_series_starts(files: [Text]) -> Text {
-  var merged = merge(sources_of(files))
+  var merged = merge_of(files)
   for edit each in merged.chosen {
     if each.entry.replaces is none { each.addition = none }
   }

@@ -3,10 +3,8 @@ import ./decisions
 import ./merge
 import ./plain_merge { draw_school }
 import ./report { Report }
-import ./samples { calendar, decided, event, fixed_zone, offered }
+import ./samples { calendar, event, fixed_zone, merge_of, offered, report_on }
 import ./sources { Sources }
-
-fn report_on(files: [Text], lines: [Text] = []) -> Text { Report(decided(files, lines)).text() }
 
 // Returns what's said about the decisions file under the conflicts, without the codes.
 fn advice(report: Str) -> List<Text> {
@@ -30,7 +28,7 @@ const one_line = "Or add this line to the decisions file:"
 const several = "Or add one of these lines to the decisions file:"
 
 test "a tie has a line for each copy that it lists" {
-  expect report_on(["Hall", "Gym", "Hall"].map(room => calendar([exam(room)]))) == """
+  expect report_on(["Hall", "Gym", "Hall"].map(room => calendar([exam(room)])), []) == """
     1 conflict to settle.
 
     1. Copies of UID exam differ, but have the same revision number, 0.
@@ -59,24 +57,25 @@ test "each kind of conflict has a line for each way to settle it" {
   accept = "accept | 1.ics | 1 | 20270511 | CODE | choir"
   withdraw = "withdraw | 1.ics | 1 | 20270511 | CODE | choir"
   choices = [1, 2].map(file => "choose | {file}.ics | 1 | 20270511 | CODE | choir")
-  expect report_on(troubled).split_text("\n\n").list()[1..].map(conflict => advice(conflict)) == [
-    [several, choices[0], choices[1], withdraw],
-    [several, accept, withdraw],
-    [several, accept, withdraw],
-    [one_line, "accept | 2.ics | 0 | - | CODE | lost"],
-    [one_line, "accept-zone | 3.ics | CST"],
-    [one_line, "accept-zone | 3.ics | Asia/Tokyo"],
-  ]
+  expect report_on(troubled, []).split_text("\n\n").list()[1..].map(conflict => advice(conflict))
+    == [
+      [several, choices[0], choices[1], withdraw],
+      [several, accept, withdraw],
+      [several, accept, withdraw],
+      [one_line, "accept | 2.ics | 0 | - | CODE | lost"],
+      [one_line, "accept-zone | 3.ics | CST"],
+      [one_line, "accept-zone | 3.ics | Asia/Tokyo"],
+    ]
 
   // A change that fits its series can't be withdrawn, and nor can one that's accepted.
   fitting = troubled + [calendar([event("choir", ["DTSTART:20270511"])])]
-  expect advice(report_on(fitting))[..5] == [several, choices[0], choices[1], one_line, accept]
+  expect advice(report_on(fitting, []))[..5] == [several, choices[0], choices[1], one_line, accept]
   expect advice(report_on(troubled, [accept.replace("CODE", "*")]))[..4]
     == [several, choices[0], choices[1], one_line]
 }
 
 test "each line, pasted as it's shown, settles the conflict that it's under" {
-  for conflict in report_on(troubled).split_text("\n\n") {
+  for conflict in report_on(troubled, []).split_text("\n\n") {
     for line in offered(conflict) {
       after = report_on(troubled, [line])
       expect not after.contains("unused") and not after.contains(conflict.lines()[0][3..])
@@ -86,22 +85,22 @@ test "each line, pasted as it's shown, settles the conflict that it's under" {
 
 test "a copy that follows another of the same name can only be named by one that says the same" {
   files: List<Text> = [calendar([exam("Hall"), exam("Gym")])]
-  expect advice(report_on(files)) == [
+  expect advice(report_on(files, [])) == [
     one_line,
     "choose | 1.ics | 0 | - | CODE | exam",
     "No line in the decisions file can name the copy at 1.ics:6.",
   ]
 
-  expect advice(report_on(files + [calendar([exam("Gym")])]))
+  expect advice(report_on(files + [calendar([exam("Gym")])], []))
     .has("choose | 2.ics | 0 | - | CODE | exam")
 }
 
 test "no line is offered that wouldn't be read back" {
   uid = each(" exam", "exam ", `ex\nam`, "ex\u{1b}am", "ex\tam")
   files = ["Hall", "Gym"].map(room => calendar([exam(room)]).replace("exam", uid))
-  expect advice(report_on(files))
+  expect advice(report_on(files, []))
     == [1, 2].map(file => "No line in the decisions file can name the copy at {file}.ics:2.")
-  expect advice(report_on([calendar([event("a", ["DUE;TZID={each("", " CST")}:20270601"])])]))
+  expect advice(report_on([calendar([event("a", ["DUE;TZID={each("", " CST")}:20270601"])])], []))
     == ["No line in the decisions file can name that zone in 1.ics."]
 }
 
@@ -131,10 +130,10 @@ test "pasting one line after another settles all that can be named" (seed: u64) 
   var later = files.map(file => "\n" + file.replace("DTSTAMP:", "DTSTAMP:1"))
   later[0] = other + later[0]
 
-  var lines = List<Text>(), report = report_on(files)
+  var lines = List<Text>(), report = report_on(files, [])
   while rng.choice(offered(report)) is some(line) {
     lines.push(line)
-    expect not decided(files, lines).chosen.any(each => settling.disagreement(each) is not none)
+    expect not merge_of(files, lines).chosen.any(each => settling.disagreement(each) is not none)
     report = report_on(files, lines)
     for shown in [report, report_on(later, lines)] {
       expect shown.contains("- d.txt:{lines.size}: ")

@@ -1,26 +1,22 @@
 import random
-import ./decisions
 import ./merge { Merged }
 import ./plain_merge { conflicts_in, draw_school }
 import ./report { Report }
 import ./samples {
-  block, calendar, decided, event, fixed_zone, merged_calendar, offered, sources_of,
+  block, calendar, cancelled, chicago, china, event, merge_of, merged_calendar, offered, open_count,
+  published, report_on, sources_of,
 }
 
-// `lines` are the decisions file d.txt, if there are any.
-fn screened(files: [Text], lines: [Text] = []) -> Merged {
-  given = if lines.is_empty() { none } else { decisions.parse("d.txt", lines.join("\n")) }
-  merge.merge(sources_of(files), given, public_only: true)
+fn public_calendar(files: [Text], lines: [Text]? = none) -> Text {
+  published(files, lines, public_only: true)
 }
 
-fn published(files: [Text], lines: [Text] = []) -> Text {
-  screened(files, lines).calendar(none).replace("\r", "")
+fn public_report(files: [Text], lines: [Text]? = none) -> Text {
+  report_on(files, lines, public_only: true)
 }
-
-fn report_on(files: [Text], lines: [Text] = []) -> Text { Report(screened(files, lines)).text() }
 
 fn notes_on(files: [Text]) -> List<Text> {
-  report_on(files).lines().filter_map(line => copy try line.strip_prefix("- "))
+  public_report(files).lines().filter_map(line => copy try line.strip_prefix("- "))
 }
 
 fn only_notes(notes: [Text]) -> Text {
@@ -43,39 +39,39 @@ test "any CLASS but PUBLIC is private" {
   )
 
   files = [calendar([block(each("VEVENT", "VTODO", "VJOURNAL"), ["UID:a", line])])]
-  expect published(files) == merged_calendar([])
-  expect report_on(files) == only_notes([left_out("UID a at 1.ics:2")])
+  expect public_calendar(files) == merged_calendar([])
+  expect public_report(files) == only_notes([left_out("UID a at 1.ics:2")])
 }
 
 test "an event is published if it's PUBLIC in any spelling, or has no CLASS of its own" {
   line = each("CLASS: public \nURL:x", "X-CLASS:PRIVATE", block("VALARM", ["CLASS:PRIVATE"]))
   files = [calendar([event("a", [line])])]
-  expect published(files) == merged_calendar([event("a", [line])])
-  expect report_on(files) == "No conflicts to settle.\n"
+  expect public_calendar(files) == merged_calendar([event("a", [line])])
+  expect public_report(files) == "No conflicts to settle.\n"
 }
 
 test "the highest revision says whether an event is private" {
   first = calendar([event("a", ["SUMMARY:Meeting"])])
   second = calendar([event("a", ["SEQUENCE:1", "CLASS:PRIVATE"])])
   third = event("a", ["SEQUENCE:2"])
-  expect published([first, second]) == merged_calendar([])
-  expect report_on([first, second]) == only_notes([left_out("UID a at 2.ics:2")])
-  expect published([first, second, calendar([third])]) == merged_calendar([third])
-  expect report_on([first, second, calendar([third])]) == "No conflicts to settle.\n"
+  expect public_calendar([first, second]) == merged_calendar([])
+  expect public_report([first, second]) == only_notes([left_out("UID a at 2.ics:2")])
+  expect public_calendar([first, second, calendar([third])]) == merged_calendar([third])
+  expect public_report([first, second, calendar([third])]) == "No conflicts to settle.\n"
 }
 
 test "a zone that only private events use isn't published or reported, and takes no name" {
   zoned = "DTSTART;TZID=CST:20270301T090000"
-  chicago = [fixed_zone("CST", "-0600"), event("exam", [zoned])]
+  public: List<Text> = [chicago, event("exam", [zoned])]
   files = [
-    calendar([fixed_zone("CST", "+0800"), event("a", [zoned, "CLASS:PRIVATE"])]),
+    calendar([china, event("a", [zoned, "CLASS:PRIVATE"])]),
     calendar([event("b", [zoned, "CLASS:PRIVATE"])]),
     calendar(["X-WR-TIMEZONE:CST", event("c", ["DTSTART:20270301T090000", "CLASS:PRIVATE"])]),
-    calendar(chicago),
+    calendar(public),
   ]
 
-  expect published(files) == merged_calendar(chicago)
-  expect report_on(files) == only_notes(
+  expect public_calendar(files) == merged_calendar(public)
+  expect public_report(files) == only_notes(
     ["UID a at 1.ics:10", "UID b at 2.ics:2", "UID c at 3.ics:3"].map(each => left_out(each))
   )
 }
@@ -99,8 +95,8 @@ test "private changes leave their series as it is, and are noted in the calendar
     calendar([change(3, []), choir([])]),
   ]
 
-  expect published(files) == merged_calendar([choir([]), change(3, [])])
-  expect report_on(files).starts_with("2 conflicts")
+  expect public_calendar(files) == merged_calendar([choir([]), change(3, [])])
+  expect public_report(files).starts_with("2 conflicts")
   expect notes_on(files) == [
     left_out(occurrence(2, "1.ics:11")),
     left_out(occurrence(4, "1.ics:2")),
@@ -111,13 +107,13 @@ test "private changes leave their series as it is, and are noted in the calendar
 test "a change that's left out isn't said to be published unchecked" {
   hourly = choir([]).replace("DAILY", "HOURLY")
   files = [calendar([change(2, ["CLASS:PRIVATE"]), hourly])]
-  expect report_on(files).starts_with("1 conflict to settle.\n\n1. There's a private change")
+  expect public_report(files).starts_with("1 conflict to settle.\n\n1. There's a private change")
   expect notes_on(files) == [left_out(occurrence(2, "1.ics:2"))]
 }
 
 test "a private change that's withdrawn has only its decision's line" {
   decision = "withdraw | 1.ics | 0 | 20270302T090000Z | * | choir"
-  expect report_on([calendar([change(2, ["CLASS:PRIVATE"])])], [decision])
+  expect public_report([calendar([change(2, ["CLASS:PRIVATE"])])], [decision])
     == "No conflicts to settle.\n\nDecisions:\n- d.txt:1: withdrew 1.ics:2\n"
 }
 
@@ -128,7 +124,7 @@ test "a private event's conflicts are still reported, but it isn't said to be pu
     calendar([event("a", [private]), event("b", [private, "STATUS:CANCELLED"])]),
   ]
 
-  expect report_on(files).cut_text("\nNotes").0 == """
+  expect public_report(files).cut_text("\nNotes").0 == """
     3 conflicts to settle.
 
     1. Copies of UID a differ, but have the same revision number, 0.
@@ -148,14 +144,14 @@ test "a private event's conflicts are still reported, but it isn't said to be pu
     """
 
   // One decisions file serves for runs with the option and without.
-  lines = offered(report_on(files, ["# None yet"]))
-  expect lines.size == 5 and lines == offered(Report(decided(files, [])).text())
+  lines = offered(public_report(files, []))
+  expect lines.size == 5 and lines == offered(report_on(files, []))
 }
 
 test "a private series takes all its changes with it, whatever their CLASS" {
   files = [calendar([change(2, []), change(3, ["CLASS:PUBLIC"])]), calendar([choir(["CLASS:X"])])]
-  expect published(files) == merged_calendar([])
-  expect report_on(files) == only_notes([
+  expect public_calendar(files) == merged_calendar([])
+  expect public_report(files) == only_notes([
     left_out("UID choir at 2.ics:2"),
     left_out(occurrence(2, "1.ics:2")),
     left_out(occurrence(3, "1.ics:6")),
@@ -166,27 +162,27 @@ test "a change that came with a private series is only published once it comes w
   moved = change(2, ["LOCATION:Clinic"])
   before = [moved, choir(["CLASS:PRIVATE"])]
   after = choir(["SEQUENCE:1"])
-  expect published([calendar(before), calendar([after])]) == merged_calendar([after])
-  expect published([calendar(before), calendar([after, moved])]) == merged_calendar([after, moved])
-  expect published([calendar(before + [after])]) == merged_calendar([after, moved])
+  expect public_calendar([calendar(before), calendar([after])]) == merged_calendar([after])
+  expect public_calendar([calendar(before), calendar([after, moved])])
+    == merged_calendar([after, moved])
+  expect public_calendar([calendar(before + [after])]) == merged_calendar([after, moved])
 }
 
 test "an event that ties with a private copy is left out, until the office chooses" {
   public = event("a", ["SUMMARY:Review"])
   copies = [calendar([public]), calendar([event("a", ["SUMMARY:Review", "CLASS:PRIVATE"])])]
   for files in [copy copies[..], copies.reversed()] {
-    expect published(files) == merged_calendar([])
-    expect report_on(files).starts_with("1 conflict")
-    expect report_on(files).ends_with("- {left_out("\"Review\" (UID a) at 1.ics:2")}\n")
+    expect public_calendar(files) == merged_calendar([])
+    expect public_report(files).starts_with("1 conflict")
+    expect public_report(files).ends_with("- {left_out("\"Review\" (UID a) at 1.ics:2")}\n")
   }
 
-  expect published(copies, ["choose | 1.ics | 0 | - | * | a"]) == merged_calendar([public])
-  expect published(copies, ["choose | 1.ics | 0 | - | stale | a"]) == merged_calendar([])
-  expect published(copies, ["choose | 2.ics | 0 | - | * | a"]) == merged_calendar([])
+  expect public_calendar(copies, ["choose | 1.ics | 0 | - | * | a"]) == merged_calendar([public])
+  expect public_calendar(copies, ["choose | 1.ics | 0 | - | stale | a"]) == merged_calendar([])
+  expect public_calendar(copies, ["choose | 2.ics | 0 | - | * | a"]) == merged_calendar([])
 }
 
 const start = "DTSTART:20270422T080000Z"
-const cancelled = "STATUS:CANCELLED"
 const review = event("a", ["SEQUENCE:1", start, "SUMMARY:Review of Sam", "CLASS:PRIVATE"])
 
 fn only_cancelled(subject: Str) -> Text {
@@ -196,8 +192,8 @@ fn only_cancelled(subject: Str) -> Text {
 test "a bare cancellation of a private event borrows its start, but not its title" {
   notice: List<Text> = ["SEQUENCE:2"] + each<List<Text>>([], ["CLASS:PUBLIC"])
   files = [calendar([review]), calendar(["METHOD:CANCEL", event("a", notice)])]
-  expect published(files) == merged_calendar([event("a", ["SEQUENCE:2", cancelled, start])])
-  expect report_on(files) == only_notes([only_cancelled("UID a at 2.ics:3")])
+  expect public_calendar(files) == merged_calendar([event("a", ["SEQUENCE:2", cancelled, start])])
+  expect public_report(files) == only_notes([only_cancelled("UID a at 2.ics:3")])
 }
 
 test "a cancellation that repeats a private event without its CLASS loses its text and alarms" {
@@ -213,45 +209,47 @@ test "a cancellation that repeats a private event without its CLASS loses its te
   ]
 
   files = [calendar([event("a", needed + text), review])]
-  expect published(files) == merged_calendar([event("a", needed)])
-  expect report_on(files) == only_notes([only_cancelled("\"Review of Sam\" (UID a) at 1.ics:2")])
+  expect public_calendar(files) == merged_calendar([event("a", needed)])
+  expect public_report(files)
+    == only_notes([only_cancelled("\"Review of Sam\" (UID a) at 1.ics:2")])
 }
 
 test "once an event has been made public, a cancellation is published whole if it says PUBLIC" {
   public: List<Text> = ["SEQUENCE:2", start, "SUMMARY:Open day"]
   notice: List<Text> = ["SEQUENCE:3", cancelled]
-  expect published([calendar([review, event("a", public), event("a", notice)])])
+  expect public_calendar([calendar([review, event("a", public), event("a", notice)])])
     == merged_calendar([event("a", notice + [start])])
 
   open_notice = notice + ["CLASS:PUBLIC"]
-  expect published([calendar([review, event("a", public), event("a", open_notice)])])
+  expect public_calendar([calendar([review, event("a", public), event("a", open_notice)])])
     == merged_calendar([event("a", open_notice + public[1..])])
 
   marked = event("a", public + [cancelled, "CLASS:PUBLIC"])
-  expect published([calendar([review, marked])]) == merged_calendar([marked])
+  expect public_calendar([calendar([review, marked])]) == merged_calendar([marked])
 }
 
 test "a private cancellation only reaches families who may have the event" {
   notice: List<Text> = ["SEQUENCE:2", cancelled, start]
   private = event("a", notice + ["CLASS:PRIVATE", "LOCATION:Clinic"])
-  expect published([calendar([private, review])]) == merged_calendar([])
-  expect report_on([calendar([private, review])]) == only_notes([left_out("UID a at 1.ics:2")])
-  expect published([calendar([private, event("a", [start])])])
+  expect public_calendar([calendar([private, review])]) == merged_calendar([])
+  expect public_report([calendar([private, review])]) == only_notes([left_out("UID a at 1.ics:2")])
+  expect public_calendar([calendar([private, event("a", [start])])])
     == merged_calendar([event("a", notice)])
 }
 
 test "a cancelled occurrence goes with its series, and without its private lines" {
   off = change(2, [cancelled, "CLASS:PRIVATE", "SUMMARY:Sam is ill"])
-  expect published([calendar([choir([]), off])])
+  expect public_calendar([calendar([choir([]), off])])
     == merged_calendar([choir([]), change(2, [cancelled, "DTSTART:20270302T090000Z"])])
 
   private_series = choir(["SUMMARY:Sam's therapy", "CLASS:PRIVATE"])
-  expect published([calendar([private_series, change(2, [cancelled])])]) == merged_calendar([])
+  expect public_calendar([calendar([private_series, change(2, [cancelled])])])
+    == merged_calendar([])
 }
 
 test "a private series that's cancelled takes its changes with it" {
   notice: List<Text> = ["SEQUENCE:1", cancelled]
-  expect published([
+  expect public_calendar([
     calendar([choir(["CLASS:PRIVATE"]), event("choir", notice)]),
     calendar([change(2, ["LOCATION:Clinic"])]),
   ]) == merged_calendar([event("choir", notice + ["DTSTART:20270301T090000Z"])])
@@ -287,8 +285,8 @@ const moved_note = """
   """
 
 test "a private change to a public series is a conflict until it's accepted" {
-  expect published(moved_in_private) == merged_calendar([drop_in])
-  expect report_on(moved_in_private)
+  expect public_calendar(moved_in_private) == merged_calendar([drop_in])
+  expect public_report(moved_in_private)
     == """
       1 conflict to settle.
 
@@ -302,16 +300,16 @@ test "a private change to a public series is a conflict until it's accepted" {
       + moved_note
 
   lines: List<Text> = ["accept | 2.ics | 2 | 20270510T080000Z | * | club"]
-  expect published(moved_in_private, lines) == merged_calendar([drop_in])
-  expect report_on(moved_in_private, lines)
+  expect public_calendar(moved_in_private, lines) == merged_calendar([drop_in])
+  expect public_report(moved_in_private, lines)
     == "No conflicts to settle.\n\nDecisions:\n- d.txt:1: accepted 2.ics:2\n\n{moved_note}"
 }
 
 test "a private change can't be withdrawn, and its code only fits once the office has seen it" {
-  [line] = offered(report_on(moved_in_private, ["# None yet"])) else panic("one line is offered")
+  [line] = offered(public_report(moved_in_private, [])) else panic("one line is offered")
   expect line.trim().starts_with("accept | 2.ics | 2 | 20270510T080000Z | ")
-  expect report_on(moved_in_private, [line]).starts_with("No conflicts")
-  expect report_on(moved_in_private, [line.replace("accept", "withdraw")])
+  expect public_report(moved_in_private, [line]).starts_with("No conflicts")
+  expect public_report(moved_in_private, [line.replace("accept", "withdraw")])
     .contains("unused, nothing to settle")
 
   // Without the option, this change's only conflict is that it cuts an older one short.
@@ -319,12 +317,12 @@ test "a private change can't be withdrawn, and its code only fits once the offic
     file.replace("1\nRECURRENCE-ID", "1\nRECURRENCE-ID;RANGE=THISANDFUTURE")
   })
 
-  earlier = offered(Report(decided(files, [])).text())
-  expect earlier.size == 1 and report_on(files, earlier).starts_with("2 conflicts")
+  earlier = offered(report_on(files, []))
+  expect earlier.size == 1 and public_report(files, earlier).starts_with("2 conflicts")
 
-  both = earlier + offered(report_on(files, earlier))
-  expect report_on(files, both).starts_with("No conflicts")
-  expect Report(decided(files, both)).conflict_count() == 0
+  both = earlier + offered(public_report(files, earlier))
+  expect public_report(files, both).starts_with("No conflicts")
+  expect open_count(files, both) == 0
 }
 
 const private_details: List<Text> = ["CLASS:PRIVATE"] + secret
@@ -337,7 +335,7 @@ test "a notice loses its details if any week of its club is private" {
     calendar(["METHOD:CANCEL", week(17, 2, cancels_with_details)]),
   ]
 
-  expect published(files) == merged_calendar([drop_in, week(17, 2, [cancelled])])
+  expect public_calendar(files) == merged_calendar([drop_in, week(17, 2, [cancelled])])
   expect notes_on(files)[1] == only_cancelled(
     `the 20270517T080000Z occurrence of "Safeguarding: Tom Lee" (UID club) at 2.ics:3`
   )
@@ -355,16 +353,15 @@ test "a notice loses its details even if it can't be matched with its private we
     calendar(["METHOD:CANCEL", notice]),
   ]
 
-  expect published(files) == merged_calendar([in_london(drop_in), week(10, 2, [cancelled])])
+  expect public_calendar(files) == merged_calendar([in_london(drop_in), week(10, 2, [cancelled])])
 
   // This one cancels every week, of a series that no file has.
   all: List<Text> = ["DTSTART:20270503T080000Z", cancelled]
-  expect published([calendar([week(10, 1, private_details), event("club", all + secret)])])
+  expect public_calendar([calendar([week(10, 1, private_details), event("club", all + secret)])])
     == merged_calendar([event("club", all)])
 }
 
 test "a notice loses its details even if a zone's name clashes, and the rule isn't followed" {
-  (china, chicago) = (fixed_zone("CST", "+0800"), fixed_zone("CST", "-0600"))
   oral = event("oral", ["DTSTART;TZID=CST:20270503T090000", "RRULE:FREQ=DAILY;BYHOUR=9,14"])
   starts = "DTSTART;TZID=CST:20270511T090000"
   sitting = event("oral", ["RECURRENCE-ID;TZID=CST:20270511T090000", starts] + private_details)
@@ -375,14 +372,14 @@ test "a notice loses its details even if a zone's name clashes, and the rule isn
   ]
 
   renamed = notice.map(line => line.replace("CST", "CST-B"))
-  expect published(files) == merged_calendar([
+  expect public_calendar(files) == merged_calendar([
     china,
     chicago.replace("CST", "CST-B"),
     oral,
     event("oral", renamed + [starts]),
   ])
 
-  expect report_on(files).starts_with("No conflicts")
+  expect public_report(files).starts_with("No conflicts")
 }
 
 test "once a private club is public, only changes that come with it are published whole" {
@@ -399,10 +396,10 @@ test "once a private club is public, only changes that come with it are publishe
   ]
 
   expected = merged_calendar([public[0], week(10, 1, [cancelled]), public[1]])
-  expect published(files) == expected
+  expect public_calendar(files) == expected
 
   // It makes no difference if that change was sent alone first.
-  expect published([calendar([public[1]])] + files) == expected
+  expect public_calendar([calendar([public[1]])] + files) == expected
 }
 
 test "what's published, reported and noted is what a plain model says" (seed: u64) {
@@ -412,7 +409,8 @@ test "what's published, reported and noted is what a plain model says" (seed: u6
     if rng.chance(0.5) { school.draw_decisions(edit rng) }
     if school.is_refused() { continue }
 
-    merged = screened(school.files, school.decisions())
+    lines: List<Text>? = if school.decisions().is_empty() { none } else { school.decisions() }
+    merged = merge_of(school.files, lines, public_only: true)
     expect merged.calendar(none).replace("\r", "") == school.calendar()
     report = Report(merged).text()
     expect conflicts_in(report) == school.conflicts()
@@ -440,11 +438,11 @@ test "no secret gets out, nothing goes without a note, and no change loses its s
   for _ in 0..5 {
     var school = draw_school(edit rng, public_only: true)
     school.draw_decisions(edit rng)
-    merged = screened(school.files, school.decisions())
+    merged = merge_of(school.files, school.decisions(), public_only: true)
     expect not merged.calendar(none).contains("Secret")
     expect not merged.calendar(none).contains("PRIVATE")
 
-    all = by_stamp(decided(school.files, school.decisions()))
+    all = by_stamp(merge_of(school.files, school.decisions()))
     kept = by_stamp(merged)
     report = Report(merged).text()
     for sent in sources_of(school.files).entries {
@@ -534,7 +532,7 @@ test "once a UID is marked, families only get titles from copies that are known 
 
     if not exports.any(drafts => drafts.any(draft => draft.class == :private)) { continue }
 
-    output = published(exports.map(drafts => calendar(drafts.map(draft => draft.text()))))
+    output = public_calendar(exports.map(drafts => calendar(drafts.map(draft => draft.text()))))
     for drafts in exports {
       for draft in drafts {
         if draft.title is some(line) and output.contains(line) {

@@ -1,8 +1,9 @@
 import random
 import ./plain_merge { conflicts_in, draw_school }
-import ./samples { block, calendar, event, fixed_zone, merged_calendar, sources_of }
-
-fn report_on(files: [Text]) -> Text { Report(merge.merge(sources_of(files))).text() }
+import ./samples {
+  block, calendar, cancelled, chicago, china, event, merge_of, merged_calendar, published,
+  report_on, sources_of,
+}
 
 test "identical and outdated copies aren't conflicts" {
   newer = event("a", ["SEQUENCE:1"])
@@ -53,8 +54,6 @@ test "a difference in any property is a tie, unless it only says when the copy w
 }
 
 const exam = event("exam", ["DTSTART;TZID=CST:20270301T090000"])
-const china = fixed_zone("CST", "+0800")
-const chicago = fixed_zone("CST", "-0600")
 
 test "a tie that comes from a time zone says so" {
   expect report_on([calendar([china, exam]), calendar([chicago, exam])]).lines()[5..7] == [
@@ -85,7 +84,7 @@ test "a VTIMEZONE that gives no offset is reported like a missing one, and keeps
     "1. The time zone CST is used at 2.ics:6, but that calendar doesn't define it.",
   ]
 
-  expect merge.merge(sources_of(files)).calendar(none).contains("UID:b\r\nDTSTART;TZID=CST:")
+  expect merge_of(files).calendar(none).contains("UID:b\r\nDTSTART;TZID=CST:")
 }
 
 test "renamed zones and skipped components are only notes" {
@@ -137,10 +136,10 @@ test "a time that's only midnight in UTC isn't taken for a day of an all-day ser
 
 test "an exception to a dropped occurrence is reported, unless it's cancelled too" {
   excluding = series(["EXDATE:20270308T090000Z"])
-  cancelled = series(["STATUS:CANCELLED"])
+  called_off = series(["STATUS:CANCELLED"])
   expect first_conflict([excluding, change]) == stray_because("its series excludes that date")
-  expect first_conflict([cancelled, change]) == stray_because("its series is cancelled")
-  expect first_conflict([each(excluding, cancelled), cancellation]) is none
+  expect first_conflict([called_off, change]) == stray_because("its series is cancelled")
+  expect first_conflict([each(excluding, called_off), cancellation]) is none
 }
 
 test "a change to all later occurrences is reported if a change to just one replaces it" {
@@ -163,8 +162,7 @@ test "a change that only an older export of its series has is published and repo
   newer = series(["SEQUENCE:1"])
   no_choir = cancellation.replace("UID:a", "UID:a\nDTSTART:20270308T090000Z")
   files = [calendar([series([]), no_choir]), calendar([newer])]
-  expect merge.merge(sources_of(files)).calendar(none).replace("\r", "")
-    == merged_calendar([newer, no_choir])
+  expect published(files) == merged_calendar([newer, no_choir])
   expect report_on(files) == """
     1 conflict to settle.
 
@@ -235,8 +233,7 @@ const stop = event("a", [stop_id, "DTSTART:20270301T090000Z", "STATUS:CANCELLED"
 
 test "a change after a cancellation of all later occurrences is published and reported" {
   files = [calendar([series([]), change]), calendar([stop])]
-  expect merge.merge(sources_of(files)).calendar(none).replace("\r", "")
-    == merged_calendar([series([]), stop, change])
+  expect published(files) == merged_calendar([series([]), stop, change])
   expect report_on(files) == """
     1 conflict to settle.
 
@@ -276,16 +273,16 @@ test "an older change is reported just if some week that it changed is no longer
   drafts: List<DraftChange>,
 ) {
   files = List.filled_by(drafts.size, at => calendar([china, drafts[at].text(at)]))
-  merged = merge.merge(sources_of(files + [calendar([series([])])]))
+  merged = merge_of(files + [calendar([series([])])])
   output = merged.calendar(none)
   report = Report(merged).text()
-  var published = List<DraftChange>()
+  var winners = List<DraftChange>()
   for at, draft in drafts {
-    if output.contains("DTSTAMP:{at}\r\n") { published.push(draft) }
+    if output.contains("DTSTAMP:{at}\r\n") { winners.push(draft) }
   }
 
   for at, draft in drafts {
-    kept = published.first_where(each => each.week == draft.week) else panic("its week has one")
+    kept = winners.first_where(each => each.week == draft.week) else panic("its week has one")
     is_named = report.contains("Not published: {at + 1}.ics:")
     is_covered = [-1, 0, 1, 2, 3].all(week => kept.changes(week) or not draft.changes(week))
     expect is_covered or is_named
@@ -305,13 +302,13 @@ test "a change is reported just if it goes ahead in a week that a published canc
   }
 
   head = series([]).replace("WEEKLY", if is_followed { "WEEKLY" } else { "HOURLY" })
-  merged = merge.merge(sources_of(files + [calendar([head])]))
+  merged = merge_of(files + [calendar([head])])
   output = merged.calendar(none)
-  published = List.filled_by(drafts.size, at => at).filter(at => output.contains("STAMP:{at}\r\n"))
-  stops = published.filter(at => drafts[at].1 and drafts[at].0.changes(drafts[at].0.week + 1))
+  winners = List.filled_by(drafts.size, at => at).filter(at => output.contains("STAMP:{at}\r\n"))
+  stops = winners.filter(at => drafts[at].1 and drafts[at].0.changes(drafts[at].0.week + 1))
   first = stops.min_by(at => drafts[at].0.week)
   var expected = List<List<Text>>()
-  for at in published.sorted_by(each => drafts[each].0.week) {
+  for at in winners.sorted_by(each => drafts[each].0.week) {
     if first is some(from) and drafts[from].0.week < drafts[at].0.week and not drafts[at].1 {
       expected.push(["Published: {at + 1}.ics:10", "Published cancellation: {from + 1}.ics:10"])
     }

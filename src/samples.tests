@@ -1,7 +1,8 @@
-// Builds the text of small calendars for tests.
+// Builds the text of small calendars for tests, and merges them.
 
 import ./decisions
 import ./merge { Merged }
+import ./report { Report }
 import ./sources { Sources }
 
 pub fn block(name: Str, lines: [Text]) -> Text {
@@ -11,6 +12,8 @@ pub fn block(name: Str, lines: [Text]) -> Text {
 pub fn calendar(parts: [Text]) -> Text { block("VCALENDAR", parts) }
 
 pub fn event(uid: Str, lines: [Text]) -> Text { block("VEVENT", ["UID:{uid}"] + lines) }
+
+pub const cancelled = "STATUS:CANCELLED"
 
 // Makes a change a "this and future" one.
 pub fn from_then_on(change: Str) -> Text {
@@ -23,6 +26,10 @@ pub fn fixed_zone(name: Str, offset: Str) -> Text {
   block("VTIMEZONE", ["TZID:{name}", block("STANDARD", lines)])
 }
 
+// Two zones with one name.
+pub const china = fixed_zone("CST", "+0800")
+pub const chicago = fixed_zone("CST", "-0600")
+
 // Reads these calendars as the files 1.ics, 2.ics and so on.
 pub fn sources_of(files: [Text]) -> Sources {
   var sources = Sources {}
@@ -30,9 +37,23 @@ pub fn sources_of(files: [Text]) -> Sources {
   sources
 }
 
-// Merges these calendars, with these lines as the decisions file d.txt.
-pub fn decided(files: [Text], lines: [Text]) -> Merged {
-  merge.merge(sources_of(files), decisions.parse("d.txt", lines.join("\n")))
+// Merges these calendars. `lines` are the decisions file d.txt, if there is one.
+pub fn merge_of(files: [Text], lines: [Text]? = none, public_only: Bool = false) -> Merged {
+  decided = lines.map(all => decisions.parse("d.txt", all.join("\n")))
+  merge.merge(sources_of(files), decided, public_only)
+}
+
+// Returns the merged calendar, with plain line endings.
+pub fn published(files: [Text], lines: [Text]? = none, public_only: Bool = false) -> Text {
+  merge_of(files, lines, public_only).calendar(none).replace("\r", "")
+}
+
+pub fn report_on(files: [Text], lines: [Text]? = none, public_only: Bool = false) -> Text {
+  Report(merge_of(files, lines, public_only)).text()
+}
+
+pub fn open_count(files: [Text], lines: [Text]? = none) -> Int {
+  Report(merge_of(files, lines)).conflict_count()
 }
 
 // Returns the lines that a report offers for the decisions file, just as they're shown.

@@ -1,16 +1,8 @@
 import random
 import ./plain_merge { conflicts_in, draw_school }
-import ./report { Report }
-import ./samples { block, calendar, decided, event, fixed_zone, from_then_on, merged_calendar }
-
-fn published(files: [Text], lines: [Text]) -> Text {
-  decided(files, lines).calendar(none).replace("\r", "")
-}
-
-fn report_on(files: [Text], lines: [Text]) -> Text { Report(decided(files, lines)).text() }
-
-fn open_count(files: [Text], lines: [Text]) -> Int {
-  Report(decided(files, lines)).conflict_count()
+import ./samples {
+  block, calendar, cancelled, chicago, china, event, fixed_zone, from_then_on, merge_of,
+  merged_calendar, open_count, published, report_on,
 }
 
 // Returns what the report says came of each decision.
@@ -21,7 +13,7 @@ fn outcomes(files: [Text], lines: [Text]) -> List<Text> {
 }
 
 fn clash(files: [Text], lines: [Text]) -> Text? {
-  found = try decided(files, lines).chosen.filter_map(each => disagreement(each)).first()
+  found = try merge_of(files, lines).chosen.filter_map(each => disagreement(each)).first()
   "{found.first} and {found.second} {found.problem}"
 }
 
@@ -33,16 +25,13 @@ fn sports(revision: Int, room: Str) -> Text {
   briefing(revision, room).replace("briefing|2027", "sports")
 }
 
-const cancelled = "STATUS:CANCELLED"
-
 test "a chosen copy is published whole, with its own zone, and a bare one gets its start" {
-  chicago = fixed_zone("CST", "-0600")
   in_hall = event("oral", ["SEQUENCE:2", "DTSTART;TZID=CST:20270503T090000", "LOCATION:Hall"])
   alarm = block("VALARM", ["TRIGGER:-PT30M"])
   in_gym = event("oral", ["SEQUENCE:2", "DTSTART;TZID=CST:20270502T190000", "LOCATION:Gym", alarm])
   trip: List<Text> = ["DTSTART:20270510T080000Z", "SUMMARY:Museum trip"]
   files = [
-    calendar([fixed_zone("CST", "+0800"), in_hall, event("trip", trip)]),
+    calendar([china, in_hall, event("trip", trip)]),
     calendar([chicago, in_gym]),
     calendar(["METHOD:CANCEL", event("trip", [])]),
   ]

@@ -2,10 +2,10 @@ import ./component { Invalid }
 import ./merge
 import ./plain_app { reading_of }
 import ./report { Report }
-import ./samples { block, calendar, event, fixed_zone, sources_of }
+import ./samples { block, calendar, chicago, china, event, fixed_zone, merge_of, sources_of }
 
-// Returns the zones and the events of these calendars, as they'd be published together.
-fn published(calendars: [Text]) -> Text {
+// Returns the zones and the events of these calendars, with the zones' published names.
+fn renamed(calendars: [Text]) -> Text {
   var zones = Zones.new(), events = List<Component>(), used = Set<ZoneId>()
   for parsed in component.parse(calendars.join("")) {
     scope = zones.define(parsed, "a.ics")
@@ -30,9 +30,6 @@ fn published(calendars: [Text]) -> Text {
 
 fn exam(zone: Str) -> Text { event("exam", ["DTSTART;TZID={zone}:20270301T090000"]) }
 
-const china = fixed_zone("CST", "+0800")
-const chicago = fixed_zone("CST", "-0600")
-
 test "different zones of one name are kept apart, in every property and in alarms" {
   uses = ["CST", "CST-B"].map(name => {
     event("b", [
@@ -42,67 +39,67 @@ test "different zones of one name are kept apart, in every property and in alarm
     ])
   })
 
-  expect published([calendar([china, exam("CST")]), calendar([uses[0], chicago])])
+  expect renamed([calendar([china, exam("CST")]), calendar([uses[0], chicago])])
     == china + fixed_zone("CST-B", "-0600") + exam("CST") + uses[1]
 }
 
 test "a second Etc/GMT isn't given the name of a real zone that's two hours away" {
   first = fixed_zone("Etc/GMT", "+0000")
   second = first.replace("1970", "1601")
-  expect published([calendar([first, exam("Etc/GMT")]), calendar([second, exam("Etc/GMT")])])
+  expect renamed([calendar([first, exam("Etc/GMT")]), calendar([second, exam("Etc/GMT")])])
     == first + second.replace("GMT", "GMT-B") + exam("Etc/GMT") + exam("Etc/GMT-B")
 }
 
 test "names that differ only in case are one name" {
-  expect published([
+  expect renamed([
     calendar([china, exam("CST")]),
     calendar([fixed_zone("cst", "-0600"), exam("cst")]),
   ]) == china + fixed_zone("cst-B", "-0600") + exam("CST") + exam("cst-B")
-  expect published([calendar([china, exam("cst")])]) == china + exam("CST")
+  expect renamed([calendar([china, exam("cst")])]) == china + exam("CST")
 }
 
 test "a name that could mean two of its calendar's zones is left undefined" {
   other = fixed_zone("Cst", "-0600")
-  expect published([calendar([china, other, exam("cst")])]) == exam("cst")
-  expect published([calendar([china, other, exam("Cst")])]) == other + exam("Cst")
+  expect renamed([calendar([china, other, exam("cst")])]) == exam("cst")
+  expect renamed([calendar([china, other, exam("Cst")])]) == other + exam("Cst")
 }
 
 test "an empty VTIMEZONE neither respells a name nor clashes with a definition" {
   empty = block("VTIMEZONE", ["TZID:CST"])
-  expect published([calendar([empty, exam("cst")])]) == exam("cst")
-  expect published([calendar([empty, china, exam("CST")])]) == china + exam("CST")
+  expect renamed([calendar([empty, exam("cst")])]) == exam("cst")
+  expect renamed([calendar([empty, china, exam("CST")])]) == china + exam("CST")
 }
 
 test "a definition is kept even if this program can't read its offset" {
   odd = fixed_zone("CST", "+08:00")
-  expect published([calendar([odd, exam("CST")])]) == odd + exam("CST")
+  expect renamed([calendar([odd, exam("CST")])]) == odd + exam("CST")
 }
 
 test "the same zone is written once, whatever its own headers say" {
   again = china.replace("TZID:CST", "TZID:CST\nTZURL:https://zones.example/cst")
-  expect published([calendar([china, exam("CST")]), calendar([again, again, exam(`"CST"`)])])
+  expect renamed([calendar([china, exam("CST")]), calendar([again, again, exam(`"CST"`)])])
     == china + exam("CST") + exam(`"CST"`)
 }
 
 test "a zone that nothing uses is left out, and takes no name" {
-  expect published([calendar([china]), calendar([chicago, exam("CST")])]) == chicago + exam("CST")
+  expect renamed([calendar([china]), calendar([chicago, exam("CST")])]) == chicago + exam("CST")
 }
 
 test "a name that a calendar doesn't define never gets another calendar's definition" {
-  expect published([calendar([china, exam("CST")]), calendar([exam("CST")])])
+  expect renamed([calendar([china, exam("CST")]), calendar([exam("CST")])])
     == fixed_zone("CST-B", "+0800") + exam("CST-B") + exam("CST")
 }
 
 test "a name is escaped in its definition and quoted where it's used" {
   east = fixed_zone(`(UTC) A\, B`, "+0100")
   user = exam(`"(UTC) A, B"`)
-  expect published([calendar([east, user]), calendar([fixed_zone(`(UTC) A\, B`, "-0100"), user])])
+  expect renamed([calendar([east, user]), calendar([fixed_zone(`(UTC) A\, B`, "-0100"), user])])
     == east + fixed_zone(`(UTC) A\, B-B`, "-0100") + user + exam(`"(UTC) A, B-B"`)
 }
 
 test "a calendar is refused if there's no telling what a name means" {
-  expect published([calendar([china, chicago])]) fails Invalid { line: 10, .. }
-  expect published([calendar([block("VTIMEZONE", [])])]) fails Invalid { line: 2, .. }
+  expect renamed([calendar([china, chicago])]) fails Invalid { line: 10, .. }
+  expect renamed([calendar([block("VTIMEZONE", [])])]) fails Invalid { line: 2, .. }
 }
 
 table Spelling | text: Str {
@@ -149,7 +146,7 @@ test "an app reads each event as it did in its own file, and the office is told 
   senders: List<Sender>,
 ) {
   files = List.filled_by(senders.size, at => senders[at].file(at))
-  merged = merge.merge(sources_of(files))
+  merged = merge_of(files)
   output = merged.calendar(none).replace("\r", "")
   findings = Report(merged).text()
   for at, file in files {
