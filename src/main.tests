@@ -3,7 +3,7 @@ import file_details
 import io
 import random
 import server/scenarios { CommandResult, check_all_or_nothing, read_file, run_command, write_file }
-import ./plain_merge { conflicts_in, draw_school }
+import ./plain_merge { draw_school }
 import ./samples {
   block, calendar, cancelled, chicago, china, event, fixed_zone, from_then_on, merged_calendar,
 }
@@ -345,36 +345,21 @@ test "the examples merge, with one conflict" with scenarios {
   })
 }
 
-test "with decisions too, a run is refused or exits as the plain model says" (seed: u64)
-    with scenarios {
-  var rng = random.new(seed)
-  option = each("", " --public-only")
-  var drawn = draw_school(edit rng, public_only: option != "")
-  drawn.draw_decisions(edit rng)
-  names = List.filled_by(drawn.files.size, at => "{at + 1}.ics")
-  with_tool(() => {
-    for at, name in names { write_file(name, drawn.files[at]) }
-    write_file("d.txt", drawn.decisions().join("\n"))
-    exit_code = run_command("{names.join(" ")} --decisions d.txt {outputs}{option}").exit_code
-    if drawn.is_refused() {
-      expect exit_code == 2 and is_untouched()
-    } else {
-      expect exit_code == if drawn.conflicts().is_empty() { 0 } else { 1 }
-      expect read_file("all.ics") == drawn.calendar().replace("\n", "\r\n")
-    }
-  })
-}
-
 test "both files and the exit code are what a plain model says" (seed: u64) with scenarios {
+  options = each("", "--decisions d.txt", "--decisions d.txt --public-only")
   var rng = random.new(seed)
-  drawn = draw_school(edit rng)
+  var drawn = draw_school(edit rng, public_only: options.contains("--public-only"))
+  if options.contains("--decisions") { drawn.draw_decisions(edit rng) }
   names = List.filled_by(drawn.files.size, at => "{at + 1}.ics")
   with_tool(() => {
     for at, name in names { write_file(name, drawn.files[at]) }
-    exit_code = run_command("{names.join(" ")} {outputs}").exit_code
-    expect exit_code == if drawn.conflicts().is_empty() { 0 } else { 1 }
-    expect read_file("all.ics") == drawn.calendar().replace("\n", "\r\n")
-    expect conflicts_in(read_file("report.txt") else "") == drawn.conflicts()
+    if drawn.decisions() is some(lines) { write_file("d.txt", lines.join("\n")) }
+    expect run_command("{names.join(" ")} {outputs} {options}").exit_code == drawn.exit_code()
+    if drawn.is_refused() {
+      expect is_untouched()
+    } else {
+      drawn.expect_answer(read_file("all.ics") else "", read_file("report.txt") else "")
+    }
   })
 }
 

@@ -1,5 +1,5 @@
 import random
-import ./plain_merge { conflicts_in, draw_school }
+import ./plain_merge { School, conflicts_in, draw_school }
 import ./report { Report }
 import ./samples {
   block, calendar, chicago, china, event, fixed_zone, merge_of, merged_calendar, new_york,
@@ -340,4 +340,38 @@ fn without_added_series_starts(files: [Text]) -> Text {
   used = parts_of(merged.chosen).flat_map(part => zones.used_by(part.body).keys())
   merged.names = merged.zones.published_names(Set.of(used))
   merged.calendar(none).replace("\r", "")
+}
+
+fn expect_as_modeled(school: School) {
+  merged = merge_of(school.files, school.decisions(), school.public_only)
+  is_refused = merged.chosen.any(each => settling.disagreement(each) is not none)
+  expect is_refused == school.is_refused()
+  if not is_refused {
+    school.expect_answer(merged.calendar(none), Report(merged).text())
+  }
+}
+
+test "series in zones with summer time are published and reported as a plain model says" (
+  seed: u64,
+) {
+  var rng = random.new(seed)
+  for _ in 0..10 { expect_as_modeled(draw_school(edit rng)) }
+}
+
+test "drawn decisions are followed, passed over or refused as a plain model says" (seed: u64) {
+  var rng = random.new(seed)
+  for _ in 0..5 {
+    var school = draw_school(edit rng)
+    school.draw_decisions(edit rng)
+    expect_as_modeled(school)
+  }
+}
+
+test "private copies are left out, reported and noted as a plain model says" (seed: u64) {
+  var rng = random.new(seed)
+  for _ in 0..5 {
+    var school = draw_school(edit rng, public_only: true)
+    if rng.chance(0.5) { school.draw_decisions(edit rng) }
+    expect_as_modeled(school)
+  }
 }

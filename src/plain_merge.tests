@@ -255,8 +255,9 @@ pub type School {
   calendar_count: Int = 0,
   zones: List<Zone> = [],
   copies: List<Copied> = [],
+  has_decisions_file: Bool = false,
   orders: List<Order> = [],
-  public_only: Bool = false,
+  pub readonly public_only: Bool = false,
 }
 
 // The files are meant to be called 1.ics, 2.ics and so on. Only a run with --public-only has
@@ -333,6 +334,7 @@ fn Copied.occurrence_value(self) -> Text {
 fn Copied.name(self) -> Text { "{@place.cut(':').0} | {@revision} | {@occurrence_value()}" }
 
 pub fn School.draw_decisions(edit self, edit rng: random.Rng) {
+  @has_decisions_file = true
   for _ in 0..rng.below(2 * @copies.size + 1) {
     named = one_of(edit rng, @copies)
     @orders.push(Order {
@@ -344,8 +346,10 @@ pub fn School.draw_decisions(edit self, edit rng: random.Rng) {
   }
 }
 
-// The file is meant to be called d.txt.
-pub fn School.decisions(self) -> List<Text> {
+// Returns none until decisions have been drawn. The file is meant to be called d.txt.
+pub fn School.decisions(self) -> List<Text>? {
+  if not @has_decisions_file { return none }
+
   @orders.map(order => {
     "{order.action} | {order.name} | {if order.fits { "*" } else { "stale" }} | {order.uid}"
   })
@@ -593,7 +597,7 @@ fn School.outcomes(self) -> List<Outcome> {
 }
 
 // The merged calendar, with plain line endings.
-pub fn School.calendar(self) -> Text {
+fn School.calendar(self) -> Text {
   published = @outcomes().filter(each => not @does("withdraw", each) and not each.is_left_out)
   times = published.flat_map(each => each.times())
   used = @zones.filter(zone => times.any(time => time is :local(_, own) and own == zone))
@@ -618,7 +622,7 @@ fn Copied.described(self) -> Text {
 }
 
 // The report's conflicts, each as its headline and the copies that it names.
-pub fn School.conflicts(self) -> List<List<Text>> {
+fn School.conflicts(self) -> List<List<Text>> {
   var ties = List<List<Text>>(), strays = List<List<Text>>()
   var cuts = List<List<Text>>(), undated = List<List<Text>>(), hidden = List<List<Text>>()
   for outcome in @outcomes() {
@@ -662,7 +666,7 @@ pub fn School.conflicts(self) -> List<List<Text>> {
 }
 
 // The lines with which the report ends.
-pub fn School.privacy_notes(self) -> List<Text> {
+fn School.privacy_notes(self) -> List<Text> {
   @outcomes().filter(each => each.is_private and not @does("withdraw", each)).map(each => {
     ending = if each.is_left_out { "" } else { " Only its cancellation is published." }
     "- {each.winner.described()} at {each.winner.place} is left out: it's private.{ending}"
@@ -678,7 +682,7 @@ pub fn School.is_refused(self) -> Bool {
 }
 
 // What the report says came of each decision.
-pub fn School.rulings(self) -> List<Text> {
+fn School.rulings(self) -> List<Text> {
   outcomes = @outcomes()
   @orders.map(order => @ruling(order, outcomes))
 }
@@ -696,6 +700,29 @@ fn School.ruling(self, order: Order, outcomes: [Outcome]) -> Text {
     "choose" => "chose {named.place} over {others.join(", ")}"
     "withdraw" => "withdrew {named.place}"
     else => "accepted {named.place}"
+  }
+}
+
+pub fn School.exit_code(self) -> Int {
+  if @is_refused() { 2 } else if @conflicts().is_empty() { 0 } else { 1 }
+}
+
+// Compares the two files that a run wrote with what has to be in them.
+pub fn School.expect_answer(self, written: Str, report: Str) {
+  expect written == @calendar().replace("\n", "\r\n")
+  expect conflicts_in(report) == @conflicts()
+
+  rulings = @rulings()
+  expect report.lines().filter(line => line.starts_with("- d.txt:")).join("\n")
+    == List.filled_by(rulings.size, at => "- d.txt:{at + 1}: {rulings[at]}").join("\n")
+
+  notes = @privacy_notes()
+  expect report.count("it's private") == notes.size and report.ends_with("{notes.join("\n")}\n")
+
+  // The office is shown a difference for every rival.
+  ties = report.split_text("\n\n").filter(part => part.contains(". Copies of ")).join("\n").lines()
+  for at, line in ties {
+    if line.contains("Not published") { expect ties[at + 1].starts_with("     only in ") }
   }
 }
 

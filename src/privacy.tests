@@ -1,6 +1,6 @@
 import random
 import ./merge { Merged }
-import ./plain_merge { conflicts_in, draw_school }
+import ./plain_merge { draw_school }
 import ./report { Report }
 import ./samples {
   block, calendar, cancelled, chicago, china, event, merge_of, merged_calendar, offered, open_count,
@@ -400,24 +400,6 @@ test "once a private club is public, only changes that come with it are publishe
 
   // It makes no difference if that change was sent alone first.
   expect public_calendar([calendar([public[1]])] + files) == expected
-}
-
-test "what's published, reported and noted is what a plain model says" (seed: u64) {
-  var rng = random.new(seed)
-  for _ in 0..5 {
-    var school = draw_school(edit rng, public_only: true)
-    if rng.chance(0.5) { school.draw_decisions(edit rng) }
-    if school.is_refused() { continue }
-
-    lines: List<Text>? = if school.decisions().is_empty() { none } else { school.decisions() }
-    merged = merge_of(school.files, lines, public_only: true)
-    expect merged.calendar(none).replace("\r", "") == school.calendar()
-    report = Report(merged).text()
-    expect conflicts_in(report) == school.conflicts()
-    for at, ruling in school.rulings() { expect report.contains("- d.txt:{at + 1}: {ruling}\n") }
-    notes = school.privacy_notes()
-    expect report.count("it's private") == notes.size and report.ends_with("{notes.join("\n")}\n")
-  }
 }
 
 // Returns each event in a calendar by its DTSTAMP, which no other drawn copy has.

@@ -1,5 +1,4 @@
-import random
-import ./plain_merge { conflicts_in, draw_school }
+import ./plain_merge { conflicts_in }
 import ./samples {
   block, calendar, cancelled, chicago, china, event, merge_of, merged_calendar, published,
   report_on, sources_of,
@@ -379,24 +378,4 @@ test "the default zone is reported and compared just if one of an entry's times 
   is_local = value == "20270301T090000"
   expect report_on([tokyo]).contains("relies on its calendar's default") == is_local
   expect report_on([tokyo, tokyo.replace("Tokyo", "Dubai")]).contains("Not published") == is_local
-}
-
-test "series in zones with summer time are published and reported as a plain model says" (
-  seed: u64,
-) {
-  var rng = random.new(seed)
-  for _ in 0..10 {
-    school = draw_school(edit rng)
-    merged = merge.merge(sources_of(school.files))
-    expect merged.calendar(none).replace("\r", "") == school.calendar()
-    report = Report(merged).text()
-    expect conflicts_in(report) == school.conflicts()
-
-    // The office is shown a difference for every rival.
-    lines =
-      report.split_text("\n\n").filter(part => part.contains(". Copies of ")).join("\n").lines()
-    for at, line in lines {
-      if line.contains("Not published") { expect lines[at + 1].starts_with("     only in ") }
-    }
-  }
 }

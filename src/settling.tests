@@ -1,5 +1,4 @@
-import random
-import ./plain_merge { conflicts_in, draw_school }
+import ./plain_merge { conflicts_in }
 import ./samples {
   block, calendar, cancelled, chicago, china, event, fixed_zone, from_then_on, merge_of,
   merged_calendar, open_count, published, report_on,
@@ -309,20 +308,4 @@ test "a cancellation that's older than its series is reported, until it's withdr
 
   // A notice with the series' own revision number may have been sent after it.
   expect open_count([calendar([change(17, 2, [cancelled])]), files[1]], []) == 0
-}
-
-test "drawn decisions are followed, passed over or refused as a plain model says" (seed: u64) {
-  var rng = random.new(seed)
-  for _ in 0..5 {
-    var school = draw_school(edit rng)
-    school.draw_decisions(edit rng)
-    lines = school.decisions()
-    expect (clash(school.files, lines) is not none) == school.is_refused()
-    if school.is_refused() { continue }
-
-    report = report_on(school.files, lines)
-    expect published(school.files, lines) == school.calendar()
-    expect conflicts_in(report) == school.conflicts()
-    expect outcomes(school.files, lines) == school.rulings()
-  }
 }
