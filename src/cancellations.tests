@@ -121,7 +121,7 @@ test "an added start with no zone is reported just if its own calendar has a def
     }
 }
 
-test "a start that's added to a series plays no part in matching its exceptions" {
+test "a start that's added to a series plays no part in matching its changes" {
   day = event("a", ["SEQUENCE:9", "DTSTART:20270312T080000Z", "RECURRENCE-ID:20270314"])
   midnight =
     event("a", ["SEQUENCE:10", "DTSTART:20270312T090000Z", "RECURRENCE-ID:20270314T000000Z"])

@@ -129,7 +129,7 @@ fn save(file: cli.File, text: Str) {
 }
 
 // Removes the report that was just saved, if it turns out to be under the calendar's name.
-fn withdraw(report: cli.File, out: cli.File) {
+fn remove_misplaced_report(report: cli.File, out: cli.File) {
   claim before io.remove(_, _) { io.is_same_file returned true }
 
   {
@@ -151,8 +151,8 @@ fn run(options: Options) -> u8 {
       and identical(checked, merged)
   }
 
-  claim never uses files except [files.read, save, withdraw]
-  claim before withdraw(_, _) { save returned _ and check_outputs failed }
+  claim never uses files except [files.read, save, remove_misplaced_report]
+  claim before remove_misplaced_report(_, _) { save returned _ and check_outputs failed }
 
   // What's merged is what was read. Its report is saved first, and then its calendar.
   claim before merge.merge(input, decided, public_only) {
@@ -214,7 +214,7 @@ fn run(options: Options) -> u8 {
 
   // On a disk that ignores case, two new names can only be seen to be one now that the file exists.
   check_outputs(options) catch e {
-    withdraw(options.report, options.out)
+    remove_misplaced_report(options.report, options.out)
     fail e
   }
 

@@ -6,7 +6,7 @@ import ./cancellations
 import ./component { Component, Place }
 import ./decisions { Action, Decision }
 import ./details { Detail }
-import ./exceptions { Doubt }
+import ./occurrences { Doubt }
 import ./folding
 import ./privacy { Screen, Visibility }
 import ./property { Property, ZoneId }
@@ -123,7 +123,7 @@ pub fn merge(
   claim is_grouped(result.chosen) and adds_only_starts(result.chosen)
   claim is_as_decided(result.chosen, result.office) and result.office?.decisions == decided
   claim if public_only {
-    keeps_private(result.chosen) and hides_notices(result.chosen, sent.entries)
+    keeps_private(result.chosen) and hides_classless(result.chosen, sent.entries)
   }
 
   claim if public_only { hides_with_series(result.chosen) }
@@ -155,7 +155,7 @@ fn merge_entries(
   claim is_as_sent(result, entries) and loses_nothing(result, entries) and is_grouped(result)
   claim adds_only_starts(result) and is_as_decided(result, office)
   claim if public_only { keeps_private(result) and hides_with_series(result) }
-  claim if public_only { hides_notices(result, entries) }
+  claim if public_only { hides_classless(result, entries) }
   claim hides_only_marked(result, entries, public_only) and knows_what_is_missing(result)
 
   // An event and a to-do with one UID are merged apart, but either could repeat the other.
@@ -191,8 +191,8 @@ fn marked_uids(entries: [Entry]) -> Set<Text> {
   marked
 }
 
-// Merges all that has one identifier. The series comes first, and then its exceptions by date. Each
-// has revision numbers of its own, so a newer series doesn't displace an exception.
+// Merges all that has one identifier. The series comes first, and then its changes by date. Each
+// has revision numbers of its own, so a newer series doesn't displace a change.
 fn merge_series(
   copies: [Entry],
   all_zones: Zones,
@@ -211,15 +211,15 @@ fn merge_series(
   var series = completed(originals, office, series_title: none)
   for at, edit each in series {
     invariant if is_screened { keeps_private(series[..at]) } else { are_whole(series) }
-    invariant if is_screened { has_no_whole_notice(series[..at]) }
+    invariant if is_screened { has_no_whole_classless(series[..at]) }
 
     each.settle_rest(office)
     if is_screened { each.visibility = Screen(originals).visibility(each) }
   }
 
-  changes = merge_exceptions(copies, series.first(), all_zones, office, is_screened)
+  changes = merge_changes(copies, series.first(), all_zones, office, is_screened)
   prove every each in series + changes { id_of(each.entry) == id_of(copies[0]) }
-  proof series_then_exceptions(series, changes, copies, all_zones)
+  proof series_then_changes(series, changes, copies, all_zones)
   prove if not is_screened and copies.all(entry => not privacy.is_marked(entry)) {
     keeps_private(series + changes)
   } by {
@@ -229,17 +229,17 @@ fn merge_series(
   series + changes
 }
 
-fn merge_exceptions(
+fn merge_changes(
   copies: [Entry],
   head: read Chosen?,
   all_zones: Zones,
   office: Office?,
   is_screened: Bool,
 ) -> List<Chosen> {
-  claim are_exceptions_of(result, head?.entry, copies, all_zones) and is_as_sent(result, copies)
+  claim are_changes_of(result, head?.entry, copies, all_zones) and is_as_sent(result, copies)
   claim adds_only_starts(result) and is_as_decided(result, office)
   claim if is_screened {
-    keeps_private(result) and has_no_whole_notice(result)
+    keeps_private(result) and has_no_whole_classless(result)
   } else {
     are_whole(result)
   }
@@ -262,7 +262,7 @@ fn merge_exceptions(
   claim every entry in copies {
     entry.replaces is none or any each in result {
       each.entry.revision >= entry.revision
-        and exceptions.may_mean(entry.replaces, each.entry.replaces)
+        and occurrences.may_mean(entry.replaces, each.entry.replaces)
     }
   }
 
@@ -270,15 +270,15 @@ fn merge_exceptions(
 
   series = head?.entry
   dates = dates_of(series, all_zones)
-  changes = copies.filter_map(entry => exceptions.aligned(entry, dates, all_zones))
+  changes = copies.filter_map(entry => occurrences.aligned(entry, dates, all_zones))
   ranged = changes.filter(change => change.range() is not none)
   var kept = completed(changes, office, head?.title())
   spec unsorted = kept
-  kept.sort_by(each => exceptions.replaced_time(each.entry).seconds)
+  kept.sort_by(each => occurrences.replaced_time(each.entry).seconds)
   proof order_keeps_choice(unsorted, kept, changes)
 
   spec undoubted = kept
-  changed = exceptions.still_changed(changes, copies, series)
+  changed = occurrences.still_changed(changes, copies, series)
   screen: Screen? = if is_screened {
     Screen(changes, copies.filter(entry => entry.replaces is none))
   } else {
@@ -290,13 +290,13 @@ fn merge_exceptions(
   for at, edit each in kept {
     invariant differ_only_in_doubts(undoubted, kept) and stop == first_stop(kept[..at])
     invariant every i in 0..at {
-      kept[i].doubt == exceptions.doubt(kept[i].entry, series, dates, all_zones, stop, changed)
+      kept[i].doubt == occurrences.doubt(kept[i].entry, series, dates, all_zones, stop, changed)
     }
 
     invariant if is_screened { keeps_private(kept[..at]) }
 
-    each.doubt = exceptions.doubt(each.entry, series, dates, all_zones, stop, changed)
-    each.cut_short = exceptions.cut_short_by(each.entry, ranged)
+    each.doubt = occurrences.doubt(each.entry, series, dates, all_zones, stop, changed)
+    each.cut_short = occurrences.cut_short_by(each.entry, ranged)
     if screen is some(judge) { each.visibility = judge.visibility(each, head) }
     if each.visibility is :left_out and head?.visibility is some(:whole) {
       each.missing_from = series?.place
@@ -309,12 +309,12 @@ fn merge_exceptions(
   proof doubts_keep_choice(undoubted, kept, changes)
 
   // Without this step, the proof needs a long search.
-  proof exceptions_by_parts(kept, series, copies, all_zones, dates, changes)
+  proof changes_by_parts(kept, series, copies, all_zones, dates, changes)
   kept
 }
 
 fn is_stop(chosen: Chosen) -> Bool {
-  exceptions.cancels_future(chosen.entry) and not chosen.is_withdrawn()
+  occurrences.cancels_future(chosen.entry) and not chosen.is_withdrawn()
 }
 
 // Chooses one copy of each occurrence, and gives each bare cancellation a start and a title.

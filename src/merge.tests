@@ -22,7 +22,7 @@ test "identifiers are matched exactly, and a to-do isn't a copy of an event" {
   expect published([calendar(entries)]) == merged_calendar(entries)
 }
 
-test "exceptions follow their series by date, each in its newest revision" {
+test "changes follow their series by date, each in its newest revision" {
   series = event("a", ["SEQUENCE:5", "DTSTART:20270301", "RRULE:FREQ=DAILY"])
   second = event("a", ["RECURRENCE-ID:20270302", "SEQUENCE:1"])
   third = event("a", ["RECURRENCE-ID;VALUE=DATE:20270303", "SEQUENCE:7"])
@@ -70,12 +70,12 @@ test "an occurrence written in UTC and in local time is the same one" {
   ]) == 0
 }
 
-// An exception that moves an occurrence to 15:00 on 9 March.
+// A change that moves an occurrence to 15:00 on 9 March.
 fn moved(id: Str, zone: Str) -> Text {
   event("a", ["RECURRENCE-ID;TZID={id}", "DTSTART;TZID={zone}:20270309T150000"])
 }
 
-test "an exception follows its series' zone, but its new time stays in its own" {
+test "a change follows its series' zone, but its new time stays in its own" {
   expect published([
     calendar([fixed_zone("Almaty", "+0600"), moved("Almaty:20270308T090000", "Almaty")]),
     calendar([fixed_zone("Almaty", "+0500"), weekly("Almaty")]),
@@ -88,14 +88,14 @@ test "an exception follows its series' zone, but its new time stays in its own" 
     ])
 }
 
-test "an exception follows its series' zone, in whatever case it names it" {
+test "a change follows its series' zone, in whatever case it names it" {
   expect published([
     calendar([fixed_zone("Almaty", "+0500"), weekly("Almaty")]),
     calendar([fixed_zone("ALMATY", "+0600"), moved("ALMATY:20270308T090000", "ALMATY")]),
   ]).contains(moved("Almaty:20270308T090000", "ALMATY-B"))
 }
 
-test "an exception keeps its own zone if only that puts it on a date of the series" {
+test "a change keeps its own zone if only that puts it on a date of the series" {
   expect published([
     calendar([china, weekly("CST")]),
     calendar([chicago, moved("CST:20270307T190000", "CST")]),
@@ -108,14 +108,14 @@ test "an exception keeps its own zone if only that puts it on a date of the seri
     ])
 }
 
-test "an exception keeps its own zone if both put it on a date of the series" {
+test "a change keeps its own zone if both put it on a date of the series" {
   twice = event("a", ["DTSTART;TZID=CST:20270301T090000", "RDATE:20270301T150000Z"])
   change = event("a", ["RECURRENCE-ID;TZID=CST:20270301T090000"])
   expect published([calendar([china, twice]), calendar([chicago, change])])
     == merged_calendar([china, fixed_zone("CST-B", "-0600"), twice, change.replace("CST", "CST-B")])
 }
 
-test "an exception keeps its own zone if any line of the series can't be followed" {
+test "a change keeps its own zone if any line of the series can't be followed" {
   line = each("EXRULE:FREQ=YEARLY", "EXDATE:soon", "RDATE;TZID=Nowhere:20270308T090000")
   change = moved("CST:20270308T090000", "CST")
   expect published([
@@ -124,7 +124,7 @@ test "an exception keeps its own zone if any line of the series can't be followe
   ]).contains(change.replace("CST", "CST-B"))
 }
 
-test "an exception follows its series' zone if one is undefined, or both give the same moment" {
+test "a change follows its series' zone if one is undefined, or both give the same moment" {
   (theirs, own) = each(
     (china, ""),
     ("", china.replace("CST", "cst")),
@@ -213,7 +213,7 @@ type Choice = Int where 0 <= it <= 2
 
 data Draft {
   uid: Bool,
-  day: Choice,  // 0 is the series, and the others are exceptions
+  day: Choice,  // 0 is the series, and the others are changes
   is_id_in_utc: Bool,
   revision: Choice,
   has_alarm: Bool,
@@ -293,7 +293,7 @@ test "the calendar and the rivals are what the spec's words say" (files: List<Dr
     expect output.count("TZID:{name}\n") == 1 and output.contains(fixed_zone(name, one.offset))
   }
 
-  // No other identifier comes between a series and its exceptions.
+  // No other identifier comes between a series and its changes.
   uids = output.lines().filter(line => line.starts_with("UID:"))
   expect uids.chunks_by(line => line).size == Set.of(uids).size
 }
@@ -329,7 +329,7 @@ test "no event moves to another hour, and none changes in a second merge" (seed:
   expect published([again, again]) == again and rival_count([again, again]) == 0
 }
 
-// A start that's added to a series plays no part in matching its exceptions. In a second merge it
+// A start that's added to a series plays no part in matching its changes. In a second merge it
 // would be the series' own, and would.
 fn without_added_series_starts(files: [Text]) -> Text {
   var merged = merge_of(files)

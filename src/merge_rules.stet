@@ -16,21 +16,21 @@ spec fn published_as(id: Id, published: [Chosen]) -> [Chosen] {
 
 spec fn copies_of(id: Id, entries: [Entry]) -> [Entry] { entries.filter(each => id_of(each) == id) }
 
-// The series comes first if there is one, and the rest are its exceptions.
+// The series comes first if there is one, and the rest are its changes.
 spec fn is_merge_of(published: [Chosen], copies: [Entry], all_zones: Zones) -> Bool {
   opaque
   series = series_in(published)
   split = if series is none { 0 } else { 1 }
   is_choice_of(published[..split], copies.filter(entry => entry.replaces is none))
-    and are_exceptions_of(published[split..], series, copies, all_zones)
+    and are_changes_of(published[split..], series, copies, all_zones)
 }
 
 spec fn series_in(published: [Chosen]) -> Entry? {
   if published.size > 0 and published[0].entry.replaces is none { published[0].entry } else { none }
 }
 
-// Exceptions are matched with the series that's published, and are checked against that one.
-spec fn are_exceptions_of(
+// Changes are matched with the series that's published, and are checked against that one.
+spec fn are_changes_of(
   published: [Chosen],
   series: Entry?,
   copies: [Entry],
@@ -38,11 +38,11 @@ spec fn are_exceptions_of(
 ) -> Bool {
   opaque
   dates = dates_of(series, all_zones)
-  changes = copies.filter_map(entry => exceptions.aligned(entry, dates, all_zones))
-  changed = exceptions.still_changed(changes, copies, series)
+  changes = copies.filter_map(entry => occurrences.aligned(entry, dates, all_zones))
+  changed = occurrences.still_changed(changes, copies, series)
   is_choice_of(published, changes) and every each in published {
     each.doubt
-      == exceptions.doubt(each.entry, series, dates, all_zones, first_stop(published), changed)
+      == occurrences.doubt(each.entry, series, dates, all_zones, first_stop(published), changed)
   }
 }
 
@@ -86,7 +86,7 @@ spec fn is_rival(entry: Entry, winner: Entry) -> Bool {
 // No entry is made up, or pieced together from several copies.
 spec fn is_as_sent(published: [Chosen], entries: [Entry]) -> Bool {
   every each in published {
-    any entry in entries { exceptions.is_same_copy(each.entry, entry) }
+    any entry in entries { occurrences.is_same_copy(each.entry, entry) }
   }
 }
 
@@ -104,7 +104,7 @@ spec fn loses_nothing(published: [Chosen], entries: [Entry]) -> Bool {
     any each in published {
       id_of(each.entry) == id_of(entry)
         and each.entry.revision >= entry.revision
-        and exceptions.may_mean(entry.replaces, each.entry.replaces)
+        and occurrences.may_mean(entry.replaces, each.entry.replaces)
     }
   }
 }
@@ -152,7 +152,7 @@ spec fn keeps_private(published: [Chosen]) -> Bool {
 
 // A cancellation with no CLASS may repeat any copy with its UID, so it's only published whole if
 // none of those is marked.
-spec fn hides_notices(published: [Chosen], entries: [Entry]) -> Bool {
+spec fn hides_classless(published: [Chosen], entries: [Entry]) -> Bool {
   every each in published {
     if each.visibility is :whole and each.entry.is_cancelled() {
       each.entry.body.first("CLASS") is not none or not is_uid_marked(each.entry.uid, entries)
@@ -160,16 +160,16 @@ spec fn hides_notices(published: [Chosen], entries: [Entry]) -> Bool {
   }
 }
 
-spec fn has_no_whole_notice(published: [Chosen]) -> Bool {
+spec fn has_no_whole_classless(published: [Chosen]) -> Bool {
   every each in published {
-    each.visibility is not :whole or not privacy.is_notice(each.entry)
+    each.visibility is not :whole or not privacy.is_classless_cancellation(each.entry)
   }
 }
 
 // What comes of merging one identifier's copies, with a screen or without.
 spec fn is_screened_if(is_screened: Bool, published: [Chosen], copies: [Entry]) -> Bool {
   if is_screened {
-    return keeps_private(published) and has_no_whole_notice(published)
+    return keeps_private(published) and has_no_whole_classless(published)
   }
 
   are_whole(published)
@@ -217,7 +217,7 @@ spec fn are_whole(published: [Chosen]) -> Bool {
   every each in published { each.visibility is :whole }
 }
 
-// An entry that isn't the first with its identifier is an exception for an occurrence of its own,
+// An entry that isn't the first with its identifier is a change for an occurrence of its own,
 // and comes straight after another with that identifier.
 spec fn is_grouped(published: [Chosen]) -> Bool {
   every i in 0..published.size {
@@ -279,14 +279,14 @@ proof fn append_group(before: [Chosen], group: [Chosen], id: Id) {
   }
 }
 
-proof fn series_then_exceptions(
+proof fn series_then_changes(
   series: [Chosen],
   changes: [Chosen],
   copies: [Entry],
   all_zones: Zones,
 ) {
   require is_choice_of(series, copies.filter(entry => entry.replaces is none))
-  require are_exceptions_of(changes, series.first()?.entry, copies, all_zones)
+  require are_changes_of(changes, series.first()?.entry, copies, all_zones)
   require every each in changes { each.entry.replaces is not none }
   claim is_merge_of(series + changes, copies, all_zones)
   claim series.size <= 1 and every each in series { each.entry.replaces is none }
@@ -299,7 +299,7 @@ proof fn series_then_exceptions(
   prove (series + changes)[..series.size] == series and (series + changes)[series.size..] == changes
 }
 
-proof fn exceptions_by_parts(
+proof fn changes_by_parts(
   published: [Chosen],
   series: Entry?,
   copies: [Entry],
@@ -308,17 +308,17 @@ proof fn exceptions_by_parts(
   changes: [Entry],
 ) {
   require identical(dates, dates_of(series, all_zones))
-  require changes == copies.filter_map(entry => exceptions.aligned(entry, dates, all_zones))
+  require changes == copies.filter_map(entry => occurrences.aligned(entry, dates, all_zones))
   require is_choice_of(published, changes)
 
-  spec changed = exceptions.still_changed(changes, copies, series)
+  spec changed = occurrences.still_changed(changes, copies, series)
 
   require every each in published {
     each.doubt
-      == exceptions.doubt(each.entry, series, dates, all_zones, first_stop(published), changed)
+      == occurrences.doubt(each.entry, series, dates, all_zones, first_stop(published), changed)
   }
 
-  claim are_exceptions_of(published, series, copies, all_zones)
+  claim are_changes_of(published, series, copies, all_zones)
 }
 
 proof fn screened_by_uid(
@@ -333,22 +333,22 @@ proof fn screened_by_uid(
   require every each in group { each.entry.uid == uid }
   require is_screened == (public_only and is_uid_marked(uid, entries))
   require is_screened_if(is_screened, group, copies), is_as_sent(group, copies)
-  claim if public_only { keeps_private(group) and hides_notices(group, entries) }
+  claim if public_only { keeps_private(group) and hides_classless(group, entries) }
   claim hides_only_marked(group, entries, public_only) and is_as_sent(group, entries)
 }
 
 proof fn unmarked_are_safe(series: [Chosen], changes: [Chosen], copies: [Entry], all_zones: Zones) {
   require is_choice_of(series, copies.filter(entry => entry.replaces is none))
-  require are_exceptions_of(changes, series.first()?.entry, copies, all_zones)
+  require are_changes_of(changes, series.first()?.entry, copies, all_zones)
   require are_whole(series), are_whole(changes)
   require every entry in copies { not privacy.is_marked(entry) }
   claim keeps_private(series + changes)
 
   spec dates = dates_of(series.first()?.entry, all_zones)
-  spec aligned = copies.filter_map(entry => exceptions.aligned(entry, dates, all_zones))
+  spec aligned = copies.filter_map(entry => occurrences.aligned(entry, dates, all_zones))
   prove is_choice_of(changes, aligned)
   prove every entry in aligned {
-    any sent in copies { exceptions.is_same_copy(entry, sent) }
+    any sent in copies { occurrences.is_same_copy(entry, sent) }
   }
 
   prove every entry in aligned { not privacy.is_marked(entry) }

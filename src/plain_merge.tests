@@ -73,7 +73,7 @@ fn Written.occurrence(self) -> Occurrence {
   }
 }
 
-// The days after the first that a rule gives, as far as any exception goes.
+// The days after the first that a rule gives, as far as any change goes.
 table Repeat | rule: Str                                 | later_days: [Int] {
   daily      | "RRULE:FREQ=DAILY"                        | [1, 2, 3, 4, 5, 6]
   alternate  | "RRULE:FREQ=DAILY;INTERVAL=2"             | [2, 4, 6]
@@ -85,7 +85,7 @@ table Repeat | rule: Str                                 | later_days: [Int] {
 // That UNTIL, which is just when a series at 22:00 in New York has an occurrence.
 const last_moment = first_midnight + 3 * day_seconds + 2 * 3600
 
-// One copy of a series or an exception. `stamp` is a DTSTAMP that only this copy has.
+// One copy of a series or a change. `stamp` is a DTSTAMP that only this copy has.
 data Copied {
   place: Text = "",
   calendar: Int = 0,
@@ -280,11 +280,11 @@ pub fn draw_school(edit rng: random.Rng, public_only: Bool = false) -> School {
     var copies = copy by_file[at]
     for _ in 0..rng.below(6) {
       start = draw_notation(edit rng, first_midnight, zone)
-      var exception = draw_copy(edit rng, stamp, start)
-      series = winner_of(all_series.filter(each => each.uid == exception.uid))
-      exception.replaces = draw_time(edit rng, series?.start else start, zone)
-      exception.is_for_future = rng.chance(0.3)
-      copies.push(exception)
+      var change = draw_copy(edit rng, stamp, start)
+      series = winner_of(all_series.filter(each => each.uid == change.uid))
+      change.replaces = draw_time(edit rng, series?.start else start, zone)
+      change.is_for_future = rng.chance(0.3)
+      copies.push(change)
       stamp += 1
     }
 
@@ -504,17 +504,17 @@ fn School.screened(self, outcome: Outcome, series: Outcome?) -> Outcome {
   Outcome { ..outcome, is_private, is_left_out: is_private and not is_told }
 }
 
-// `by_occurrence` has the copies of all the series' exceptions, in every revision.
+// `by_occurrence` has the copies of all the series' changes, in every revision.
 fn School.problem_with(
   self,
-  exception: Copied,
+  change: Copied,
   by_occurrence: Map<Occurrence, List<Copied>>,
   occurrence: Occurrence,
   published: Copied?,
 ) -> Problem? {
   series = published else return Problem { reason: "none of the files has its series" }
   if series.is_cancelled or series.excludes(occurrence) {
-    if exception.is_cancelled { return none }
+    if change.is_cancelled { return none }
     if series.is_cancelled { return Problem { reason: "its series is cancelled" } }
     return Problem { reason: "its series excludes that date" }
   }
@@ -526,7 +526,7 @@ fn School.problem_with(
   for other in by_occurrence.keys().sorted_by(each => each.seconds) {
     stop = @chosen_of(by_occurrence[other]) else panic("it has a copy")
     is_stopped = stop.is_cancelled and stop.is_for_future and other.seconds < occurrence.seconds
-    if is_stopped and not exception.is_cancelled {
+    if is_stopped and not change.is_cancelled {
       is_withdrawn = not @ordered("withdraw", by_occurrence[other]).is_empty()
         and @problem_with(stop, by_occurrence, other, series) is not none
       if is_withdrawn { continue }
@@ -541,11 +541,11 @@ fn School.problem_with(
   copies = by_occurrence[occurrence]
   is_in_old_exports = copies.all(each => @has_only_older(each.calendar, series))
   comes_with_series = copies.any(each => {
-    each.revision == exception.revision
+    each.revision == change.revision
       and @series_in(each.calendar, series.uid).any(own => own.revision == series.revision)
   })
 
-  is_behind = exception.revision < series.revision and not comes_with_series
+  is_behind = change.revision < series.revision and not comes_with_series
   if not is_in_old_exports and not is_behind { return none }
 
   Problem {
@@ -582,14 +582,14 @@ fn School.outcomes(self) -> List<Outcome> {
 
     for occurrence in by_occurrence.keys().sorted_by(each => each.seconds) {
       outcome = @outcome_of(by_occurrence[occurrence], series_title) else panic("it has a copy")
-      var change = @screened(outcome, head)
-      change.problem = @problem_with(outcome.winner, by_occurrence, occurrence, series)
-      goes_ahead_in_private = change.is_private and not change.winner.is_cancelled
-      if goes_ahead_in_private and head?.is_private == false and change.problem is none {
-        change.missing_from = series?.place
+      var changed = @screened(outcome, head)
+      changed.problem = @problem_with(outcome.winner, by_occurrence, occurrence, series)
+      goes_ahead_in_private = changed.is_private and not changed.winner.is_cancelled
+      if goes_ahead_in_private and head?.is_private == false and changed.problem is none {
+        changed.missing_from = series?.place
       }
 
-      outcomes.push(change)
+      outcomes.push(changed)
     }
   }
 

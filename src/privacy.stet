@@ -19,8 +19,9 @@ pub fn is_marked(entry: Entry) -> Bool {
 
 fn has_class(entry: Entry) -> Bool { entry.body.first("CLASS") is not none }
 
-// It's a cancellation that doesn't say whether it's private.
-pub fn is_notice(entry: Entry) -> Bool { entry.is_cancelled() and not has_class(entry) }
+pub fn is_classless_cancellation(entry: Entry) -> Bool {
+  entry.is_cancelled() and not has_class(entry)
+}
 
 // An occurrence, and what a change to it says.
 type Wording = (Time?, List<Detail>)
@@ -42,7 +43,7 @@ pub type Screen {
 pub fn Screen.new(copies: [Entry], of_series: [Entry] = []) -> Screen {
   var public_calendars = Set<Int>(), private_calendars = Set<Int>()
   for number, own in of_series.group_by(entry => entry.calendar) {
-    if own.any(entry => not is_marked(entry) and not is_notice(entry)) {
+    if own.any(entry => not is_marked(entry) and not is_classless_cancellation(entry)) {
       public_calendars.add(number)
     }
 
@@ -62,8 +63,9 @@ pub fn Screen.new(copies: [Entry], of_series: [Entry] = []) -> Screen {
   screen
 }
 
-// There's no telling what a notice or a change with no CLASS repeats. So a change is only public if
-// it comes with a public series, and not only in calendars where a private one has replaced that.
+// There's no telling what a cancellation or a change with no CLASS repeats. So a change is only
+// public if it comes with a public series, and not only in calendars where a private one has
+// replaced that.
 fn Screen.is_private(self, entry: Entry) -> Bool {
   if has_class(entry) { return is_marked(entry) }
   if entry.is_cancelled() { return true }
@@ -76,7 +78,7 @@ fn Screen.is_private(self, entry: Entry) -> Bool {
 // Call this once the office's choices have been followed.
 pub fn Screen.visibility(self, chosen: Chosen, series: read Chosen? = none) -> Visibility {
   claim is_safe(result, chosen)
-  claim if is_notice(chosen.entry) { result is not :whole }
+  claim if is_classless_cancellation(chosen.entry) { result is not :whole }
   claim if series is some(head) and head.visibility is not :whole { result is :left_out }
 
   // A cancelled occurrence of a public series never seems to go ahead.
@@ -127,9 +129,11 @@ pub spec fn tells_nothing(body: Component) -> Bool {
   }
 }
 
-// A notice that cancels an event often repeats its title but not its CLASS, and one with no start
+// A cancellation often repeats its event's title but not its CLASS, and one with no start
 // borrows from an older copy. So neither can make an event public.
-fn is_complete(entry: Entry) -> Bool { cancellations.has_start(entry) and not is_notice(entry) }
+fn is_complete(entry: Entry) -> Bool {
+  cancellations.has_start(entry) and not is_classless_cancellation(entry)
+}
 
 // Returns true if some copy is private, and no higher revision is complete.
 fn Screen.was_last_private(self, copies: [Entry]) -> Bool {

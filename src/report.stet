@@ -6,7 +6,7 @@ import ./cancellations
 import ./component { Place }
 import ./decisions { Decision }
 import ./details { Detail }
-import ./exceptions { Doubt }
+import ./occurrences { Doubt }
 import ./merge { Chosen, Merged }
 import ./offers
 import ./property { ZoneId }

@@ -117,13 +117,13 @@ fn stray_because(reason: Str) -> Text {
   "1. There's a change to the 20270308T090000Z occurrence of UID a, but {reason}."
 }
 
-test "an exception is reported if the winning series has moved away from it" {
+test "a change is reported if the winning series has moved away from it" {
   later = series(["SEQUENCE:1"]).replace("T09", "T10")
-  exception = each(change, cancellation)
-  expect first_conflict([series([]), exception]) is none
-  expect first_conflict([series([]), exception, later])
+  sent = each(change, cancellation)
+  expect first_conflict([series([]), sent]) is none
+  expect first_conflict([series([]), sent, later])
     == stray_because("its series has no occurrence at that time")
-  expect first_conflict([exception]) == stray_because("none of the files has its series")
+  expect first_conflict([sent]) == stray_because("none of the files has its series")
 }
 
 test "a time that's only midnight in UTC isn't taken for a day of an all-day series" {
@@ -133,7 +133,7 @@ test "a time that's only midnight in UTC isn't taken for a day of an all-day ser
     == "1. There's a change to the 20270308T080000 occurrence of UID a, but its series has no occurrence at that time."
 }
 
-test "an exception to a dropped occurrence is reported, unless it's cancelled too" {
+test "a change to a dropped occurrence is reported, unless it's cancelled too" {
   excluding = series(["EXDATE:20270308T090000Z"])
   called_off = series(["STATUS:CANCELLED"])
   expect first_conflict([excluding, change]) == stray_because("its series excludes that date")
@@ -213,8 +213,8 @@ fn findings_on(files: [Text]) -> List<Text> {
 }
 
 test "a leftover change is listed once, even if its series' rule can't be followed" {
-  exception = each(change, cancellation)
-  old_export = calendar([series([]), exception])
+  sent = each(change, cancellation)
+  old_export = calendar([series([]), sent])
   newer = series(["SEQUENCE:1"])
   unknown = each(newer.replace("WEEKLY", "HOURLY"), event("a", ["SEQUENCE:1"]))
   expect findings_on([old_export, calendar([unknown])]) == [stray_because(left_over)]
@@ -223,7 +223,7 @@ test "a leftover change is listed once, even if its series' rule can't be follow
 
   dropping = series(["SEQUENCE:1", each("STATUS:CANCELLED", "EXDATE:20270308T090000Z")])
   found = findings_on([old_export, calendar([dropping])])
-  expect found.size == if exception == cancellation { 0 } else { 1 }
+  expect found.size == if sent == cancellation { 0 } else { 1 }
   expect not found.any(line => line.contains(left_over))
 }
 
@@ -332,7 +332,7 @@ test "a change after a cancellation is listed once, and for the first reason tha
     == [stray_because(left_over)]
 }
 
-test "an exception that can't be checked is never passed over in silence" {
+test "a change that can't be checked is never passed over in silence" {
   unfollowed = china.replace("END:STANDARD", "RRULE:FREQ=YEARLY;BYYEARDAY=1\nEND:STANDARD")
   zone = each(block("VTIMEZONE", ["TZID:CST"]), unfollowed)
   expect first_conflict([zone, exam.replace("exam", "a"), change]) == stray_because(

@@ -1,4 +1,4 @@
-// The dates of a series, for finding the occurrence that an exception replaces.
+// The dates of a series, for finding the occurrence that a change replaces.
 
 import ./component { Component }
 import ./recurrence { Rule }

@@ -1,11 +1,11 @@
 import ./samples { calendar, event, fixed_zone, new_york, sources_of }
 
-// `id` is what follows RECURRENCE-ID in the exception.
+// `id` is what follows RECURRENCE-ID in the change.
 fn slot_of(series: [Text], id: Str) -> Slot {
   entries: List<Text> = [event("a", series), event("a", ["RECURRENCE-ID{id}"])]
   input = sources_of([calendar(entries + [new_york, fixed_zone("Tokyo", "+0900")])])
   schedule = of(input.entries[0].body, input.zones) else panic("it has a start")
-  written = input.entries[1].replaces else panic("it's an exception")
+  written = input.entries[1].replaces else panic("it's a change")
   schedule.slot(schedule.occurrence(written, input.zones), input.zones)
 }
 

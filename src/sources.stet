@@ -12,7 +12,7 @@ pub data Entry {
   uid: Text,
   revision: Int,
 
-  // The RECURRENCE-ID, if this is an exception: one changed occurrence of a repeating series.
+  // The RECURRENCE-ID, if this is a change to one occurrence of a repeating series.
   // Merging puts it in a standard form, while the body keeps it as it was written.
   replaces: Time?,
   body: Component,
@@ -63,7 +63,7 @@ fn Sources.add_calendar(edit self, file: Str, take calendar: Component) {
     fail calendar.invalid("is in the old vCalendar 1.0 format")
   }
 
-  is_cancellation = is_cancel_notice(calendar)
+  cancels_all = has_cancel_method(calendar)
   default_zone = calendar.first("X-WR-TIMEZONE")?.unescaped()
   scope = @zones.define(calendar, file)
   @calendar_count += 1
@@ -76,7 +76,7 @@ fn Sources.add_calendar(edit self, file: Str, take calendar: Component) {
       var entry = read_entry(child, place, edit @zones, scope)
       entry.default_zone = default_zone
       entry.calendar = @calendar_count
-      if is_cancellation { entry.cancel() }
+      if cancels_all { entry.cancel() }
       proof one_more(children[..at], children[at], old @entries, @entries, entry)
       @entries.push(entry)
     } else if child.name != "VTIMEZONE" {
@@ -117,7 +117,7 @@ fn check_nesting(parent: Component) {
 }
 
 // Fails for a message such as a reply, whose events are only fragments of the real ones.
-fn is_cancel_notice(calendar: Component) -> Bool {
+fn has_cancel_method(calendar: Component) -> Bool {
   method = calendar.only("METHOD") else return false
   match method.value.trim().upper_ascii() {
     "PUBLISH" | "REQUEST" => false
@@ -132,7 +132,7 @@ fn read_entry(take body: Component, place: Place, edit all_zones: Zones, scope: 
   all_zones.bind(edit body, scope, place)
   uid = body.only("UID")?.unescaped() else ""
   if uid.is_blank() { fail body.invalid("has no UID") }
-  Entry { place, uid, revision: revision_of(body), replaces: replaced_time(body), body }
+  Entry { place, uid, revision: revision_of(body), replaces: recurrence_id_of(body), body }
 }
 
 fn revision_of(body: Component) -> Int {
@@ -141,7 +141,7 @@ fn revision_of(body: Component) -> Int {
   fail body.invalid("has a SEQUENCE that isn't a revision number: {sequence.value}")
 }
 
-fn replaced_time(body: Component) -> Time? {
+fn recurrence_id_of(body: Component) -> Time? {
   id = try body.only("RECURRENCE-ID")
   replaced = times.parse(id.value, id.zone)
   if replaced is none {
@@ -153,7 +153,8 @@ fn replaced_time(body: Component) -> Time? {
 
 // The merged calendar has no METHOD, so each entry has to say for itself that it's cancelled.
 fn Entry.cancel(edit self) {
-  // A notice is also how some attendees are taken off an event that goes ahead (RFC 5546, 3.2.5).
+  // METHOD:CANCEL is also how some attendees are taken off an event that goes ahead (RFC 5546,
+  // 3.2.5).
   if @body.first("ATTENDEE") is not none and not @body.properties.any(each => cancels(each)) {
     fail @body.invalid("has an ATTENDEE and no STATUS:CANCELLED, so it may only uninvite attendees")
   }
@@ -170,7 +171,7 @@ fn cancels(line: Property) -> Bool {
   line.name == "STATUS" and line.value.trim().equals_no_case_ascii("CANCELLED")
 }
 
-// An exception with a range, such as THISANDFUTURE, changes other occurrences than its own too.
+// A change with a range, such as THISANDFUTURE, changes other occurrences than its own too.
 pub fn Entry.range(self) -> Text? {
   @body.first("RECURRENCE-ID")?.parameter("RANGE")?.upper_ascii()
 }

@@ -3,7 +3,7 @@
 # 5,000 tied copies of one event and a line of 6 MB.
 set -e
 
-# A department's 10,000 series, each with four exceptions, all in revision $1.
+# A department's 10,000 series, each with four changes, all in revision $1.
 department() {
   awk -v revision="$1" 'BEGIN {
     print "BEGIN:VCALENDAR\nBEGIN:VTIMEZONE\nTZID:London"

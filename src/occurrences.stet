@@ -1,4 +1,4 @@
-// Ties each exception to the occurrence that it replaces in the published series.
+// Ties each change to the occurrence that it replaces in the published series.
 
 import ./component { Place }
 import ./schedule { Schedule }
@@ -6,24 +6,24 @@ import ./sources { Entry }
 import ./times { Time }
 import ./zones { Zones }
 
-pub fn replaced_time(exception: Entry) -> Time {
-  exception.replaces else panic("an exception has a RECURRENCE-ID")
+pub fn replaced_time(change: Entry) -> Time {
+  change.replaces else panic("a change has a RECURRENCE-ID")
 }
 
 // Makes `replaces` equal for all the copies of one occurrence, in whatever zone each was written.
 // Returns none for a copy of the series itself.
 pub fn aligned(entry: Entry, dates: Schedule?, all_zones: Zones) -> Entry? {
   claim (result is none) == (entry.replaces is none)
-  claim if result is some(changed) {
-    is_same_copy(changed, entry) and may_mean(entry.replaces, changed.replaces)
+  claim if result is some(matched) {
+    is_same_copy(matched, entry) and may_mean(entry.replaces, matched.replaces)
   }
 
   written = try entry.replaces
   series = dates else return Entry { ..entry, replaces: all_zones.in_utc(written) }
-  var exception = entry
-  follow_series_zone(edit exception, series, all_zones)
-  exception.replaces = series.occurrence(replaced_time(exception), all_zones)
-  exception
+  var change = entry
+  follow_series_zone(edit change, series, all_zones)
+  change.replaces = series.occurrence(replaced_time(change), all_zones)
+  change
 }
 
 // A series stays a series, and only a time that's written in a zone is ever shifted.
@@ -51,8 +51,8 @@ pub spec fn is_same_copy(entry: Entry, sent: Entry) -> Bool {
 // A RECURRENCE-ID points into the series. So if it names the series' zone, it may mean the series'
 // definition of that name, and keeping the two apart would then cut it off from its series. But a
 // moment that its own definition gives is only given up if it's surely no date of the series.
-fn follow_series_zone(edit exception: Entry, series: Schedule, all_zones: Zones) {
-  written = replaced_time(exception)
+fn follow_series_zone(edit change: Entry, series: Schedule, all_zones: Zones) {
+  written = replaced_time(change)
   (:zoned(own_zone), :zoned(series_zone)) = (written.frame, series.start.frame) else return
   is_namesake = all_zones.get(own_zone).name.equals_no_case_ascii(all_zones.get(series_zone).name)
   if own_zone == series_zone or not is_namesake { return }
@@ -66,14 +66,14 @@ fn follow_series_zone(edit exception: Entry, series: Schedule, all_zones: Zones)
 
   if keeps_own { return }
 
-  exception.replaces = followed
-  for edit each in exception.body.properties {
+  change.replaces = followed
+  for edit each in change.body.properties {
     if each.name == "RECURRENCE-ID" { each.zone = series_zone }
   }
 }
 
 // Only one copy of an occurrence can be published, so an older one's range goes with it. `ranged`
-// has the series' aligned exceptions that have a range.
+// has the series' aligned changes that have a range.
 pub fn cut_short_by(published: Entry, ranged: [Entry]) -> List<Entry> {
   ranged.filter(each => {
     each.replaces == published.replaces
@@ -117,11 +117,11 @@ pub fn still_changed(changes: [Entry], copies: [Entry], published: read Entry?) 
   changed
 }
 
-pub fn cancels_future(exception: Entry) -> Bool {
-  exception.is_cancelled() and exception.range() == "THISANDFUTURE"
+pub fn cancels_future(change: Entry) -> Bool {
+  change.is_cancelled() and change.range() == "THISANDFUTURE"
 }
 
-// Why an exception may not belong to its series. It's published all the same, since it could be the
+// Why a change may not belong to its series. It's published all the same, since it could be the
 // only word that families get of a changed exam.
 pub type Doubt =
   | no_series
@@ -133,10 +133,10 @@ pub type Doubt =
   | left_over(series: Place)
   | unknown_rule
 
-// `stop` is the earliest published exception that cancels the future, which matters only if it
+// `stop` is the earliest published change that cancels the future, which matters only if it
 // comes before this one. `changed` is what `still_changed` returned.
 pub fn doubt(
-  exception: Entry,
+  change: Entry,
   published: read Entry?,
   dates: Schedule?,
   all_zones: Zones,
@@ -145,29 +145,28 @@ pub fn doubt(
 ) -> Doubt? {
   series = published else return :no_series
 
-  // A cancelled exception agrees with a series that has dropped that occurrence.
+  // A cancelled change agrees with a series that has dropped that occurrence.
   if series.is_cancelled() {
-    return if exception.is_cancelled() { none } else { :series_cancelled }
+    return if change.is_cancelled() { none } else { :series_cancelled }
   }
 
-  overtaken: Doubt? = if stop is some(cancellation) and outlives(exception, cancellation) {
+  overtaken: Doubt? = if stop is some(cancellation) and outlives(change, cancellation) {
     :outlives(cancellation.place, replaced_time(cancellation))
-  } else if not changed.has(exception.replaces) {
+  } else if not changed.has(change.replaces) {
     :left_over(series.place)
   } else {
     none
   }
 
-  match dates?.slot(replaced_time(exception), all_zones) else :unknown_rule {
+  match dates?.slot(replaced_time(change), all_zones) else :unknown_rule {
     :scheduled => overtaken
-    :excluded => if exception.is_cancelled() { none } else { :excluded }
+    :excluded => if change.is_cancelled() { none } else { :excluded }
     :absent => :absent
     :unknown_zone => :unknown_zone
     :unknown_rule => overtaken else :unknown_rule
   }
 }
 
-fn outlives(exception: Entry, cancellation: Entry) -> Bool {
-  not exception.is_cancelled()
-    and replaced_time(exception).seconds > replaced_time(cancellation).seconds
+fn outlives(change: Entry, cancellation: Entry) -> Bool {
+  not change.is_cancelled() and replaced_time(change).seconds > replaced_time(cancellation).seconds
 }
