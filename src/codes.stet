@@ -45,19 +45,19 @@ pub fn Codes.code(self, conflict: Text, named: Entry, replaces: Time?) -> Text {
   digest([conflict, @content(named), @occurrence(replaces)]).first_bytes(12)
 }
 
-// A series has no doubt, so all that it can have settled is that it has no start.
+// A series always fits, so all that it can have settled is that it has no start.
 fn reason(chosen: Chosen) -> Text {
   if settling.is_hidden(chosen) { return "private" }
 
-  match chosen.doubt {
-    none | some(:unknown_rule) => "none"
-    some(:no_series) => "no series"
-    some(:series_cancelled) => "series cancelled"
-    some(:excluded) => "excluded"
-    some(:absent) => "absent"
-    some(:unknown_zone) => "unknown zone"
-    some(:outlives(_, since)) => "outlives {since.seconds}"
-    some(:left_over(_)) => "left over"
+  :misfit(misfit) = chosen.fit else return "none"
+  match misfit {
+    :no_series => "no series"
+    :series_cancelled => "series cancelled"
+    :excluded => "excluded"
+    :absent => "absent"
+    :unknown_zone => "unknown zone"
+    :outlives(_, since) => "outlives {since.seconds}"
+    :left_over(_) => "left over"
   }
 }
 

@@ -6,7 +6,8 @@ import ./cancellations
 import ./component { Component, Place }
 import ./decisions { Action, Decision }
 import ./details { Detail }
-import ./occurrences { Doubt }
+import ./fitting { Fit }
+import ./occurrences
 import ./folding
 import ./privacy { Screen, Visibility }
 import ./property { Property, ZoneId }
@@ -22,7 +23,7 @@ import ./zones { Names, Zones }
 pub data Chosen {
   entry: Entry,
   rivals: List<Entry>,
-  doubt: Doubt? = none,
+  fit: Fit = :fits,
 
   // The older copies that changed other occurrences too, which this one doesn't.
   cut_short: List<Entry> = [],
@@ -277,8 +278,8 @@ fn merge_changes(
   kept.sort_by(each => occurrences.replaced_time(each.entry).seconds)
   proof order_keeps_choice(unsorted, kept, changes)
 
-  spec undoubted = kept
-  changed = occurrences.still_changed(changes, copies, series)
+  spec unchecked = kept
+  changed = fitting.still_changed(changes, copies, series)
   screen: Screen? = if is_screened {
     Screen(changes, copies.filter(entry => entry.replaces is none))
   } else {
@@ -288,14 +289,14 @@ fn merge_changes(
   // They're in order, so it's known whether a cancellation is withdrawn before any that outlive it.
   var stop: Entry? = none
   for at, edit each in kept {
-    invariant differ_only_in_doubts(undoubted, kept) and stop == first_stop(kept[..at])
+    invariant have_same_copies(unchecked, kept) and stop == first_stop(kept[..at])
     invariant every i in 0..at {
-      kept[i].doubt == occurrences.doubt(kept[i].entry, series, dates, all_zones, stop, changed)
+      kept[i].fit == fitting.check(kept[i].entry, series, dates, all_zones, stop, changed)
     }
 
     invariant if is_screened { keeps_private(kept[..at]) }
 
-    each.doubt = occurrences.doubt(each.entry, series, dates, all_zones, stop, changed)
+    each.fit = fitting.check(each.entry, series, dates, all_zones, stop, changed)
     each.cut_short = occurrences.cut_short_by(each.entry, ranged)
     if screen is some(judge) { each.visibility = judge.visibility(each, head) }
     if each.visibility is :left_out and head?.visibility is some(:whole) {
@@ -306,7 +307,7 @@ fn merge_changes(
     if stop is none and is_stop(each) { stop = each.entry }
   }
 
-  proof doubts_keep_choice(undoubted, kept, changes)
+  proof same_copies_keep_choice(unchecked, kept, changes)
 
   // Without this step, the proof needs a long search.
   proof changes_by_parts(kept, series, copies, all_zones, dates, changes)
@@ -314,7 +315,7 @@ fn merge_changes(
 }
 
 fn is_stop(chosen: Chosen) -> Bool {
-  occurrences.cancels_future(chosen.entry) and not chosen.is_withdrawn()
+  fitting.cancels_future(chosen.entry) and not chosen.is_withdrawn()
 }
 
 // Chooses one copy of each occurrence, and gives each bare cancellation a start and a title.
@@ -337,7 +338,7 @@ fn completed(copies: [Entry], office: Office?, series_title: read Property?) -> 
     }
   }
 
-  proof doubts_keep_choice(before, chosen, copies)
+  proof same_copies_keep_choice(before, chosen, copies)
   chosen
 }
 
@@ -398,7 +399,7 @@ fn dates_of(series: read Entry?, all_zones: Zones) -> Schedule? {
 // Chooses one copy of each occurrence.
 fn newest(copies: [Entry]) -> List<Chosen> {
   claim is_choice_of(result, copies) and are_whole(result)
-  claim every chosen in result { chosen.doubt is none and chosen.addition is none }
+  claim every chosen in result { chosen.fit is :fits and chosen.addition is none }
   claim every chosen in result { chosen.rulings.is_empty() and chosen.tied.is_empty() }
 
   candidates = copies.map(entry => Candidate<Time?, List<Detail>> {

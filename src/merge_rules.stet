@@ -39,10 +39,9 @@ spec fn are_changes_of(
   opaque
   dates = dates_of(series, all_zones)
   changes = copies.filter_map(entry => occurrences.aligned(entry, dates, all_zones))
-  changed = occurrences.still_changed(changes, copies, series)
+  changed = fitting.still_changed(changes, copies, series)
   is_choice_of(published, changes) and every each in published {
-    each.doubt
-      == occurrences.doubt(each.entry, series, dates, all_zones, first_stop(published), changed)
+    each.fit == fitting.check(each.entry, series, dates, all_zones, first_stop(published), changed)
   }
 }
 
@@ -122,9 +121,7 @@ spec fn was_done(action: Action, chosen: Chosen) -> Bool {
 spec fn follows_office(chosen: Chosen, office: Office?) -> Bool {
   every ruling in chosen.rulings {
     is_decided(ruling, chosen, office)
-      and if ruling.action == :withdraw and ruling.unused is none {
-        chosen.doubt is some(doubt) and doubt != :unknown_rule
-      }
+      and if ruling.action == :withdraw and ruling.unused is none { chosen.fit is :misfit(_) }
   }
 }
 
@@ -231,12 +228,12 @@ spec fn is_grouped(published: [Chosen]) -> Bool {
   }
 }
 
-proof fn doubts_keep_choice(before: [Chosen], after: [Chosen], copies: [Entry]) {
-  require is_choice_of(before, copies), differ_only_in_doubts(before, after)
+proof fn same_copies_keep_choice(before: [Chosen], after: [Chosen], copies: [Entry]) {
+  require is_choice_of(before, copies), have_same_copies(before, after)
   claim is_choice_of(after, copies)
 }
 
-spec fn differ_only_in_doubts(before: [Chosen], after: [Chosen]) -> Bool {
+spec fn have_same_copies(before: [Chosen], after: [Chosen]) -> Bool {
   before.size == after.size and every i in 0..after.size {
     after[i].entry == before[i].entry and after[i].rivals == before[i].rivals
   }
@@ -311,11 +308,10 @@ proof fn changes_by_parts(
   require changes == copies.filter_map(entry => occurrences.aligned(entry, dates, all_zones))
   require is_choice_of(published, changes)
 
-  spec changed = occurrences.still_changed(changes, copies, series)
+  spec changed = fitting.still_changed(changes, copies, series)
 
   require every each in published {
-    each.doubt
-      == occurrences.doubt(each.entry, series, dates, all_zones, first_stop(published), changed)
+    each.fit == fitting.check(each.entry, series, dates, all_zones, first_stop(published), changed)
   }
 
   claim are_changes_of(published, series, copies, all_zones)

@@ -6,7 +6,7 @@ import ./cancellations
 import ./component { Place }
 import ./decisions { Decision }
 import ./details { Detail }
-import ./occurrences { Doubt }
+import ./fitting { Misfit }
 import ./merge { Chosen, Merged }
 import ./offers
 import ./property { ZoneId }
@@ -69,9 +69,7 @@ pub fn Report.new(merged: Merged) -> Report {
   }
 }
 
-spec fn is_astray(chosen: Chosen) -> Bool {
-  chosen.doubt is some(doubt) and doubt != :unknown_rule and not chosen.is_settled()
-}
+spec fn is_astray(chosen: Chosen) -> Bool { chosen.fit is :misfit(_) and not chosen.is_settled() }
 
 spec fn is_startless(chosen: Chosen) -> Bool {
   cancellations.is_bare(chosen.entry) and chosen.addition is none and not chosen.is_settled()
@@ -206,8 +204,7 @@ fn show(detail: Detail, all_zones: Zones) -> Text {
   text
 }
 
-// A rule that can't be followed here is no sign that anything is wrong, so it only gets a note.
-table problem(doubt: Doubt) -> Str? {
+table problem(misfit: Misfit) -> Str {
   :no_series        => "none of the files has its series"
   :series_cancelled => "its series is cancelled"
   :excluded         => "its series excludes that date"
@@ -215,7 +212,6 @@ table problem(doubt: Doubt) -> Str? {
   :unknown_zone     => "a time zone that's missing or can't be followed hides which occurrence it replaces"
   :outlives(_, _)   => "its series is cancelled from an earlier occurrence on"
   :left_over(_)     => "it doesn't come with the newest revision of its series"
-  :unknown_rule     => none
 }
 
 fn stray(chosen: Chosen, office: Office?) -> Conflict? {
@@ -224,17 +220,16 @@ fn stray(chosen: Chosen, office: Office?) -> Conflict? {
 
   if chosen.is_settled() { return none }
 
-  doubt = try chosen.doubt
-  reason = try problem(doubt)
-  (effects, remedy) = advice(doubt)
+  :misfit(misfit) = chosen.fit else return none
+  (effects, remedy) = advice(misfit)
   Conflict {
-    headline: "There's a change to {describe(chosen.entry)}, but {reason}.",
+    headline: "There's a change to {describe(chosen.entry)}, but {problem(misfit)}.",
     explanation: explain(chosen, effects, remedy) + offers.for_rest(chosen, office),
   }
 }
 
-fn advice(doubt: Doubt) -> (List<Text>, Text) {
-  match doubt {
+fn advice(misfit: Misfit) -> (List<Text>, Text) {
+  match misfit {
     :outlives(cancellation, _) => (
       [
         "Published cancellation: {cancellation}",
@@ -423,7 +418,7 @@ fn notes(merged: Merged) -> List<Text> {
   }
 
   for each in merged.chosen {
-    if each.doubt == :unknown_rule and each.is_published() {
+    if each.fit is :unchecked and each.is_published() {
       found.push(
         "The change to {describe(each.entry)} at {each.entry.place} is published unchecked, because its series' dates couldn't be worked out."
       )

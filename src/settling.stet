@@ -106,7 +106,7 @@ pub fn applies(action: Action, chosen: Chosen) -> Bool {
   }
 }
 
-fn does_not_fit(chosen: Chosen) -> Bool { chosen.doubt is some(doubt) and doubt != :unknown_rule }
+fn does_not_fit(chosen: Chosen) -> Bool { chosen.fit is :misfit(_) }
 
 // Returns true for a private change whose occurrence families still see. One that doesn't fit its
 // series is reported for that instead.
