@@ -37,5 +37,5 @@ pub spec fn fills_gaps(added: Component, event: Component) -> Bool {
 fn lent(bare: Entry, source: Entry, start: Property, title: read Property?) -> Entry {
   var properties: List<Property> = [start]
   if title is some(line) and bare.body.first("SUMMARY") is none { properties.push(line) }
-  Entry { ..source, body: Component { name: source.body.name, properties } }
+  source.with_only(properties)
 }

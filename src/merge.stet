@@ -82,7 +82,7 @@ pub fn Chosen.body(self) -> Component {
     return Component { name: @entry.body.name, properties }
   }
 
-  var body = @entry.body
+  var body = @entry.body.value
   if @addition is some(added) { body.properties.extend(added.body.properties) }
   body
 }

@@ -66,9 +66,11 @@ fn follow_series_zone(edit change: Entry, series: Schedule, all_zones: Zones) {
   if keeps_own { return }
 
   change.replaces = followed
-  for edit each in change.body.properties {
-    if each.name == "RECURRENCE-ID" { each.zone = series_zone }
-  }
+  change.body.edit_value(body => {
+    for edit each in body.properties {
+      if each.name == "RECURRENCE-ID" { each.zone = series_zone }
+    }
+  })
 }
 
 // Only one copy of an occurrence can be published, so an older one's range goes with it. `ranged`

@@ -156,5 +156,5 @@ fn stripped(entry: Entry) -> Entry {
     line.name is "UID" | "DTSTAMP" | "SEQUENCE" | "RECURRENCE-ID" | "STATUS" | "DTSTART"
   })
 
-  Entry { ..entry, body: Component { name: entry.body.name, properties } }
+  entry.with_only(properties)
 }

@@ -15,7 +15,9 @@ pub data Entry {
   // The RECURRENCE-ID, if this is a change to one occurrence of a repeating series.
   // Merging puts it in a standard form, while the body keeps it as it was written.
   replaces: Time?,
-  body: Component,
+
+  // Merging copies entries freely, so they share their lines.
+  body: Frozen<Component>,
 
   // Its calendar's X-WR-TIMEZONE, in which some apps read the times that have no zone.
   default_zone: Text? = none,
@@ -132,7 +134,13 @@ fn read_entry(take body: Component, place: Place, edit all_zones: Zones, scope: 
   all_zones.bind(edit body, scope, place)
   uid = body.only("UID")?.unescaped() else ""
   if uid.is_blank() { fail body.invalid("has no UID") }
-  Entry { place, uid, revision: revision_of(body), replaces: recurrence_id_of(body), body }
+  Entry {
+    place,
+    uid,
+    revision: revision_of(body),
+    replaces: recurrence_id_of(body),
+    body: Frozen.of(body),
+  }
 }
 
 fn revision_of(body: Component) -> Int {
@@ -159,8 +167,15 @@ fn Entry.cancel(edit self) {
     fail @body.invalid("has an ATTENDEE and no STATUS:CANCELLED, so it may only uninvite attendees")
   }
 
-  @body.properties.retain(each => each.name != "STATUS")
-  @body.properties.push(Property { name: "STATUS", value: "CANCELLED" })
+  @body.edit_value(body => {
+    body.properties.retain(each => each.name != "STATUS")
+    body.properties.push(Property { name: "STATUS", value: "CANCELLED" })
+  })
+}
+
+// Returns the same copy with just these lines, and no alarms.
+pub fn Entry.with_only(self, take properties: List<Property>) -> Entry {
+  Entry { ..self, body: Frozen.of(Component { name: @body.name, properties }) }
 }
 
 pub fn Entry.is_cancelled(self) -> Bool {
