@@ -3,9 +3,9 @@
 
 import codec
 import sha256
+import ./conflicts { Conflict }
 import ./decisions { Action }
-import ./merge { Chosen }
-import ./settling
+import ./fitting { Misfit }
 import ./sources { Entry }
 import ./times { Time }
 import ./zones { Zones }
@@ -30,14 +30,14 @@ fn digest(parts: [Text]) -> Text {
 }
 
 // Returns a digest of what this action would settle, whichever of the tied copies it names.
-pub fn Codes.conflict(self, action: Action, chosen: Chosen) -> Text {
-  entry = chosen.entry
+pub fn Codes.conflict(self, action: Action, tied: [Entry], found: [Conflict]) -> Text {
+  entry = tied[0]
   reasons = match action {
     :choose => "tie"
-    :withdraw | :accept => digest([reason(chosen), @versions(chosen.cut_short)])
+    :withdraw | :accept => @reasons(found)
   }
 
-  digest([entry.body.name, entry.uid, "{entry.revision}", reasons, @versions(chosen.tied)])
+  digest([entry.body.name, entry.uid, "{entry.revision}", reasons, @versions(tied)])
 }
 
 // `replaces` is the named copy's RECURRENCE-ID as its own calendar gives it, in UTC if possible.
@@ -45,11 +45,23 @@ pub fn Codes.code(self, conflict: Text, named: Entry, replaces: Time?) -> Text {
   digest([conflict, @content(named), @occurrence(replaces)]).first_bytes(12)
 }
 
-// A series always fits, so all that it can have settled is that it has no start.
-fn reason(chosen: Chosen) -> Text {
-  if settling.is_hidden(chosen) { return "private" }
+fn Codes.reasons(self, found: [Conflict]) -> Text {
+  var with_series = "none", cut_short = List<Entry>()
+  for conflict in found {
+    match conflict {
+      :misfit(misfit) => with_series = wording(misfit)
+      :private_change(_) => with_series = "private"
+      :cuts_short(older) => cut_short = older
 
-  :misfit(misfit) = chosen.fit else return "none"
+      // These add no reason, since the code covers what the tied copies say.
+      :tie | :no_start => {}
+    }
+  }
+
+  digest([with_series, @versions(cut_short)])
+}
+
+fn wording(misfit: Misfit) -> Text {
   match misfit {
     :no_series => "no series"
     :series_cancelled => "series cancelled"

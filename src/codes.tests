@@ -7,7 +7,10 @@ fn code_for(line: Str, files: [Text]) -> Text {
   office = merged.office else panic("there are decisions")
   chosen = merged.chosen.first_where(each => not each.rulings.is_empty()) else panic("it's named")
   ruling = chosen.rulings[0]
-  office.code(office.codes.conflict(ruling.action, chosen), chosen.tied[ruling.named])
+  office.code(
+    office.codes.conflict(ruling.action, chosen.tied, chosen.conflicts()),
+    chosen.tied[ruling.named],
+  )
 }
 
 // Takes the code from a run on the files `before`, and tells whether it fits in a run on `after`.

@@ -4,6 +4,7 @@ part merge_rules
 
 import ./cancellations
 import ./component { Component, Place }
+import ./conflicts { Conflict, Kind }
 import ./decisions { Action, Decision }
 import ./details { Detail }
 import ./fitting { Fit }
@@ -63,6 +64,15 @@ pub fn Chosen.is_settled(self) -> Bool {
   claim result == (was_done(:withdraw, self) or was_done(:accept, self))
 
   @is_withdrawn() or settling.used(:accept, self) is not none
+}
+
+pub fn Chosen.conflicts(self) -> List<Conflict> { conflicts.of(self) }
+
+// Returns its conflict of this kind, unless it has none or the office has settled it.
+pub fn Chosen.open_conflict(self, kind: Kind) -> Conflict? {
+  conflict = try @conflicts().first_where(each => conflicts.kind_of(each) == kind)
+  is_open = if kind is :tie { @has_open_tie() } else { not @is_settled() }
+  if is_open { conflict } else { none }
 }
 
 // Returns what's published, before its zones are renamed.
@@ -371,7 +381,7 @@ fn Chosen.settle_tie(edit self, tied: [Entry], office: Office) {
   claim (@entry == old @entry and @rivals == old @rivals) or is_swapped_fairly(old self, self, tied)
 
   @tied = copy tied
-  @rulings = office.rulings(:choose, self)
+  @rulings = office.rulings(:choose, tied, @conflicts())
   choice = settling.used(:choose, self) else return
   @entry = tied[choice.named]
   published = @entry.content()
@@ -385,7 +395,10 @@ fn Chosen.settle_rest(edit self, office: Office?) {
   claim if privacy.is_safe(@visibility, old self) { privacy.is_safe(@visibility, self) }
 
   deciding = office else return
-  @rulings.append(deciding.rulings(:withdraw, self) + deciding.rulings(:accept, self))
+  found = @conflicts()
+  @rulings.append(
+    deciding.rulings(:withdraw, @tied, found) + deciding.rulings(:accept, @tied, found)
+  )
 }
 
 fn Chosen.title(self) -> read Property? {

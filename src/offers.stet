@@ -1,6 +1,7 @@
 // The lines that the report offers under a conflict, ready to paste into the decisions file.
 
 import printf
+import ./conflicts { Conflict }
 import ./decisions { Action, Request }
 import ./merge { Chosen }
 import ./settling { Office }
@@ -8,27 +9,12 @@ import ./sources { Entry }
 
 type Offer = line(Text) | impossible(subject: Text)
 
-// There's a line for each copy that the conflict lists.
-pub fn for_tie(chosen: Chosen, office: Office?) -> List<Text> {
+pub fn for_conflict(conflict: Conflict, chosen: Chosen, office: Office?) -> List<Text> {
   deciding = office else return []
-  conflict = deciding.codes.conflict(:choose, chosen)
-  published = chosen.entry.content()
-  alike = chosen.tied.filter(entry => entry.content() == published)
-  var offers: List<Offer> = [first_offer(:choose, alike, conflict, deciding)]
+  if conflict is :tie { return shown(tie_offers(chosen, deciding)) }
 
-  // A file that's on the command line twice has each rival twice.
-  for _, same in chosen.rivals.group_by(rival => copy rival.place) {
-    offers.push(first_offer(:choose, same, conflict, deciding))
-  }
-
-  // Withdrawing a change that has been accepted would be refused.
-  if not chosen.is_settled() { offers.extend(offers_of([:withdraw], chosen, deciding)) }
-  shown(offers)
-}
-
-// These settle all of an event's or a change's other conflicts at once.
-pub fn for_rest(chosen: Chosen, office: Office?) -> List<Text> {
-  shown(offers_of([:accept, :withdraw], chosen, office else return []))
+  // These settle all of an event's or a change's other conflicts at once.
+  shown(offers_of([:accept, :withdraw], chosen, deciding))
 }
 
 pub fn for_zone(source: Str, zone: Str) -> List<Text> {
@@ -36,10 +22,35 @@ pub fn for_zone(source: Str, zone: Str) -> List<Text> {
   shown([if line is some(text) { :line(text) } else { :impossible("that zone in {source}") }])
 }
 
+// There's a line for each copy that the conflict lists.
+fn tie_offers(chosen: Chosen, office: Office) -> List<Offer> {
+  conflict = office.codes.conflict(:choose, chosen.tied, [:tie])
+  published = chosen.entry.content()
+  alike = chosen.tied.filter(entry => entry.content() == published)
+  var offers: List<Offer> = [first_offer(:choose, alike, conflict, office)]
+
+  // A file that's on the command line twice has each rival twice.
+  for _, same in chosen.rivals.group_by(rival => copy rival.place) {
+    offers.push(first_offer(:choose, same, conflict, office))
+  }
+
+  // Withdrawing a change that has been accepted would be refused.
+  if not chosen.is_settled() { offers.extend(offers_of([:withdraw], chosen, office)) }
+  offers
+}
+
 fn offers_of(actions: [Action], chosen: Chosen, office: Office) -> List<Offer> {
+  found = chosen.conflicts()
   actions
-    .filter(action => settling.applies(action, chosen))
-    .map(action => first_offer(action, chosen.tied, office.codes.conflict(action, chosen), office))
+    .filter(action => conflicts.call_for(action, found))
+    .map(
+      action => first_offer(
+        action,
+        chosen.tied,
+        office.codes.conflict(action, chosen.tied, found),
+        office,
+      )
+    )
 }
 
 // Any of these copies would do, so this names the first that can be named.

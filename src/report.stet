@@ -4,6 +4,7 @@
 import printf
 import ./cancellations
 import ./component { Place }
+import ./conflicts { Conflict, Kind }
 import ./decisions { Decision }
 import ./details { Detail }
 import ./fitting { Misfit }
@@ -14,15 +15,16 @@ import ./settling { Office, Ruling, ZoneKey }
 import ./sources { Entry }
 import ./zones { Zones }
 
-data Conflict { headline: Text, explanation: List<Text> }
+// One conflict, as the office reads it.
+data Item { headline: Text, explanation: List<Text> }
 
 // What came of one decision.
 data Outcome { decision: Place, text: Text }
 
 // A conflict over a zone that a source doesn't define, or has only as its default.
-data ZoneConflict { source: Text, zone: Text, conflict: Conflict }
+data ZoneItem { source: Text, zone: Text, item: Item }
 
-pub type Report { conflicts: List<Conflict>, outcomes: List<Outcome>, notes: List<Text> }
+pub type Report { conflicts: List<Item>, outcomes: List<Outcome>, notes: List<Text> }
 
 pub fn Report.new(merged: Merged) -> Report {
   // The office is never told that all is well while there's a tie that it hasn't settled.
@@ -56,14 +58,10 @@ pub fn Report.new(merged: Merged) -> Report {
     }
   }
 
-  ties = merged.chosen.filter_map(each => tie(each, merged.zones, merged.office))
-  strays = merged.chosen.filter_map(each => stray(each, merged.office))
-  cuts = merged.chosen.filter_map(each => cut(each, merged.office))
-  bare = merged.chosen.filter_map(each => startless(each, merged.office))
-  private = merged.chosen.filter_map(each => hidden(each, merged.office))
   guesses = undefined_zones(merged) + implied_zones(merged)
   Report {
-    conflicts: ties + strays + cuts + bare + private + unaccepted(guesses, merged.office),
+    conflicts: Kind.all.flat_map(kind => items_of(kind, merged))
+      + unaccepted(guesses, merged.office),
     outcomes: outcomes(merged, guesses),
     notes: notes(merged),
   }
@@ -75,13 +73,13 @@ spec fn is_startless(chosen: Chosen) -> Bool {
   cancellations.is_bare(chosen.entry) and chosen.addition is none and not chosen.is_settled()
 }
 
-spec fn names_published(conflict: Conflict, chosen: Chosen) -> Bool {
-  conflict.explanation.has(winner_line(chosen))
+spec fn names_published(item: Item, chosen: Chosen) -> Bool {
+  item.explanation.has(winner_line(chosen))
 }
 
-spec fn names_copies(conflict: Conflict, chosen: Chosen) -> Bool {
-  names_published(conflict, chosen)
-    and every rival in chosen.rivals { conflict.explanation.has("Not published: {rival.place}") }
+spec fn names_copies(item: Item, chosen: Chosen) -> Bool {
+  names_published(item, chosen)
+    and every rival in chosen.rivals { item.explanation.has("Not published: {rival.place}") }
 }
 
 pub fn Report.conflict_count(self) -> Int { @conflicts.size }
@@ -147,25 +145,37 @@ fn winner_line(chosen: Chosen) -> Text {
   "{fate}: {chosen.entry.place}"
 }
 
-// `effects` say what comes of publishing the winner, so they're skipped if it's left out.
-fn explain(chosen: Chosen, effects: [Text], remedy: Text) -> List<Text> {
-  var lines: List<Text> = [winner_line(chosen)]
-  if chosen.visibility is not :left_out { lines.extend(effects) }
-  lines + [remedy]
+fn items_of(kind: Kind, merged: Merged) -> List<Item> {
+  merged.chosen.filter_map(each => {
+    item_for(try each.open_conflict(kind), each, merged.zones, merged.office)
+  })
 }
 
-fn tie(chosen: Chosen, all_zones: Zones, office: Office?) -> Conflict? {
-  claim (result is not none) == chosen.has_open_tie()
-  claim if result is some(conflict) { names_copies(conflict, chosen) }
+fn item_for(conflict: Conflict, chosen: Chosen, all_zones: Zones, office: Office?) -> Item {
+  claim names_published(result, chosen)
+  claim if conflict is :tie { names_copies(result, chosen) }
 
-  if not chosen.has_open_tie() { return none }
+  subject = describe(chosen.entry)
+  item = match conflict {
+    :tie => tie_item(subject, chosen, all_zones)
+    :misfit(misfit) => misfit_item(misfit, subject, chosen)
+    :cuts_short(older) => cuts_short_item(older, subject)
+    :no_start => no_start_item(subject, chosen)
+    :private_change(series) => private_change_item(series, subject)
+  }
+
+  offered = offers.for_conflict(conflict, chosen, office)
+  Item { ..item, explanation: [winner_line(chosen)] + item.explanation + offered }
+}
+
+fn tie_item(subject: Str, chosen: Chosen, all_zones: Zones) -> Item {
+  claim every rival in chosen.rivals { result.explanation.has("Not published: {rival.place}") }
 
   winner = chosen.entry
   published = winner.content()
-  var explanation: List<Text> = [winner_line(chosen)]
+  var explanation = List<Text>()
   for at, rival in chosen.rivals {
-    // Without these, the proof needs a long search.
-    invariant explanation.has(winner_line(chosen))
+    // Without this, the proof needs a long search.
     invariant every i in 0..at { explanation.has("Not published: {chosen.rivals[i].place}") }
 
     unpublished = rival.content()
@@ -180,9 +190,8 @@ fn tie(chosen: Chosen, all_zones: Zones, office: Office?) -> Conflict? {
   }
 
   explanation.push("To settle it, have the right copy sent again with a higher revision number.")
-  explanation.append(offers.for_tie(chosen, office))
-  Conflict {
-    headline: "Copies of {describe(winner)} differ, but have the same revision number, {winner.revision}.",
+  Item {
+    headline: "Copies of {subject} differ, but have the same revision number, {winner.revision}.",
     explanation,
   }
 }
@@ -204,6 +213,19 @@ fn show(detail: Detail, all_zones: Zones) -> Text {
   text
 }
 
+fn misfit_item(misfit: Misfit, subject: Str, chosen: Chosen) -> Item {
+  (effects, remedy) = advice(misfit)
+  Item {
+    headline: "There's a change to {subject}, but {problem(misfit)}.",
+    explanation: if_published(chosen, effects) + [remedy],
+  }
+}
+
+// `effects` say what comes of publishing the winner, so they're skipped if it's left out.
+fn if_published(chosen: Chosen, take effects: List<Text>) -> List<Text> {
+  if chosen.visibility is :left_out { [] } else { effects }
+}
+
 table problem(misfit: Misfit) -> Str {
   :no_series        => "none of the files has its series"
   :series_cancelled => "its series is cancelled"
@@ -212,20 +234,6 @@ table problem(misfit: Misfit) -> Str {
   :unknown_zone     => "a time zone that's missing or can't be followed hides which occurrence it replaces"
   :outlives(_, _)   => "its series is cancelled from an earlier occurrence on"
   :left_over(_)     => "it doesn't come with the newest revision of its series"
-}
-
-fn stray(chosen: Chosen, office: Office?) -> Conflict? {
-  claim (result is not none) == is_astray(chosen)
-  claim if result is some(conflict) { names_published(conflict, chosen) }
-
-  if chosen.is_settled() { return none }
-
-  :misfit(misfit) = chosen.fit else return none
-  (effects, remedy) = advice(misfit)
-  Conflict {
-    headline: "There's a change to {describe(chosen.entry)}, but {problem(misfit)}.",
-    explanation: explain(chosen, effects, remedy) + offers.for_rest(chosen, office),
-  }
 }
 
 fn advice(misfit: Misfit) -> (List<Text>, Text) {
@@ -251,58 +259,37 @@ fn advice(misfit: Misfit) -> (List<Text>, Text) {
   }
 }
 
-fn cut(chosen: Chosen, office: Office?) -> Conflict? {
-  if chosen.cut_short.is_empty() or chosen.is_settled() { return none }
-
-  var explanation: List<Text> = [winner_line(chosen)]
-  for older in chosen.cut_short { explanation.push("Not published: {older.place}") }
-  explanation.extend([
-    "Families no longer get the change to those other occurrences.",
-    "To settle it, have the older change withdrawn, or moved to the first of the others.",
-  ])
-
-  explanation.append(offers.for_rest(chosen, office))
-  Conflict {
-    headline: "The newest change to {describe(chosen.entry)} replaces one that changed other occurrences too.",
-    explanation,
+fn cuts_short_item(older: [Entry], subject: Str) -> Item {
+  Item {
+    headline: "The newest change to {subject} replaces one that changed other occurrences too.",
+    explanation: older.map(each => "Not published: {each.place}") + [
+      "Families no longer get the change to those other occurrences.",
+      "To settle it, have the older change withdrawn, or moved to the first of the others.",
+    ],
   }
 }
 
-fn startless(chosen: Chosen, office: Office?) -> Conflict? {
-  claim (result is not none) == is_startless(chosen)
-
-  if not cancellations.is_bare(chosen.entry) or chosen.addition is not none { return none }
-  if chosen.is_settled() { return none }
-
-  Conflict {
-    headline: "The event {describe(chosen.entry)} is cancelled, but none of the files gives its start.",
-    explanation: explain(
-      chosen,
-      ["Families' apps may reject an event that has no start."],
+fn no_start_item(subject: Str, chosen: Chosen) -> Item {
+  Item {
+    headline: "The event {subject} is cancelled, but none of the files gives its start.",
+    explanation: if_published(chosen, ["Families' apps may reject an event that has no start."]) + [
       "To settle it, add a file that has the event, or have the cancellation sent with a start.",
-    ) + offers.for_rest(chosen, office),
+    ],
   }
 }
 
-fn hidden(chosen: Chosen, office: Office?) -> Conflict? {
-  claim (result is not none) == (settling.is_hidden(chosen) and not chosen.is_settled())
-
-  if not settling.is_hidden(chosen) or chosen.is_settled() { return none }
-
-  explanation: List<Text> = [
-    winner_line(chosen),
-    "Published series: {try chosen.missing_from}",
-    "To settle it, have the change sent again as a public one or as a cancellation, with a higher revision number.",
-  ]
-
-  Conflict {
-    headline: "There's a private change to {describe(chosen.entry)}, so families still see that occurrence as the series has it.",
-    explanation: explanation + offers.for_rest(chosen, office),
+fn private_change_item(series: Place, subject: Str) -> Item {
+  Item {
+    headline: "There's a private change to {subject}, so families still see that occurrence as the series has it.",
+    explanation: [
+      "Published series: {series}",
+      "To settle it, have the change sent again as a public one or as a cancellation, with a higher revision number.",
+    ],
   }
 }
 
 // There's one conflict for each file that uses such a zone, since each has someone else to ask.
-fn undefined_zones(merged: Merged) -> List<ZoneConflict> {
+fn undefined_zones(merged: Merged) -> List<ZoneItem> {
   var first_uses = Map<(Text, ZoneId), Place>()
   for part in merge.parts_of(merged.chosen) {
     place = part.place
@@ -315,7 +302,7 @@ fn undefined_zones(merged: Merged) -> List<ZoneConflict> {
 
   first_uses.map(((source, id), place) => {
     zone = merged.zones.get(id).name
-    conflict = Conflict {
+    item = Item {
       headline: "The time zone {zone} is used at {place}, but that calendar doesn't define it.",
       explanation: [
         "The name is published as it is, so families' apps may show the wrong hour.",
@@ -323,12 +310,12 @@ fn undefined_zones(merged: Merged) -> List<ZoneConflict> {
       ],
     }
 
-    ZoneConflict { source, zone, conflict }
+    ZoneItem { source, zone, item }
   })
 }
 
 // The merged calendar can't keep each source's default zone.
-fn implied_zones(merged: Merged) -> List<ZoneConflict> {
+fn implied_zones(merged: Merged) -> List<ZoneItem> {
   var first_uses = Map<(Text, Text), Place>()
   for part in merge.parts_of(merged.chosen) {
     name = part.implied_zone() else continue
@@ -336,7 +323,7 @@ fn implied_zones(merged: Merged) -> List<ZoneConflict> {
   }
 
   first_uses.map(((source, zone), place) => {
-    conflict = Conflict {
+    item = Item {
       headline: "The time at {place} has no zone of its own, and relies on its calendar's default, {zone}.",
       explanation: [
         "That calendar's times are published without the default, so apps show them as local time.",
@@ -344,20 +331,20 @@ fn implied_zones(merged: Merged) -> List<ZoneConflict> {
       ],
     }
 
-    ZoneConflict { source, zone, conflict }
+    ZoneItem { source, zone, item }
   })
 }
 
-fn unaccepted(guesses: [ZoneConflict], office: Office?) -> List<Conflict> {
-  deciding = office else return guesses.map(each => copy each.conflict)
-  guesses.filter(each => not deciding.accepts_zone(each.source, each.zone)).map(each => Conflict {
-    ..each.conflict,
-    explanation: each.conflict.explanation + offers.for_zone(each.source, each.zone),
+fn unaccepted(guesses: [ZoneItem], office: Office?) -> List<Item> {
+  deciding = office else return guesses.map(each => copy each.item)
+  guesses.filter(each => not deciding.accepts_zone(each.source, each.zone)).map(each => Item {
+    ..each.item,
+    explanation: each.item.explanation + offers.for_zone(each.source, each.zone),
   })
 }
 
 // There's one for each decision, in the order of the file.
-fn outcomes(merged: Merged, guesses: [ZoneConflict]) -> List<Outcome> {
+fn outcomes(merged: Merged, guesses: [ZoneItem]) -> List<Outcome> {
   claim merged.office is none or every each in merged.chosen {
     every ruling in each.rulings { result.has(outcome_of(ruling, each)) }
   }

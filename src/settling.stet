@@ -1,8 +1,8 @@
 // Applies the office's decisions to each event and change.
 
-import ./cancellations
 import ./codes { Codes }
 import ./component { Place }
+import ./conflicts { Conflict }
 import ./decisions { Action, CopyName, Decision }
 import ./merge { Chosen }
 import ./sources { Entry, Sources }
@@ -92,65 +92,45 @@ pub fn Office.why_passed_over(self, name: CopyName) -> Unused {
   if @first_copies.has(name) { :superseded } else { :no_such_copy }
 }
 
-// Returns true if there's a conflict for this action to settle.
-pub fn applies(action: Action, chosen: Chosen) -> Bool {
-  match action {
-    :choose => not chosen.rivals.is_empty()
-    :withdraw => does_not_fit(chosen)
-    :accept => {
-      does_not_fit(chosen)
-        or not chosen.cut_short.is_empty()
-        or has_no_start(chosen)
-        or is_hidden(chosen)
-    }
+// Returns the rulings on one kind of decision, in the order of the file. `tied` has an entry's
+// copies with the winning revision number, and `found` has its conflicts.
+pub fn Office.rulings(self, action: Action, tied: [Entry], found: [Conflict]) -> List<Ruling> {
+  claim every ruling in result { ruling.action == action and @warrants(ruling, tied, found) }
+
+  conflict: Text? = if conflicts.call_for(action, found) {
+    @codes.conflict(action, tied, found)
+  } else {
+    none
   }
-}
 
-fn does_not_fit(chosen: Chosen) -> Bool { chosen.fit is :misfit(_) }
-
-// Returns true for a private change whose occurrence families still see. One that doesn't fit its
-// series is reported for that instead.
-pub fn is_hidden(chosen: Chosen) -> Bool {
-  chosen.missing_from is not none and not does_not_fit(chosen)
-}
-
-fn has_no_start(chosen: Chosen) -> Bool {
-  cancellations.is_bare(chosen.entry) and chosen.addition is none
-}
-
-// Returns the rulings on one kind of decision, in the order of the file.
-pub fn Office.rulings(self, action: Action, chosen: Chosen) -> List<Ruling> {
-  claim every ruling in result { ruling.action == action and @warrants(ruling, chosen) }
-
-  conflict: Text? = if applies(action, chosen) { @codes.conflict(action, chosen) } else { none }
-  var found = List<Ruling>()
-  for named, entry in chosen.tied {
+  var rulings = List<Ruling>()
+  for named, entry in tied {
     naming = @by_name.get(name_of(entry)) else continue
     if not @is_first(entry) { continue }
 
     for decision in naming {
       if decision.request is :settle(asked, _, check) and asked == action {
         unused = @why_unused(check, conflict, entry)
-        found.push(Ruling { decision: decision.place, action, named, unused })
+        rulings.push(Ruling { decision: decision.place, action, named, unused })
       }
     }
   }
 
-  found.sort_by(ruling => ruling.decision.line)
-  found
+  rulings.sort_by(ruling => ruling.decision.line)
+  rulings
 }
 
 // A decision is only used if it names one of the tied copies, there's a conflict for it to settle,
 // and its check is * or that conflict's code.
-pub spec fn Office.warrants(self, ruling: Ruling, chosen: Chosen) -> Bool {
-  named = chosen.tied.get(ruling.named) else return false
+pub spec fn Office.warrants(self, ruling: Ruling, tied: [Entry], found: [Conflict]) -> Bool {
+  named = tied.get(ruling.named) else return false
   ruling.unused is not none
-    or (applies(ruling.action, chosen) and any decision in @decisions {
+    or (conflicts.call_for(ruling.action, found) and any decision in @decisions {
       decision.place == ruling.decision
         and decision.request is :settle(action, name, check)
         and action == ruling.action
         and (name.source, name.revision, name.uid) == (named.place.file, named.revision, named.uid)
-        and (check == "*" or check == @code(@codes.conflict(action, chosen), named))
+        and (check == "*" or check == @code(@codes.conflict(action, tied, found), named))
     })
 }
 
