@@ -5,11 +5,12 @@ import ./samples { block, calendar, chicago, china, event, fixed_zone, merge_of,
 fn code_for(line: Str, files: [Text]) -> Text {
   merged = merge_of(files, [line])
   office = merged.office else panic("there are decisions")
-  chosen = merged.chosen.first_where(each => not each.rulings.is_empty()) else panic("it's named")
-  ruling = chosen.rulings[0]
+  chosen =
+    merged.chosen.first_where(each => not each.all_rulings().is_empty()) else panic("it's named")
+  ruling = chosen.all_rulings()[0]
   office.code(
-    office.codes.conflict(ruling.action, chosen.tied, chosen.conflicts()),
-    chosen.tied[ruling.named],
+    office.codes.conflict(ruling.action, chosen.choice.tied(), chosen.conflicts()),
+    ruling.named,
   )
 }
 

@@ -3,8 +3,9 @@
 import ./cancellations
 import ./component { Place }
 import ./decisions { Action }
-import ./fitting { Misfit }
-import ./merge { Chosen }
+import ./fitting { Fit, Misfit }
+import ./privacy { Visibility }
+import ./revisions { Choice }
 import ./sources { Entry }
 
 pub type Conflict =
@@ -26,20 +27,33 @@ pub table kind_of(conflict: Conflict) -> Kind {
 }
 
 // Returns at most one of each kind, whether or not the office has settled it.
-pub fn of(chosen: Chosen) -> List<Conflict> {
-  var found = List<Conflict>()
-  if not chosen.rivals.is_empty() { found.push(:tie) }
+pub fn of(choice: Choice, visibility: Visibility, fit: Fit) -> List<Conflict> {
+  var found = among(choice.rivals)
 
   // A private change that doesn't fit its series is only reported for that.
-  if chosen.fit is :misfit(misfit) {
+  if fit is :misfit(misfit) {
     found.push(:misfit(misfit))
-  } else if chosen.missing_from is some(series) {
+  } else if visibility is :left_out(some(series)) {
     found.push(:private_change(series))
   }
 
-  if not chosen.cut_short.is_empty() { found.push(:cuts_short(chosen.cut_short)) }
-  if cancellations.is_bare(chosen.entry) and chosen.addition is none { found.push(:no_start) }
+  older = cut_short(choice)
+  if not older.is_empty() { found.push(:cuts_short(older)) }
+  if cancellations.is_bare(choice.winner) and choice.addition is none { found.push(:no_start) }
   found
+}
+
+// A tie is the one conflict that's known before there's a winner. The others depend on which it is.
+pub fn among(rivals: [Entry]) -> List<Conflict> {
+  if rivals.is_empty() { [] } else { [:tie] }
+}
+
+// Only one copy of an occurrence can be published, so an older one's range goes with it.
+fn cut_short(choice: Choice) -> List<Entry> {
+  winner = choice.winner
+  choice.copies.filter(each => {
+    each.revision < winner.revision and each.range() is not none and each.range() != winner.range()
+  })
 }
 
 // Withdrawing a change leaves it out, so its other conflicts go with it.

@@ -70,7 +70,7 @@ fn refusal(file: cli.File, invalid: Invalid) -> Failure {
 fn check_agreement(merged: Merged) {
   claim if succeeds {
     every each in merged.chosen {
-      not (each.is_withdrawn() and settling.used(:accept, each) is not none)
+      not (each.is_withdrawn() and settling.used(:accept, each.rulings) is not none)
     }
   }
 
@@ -183,10 +183,10 @@ fn run(options: Options) -> u8 {
   // Families don't get a cancelled event with no start unless the office is told, or accepts it.
   claim if succeeds and result == 0 {
     last merge.merge returned merged and every each in merged.chosen {
-      if each.entry.body.name == "VEVENT" and each.entry.is_cancelled() {
+      if each.choice.winner.body.name == "VEVENT" and each.choice.winner.is_cancelled() {
         each.is_settled()
-          or each.entry.body.first("DTSTART") is not none
-          or each.addition?.body.first("DTSTART") is not none
+          or each.choice.winner.body.first("DTSTART") is not none
+          or each.choice.addition?.body.first("DTSTART") is not none
       }
     }
   }

@@ -12,61 +12,61 @@ import ./occurrences
 import ./folding
 import ./privacy { Screen, Visibility }
 import ./property { Property, ZoneId }
-import ./revisions { Candidate, Standing }
+import ./revisions { Choice }
 import ./schedule { Schedule }
 import ./settling { Office, Ruling }
 import ./sources { Entry, Skipped, Sources }
 import ./times { Time }
 import ./zones { Names, Zones }
 
-// An entry that's published, unless it's withdrawn or left out. Its rivals have the same revision
-// number, but say something else.
+// What comes of one series, single event or change.
 pub data Chosen {
-  entry: Entry,
-  rivals: List<Entry>,
-  fit: Fit = :fits,
-
-  // The older copies that changed other occurrences too, which this one doesn't.
-  cut_short: List<Entry> = [],
-
-  // The start and the title that a bare cancellation gets. They're kept out of `entry`, so that
-  // they play no part in matching or comparing copies.
-  addition: Entry? = none,
-
-  // If there's a decisions file, these are all the copies with the winning revision number, in the
-  // order read, and what came of the decisions that name them.
-  tied: List<Entry> = [],
-  rulings: List<Ruling> = [],
-
-  // It's only ever less than whole under --public-only.
-  visibility: Visibility = :whole,
-
-  // Where its series is, if that's published whole and this change to it is left out.
-  missing_from: Place? = none,
+  choice: Choice,
+  visibility: Visibility,  // it's only ever less than whole under --public-only
+  fit: Fit,                // a series or a single event always fits
+  rulings: List<Ruling>,   // what came of the decisions to withdraw or accept it
 }
 
-pub fn Chosen.is_published(self) -> Bool { not @is_withdrawn() and @visibility is not :left_out }
+pub fn Chosen.new(
+  take choice: Choice,
+  take visibility: Visibility,
+  take fit: Fit,
+  office: Office?,
+) -> Chosen {
+  deciding = office else return Chosen { choice, visibility, fit, rulings: [] }
+  tied = choice.tied()
+  found = conflicts.of(choice, visibility, fit)
+  rulings = deciding.rulings(:withdraw, tied, found) + deciding.rulings(:accept, tied, found)
+  Chosen { choice, visibility, fit, rulings }
+}
+
+pub fn Chosen.all_rulings(self) -> List<Ruling> { @choice.rulings + @rulings }
+
+pub fn Chosen.is_published(self) -> Bool { not @is_withdrawn() and @visibility is not :left_out(_) }
 
 pub fn Chosen.is_withdrawn(self) -> Bool {
-  claim result == was_done(:withdraw, self)
+  claim result == was_done(:withdraw, @rulings)
 
-  settling.used(:withdraw, self) is not none
+  settling.used(:withdraw, @rulings) is not none
 }
 
 pub fn Chosen.has_open_tie(self) -> Bool {
-  claim result or @rivals.is_empty() or was_done(:choose, self) or was_done(:withdraw, self)
+  claim result
+    or @choice.rivals.is_empty()
+    or was_done(:choose, @choice.rulings)
+    or was_done(:withdraw, @rulings)
 
-  not @rivals.is_empty() and settling.used(:choose, self) is none and not @is_withdrawn()
+  @choice.is_undecided() and not @is_withdrawn()
 }
 
 // Returns true if a decision has settled whatever conflicts it has, apart from a tie.
 pub fn Chosen.is_settled(self) -> Bool {
-  claim result == (was_done(:withdraw, self) or was_done(:accept, self))
+  claim result == (was_done(:withdraw, @rulings) or was_done(:accept, @rulings))
 
-  @is_withdrawn() or settling.used(:accept, self) is not none
+  @is_withdrawn() or settling.used(:accept, @rulings) is not none
 }
 
-pub fn Chosen.conflicts(self) -> List<Conflict> { conflicts.of(self) }
+pub fn Chosen.conflicts(self) -> List<Conflict> { conflicts.of(@choice, @visibility, @fit) }
 
 // Returns its conflict of this kind, unless it has none or the office has settled it.
 pub fn Chosen.open_conflict(self, kind: Kind) -> Conflict? {
@@ -77,23 +77,24 @@ pub fn Chosen.open_conflict(self, kind: Kind) -> Conflict? {
 
 // Returns what's published, before its zones are renamed.
 pub fn Chosen.body(self) -> Component {
-  claim result.name == @entry.body.name
+  claim result.name == @choice.winner.body.name
   claim if @visibility is not :only_cancellation(_) {
-    result.children == @entry.body.children
-      and result.properties == @entry.body.properties + (@addition?.body.properties else [])
+    result.children == @choice.winner.body.children
+      and result.properties
+        == @choice.winner.body.properties + (@choice.addition?.body.properties else [])
   }
 
-  claim if @visibility is :only_cancellation(_) and privacy.is_safe(@visibility, self) {
+  claim if @visibility is :only_cancellation(_) and privacy.is_safe(@visibility, @choice) {
     privacy.tells_nothing(result)
   }
 
   if @visibility is :only_cancellation(parts) {
     properties = parts.flat_map(part => copy part.body.properties)
-    return Component { name: @entry.body.name, properties }
+    return Component { name: @choice.winner.body.name, properties }
   }
 
-  var body = @entry.body.value
-  if @addition is some(added) { body.properties.extend(added.body.properties) }
+  var body = @choice.winner.body.value
+  if @choice.addition is some(added) { body.properties.extend(added.body.properties) }
   body
 }
 
@@ -106,8 +107,8 @@ pub fn parts_of(chosen: [Chosen]) -> List<read Entry> {
     if each.visibility is :only_cancellation(stripped) {
       for part in stripped { parts.push(part) }
     } else {
-      parts.push(each.entry)
-      if each.addition is some(added) { parts.push(added) }
+      parts.push(each.choice.winner)
+      if each.choice.addition is some(added) { parts.push(added) }
     }
   }
 
@@ -174,7 +175,7 @@ fn merge_entries(
   var chosen = List<Chosen>()
   groups = entries.group_by(entry => id_of(entry))
   for id, copies in groups {
-    invariant every each in chosen { not _rest.has(id_of(each.entry)) }
+    invariant every each in chosen { not _rest.has(id_of(each.choice.winner)) }
     invariant every key, group in groups { _rest.has(key) or loses_nothing(chosen, group) }
     invariant every key, group in groups {
       _rest.has(key) or is_merge_of(published_as(key, chosen), group, all_zones)
@@ -182,7 +183,7 @@ fn merge_entries(
 
     is_screened = marked.has(id.1)
     merged = merge_series(copies, all_zones, office, is_screened)
-    prove every each in merged { id_of(each.entry) == id }
+    prove every each in merged { id_of(each.choice.winner) == id }
     proof screened_by_uid(merged, copies, entries, id.1, public_only, is_screened)
     proof append_group(chosen, merged, id)
     chosen.append(merged)
@@ -214,22 +215,20 @@ fn merge_series(
   claim is_merge_of(result, copies, all_zones)
   claim is_as_sent(result, copies) and loses_nothing(result, copies) and is_grouped(result)
   claim adds_only_starts(result) and is_as_decided(result, office)
-  claim every each in result { id_of(each.entry) == id_of(copies[0]) }
+  claim every each in result { id_of(each.choice.winner) == id_of(copies[0]) }
   claim is_screened_if(is_screened, result, copies)
   claim hides_with_series(result) and knows_what_is_missing(result)
 
   originals = copies.filter(entry => entry.replaces is none)
-  var series = completed(originals, office, series_title: none)
-  for at, edit each in series {
-    invariant if is_screened { keeps_private(series[..at]) } else { are_whole(series) }
-    invariant if is_screened { has_no_whole_classless(series[..at]) }
-
-    each.settle_rest(office)
-    if is_screened { each.visibility = Screen(originals).visibility(each) }
+  var series = List<Chosen>()
+  if not originals.is_empty() {
+    choice = revisions.choose(originals, office)
+    visibility = if is_screened { Screen([]).visibility(choice) } else { :whole }
+    series.push(Chosen(choice, visibility, :fits, office))
   }
 
   changes = merge_changes(copies, series.first(), all_zones, office, is_screened)
-  prove every each in series + changes { id_of(each.entry) == id_of(copies[0]) }
+  prove every each in series + changes { id_of(each.choice.winner) == id_of(copies[0]) }
   proof series_then_changes(series, changes, copies, all_zones)
   prove if not is_screened and copies.all(entry => not privacy.is_marked(entry)) {
     keeps_private(series + changes)
@@ -247,7 +246,8 @@ fn merge_changes(
   office: Office?,
   is_screened: Bool,
 ) -> List<Chosen> {
-  claim are_changes_of(result, head?.entry, copies, all_zones) and is_as_sent(result, copies)
+  claim are_changes_of(result, head?.choice.winner, copies, all_zones)
+    and is_as_sent(result, copies)
   claim adds_only_starts(result) and is_as_decided(result, office)
   claim if is_screened {
     keeps_private(result) and has_no_whole_classless(result)
@@ -256,39 +256,31 @@ fn merge_changes(
   }
 
   claim if head?.visibility is some(:whole) {
-    every each in result {
-      each.visibility is not :left_out or each.missing_from is not none
-    }
+    every each in result { each.visibility is not :left_out(none) }
   }
 
   claim if is_screened and head is some(series) and series.visibility is not :whole {
-    every each in result { each.visibility is :left_out }
+    every each in result { each.visibility is :left_out(_) }
   }
 
   claim every at, each in result {
-    each.entry.replaces is not none
-      and every j in 0..at { result[j].entry.replaces != each.entry.replaces }
+    each.choice.winner.replaces is not none and every j in 0..at {
+      result[j].choice.winner.replaces != each.choice.winner.replaces
+    }
   }
 
   claim every entry in copies {
     entry.replaces is none or any each in result {
-      each.entry.revision >= entry.revision
-        and occurrences.may_mean(entry.replaces, each.entry.replaces)
+      each.choice.winner.revision >= entry.revision
+        and occurrences.may_mean(entry.replaces, each.choice.winner.replaces)
     }
   }
 
   if copies.all(entry => entry.replaces is none) { return [] }
 
-  series = head?.entry
+  series = head?.choice.winner
   dates = dates_of(series, all_zones)
   changes = copies.filter_map(entry => occurrences.aligned(entry, dates, all_zones))
-  ranged = changes.filter(change => change.range() is not none)
-  var kept = completed(changes, office, head?.title())
-  spec unsorted = kept
-  kept.sort_by(each => occurrences.replaced_time(each.entry).seconds)
-  proof order_keeps_choice(unsorted, kept, changes)
-
-  spec unchecked = kept
   changed = fitting.still_changed(changes, copies, series)
   screen: Screen? = if is_screened {
     Screen(changes, copies.filter(entry => entry.replaces is none))
@@ -297,135 +289,25 @@ fn merge_changes(
   }
 
   // They're in order, so it's known whether a cancellation is withdrawn before any that outlive it.
-  var stop: Entry? = none
-  for at, edit each in kept {
-    invariant have_same_copies(unchecked, kept) and stop == first_stop(kept[..at])
-    invariant every i in 0..at {
-      kept[i].fit == fitting.check(kept[i].entry, series, dates, all_zones, stop, changed)
-    }
-
-    invariant if is_screened { keeps_private(kept[..at]) }
-
-    each.fit = fitting.check(each.entry, series, dates, all_zones, stop, changed)
-    each.cut_short = occurrences.cut_short_by(each.entry, ranged)
-    if screen is some(judge) { each.visibility = judge.visibility(each, head) }
-    if each.visibility is :left_out and head?.visibility is some(:whole) {
-      each.missing_from = series?.place
-    }
-
-    each.settle_rest(office)
-    if stop is none and is_stop(each) { stop = each.entry }
+  var kept = List<Chosen>(), stop: Entry? = none
+  for own in take occurrences.by_date(changes) {
+    choice = revisions.choose(own, office, head?.choice.title())
+    visibility = screen?.visibility(choice, head) else :whole
+    fit = fitting.check(choice.winner, series, dates, all_zones, stop, changed)
+    change = Chosen(choice, visibility, fit, office)
+    if stop is none and is_stop(change) { stop = change.choice.winner }
+    kept.push(change)
   }
 
-  proof same_copies_keep_choice(unchecked, kept, changes)
-
-  // Without this step, the proof needs a long search.
-  proof changes_by_parts(kept, series, copies, all_zones, dates, changes)
   kept
 }
 
 fn is_stop(chosen: Chosen) -> Bool {
-  fitting.cancels_future(chosen.entry) and not chosen.is_withdrawn()
-}
-
-// Chooses one copy of each occurrence, and gives each bare cancellation a start and a title.
-fn completed(copies: [Entry], office: Office?, series_title: read Property?) -> List<Chosen> {
-  proved require if series_title is some(title) { title.name == "SUMMARY" }
-  claim is_choice_of(result, copies) and adds_only_starts(result) and are_whole(result)
-  claim every each in result { has_only_choices(each, office) }
-
-  var chosen = newest(copies)
-  if office is some(deciding) { settle_ties(edit chosen, copies, deciding) }
-  if not chosen.any(each => cancellations.is_bare(each.entry)) { return chosen }
-
-  spec before = chosen
-  dated = newest(copies.filter(entry => cancellations.has_start(entry)))
-  lenders = Map.of(dated, each => (each.entry.replaces, copy each.entry))
-  for edit each in chosen {
-    if cancellations.is_bare(each.entry) {
-      lender = lenders.get(each.entry.replaces)
-      each.addition = cancellations.addition(each.entry, lender, series_title)
-    }
-  }
-
-  proof same_copies_keep_choice(before, chosen, copies)
-  chosen
-}
-
-fn settle_ties(edit chosen: List<Chosen>, copies: [Entry], office: Office) {
-  proved require is_choice_of(chosen, copies)
-  claim is_choice_of(chosen, copies) and every each in chosen { has_only_choices(each, office) }
-  claim chosen.size == (old chosen).size and every at, each in chosen {
-    each.addition == (old chosen)[at].addition and each.visibility == (old chosen)[at].visibility
-  }
-
-  groups = copies.group_by(entry => (entry.replaces, entry.revision))
-  for at, edit each in chosen {
-    invariant every i in 0..at { is_swapped_fairly((old chosen)[i], chosen[i], copies) }
-
-    tied = groups[(each.entry.replaces, each.entry.revision)]
-    prove are_tied(tied, each.entry, copies)
-    prove is_swapped_fairly(each, each, copies)
-    each.settle_tie(tied, office)
-  }
-
-  proof swaps_keep_choice(old chosen, chosen, copies)
-}
-
-// If the office has chosen one of the tied copies, that one wins instead.
-fn Chosen.settle_tie(edit self, tied: [Entry], office: Office) {
-  proved require every entry in tied { is_level(entry, @entry) }
-  claim @addition == old @addition
-    and @visibility == old @visibility
-    and has_only_choices(self, office)
-  claim (@entry == old @entry and @rivals == old @rivals) or is_swapped_fairly(old self, self, tied)
-
-  @tied = copy tied
-  @rulings = office.rulings(:choose, tied, @conflicts())
-  choice = settling.used(:choose, self) else return
-  @entry = tied[choice.named]
-  published = @entry.content()
-  @rivals = tied.filter(entry => entry.content() != published)
-}
-
-// Call this once all its conflicts are known.
-fn Chosen.settle_rest(edit self, office: Office?) {
-  proved require has_only_choices(self, office)
-  claim identical(self, Chosen { ..old self, rulings: @rulings }) and follows_office(self, office)
-  claim if privacy.is_safe(@visibility, old self) { privacy.is_safe(@visibility, self) }
-
-  deciding = office else return
-  found = @conflicts()
-  @rulings.append(
-    deciding.rulings(:withdraw, @tied, found) + deciding.rulings(:accept, @tied, found)
-  )
-}
-
-fn Chosen.title(self) -> read Property? {
-  @entry.body.first("SUMMARY") else @addition?.body.first("SUMMARY")
+  fitting.cancels_future(chosen.choice.winner) and not chosen.is_withdrawn()
 }
 
 fn dates_of(series: read Entry?, all_zones: Zones) -> Schedule? {
   schedule.of((try series).body, all_zones)
-}
-
-// Chooses one copy of each occurrence.
-fn newest(copies: [Entry]) -> List<Chosen> {
-  claim is_choice_of(result, copies) and are_whole(result)
-  claim every chosen in result { chosen.fit is :fits and chosen.addition is none }
-  claim every chosen in result { chosen.rulings.is_empty() and chosen.tied.is_empty() }
-
-  candidates = copies.map(entry => Candidate<Time?, List<Detail>> {
-    key: entry.replaces,
-    revision: entry.revision,
-    content: entry.content(),
-  })
-
-  revisions.choose(candidates).values().map(standing => chosen_by(standing, copies))
-}
-
-fn chosen_by(standing: Standing, copies: [Entry]) -> Chosen {
-  Chosen { entry: copies[standing.winner], rivals: standing.rivals.map(at => copy copies[at]) }
 }
 
 // Returns the calendar file for families. `title` is the name that their apps show for it.
@@ -441,7 +323,7 @@ fn Merged.assembled(self, title: Str?) -> Component {
   // It holds the zones' definitions, and then the chosen entries in order, apart from those that
   // are withdrawn or left out, and nothing else.
   spec published =
-    @chosen.filter(each => not each.is_withdrawn() and each.visibility is not :left_out)
+    @chosen.filter(each => not each.is_withdrawn() and each.visibility is not :left_out(_))
   spec definitions = @zones.definitions(@names)
   claim result.name == "VCALENDAR" and definitions.is_prefix_of(result.children)
   claim result.children.size == definitions.size + published.size

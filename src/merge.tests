@@ -6,7 +6,7 @@ import ./samples {
   open_count, published, report_on, sources_of,
 }
 
-fn rival_count(files: [Text]) -> Int { merge_of(files).chosen.sum(each => each.rivals.size) }
+fn rival_count(files: [Text]) -> Int { merge_of(files).chosen.sum(each => each.choice.rivals.size) }
 
 fn alarm(trigger: Str) -> Text { block("VALARM", ["TRIGGER:{trigger}"]) }
 
@@ -209,17 +209,17 @@ test "a change that may be to a sitting is published just as if its zone had ano
 }
 
 // Generated calendars have so few choices that their identifiers, numbers and zone names clash.
-type Choice = Int where 0 <= it <= 2
+type Few = Int where 0 <= it <= 2
 
 data Draft {
   uid: Bool,
-  day: Choice,  // 0 is the series, and the others are changes
+  day: Few,  // 0 is the series, and the others are changes
   is_id_in_utc: Bool,
-  revision: Choice,
+  revision: Few,
   has_alarm: Bool,
 }
 
-data DraftFile { zone_name: Bool, zone_offset: Choice, drafts: List<Draft> }
+data DraftFile { zone_name: Bool, zone_offset: Few, drafts: List<Draft> }
 
 // `stamp` is a DTSTAMP that only this copy has, by which it's recognized in the output.
 data Copied { draft: Draft, stamp: Text, zone_name: Text, offset: Text }
@@ -268,7 +268,7 @@ test "the calendar and the rivals are what the spec's words say" (files: List<Dr
   (texts, copies) = write_drafts(files)
   merged = merge_of(texts)
   output = merged.calendar(none).replace("\r", "")
-  rivals = merged.chosen.flat_map(each => each.rivals.filter_map(rival => {
+  rivals = merged.chosen.flat_map(each => each.choice.rivals.filter_map(rival => {
     copy (try rival.body.first("DTSTAMP")).value
   }))
 
@@ -334,7 +334,7 @@ test "no event moves to another hour, and none changes in a second merge" (seed:
 fn without_added_series_starts(files: [Text]) -> Text {
   var merged = merge_of(files)
   for edit each in merged.chosen {
-    if each.entry.replaces is none { each.addition = none }
+    if each.choice.winner.replaces is none { each.choice.addition = none }
   }
 
   used = parts_of(merged.chosen).flat_map(part => zones.used_by(part.body).keys())

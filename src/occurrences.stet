@@ -47,6 +47,13 @@ pub spec fn is_same_copy(entry: Entry, sent: Entry) -> Bool {
     }
 }
 
+// Returns the copies of each occurrence, earliest first. `changes` have been aligned.
+pub fn by_date(changes: [Entry]) -> List<List<Entry>> {
+  var groups = changes.group_by(change => change.replaces).values()
+  groups.sort_by(copies => replaced_time(copies[0]).seconds)
+  groups
+}
+
 // A RECURRENCE-ID points into the series. So if it names the series' zone, it may mean the series'
 // definition of that name, and keeping the two apart would then cut it off from its series. But a
 // moment that its own definition gives is only given up if it's surely no date of the series.
@@ -70,15 +77,5 @@ fn follow_series_zone(edit change: Entry, series: Schedule, all_zones: Zones) {
     for edit each in body.properties {
       if each.name == "RECURRENCE-ID" { each.zone = series_zone }
     }
-  })
-}
-
-// Only one copy of an occurrence can be published, so an older one's range goes with it. `ranged`
-// has the series' aligned changes that have a range.
-pub fn cut_short_by(published: Entry, ranged: [Entry]) -> List<Entry> {
-  ranged.filter(each => {
-    each.replaces == published.replaces
-      and each.revision < published.revision
-      and each.range() != published.range()
   })
 }

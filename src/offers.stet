@@ -24,13 +24,14 @@ pub fn for_zone(source: Str, zone: Str) -> List<Text> {
 
 // There's a line for each copy that the conflict lists.
 fn tie_offers(chosen: Chosen, office: Office) -> List<Offer> {
-  conflict = office.codes.conflict(:choose, chosen.tied, [:tie])
-  published = chosen.entry.content()
-  alike = chosen.tied.filter(entry => entry.content() == published)
+  tied = chosen.choice.tied()
+  conflict = office.codes.conflict(:choose, tied, [:tie])
+  published = chosen.choice.winner.content()
+  alike = tied.filter(entry => entry.content() == published)
   var offers: List<Offer> = [first_offer(:choose, alike, conflict, office)]
 
   // A file that's on the command line twice has each rival twice.
-  for _, same in chosen.rivals.group_by(rival => copy rival.place) {
+  for _, same in chosen.choice.rivals.group_by(rival => copy rival.place) {
     offers.push(first_offer(:choose, same, conflict, office))
   }
 
@@ -40,14 +41,15 @@ fn tie_offers(chosen: Chosen, office: Office) -> List<Offer> {
 }
 
 fn offers_of(actions: [Action], chosen: Chosen, office: Office) -> List<Offer> {
+  tied = chosen.choice.tied()
   found = chosen.conflicts()
   actions
     .filter(action => conflicts.call_for(action, found))
     .map(
       action => first_offer(
         action,
-        chosen.tied,
-        office.codes.conflict(action, chosen.tied, found),
+        chosen.choice.tied(),
+        office.codes.conflict(action, tied, found),
         office,
       )
     )

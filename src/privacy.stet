@@ -1,15 +1,20 @@
 // Decides what --public-only keeps from families.
 
 import ./cancellations
-import ./component { Component }
+import ./component { Component, Place }
 import ./details { Detail }
 import ./merge { Chosen }
+import ./revisions { Choice }
 import ./sources { Entry }
 import ./times { Time }
 
 // How much of an event or a change families get. The parts of a cancellation are the winning copy
-// and any addition to it, with only the lines that are published.
-pub type Visibility = whole | only_cancellation(parts: List<Entry>) | left_out
+// and any addition to it, with only the lines that are published. A change that's left out has its
+// series' place, if families get that.
+pub type Visibility =
+  | whole
+  | only_cancellation(parts: List<Entry>)
+  | left_out(public_series: Place?)
 
 pub fn is_marked(entry: Entry) -> Bool {
   entry.body.properties.any(line => {
@@ -30,8 +35,6 @@ fn wording_of(entry: Entry) -> Wording { (entry.replaces, entry.content()) }
 
 // Judges one identifier's series, or its changes, when some copy with that UID is marked.
 pub type Screen {
-  by_occurrence: Map<Time?, List<Entry>>,
-
   // What the changes say in calendars that have a public copy of the series.
   said_in_public: Set<Wording> = Set(),
 
@@ -51,7 +54,7 @@ pub fn Screen.new(copies: [Entry], of_series: [Entry] = []) -> Screen {
     if is_marked(newest) { private_calendars.add(number) }
   }
 
-  var screen = Screen { by_occurrence: copies.group_by(entry => entry.replaces) }
+  var screen = Screen {}
   for entry in copies {
     if entry.replaces is none or has_class(entry) or entry.is_cancelled() { continue }
 
@@ -75,49 +78,48 @@ fn Screen.is_private(self, entry: Entry) -> Bool {
   not @said_in_public.has(said) or not @said_outside_private.has(said)
 }
 
-// Call this once the office's choices have been followed.
-pub fn Screen.visibility(self, chosen: Chosen, series: read Chosen? = none) -> Visibility {
-  claim is_safe(result, chosen)
-  claim if is_classless_cancellation(chosen.entry) { result is not :whole }
-  claim if series is some(head) and head.visibility is not :whole { result is :left_out }
+pub fn Screen.visibility(self, choice: Choice, series: read Chosen? = none) -> Visibility {
+  claim is_safe(result, choice)
+  claim if is_classless_cancellation(choice.winner) { result is not :whole }
+  claim if series is some(head) and head.visibility is not :whole { result is :left_out(_) }
 
   // A cancelled occurrence of a public series never seems to go ahead.
-  claim if series is some(head) and head.visibility is :whole and chosen.entry.is_cancelled() {
-    result is not :left_out
+  claim if series is some(head) and head.visibility is :whole and choice.winner.is_cancelled() {
+    result is not :left_out(_)
   }
 
-  if series is some(head) and head.visibility is not :whole { return :left_out }
+  if series is some(head) and head.visibility is not :whole { return :left_out(none) }
 
-  winner = chosen.entry
-  copies = @by_occurrence[winner.replaces]
+  winner = choice.winner
+  copies = choice.copies
 
   // An app needn't raise the revision number when an event is made private, so that can be a tie.
   is_private = @is_private(winner)
-    or (chosen.has_open_tie() and chosen.rivals.any(rival => @is_private(rival)))
+    or (choice.is_undecided() and choice.rivals.any(rival => @is_private(rival)))
     or (winner.is_cancelled() and not is_complete(winner) and @was_last_private(copies))
   if not is_private { return :whole }
 
   // Families who may have the event are still told that it's off. Any copy that isn't marked may
   // have reached them in a run that had no marked one.
   may_have_it = series is not none or copies.any(entry => not is_marked(entry))
-  if not winner.is_cancelled() or not may_have_it { return :left_out }
+  if not winner.is_cancelled() or not may_have_it { return :left_out(series?.choice.winner.place) }
 
   var parts: List<Entry> = [stripped(winner)]
-  if chosen.addition is some(added) { parts.push(stripped(added)) }
+  if choice.addition is some(added) { parts.push(stripped(added)) }
   :only_cancellation(parts)
 }
 
 // What's marked as private, or is in an open tie with such a copy, is never published whole.
-pub spec fn is_safe(visibility: Visibility, chosen: Chosen) -> Bool {
+pub spec fn is_safe(visibility: Visibility, choice: Choice) -> Bool {
   match visibility {
     :whole => {
-      not is_marked(chosen.entry)
-        and (not chosen.has_open_tie() or every rival in chosen.rivals { not is_marked(rival) })
+      not is_marked(choice.winner)
+        and (not choice.is_undecided() or every rival in choice.rivals { not is_marked(rival) })
     }
     :only_cancellation(parts) => {
-      chosen.entry.is_cancelled() and every part in parts { tells_nothing(part.body) }
+      choice.winner.is_cancelled() and every part in parts { tells_nothing(part.body) }
     }
-    :left_out => true
+    :left_out(_) => true
   }
 }
 

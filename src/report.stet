@@ -34,7 +34,9 @@ pub fn Report.new(merged: Merged) -> Report {
   claim if merged.chosen.any(each => is_startless(each)) { result.conflict_count() > 0 }
 
   // Nor while they get a series without a private change to it.
-  claim if merged.chosen.any(each => each.missing_from is not none and not each.is_settled()) {
+  claim if merged.chosen.any(
+    each => each.visibility is :left_out(some(_)) and not each.is_settled()
+  ) {
     result.conflict_count() > 0
   }
 
@@ -48,7 +50,7 @@ pub fn Report.new(merged: Merged) -> Report {
   // Each decision that's used is there, so a tie that's settled or a change that's withdrawn is
   // too.
   claim merged.office is none or every each in merged.chosen {
-    every ruling in each.rulings { result.outcomes.has(outcome_of(ruling, each)) }
+    every ruling in each.all_rulings() { result.outcomes.has(outcome_of(ruling, each)) }
   }
 
   // So is everything that's held back as private.
@@ -70,7 +72,9 @@ pub fn Report.new(merged: Merged) -> Report {
 spec fn is_astray(chosen: Chosen) -> Bool { chosen.fit is :misfit(_) and not chosen.is_settled() }
 
 spec fn is_startless(chosen: Chosen) -> Bool {
-  cancellations.is_bare(chosen.entry) and chosen.addition is none and not chosen.is_settled()
+  cancellations.is_bare(chosen.choice.winner)
+    and chosen.choice.addition is none
+    and not chosen.is_settled()
 }
 
 spec fn names_published(item: Item, chosen: Chosen) -> Bool {
@@ -79,7 +83,7 @@ spec fn names_published(item: Item, chosen: Chosen) -> Bool {
 
 spec fn names_copies(item: Item, chosen: Chosen) -> Bool {
   names_published(item, chosen)
-    and every rival in chosen.rivals { item.explanation.has("Not published: {rival.place}") }
+    and every rival in chosen.choice.rivals { item.explanation.has("Not published: {rival.place}") }
 }
 
 pub fn Report.conflict_count(self) -> Int { @conflicts.size }
@@ -139,10 +143,10 @@ fn describe(entry: Entry) -> Text {
 }
 
 fn winner_line(chosen: Chosen) -> Text {
-  claim result.ends_with(": {chosen.entry.place}")
+  claim result.ends_with(": {chosen.choice.winner.place}")
 
-  fate = if chosen.visibility is :left_out { "Left out as private" } else { "Published" }
-  "{fate}: {chosen.entry.place}"
+  fate = if chosen.visibility is :left_out(_) { "Left out as private" } else { "Published" }
+  "{fate}: {chosen.choice.winner.place}"
 }
 
 fn items_of(kind: Kind, merged: Merged) -> List<Item> {
@@ -155,7 +159,7 @@ fn item_for(conflict: Conflict, chosen: Chosen, all_zones: Zones, office: Office
   claim names_published(result, chosen)
   claim if conflict is :tie { names_copies(result, chosen) }
 
-  subject = describe(chosen.entry)
+  subject = describe(chosen.choice.winner)
   item = match conflict {
     :tie => tie_item(subject, chosen, all_zones)
     :misfit(misfit) => misfit_item(misfit, subject, chosen)
@@ -169,14 +173,18 @@ fn item_for(conflict: Conflict, chosen: Chosen, all_zones: Zones, office: Office
 }
 
 fn tie_item(subject: Str, chosen: Chosen, all_zones: Zones) -> Item {
-  claim every rival in chosen.rivals { result.explanation.has("Not published: {rival.place}") }
+  claim every rival in chosen.choice.rivals {
+    result.explanation.has("Not published: {rival.place}")
+  }
 
-  winner = chosen.entry
+  winner = chosen.choice.winner
   published = winner.content()
   var explanation = List<Text>()
-  for at, rival in chosen.rivals {
+  for at, rival in chosen.choice.rivals {
     // Without this, the proof needs a long search.
-    invariant every i in 0..at { explanation.has("Not published: {chosen.rivals[i].place}") }
+    invariant every i in 0..at {
+      explanation.has("Not published: {chosen.choice.rivals[i].place}")
+    }
 
     unpublished = rival.content()
     explanation.push("Not published: {rival.place}")
@@ -223,7 +231,7 @@ fn misfit_item(misfit: Misfit, subject: Str, chosen: Chosen) -> Item {
 
 // `effects` say what comes of publishing the winner, so they're skipped if it's left out.
 fn if_published(chosen: Chosen, take effects: List<Text>) -> List<Text> {
-  if chosen.visibility is :left_out { [] } else { effects }
+  if chosen.visibility is :left_out(_) { [] } else { effects }
 }
 
 table problem(misfit: Misfit) -> Str {
@@ -346,11 +354,11 @@ fn unaccepted(guesses: [ZoneItem], office: Office?) -> List<Item> {
 // There's one for each decision, in the order of the file.
 fn outcomes(merged: Merged, guesses: [ZoneItem]) -> List<Outcome> {
   claim merged.office is none or every each in merged.chosen {
-    every ruling in each.rulings { result.has(outcome_of(ruling, each)) }
+    every ruling in each.all_rulings() { result.has(outcome_of(ruling, each)) }
   }
 
   office = merged.office else return []
-  ruled = merged.chosen.flat_map(each => each.rulings.map(ruling => outcome_of(ruling, each)))
+  ruled = merged.chosen.flat_map(each => each.all_rulings().map(ruling => outcome_of(ruling, each)))
   lines = Set.of(ruled.map(outcome => outcome.decision.line))
   others = office.decisions.filter(decision => not lines.has(decision.place.line))
   guessed = Set.of(guesses.map(each => settling.zone_key(each.source, each.zone)))
@@ -361,14 +369,14 @@ fn outcomes(merged: Merged, guesses: [ZoneItem]) -> List<Outcome> {
 fn outcome_of(ruling: Ruling, chosen: Chosen) -> Outcome {
   claim result.decision == ruling.decision
   claim if ruling.unused is none {
-    result.text.starts_with("{ruling.action.verb} {chosen.tied[ruling.named].place}")
+    result.text.starts_with("{ruling.action.verb} {ruling.named.place}")
   }
 
   if ruling.unused is some(why) { return unused(ruling.decision, why) }
 
-  var text = "{ruling.action.verb} {chosen.tied[ruling.named].place}"
+  var text = "{ruling.action.verb} {ruling.named.place}"
   if ruling.action == :choose {
-    text.add(" over {chosen.rivals.map(rival => "{rival.place}").join(", ")}")
+    text.add(" over {chosen.choice.rivals.map(rival => "{rival.place}").join(", ")}")
   }
 
   Outcome { decision: ruling.decision, text }
@@ -407,7 +415,7 @@ fn notes(merged: Merged) -> List<Text> {
   for each in merged.chosen {
     if each.fit is :unchecked and each.is_published() {
       found.push(
-        "The change to {describe(each.entry)} at {each.entry.place} is published unchecked, because its series' dates couldn't be worked out."
+        "The change to {describe(each.choice.winner)} at {each.choice.winner.place} is published unchecked, because its series' dates couldn't be worked out."
       )
     }
   }
@@ -427,8 +435,9 @@ fn notes(merged: Merged) -> List<Text> {
 }
 
 fn privacy_note(chosen: Chosen) -> Text {
-  claim result.contains("{chosen.entry.place} is left out")
+  claim result.contains("{chosen.choice.winner.place} is left out")
 
-  note = "{describe(chosen.entry)} at {chosen.entry.place} is left out: it's private."
+  note =
+    "{describe(chosen.choice.winner)} at {chosen.choice.winner.place} is left out: it's private."
   if chosen.is_published() { "{note} Only its cancellation is published." } else { note }
 }

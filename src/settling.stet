@@ -84,8 +84,8 @@ pub table Unused    | reason: Str {
   changed_since     | "changed since"
 }
 
-// What came of a decision that names one of the tied copies. `named` is that copy's position.
-pub data Ruling { decision: Place, action: Action, named: Size, unused: Unused? }
+// What came of a decision that names one of the tied copies.
+pub data Ruling { decision: Place, action: Action, named: Entry, unused: Unused? }
 
 // Why a decision that names this copy got no ruling.
 pub fn Office.why_passed_over(self, name: CopyName) -> Unused {
@@ -104,14 +104,14 @@ pub fn Office.rulings(self, action: Action, tied: [Entry], found: [Conflict]) ->
   }
 
   var rulings = List<Ruling>()
-  for named, entry in tied {
+  for entry in tied {
     naming = @by_name.get(name_of(entry)) else continue
     if not @is_first(entry) { continue }
 
     for decision in naming {
       if decision.request is :settle(asked, _, check) and asked == action {
         unused = @why_unused(check, conflict, entry)
-        rulings.push(Ruling { decision: decision.place, action, named, unused })
+        rulings.push(Ruling { decision: decision.place, action, named: entry, unused })
       }
     }
   }
@@ -123,7 +123,9 @@ pub fn Office.rulings(self, action: Action, tied: [Entry], found: [Conflict]) ->
 // A decision is only used if it names one of the tied copies, there's a conflict for it to settle,
 // and its check is * or that conflict's code.
 pub spec fn Office.warrants(self, ruling: Ruling, tied: [Entry], found: [Conflict]) -> Bool {
-  named = tied.get(ruling.named) else return false
+  named = ruling.named
+  if not tied.has(named) { return false }
+
   ruling.unused is not none
     or (conflicts.call_for(ruling.action, found) and any decision in @decisions {
       decision.place == ruling.decision
@@ -140,8 +142,8 @@ fn Office.why_unused(self, check: Text, conflict: Text?, named: Entry) -> Unused
 }
 
 // Returns the first decision of this kind that was used.
-pub fn used(action: Action, chosen: Chosen) -> read Ruling? {
-  chosen.rulings.first_where(ruling => ruling.action == action and ruling.unused is none)
+pub fn used(action: Action, rulings: [Ruling]) -> read Ruling? {
+  rulings.first_where(ruling => ruling.action == action and ruling.unused is none)
 }
 
 // Two decisions that would both be used, but can't both be followed.
@@ -152,23 +154,20 @@ pub fn disagreement(chosen: Chosen) -> Disagreement? {
 }
 
 fn withdrawn_and_accepted(chosen: Chosen) -> Disagreement? {
-  first = (try used(:withdraw, chosen)).decision
-  second = (try used(:accept, chosen)).decision
+  first = (try used(:withdraw, chosen.rulings)).decision
+  second = (try used(:accept, chosen.rulings)).decision
   Disagreement { first, second, problem: "withdraw and accept one change" }
 }
 
 fn differing_choices(chosen: Chosen) -> Disagreement? {
-  choice = try used(:choose, chosen)
-  published = chosen.entry.content()
-  other = try chosen.rulings.first_where(ruling => {
-    ruling.action == :choose
-      and ruling.unused is none
-      and chosen.tied[ruling.named].content() != published
-  })
-
+  rulings = chosen.choice.rulings
+  first = try used(:choose, rulings)
+  content = first.named.content()
+  second =
+    try rulings.first_where(other => other.unused is none and other.named.content() != content)
   Disagreement {
-    first: choice.decision,
-    second: other.decision,
+    first: first.decision,
+    second: second.decision,
     problem: "choose copies that differ",
   }
 }
