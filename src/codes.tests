@@ -1,15 +1,17 @@
 import ./report { Report }
-import ./samples { block, calendar, chicago, china, event, fixed_zone, merge_of, open_count }
+import ./samples {
+  block, calendar, chicago, china, event, fixed_zone, merge_of, open_count, published,
+}
 
 // Returns the code for the copy that this line names, which has * as its check.
 fn code_for(line: Str, files: [Text]) -> Text {
   merged = merge_of(files, [line])
   office = merged.office else panic("there are decisions")
-  chosen =
-    merged.chosen.first_where(each => not each.all_rulings().is_empty()) else panic("it's named")
-  ruling = chosen.all_rulings()[0]
+  outcome =
+    merged.outcomes.first_where(each => not each.all_rulings().is_empty()) else panic("it's named")
+  ruling = outcome.all_rulings()[0]
   office.code(
-    office.codes.conflict(ruling.action, chosen.choice.tied(), chosen.conflicts()),
+    office.codes.conflict(ruling.action, outcome.choice.tied(), outcome.conflicts()),
     ruling.named,
   )
 }
@@ -22,7 +24,7 @@ fn still_fits(line: Str, before: [Text], after: [Text], later_line: Str? = none)
 
   expect report.text().contains("d.txt:1: unused, changed since\n")
   expect report.conflict_count() == open_count(after, [])
-  expect merge_of(after, [coded]).calendar(none) == merge_of(after, []).calendar(none)
+  expect published(after, [coded]) == published(after, [])
   false
 }
 

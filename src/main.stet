@@ -7,6 +7,7 @@ import system
 import ./component { Invalid }
 import ./decisions { Decision }
 import ./merge { Merged }
+import ./publishing
 import ./report { Report }
 import ./settling
 import ./sources { Sources }
@@ -69,13 +70,13 @@ fn refusal(file: cli.File, invalid: Invalid) -> Failure {
 
 fn check_agreement(merged: Merged) {
   claim if succeeds {
-    every each in merged.chosen {
+    every each in merged.outcomes {
       not (each.is_withdrawn() and settling.used(:accept, each.rulings) is not none)
     }
   }
 
-  for each in merged.chosen {
-    clash = settling.disagreement(each) else continue
+  for each in merged.outcomes {
+    clash = settling.disagreement(each.all_rulings()) else continue
     message = "{clash.first} and {clash.second} {clash.problem}"
     fail Failure.refused(system.unquoted_line(message))
   }
@@ -170,19 +171,21 @@ fn run(options: Options) -> u8 {
       and if save.calls.size == 0 {
         identical(file, options.report) and text == Report(merged).text()
       } else {
-        save returned _ and identical(file, options.out) and text == merged.calendar(options.title)
+        save returned _
+          and identical(file, options.out)
+          and text == publishing.calendar(merged, options.title)
       }
   }
 
   // The exit code is 0 only if both were saved, and no tie or other conflict is left to settle.
   claim if succeeds { save.calls.size == 2 and save never failed }
   claim if succeeds and result == 0 {
-    last merge.merge returned merged and every each in merged.chosen { not each.has_open_tie() }
+    last merge.merge returned merged and every each in merged.outcomes { not each.has_open_tie() }
   }
 
   // Families don't get a cancelled event with no start unless the office is told, or accepts it.
   claim if succeeds and result == 0 {
-    last merge.merge returned merged and every each in merged.chosen {
+    last merge.merge returned merged and every each in merged.outcomes {
       if each.choice.winner.body.name == "VEVENT" and each.choice.winner.is_cancelled() {
         each.is_settled()
           or each.choice.winner.body.first("DTSTART") is not none
@@ -193,8 +196,8 @@ fn run(options: Options) -> u8 {
 
   // Nor do they get a series without one of its changes.
   claim if succeeds and result == 0 {
-    last merge.merge returned merged and every each in merged.chosen {
-      each.is_settled() or not merge.is_missing_from_series(each, merged.chosen)
+    last merge.merge returned merged and every each in merged.outcomes {
+      each.is_settled() or not merge.is_missing_from_series(each, merged.outcomes)
     }
   }
 
@@ -218,7 +221,7 @@ fn run(options: Options) -> u8 {
     fail e
   }
 
-  save(options.out, merged.calendar(options.title))
+  save(options.out, publishing.calendar(merged, options.title))
 
   if findings.conflict_count() == 0 { return 0 }
   io.report(1, "calmerge: {system.unquoted_line(findings.summary())} See {options.report}")

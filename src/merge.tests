@@ -1,12 +1,15 @@
 import random
 import ./plain_merge { School, conflicts_in, draw_school }
+import ./publishing
 import ./report { Report }
 import ./samples {
-  block, calendar, chicago, china, event, fixed_zone, merge_of, merged_calendar, new_york,
-  open_count, published, report_on, sources_of,
+  block, calendar, calendar_of, chicago, china, event, fixed_zone, merge_of, merged_calendar,
+  new_york, open_count, published, report_on, sources_of,
 }
 
-fn rival_count(files: [Text]) -> Int { merge_of(files).chosen.sum(each => each.choice.rivals.size) }
+fn rival_count(files: [Text]) -> Int {
+  merge_of(files).outcomes.sum(each => each.choice.rivals.size)
+}
 
 fn alarm(trigger: Str) -> Text { block("VALARM", ["TRIGGER:{trigger}"]) }
 
@@ -50,7 +53,7 @@ test "copies that read the same are rivals if their zones differ" {
 
 test "the calendar has the title that it's given, and none of its sources' headers" {
   merged = merge_of([calendar(["X-WR-CALNAME:Music", "METHOD:PUBLISH"])])
-  expect merged.calendar("Term 2, all").replace("\r", "")
+  expect publishing.calendar(merged, "Term 2, all").replace("\r", "")
     == merged_calendar([`NAME:Term 2\, all`, `X-WR-CALNAME:Term 2\, all`])
 }
 
@@ -267,8 +270,8 @@ fn write_drafts(files: [DraftFile]) -> (List<Text>, List<Copied>) {
 test "the calendar and the rivals are what the spec's words say" (files: List<DraftFile>) {
   (texts, copies) = write_drafts(files)
   merged = merge_of(texts)
-  output = merged.calendar(none).replace("\r", "")
-  rivals = merged.chosen.flat_map(each => each.choice.rivals.filter_map(rival => {
+  output = calendar_of(merged)
+  rivals = merged.outcomes.flat_map(each => each.choice.rivals.filter_map(rival => {
     copy (try rival.body.first("DTSTAMP")).value
   }))
 
@@ -333,21 +336,21 @@ test "no event moves to another hour, and none changes in a second merge" (seed:
 // would be the series' own, and would.
 fn without_added_series_starts(files: [Text]) -> Text {
   var merged = merge_of(files)
-  for edit each in merged.chosen {
+  for edit each in merged.outcomes {
     if each.choice.winner.replaces is none { each.choice.addition = none }
   }
 
-  used = parts_of(merged.chosen).flat_map(part => zones.used_by(part.body).keys())
+  used = outcomes.parts_of(merged.outcomes).flat_map(part => zones.used_by(part.body).keys())
   merged.names = merged.zones.published_names(Set.of(used))
-  merged.calendar(none).replace("\r", "")
+  calendar_of(merged)
 }
 
 fn expect_as_modeled(school: School) {
   merged = merge_of(school.files, school.decisions(), school.public_only)
-  is_refused = merged.chosen.any(each => settling.disagreement(each) is not none)
+  is_refused = merged.outcomes.any(each => settling.disagreement(each.all_rulings()) is not none)
   expect is_refused == school.is_refused()
   if not is_refused {
-    school.expect_answer(merged.calendar(none), Report(merged).text())
+    school.expect_answer(publishing.calendar(merged, none), Report(merged).text())
   }
 }
 

@@ -4,20 +4,20 @@
 part of merge
 
 // Each identifier's share of what's published is the merge of all its copies.
-spec fn is_merge_of_all(published: [Chosen], entries: [Entry], all_zones: Zones) -> Bool {
+spec fn is_merge_of_all(published: [Outcome], entries: [Entry], all_zones: Zones) -> Bool {
   every entry in entries {
     is_merge_of(published_as(id_of(entry), published), copies_of(id_of(entry), entries), all_zones)
   }
 }
 
-spec fn published_as(id: Id, published: [Chosen]) -> [Chosen] {
+spec fn published_as(id: Id, published: [Outcome]) -> [Outcome] {
   published.filter(each => id_of(each.choice.winner) == id)
 }
 
 spec fn copies_of(id: Id, entries: [Entry]) -> [Entry] { entries.filter(each => id_of(each) == id) }
 
 // The series comes first if there is one, and the rest are its changes.
-spec fn is_merge_of(published: [Chosen], copies: [Entry], all_zones: Zones) -> Bool {
+spec fn is_merge_of(published: [Outcome], copies: [Entry], all_zones: Zones) -> Bool {
   opaque
   series = series_in(published)
   split = if series is none { 0 } else { 1 }
@@ -25,7 +25,7 @@ spec fn is_merge_of(published: [Chosen], copies: [Entry], all_zones: Zones) -> B
     and are_changes_of(published[split..], series, copies, all_zones)
 }
 
-spec fn series_in(published: [Chosen]) -> Entry? {
+spec fn series_in(published: [Outcome]) -> Entry? {
   if published.size > 0 and published[0].choice.winner.replaces is none {
     published[0].choice.winner
   } else {
@@ -35,7 +35,7 @@ spec fn series_in(published: [Chosen]) -> Entry? {
 
 // Changes are matched with the series that's published, and are checked against that one.
 spec fn are_changes_of(
-  published: [Chosen],
+  published: [Outcome],
   series: Entry?,
   copies: [Entry],
   all_zones: Zones,
@@ -50,16 +50,16 @@ spec fn are_changes_of(
   }
 }
 
-spec fn first_stop(by_date: [Chosen]) -> Entry? {
+spec fn first_stop(by_date: [Outcome]) -> Entry? {
   by_date.first_where(each => is_stop(each))?.choice.winner
 }
 
 // Nothing is made up, lost, set back to an older revision or published twice, and the rivals are
 // exactly the copies that tie with a published one and say something else.
-spec fn is_choice_of(published: [Chosen], copies: [Entry]) -> Bool {
-  (every chosen in published { is_drawn_from(chosen, copies) })
+spec fn is_choice_of(published: [Outcome], copies: [Entry]) -> Bool {
+  (every outcome in published { is_drawn_from(outcome, copies) })
     and (every entry in copies {
-      any chosen in published { stands_for(chosen, entry) }
+      any outcome in published { stands_for(outcome, entry) }
     })
     and every i in 0..published.size {
       every j in 0..i {
@@ -68,16 +68,16 @@ spec fn is_choice_of(published: [Chosen], copies: [Entry]) -> Bool {
     }
 }
 
-spec fn is_drawn_from(chosen: Chosen, copies: [Entry]) -> Bool {
-  copies.has(chosen.choice.winner) and every rival in chosen.choice.rivals {
-    copies.has(rival) and is_rival(rival, chosen.choice.winner)
+spec fn is_drawn_from(outcome: Outcome, copies: [Entry]) -> Bool {
+  copies.has(outcome.choice.winner) and every rival in outcome.choice.rivals {
+    copies.has(rival) and is_rival(rival, outcome.choice.winner)
   }
 }
 
-spec fn stands_for(chosen: Chosen, entry: Entry) -> Bool {
-  chosen.choice.winner.replaces == entry.replaces
-    and chosen.choice.winner.revision >= entry.revision
-    and (not is_rival(entry, chosen.choice.winner) or chosen.choice.rivals.has(entry))
+spec fn stands_for(outcome: Outcome, entry: Entry) -> Bool {
+  outcome.choice.winner.replaces == entry.replaces
+    and outcome.choice.winner.revision >= entry.revision
+    and (not is_rival(entry, outcome.choice.winner) or outcome.choice.rivals.has(entry))
 }
 
 spec fn is_rival(entry: Entry, winner: Entry) -> Bool {
@@ -91,17 +91,17 @@ spec fn is_rival(entry: Entry, winner: Entry) -> Bool {
 // The rest say what would harm families, without leaning on how occurrences are matched.
 
 // No entry is made up, or pieced together from several copies.
-spec fn is_as_sent(published: [Chosen], entries: [Entry]) -> Bool {
+spec fn is_as_sent(published: [Outcome], entries: [Entry]) -> Bool {
   every each in published {
     any entry in entries { occurrences.is_same_copy(each.choice.winner, entry) }
   }
 }
 
-spec fn adds_only_starts(published: [Chosen]) -> Bool {
+spec fn adds_only_starts(published: [Outcome]) -> Bool {
   every each in published { revisions.adds_only_start(each.choice) }
 }
 
-spec fn loses_nothing(published: [Chosen], entries: [Entry]) -> Bool {
+spec fn loses_nothing(published: [Outcome], entries: [Entry]) -> Bool {
   every entry in entries {
     any each in published {
       id_of(each.choice.winner) == id_of(entry)
@@ -113,28 +113,24 @@ spec fn loses_nothing(published: [Chosen], entries: [Entry]) -> Bool {
 
 // Nothing is settled unless a decision says so of the very revision that won, and nothing is left
 // out but a change that doesn't fit its series.
-spec fn is_as_decided(published: [Chosen], office: Office?) -> Bool {
+spec fn is_as_decided(published: [Outcome], office: Office?) -> Bool {
   every each in published { follows_office(each, office) }
 }
 
-spec fn was_done(action: Action, rulings: [Ruling]) -> Bool {
-  any ruling in rulings { ruling.action == action and ruling.unused is none }
-}
-
-spec fn follows_office(chosen: Chosen, office: Office?) -> Bool {
-  every ruling in chosen.choice.rulings + chosen.rulings {
-    revisions.is_decided(ruling, chosen.choice, office)
-      and if ruling.action == :withdraw and ruling.unused is none { chosen.fit is :misfit(_) }
+spec fn follows_office(outcome: Outcome, office: Office?) -> Bool {
+  every ruling in outcome.choice.rulings + outcome.rulings {
+    revisions.is_decided(ruling, outcome.choice, office)
+      and if ruling.action == :withdraw and ruling.unused is none { outcome.fit is :misfit(_) }
   }
 }
 
-spec fn keeps_private(published: [Chosen]) -> Bool {
+spec fn keeps_private(published: [Outcome]) -> Bool {
   every each in published { privacy.is_safe(each.visibility, each.choice) }
 }
 
 // A cancellation with no CLASS may repeat any copy with its UID, so it's only published whole if
 // none of those is marked.
-spec fn hides_classless(published: [Chosen], entries: [Entry]) -> Bool {
+spec fn hides_classless(published: [Outcome], entries: [Entry]) -> Bool {
   every each in published {
     if each.visibility is :whole and each.choice.winner.is_cancelled() {
       each.choice.winner.body.first("CLASS") is not none
@@ -143,14 +139,14 @@ spec fn hides_classless(published: [Chosen], entries: [Entry]) -> Bool {
   }
 }
 
-spec fn has_no_whole_classless(published: [Chosen]) -> Bool {
+spec fn has_no_whole_classless(published: [Outcome]) -> Bool {
   every each in published {
     each.visibility is not :whole or not privacy.is_classless_cancellation(each.choice.winner)
   }
 }
 
 // What comes of merging one identifier's copies, with a screen or without.
-spec fn is_screened_if(is_screened: Bool, published: [Chosen], copies: [Entry]) -> Bool {
+spec fn is_screened_if(is_screened: Bool, published: [Outcome], copies: [Entry]) -> Bool {
   if is_screened {
     return keeps_private(published) and has_no_whole_classless(published)
   }
@@ -164,7 +160,7 @@ spec fn is_uid_marked(uid: Text, entries: [Entry]) -> Bool {
 }
 
 // No change is published unless its series, if it has one, is published whole.
-spec fn hides_with_series(published: [Chosen]) -> Bool {
+spec fn hides_with_series(published: [Outcome]) -> Bool {
   every series in published {
     series.choice.winner.replaces is not none
       or series.visibility is :whole
@@ -177,7 +173,7 @@ spec fn hides_with_series(published: [Chosen]) -> Bool {
 }
 
 // Families get its series, but not this change to it.
-pub spec fn is_missing_from_series(change: Chosen, published: [Chosen]) -> Bool {
+pub spec fn is_missing_from_series(change: Outcome, published: [Outcome]) -> Bool {
   change.choice.winner.replaces is not none
     and change.visibility is :left_out(_)
     and any series in published {
@@ -187,26 +183,26 @@ pub spec fn is_missing_from_series(change: Chosen, published: [Chosen]) -> Bool 
     }
 }
 
-spec fn knows_what_is_missing(published: [Chosen]) -> Bool {
+spec fn knows_what_is_missing(published: [Outcome]) -> Bool {
   every each in published {
     if is_missing_from_series(each, published) { each.visibility is :left_out(some(_)) }
   }
 }
 
 // Nothing is held back without the option, or unless a copy with its UID is marked.
-spec fn hides_only_marked(published: [Chosen], entries: [Entry], public_only: Bool) -> Bool {
+spec fn hides_only_marked(published: [Outcome], entries: [Entry], public_only: Bool) -> Bool {
   every each in published {
     each.visibility is :whole or (public_only and is_uid_marked(each.choice.winner.uid, entries))
   }
 }
 
-spec fn are_whole(published: [Chosen]) -> Bool {
+spec fn are_whole(published: [Outcome]) -> Bool {
   every each in published { each.visibility is :whole }
 }
 
 // An entry that isn't the first with its identifier is a change for an occurrence of its own,
 // and comes straight after another with that identifier.
-spec fn is_grouped(published: [Chosen]) -> Bool {
+spec fn is_grouped(published: [Outcome]) -> Bool {
   every i in 0..published.size {
     every j in 0..i {
       if id_of(published[j].choice.winner) == id_of(published[i].choice.winner) {
@@ -218,7 +214,7 @@ spec fn is_grouped(published: [Chosen]) -> Bool {
   }
 }
 
-proof fn append_group(before: [Chosen], group: [Chosen], id: Id) {
+proof fn append_group(before: [Outcome], group: [Outcome], id: Id) {
   require is_grouped(before), is_grouped(group)
   require every each in before { id_of(each.choice.winner) != id }
   require every each in group { id_of(each.choice.winner) == id }
@@ -229,8 +225,8 @@ proof fn append_group(before: [Chosen], group: [Chosen], id: Id) {
 }
 
 proof fn series_then_changes(
-  series: [Chosen],
-  changes: [Chosen],
+  series: [Outcome],
+  changes: [Outcome],
   copies: [Entry],
   all_zones: Zones,
 ) {
@@ -249,7 +245,7 @@ proof fn series_then_changes(
 }
 
 proof fn screened_by_uid(
-  group: [Chosen],
+  group: [Outcome],
   copies: [Entry],
   entries: [Entry],
   uid: Text,
@@ -264,7 +260,12 @@ proof fn screened_by_uid(
   claim hides_only_marked(group, entries, public_only) and is_as_sent(group, entries)
 }
 
-proof fn unmarked_are_safe(series: [Chosen], changes: [Chosen], copies: [Entry], all_zones: Zones) {
+proof fn unmarked_are_safe(
+  series: [Outcome],
+  changes: [Outcome],
+  copies: [Entry],
+  all_zones: Zones,
+) {
   require is_choice_of(series, copies.filter(entry => entry.replaces is none))
   require are_changes_of(changes, series.first()?.choice.winner, copies, all_zones)
   require are_whole(series), are_whole(changes)

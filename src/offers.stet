@@ -3,18 +3,18 @@
 import printf
 import ./conflicts { Conflict }
 import ./decisions { Action, Request }
-import ./merge { Chosen }
+import ./outcomes { Outcome }
 import ./settling { Office }
 import ./sources { Entry }
 
 type Offer = line(Text) | impossible(subject: Text)
 
-pub fn for_conflict(conflict: Conflict, chosen: Chosen, office: Office?) -> List<Text> {
+pub fn for_conflict(conflict: Conflict, outcome: Outcome, office: Office?) -> List<Text> {
   deciding = office else return []
-  if conflict is :tie { return shown(tie_offers(chosen, deciding)) }
+  if conflict is :tie { return shown(tie_offers(outcome, deciding)) }
 
   // These settle all of an event's or a change's other conflicts at once.
-  shown(offers_of([:accept, :withdraw], chosen, deciding))
+  shown(offers_of([:accept, :withdraw], outcome, deciding))
 }
 
 pub fn for_zone(source: Str, zone: Str) -> List<Text> {
@@ -23,32 +23,32 @@ pub fn for_zone(source: Str, zone: Str) -> List<Text> {
 }
 
 // There's a line for each copy that the conflict lists.
-fn tie_offers(chosen: Chosen, office: Office) -> List<Offer> {
-  tied = chosen.choice.tied()
+fn tie_offers(outcome: Outcome, office: Office) -> List<Offer> {
+  tied = outcome.choice.tied()
   conflict = office.codes.conflict(:choose, tied, [:tie])
-  published = chosen.choice.winner.content()
+  published = outcome.choice.winner.content()
   alike = tied.filter(entry => entry.content() == published)
   var offers: List<Offer> = [first_offer(:choose, alike, conflict, office)]
 
   // A file that's on the command line twice has each rival twice.
-  for _, same in chosen.choice.rivals.group_by(rival => copy rival.place) {
+  for _, same in outcome.choice.rivals.group_by(rival => copy rival.place) {
     offers.push(first_offer(:choose, same, conflict, office))
   }
 
   // Withdrawing a change that has been accepted would be refused.
-  if not chosen.is_settled() { offers.extend(offers_of([:withdraw], chosen, office)) }
+  if not outcome.is_settled() { offers.extend(offers_of([:withdraw], outcome, office)) }
   offers
 }
 
-fn offers_of(actions: [Action], chosen: Chosen, office: Office) -> List<Offer> {
-  tied = chosen.choice.tied()
-  found = chosen.conflicts()
+fn offers_of(actions: [Action], outcome: Outcome, office: Office) -> List<Offer> {
+  tied = outcome.choice.tied()
+  found = outcome.conflicts()
   actions
     .filter(action => conflicts.call_for(action, found))
     .map(
       action => first_offer(
         action,
-        chosen.choice.tied(),
+        outcome.choice.tied(),
         office.codes.conflict(action, tied, found),
         office,
       )

@@ -133,7 +133,8 @@ test "pasting one line after another settles all that can be named" (seed: u64) 
   var lines = List<Text>(), report = report_on(files, [])
   while rng.choice(offered(report)) is some(line) {
     lines.push(line)
-    expect not merge_of(files, lines).chosen.any(each => settling.disagreement(each) is not none)
+    expect not merge_of(files, lines).outcomes
+      .any(each => settling.disagreement(each.all_rulings()) is not none)
     report = report_on(files, lines)
     for shown in [report, report_on(later, lines)] {
       expect shown.contains("- d.txt:{lines.size}: ")

@@ -3,7 +3,7 @@
 import ./cancellations
 import ./component { Component, Place }
 import ./details { Detail }
-import ./merge { Chosen }
+import ./outcomes { Outcome }
 import ./revisions { Choice }
 import ./sources { Entry }
 import ./times { Time }
@@ -78,7 +78,7 @@ fn Screen.is_private(self, entry: Entry) -> Bool {
   not @said_in_public.has(said) or not @said_outside_private.has(said)
 }
 
-pub fn Screen.visibility(self, choice: Choice, series: read Chosen? = none) -> Visibility {
+pub fn Screen.visibility(self, choice: Choice, series: read Outcome? = none) -> Visibility {
   claim is_safe(result, choice)
   claim if is_classless_cancellation(choice.winner) { result is not :whole }
   claim if series is some(head) and head.visibility is not :whole { result is :left_out(_) }

@@ -3,8 +3,8 @@ import ./merge { Merged }
 import ./plain_merge { draw_school }
 import ./report { Report }
 import ./samples {
-  block, calendar, cancelled, chicago, china, event, merge_of, merged_calendar, offered, open_count,
-  published, report_on, sources_of,
+  block, calendar, calendar_of, cancelled, chicago, china, event, merge_of, merged_calendar,
+  offered, open_count, published, report_on, sources_of,
 }
 
 fn public_calendar(files: [Text], lines: [Text]? = none) -> Text {
@@ -404,7 +404,7 @@ test "once a private club is public, only changes that come with it are publishe
 
 // Returns each event in a calendar by its DTSTAMP, which no other drawn copy has.
 fn by_stamp(merged: Merged) -> Map<Text, Entry> {
-  Map.of(sources_of([merged.calendar(none)]).entries, entry => (stamp_of(entry), copy entry))
+  Map.of(sources_of([calendar_of(merged)]).entries, entry => (stamp_of(entry), copy entry))
 }
 
 fn stamp_of(entry: Entry) -> Text {
@@ -421,8 +421,8 @@ test "no secret gets out, nothing goes without a note, and no change loses its s
     var school = draw_school(edit rng, public_only: true)
     school.draw_decisions(edit rng)
     merged = merge_of(school.files, school.decisions(), public_only: true)
-    expect not merged.calendar(none).contains("Secret")
-    expect not merged.calendar(none).contains("PRIVATE")
+    expect not calendar_of(merged).contains("Secret")
+    expect not calendar_of(merged).contains("PRIVATE")
 
     all = by_stamp(merge_of(school.files, school.decisions()))
     kept = by_stamp(merged)

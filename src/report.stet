@@ -8,8 +8,9 @@ import ./conflicts { Conflict, Kind }
 import ./decisions { Decision }
 import ./details { Detail }
 import ./fitting { Misfit }
-import ./merge { Chosen, Merged }
+import ./merge { Merged }
 import ./offers
+import ./outcomes { Outcome }
 import ./property { ZoneId }
 import ./settling { Office, Ruling, ZoneKey }
 import ./sources { Entry }
@@ -19,42 +20,42 @@ import ./zones { Zones }
 data Item { headline: Text, explanation: List<Text> }
 
 // What came of one decision.
-data Outcome { decision: Place, text: Text }
+data DecisionLine { decision: Place, text: Text }
 
 // A conflict over a zone that a source doesn't define, or has only as its default.
 data ZoneItem { source: Text, zone: Text, item: Item }
 
-pub type Report { conflicts: List<Item>, outcomes: List<Outcome>, notes: List<Text> }
+pub type Report { conflicts: List<Item>, decision_lines: List<DecisionLine>, notes: List<Text> }
 
 pub fn Report.new(merged: Merged) -> Report {
   // The office is never told that all is well while there's a tie that it hasn't settled.
-  claim if merged.chosen.any(each => each.has_open_tie()) { result.conflict_count() > 0 }
+  claim if merged.outcomes.any(each => each.has_open_tie()) { result.conflict_count() > 0 }
 
   // Nor while families get a cancelled event with no start, unless it has accepted that.
-  claim if merged.chosen.any(each => is_startless(each)) { result.conflict_count() > 0 }
+  claim if merged.outcomes.any(each => is_startless(each)) { result.conflict_count() > 0 }
 
   // Nor while they get a series without a private change to it.
-  claim if merged.chosen.any(
+  claim if merged.outcomes.any(
     each => each.visibility is :left_out(some(_)) and not each.is_settled()
   ) {
     result.conflict_count() > 0
   }
 
   // Each open tie is a conflict of its own, and so is each unsettled change that doesn't fit.
-  spec tied = merged.chosen.filter(each => each.has_open_tie())
-  spec astray = merged.chosen.filter(each => is_astray(each))
+  spec tied = merged.outcomes.filter(each => each.has_open_tie())
+  spec astray = merged.outcomes.filter(each => is_astray(each))
   claim result.conflict_count() >= tied.size + astray.size
   claim every at, each in tied { names_copies(result.conflicts[at], each) }
   claim every at, each in astray { names_published(result.conflicts[tied.size + at], each) }
 
   // Each decision that's used is there, so a tie that's settled or a change that's withdrawn is
   // too.
-  claim merged.office is none or every each in merged.chosen {
-    every ruling in each.all_rulings() { result.outcomes.has(outcome_of(ruling, each)) }
+  claim merged.office is none or every each in merged.outcomes {
+    every ruling in each.all_rulings() { result.decision_lines.has(ruling_line(ruling, each)) }
   }
 
   // So is everything that's held back as private.
-  claim every each in merged.chosen {
+  claim every each in merged.outcomes {
     if each.visibility is not :whole and not each.is_withdrawn() {
       result.notes.has(privacy_note(each))
     }
@@ -64,26 +65,29 @@ pub fn Report.new(merged: Merged) -> Report {
   Report {
     conflicts: Kind.all.flat_map(kind => items_of(kind, merged))
       + unaccepted(guesses, merged.office),
-    outcomes: outcomes(merged, guesses),
+    decision_lines: decision_lines(merged, guesses),
     notes: notes(merged),
   }
 }
 
-spec fn is_astray(chosen: Chosen) -> Bool { chosen.fit is :misfit(_) and not chosen.is_settled() }
-
-spec fn is_startless(chosen: Chosen) -> Bool {
-  cancellations.is_bare(chosen.choice.winner)
-    and chosen.choice.addition is none
-    and not chosen.is_settled()
+spec fn is_astray(outcome: Outcome) -> Bool {
+  outcome.fit is :misfit(_) and not outcome.is_settled()
 }
 
-spec fn names_published(item: Item, chosen: Chosen) -> Bool {
-  item.explanation.has(winner_line(chosen))
+spec fn is_startless(outcome: Outcome) -> Bool {
+  cancellations.is_bare(outcome.choice.winner)
+    and outcome.choice.addition is none
+    and not outcome.is_settled()
 }
 
-spec fn names_copies(item: Item, chosen: Chosen) -> Bool {
-  names_published(item, chosen)
-    and every rival in chosen.choice.rivals { item.explanation.has("Not published: {rival.place}") }
+spec fn names_published(item: Item, outcome: Outcome) -> Bool {
+  item.explanation.has(winner_line(outcome))
+}
+
+spec fn names_copies(item: Item, outcome: Outcome) -> Bool {
+  names_published(item, outcome) and every rival in outcome.choice.rivals {
+    item.explanation.has("Not published: {rival.place}")
+  }
 }
 
 pub fn Report.conflict_count(self) -> Int { @conflicts.size }
@@ -117,7 +121,7 @@ fn Report.lines(self) -> List<Text> {
       and every line in conflict.explanation { result.has("   {line}") }
   }
 
-  claim every outcome in @outcomes { result.has("- {outcome.decision}: {outcome.text}") }
+  claim every line in @decision_lines { result.has("- {line.decision}: {line.text}") }
   claim every note in @notes { result.has("- {note}") }
 
   var lines: List<Text> = [@summary()]
@@ -126,8 +130,8 @@ fn Report.lines(self) -> List<Text> {
     for line in conflict.explanation { lines.push("   {line}") }
   }
 
-  if not @outcomes.is_empty() { lines.extend(["", "Decisions:"]) }
-  for outcome in @outcomes { lines.push("- {outcome.decision}: {outcome.text}") }
+  if not @decision_lines.is_empty() { lines.extend(["", "Decisions:"]) }
+  for line in @decision_lines { lines.push("- {line.decision}: {line.text}") }
 
   if not @notes.is_empty() { lines.extend(["", "Notes, which need no action:"]) }
   for note in @notes { lines.push("- {note}") }
@@ -142,48 +146,48 @@ fn describe(entry: Entry) -> Text {
   "the {replaced.value} occurrence of {named}"
 }
 
-fn winner_line(chosen: Chosen) -> Text {
-  claim result.ends_with(": {chosen.choice.winner.place}")
+fn winner_line(outcome: Outcome) -> Text {
+  claim result.ends_with(": {outcome.choice.winner.place}")
 
-  fate = if chosen.visibility is :left_out(_) { "Left out as private" } else { "Published" }
-  "{fate}: {chosen.choice.winner.place}"
+  fate = if outcome.visibility is :left_out(_) { "Left out as private" } else { "Published" }
+  "{fate}: {outcome.choice.winner.place}"
 }
 
 fn items_of(kind: Kind, merged: Merged) -> List<Item> {
-  merged.chosen.filter_map(each => {
+  merged.outcomes.filter_map(each => {
     item_for(try each.open_conflict(kind), each, merged.zones, merged.office)
   })
 }
 
-fn item_for(conflict: Conflict, chosen: Chosen, all_zones: Zones, office: Office?) -> Item {
-  claim names_published(result, chosen)
-  claim if conflict is :tie { names_copies(result, chosen) }
+fn item_for(conflict: Conflict, outcome: Outcome, all_zones: Zones, office: Office?) -> Item {
+  claim names_published(result, outcome)
+  claim if conflict is :tie { names_copies(result, outcome) }
 
-  subject = describe(chosen.choice.winner)
+  subject = describe(outcome.choice.winner)
   item = match conflict {
-    :tie => tie_item(subject, chosen, all_zones)
-    :misfit(misfit) => misfit_item(misfit, subject, chosen)
+    :tie => tie_item(subject, outcome, all_zones)
+    :misfit(misfit) => misfit_item(misfit, subject, outcome)
     :cuts_short(older) => cuts_short_item(older, subject)
-    :no_start => no_start_item(subject, chosen)
+    :no_start => no_start_item(subject, outcome)
     :private_change(series) => private_change_item(series, subject)
   }
 
-  offered = offers.for_conflict(conflict, chosen, office)
-  Item { ..item, explanation: [winner_line(chosen)] + item.explanation + offered }
+  offered = offers.for_conflict(conflict, outcome, office)
+  Item { ..item, explanation: [winner_line(outcome)] + item.explanation + offered }
 }
 
-fn tie_item(subject: Str, chosen: Chosen, all_zones: Zones) -> Item {
-  claim every rival in chosen.choice.rivals {
+fn tie_item(subject: Str, outcome: Outcome, all_zones: Zones) -> Item {
+  claim every rival in outcome.choice.rivals {
     result.explanation.has("Not published: {rival.place}")
   }
 
-  winner = chosen.choice.winner
+  winner = outcome.choice.winner
   published = winner.content()
   var explanation = List<Text>()
-  for at, rival in chosen.choice.rivals {
+  for at, rival in outcome.choice.rivals {
     // Without this, the proof needs a long search.
     invariant every i in 0..at {
-      explanation.has("Not published: {chosen.choice.rivals[i].place}")
+      explanation.has("Not published: {outcome.choice.rivals[i].place}")
     }
 
     unpublished = rival.content()
@@ -221,17 +225,17 @@ fn show(detail: Detail, all_zones: Zones) -> Text {
   text
 }
 
-fn misfit_item(misfit: Misfit, subject: Str, chosen: Chosen) -> Item {
+fn misfit_item(misfit: Misfit, subject: Str, outcome: Outcome) -> Item {
   (effects, remedy) = advice(misfit)
   Item {
     headline: "There's a change to {subject}, but {problem(misfit)}.",
-    explanation: if_published(chosen, effects) + [remedy],
+    explanation: if_published(outcome, effects) + [remedy],
   }
 }
 
 // `effects` say what comes of publishing the winner, so they're skipped if it's left out.
-fn if_published(chosen: Chosen, take effects: List<Text>) -> List<Text> {
-  if chosen.visibility is :left_out(_) { [] } else { effects }
+fn if_published(outcome: Outcome, take effects: List<Text>) -> List<Text> {
+  if outcome.visibility is :left_out(_) { [] } else { effects }
 }
 
 table problem(misfit: Misfit) -> Str {
@@ -277,12 +281,13 @@ fn cuts_short_item(older: [Entry], subject: Str) -> Item {
   }
 }
 
-fn no_start_item(subject: Str, chosen: Chosen) -> Item {
+fn no_start_item(subject: Str, outcome: Outcome) -> Item {
   Item {
     headline: "The event {subject} is cancelled, but none of the files gives its start.",
-    explanation: if_published(chosen, ["Families' apps may reject an event that has no start."]) + [
-      "To settle it, add a file that has the event, or have the cancellation sent with a start.",
-    ],
+    explanation: if_published(outcome, ["Families' apps may reject an event that has no start."])
+      + [
+        "To settle it, add a file that has the event, or have the cancellation sent with a start.",
+      ],
   }
 }
 
@@ -299,7 +304,7 @@ fn private_change_item(series: Place, subject: Str) -> Item {
 // There's one conflict for each file that uses such a zone, since each has someone else to ask.
 fn undefined_zones(merged: Merged) -> List<ZoneItem> {
   var first_uses = Map<(Text, ZoneId), Place>()
-  for part in merge.parts_of(merged.chosen) {
+  for part in outcomes.parts_of(merged.outcomes) {
     place = part.place
     for id in zones.used_by(part.body) {
       if merged.zones.get(id).definition is none {
@@ -325,7 +330,7 @@ fn undefined_zones(merged: Merged) -> List<ZoneItem> {
 // The merged calendar can't keep each source's default zone.
 fn implied_zones(merged: Merged) -> List<ZoneItem> {
   var first_uses = Map<(Text, Text), Place>()
-  for part in merge.parts_of(merged.chosen) {
+  for part in outcomes.parts_of(merged.outcomes) {
     name = part.implied_zone() else continue
     _ = first_uses.get_or_insert((part.place.file, name), part.place)
   }
@@ -352,21 +357,22 @@ fn unaccepted(guesses: [ZoneItem], office: Office?) -> List<Item> {
 }
 
 // There's one for each decision, in the order of the file.
-fn outcomes(merged: Merged, guesses: [ZoneItem]) -> List<Outcome> {
-  claim merged.office is none or every each in merged.chosen {
-    every ruling in each.all_rulings() { result.has(outcome_of(ruling, each)) }
+fn decision_lines(merged: Merged, guesses: [ZoneItem]) -> List<DecisionLine> {
+  claim merged.office is none or every each in merged.outcomes {
+    every ruling in each.all_rulings() { result.has(ruling_line(ruling, each)) }
   }
 
   office = merged.office else return []
-  ruled = merged.chosen.flat_map(each => each.all_rulings().map(ruling => outcome_of(ruling, each)))
-  lines = Set.of(ruled.map(outcome => outcome.decision.line))
-  others = office.decisions.filter(decision => not lines.has(decision.place.line))
+  ruled =
+    merged.outcomes.flat_map(each => each.all_rulings().map(ruling => ruling_line(ruling, each)))
+  numbers = Set.of(ruled.map(line => line.decision.line))
+  others = office.decisions.filter(decision => not numbers.has(decision.place.line))
   guessed = Set.of(guesses.map(each => settling.zone_key(each.source, each.zone)))
-  all = ruled + others.map(decision => other_outcome(decision, office, guessed))
-  all.sorted_by(outcome => outcome.decision.line)
+  all = ruled + others.map(decision => other_line(decision, office, guessed))
+  all.sorted_by(line => line.decision.line)
 }
 
-fn outcome_of(ruling: Ruling, chosen: Chosen) -> Outcome {
+fn ruling_line(ruling: Ruling, outcome: Outcome) -> DecisionLine {
   claim result.decision == ruling.decision
   claim if ruling.unused is none {
     result.text.starts_with("{ruling.action.verb} {ruling.named.place}")
@@ -376,29 +382,29 @@ fn outcome_of(ruling: Ruling, chosen: Chosen) -> Outcome {
 
   var text = "{ruling.action.verb} {ruling.named.place}"
   if ruling.action == :choose {
-    text.add(" over {chosen.choice.rivals.map(rival => "{rival.place}").join(", ")}")
+    text.add(" over {outcome.choice.rivals.map(rival => "{rival.place}").join(", ")}")
   }
 
-  Outcome { decision: ruling.decision, text }
+  DecisionLine { decision: ruling.decision, text }
 }
 
 // This decision names no copy with a winning revision number.
-fn other_outcome(decision: Decision, office: Office, guessed: Set<ZoneKey>) -> Outcome {
+fn other_line(decision: Decision, office: Office, guessed: Set<ZoneKey>) -> DecisionLine {
   match decision.request {
     :settle(_, name, _) => unused(decision.place, office.why_passed_over(name))
     :accept_zone(source, zone) if guessed.has(settling.zone_key(source, zone)) => {
-      Outcome { decision: decision.place, text: "accepted zone {zone} in {source}" }
+      DecisionLine { decision: decision.place, text: "accepted zone {zone} in {source}" }
     }
     :accept_zone(_, _) => unused(decision.place, :nothing_to_settle)
   }
 }
 
-fn unused(decision: Place, why: settling.Unused) -> Outcome {
-  Outcome { decision, text: "unused, {why.reason}" }
+fn unused(decision: Place, why: settling.Unused) -> DecisionLine {
+  DecisionLine { decision, text: "unused, {why.reason}" }
 }
 
 fn notes(merged: Merged) -> List<Text> {
-  claim every each in merged.chosen {
+  claim every each in merged.outcomes {
     if each.visibility is not :whole and not each.is_withdrawn() { result.has(privacy_note(each)) }
   }
 
@@ -412,7 +418,7 @@ fn notes(merged: Merged) -> List<Text> {
     }
   }
 
-  for each in merged.chosen {
+  for each in merged.outcomes {
     if each.fit is :unchecked and each.is_published() {
       found.push(
         "The change to {describe(each.choice.winner)} at {each.choice.winner.place} is published unchecked, because its series' dates couldn't be worked out."
@@ -427,17 +433,17 @@ fn notes(merged: Merged) -> List<Text> {
   }
 
   // A change that's withdrawn wouldn't have been published anyway, and has its decision's line.
-  for each in merged.chosen {
+  for each in merged.outcomes {
     if each.visibility is not :whole and not each.is_withdrawn() { found.push(privacy_note(each)) }
   }
 
   found
 }
 
-fn privacy_note(chosen: Chosen) -> Text {
-  claim result.contains("{chosen.choice.winner.place} is left out")
+fn privacy_note(outcome: Outcome) -> Text {
+  claim result.contains("{outcome.choice.winner.place} is left out")
 
   note =
-    "{describe(chosen.choice.winner)} at {chosen.choice.winner.place} is left out: it's private."
-  if chosen.is_published() { "{note} Only its cancellation is published." } else { note }
+    "{describe(outcome.choice.winner)} at {outcome.choice.winner.place} is left out: it's private."
+  if outcome.is_published() { "{note} Only its cancellation is published." } else { note }
 }

@@ -1,7 +1,7 @@
 import ./plain_merge { conflicts_in }
 import ./samples {
-  block, calendar, cancelled, chicago, china, event, merge_of, merged_calendar, published,
-  report_on, sources_of,
+  block, calendar, calendar_of, cancelled, chicago, china, event, merge_of, merged_calendar,
+  published, report_on, sources_of,
 }
 
 test "identical and outdated copies aren't conflicts" {
@@ -83,7 +83,7 @@ test "a VTIMEZONE that gives no offset is reported like a missing one, and keeps
     "1. The time zone CST is used at 2.ics:6, but that calendar doesn't define it.",
   ]
 
-  expect merge_of(files).calendar(none).contains("UID:b\r\nDTSTART;TZID=CST:")
+  expect published(files).contains("UID:b\nDTSTART;TZID=CST:")
 }
 
 test "renamed zones and skipped components are only notes" {
@@ -273,11 +273,11 @@ test "an older change is reported just if some week that it changed is no longer
 ) {
   files = List.filled_by(drafts.size, at => calendar([china, drafts[at].text(at)]))
   merged = merge_of(files + [calendar([series([])])])
-  output = merged.calendar(none)
+  output = calendar_of(merged)
   report = Report(merged).text()
   var winners = List<DraftChange>()
   for at, draft in drafts {
-    if output.contains("DTSTAMP:{at}\r\n") { winners.push(draft) }
+    if output.contains("DTSTAMP:{at}\n") { winners.push(draft) }
   }
 
   for at, draft in drafts {
@@ -302,8 +302,8 @@ test "a change is reported just if it goes ahead in a week that a published canc
 
   head = series([]).replace("WEEKLY", if is_followed { "WEEKLY" } else { "HOURLY" })
   merged = merge_of(files + [calendar([head])])
-  output = merged.calendar(none)
-  winners = List.filled_by(drafts.size, at => at).filter(at => output.contains("STAMP:{at}\r\n"))
+  output = calendar_of(merged)
+  winners = List.filled_by(drafts.size, at => at).filter(at => output.contains("STAMP:{at}\n"))
   stops = winners.filter(at => drafts[at].1 and drafts[at].0.changes(drafts[at].0.week + 1))
   first = stops.min_by(at => drafts[at].0.week)
   var expected = List<List<Text>>()

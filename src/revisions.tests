@@ -7,7 +7,7 @@ fn standings(copies: [(Str, Int, Str)]) -> List<Text> {
     calendar([event(uid, ["SEQUENCE:{revision}", "SUMMARY:{title}"])])
   })
 
-  merge_of(files).chosen.map(each => {
+  merge_of(files).outcomes.map(each => {
     ([each.choice.winner] + each.choice.rivals).map(entry => copy entry.place.file).join(" ")
   })
 }

@@ -2,6 +2,7 @@
 
 import ./decisions
 import ./merge { Merged }
+import ./publishing
 import ./report { Report }
 import ./sources { Sources }
 
@@ -44,8 +45,10 @@ pub fn merge_of(files: [Text], lines: [Text]? = none, public_only: Bool = false)
 }
 
 // Returns the merged calendar, with plain line endings.
+pub fn calendar_of(merged: Merged) -> Text { publishing.calendar(merged, none).replace("\r", "") }
+
 pub fn published(files: [Text], lines: [Text]? = none, public_only: Bool = false) -> Text {
-  merge_of(files, lines, public_only).calendar(none).replace("\r", "")
+  calendar_of(merge_of(files, lines, public_only))
 }
 
 pub fn report_on(files: [Text], lines: [Text]? = none, public_only: Bool = false) -> Text {

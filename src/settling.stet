@@ -4,7 +4,6 @@ import ./codes { Codes }
 import ./component { Place }
 import ./conflicts { Conflict }
 import ./decisions { Action, CopyName, Decision }
-import ./merge { Chosen }
 import ./sources { Entry, Sources }
 import ./times { Time }
 
@@ -149,22 +148,24 @@ pub fn used(action: Action, rulings: [Ruling]) -> read Ruling? {
 // Two decisions that would both be used, but can't both be followed.
 pub data Disagreement { first: Place, second: Place, problem: Text }
 
-pub fn disagreement(chosen: Chosen) -> Disagreement? {
-  differing_choices(chosen) else withdrawn_and_accepted(chosen)
+// `rulings` are all those on one event or change.
+pub fn disagreement(rulings: [Ruling]) -> Disagreement? {
+  differing_choices(rulings) else withdrawn_and_accepted(rulings)
 }
 
-fn withdrawn_and_accepted(chosen: Chosen) -> Disagreement? {
-  first = (try used(:withdraw, chosen.rulings)).decision
-  second = (try used(:accept, chosen.rulings)).decision
+fn withdrawn_and_accepted(rulings: [Ruling]) -> Disagreement? {
+  first = (try used(:withdraw, rulings)).decision
+  second = (try used(:accept, rulings)).decision
   Disagreement { first, second, problem: "withdraw and accept one change" }
 }
 
-fn differing_choices(chosen: Chosen) -> Disagreement? {
-  rulings = chosen.choice.rulings
+fn differing_choices(rulings: [Ruling]) -> Disagreement? {
   first = try used(:choose, rulings)
   content = first.named.content()
-  second =
-    try rulings.first_where(other => other.unused is none and other.named.content() != content)
+  second = try rulings.first_where(other => {
+    other.action == :choose and other.unused is none and other.named.content() != content
+  })
+
   Disagreement {
     first: first.decision,
     second: second.decision,

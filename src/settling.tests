@@ -5,14 +5,15 @@ import ./samples {
 }
 
 // Returns what the report says came of each decision.
-fn outcomes(files: [Text], lines: [Text]) -> List<Text> {
+fn rulings_on(files: [Text], lines: [Text]) -> List<Text> {
   report_on(files, lines)
     .lines()
     .filter_map(line => { copy (try (try line.strip_prefix("- d.txt:")).cut(' ').1) })
 }
 
 fn clash(files: [Text], lines: [Text]) -> Text? {
-  found = try merge_of(files, lines).chosen.filter_map(each => disagreement(each)).first()
+  found =
+    try merge_of(files, lines).outcomes.filter_map(each => disagreement(each.all_rulings())).first()
   "{found.first} and {found.second} {found.problem}"
 }
 
@@ -92,13 +93,13 @@ test "a line names its source's first such copy, of whatever kind" {
   hall = event(`a\,b`, ["LOCATION:Hall"])
   gym = hall.replace("Hall", "Gym")
   lab = hall.replace("Hall", "Lab")
-  expect outcomes([calendar([hall]), calendar([gym]) + calendar([lab])], [line])
+  expect rulings_on([calendar([hall]), calendar([gym]) + calendar([lab])], [line])
     == ["chose 2.ics:2 over 1.ics:2, 2.ics:8"]
-  expect outcomes([calendar([hall]), calendar([gym.replace("VEVENT", "VTODO"), lab])], [line])
+  expect rulings_on([calendar([hall]), calendar([gym.replace("VEVENT", "VTODO"), lab])], [line])
     == ["unused, nothing to settle"]
 
   other = each("./2.ics | 0 | - | * | a,b", "2.ics | 1 | - | * | a,b", "2.ics | 0 | - | * | A,b")
-  expect outcomes([calendar([hall]), calendar([gym])], ["choose | {other}"])
+  expect rulings_on([calendar([hall]), calendar([gym])], ["choose | {other}"])
     == ["unused, no such copy"]
 }
 
@@ -113,7 +114,7 @@ test "choices disagree only if both would be used, and their copies differ" {
 
   expect clash(files, [third, first, third]) is none
   expect published(files, [third, first, third]) == merged_calendar([stamped])
-  expect outcomes(files, [third, first, third])
+  expect rulings_on(files, [third, first, third])
     == [3, 1, 3].map(n => "chose {n}.ics:2 over 2.ics:2")
 }
 
@@ -142,9 +143,9 @@ test "accepting settles all of a change's conflicts but a tie, and leaves the ca
   lines: List<Text> = [about("accept", named, 11, 1)]
   expect open_count(files, []) == 4 and open_count(files, lines) == 2
   expect report_on(files, lines).contains("1. Copies of the 20270511T090000Z occurrence")
-  expect outcomes(files, lines + lines) == ["accepted {named}.ics:2", "accepted {named}.ics:2"]
+  expect rulings_on(files, lines + lines) == ["accepted {named}.ics:2", "accepted {named}.ics:2"]
   expect published(files, lines) == published(files, [])
-  expect outcomes(files, [about("accept", 1, 11, 0)]) == ["unused, superseded"]
+  expect rulings_on(files, [about("accept", 1, 11, 0)]) == ["unused, superseded"]
 }
 
 test "each of an event's own conflicts can be accepted, but not a tie or a note" {
@@ -158,7 +159,7 @@ test "each of an event's own conflicts can be accepted, but not a tie or a note"
 
   files = [calendar([parts])]
   expect open_count(files, [line]) == open_count(files, []) - count
-  expect (outcomes(files, [line]) == ["unused, nothing to settle"]) == (count == 0)
+  expect (rulings_on(files, [line]) == ["unused, nothing to settle"]) == (count == 0)
 }
 
 test "accepting a zone settles its name in one source, whether undefined or the default" {
@@ -252,11 +253,13 @@ test "a withdrawn change is left out in every revision, with the zone that only 
 test "a withdrawal doesn't hold back a newer revision, or take out what isn't reported" {
   files = [calendar([choir(1), change(11, 1), change(17, 1)]), calendar([change(11, 2)])]
   lines: List<Text> = [about("withdraw", 1, 11, 1), about("withdraw", 1, 17, 1)]
-  expect outcomes(files, lines) == ["unused, superseded", "unused, nothing to settle"]
+  expect rulings_on(files, lines) == ["unused, superseded", "unused, nothing to settle"]
   expect published(files, lines) == merged_calendar([choir(1), change(11, 2), change(17, 1)])
   expect open_count(files, lines) == 1
-  expect outcomes([calendar([event("lost", [cancelled])])], ["withdraw | 1.ics | 0 | - | * | lost"])
-    == ["unused, nothing to settle"]
+  expect rulings_on(
+    [calendar([event("lost", [cancelled])])],
+    ["withdraw | 1.ics | 0 | - | * | lost"],
+  ) == ["unused, nothing to settle"]
 }
 
 test "a withdrawn change's other conflicts go with it, but a choice for it is still used" {
@@ -268,7 +271,7 @@ test "a withdrawn change's other conflicts go with it, but a choice for it is st
   withdrawal = about("withdraw", 2, 11, 1)
   expect open_count(files, []) == 4 and open_count(files, [withdrawal]) == 0
   expect published(files, [withdrawal]) == merged_calendar([choir(0)])
-  expect outcomes(files, [withdrawal, about("choose", 2, 11, 1), "accept-zone | 1.ics | CST"])
+  expect rulings_on(files, [withdrawal, about("choose", 2, 11, 1), "accept-zone | 1.ics | CST"])
     == ["withdrew 2.ics:2", "chose 2.ics:2 over 1.ics:14", "unused, nothing to settle"]
 }
 

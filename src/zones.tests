@@ -2,7 +2,9 @@ import ./component { Invalid }
 import ./merge
 import ./plain_app { reading_of }
 import ./report { Report }
-import ./samples { block, calendar, chicago, china, event, fixed_zone, merge_of, sources_of }
+import ./samples {
+  block, calendar, calendar_of, chicago, china, event, fixed_zone, merge_of, sources_of,
+}
 
 // Returns the zones and the events of these calendars, with the zones' published names.
 fn renamed(calendars: [Text]) -> Text {
@@ -138,7 +140,7 @@ test "no definition changes another file's event, wherever it's put" {
 
   // A file that's refused changes nothing.
   input = sources_of([own, other]) catch Invalid { .. } { sources_of([own]) }
-  output = merge.merge(input).calendar(none).replace("\r", "")
+  output = calendar_of(merge.merge(input))
   expect reading_of("exam", output) == reading_of("exam", own)
 }
 
@@ -147,7 +149,7 @@ test "an app reads each event as it did in its own file, and the office is told 
 ) {
   files = List.filled_by(senders.size, at => senders[at].file(at))
   merged = merge_of(files)
-  output = merged.calendar(none).replace("\r", "")
+  output = calendar_of(merged)
   findings = Report(merged).text()
   for at, file in files {
     sent = reading_of("{at}", file)
