@@ -52,7 +52,7 @@ pub fn merge(
   office = decided.map(all => Office(all, input))
   all = merge_entries(input.entries, input.zones, office, public_only)
   var used = Set<ZoneId>()
-  for part in outcomes.parts_of(all) { used.add_all(zones.used_by(part.body)) }
+  for part in outcomes.published_parts(all) { used.add_all(zones.used_by(part.body)) }
   names = input.zones.published_names(used)
   Merged { outcomes: all, skipped: input.skipped, zones: input.zones, names, office }
 }

@@ -340,7 +340,7 @@ fn without_added_series_starts(files: [Text]) -> Text {
     if each.choice.winner.replaces is none { each.choice.addition = none }
   }
 
-  used = outcomes.parts_of(merged.outcomes).flat_map(part => zones.used_by(part.body).keys())
+  used = outcomes.published_parts(merged.outcomes).flat_map(part => zones.used_by(part.body).keys())
   merged.names = merged.zones.published_names(Set.of(used))
   calendar_of(merged)
 }

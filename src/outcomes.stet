@@ -67,44 +67,33 @@ pub fn Outcome.open_conflict(self, kind: Kind) -> Conflict? {
   if is_open { conflict } else { none }
 }
 
+// Returns the winner and then any addition to it, with just the lines that families would get. They
+// stay apart, since each is read in its own calendar.
+fn Outcome.parts(self) -> List<Entry> {
+  var parts: List<Entry> = [@choice.winner]
+  if @choice.addition is some(added) { parts.push(added) }
+  if @visibility is :only_cancellation { parts.map(part => privacy.stripped(part)) } else { parts }
+}
+
 // Returns what's published, before its zones are renamed.
 pub fn Outcome.body(self) -> Component {
-  claim result.name == @choice.winner.body.name
-  claim if @visibility is not :only_cancellation(_) {
-    result.children == @choice.winner.body.children
-      and result.properties
-        == @choice.winner.body.properties + (@choice.addition?.body.properties else [])
-  }
-
-  claim if @visibility is :only_cancellation(_) and privacy.is_safe(@visibility, @choice) {
+  spec sent = @choice.winner.body
+  claim result.name == sent.name
+  claim if @visibility is :only_cancellation {
     privacy.tells_nothing(result)
+  } else {
+    result.children == sent.children
+      and result.properties == sent.properties + (@choice.addition?.body.properties else [])
   }
 
-  if @visibility is :only_cancellation(parts) {
-    properties = parts.flat_map(part => copy part.body.properties)
-    return Component { name: @choice.winner.body.name, properties }
-  }
-
-  var body = @choice.winner.body.value
-  if @choice.addition is some(added) { body.properties.extend(added.body.properties) }
+  parts = @parts()
+  var body = parts[0].body.value
+  for added in parts[1..] { body.properties.extend(added.body.properties) }
   body
 }
 
-// The copies whose lines are published. Each is read in its own calendar.
-pub fn parts_of(all: [Outcome]) -> List<read Entry> {
-  var parts = List<read Entry>()
-  for each in all {
-    if not each.is_published() { continue }
-
-    if each.visibility is :only_cancellation(stripped) {
-      for part in stripped { parts.push(part) }
-    } else {
-      parts.push(each.choice.winner)
-      if each.choice.addition is some(added) { parts.push(added) }
-    }
-  }
-
-  parts
+pub fn published_parts(all: [Outcome]) -> List<Entry> {
+  all.flat_map(each => if each.is_published() { each.parts() } else { List<Entry>() })
 }
 
 spec fn was_done(action: Action, rulings: [Ruling]) -> Bool {

@@ -8,13 +8,9 @@ import ./revisions { Choice }
 import ./sources { Entry }
 import ./times { Time }
 
-// How much of an event or a change families get. The parts of a cancellation are the winning copy
-// and any addition to it, with only the lines that are published. A change that's left out has its
-// series' place, if families get that.
-pub type Visibility =
-  | whole
-  | only_cancellation(parts: List<Entry>)
-  | left_out(public_series: Place?)
+// How much of an event or a change families get. A change that's left out has its series' place, if
+// families get that.
+pub type Visibility = whole | only_cancellation | left_out(public_series: Place?)
 
 pub fn is_marked(entry: Entry) -> Bool {
   entry.body.properties.any(line => {
@@ -103,10 +99,7 @@ pub fn Screen.visibility(self, choice: Choice, series: read Outcome? = none) -> 
   // have reached them in a run that had no marked one.
   may_have_it = series is not none or copies.any(entry => not is_marked(entry))
   if not winner.is_cancelled() or not may_have_it { return :left_out(series?.choice.winner.place) }
-
-  var parts: List<Entry> = [stripped(winner)]
-  if choice.addition is some(added) { parts.push(stripped(added)) }
-  :only_cancellation(parts)
+  :only_cancellation
 }
 
 // What's marked as private, or is in an open tie with such a copy, is never published whole.
@@ -116,9 +109,7 @@ pub spec fn is_safe(visibility: Visibility, choice: Choice) -> Bool {
       not is_marked(choice.winner)
         and (not choice.is_undecided() or every rival in choice.rivals { not is_marked(rival) })
     }
-    :only_cancellation(parts) => {
-      choice.winner.is_cancelled() and every part in parts { tells_nothing(part.body) }
-    }
+    :only_cancellation => choice.winner.is_cancelled()
     :left_out(_) => true
   }
 }
@@ -146,7 +137,7 @@ fn Screen.was_last_private(self, copies: [Entry]) -> Bool {
 }
 
 // Keeps what an app needs to cancel the event.
-fn stripped(entry: Entry) -> Entry {
+pub fn stripped(entry: Entry) -> Entry {
   claim tells_nothing(result.body)
   claim every line in entry.body.properties {
     if line.name is "UID" | "SEQUENCE" | "RECURRENCE-ID" | "STATUS" | "DTSTART" {

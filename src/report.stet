@@ -304,7 +304,7 @@ fn private_change_item(series: Place, subject: Str) -> Item {
 // There's one conflict for each file that uses such a zone, since each has someone else to ask.
 fn undefined_zones(merged: Merged) -> List<ZoneItem> {
   var first_uses = Map<(Text, ZoneId), Place>()
-  for part in outcomes.parts_of(merged.outcomes) {
+  for part in outcomes.published_parts(merged.outcomes) {
     place = part.place
     for id in zones.used_by(part.body) {
       if merged.zones.get(id).definition is none {
@@ -330,7 +330,7 @@ fn undefined_zones(merged: Merged) -> List<ZoneItem> {
 // The merged calendar can't keep each source's default zone.
 fn implied_zones(merged: Merged) -> List<ZoneItem> {
   var first_uses = Map<(Text, Text), Place>()
-  for part in outcomes.parts_of(merged.outcomes) {
+  for part in outcomes.published_parts(merged.outcomes) {
     name = part.implied_zone() else continue
     _ = first_uses.get_or_insert((part.place.file, name), part.place)
   }
