@@ -2,6 +2,7 @@
 
 import ./component { Place }
 import ./occurrences { replaced_time }
+import ./revisions { Choice }
 import ./schedule { Schedule }
 import ./sources { Entry }
 import ./times { Time }
@@ -22,32 +23,44 @@ pub type Misfit =
   | outlives(cancellation: Place, since: Time)
   | left_over(series: Place)
 
+// The published copy of a series, with what its changes are checked against.
+pub type Series {
+  entry: Entry,
+  pub readonly dates: Schedule?,
+  highest_revisions: Map<Int, Int>,  // in each calendar that has the series
+}
+
+pub fn Series.new(choice: Choice, all_zones: Zones) -> Series {
+  var highest_revisions = Map<Int, Int>()
+  for each in choice.copies {
+    edit highest = highest_revisions.get_or_insert(each.calendar, each.revision)
+    highest = max(highest, each.revision)
+  }
+
+  dates = schedule.of(choice.winner.body, all_zones)
+  Series { entry: choice.winner, dates, highest_revisions }
+}
+
 // `stop` is the earliest published change that cancels the future, which matters only if it comes
-// before this one. `changed` is what `still_changed` returned.
-pub fn check(
-  change: Entry,
-  published: read Entry?,
-  dates: Schedule?,
-  all_zones: Zones,
-  stop: read Entry?,
-  changed: Set<Time?>,
-) -> Fit {
+// before this one.
+pub fn check(choice: Choice, published: Series?, stop: read Entry?, all_zones: Zones) -> Fit {
   series = published else return :misfit(:no_series)
+  change = choice.winner
 
   // A cancelled change agrees with a series that has dropped that occurrence.
-  if series.is_cancelled() {
+  if series.entry.is_cancelled() {
     return if change.is_cancelled() { :fits } else { :misfit(:series_cancelled) }
   }
 
   overtaken: Fit? = if stop is some(cancellation) and outlives(change, cancellation) {
     :misfit(:outlives(cancellation.place, replaced_time(cancellation)))
-  } else if not changed.has(change.replaces) {
-    :misfit(:left_over(series.place))
+  } else if is_left_over(choice, series) {
+    :misfit(:left_over(series.entry.place))
   } else {
     none
   }
 
-  match dates?.slot(replaced_time(change), all_zones) else :unknown_rule {
+  match series.dates?.slot(replaced_time(change), all_zones) else :unknown_rule {
     :scheduled => overtaken else :fits
     :excluded => if change.is_cancelled() { :fits } else { :misfit(:excluded) }
     :absent => :misfit(:absent)
@@ -60,39 +73,19 @@ fn outlives(change: Entry, cancellation: Entry) -> Bool {
   not change.is_cancelled() and replaced_time(change).seconds > replaced_time(cancellation).seconds
 }
 
-// Returns the occurrences whose changes aren't left over. Such a change is in some calendar that
-// isn't outdated, which is one that has the series too, but only in older revisions. And if its own
-// revision is lower than the series', some calendar has both. `changes` are the aligned `copies`.
-pub fn still_changed(changes: [Entry], copies: [Entry], published: read Entry?) -> Set<Time?> {
-  series = published else return Set()
-  var older = Set<Int>(), current = Set<Int>()
-  for each in copies {
-    if each.replaces is not none { continue }
-    if each.revision < series.revision {
-      older.add(each.calendar)
-    } else {
-      current.add(each.calendar)
-    }
-  }
+// Returns true if the newest revision of the series may have dropped this change.
+fn is_left_over(change: Choice, series: Series) -> Bool {
+  newest = series.entry.revision
+  is_only_in_old_exports = change.copies.all(each => {
+    series.highest_revisions.get(each.calendar) is some(own) and own < newest
+  })
 
-  var winning = Map<Time?, Int>(), not_outdated = Set<Time?>()
-  for each in changes {
-    edit highest = winning.get_or_insert(each.replaces, each.revision)
-    highest = max(highest, each.revision)
-    if current.has(each.calendar) or not older.has(each.calendar) {
-      not_outdated.add(each.replaces)
-    }
-  }
+  comes_with_newest = change.copies.any(each => {
+    each.revision == change.winner.revision
+      and series.highest_revisions.get(each.calendar) == newest
+  })
 
-  var changed = Set<Time?>()
-  for each in changes {
-    keeps_up = each.revision >= series.revision or current.has(each.calendar)
-    if keeps_up and each.revision == winning[each.replaces] and not_outdated.has(each.replaces) {
-      changed.add(each.replaces)
-    }
-  }
-
-  changed
+  is_only_in_old_exports or (change.winner.revision < newest and not comes_with_newest)
 }
 
 pub fn cancels_future(change: Entry) -> Bool {

@@ -7,7 +7,7 @@ import ./component { Component, Place }
 import ./conflicts { Conflict, Kind }
 import ./decisions { Action, Decision }
 import ./details { Detail }
-import ./fitting { Fit }
+import ./fitting { Series }
 import ./occurrences
 import ./folding
 import ./outcomes { Outcome }
@@ -151,8 +151,7 @@ fn merge_changes(
   office: Office?,
   is_screened: Bool,
 ) -> List<Outcome> {
-  claim are_changes_of(result, head?.choice.winner, copies, all_zones)
-    and is_as_sent(result, copies)
+  claim are_changes_of(result, head?.choice, copies, all_zones) and is_as_sent(result, copies)
   claim adds_only_starts(result) and is_as_decided(result, office)
   claim if is_screened {
     keeps_private(result) and has_no_whole_classless(result)
@@ -183,10 +182,9 @@ fn merge_changes(
 
   if copies.all(entry => entry.replaces is none) { return [] }
 
-  series = head?.choice.winner
-  dates = dates_of(series, all_zones)
+  series = series_of(head?.choice, all_zones)
+  dates = series?.dates
   changes = copies.filter_map(entry => occurrences.aligned(entry, dates, all_zones))
-  changed = fitting.still_changed(changes, copies, series)
   screen: Screen? = if is_screened {
     Screen(changes, copies.filter(entry => entry.replaces is none))
   } else {
@@ -198,7 +196,7 @@ fn merge_changes(
   for own in take occurrences.by_date(changes) {
     choice = revisions.choose(own, office, head?.choice.title())
     visibility = screen?.visibility(choice, head) else :whole
-    fit = fitting.check(choice.winner, series, dates, all_zones, stop, changed)
+    fit = fitting.check(choice, series, stop, all_zones)
     change = Outcome(choice, visibility, fit, office)
     if stop is none and is_stop(change) { stop = change.choice.winner }
     kept.push(change)
@@ -211,6 +209,4 @@ fn is_stop(outcome: Outcome) -> Bool {
   fitting.cancels_future(outcome.choice.winner) and not outcome.is_withdrawn()
 }
 
-fn dates_of(series: read Entry?, all_zones: Zones) -> Schedule? {
-  schedule.of((try series).body, all_zones)
-}
+fn series_of(choice: read Choice?, all_zones: Zones) -> Series? { Series(try choice, all_zones) }

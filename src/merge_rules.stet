@@ -25,9 +25,9 @@ spec fn is_merge_of(published: [Outcome], copies: [Entry], all_zones: Zones) -> 
     and are_changes_of(published[split..], series, copies, all_zones)
 }
 
-spec fn series_in(published: [Outcome]) -> Entry? {
+spec fn series_in(published: [Outcome]) -> Choice? {
   if published.size > 0 and published[0].choice.winner.replaces is none {
-    published[0].choice.winner
+    published[0].choice
   } else {
     none
   }
@@ -36,17 +36,15 @@ spec fn series_in(published: [Outcome]) -> Entry? {
 // Changes are matched with the series that's published, and are checked against that one.
 spec fn are_changes_of(
   published: [Outcome],
-  series: Entry?,
+  head: Choice?,
   copies: [Entry],
   all_zones: Zones,
 ) -> Bool {
   opaque
-  dates = dates_of(series, all_zones)
-  changes = copies.filter_map(entry => occurrences.aligned(entry, dates, all_zones))
-  changed = fitting.still_changed(changes, copies, series)
+  series = series_of(head, all_zones)
+  changes = copies.filter_map(entry => occurrences.aligned(entry, series?.dates, all_zones))
   is_choice_of(published, changes) and every each in published {
-    each.fit
-      == fitting.check(each.choice.winner, series, dates, all_zones, first_stop(published), changed)
+    each.fit == fitting.check(each.choice, series, first_stop(published), all_zones)
   }
 }
 
@@ -231,7 +229,7 @@ proof fn series_then_changes(
   all_zones: Zones,
 ) {
   require is_choice_of(series, copies.filter(entry => entry.replaces is none))
-  require are_changes_of(changes, series.first()?.choice.winner, copies, all_zones)
+  require are_changes_of(changes, series.first()?.choice, copies, all_zones)
   require every each in changes { each.choice.winner.replaces is not none }
   claim is_merge_of(series + changes, copies, all_zones)
   claim series.size <= 1 and every each in series { each.choice.winner.replaces is none }
@@ -240,7 +238,7 @@ proof fn series_then_changes(
     prove every each in series { each.choice.winner.replaces is none }
   }
 
-  prove series_in(series + changes) == series.first()?.choice.winner
+  prove series_in(series + changes) == series.first()?.choice
   prove (series + changes)[..series.size] == series and (series + changes)[series.size..] == changes
 }
 
@@ -267,12 +265,12 @@ proof fn unmarked_are_safe(
   all_zones: Zones,
 ) {
   require is_choice_of(series, copies.filter(entry => entry.replaces is none))
-  require are_changes_of(changes, series.first()?.choice.winner, copies, all_zones)
+  require are_changes_of(changes, series.first()?.choice, copies, all_zones)
   require are_whole(series), are_whole(changes)
   require every entry in copies { not privacy.is_marked(entry) }
   claim keeps_private(series + changes)
 
-  spec dates = dates_of(series.first()?.choice.winner, all_zones)
+  spec dates = series_of(series.first()?.choice, all_zones)?.dates
   spec aligned = copies.filter_map(entry => occurrences.aligned(entry, dates, all_zones))
   prove is_choice_of(changes, aligned)
   prove every entry in aligned {
