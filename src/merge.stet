@@ -125,14 +125,15 @@ fn merge_series(
   claim hides_with_series(result) and knows_what_is_missing(result)
 
   originals = copies.filter(entry => entry.replaces is none)
+  screen: Screen? = if is_screened { Screen(originals) } else { none }
   var series = List<Outcome>()
   if not originals.is_empty() {
     choice = revisions.choose(originals, office)
-    visibility = if is_screened { Screen([]).visibility(choice) } else { :whole }
+    visibility = screen?.visibility(choice) else :whole
     series.push(Outcome(choice, visibility, :fits, office))
   }
 
-  changes = merge_changes(copies, series.first(), all_zones, office, is_screened)
+  changes = merge_changes(copies, series.first(), all_zones, office, screen)
   prove every each in series + changes { id_of(each.choice.winner) == id_of(copies[0]) }
   proof series_then_changes(series, changes, copies, all_zones)
   prove if not is_screened and copies.all(entry => not privacy.is_marked(entry)) {
@@ -149,11 +150,11 @@ fn merge_changes(
   head: read Outcome?,
   all_zones: Zones,
   office: Office?,
-  is_screened: Bool,
+  screen: Screen?,
 ) -> List<Outcome> {
   claim are_changes_of(result, head?.choice, copies, all_zones) and is_as_sent(result, copies)
   claim adds_only_starts(result) and is_as_decided(result, office)
-  claim if is_screened {
+  claim if screen is not none {
     keeps_private(result) and has_no_whole_classless(result)
   } else {
     are_whole(result)
@@ -163,7 +164,7 @@ fn merge_changes(
     every each in result { each.visibility is not :left_out(none) }
   }
 
-  claim if is_screened and head is some(series) and series.visibility is not :whole {
+  claim if screen is not none and head is some(series) and series.visibility is not :whole {
     every each in result { each.visibility is :left_out(_) }
   }
 
@@ -185,11 +186,6 @@ fn merge_changes(
   series = series_of(head?.choice, all_zones)
   dates = series?.dates
   changes = copies.filter_map(entry => occurrences.aligned(entry, dates, all_zones))
-  screen: Screen? = if is_screened {
-    Screen(changes, copies.filter(entry => entry.replaces is none))
-  } else {
-    none
-  }
 
   // They're in order, so it's known whether a cancellation is withdrawn before any that outlive it.
   var kept = List<Outcome>(), stop: Entry? = none

@@ -6,7 +6,6 @@ import ./details { Detail }
 import ./outcomes { Outcome }
 import ./revisions { Choice }
 import ./sources { Entry }
-import ./times { Time }
 
 // How much of an event or a change families get. A change that's left out has its series' place, if
 // families get that.
@@ -24,56 +23,27 @@ pub fn is_classless_cancellation(entry: Entry) -> Bool {
   entry.is_cancelled() and not has_class(entry)
 }
 
-// An occurrence, and what a change to it says.
-type Wording = (Time?, List<Detail>)
-
-fn wording_of(entry: Entry) -> Wording { (entry.replaces, entry.content()) }
-
-// Judges one identifier's series, or its changes, when some copy with that UID is marked.
+// Judges one series and its changes, when some copy with their UID is marked. It knows which
+// calendars have the series as public, and which as private. One with several copies can be both.
 pub type Screen {
-  // What the changes say in calendars that have a public copy of the series.
-  said_in_public: Set<Wording> = Set(),
-
-  // What they say in calendars that don't have a marked copy as their newest of the series.
-  said_outside_private: Set<Wording> = Set(),
+  public_calendars: Set<Int>,   // any copy of the series there is public
+  private_calendars: Set<Int>,  // its highest revision there is marked
 }
 
-// If `copies` are changes, they're aligned, and `of_series` has the copies of their series.
-pub fn Screen.new(copies: [Entry], of_series: [Entry] = []) -> Screen {
+// `originals` are the copies of the series itself.
+pub fn Screen.new(originals: [Entry]) -> Screen {
   var public_calendars = Set<Int>(), private_calendars = Set<Int>()
-  for number, own in of_series.group_by(entry => entry.calendar) {
-    if own.any(entry => not is_marked(entry) and not is_classless_cancellation(entry)) {
-      public_calendars.add(number)
-    }
+  for number, own in originals.group_by(entry => entry.calendar) {
+    if own.any(entry => is_public(entry, Vouched())) { public_calendars.add(number) }
 
     newest = own.max_by(entry => (entry.revision, is_marked(entry))) else panic("it has a copy")
     if is_marked(newest) { private_calendars.add(number) }
   }
 
-  var screen = Screen {}
-  for entry in copies {
-    if entry.replaces is none or has_class(entry) or entry.is_cancelled() { continue }
-
-    said = wording_of(entry)
-    if public_calendars.has(entry.calendar) { screen.said_in_public.add(said) }
-    if not private_calendars.has(entry.calendar) { screen.said_outside_private.add(said) }
-  }
-
-  screen
+  Screen { public_calendars, private_calendars }
 }
 
-// There's no telling what a cancellation or a change with no CLASS repeats. So a change is only
-// public if it comes with a public series, and not only in calendars where a private one has
-// replaced that.
-fn Screen.is_private(self, entry: Entry) -> Bool {
-  if has_class(entry) { return is_marked(entry) }
-  if entry.is_cancelled() { return true }
-  if entry.replaces is none { return false }
-
-  said = wording_of(entry)
-  not @said_in_public.has(said) or not @said_outside_private.has(said)
-}
-
+// `series` is what came of the series, if this is a change that has one.
 pub fn Screen.visibility(self, choice: Choice, series: read Outcome? = none) -> Visibility {
   claim is_safe(result, choice)
   claim if is_classless_cancellation(choice.winner) { result is not :whole }
@@ -85,21 +55,68 @@ pub fn Screen.visibility(self, choice: Choice, series: read Outcome? = none) -> 
   }
 
   if series is some(head) and head.visibility is not :whole { return :left_out(none) }
-
-  winner = choice.winner
-  copies = choice.copies
-
-  // An app needn't raise the revision number when an event is made private, so that can be a tie.
-  is_private = @is_private(winner)
-    or (choice.is_undecided() and choice.rivals.any(rival => @is_private(rival)))
-    or (winner.is_cancelled() and not is_complete(winner) and @was_last_private(copies))
-  if not is_private { return :whole }
+  if not @is_private(choice) { return :whole }
 
   // Families who may have the event are still told that it's off. Any copy that isn't marked may
   // have reached them in a run that had no marked one.
-  may_have_it = series is not none or copies.any(entry => not is_marked(entry))
-  if not winner.is_cancelled() or not may_have_it { return :left_out(series?.choice.winner.place) }
-  :only_cancellation
+  may_have_it = series is not none or choice.copies.any(entry => not is_marked(entry))
+  if choice.winner.is_cancelled() and may_have_it { return :only_cancellation }
+  :left_out(series?.choice.winner.place)
+}
+
+fn Screen.is_private(self, choice: Choice) -> Bool {
+  winner = choice.winner
+  vouched = @vouched_for(choice.copies)
+  if not is_public(winner, vouched) { return true }
+
+  // An app needn't raise the revision number when an event is made private, so that can be a tie.
+  if choice.is_undecided() and choice.rivals.any(rival => not is_public(rival, vouched)) {
+    return true
+  }
+
+  winner.is_cancelled() and not can_make_public(winner) and was_last_private(choice.copies, vouched)
+}
+
+// There's no telling what a cancellation or a change with no CLASS repeats, so a cancellation has
+// to say that it's public, and a change has to be vouched for.
+fn is_public(entry: Entry, vouched: Vouched) -> Bool {
+  if has_class(entry) { return not is_marked(entry) }
+  if entry.is_cancelled() { return false }
+  entry.replaces is none or vouched.has(entry.content())
+}
+
+// What the copies of one change may say in public, though they have no CLASS.
+type Vouched = Set<List<Detail>>
+
+// A series vouches for what a change says if that comes with a public copy of the series, unless it
+// only ever comes in calendars where the series is now private.
+fn Screen.vouched_for(self, copies: [Entry]) -> Vouched {
+  unsure = copies.filter(entry => {
+    entry.replaces is not none and not has_class(entry) and not entry.is_cancelled()
+  })
+
+  var vouched = Vouched()
+  for content, alike in unsure.group_by(entry => entry.content()) {
+    comes_with_public = alike.any(entry => @public_calendars.has(entry.calendar))
+    only_comes_with_private = alike.all(entry => @private_calendars.has(entry.calendar))
+    if comes_with_public and not only_comes_with_private { vouched.add(content) }
+  }
+
+  vouched
+}
+
+// A cancellation often repeats its event's title but not its CLASS, and a copy with no start
+// borrows from an older one. So neither shows that an older copy's privacy has been lifted.
+fn can_make_public(entry: Entry) -> Bool {
+  cancellations.has_start(entry) and not is_classless_cancellation(entry)
+}
+
+// Returns true if some copy is private, and no higher revision can make it public.
+fn was_last_private(copies: [Entry], vouched: Vouched) -> Bool {
+  newest = copies.filter(entry => can_make_public(entry)).map(entry => entry.revision).max()
+  copies.any(entry => {
+    not is_public(entry, vouched) and (newest is not some(revision) or entry.revision >= revision)
+  })
 }
 
 // What's marked as private, or is in an open tie with such a copy, is never published whole.
@@ -120,20 +137,6 @@ pub spec fn tells_nothing(body: Component) -> Bool {
     line.name is not "SUMMARY" | "LOCATION" | "GEO" | "DESCRIPTION" | "COMMENT"
       and line.name is not "ORGANIZER" | "ATTENDEE" | "CONTACT"
   }
-}
-
-// A cancellation often repeats its event's title but not its CLASS, and one with no start
-// borrows from an older copy. So neither can make an event public.
-fn is_complete(entry: Entry) -> Bool {
-  cancellations.has_start(entry) and not is_classless_cancellation(entry)
-}
-
-// Returns true if some copy is private, and no higher revision is complete.
-fn Screen.was_last_private(self, copies: [Entry]) -> Bool {
-  newest = copies.filter(entry => is_complete(entry)).map(entry => entry.revision).max()
-  copies.any(
-    entry => @is_private(entry) and (newest is not some(revision) or entry.revision >= revision)
-  )
 }
 
 // Keeps what an app needs to cancel the event.
