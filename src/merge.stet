@@ -1,23 +1,16 @@
 // Merges the sources into one calendar.
 
-part merge_rules
+part merge_lemmas, merge_rules
 
-import ./cancellations
-import ./component { Component, Place }
-import ./conflicts { Conflict, Kind }
-import ./decisions { Action, Decision }
-import ./details { Detail }
+import ./decisions { Decision }
 import ./fitting { Series }
 import ./occurrences
-import ./folding
 import ./outcomes { Outcome }
-import ./privacy { Screen, Visibility }
-import ./property { Property, ZoneId }
+import ./privacy { Screen }
+import ./property { ZoneId }
 import ./revisions { Choice }
-import ./schedule { Schedule }
-import ./settling { Office, Ruling }
+import ./settling { Office }
 import ./sources { Entry, Skipped, Sources }
-import ./times { Time }
 import ./zones { Names, Zones }
 
 pub data Merged {
@@ -83,7 +76,7 @@ fn merge_entries(
     invariant every each in all { not _rest.has(id_of(each.choice.winner)) }
     invariant every key, group in groups { _rest.has(key) or loses_nothing(all, group) }
     invariant every key, group in groups {
-      _rest.has(key) or is_merge_of(published_as(key, all), group, all_zones)
+      _rest.has(key) or is_merge_of(share_of(key, all), group, all_zones)
     }
 
     is_screened = marked.has(id.1)

@@ -6,6 +6,8 @@ import ./samples {
   block, calendar, calendar_of, chicago, china, event, fixed_zone, merge_of, merged_calendar,
   new_york, open_count, published, report_on, sources_of,
 }
+import ./settling
+import ./times { Time }
 
 fn rival_count(files: [Text]) -> Int {
   merge_of(files).outcomes.sum(each => each.choice.rivals.size)
