@@ -15,7 +15,7 @@ pub type Conflict =
   | no_start
   | private_change(series: Place)  // families get that series without it
 
-// The report lists the kinds in this order.
+// The report lists conflicts by kind.
 pub type Kind = tie | misfit | cuts_short | no_start | private_change
 
 pub table kind_of(conflict: Conflict) -> Kind {

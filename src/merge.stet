@@ -182,7 +182,19 @@ fn merge_changes(
 
   // They're in order, so it's known whether a cancellation is withdrawn before any that outlive it.
   var kept = List<Outcome>(), stop: Entry? = none
-  for own in take occurrences.by_date(changes) {
+  groups = occurrences.by_date(changes)
+  for at, own in groups {
+    invariant kept.size == at and stop == first_stop(kept)
+    invariant every i in 0..at {
+      kept[i].choice.copies == groups[i] and revisions.is_fair(kept[i].choice)
+    }
+
+    invariant every each in kept {
+      each.fit == fitting.check(each.choice, series, stop, all_zones)
+    }
+
+    invariant adds_only_starts(kept) and is_as_decided(kept, office)
+
     choice = revisions.choose(own, office, head?.choice.title())
     visibility = screen?.visibility(choice, head) else :whole
     fit = fitting.check(choice, series, stop, all_zones)
@@ -191,6 +203,8 @@ fn merge_changes(
     kept.push(change)
   }
 
+  proof one_for_each_date(kept, groups, changes)
+  proof changes_by_parts(kept, head?.choice, copies, all_zones, series, changes)
   kept
 }
 

@@ -31,6 +31,42 @@ proof fn append_group(before: [Outcome], group: [Outcome], id: Id) {
   }
 }
 
+proof fn one_for_each_date(merged: [Outcome], groups: [List<Entry>], changes: [Entry]) {
+  require occurrences.are_by_date(groups, changes), merged.size == groups.size
+  require every at, each in merged {
+    each.choice.copies == groups[at] and revisions.is_fair(each.choice)
+  }
+
+  claim is_choice_of(merged, changes) and every each in merged { changes.has(each.choice.winner) }
+  claim every change in changes {
+    any each in merged {
+      each.choice.winner.replaces == change.replaces
+        and each.choice.winner.revision >= change.revision
+    }
+  }
+
+  prove every at, each in merged { each.choice.winner.replaces == groups[at][0].replaces }
+}
+
+proof fn changes_by_parts(
+  merged: [Outcome],
+  head: Choice?,
+  copies: [Entry],
+  all_zones: Zones,
+  series: Series?,
+  changes: [Entry],
+) {
+  require identical(series, series_of(head, all_zones))
+  require changes
+    == copies.filter_map(entry => occurrences.aligned(entry, series?.dates, all_zones))
+  require is_choice_of(merged, changes)
+  require every each in merged {
+    each.fit == fitting.check(each.choice, series, first_stop(merged), all_zones)
+  }
+
+  claim are_changes_of(merged, head, copies, all_zones)
+}
+
 proof fn series_then_changes(
   series: [Outcome],
   changes: [Outcome],

@@ -49,9 +49,29 @@ pub spec fn is_same_copy(entry: Entry, sent: Entry) -> Bool {
 
 // Returns the copies of each occurrence, earliest first. `changes` have been aligned.
 pub fn by_date(changes: [Entry]) -> List<List<Entry>> {
+  proved require every change in changes { change.replaces is not none }
+  claim are_by_date(result, changes)
+
   var groups = changes.group_by(change => change.replaces).values()
   groups.sort_by(copies => replaced_time(copies[0]).seconds)
   groups
+}
+
+pub spec fn are_by_date(groups: [List<Entry>], changes: [Entry]) -> Bool {
+  (every copies in groups {
+    copies.size > 0
+      and copies[0].replaces is not none
+      and copies == changes.filter(change => change.replaces == copies[0].replaces)
+  })
+    and (every change in changes {
+      any copies in groups { copies[0].replaces == change.replaces }
+    })
+    and every i in 0..groups.size {
+      every j in 0..i {
+        groups[j][0].replaces != groups[i][0].replaces
+          and replaced_time(groups[j][0]).seconds <= replaced_time(groups[i][0]).seconds
+      }
+    }
 }
 
 // A RECURRENCE-ID points into the series. So if it names the series' zone, it may mean the series'

@@ -23,6 +23,12 @@ pub fn Outcome.new(
   take fit: Fit,
   office: Office?,
 ) -> Outcome {
+  claim (result.choice, result.visibility, result.fit) == (old choice, old visibility, old fit)
+  claim every ruling in result.rulings {
+    revisions.is_decided(ruling, result.choice, office)
+      and if ruling.action == :withdraw and ruling.unused is none { result.fit is :misfit(_) }
+  }
+
   deciding = office else return Outcome { choice, visibility, fit, rulings: [] }
   tied = choice.tied()
   found = conflicts.of(choice, visibility, fit)

@@ -49,6 +49,8 @@ pub fn Screen.visibility(self, choice: Choice, series: read Outcome? = none) -> 
   claim if is_classless_cancellation(choice.winner) { result is not :whole }
   claim if series is some(head) and head.visibility is not :whole { result is :left_out(_) }
 
+  claim if series is some(head) and head.visibility is :whole { result is not :left_out(none) }
+
   // A cancelled occurrence of a public series never seems to go ahead.
   claim if series is some(head) and head.visibility is :whole and choice.winner.is_cancelled() {
     result is not :left_out(_)

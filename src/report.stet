@@ -35,10 +35,11 @@ pub fn Report.new(merged: Merged) -> Report {
   claim if merged.outcomes.any(each => is_startless(each)) { result.conflict_count() > 0 }
 
   // Nor while they get a series without a private change to it.
-  claim if merged.outcomes.any(
-    each => each.visibility is :left_out(some(_)) and not each.is_settled()
-  ) {
-    result.conflict_count() > 0
+  claim if merged.outcomes.any(each => is_missing(each)) { result.conflict_count() > 0 }
+
+  // Nor while a conflict of any kind is open.
+  claim every kind: Kind {
+    if merged.outcomes.any(each => is_open(kind, each)) { result.conflict_count() > 0 }
   }
 
   // Each open tie is a conflict of its own, and so is each unsettled change that doesn't fit.
@@ -54,20 +55,26 @@ pub fn Report.new(merged: Merged) -> Report {
     every ruling in each.all_rulings() { result.decision_lines.has(ruling_line(ruling, each)) }
   }
 
-  // So is everything that's held back as private.
+  // So is everything that's kept from families as private.
   claim every each in merged.outcomes {
     if each.visibility is not :whole and not each.is_withdrawn() {
       result.notes.has(privacy_note(each))
     }
   }
 
+  ties = items_of(:tie, merged)
+
+  // Without this step, the proof needs a long search.
+  prove ties.size == tied.size and every at, each in tied { names_copies(ties[at], each) }
+
   guesses = undefined_zones(merged) + implied_zones(merged)
-  Report {
-    conflicts: Kind.all.flat_map(kind => items_of(kind, merged))
-      + unaccepted(guesses, merged.office),
-    decision_lines: decision_lines(merged, guesses),
-    notes: notes(merged),
-  }
+  items = ties
+    + items_of(:misfit, merged)
+    + items_of(:cuts_short, merged)
+    + items_of(:no_start, merged)
+    + items_of(:private_change, merged)
+    + unaccepted(guesses, merged.office)
+  Report { conflicts: items, decision_lines: decision_lines(merged, guesses), notes: notes(merged) }
 }
 
 spec fn is_astray(outcome: Outcome) -> Bool {
@@ -80,14 +87,30 @@ spec fn is_startless(outcome: Outcome) -> Bool {
     and not outcome.is_settled()
 }
 
+spec fn is_missing(outcome: Outcome) -> Bool {
+  outcome.visibility is :left_out(some(_)) and not outcome.is_settled()
+}
+
+spec fn is_open(kind: Kind, outcome: Outcome) -> Bool {
+  match kind {
+    :tie => outcome.has_open_tie()
+    :misfit => is_astray(outcome)
+    :cuts_short => outcome.open_conflict(kind) is not none
+    :no_start => is_startless(outcome)
+    :private_change => is_missing(outcome) and not is_astray(outcome)
+  }
+}
+
 spec fn names_published(item: Item, outcome: Outcome) -> Bool {
   item.explanation.has(winner_line(outcome))
 }
 
+spec fn names_rivals(item: Item, outcome: Outcome) -> Bool {
+  every rival in outcome.choice.rivals { item.explanation.has("Not published: {rival.place}") }
+}
+
 spec fn names_copies(item: Item, outcome: Outcome) -> Bool {
-  names_published(item, outcome) and every rival in outcome.choice.rivals {
-    item.explanation.has("Not published: {rival.place}")
-  }
+  names_published(item, outcome) and names_rivals(item, outcome)
 }
 
 pub fn Report.conflict_count(self) -> Int { @conflicts.size }
@@ -153,33 +176,38 @@ fn winner_line(outcome: Outcome) -> Text {
   "{fate}: {outcome.choice.winner.place}"
 }
 
+// Returns the open conflicts of one kind, in the calendar's order.
 fn items_of(kind: Kind, merged: Merged) -> List<Item> {
-  merged.outcomes.filter_map(each => {
-    item_for(try each.open_conflict(kind), each, merged.zones, merged.office)
-  })
+  merged.outcomes.filter_map(each => open_item(kind, each, merged.zones, merged.office))
 }
 
-fn item_for(conflict: Conflict, outcome: Outcome, all_zones: Zones, office: Office?) -> Item {
-  claim names_published(result, outcome)
-  claim if conflict is :tie { names_copies(result, outcome) }
+fn open_item(kind: Kind, outcome: Outcome, all_zones: Zones, office: Office?) -> Item? {
+  claim (result is not none) == is_open(kind, outcome)
+  claim if result is some(item) { names_published(item, outcome) }
+  claim if result is some(item) and kind is :tie { names_copies(item, outcome) }
+
+  conflict = try outcome.open_conflict(kind)
+  own = wording(conflict, outcome, all_zones)
+  offered = offers.for_conflict(conflict, outcome, office)
+  Item { ..own, explanation: [winner_line(outcome)] + own.explanation + offered }
+}
+
+// Returns what's particular to this conflict, without the winner's line or the lines to paste.
+fn wording(conflict: Conflict, outcome: Outcome, all_zones: Zones) -> Item {
+  claim if conflict is :tie { names_rivals(result, outcome) }
 
   subject = describe(outcome.choice.winner)
-  item = match conflict {
+  match conflict {
     :tie => tie_item(subject, outcome, all_zones)
     :misfit(misfit) => misfit_item(misfit, subject, outcome)
     :cuts_short(older) => cuts_short_item(older, subject)
     :no_start => no_start_item(subject, outcome)
     :private_change(series) => private_change_item(series, subject)
   }
-
-  offered = offers.for_conflict(conflict, outcome, office)
-  Item { ..item, explanation: [winner_line(outcome)] + item.explanation + offered }
 }
 
 fn tie_item(subject: Str, outcome: Outcome, all_zones: Zones) -> Item {
-  claim every rival in outcome.choice.rivals {
-    result.explanation.has("Not published: {rival.place}")
-  }
+  claim names_rivals(result, outcome)
 
   winner = outcome.choice.winner
   published = winner.content()

@@ -39,6 +39,7 @@ pub fn choose(
 
   tied = newest(copies)
   var winner = tied[0], rivals = differing(tied[1..], tied[0])
+  prove every entry in tied { entry == winner or tied[1..].has(entry) }
   rulings = office?.rulings(:choose, tied, conflicts.among(rivals)) else []
   if settling.used(:choose, rulings) is some(ruling) {
     winner = ruling.named
@@ -51,11 +52,20 @@ pub fn choose(
 
 // Returns the copies with the highest revision number.
 fn newest(copies: [Entry]) -> List<Entry> {
+  claim result.is_empty() == copies.is_empty()
+  claim if result.first() is some(first) {
+    copies.all(entry => entry.revision <= first.revision)
+      and result == copies.filter(entry => entry.revision == first.revision)
+  }
+
   highest = copies.map(entry => entry.revision).max()
   copies.filter(entry => entry.revision == highest)
 }
 
 fn differing(copies: [Entry], winner: Entry) -> List<Entry> {
+  claim every entry in result { copies.has(entry) and differs(entry, winner) }
+  claim every entry in copies { not differs(entry, winner) or result.has(entry) }
+
   content = winner.content()
   copies.filter(entry => entry.content() != content)
 }
@@ -68,7 +78,9 @@ fn addition_to(winner: Entry, copies: [Entry], series_title: read Property?) -> 
 }
 
 // Returns the winner, its rivals and the copies that say the same as it, in the order read.
-pub fn Choice.tied(self) -> List<Entry> { newest(@copies) }
+pub fn Choice.tied(self) -> List<Entry> {
+  @copies.filter(entry => entry.revision == @winner.revision)
+}
 
 // Returns true if there are rivals, and the office hasn't chosen among them.
 pub fn Choice.is_undecided(self) -> Bool {
@@ -91,11 +103,12 @@ pub spec fn is_fair(choice: Choice) -> Bool {
     }
 }
 
-pub spec fn is_rival(entry: Entry, winner: Entry) -> Bool {
-  entry.revision == winner.revision
-    and entry.content() returns _
-    and winner.content() returns _
-    and entry.content() != winner.content()
+spec fn is_rival(entry: Entry, winner: Entry) -> Bool {
+  entry.revision == winner.revision and differs(entry, winner)
+}
+
+spec fn differs(entry: Entry, other: Entry) -> Bool {
+  entry.content() returns _ and other.content() returns _ and entry.content() != other.content()
 }
 
 // Only a bare cancellation is published with more than its own lines.

@@ -104,10 +104,14 @@ pub fn Office.rulings(self, action: Action, tied: [Entry], found: [Conflict]) ->
 
   var rulings = List<Ruling>()
   for entry in tied {
+    invariant every each in rulings { each.action == action and @warrants(each, tied, found) }
+
     naming = @by_name.get(name_of(entry)) else continue
     if not @is_first(entry) { continue }
 
     for decision in naming {
+      invariant every each in rulings { each.action == action and @warrants(each, tied, found) }
+
       if decision.request is :settle(asked, _, check) and asked == action {
         unused = @why_unused(check, conflict, entry)
         rulings.push(Ruling { decision: decision.place, action, named: entry, unused })
