@@ -138,6 +138,7 @@ fn merge_series(
   series + changes
 }
 
+// `head` is what came of the series, if there is one.
 fn merge_changes(
   copies: [Entry],
   head: read Outcome?,
@@ -180,32 +181,32 @@ fn merge_changes(
   dates = series?.dates
   changes = copies.filter_map(entry => occurrences.aligned(entry, dates, all_zones))
 
-  // They're in order, so it's known whether a cancellation is withdrawn before any that outlive it.
-  var kept = List<Outcome>(), stop: Entry? = none
+  // In date order, it's known whether a cancellation is withdrawn before any change outlives it.
+  var merged = List<Outcome>(), stop: Entry? = none
   groups = occurrences.by_date(changes)
   for at, own in groups {
-    invariant kept.size == at and stop == first_stop(kept)
+    invariant merged.size == at and stop == first_stop(merged)
     invariant every i in 0..at {
-      kept[i].choice.copies == groups[i] and revisions.is_fair(kept[i].choice)
+      merged[i].choice.copies == groups[i] and revisions.is_fair(merged[i].choice)
     }
 
-    invariant every each in kept {
+    invariant every each in merged {
       each.fit == fitting.check(each.choice, series, stop, all_zones)
     }
 
-    invariant adds_only_starts(kept) and is_as_decided(kept, office)
+    invariant adds_only_starts(merged) and is_as_decided(merged, office)
 
     choice = revisions.choose(own, office, head?.choice.title())
     visibility = screen?.visibility(choice, head) else :whole
     fit = fitting.check(choice, series, stop, all_zones)
     change = Outcome(choice, visibility, fit, office)
     if stop is none and is_stop(change) { stop = change.choice.winner }
-    kept.push(change)
+    merged.push(change)
   }
 
-  proof one_for_each_date(kept, groups, changes)
-  proof changes_by_parts(kept, head?.choice, copies, all_zones, series, changes)
-  kept
+  proof one_for_each_date(merged, groups, changes)
+  proof changes_by_parts(merged, head?.choice, copies, all_zones, series, changes)
+  merged
 }
 
 fn is_stop(outcome: Outcome) -> Bool {

@@ -43,16 +43,10 @@ fn tie_offers(outcome: Outcome, office: Office) -> List<Offer> {
 fn offers_of(actions: [Action], outcome: Outcome, office: Office) -> List<Offer> {
   tied = outcome.choice.tied()
   found = outcome.conflicts()
-  actions
-    .filter(action => conflicts.call_for(action, found))
-    .map(
-      action => first_offer(
-        action,
-        outcome.choice.tied(),
-        office.codes.conflict(action, tied, found),
-        office,
-      )
-    )
+  useful = actions.filter(action => conflicts.call_for(action, found))
+  useful.map(action => {
+    first_offer(action, tied, office.codes.conflict(action, tied, found), office)
+  })
 }
 
 // Any of these copies would do, so this names the first that can be named.
