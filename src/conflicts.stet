@@ -37,7 +37,7 @@ pub fn of(choice: Choice, visibility: Visibility, fit: Fit) -> List<Conflict> {
     found.push(:private_change(series))
   }
 
-  older = cut_short(choice)
+  older = fitting.cut_short(choice)
   if not older.is_empty() { found.push(:cuts_short(older)) }
   if cancellations.is_bare(choice.winner) and choice.addition is none { found.push(:no_start) }
   found
@@ -48,15 +48,7 @@ pub fn among(rivals: [Entry]) -> List<Conflict> {
   if rivals.is_empty() { [] } else { [:tie] }
 }
 
-// Only one copy of an occurrence can be published, so an older one's range goes with it.
-fn cut_short(choice: Choice) -> List<Entry> {
-  winner = choice.winner
-  choice.copies.filter(each => {
-    each.revision < winner.revision and each.range() is not none and each.range() != winner.range()
-  })
-}
-
-// Withdrawing a change leaves it out, so its other conflicts go with it.
+// Only a change that doesn't fit can be withdrawn, though its other conflicts then go with it.
 pub table is_for(action: Action, conflict: Conflict) -> Bool {
   :choose   | :tie       => true
   :choose   | _          => false

@@ -1,4 +1,4 @@
-// Checks each change against its published series.
+// Checks each change against its published series, and against the older copies that it replaces.
 
 import ./component { Place }
 import ./occurrences { replaced_time }
@@ -90,4 +90,13 @@ fn is_left_over(change: Choice, series: Series) -> Bool {
 
 pub fn cancels_future(change: Entry) -> Bool {
   change.is_cancelled() and change.range() == "THISANDFUTURE"
+}
+
+// Returns the older copies that changed other occurrences too, which the winner doesn't. Only one
+// copy of an occurrence can be published, so an older one's range goes with it.
+pub fn cut_short(choice: Choice) -> List<Entry> {
+  winner = choice.winner
+  choice.copies.filter(each => {
+    each.revision < winner.revision and each.range() is not none and each.range() != winner.range()
+  })
 }

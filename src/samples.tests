@@ -59,6 +59,13 @@ pub fn open_count(files: [Text], lines: [Text]? = none) -> Int {
   Report(merge_of(files, lines)).conflict_count()
 }
 
+pub fn rival_count(files: [Text]) -> Int {
+  merge_of(files).outcomes.sum(each => each.choice.rivals.size)
+}
+
+// Returns the first headline in the report on one calendar.
+pub fn first_conflict(entries: [Text]) -> Text? { report_on([calendar(entries)]).lines().get(2) }
+
 // Returns the lines that a report offers for the decisions file, just as they're shown.
 pub fn offered(report: Str) -> List<Text> {
   indented = report.lines().filter(line => line.starts_with("     "))
