@@ -3,8 +3,8 @@ import ./merge { Merged }
 import ./plain_merge { draw_school }
 import ./report { Report }
 import ./samples {
-  block, calendar, calendar_of, cancelled, chicago, china, event, merge_of, merged_calendar,
-  offered, open_count, published, report_on, sources_of,
+  block, calendar, calendar_of, cancelled, chicago, china, event, from_then_on, merge_of,
+  merged_calendar, offered, open_count, published, report_on, sources_of,
 }
 
 fn public_calendar(files: [Text], lines: [Text]? = none) -> Text {
@@ -76,51 +76,57 @@ test "a zone that only private events use isn't published or reported, and takes
   )
 }
 
-fn choir(lines: [Text]) -> Text {
-  event("choir", ["DTSTART:20270301T090000Z", "RRULE:FREQ=DAILY"] + lines)
+fn club(lines: [Text]) -> Text {
+  event("club", ["DTSTART:20270503T080000Z", "RRULE:FREQ=WEEKLY"] + lines)
 }
 
-fn change(day: Int, lines: [Text]) -> Text {
-  event("choir", ["RECURRENCE-ID:2027030{day}T090000Z"] + lines)
+const drop_in = club(["SUMMARY:Drop-in"])
+
+// The club meets on 3, 10, 17 and 24 May. This copy starts `days_later` than usual, or has no start
+// if that's none.
+fn week(day: Int, revision: Int, lines: [Text], days_later: Int? = 0) -> Text {
+  var own: List<Text> = ["SEQUENCE:{revision}", "RECURRENCE-ID:202705{day}T080000Z"]
+  if days_later is some(days) { own.push("DTSTART:202705{day + days}T080000Z") }
+  event("club", own + lines)
 }
 
 fn occurrence(day: Int, place: Str) -> Text {
-  "the 2027030{day}T090000Z occurrence of UID choir at {place}"
+  "the 202705{day}T080000Z occurrence of UID club at {place}"
 }
 
 test "private changes leave their series as it is, and are noted in the calendar's order" {
   private = "CLASS:PRIVATE"
   files = [
-    calendar([change(4, [private]), event("a", [private]), change(2, [private])]),
-    calendar([change(3, []), choir([])]),
+    calendar([week(24, 0, [private]), event("a", [private]), week(10, 0, [private])]),
+    calendar([week(17, 0, []), club([])]),
   ]
 
-  expect public_calendar(files) == merged_calendar([choir([]), change(3, [])])
+  expect public_calendar(files) == merged_calendar([club([]), week(17, 0, [])])
   expect public_report(files).starts_with("2 conflicts")
   expect notes_on(files) == [
-    left_out(occurrence(2, "1.ics:11")),
-    left_out(occurrence(4, "1.ics:2")),
-    left_out("UID a at 1.ics:7"),
+    left_out(occurrence(10, "1.ics:13")),
+    left_out(occurrence(24, "1.ics:2")),
+    left_out("UID a at 1.ics:9"),
   ]
 }
 
 test "a change that's left out isn't said to be published unchecked" {
-  hourly = choir([]).replace("DAILY", "HOURLY")
-  files = [calendar([change(2, ["CLASS:PRIVATE"]), hourly])]
+  hourly = club([]).replace("WEEKLY", "HOURLY")
+  files = [calendar([week(10, 0, ["CLASS:PRIVATE"]), hourly])]
   expect public_report(files).starts_with("1 conflict to settle.\n\n1. There's a private change")
-  expect notes_on(files) == [left_out(occurrence(2, "1.ics:2"))]
+  expect notes_on(files) == [left_out(occurrence(10, "1.ics:2"))]
 }
 
 test "a private change that's withdrawn has only its decision's line" {
-  decision = "withdraw | 1.ics | 0 | 20270302T090000Z | * | choir"
-  expect public_report([calendar([change(2, ["CLASS:PRIVATE"])])], [decision])
+  decision = "withdraw | 1.ics | 0 | 20270510T080000Z | * | club"
+  expect public_report([calendar([week(10, 0, ["CLASS:PRIVATE"])])], [decision])
     == "No conflicts to settle.\n\nDecisions:\n- d.txt:1: withdrew 1.ics:2\n"
 }
 
 test "a private event's conflicts are still reported, but it isn't said to be published" {
   private = "CLASS:PRIVATE"
   files = [
-    calendar([event("a", [private, "LOCATION:Hall"]), change(2, [private])]),
+    calendar([event("a", [private, "LOCATION:Hall"]), week(10, 0, [private])]),
     calendar([event("a", [private]), event("b", [private, "STATUS:CANCELLED"])]),
   ]
 
@@ -133,7 +139,7 @@ test "a private event's conflicts are still reported, but it isn't said to be pu
          only in 1.ics:2: LOCATION:Hall
        To settle it, have the right copy sent again with a higher revision number.
 
-    2. There's a change to the 20270302T090000Z occurrence of UID choir, but none of the files has its series.
+    2. There's a change to the 20270510T080000Z occurrence of UID club, but none of the files has its series.
        Left out as private: 1.ics:7
        To settle it, have the change or its series corrected, or have the change withdrawn.
 
@@ -149,19 +155,22 @@ test "a private event's conflicts are still reported, but it isn't said to be pu
 }
 
 test "a private series takes all its changes with it, whatever their CLASS" {
-  files = [calendar([change(2, []), change(3, ["CLASS:PUBLIC"])]), calendar([choir(["CLASS:X"])])]
+  files = [
+    calendar([week(10, 0, []), week(17, 0, ["CLASS:PUBLIC"])]),
+    calendar([club(["CLASS:X"])]),
+  ]
   expect public_calendar(files) == merged_calendar([])
   expect public_report(files) == only_notes([
-    left_out("UID choir at 2.ics:2"),
-    left_out(occurrence(2, "1.ics:2")),
-    left_out(occurrence(3, "1.ics:6")),
+    left_out("UID club at 2.ics:2"),
+    left_out(occurrence(10, "1.ics:2")),
+    left_out(occurrence(17, "1.ics:8")),
   ])
 }
 
 test "a change that came with a private series is only published once it comes without" {
-  moved = change(2, ["LOCATION:Clinic"])
-  before = [moved, choir(["CLASS:PRIVATE"])]
-  after = choir(["SEQUENCE:1"])
+  moved = week(10, 0, ["LOCATION:Clinic"])
+  before = [moved, club(["CLASS:PRIVATE"])]
+  after = club(["SEQUENCE:1"])
   expect public_calendar([calendar(before), calendar([after])]) == merged_calendar([after])
   expect public_calendar([calendar(before), calendar([after, moved])])
     == merged_calendar([after, moved])
@@ -238,40 +247,30 @@ test "a private cancellation only reaches families who may have the event" {
 }
 
 test "a cancelled occurrence goes with its series, and without its private lines" {
-  off = change(2, [cancelled, "CLASS:PRIVATE", "SUMMARY:Sam is ill"])
-  expect public_calendar([calendar([choir([]), off])])
-    == merged_calendar([choir([]), change(2, [cancelled, "DTSTART:20270302T090000Z"])])
+  off = week(10, 0, [cancelled, "CLASS:PRIVATE", "SUMMARY:Sam is ill"], days_later: none)
+  expect public_calendar([calendar([club([]), off])]) == merged_calendar([
+    club([]),
+    week(10, 0, [cancelled, "DTSTART:20270510T080000Z"], days_later: none),
+  ])
 
-  private_series = choir(["SUMMARY:Sam's therapy", "CLASS:PRIVATE"])
-  expect public_calendar([calendar([private_series, change(2, [cancelled])])])
-    == merged_calendar([])
+  private_series = club(["SUMMARY:Sam's therapy", "CLASS:PRIVATE"])
+  bare = week(10, 0, [cancelled], days_later: none)
+  expect public_calendar([calendar([private_series, bare])]) == merged_calendar([])
 }
 
 test "a private series that's cancelled takes its changes with it" {
   notice: List<Text> = ["SEQUENCE:1", cancelled]
   expect public_calendar([
-    calendar([choir(["CLASS:PRIVATE"]), event("choir", notice)]),
-    calendar([change(2, ["LOCATION:Clinic"])]),
-  ]) == merged_calendar([event("choir", notice + ["DTSTART:20270301T090000Z"])])
+    calendar([club(["CLASS:PRIVATE"]), event("club", notice)]),
+    calendar([week(10, 0, ["LOCATION:Clinic"])]),
+  ]) == merged_calendar([event("club", notice + ["DTSTART:20270503T080000Z"])])
 }
-
-fn club(lines: [Text]) -> Text {
-  event("club", ["DTSTART:20270503T080000Z", "RRULE:FREQ=WEEKLY"] + lines)
-}
-
-const drop_in = club(["SUMMARY:Drop-in"])
 
 const secret: List<Text> = [
   "SUMMARY:Safeguarding: Tom Lee",
   "LOCATION:Room 4",
   "ATTENDEE:mailto:mrs.lee@example.org",
 ]
-
-// The club meets on 3, 10, 17 and 24 May. This copy starts `days_later` than usual.
-fn week(day: Int, revision: Int, lines: [Text], days_later: Int = 0) -> Text {
-  id = "RECURRENCE-ID:202705{day}T080000Z"
-  event("club", ["SEQUENCE:{revision}", id, "DTSTART:202705{day + days_later}T080000Z"] + lines)
-}
 
 const moved_in_private: List<Text> = [
   calendar([drop_in, week(10, 1, [cancelled])]),
@@ -329,9 +328,9 @@ const private_details: List<Text> = ["CLASS:PRIVATE"] + secret
 const cancels_with_details: List<Text> = [copy cancelled] + secret
 
 test "a notice loses its details if any week of its club is private" {
-  from_then_on = week(10, 1, private_details).replace("-ID", "-ID;RANGE=THISANDFUTURE")
+  rest_of_term = from_then_on(week(10, 1, private_details))
   files = [
-    calendar([drop_in, from_then_on]),
+    calendar([drop_in, rest_of_term]),
     calendar(["METHOD:CANCEL", week(17, 2, cancels_with_details)]),
   ]
 
