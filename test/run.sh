@@ -1,15 +1,8 @@
 #!/bin/sh
 # Runs the built program on the calendars in examples/, and with links and pipes.
 set -e
+. "$(dirname "$0")/helpers.sh"
 cp "$(dirname "$0")"/../examples/*.ics .
-
-expect_exit() {
-  expected=$1
-  shift
-  code=0
-  "$PROGRAM" "$@" > stdout 2> stderr || code=$?
-  [ "$code" = "$expected" ] || { echo "$*: exited with $code: $(cat stderr)"; exit 1; }
-}
 
 expect_exit 1 school.ics exam-board.ics --out families.ics --report conflicts.txt
 diff - conflicts.txt <<'END'
