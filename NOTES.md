@@ -35,7 +35,7 @@ VCALENDAR, and a file can have several.
     an event is validated or repaired, except in a cancellation.
   - An event or a time zone isn't directly in a top-level calendar, since it would be lost or go
     unmatched.
-- METHOD:CANCEL gives its events STATUS:CANCELLED.
+- METHOD:CANCEL gives its events STATUS:CANCELLED. An alarm's ATTENDEE doesn't get it refused.
 - A component that's no event, to-do, journal entry or time zone is left out, with a note.
 
 ### Comparing copies
@@ -47,6 +47,8 @@ VCALENDAR, and a file can have several.
   the same start written in another zone.
 
 ### Changes
+- Changes are published after their series, by date. They're matched and checked against its winning
+  copy, which may be one that the office chose. A newer series never removes one.
 - A "this and future" change is matched by its first occurrence. If a newer copy of that occurrence
   lacks the range, the newer is published, and the loss of the older is reported.
 - A change that doesn't fit its series is reported once, for the first of these reasons:
@@ -99,9 +101,15 @@ VCALENDAR, and a file can have several.
   - If they give the same moment, or either doesn't define the name, it takes the series' zone,
     unless only its own puts it on a date of the series.
 - A start, end, deadline, added date or excluded date with no zone, in a calendar with
-  X-WR-TIMEZONE, is published as it is and reported.
+  X-WR-TIMEZONE, is published as it is and reported. `accept-zone` settles that too.
 
 ### Decisions
+- The file is UTF-8. SOURCE is spelled as on the command line, and OCCURRENCE is the RECURRENCE-ID's
+  value as written, or `-`. A line names SOURCE's first such copy.
+- A decision that isn't used changes nothing, and the report says why: `no such copy`, `superseded`
+  by a higher revision, `nothing to settle` or `changed since`.
+- The run is refused if a line is malformed, or if two decisions that would be used choose copies
+  that differ, or withdraw and accept one change.
 - A line is malformed if its action is unknown or not in lower case, a field is missing or empty, or
   its revision isn't a whole number from 0 up. The first such line is named. A `#` may be indented.
 - A UID is written as the report shows it, with its escapes undone. A zone's name is in any case.
@@ -110,11 +118,12 @@ VCALENDAR, and a file can have several.
 - If several choices name copies that say the same, the earliest line's copy is published.
 - A choice is used even if that change is then withdrawn. Without one, a withdrawn change's tie is
   in the report only as its `withdrew` line, which names no rivals.
+- Withdrawing a change settles its other conflicts too, and no copy of it is published.
 - A change that was only reported for outliving a withdrawn cancellation has nothing to settle. Nor
   has any `accept-zone` that's unused, even if its SOURCE isn't an input.
-- A code covers what the tied copies say, but not how many say it or which files the rivals are in.
-  It covers the moment that the named copy replaces, as its own calendar gives it, and what any
-  replaced "this and future" changes say.
+- A code is 48 bits of a SHA-256 digest. It covers what the tied copies and their zones say, but not
+  how many say it or which files the rivals are in. It covers the moment that the named copy
+  replaces, as its own calendar gives it, and what any replaced "this and future" changes say.
 - It covers why a change is reported, but nothing else of its series. Outliving a cancellation from
   another occurrence is another reason, and so is being private. So a private change that also
   replaces a "this and future" one needs one `accept` line for runs with `--public-only`, and
@@ -123,10 +132,12 @@ VCALENDAR, and a file can have several.
   under each of its conflicts. If the published copy can't be named, it names another that will do.
 - It offers no line for a copy that follows another with the same UID, revision and RECURRENCE-ID
   value in its file, nor if the source has a `|`, or a field has a control character or a space at
-  either end.
+  either end. It then says that no line can name that copy.
 
 ### Private events, with `--public-only`
-- A copy is marked, and so private, if any of its own CLASS lines isn't PUBLIC, even an empty one.
+- Any one of a copy's own CLASS lines can mark it, even an empty one. An alarm's can't.
+- A newer copy that isn't private makes an event public again, and so does choosing one in a tie.
+- One decisions file serves for runs with the option and without.
 - If any copy with a UID is marked, whatever its kind, revision or occurrence, then so far as they
   have no CLASS, these copies with that UID are private too. So a marked to-do counts for an event,
   and the other way round.
@@ -143,8 +154,9 @@ VCALENDAR, and a file can have several.
 - A private change that doesn't fit its series is reported for that, and not for being left out. One
   that's reported for being left out can be accepted, but not withdrawn. Those conflicts come last,
   but for the ones over time zones.
-- A note names the winning copy, and each change to a private series gets its own. Older copies get
-  none, and nor does a change that's withdrawn.
+- Notes on private events end the report, and don't change the exit code. Each names the winning
+  copy. Each change to a private series gets its own, but older copies get none, and nor does a
+  change that's withdrawn.
 - In a conflict, what's left out is listed as "Left out as private", and not as "Published".
 
 ### Writing
@@ -153,4 +165,5 @@ VCALENDAR, and a file can have several.
 - The report is saved first, so a failure can leave a new report beside the old calendar.
 - An output can't be an input or the other output, by any spelling or link, even if it doesn't exist
   yet. If only the disk can tell that two new names are one, as when it ignores case, the report is
-  saved there and at once removed. If it can't be removed, the exit code is 3.
+  saved there and at once removed. If it can't be removed, the exit code is 3, and a run that's
+  killed just then could leave it.
