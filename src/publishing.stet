@@ -16,7 +16,7 @@ pub fn calendar(merged: Merged, title: Str?) -> Text {
 }
 
 fn assembled(merged: Merged, title: Str?) -> Component {
-  // It holds the zones' definitions, and then the chosen entries in order, apart from those that
+  // It holds the zones' definitions, and then the winning copies in order, apart from those that
   // are withdrawn or left out, and nothing else.
   spec published =
     merged.outcomes.filter(each => not each.is_withdrawn() and each.visibility is not :left_out(_))

@@ -63,13 +63,16 @@ pub fn Report.new(merged: Merged) -> Report {
   }
 
   ties = items_of(:tie, merged)
+  misfits = items_of(:misfit, merged)
 
-  // Without this step, the proof needs a long search.
+  // Without these steps, the proof needs a long search.
   prove ties.size == tied.size and every at, each in tied { names_copies(ties[at], each) }
+  prove misfits.size == astray.size
+    and every at, each in astray { names_published(misfits[at], each) }
 
   guesses = undefined_zones(merged) + implied_zones(merged)
   items = ties
-    + items_of(:misfit, merged)
+    + misfits
     + items_of(:cuts_short, merged)
     + items_of(:no_start, merged)
     + items_of(:private_change, merged)
