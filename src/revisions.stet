@@ -66,6 +66,9 @@ fn differing(copies: [Entry], winner: Entry) -> List<Entry> {
   claim every entry in result { copies.has(entry) and differs(entry, winner) }
   claim every entry in copies { not differs(entry, winner) or result.has(entry) }
 
+  // Most events have no tied copy, and working out what one says is slow.
+  if copies.is_empty() { return [] }
+
   content = winner.content()
   copies.filter(entry => entry.content() != content)
 }
